@@ -67,3 +67,43 @@ pub fn History.finalize(edit self, count: Size, edit changes: List<Change>) {
 pub fn History.interrupt(edit self, edit changes: List<Change>) {
   for entry in @order[@green_count..] { paint(edit @colors, entry, :yellow, edit changes) }
 }
+
+// A later majority began from all that an earlier one could have made final, so its order wins.
+// Within one majority the order only grows, so the longer one wins.
+fn History.is_ahead_of(self, other: History) -> Bool {
+  @era > other.era or (@era == other.era and @order.size > other.order.size)
+}
+
+// Adds all that another office knows. An entry whose proposed place is overruled keeps its color,
+// and waits for a new place.
+pub fn History.merge(edit self, other: History, edit changes: List<Change>) {
+  if other.is_ahead_of(self) {
+    @order.truncate(@green_count)
+    @order.extend(other.order[@green_count..])
+    @era = other.era
+  }
+
+  @finalize(other.green_count, edit changes)
+  for entry, color in other.colors {
+    if color is not :green(_) { paint(edit @colors, entry, color, edit changes) }
+  }
+}
+
+// The entries of one color that have no place, in the order that this office heard of them.
+fn History.unplaced(self, wanted: Color) -> List<Entry> {
+  proposed = Set.of(@order[@green_count..])
+  var found = List<Entry>()
+  for entry, color in @colors {
+    if color == wanted and not proposed.has(entry) { found.push(entry) }
+  }
+
+  found
+}
+
+// Proposes a new majority's order. The last majority's places are kept, since any of them may be
+// final at an office that's out of reach. The other yellow entries follow, and then the red ones.
+pub fn History.begin_era(edit self, era: Size) {
+  waiting = @unplaced(:yellow) + @unplaced(:red)
+  @order.append(waiting)
+  @era = era
+}

@@ -47,3 +47,47 @@ test "old news changes nothing" {
   history.interrupt(edit changes)
   expect history == before and changes.is_empty()
 }
+
+// The history of an office that has left its group. Each word is a title.
+fn left_with(era: Size, green: Str = "", yellow: Str = "", red: Str = "") -> History {
+  var history = History.new(), changes = List<Change>()
+  history.begin_era(era)
+  for title in green.words() { history.place(entry(title), edit changes) }
+  history.finalize(history.order.size, edit changes)
+  for title in red.words() { history.learn(entry(title), edit changes) }
+  for title in yellow.words() { history.place(entry(title), edit changes) }
+  history.interrupt(edit changes)
+  history
+}
+
+// The order that a new majority proposes, once the first history has taken in the others.
+fn proposal(histories: [History]) -> Text {
+  var merged = histories[0], changes = List<Change>()
+  for other in histories[1..] { merged.merge(other, edit changes) }
+  merged.begin_era(9)
+  merged.order.map(placed => placed.title).join(" ")
+}
+
+test "a merge reports what was learned, with the exhibits first" {
+  var history = left_with(1, yellow: "a", red: "c"), changes = List<Change>()
+  history.merge(left_with(2, green: "a b", yellow: "c", red: "d"), edit changes)
+  expect summary(changes) == "a green(1), b green(2), d red, c yellow"
+}
+
+test "yellow entries go before red ones, even those that were heard of later" {
+  expect proposal([left_with(1, red: "r"), left_with(1, yellow: "y z")]) == "y z r"
+}
+
+test "of two orders from one majority, the longer is kept" {
+  short = left_with(1, green: "a", red: "c")
+  long = left_with(1, yellow: "a b c")
+  expect proposal([short, long]) == "a b c"
+  expect proposal([long, short]) == "a b c"
+}
+
+test "a later majority overrules a longer order, whose entries still go before the red ones" {
+  earlier = left_with(1, green: "a", yellow: "x y b")
+  later = left_with(2, green: "a", yellow: "b", red: "r")
+  expect proposal([earlier, later]) == "a b x y r"
+  expect proposal([later, earlier]) == "a b x y r"
+}
