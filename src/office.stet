@@ -1,0 +1,158 @@
+// The rules that each office follows. An office sees only its own state, the group that it's told
+// it is in, and the messages that reach it.
+//
+// A new group begins with an exchange: each member reports its history to the leader, which sends
+// back the merged one. A majority then orders entries, and a place is final once every member has
+// stored it. A minority just passes its entries around, as red.
+import ./group { Group }
+import ./history { Change, Entry, History, OfficeId }
+
+// What a member tells its leader.
+pub type Request =
+  | report(History)  // This is what I knew when I joined.
+  | submit(Entry)    // This entry has been registered with me.
+  | stored(Size)     // I have this many places of your order.
+
+// What a leader tells the other members.
+pub type Notice =
+  | merged(History)     // This is what we know between us, and in a majority, my order.
+  | share(Entry)        // Here's an entry that we can't order.
+  | place(Size, Entry)  // I propose this position for this entry.
+  | finalize(Size)      // Everyone has stored this many places.
+
+pub type Body = request(Request) | notice(Notice)
+pub data Message { from: OfficeId, group: Size, body: Body }
+
+// What an office did in answer to one event.
+pub data Output { messages: List<Message> = [], changes: List<Change> = [] }
+
+pub type Office {
+  pub readonly id: OfficeId,
+  pub readonly group: Group,
+  pub readonly history: History,
+  registered: Size,
+
+  // A leader tracks whose reports it still needs, and how many places each other member has stored.
+  pub readonly awaited: Set<OfficeId>,
+  pub readonly stored: Map<OfficeId, Size>,
+}
+
+// All the offices start together in group 0, with nothing to exchange.
+pub fn Office.new(id: OfficeId, everyone: Group) -> Office {
+  Office { id, group: everyone, history: History(), registered: 0, awaited: Set(), stored: Map() }
+}
+
+pub fn Office.is_leader(self) -> Bool { @id == @group.leader }
+
+// True in a majority group, once the exchange is over.
+pub fn Office.is_ordering(self) -> Bool { @history.era == @group.number }
+
+// Accepts a new entry, whoever is in reach.
+pub fn Office.register(edit self, title: Str, edit out: Output) {
+  @registered += 1
+  entry = Entry { origin: @id, serial: @registered, title }
+  if @is_leader() {
+    @admit(entry, edit out)
+  } else {
+    @history.learn(entry, edit out.changes)
+    @send(:request(:submit(entry)), edit out)
+  }
+}
+
+// The office's connections have changed. Word of an earlier change than the last is ignored.
+pub fn Office.join(edit self, group: Group, edit out: Output) {
+  if group.number <= @group.number { return }
+  @history.interrupt(edit out.changes)
+  @group = group
+  @stored.clear()
+  @awaited = group.members
+  @awaited.swap_remove(@id)
+  if @is_leader() {
+    @end_exchange_if_ready(edit out)
+  } else {
+    @send(:request(:report(@history)), edit out)
+  }
+}
+
+// Ignoring other groups' messages is what stops an old majority from finishing behind a new one's
+// back: once an office has reported its history, it stores nothing more for an earlier group.
+pub fn Office.receive(edit self, message: Message, edit out: Output) {
+  if message.group != @group.number { return }
+  match message.body {
+    :request(request) => if @is_leader() { @lead(message.from, request, edit out) }
+    :notice(notice) => if not @is_leader() { @follow(notice, edit out) }
+  }
+}
+
+fn Office.lead(edit self, from: OfficeId, request: Request, edit out: Output) {
+  match request {
+    :report(history) => if @awaited.swap_remove(from) {
+      @history.merge(history, edit out.changes)
+      @end_exchange_if_ready(edit out)
+    }
+    :submit(entry) => @admit(entry, edit out)
+    :stored(count) => if count > @stored_by(from) {
+      @stored[from] = count
+      @finalize_stored(edit out)
+    }
+  }
+}
+
+fn Office.follow(edit self, notice: Notice, edit out: Output) {
+  match notice {
+    :merged(history) => {
+      @history.merge(history, edit out.changes)
+      if @is_ordering() { @send(:request(:stored(@history.order.size)), edit out) }
+    }
+    :share(entry) => @history.learn(entry, edit out.changes)
+    :place(position, entry) => if @is_ordering() and position == @history.order.size {
+      @history.place(entry, edit out.changes)
+      @send(:request(:stored(@history.order.size)), edit out)
+    }
+    :finalize(count) => @history.finalize(count, edit out.changes)
+  }
+}
+
+fn Office.end_exchange_if_ready(edit self, edit out: Output) {
+  if not @awaited.is_empty() { return }
+  if @group.is_majority() { @history.begin_era(@group.number) }
+  @send(:notice(:merged(@history)), edit out)
+  if @is_ordering() { @finalize_stored(edit out) }
+}
+
+// The leader takes in an entry. During the exchange, the merged history will carry it to the rest.
+fn Office.admit(edit self, entry: Entry, edit out: Output) {
+  if @history.colors.has(entry) { return }
+  if @is_ordering() {
+    @send(:notice(:place(@history.order.size, entry)), edit out)
+    @history.place(entry, edit out.changes)
+    @finalize_stored(edit out)
+  } else {
+    @history.learn(entry, edit out.changes)
+    if @awaited.is_empty() { @send(:notice(:share(entry)), edit out) }
+  }
+}
+
+fn Office.stored_by(self, member: OfficeId) -> Size { @stored.get(member) else 0 }
+
+// How many places of the leader's order every member has stored.
+fn Office.stored_by_all(self) -> Size {
+  var count = @history.order.size
+  for member in @group.members {
+    if member != @id { count = min(count, @stored_by(member)) }
+  }
+
+  count
+}
+
+// This is the only place where exhibit numbers are assigned. Everywhere else they're learned.
+fn Office.finalize_stored(edit self, edit out: Output) {
+  count = @stored_by_all()
+  if count <= @history.green_count { return }
+  @history.finalize(count, edit out.changes)
+  @send(:notice(:finalize(count)), edit out)
+}
+
+fn Office.send(self, take body: Body, edit out: Output) {
+  out.messages.push(Message { from: @id, group: @group.number, body })
+}
