@@ -1,0 +1,104 @@
+// Runs the offices over a hostile network, which loses, repeats and reorders messages, and tells
+// offices of their groups late. A witness checks the rules from the reported changes alone.
+import random
+import ./history { Change, Color, Entry }
+
+type Witness {
+  seen: List<Map<Entry, Color>>,  // by office
+  exhibits: List<Entry> = [],
+  registered: List<Int>,  // by office
+}
+
+fn Witness.observe(edit self, id: OfficeId, change: Change, is_in_majority: Bool) {
+  entry = change.entry
+  expect change.from == @seen[id].get(entry)
+  expect (change.from, change.to) is (none, _)
+    | (some(:red), :yellow | :green(_))
+    | (some(:yellow), :green(_))
+  expect 1 <= entry.serial <= @registered[entry.origin]
+  @seen[id][entry] = change.to
+
+  :green(number) = change.to else return
+  expect number == @seen[id].count((_, color) => color is :green(_))
+  if number > @exhibits.size {
+    expect is_in_majority and not @exhibits.has(entry)
+    @exhibits.push(entry)
+  }
+
+  expect @exhibits[number - 1] == entry
+}
+
+type Run { cluster: Cluster, witness: Witness, sent: List<Message> = [] }
+
+fn Run.new(count: Size) -> Run {
+  witness = Witness { seen: List.filled(count, Map()), registered: List.filled(count, 0) }
+  Run { cluster: Cluster(count), witness }
+}
+
+fn Run.record(edit self, id: OfficeId, out: Output) {
+  office = @cluster.offices[id]
+  is_in_majority = office.group.members.size > @cluster.offices.size / 2
+  for change in out.changes { @witness.observe(id, change, is_in_majority) }
+  expect @witness.seen[id] == office.history.colors
+  expect office.history.green() == @witness.exhibits[..office.history.green_count]
+
+  colors = office.history.order.map(entry => @witness.seen[id][entry])
+  if colors.find(:red) is some(first_red) { expect not colors[first_red..].has(:yellow) }
+  @sent.extend(out.messages)
+}
+
+fn Run.register(edit self, id: OfficeId) {
+  @witness.registered[id] += 1
+  @record(id, @cluster.register(id, "evidence"))
+}
+
+// Gives each message from `start` on, and the answers to it, to the offices that `hears` picks.
+fn Run.spread(edit self, start: Size, hears: fn() -> Bool) {
+  var next = start
+  while next < @sent.size {
+    for id in 0..@cluster.offices.size {
+      if hears() { @record(id, @cluster.deliver(id, @sent[next])) }
+    }
+
+    next += 1
+  }
+}
+
+// Mostly acts on recent groups and messages, so that majorities get somewhere before they're upset.
+fn Run.act_at_random(edit self, edit rng: random.Rng) {
+  count = @cluster.offices.size
+  id = rng.below(count)
+  match rng.below(10) {
+    0..=2 => @register(id)
+    3 => {
+      members = rng.sample(List.filled_by(count, member => Size(member)), 1 + rng.below(count))
+      number = @cluster.announce(members)
+      for member in members {
+        if rng.chance(0.9) { @record(member, @cluster.notify(member, number)) }
+      }
+    }
+    4 => {
+      number = rng.below(@cluster.groups.size)
+      if @cluster.groups[number].members.has(id) { @record(id, @cluster.notify(id, number)) }
+    }
+    5 => if rng.choice(@sent) is some(message) { @record(id, @cluster.deliver(id, message)) }
+    else => @spread(max(0, @sent.size - 1 - rng.below(8)), () => rng.chance(0.8))
+  }
+}
+
+type OfficeCount = Int where 1 <= it <= 5
+
+test "the rules hold on a hostile network, and all is numbered once it heals" (
+  seed: u32,
+  count: OfficeCount,
+) {
+  var run = Run(count), rng = random.new(seed)
+  for _ in 0..80 { run.act_at_random(edit rng) }
+
+  start = run.sent.size
+  number = run.cluster.announce(List.filled_by(count, id => id))
+  for id in 0..count { run.record(id, run.cluster.notify(id, number)) }
+  run.spread(start, () => true)
+  expect run.witness.exhibits.size == run.witness.registered.sum()
+  for office in run.cluster.offices { expect office.history.green() == run.witness.exhibits }
+}
