@@ -1,0 +1,98 @@
+// The simulated network. The offices are divided into groups, and hear at once when theirs changes.
+// Messages within a group arrive in order, and those on a link that's cut are lost.
+import ./cluster { Cluster }
+import ./history { Change, OfficeId }
+import ./office { Message, Output }
+
+pub data Event { office: OfficeId, change: Change }
+
+pub type Network {
+  pub readonly cluster: Cluster,
+
+  // The messages on their way to each office. A leader's notice is shared among its recipients.
+  inboxes: List<Deque<Frozen<Message>>>,
+}
+
+// The offices start out connected.
+pub fn Network.new(office_count: Size) -> Network {
+  require office_count > 0
+
+  Network { cluster: Cluster(office_count), inboxes: List.filled_by(office_count, _ => Deque()) }
+}
+
+pub fn Network.everyone(self) -> List<OfficeId> { List.filled_by(@inboxes.size, id => id) }
+
+pub fn Network.register(edit self, id: OfficeId, title: Str, edit events: List<Event>) {
+  @dispatch(id, @cluster.register(id, title), edit events)
+}
+
+// Makes these offices a group, cut off from all others. What's left of their old groups stays
+// together, and a group whose members don't change is undisturbed.
+pub fn Network.split(edit self, ids: [OfficeId], edit events: List<Event>) {
+  require not ids.is_empty()
+
+  leaving = Set.of(ids)
+  if @cluster.offices[ids[0]].group.members == leaving { return }
+  for number in Set.of(ids.map(id => @cluster.offices[id].group.number)) {
+    staying = @cluster.groups[number].members.difference(leaving)
+    if not staying.is_empty() { @connect(staying, edit events) }
+  }
+
+  @connect(leaving, edit events)
+}
+
+// Makes one group out of the groups that these offices are in.
+pub fn Network.join(edit self, ids: [OfficeId], edit events: List<Event>) {
+  require not ids.is_empty()
+
+  var members = Set<OfficeId>()
+  for id in ids {
+    if not members.has(id) { members.add_all(@cluster.offices[id].group.members) }
+  }
+
+  @split(members.keys(), edit events)
+}
+
+// Each of these offices reads the messages that are waiting for it. Answers wait for a later step.
+pub fn Network.step(edit self, ids: [OfficeId], edit events: List<Event>) {
+  waiting = Map.of(ids, id => (id, @inboxes[id].size))
+  for id, count in waiting {
+    for _ in 0..count { @deliver_next(id, edit events) }
+  }
+}
+
+// Steps until no message is left.
+pub fn Network.settle(edit self, edit events: List<Event>) {
+  while @inboxes.any(inbox => not inbox.is_empty()) { @step(@everyone(), edit events) }
+}
+
+fn Network.deliver_next(edit self, id: OfficeId, edit events: List<Event>) {
+  message = @inboxes[id].pop_front() else panic("only a change of group loses messages")
+  @dispatch(id, @cluster.deliver(id, message.value), edit events)
+}
+
+// The member that's first in the list of offices leads.
+fn Network.connect(edit self, members: Set<OfficeId>, edit events: List<Event>) {
+  ids = members.keys().sorted()
+  number = @cluster.announce(ids)
+  for id in ids {
+    @inboxes[id].retain(message => members.has(message.from))
+    @dispatch(id, @cluster.notify(id, number), edit events)
+  }
+}
+
+// Records an office's changes, and puts its messages on their way.
+fn Network.dispatch(edit self, id: OfficeId, take out: Output, edit events: List<Event>) {
+  for change in take out.changes { events.push(Event { office: id, change }) }
+  for message in take out.messages { @post(Frozen.of(message)) }
+}
+
+fn Network.post(edit self, message: Frozen<Message>) {
+  group = @cluster.groups[message.group]
+  match message.body {
+    :request(_) => @inboxes[group.leader].push_back(message)
+    :notice(_) => for member in group.members {
+      if member != message.from { @inboxes[member].push_back(message) }
+    }
+  }
+}

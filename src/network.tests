@@ -1,0 +1,95 @@
+import random
+import ./history { Color }
+
+fn Network.groups(self) -> List<List<OfficeId>> {
+  @cluster.offices.filter(office => office.is_leader()).map(office => office.group.members.keys())
+}
+
+fn Network.colors(self) -> List<List<Color>> {
+  @cluster.offices.map(office => office.history.colors.values())
+}
+
+test "splits and joins change only the groups that they name" {
+  var network = Network(5), events = List<Event>()
+  network.split([4, 3], edit events)
+  expect network.groups() == [[0, 1, 2], [3, 4]]
+  network.split([2, 3], edit events)
+  expect network.groups() == [[0, 1], [2, 3], [4]]
+  network.join([4, 1], edit events)
+  expect network.groups() == [[0, 1, 4], [2, 3]]
+}
+
+test "a split or a join that changes nothing interrupts nothing" {
+  var network = Network(2), events = List<Event>()
+  network.register(0, "map", edit events)
+  network.join([0, 1], edit events)
+  network.split([1, 0, 1], edit events)
+  expect network.colors() == [[:red], []]
+}
+
+test "a message takes a step, even to an office that's named twice" {
+  var network = Network(2), events = List<Event>()
+  network.register(0, "map", edit events)
+  network.step([1, 0, 0], edit events)
+  expect network.colors() == [[:red], [:red]]
+  network.step([0, 1], edit events)
+  expect network.colors() == [[:green(1)], [:red]]
+}
+
+test "a message on a link that's cut is lost" {
+  var network = Network(3), events = List<Event>()
+  network.register(0, "map", edit events)
+  network.split([0], edit events)
+  expect not network.inboxes[2].any(message => message.from == 0)
+  network.settle(edit events)
+  expect network.colors() == [[:yellow], [], []]
+}
+
+// What must be so once the messages have run out.
+fn Network.expect_settled(self) {
+  for office in @cluster.offices {
+    history = office.history
+    leader = @cluster.offices[office.group.leader].history
+    expect history.colors == leader.colors and history.green() == leader.green()
+    if 2 * office.group.members.size > @inboxes.size {
+      expect history.green_count == history.colors.size
+    }
+
+    // Each office's entries are numbered in the order that it registered them.
+    var counts = List.filled(@inboxes.size, 0)
+    for entry in history.green() {
+      counts[entry.origin] += 1
+      expect entry.serial == counts[entry.origin]
+    }
+  }
+}
+
+type OfficeCount = Int where 1 <= it <= 6
+
+test "a group that settles agrees on every color, and a majority numbers all that it knows" (
+  seed: u32,
+  count: OfficeCount,
+) {
+  var network = Network(count), events = List<Event>(), rng = random.new(seed), registered = 0
+  for _ in 0..120 {
+    ids = rng.sample(network.everyone(), 1 + rng.below(count))
+    match rng.below(16) {
+      0..=4 => {
+        network.register(ids[0], "evidence", edit events)
+        registered += 1
+      }
+      5 | 6 => network.split(ids, edit events)
+      7 => network.join(ids, edit events)
+      8 => {
+        network.settle(edit events)
+        network.expect_settled()
+      }
+      else => network.step(ids, edit events)
+    }
+  }
+
+  network.join(network.everyone(), edit events)
+  network.settle(edit events)
+  network.expect_settled()
+  expect network.cluster.offices[0].history.green_count == registered
+}
