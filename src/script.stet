@@ -1,0 +1,71 @@
+// Reads the lines of a script. The first names the offices, and each of the others is a command.
+import system
+import ./history { OfficeId }
+
+pub type Command =
+  | register(OfficeId, Text)
+  | split(List<OfficeId>)
+  | join(List<OfficeId>)
+  | step(List<OfficeId>)
+  | settle
+  | show
+
+pub data Mistake { message: Text }
+
+Mistake is Shown {
+  fn text(self) -> LogLine { system.unquoted_line(@message) }
+}
+
+// The offices' names. An office's id is its position here.
+pub type Roster { names: Set<Text> }
+
+// Returns a line's words, or none if it's blank or a comment.
+pub fn words_of(line: [u8]) -> List<Text>? {
+  text = line.utf8() else fail Mistake { message: "the line isn't UTF-8" }
+  words: List<Text> = text.words().map(word => copy word)
+  first = try words.first()
+  if first.starts_with("#") { none } else { words }
+}
+
+pub fn Roster.parse(words: [Text]) -> Roster {
+  ["offices", _, ..] = words else fail Mistake { message: "a script begins with: offices NAME..." }
+  var names = Set<Text>()
+  for name in words[1..] {
+    if not names.add(name) { fail Mistake { message: "two offices are named {name}" } }
+  }
+
+  Roster { names }
+}
+
+pub fn Roster.size(self) -> Size { @names.size }
+
+pub fn Roster.name(self, id: OfficeId) -> Str { @names.key_at(id) }
+
+fn Roster.id(self, name: Str) -> OfficeId {
+  @names.position(name) else fail Mistake { message: "there's no office named {name}" }
+}
+
+// No names means all the offices.
+fn Roster.ids(self, names: [Text]) -> List<OfficeId> {
+  if names.is_empty() {
+    List.filled_by(@names.size, id => id)
+  } else {
+    names.map(name => @id(name))
+  }
+}
+
+pub fn Roster.parse_command(self, words: [Text]) -> Command {
+  match words {
+    ["register", name, _, ..] => :register(@id(name), words[2..].join(" "))
+    ["register", ..] => fail Mistake { message: "expected: register OFFICE TITLE" }
+    ["split"] => fail Mistake { message: "expected: split OFFICE..." }
+    ["split", ..] => :split(@ids(words[1..]))
+    ["join", ..] => :join(@ids(words[1..]))
+    ["step", ..] => :step(@ids(words[1..]))
+    ["settle"] => :settle
+    ["show"] => :show
+    ["settle" | "show", ..] => fail Mistake { message: "nothing may follow {words[0]}" }
+    ["offices", ..] => fail Mistake { message: "the offices have been named already" }
+    else => fail Mistake { message: "expected register, split, join, step, settle or show" }
+  }
+}

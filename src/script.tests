@@ -1,0 +1,41 @@
+fn roster(line: Str) -> Roster { Roster.parse(words_of(line) else []) }
+
+fn command(line: Str) -> Command {
+  roster("offices hq north south").parse_command(words_of(line) else [])
+}
+
+fn mistake(line: Str) -> Text {
+  _ = command(line) catch e { return e.message }
+  "accepted"
+}
+
+test command {
+  "register north  Letter\t#4 " => :register(1, "Letter #4")
+  "split south hq"              => :split([2, 0])
+  "join north"                  => :join([1])
+  "join"                        => :join([0, 1, 2])
+  "step south"                  => :step([2])
+  "step"                        => :step([0, 1, 2])
+  "settle"                      => :settle
+  "  show"                      => :show
+}
+
+test mistake {
+  "register hq"       => "expected: register OFFICE TITLE"
+  "register east Map" => "there's no office named east"
+  "split"             => "expected: split OFFICE..."
+  "join hq HQ"        => "there's no office named HQ"
+  "settle hq"         => "nothing may follow settle"
+  "offices east"      => "the offices have been named already"
+  "dance"             => "expected register, split, join, step, settle or show"
+}
+
+test "blank lines and comments have no words" {
+  expect words_of(each("", " \t", "# show", "  #show")) is none
+}
+
+expect words_of([0xff]) fails Mistake { message: "the line isn't UTF-8" }
+expect roster("offices hq north").name(1) == "north"
+expect roster("offices hq north hq") fails Mistake { message: "two offices are named hq" }
+expect roster("offices") fails Mistake { message: "a script begins with: offices NAME..." }
+expect roster("split hq") fails Mistake { message: "a script begins with: offices NAME..." }
