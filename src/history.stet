@@ -100,10 +100,12 @@ fn History.unplaced(self, wanted: Color) -> List<Entry> {
   found
 }
 
+// The entries that have no place, in the order that a new majority would give them one.
+pub fn History.waiting(self) -> List<Entry> { @unplaced(:yellow) + @unplaced(:red) }
+
 // Proposes a new majority's order. The last majority's places are kept, since any of them may be
 // final at an office that's out of reach. The other yellow entries follow, and then the red ones.
 pub fn History.begin_era(edit self, era: Size) {
-  waiting = @unplaced(:yellow) + @unplaced(:red)
-  @order.append(waiting)
+  @order.append(@waiting())
   @era = era
 }

@@ -1,6 +1,56 @@
-// The command comes once there's a simulator for it to drive.
-import ./history
+import cli
+import io
+import printf
+import ./script { Mistake }
+import ./simulator { Simulator }
 
-fn main() {
-  Console.print("{history.History.new().green().size} exhibits")
+// Simulates offices that number an inquiry's evidence, and prints each entry's changes of color.
+// It reads a script from SCRIPT or standard input, with one of these on each line:
+//
+//   offices NAME...        name the offices, which start connected (the first line)
+//   register OFFICE TITLE  register an entry at an office
+//   split OFFICE...        make these offices a group, cut off from the rest
+//   join [OFFICE...]       reconnect these offices' groups, or all
+//   step [OFFICE...]       let these offices, or all, read their waiting messages
+//   settle                 step until no message is left
+//   show                   print each office's lists
+data Options { script: cli.File? }
+
+Options is cli.Cli { script as "SCRIPT" }
+
+// Names and titles are other people's text, which mustn't control the terminal.
+fn print(line: Str) { Console.print(printf.replace_control_chars(line)) }
+
+// The simulator is none until the script has named the offices.
+fn run_line(edit simulator: Simulator?, line: [u8]) {
+  words = script.words_of(line) else return
+  var report = List<Text>()
+  if edit simulator is some(running) {
+    report = running.run(words)
+  } else {
+    simulator = Simulator(words)
+  }
+
+  print("> {words.join(" ")}")
+  for reported in report { print("  {reported}") }
+}
+
+fn run_script(file: cli.File?) -> u8 {
+  var simulator: Simulator? = none, line_number = 0
+  io.reader_or_stdin(file?.path()).each_line(line => {
+    line_number += 1
+    run_line(edit simulator, line)
+  }) catch e {
+    return match e {
+      Mistake(mistake) => io.report(1, "exhibits: line {line_number}: {mistake}")
+      io.Error(reason) => io.report(2, "exhibits: {reason}")
+    }
+  }
+
+  0
+}
+
+fn main() -> u8 {
+  options = cli.read<Options>("exhibits") catch e { return cli.report(e) }
+  run_script(options.script)
 }

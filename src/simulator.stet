@@ -1,0 +1,82 @@
+// Carries out a script's commands on the network, and words what happens.
+import ./group { Group }
+import ./history { Color, Entry }
+import ./network { Event, Network }
+import ./script { Roster }
+
+pub type Simulator { roster: Roster, network: Network, name_width: Size }
+
+// `words` is the script's first line, which names the offices.
+pub fn Simulator.new(words: [Text]) -> Simulator {
+  roster = Roster.parse(words)
+  network = Network(roster.size())
+  var name_width = 0
+  for id in network.everyone() { name_width = max(name_width, roster.name(id).char_count()) }
+  Simulator { roster, network, name_width }
+}
+
+// Carries out one of the later lines, and returns the lines to print below it.
+pub fn Simulator.run(edit self, words: [Text]) -> List<Text> {
+  command = @roster.parse_command(words)
+  var events = List<Event>()
+  match command {
+    :register(id, title) => @network.register(id, title, edit events)
+    :split(ids) => @network.split(ids, edit events)
+    :join(ids) => @network.join(ids, edit events)
+    :step(ids) => @network.step(ids, edit events)
+    :settle => @network.settle(edit events)
+    :show => return @lists()
+  }
+
+  changes = events.map(event => @describe_event(event))
+  if command is :split(_) | :join(_) { [@describe_groups()] + changes } else { changes }
+}
+
+table color_name(color: Color?) -> Str {
+  none            => "new"
+  some(:red)      => "red"
+  some(:yellow)   => "yellow"
+  some(:green(_)) => "green"
+}
+
+fn Simulator.describe_entry(self, entry: Entry, color: Color) -> Text {
+  text = "{@roster.name(entry.origin)}/{entry.serial} {entry.title}"
+  if color is :green(number) { "exhibit {number}: {text}" } else { text }
+}
+
+fn Simulator.describe_event(self, event: Event) -> Text {
+  change = event.change
+  office = @roster.name(event.office).pad_end(@name_width)
+  colors = "{color_name(change.from).pad_start(6)} -> {color_name(change.to).pad_end(6)}"
+  "{office}  {colors}  {@describe_entry(change.entry, change.to)}"
+}
+
+fn Simulator.describe_group(self, group: Group) -> Text {
+  names = group.members.map(id => @roster.name(id)).join(" ")
+  if group.is_majority() { "majority: {names}" } else { "minority: {names}" }
+}
+
+fn Simulator.describe_groups(self) -> Text {
+  var groups = List<Text>()
+  for office in @network.cluster.offices {
+    if office.is_leader() { groups.push(@describe_group(office.group)) }
+  }
+
+  groups.join(" | ")
+}
+
+// Each office's green, yellow and red entries, in its own order.
+fn Simulator.lists(self) -> List<Text> {
+  var lines: List<Text> = [@describe_groups()]
+  for office in @network.cluster.offices {
+    history = office.history
+    name = @roster.name(office.id)
+    lines.push(if history.colors.is_empty() { "{name}: no entries" } else { "{name}:" })
+    for entry in history.order + history.waiting() {
+      color = history.colors[entry]
+      lines.push("  {color_name(color).pad_end(6)}  {@describe_entry(entry, color)}")
+    }
+  }
+
+  lines
+}

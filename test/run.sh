@@ -1,0 +1,12 @@
+#!/bin/sh
+# Runs the built program, $PROGRAM, on the example, and on a script with a mistake.
+set -eu
+
+"$PROGRAM" "$(dirname "$0")/../examples/hearing.txt" > out
+grep -qxF '  hq     yellow -> green   exhibit 3: hq/1 Survey map' out
+grep -qxF '    yellow  north/2 Radio log' out
+
+code=0
+printf 'offices hq\nsplit north\n' | "$PROGRAM" > out 2> err || code=$?
+[ "$code" = 1 ]
+grep -qxF "exhibits: line 2: there's no office named north" err
