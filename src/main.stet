@@ -1,6 +1,7 @@
 import cli
 import io
 import printf
+import ./inquiry
 import ./script { Mistake }
 import ./simulator { Simulator }
 
@@ -14,9 +15,19 @@ import ./simulator { Simulator }
 //   step [OFFICE...]       let these offices, or all, read their waiting messages
 //   settle                 step until no message is left
 //   show                   print each office's lists
-data Options { script: cli.File? }
+data Options {
+  script: cli.File?,
+  random: Int?,    // make up a script for five offices from this seed
+  entries: Size?,  // how many entries that script registers (12 if not given)
+}
+  where script is none or random is none, "give a SCRIPT or --random, but not both",
+    entries is none or random is not none, "--entries needs --random"
 
-Options is cli.Cli { script as "SCRIPT" }
+Options is cli.Cli {
+  script as "SCRIPT", random as "--random SEED", entries as "--entries N"
+}
+
+const default_entry_count = 12
 
 // Names and titles are other people's text, which mustn't control the terminal.
 fn print(line: Str) { Console.print(printf.replace_control_chars(line)) }
@@ -50,7 +61,16 @@ fn run_script(file: cli.File?) -> u8 {
   0
 }
 
+fn run_random(seed: Int, entry_count: Size) {
+  var simulator: Simulator? = none
+  inquiry.improvise(seed, entry_count, line => run_line(edit simulator, line)) catch mistake {
+    panic("a made-up script has a mistake: {mistake}")
+  }
+}
+
 fn main() -> u8 {
   options = cli.read<Options>("exhibits") catch e { return cli.report(e) }
-  run_script(options.script)
+  seed = options.random else return run_script(options.script)
+  run_random(seed, options.entries else default_entry_count)
+  0
 }

@@ -134,3 +134,21 @@ test "a name can't control the terminal" with scenarios {
     expect result.exit_code == 1 and not (result.stdout + result.stderr).contains("\u{1b}")
   })
 }
+
+test "a random run numbers every entry, and its transcript replays" (seed: Int) with scenarios {
+  var transcript = ""
+  with_tool(() => {
+    transcript = run_command("--random={seed} --entries 6").stdout
+  })
+
+  expect transcript.count("-> green ") == 5 * 6 and transcript.count("  green   exhibit 6: ") == 5
+  expect_transcript(transcript.trim_end())
+}
+
+test "options that don't go together are refused" with scenarios {
+  with_tool(() => {
+    arguments = each("script --random 1", "--entries 3", "--random 1 --entries=-1", "--random x")
+    result = run_command(arguments)
+    expect result.exit_code == 2 and result.stdout == ""
+  })
+}
