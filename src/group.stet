@@ -12,6 +12,7 @@ pub type Group {
   // This counts the offices outside the group too.
   pub readonly office_count: Size,
 }
+  claim @members.has(@leader) and every member in @members { member < @office_count }
 
 // The first member leads.
 pub fn Group.new(number: Size, members: [OfficeId], office_count: Size) -> Group {

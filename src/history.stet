@@ -23,12 +23,43 @@ pub type History {
   pub readonly green_count: Size,
   pub readonly era: Size,
 }
+  claim @green_count <= @order.size
+  claim every entry in @order { @colors.has(entry) }
+
+  // No entry has two places.
+  claim @order.all_distinct(entry => entry)
+
+  // An entry is green just when its place is final, and its exhibit number is that place.
+  claim every at in 0..@green_count { @colors.get(@order[at]) == :green(at + 1) }
+  claim every entry, color in @colors {
+    if color is :green(number) { 1 <= number <= @green_count and @order[number - 1] == entry }
+  }
 
 table progress(color: Color?) -> Int {
   none            => 0
   some(:red)      => 1
   some(:yellow)   => 2
   some(:green(_)) => 3
+}
+
+// No exhibit has been renumbered, no entry has been forgotten, and no color has gone backward.
+pub spec fn History.keeps(self, earlier: History) -> Bool {
+  earlier.green().is_prefix_of(@green())
+    and every entry, color in earlier.colors { progress(color) <= progress(@colors.get(entry)) }
+}
+
+// No red entry has a place.
+pub spec fn History.is_interrupted(self) -> Bool {
+  every entry in @order { progress(@colors.get(entry)) >= progress(:yellow) }
+}
+
+// The order that would win a merge begins with both lists of exhibits.
+pub spec fn History.agrees_with(self, other: History) -> Bool {
+  if other.is_ahead_of(self) {
+    @green().is_prefix_of(other.order)
+  } else {
+    other.green().is_prefix_of(@order)
+  }
 }
 
 // Every change of color goes through here, so each is reported, and none goes backward.
@@ -39,6 +70,54 @@ fn paint(edit colors: Map<Entry, Color>, entry: Entry, color: Color, edit change
   colors[entry] = color
 }
 
+// Paints the exhibits from position `start` on, each with its number.
+fn paint_green(
+  edit colors: Map<Entry, Color>,
+  exhibits: [Entry],
+  start: Size,
+  edit changes: List<Change>,
+) {
+  proved require exhibits.all_distinct(entry => entry)
+  proved require every at in start..exhibits.size {
+    colors.get(exhibits[at]) is not some(:green(_))
+  }
+
+  claim every at in start..exhibits.size { colors.get(exhibits[at]) == :green(at + 1) }
+  claim every entry: Entry {
+    colors.get(entry) == (old colors).get(entry)
+      or any at in start..exhibits.size { exhibits[at] == entry }
+  }
+
+  for at in start..exhibits.size {
+    invariant every done in start..at { colors.get(exhibits[done]) == :green(done + 1) }
+    invariant every entry: Entry {
+      colors.get(entry) == (old colors).get(entry)
+        or any done in start..at { exhibits[done] == entry }
+    }
+
+    paint(edit colors, exhibits[at], :green(at + 1), edit changes)
+  }
+}
+
+// Paints what's red or yellow in `theirs`.
+fn paint_pending(
+  edit colors: Map<Entry, Color>,
+  theirs: Map<Entry, Color>,
+  edit changes: List<Change>,
+) {
+  claim every entry: Entry {
+    colors.get(entry) == with_pending((old colors).get(entry), theirs.get(entry))
+  }
+
+  for entry, color in theirs {
+    if color is not :green(_) { paint(edit colors, entry, color, edit changes) }
+  }
+}
+
+spec fn with_pending(ours: Color?, theirs: Color?) -> Color? {
+  if theirs is not some(:green(_)) and progress(theirs) > progress(ours) { theirs } else { ours }
+}
+
 pub fn History.new() -> History { History { colors: Map(), order: [], green_count: 0, era: 0 } }
 
 // The exhibits, from number 1.
@@ -46,51 +125,85 @@ pub fn History.green(self) -> [Entry] { @order[..@green_count] }
 
 // Adds the entry as red, unless it's known already.
 pub fn History.learn(edit self, entry: Entry, edit changes: List<Change>) {
+  claim @keeps(old self) and @colors.has(entry)
+
   paint(edit @colors, entry, :red, edit changes)
 }
 
 // Gives the entry the next place. It stays red until that's final or the group is interrupted.
 pub fn History.place(edit self, entry: Entry, edit changes: List<Change>) {
+  proved require not @order.has(entry)
+  claim @keeps(old self) and @order == old @order + [entry]
+
   @learn(entry, edit changes)
   @order.push(entry)
 }
 
 // Makes the first `count` places final.
 pub fn History.finalize(edit self, count: Size, edit changes: List<Change>) {
-  while @green_count < count {
-    paint(edit @colors, @order[@green_count], :green(@green_count + 1), edit changes)
-    @green_count += 1
-  }
+  proved require count <= @order.size
+  claim @keeps(old self) and @green_count == max(old @green_count, count)
+
+  paint_green(edit @colors, @order[..count], @green_count, edit changes)
+  @green_count = max(@green_count, count)
 }
 
 // The office has left its group, and can't tell which of the proposed places became final.
 pub fn History.interrupt(edit self, edit changes: List<Change>) {
-  for entry in @order[@green_count..] { paint(edit @colors, entry, :yellow, edit changes) }
+  claim @keeps(old self) and @is_interrupted()
+
+  // Only an entry that was being ordered turns yellow.
+  claim every entry: Entry {
+    @order.has(entry) or @colors.get(entry) == (old @colors).get(entry)
+  }
+
+  for at in @green_count..@order.size {
+    invariant every done in 0..at { progress(@colors.get(@order[done])) >= progress(:yellow) }
+    invariant every entry: Entry {
+      @colors.get(entry) == (old @colors).get(entry)
+        or (@order.has(entry)
+          and (old @colors).get(entry) == :red
+          and @colors.get(entry) == :yellow)
+    }
+
+    paint(edit @colors, @order[at], :yellow, edit changes)
+  }
 }
 
 // A later majority began from all that an earlier one could have made final, so its order wins.
 // Within one majority the order only grows, so the longer one wins.
-fn History.is_ahead_of(self, other: History) -> Bool {
+pub fn History.is_ahead_of(self, other: History) -> Bool {
   @era > other.era or (@era == other.era and @order.size > other.order.size)
 }
 
 // Adds all that another office knows. An entry whose proposed place is overruled keeps its color,
 // and waits for a new place.
 pub fn History.merge(edit self, other: History, edit changes: List<Change>) {
+  proved require @agrees_with(other)
+  claim @keeps(old self) and @keeps(other)
+  claim @green_count == max(old @green_count, other.green_count)
+  claim @era == max(old @era, other.era)
+  claim @order == if other.is_ahead_of(old self) { other.order } else { old @order }
+  claim if (old self).is_interrupted() and other.is_interrupted() { @is_interrupted() }
+
   if other.is_ahead_of(self) {
     @order.truncate(@green_count)
     @order.extend(other.order[@green_count..])
     @era = other.era
   }
 
-  @finalize(other.green_count, edit changes)
-  for entry, color in other.colors {
-    if color is not :green(_) { paint(edit @colors, entry, color, edit changes) }
-  }
+  paint_green(edit @colors, other.green(), @green_count, edit changes)
+  paint_pending(edit @colors, other.colors, edit changes)
+  @green_count = max(@green_count, other.green_count)
 }
 
 // The entries of one color that have no place, in the order that this office heard of them.
 fn History.unplaced(self, wanted: Color) -> List<Entry> {
+  proved require wanted is not :green(_)
+  claim result.all_distinct(entry => entry)
+  claim every entry in result { @colors.get(entry) == wanted and not @order.has(entry) }
+  claim every entry, color in @colors { color != wanted or @order.has(entry) or result.has(entry) }
+
   proposed = Set.of(@order[@green_count..])
   var found = List<Entry>()
   for entry, color in @colors {
@@ -106,6 +219,17 @@ pub fn History.waiting(self) -> List<Entry> { @unplaced(:yellow) + @unplaced(:re
 // Proposes a new majority's order. The last majority's places are kept, since any of them may be
 // final at an office that's out of reach. The other yellow entries follow, and then the red ones.
 pub fn History.begin_era(edit self, era: Size) {
+  proved require @is_interrupted()
+  claim @keeps(old self) and @era == era and (old @order).is_prefix_of(@order)
+
+  // Every entry gets a place, and no red one comes before a yellow one.
+  claim identical(@colors, old @colors) and every entry, _ in @colors { @order.has(entry) }
+  claim every later in 0..@order.size {
+    every earlier in 0..later {
+      not (@colors.get(@order[earlier]) == :red and @colors.get(@order[later]) == :yellow)
+    }
+  }
+
   @order.append(@waiting())
   @era = era
 }

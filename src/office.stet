@@ -36,9 +36,30 @@ pub type Office {
   pub readonly awaited: Set<OfficeId>,
   pub readonly stored: Map<OfficeId, Size>,
 }
+  claim @group.members.has(@id) and @history.era <= @group.number
+
+  // A leader has no red entry in its order until the exchange is over.
+  claim if @id == @group.leader {
+    if @history.era == @group.number { @awaited.is_empty() } else { @history.is_interrupted() }
+  }
+
+// What an office takes on trust about a message from its own group.
+pub spec fn Office.can_trust(self, body: Body) -> Bool {
+  match body {
+    :request(:report(theirs)) =>
+      @history.agrees_with(theirs) and theirs.era < @group.number and theirs.is_interrupted()
+    :notice(:merged(theirs)) => @history.agrees_with(theirs) and theirs.era <= @group.number
+    :notice(:place(position, entry)) =>
+      not @is_ordering() or position != @history.order.size or not @history.order.has(entry)
+    :notice(:finalize(count)) => count <= @history.order.size
+    else => true
+  }
+}
 
 // All the offices start together in group 0, with nothing to exchange.
 pub fn Office.new(id: OfficeId, everyone: Group) -> Office {
+  proved require everyone.number == 0 and everyone.members.has(id)
+
   Office { id, group: everyone, history: History(), registered: 0, awaited: Set(), stored: Map() }
 }
 
@@ -49,6 +70,11 @@ pub fn Office.is_ordering(self) -> Bool { @history.era == @group.number }
 
 // Accepts a new entry, whoever is in reach.
 pub fn Office.register(edit self, title: Str, edit out: Output) {
+  claim @history.keeps((old self).history)
+
+  // The entry is accepted.
+  claim @history.colors.has(Entry { origin: @id, serial: old @registered + 1, title })
+
   @registered += 1
   entry = Entry { origin: @id, serial: @registered, title }
   if @is_leader() {
@@ -61,6 +87,9 @@ pub fn Office.register(edit self, title: Str, edit out: Output) {
 
 // The office's connections have changed. Word of an earlier change than the last is ignored.
 pub fn Office.join(edit self, group: Group, edit out: Output) {
+  proved require group.members.has(@id)
+  claim @history.keeps((old self).history)
+
   if group.number <= @group.number { return }
   @history.interrupt(edit out.changes)
   @group = group
@@ -77,6 +106,9 @@ pub fn Office.join(edit self, group: Group, edit out: Output) {
 // Ignoring other groups' messages is what stops an old majority from finishing behind a new one's
 // back: once an office has reported its history, it stores nothing more for an earlier group.
 pub fn Office.receive(edit self, message: Message, edit out: Output) {
+  proved require if message.group == @group.number { @can_trust(message.body) }
+  claim @history.keeps((old self).history)
+
   if message.group != @group.number { return }
   match message.body {
     :request(request) => if @is_leader() { @lead(message.from, request, edit out) }
@@ -85,6 +117,8 @@ pub fn Office.receive(edit self, message: Message, edit out: Output) {
 }
 
 fn Office.lead(edit self, from: OfficeId, request: Request, edit out: Output) {
+  proved require @is_leader() and @can_trust(:request(request))
+
   match request {
     :report(history) => if @awaited.swap_remove(from) {
       @history.merge(history, edit out.changes)
@@ -99,6 +133,8 @@ fn Office.lead(edit self, from: OfficeId, request: Request, edit out: Output) {
 }
 
 fn Office.follow(edit self, notice: Notice, edit out: Output) {
+  proved require not @is_leader() and @can_trust(:notice(notice))
+
   match notice {
     :merged(history) => {
       @history.merge(history, edit out.changes)
@@ -114,6 +150,8 @@ fn Office.follow(edit self, notice: Notice, edit out: Output) {
 }
 
 fn Office.end_exchange_if_ready(edit self, edit out: Output) {
+  proved require @is_leader() and not @is_ordering()
+
   if not @awaited.is_empty() { return }
   if @group.is_majority() { @history.begin_era(@group.number) }
   @send(:notice(:merged(@history)), edit out)
@@ -137,6 +175,9 @@ fn Office.stored_by(self, member: OfficeId) -> Size { @stored.get(member) else 0
 
 // How many places of the leader's order every member has stored.
 fn Office.stored_by_all(self) -> Size {
+  claim result <= @history.order.size
+  claim every member in @group.members { member == @id or result <= @stored_by(member) }
+
   var count = @history.order.size
   for member in @group.members {
     if member != @id { count = min(count, @stored_by(member)) }
