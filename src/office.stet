@@ -6,6 +6,7 @@
 // stored it. A minority just passes its entries around, as red.
 import ./group { Group }
 import ./history { Change, Entry, History, OfficeId }
+import ./proofs/step { is_step }
 
 // What a member tells its leader.
 pub type Request =
@@ -70,7 +71,9 @@ pub fn Office.is_ordering(self) -> Bool { @history.era == @group.number }
 
 // Accepts a new entry, whoever is in reach.
 pub fn Office.register(edit self, title: Str, edit out: Output) {
-  claim @history.keeps((old self).history)
+  proved require out.messages.is_empty()
+  claim is_step(old self, none, self, out.messages)
+  claim @group.number == (old self).group.number
 
   // The entry is accepted.
   claim @history.colors.has(Entry { origin: @id, serial: old @registered + 1, title })
@@ -88,7 +91,9 @@ pub fn Office.register(edit self, title: Str, edit out: Output) {
 // The office's connections have changed. Word of an earlier change than the last is ignored.
 pub fn Office.join(edit self, group: Group, edit out: Output) {
   proved require group.members.has(@id)
-  claim @history.keeps((old self).history)
+  proved require out.messages.is_empty()
+  claim is_step(old self, none, self, out.messages)
+  claim @group.number == (old self).group.number or identical(@group, group)
 
   if group.number <= @group.number { return }
   @history.interrupt(edit out.changes)
@@ -107,7 +112,8 @@ pub fn Office.join(edit self, group: Group, edit out: Output) {
 // back: once an office has reported its history, it stores nothing more for an earlier group.
 pub fn Office.receive(edit self, message: Message, edit out: Output) {
   proved require if message.group == @group.number { @can_trust(message.body) }
-  claim @history.keeps((old self).history)
+  proved require out.messages.is_empty()
+  claim is_step(old self, message, self, out.messages)
 
   if message.group != @group.number { return }
   match message.body {
@@ -117,7 +123,13 @@ pub fn Office.receive(edit self, message: Message, edit out: Output) {
 }
 
 fn Office.lead(edit self, from: OfficeId, request: Request, edit out: Output) {
-  proved require @is_leader() and @can_trust(:request(request))
+  proved require @is_leader() and @can_trust(:request(request)) and out.messages.is_empty()
+  claim is_step(
+    old self,
+    Message { from, group: @group.number, body: :request(request) },
+    self,
+    out.messages,
+  )
 
   match request {
     :report(history) => if @awaited.swap_remove(from) {
@@ -125,7 +137,7 @@ fn Office.lead(edit self, from: OfficeId, request: Request, edit out: Output) {
       @end_exchange_if_ready(edit out)
     }
     :submit(entry) => @admit(entry, edit out)
-    :stored(count) => if count > @stored_by(from) {
+    :stored(count) => if @is_ordering() and count > @stored_by(from) {
       @stored[from] = count
       @finalize_stored(edit out)
     }
@@ -171,7 +183,7 @@ fn Office.admit(edit self, entry: Entry, edit out: Output) {
   }
 }
 
-fn Office.stored_by(self, member: OfficeId) -> Size { @stored.get(member) else 0 }
+pub fn Office.stored_by(self, member: OfficeId) -> Size { @stored.get(member) else 0 }
 
 // How many places of the leader's order every member has stored.
 fn Office.stored_by_all(self) -> Size {

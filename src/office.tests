@@ -78,3 +78,11 @@ test "an office on its own accepts entries, and numbers them only if it's the on
   _ = sole.registers("map")
   expect south.colors() == [:red] and sole.colors() == [:green(1)]
 }
+
+test "a minority's leader numbers nothing, whatever it's told has been stored" {
+  var leader = office(0)
+  _ = leader.registers("map")
+  _ = leader.joins(1, [0])
+  _ = leader.hears([Message { from: 0, group: 1, body: :request(:stored(1)) }])
+  expect leader.colors() == [:yellow]
+}

@@ -1,0 +1,110 @@
+// What one event may do to an office, in as much detail as the proof of agreement needs. Each of
+// an office's three handlers claims `is_step`, and that's all that the proof knows of them.
+import ../history { History }
+import ../office { Body, Message, Office }
+
+// `heard` is the message that was delivered, if that was the event.
+pub spec fn is_step(before: Office, heard: Message?, after: Office, sent: [Message]) -> Bool {
+  after.id == before.id
+    and after.history.keeps(before.history)
+    and is_order_step(before, heard, after)
+    and is_green_step(before, heard, after)
+    and is_tally_step(before, heard, after)
+    and every message in sent { stands_behind(after, message) }
+}
+
+// What the message says, if it's from the office's own group.
+pub spec fn heeded(office: Office, heard: Message?) -> Body? {
+  if heard is some(message) and message.group == office.group.number { message.body } else { none }
+}
+
+// The history that the office merges with its own, if any.
+pub spec fn offered(office: Office, heard: Message?) -> History? {
+  message = try heard
+  match heeded(office, heard) {
+    some(:request(:report(theirs))) if office.is_leader() and office.awaited.has(message.from) =>
+      theirs
+    some(:notice(:merged(theirs))) if not office.is_leader() => theirs
+    else => none
+  }
+}
+
+// The history whose order the office carries on from.
+pub spec fn base(office: Office, heard: Message?) -> History {
+  if offered(office, heard) is some(theirs) and theirs.is_ahead_of(office.history) {
+    theirs
+  } else {
+    office.history
+  }
+}
+
+// An era begins only at a majority's leader that has every report. Only the leader adds places as
+// it likes, and the others add just the one that it proposes.
+pub spec fn is_order_step(before: Office, heard: Message?, after: Office) -> Bool {
+  start = base(before, heard)
+  order = after.history.order
+  if after.is_leader() and after.is_ordering() {
+    start.order.is_prefix_of(order)
+      and (start.era == after.history.era
+        or (after.group.is_majority() and after.awaited.is_empty()))
+  } else {
+    after.history.era == start.era
+      and (order == start.order
+        or (after.is_ordering()
+          and heeded(before, heard) is some(:notice(:place(position, entry)))
+          and position == start.order.size
+          and order == start.order + [entry]))
+  }
+}
+
+// The office leads a majority, and all the other members have told it that they have these places.
+pub spec fn has_confirmed(office: Office, count: Int) -> Bool {
+  office.is_leader() and office.is_ordering() and every member in office.group.members {
+    member == office.id or count <= office.stored_by(member)
+  }
+}
+
+// A new exhibit is either confirmed or learned.
+pub spec fn is_green_step(before: Office, heard: Message?, after: Office) -> Bool {
+  count = after.history.green_count
+  count == before.history.green_count
+    or has_confirmed(after, count)
+    or (offered(before, heard) is some(theirs) and theirs.green() == after.history.green())
+    or (heeded(before, heard) is some(:notice(:finalize(told))) and count == told)
+}
+
+// A leader's records of another member start empty, and change only on that member's word.
+pub spec fn is_tally_step(before: Office, heard: Message?, after: Office) -> Bool {
+  if after.group.number > before.group.number {
+    heard is none and every member in after.group.members {
+      (member == after.id or after.awaited.has(member)) and after.stored_by(member) == 0
+    }
+  } else {
+    identical(after.group, before.group) and every member in after.group.members {
+      is_sender = heard is some(message) and message.from == member
+      (after.awaited.has(member) == before.awaited.has(member)
+          or (is_sender and offered(before, heard) is not none and before.is_leader()))
+        and (after.stored_by(member) == before.stored_by(member)
+          or (is_sender
+            and heeded(before, heard) is some(:request(:stored(count)))
+            and count == after.stored_by(member)))
+    }
+  }
+}
+
+// The message tells the truth about its sender.
+pub spec fn stands_behind(office: Office, message: Message) -> Bool {
+  history = office.history
+  message.from == office.id and message.group == office.group.number and match message.body {
+    :request(:report(reported)) =>
+      identical(reported, history) and not office.is_ordering() and history.is_interrupted()
+    :request(:stored(count)) => office.is_ordering() and count <= history.order.size
+    :notice(:merged(merged)) => merged.era == history.era
+      and merged.order == history.order
+      and merged.green_count <= history.green_count
+    :notice(:place(position, entry)) =>
+      office.is_leader() and office.is_ordering() and history.order.get(position) == entry
+    :notice(:finalize(count)) => count <= history.green_count and has_confirmed(office, count)
+    :request(:submit(_)) | :notice(:share(_)) => true
+  }
+}
