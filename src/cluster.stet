@@ -1,52 +1,122 @@
 // All the offices together, with no assumptions about the network. Any offices may be announced as
-// a group, and each may hear of it late or never. A message may reach any office at any time, as
-// often as the caller likes.
+// a group, and each may hear of it late or never. A message that was sent may reach any office at
+// any time, as often as the caller likes. The claims on Cluster hold through all of that.
 import ./group { Group }
 import ./history { OfficeId }
 import ./office { Message, Office, Output }
+import ./proofs/event { Event }
+import ./proofs/run { is_sound_run }
+import ./proofs/world { Holdings, World }
 
 pub type Cluster {
   pub readonly offices: List<Office>,
 
   // Every group there has been, by number.
   pub readonly groups: List<Group>,
+
+  // Only the proof keeps every message, and what each office held in each group.
+  pub readonly sent: ProofOnly<List<Message>>,
+  holdings: ProofOnly<Holdings>,
+}
+  claim is_sound_run(World { offices: @offices, groups: @groups, holdings: @holdings }, @sent)
+
+  // **Agreement.** Every green list is a prefix of the longest.
+  claim all_agree(@offices)
+
+  // **Permanence.** No office renumbers an exhibit, forgets an entry or turns a color back.
+  claim every method {
+    @offices.size == (old @offices).size
+      and every id, office in @offices { office.history.keeps((old @offices)[id].history) }
+  }
+
+  // **Minorities.** An office in a minority gains only exhibits that some office already had.
+  claim every method { only_majorities_assign(old @offices, @offices) }
+
+pub spec fn all_agree(offices: [Office]) -> Bool {
+  every a in offices {
+    every b in offices {
+      if a.history.green_count <= b.history.green_count {
+        a.history.green().is_prefix_of(b.history.green())
+      }
+    }
+  }
+}
+
+pub spec fn only_majorities_assign(before: [Office], after: [Office]) -> Bool {
+  every office in after {
+    2 * office.group.members.size > after.size
+      or any source in before { office.history.green().is_prefix_of(source.history.green()) }
+  }
+}
+
+pub spec fn Cluster.has_sent(self, message: Message) -> Bool {
+  any earlier in @sent { identical(earlier, message) }
+}
+
+spec fn Cluster.world(self) -> World {
+  World { offices: @offices, groups: @groups, holdings: @holdings }
 }
 
 pub fn Cluster.new(office_count: Size) -> Cluster {
   require office_count > 0
+  claim result.offices.size == office_count
 
   everyone = Group(0, List.filled_by(office_count, id => id), office_count)
-  Cluster { offices: List.filled_by(office_count, id => Office(id, everyone)), groups: [everyone] }
+  offices = List.filled_by(office_count, id => Office(id, everyone))
+  proof run.begins(World { offices, groups: [everyone], holdings: SpecMap() })
+  Cluster { offices, groups: [everyone], sent: proof_only([]), holdings: proof_only(SpecMap()) }
 }
 
 // Makes a new group, and returns its number. Its members have yet to be told.
 pub fn Cluster.announce(edit self, members: [OfficeId]) -> Size {
   number = @groups.size
-  @groups.push(Group(number, members, @offices.size))
+  group = Group(number, members, @offices.size)
+  proof run.gains_group(@world(), @sent, group)
+  @groups.push(group)
   number
 }
 
 // Tells an office that it's in a group.
 pub fn Cluster.notify(edit self, id: OfficeId, number: Size) -> Output {
   require id < @offices.size, number < @groups.size, @groups[number].members.has(id)
+  claim identical(@sent, old @sent + result.messages)
 
+  spec past = @world()
   var out = Output {}
   @offices[id].join(@groups[number], edit out)
+  spec event = Event.at(past, none, @offices[id], out.messages)
+  proof run.continues(event, @sent)
+  @holdings = proof_only(event.now().holdings)
+  @sent = proof_only(@sent + out.messages)
   out
 }
 
 pub fn Cluster.register(edit self, id: OfficeId, title: Str) -> Output {
   require id < @offices.size
+  claim identical(@sent, old @sent + result.messages)
 
+  spec past = @world()
   var out = Output {}
   @offices[id].register(title, edit out)
+  spec event = Event.at(past, none, @offices[id], out.messages)
+  proof run.continues(event, @sent)
+  @holdings = proof_only(event.now().holdings)
+  @sent = proof_only(@sent + out.messages)
   out
 }
 
 pub fn Cluster.deliver(edit self, id: OfficeId, message: Message) -> Output {
   require id < @offices.size
+  proved require @has_sent(message)
+  claim identical(@sent, old @sent + result.messages)
 
+  spec past = @world()
+  proof past.messages_are_trustworthy(@offices[id], message)
   var out = Output {}
   @offices[id].receive(message, edit out)
+  spec event = Event.at(past, message, @offices[id], out.messages)
+  proof run.continues(event, @sent)
+  @holdings = proof_only(event.now().holdings)
+  @sent = proof_only(@sent + out.messages)
   out
 }

@@ -12,6 +12,10 @@ pub type Network {
   // The messages on their way to each office. A leader's notice is shared among its recipients.
   inboxes: List<Deque<Frozen<Message>>>,
 }
+  // The network makes up no messages, which is all that the cluster's claims ask of it.
+  claim every inbox in @inboxes {
+    every message in inbox { @cluster.has_sent(message.value) }
+  }
 
 // The offices start out connected.
 pub fn Network.new(office_count: Size) -> Network {
@@ -83,11 +87,15 @@ fn Network.connect(edit self, members: Set<OfficeId>, edit events: List<Event>) 
 
 // Records an office's changes, and puts its messages on their way.
 fn Network.dispatch(edit self, id: OfficeId, take out: Output, edit events: List<Event>) {
+  proved require every message in out.messages { @cluster.has_sent(message) }
+
   for change in take out.changes { events.push(Event { office: id, change }) }
   for message in take out.messages { @post(Frozen.of(message)) }
 }
 
 fn Network.post(edit self, message: Frozen<Message>) {
+  proved require @cluster.has_sent(message.value)
+
   group = @cluster.groups[message.group]
   match message.body {
     :request(_) => @inboxes[group.leader].push_back(message)

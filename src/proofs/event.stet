@@ -14,6 +14,12 @@ pub spec data Event {
   sent: List<Message>,
 }
 
+pub spec fn Event.at(past: World, heard: Message?, after: Office, sent: List<Message>) -> Event {
+  require after.id < past.offices.size
+
+  Event { past, before: past.offices[after.id], heard, after, sent }
+}
+
 // The world after the event.
 pub spec fn Event.now(self) -> World {
   offices = @past.offices

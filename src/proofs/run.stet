@@ -1,0 +1,109 @@
+// The induction over a whole run: the invariant holds at the start, lasts, and implies the rules.
+import ../cluster { all_agree, only_majorities_assign }
+import ../group { Group }
+import ../office { Message }
+import ./event { Event }
+import ./lasting
+import ./step { offered }
+import ./world { World }
+
+// Any message that was ever sent may yet arrive, so they all have to stay sound.
+pub spec fn is_sound_run(world: World, sent: [Message]) -> Bool {
+  world.is_sound() and every message in sent { world.is_sound_message(message) }
+}
+
+pub proof fn begins(world: World) {
+  require world.is_well_formed(),
+    world.holdings.is_empty(),
+    world.groups.size == 1,
+    world.is_majority(0)
+  require every office in world.offices {
+    identical(office.group, world.groups[0])
+      and office.history.order.is_empty()
+      and office.stored.is_empty()
+  }
+
+  claim world.is_sound()
+
+  prove world.is_final_in([], 0)
+  prove world.is_final_by([], 0)
+  prove every office in world.offices { world.is_sound_office(office) } by {
+    prove every member in office.group.members { world.covers(office.history, member, 0) }
+  }
+}
+
+proof fn messages_stay_sound(past: World, now: World, sent: [Message]) {
+  require lasting.leads_to(past, now), every message in sent { past.is_sound_message(message) }
+  claim every message in sent { now.is_sound_message(message) } by {
+    lasting.message_stays_sound(past, now, message)
+  }
+}
+
+pub proof fn gains_group(past: World, sent: [Message], group: Group) {
+  require is_sound_run(past, sent),
+    group.number == past.groups.size,
+    group.office_count == past.offices.size
+
+  spec now = World { ..past, groups: past.groups + [group] }
+  claim is_sound_run(now, sent)
+
+  prove every id: Size { past.held(group.number, id).size == 0 }
+  prove lasting.leads_to(past, now)
+  prove now.has_sound_holdings()
+  messages_stay_sound(past, now, sent)
+  prove every office in past.offices { now.is_sound_office(office) } by {
+    lasting.office_stays_sound(past, now, office)
+  }
+}
+
+proof fn soundness_gives_agreement(world: World) {
+  require world.is_sound()
+  claim all_agree(world.offices)
+
+  prove every a in world.offices {
+    every b in world.offices {
+      if a.history.green_count <= b.history.green_count {
+        a.history.green().is_prefix_of(b.history.green())
+      }
+    }
+  } by {
+    prove world.is_sound_office(a) and world.is_sound_office(b)
+    world.histories_agree(a.history, b.history)
+  }
+}
+
+// A minority's exhibits are its own from before, or those of the office that it heard from.
+proof fn minority_only_learns(event: Event) {
+  spec now = event.now()
+
+  require event.is_lawful(), now.is_sound(), all_agree(now.offices)
+
+  claim only_majorities_assign(event.past.offices, now.offices)
+
+  spec green = event.after.history.green()
+  prove now.is_sound_office(event.after)
+  if not event.after.group.is_majority() {
+    prove not event.after.is_ordering()
+    if green.size == event.before.history.green_count {
+      prove green.is_prefix_of(event.before.history.green())
+    } else if event.heard is some(message) {
+      prove offered(event.before, event.heard) is some(theirs) and theirs.green() == green
+      prove green.size <= event.past.offices[message.from].history.green_count
+      prove green.is_prefix_of(now.offices[message.from].history.green())
+      prove green.is_prefix_of(event.past.offices[message.from].history.green())
+    }
+  }
+}
+
+pub proof fn continues(event: Event, sent: [Message]) {
+  require is_sound_run(event.past, sent), event.is_lawful()
+
+  spec now = event.now()
+  claim is_sound_run(now, sent + event.sent)
+  claim all_agree(now.offices) and only_majorities_assign(event.past.offices, now.offices)
+
+  event.keeps_world_sound()
+  messages_stay_sound(event.past, now, sent)
+  soundness_gives_agreement(now)
+  minority_only_learns(event)
+}
