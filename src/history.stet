@@ -53,6 +53,15 @@ pub spec fn History.is_interrupted(self) -> Bool {
   every entry in @order { progress(@colors.get(entry)) >= progress(:yellow) }
 }
 
+// Every known entry has a place, and no red one comes before a yellow one.
+pub spec fn History.places_all_with_yellow_first(self) -> Bool {
+  (every entry, _ in @colors { @order.has(entry) }) and every later in 0..@order.size {
+    every earlier in 0..later {
+      not (@colors.get(@order[earlier]) == :red and @colors.get(@order[later]) == :yellow)
+    }
+  }
+}
+
 // The order that would win a merge begins with both lists of exhibits.
 pub spec fn History.agrees_with(self, other: History) -> Bool {
   if other.is_ahead_of(self) {
@@ -143,6 +152,7 @@ pub fn History.place(edit self, entry: Entry, edit changes: List<Change>) {
 pub fn History.finalize(edit self, count: Size, edit changes: List<Change>) {
   proved require count <= @order.size
   claim @keeps(old self) and @green_count == max(old @green_count, count)
+  claim if (old self).places_all_with_yellow_first() { @places_all_with_yellow_first() }
 
   paint_green(edit @colors, @order[..count], @green_count, edit changes)
   @green_count = max(@green_count, count)
@@ -221,14 +231,7 @@ pub fn History.waiting(self) -> List<Entry> { @unplaced(:yellow) + @unplaced(:re
 pub fn History.begin_era(edit self, era: Size) {
   proved require @is_interrupted()
   claim @keeps(old self) and @era == era and (old @order).is_prefix_of(@order)
-
-  // Every entry gets a place, and no red one comes before a yellow one.
-  claim identical(@colors, old @colors) and every entry, _ in @colors { @order.has(entry) }
-  claim every later in 0..@order.size {
-    every earlier in 0..later {
-      not (@colors.get(@order[earlier]) == :red and @colors.get(@order[later]) == :yellow)
-    }
-  }
+  claim identical(@colors, old @colors) and @places_all_with_yellow_first()
 
   @order.append(@waiting())
   @era = era

@@ -1,5 +1,5 @@
-// What one event may do to an office, in as much detail as the proof of agreement needs. Each of
-// an office's three handlers claims `is_step`, and that's all that the proof knows of them.
+// What one event may do to an office, in as much detail as the rules need. Each of an office's
+// three handlers claims `is_step`, and the proof of agreement works from that.
 import ../history { History }
 import ../office { Body, Message, Office }
 
@@ -8,6 +8,7 @@ pub spec fn is_step(before: Office, heard: Message?, after: Office, sent: [Messa
   after.id == before.id
     and after.history.keeps(before.history)
     and is_order_step(before, heard, after)
+    and is_exchange_step(before, heard, after)
     and is_green_step(before, heard, after)
     and is_tally_step(before, heard, after)
     and every message in sent { stands_behind(after, message) }
@@ -55,6 +56,14 @@ pub spec fn is_order_step(before: Office, heard: Message?, after: Office) -> Boo
           and position == start.order.size
           and order == start.order + [entry]))
   }
+}
+
+// **Yellow first.** Nothing that's reported is dropped, and a new majority's order has all of it,
+// with the yellow entries before the red ones.
+pub spec fn is_exchange_step(before: Office, heard: Message?, after: Office) -> Bool {
+  (if offered(before, heard) is some(theirs) { after.history.keeps(theirs) } else { true })
+    and (after.history.era == base(before, heard).era
+      or after.history.places_all_with_yellow_first())
 }
 
 // The office leads a majority, and all the other members have told it that they have these places.
