@@ -64,14 +64,13 @@ proof fn new_era_succeeds(world: World, history: History, number: Size, earlier:
 
   if earlier >= history.era {
     majorities_overlap(world.groups[earlier], world.groups[number])
+
+    // A member of both has left the earlier group, and the history has all that it held there.
     prove every member in world.groups[earlier].members {
       if world.groups[number].members.has(member) {
         world.has_reached(member, earlier + 1)
           and world.held(earlier, member).is_prefix_of(history.order)
       }
-    } by {
-      prove world.covers(history, member, number)
-      prove world.held(earlier, member).is_prefix_of(world.proposal(earlier))
     }
   }
 }
@@ -86,8 +85,6 @@ proof fn Event.starts_soundly(self) {
   claim if offered(@before, @heard) is some(theirs) {
     @past.is_sound_history(theirs) and not theirs.is_ahead_of(start)
   }
-
-  prove @past.is_sound_office(@before)
 }
 
 proof fn Event.only_adds_to_its_holding(self) {
@@ -142,14 +139,10 @@ proof fn Event.keeps_order_sound(self) {
   spec now = @now()
   spec number = @after.group.number
   spec order = @after.history.order
-  prove if @after.is_ordering() { order.is_prefix_of(now.proposal(number)) } by {
-    prove now.held(number, @after.id) == order
-  }
 
   if start.era == @after.history.era {
     lasting.order_stays_sound(@past, now, start.order, order, start.era)
   } else {
-    lasting.history_stays_sound(@past, now, start)
     prove every member in @after.group.members { now.covers(start, member, number) } by {
       @covers(member)
     }
@@ -170,7 +163,6 @@ proof fn Event.keeps_tally_true(self) {
   }
 
   @starts_soundly()
-  @moves_forward()
 }
 
 // If every member has held that many places, the office's own first places are the final ones.
@@ -182,8 +174,6 @@ proof fn held_by_all_is_final(world: World, office: Office, count: Size) {
   require every member in world.groups[number].members { count <= world.held(number, member).size }
 
   claim world.is_final_by(office.history.order[..count], number)
-
-  prove world.is_final_in(office.history.order[..count], number)
 }
 
 proof fn Event.keeps_exhibits_final(self) {
@@ -193,7 +183,6 @@ proof fn Event.keeps_exhibits_final(self) {
   @starts_soundly()
   @moves_forward()
   @keeps_holdings_sound()
-  @keeps_order_sound()
   @keeps_tally_true()
   spec history = @after.history
   if history.green_count == @before.history.green_count {
@@ -218,7 +207,6 @@ proof fn Event.keeps_its_office_sound(self) {
   @starts_soundly()
   @keeps_order_sound()
   @keeps_exhibits_final()
-  @keeps_tally_true()
   spec number = @after.group.number
   prove every member in @after.group.members {
     if member == @after.id or (@after.is_leader() and not @after.awaited.has(member)) {
@@ -226,7 +214,6 @@ proof fn Event.keeps_its_office_sound(self) {
     }
   } by {
     @covers(member)
-    lasting.cover_lasts(@now(), @now(), base(@before, @heard), @after.history, member, number)
   }
 }
 
@@ -234,17 +221,6 @@ proof fn truthful_message_is_sound(world: World, office: Office, message: Messag
   require office.id < world.offices.size, identical(world.offices[office.id], office)
   require world.is_sound_office(office), stands_behind(office, message)
   claim world.is_sound_message(message)
-
-  if message.body is :notice(:merged(history)) {
-    prove history.green().is_prefix_of(office.history.green())
-    prove every number in 0..=history.era {
-      if world.is_final_in(office.history.green(), number) {
-        world.is_final_in(history.green(), number)
-      }
-    }
-
-    prove world.is_final_by(history.green(), history.era)
-  }
 }
 
 pub proof fn Event.keeps_world_sound(self) {

@@ -41,10 +41,6 @@ pub proof fn finality_lasts(
 ) {
   require leads_to(past, now), past.is_final_by(exhibits, era), era <= later_era
   claim now.is_final_by(exhibits, later_era)
-
-  prove every number in 0..=era {
-    if past.is_final_in(exhibits, number) { now.is_final_in(exhibits, number) }
-  }
 }
 
 pub proof fn order_stays_sound(
@@ -57,19 +53,12 @@ pub proof fn order_stays_sound(
   require leads_to(past, now), past.is_sound_order(order, era), order.is_prefix_of(longer)
   require longer == order or longer.is_prefix_of(now.proposal(era))
   claim now.is_sound_order(longer, era)
-
-  prove every earlier in 0..era {
-    if past.is_majority(earlier) { now.succeeds(longer, earlier) }
-  } by {
-    succession_lasts(past, now, order, longer, earlier)
-  }
 }
 
 pub proof fn history_stays_sound(past: World, now: World, history: History) {
   require leads_to(past, now), past.is_sound_history(history)
   claim now.is_sound_history(history)
 
-  order_stays_sound(past, now, history.order, history.order, history.era)
   finality_lasts(past, now, history.green(), history.era, history.era)
 }
 
@@ -89,13 +78,9 @@ pub proof fn message_stays_sound(past: World, now: World, message: Message) {
   require leads_to(past, now), past.is_sound_message(message)
   claim now.is_sound_message(message)
 
-  match message.body {
-    :request(:report(history)) => {
-      history_stays_sound(past, now, history)
-      cover_lasts(past, now, history, history, message.from, message.group)
-    }
-    :notice(:merged(history)) => history_stays_sound(past, now, history)
-    else => {}
+  // Only these two carry a history.
+  if message.body is :request(:report(history)) | :notice(:merged(history)) {
+    history_stays_sound(past, now, history)
   }
 }
 
@@ -110,7 +95,5 @@ pub proof fn office_stays_sound(past: World, now: World, office: Office) {
     if past.covers(office.history, member, office.group.number) {
       now.covers(office.history, member, office.group.number)
     }
-  } by {
-    cover_lasts(past, now, office.history, office.history, member, office.group.number)
   }
 }

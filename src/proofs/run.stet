@@ -4,7 +4,6 @@ import ../group { Group }
 import ../office { Message }
 import ./event { Event }
 import ./lasting
-import ./step { offered }
 import ./world { World }
 
 // Any message that was ever sent may yet arrive, so they all have to stay sound.
@@ -24,12 +23,6 @@ pub proof fn begins(world: World) {
   }
 
   claim world.is_sound()
-
-  prove world.is_final_in([], 0)
-  prove world.is_final_by([], 0)
-  prove every office in world.offices { world.is_sound_office(office) } by {
-    prove every member in office.group.members { world.covers(office.history, member, 0) }
-  }
 }
 
 proof fn messages_stay_sound(past: World, now: World, sent: [Message]) {
@@ -47,9 +40,6 @@ pub proof fn gains_group(past: World, sent: [Message], group: Group) {
   spec now = World { ..past, groups: past.groups + [group] }
   claim is_sound_run(now, sent)
 
-  prove every id: Size { past.held(group.number, id).size == 0 }
-  prove lasting.leads_to(past, now)
-  prove now.has_sound_holdings()
   messages_stay_sound(past, now, sent)
   prove every office in past.offices { now.is_sound_office(office) } by {
     lasting.office_stays_sound(past, now, office)
@@ -67,7 +57,6 @@ proof fn soundness_gives_agreement(world: World) {
       }
     }
   } by {
-    prove world.is_sound_office(a) and world.is_sound_office(b)
     world.histories_agree(a.history, b.history)
   }
 }
@@ -87,9 +76,7 @@ proof fn minority_only_learns(event: Event) {
     if green.size == event.before.history.green_count {
       prove green.is_prefix_of(event.before.history.green())
     } else if event.heard is some(message) {
-      prove offered(event.before, event.heard) is some(theirs) and theirs.green() == green
-      prove green.size <= event.past.offices[message.from].history.green_count
-      prove green.is_prefix_of(now.offices[message.from].history.green())
+      // A minority's only other source is a history, whose sender had all of its exhibits.
       prove green.is_prefix_of(event.past.offices[message.from].history.green())
     }
   }

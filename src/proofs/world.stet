@@ -136,30 +136,10 @@ pub spec fn World.is_sound(self) -> Bool {
     and every office in @offices { @is_sound_office(office) }
 }
 
-// Final places are in the order of any history that isn't behind the one that has them.
-proof fn World.exhibits_carry_over(self, behind: History, ahead: History) {
-  require @is_sound_history(behind), @is_sound_history(ahead), not behind.is_ahead_of(ahead)
-  claim behind.green().is_prefix_of(ahead.order)
-
-  if behind.era < ahead.era {
-    prove every number in 0..=behind.era {
-      if @is_final_in(behind.green(), number) { behind.green().is_prefix_of(ahead.order) }
-    } by {
-      prove @succeeds(ahead.order, number)
-    }
-  }
-}
-
 pub proof fn World.histories_agree(self, ours: History, theirs: History) {
   require @is_sound_history(ours), @is_sound_history(theirs)
   claim ours.agrees_with(theirs)
   claim if ours.green_count <= theirs.green_count { ours.green().is_prefix_of(theirs.green()) }
-
-  if theirs.is_ahead_of(ours) {
-    @exhibits_carry_over(ours, theirs)
-  } else {
-    @exhibits_carry_over(theirs, ours)
-  }
 }
 
 // What an office takes on trust is true.
