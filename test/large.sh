@@ -1,0 +1,34 @@
+#!/bin/sh
+# Runs large inquiries through the built program, $PROGRAM.
+set -eu
+
+# Checks a transcript of five offices: each turned exhibits 1 to $2 green in order, all agreed on
+# every number, and no entry got two.
+expect_exhibits() {
+  awk -v expected="$2" '
+    $3 == "->" && $4 == "green" {
+      number = $6 + 0
+      if (number != ++count[$1]) bad = 1
+      if (!(number in entry)) { if (numbered[$7]++) bad = 1; entry[number] = $7 }
+      if (entry[number] != $7) bad = 1
+    }
+    END {
+      for (office in count) if (count[office] == expected) complete++
+      exit bad || complete != 5
+    }
+  ' "$1"
+}
+
+# Every office works alone on a backlog, and then they all meet.
+awk 'BEGIN {
+  print "offices o0 o1 o2 o3 o4"
+  for (i = 0; i < 5; i++) print "split o" i
+  for (i = 0; i < 100000; i++) print "register o" (i % 5) " Document " i
+  print "join"
+  print "settle"
+}' | "$PROGRAM" > backlog
+expect_exhibits backlog 100000
+
+# The connections change about two thousand times.
+"$PROGRAM" --random 1 --entries 3000 > stormy
+expect_exhibits stormy 3000
