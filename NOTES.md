@@ -18,3 +18,16 @@
 5. An office always accepts an entry and never forgets one, and a color never goes backward.
 6. If a majority stays connected, every entry that its members know of turns green at all of them.
 7. Every change of color is printed, once.
+
+## Other rules
+- A color is one office's view, so an entry can be green at one office and yellow at another.
+- An office that first hears of an entry as yellow or green skips the earlier colors.
+- A group's leader is its member that comes first on the `offices` line.
+- Members of a minority pass their red and yellow entries to each other too.
+- Waiting entries of one color are placed in the order that the leader heard of them.
+- A member that's left out of every `step` holds up its group, until it's stepped or split off.
+- A `split` or a `join` that leaves a group's members as they were doesn't interrupt it.
+- An entry is named by its office and a count, as in `north/2`. Two with one title are two entries.
+- An office's name is one word, and its case matters. Runs of spaces in a title become one space,
+  and control characters are printed as U+FFFD.
+- Each line of a script runs as it's read, and nothing is settled at the end unless it says so.
