@@ -22,6 +22,8 @@
 ## Other rules
 - A color is one office's view, so an entry can be green at one office and yellow at another.
 - An office that first hears of an entry as yellow or green skips the earlier colors.
+- A group that splits again before its exchange is over has ordered nothing, so its red entries
+  stay red.
 - A group's leader is its member that comes first on the `offices` line.
 - Members of a minority pass their red and yellow entries to each other too.
 - Waiting entries of one color are placed in the order that the leader heard of them.

@@ -27,6 +27,7 @@ a's yellow entry is numbered ahead of c's red one, which was registered first:
     > offices a b c
     > split c
       majority: a b | minority: c
+    > settle
     > register c Letter
       c     new -> red     c/1 Letter
     > register a Map
