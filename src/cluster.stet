@@ -2,8 +2,9 @@
 // a group, and each may hear of it late or never. A message that was sent may reach any office at
 // any time, as often as the caller likes. The claims on Cluster hold through all of that.
 import ./group { Group }
-import ./history { OfficeId }
+import ./history { Change, OfficeId }
 import ./office { Message, Office, Output }
+import ./proofs/changes { is_exact }
 import ./proofs/event { Event }
 import ./proofs/run { is_sound_run }
 import ./proofs/world { Holdings, World }
@@ -49,6 +50,22 @@ pub spec fn only_majorities_assign(before: [Office], after: [Office]) -> Bool {
   }
 }
 
+// **Changes.** Only one office has acted, and these are exactly its changes of color.
+pub spec fn reports_exactly(
+  before: [Office],
+  after: [Office],
+  actor: OfficeId,
+  changes: [Change],
+) -> Bool {
+  after.size == before.size and every id, office in after {
+    if id == actor {
+      is_exact(changes, before[id].history.colors, office.history.colors)
+    } else {
+      identical(office, before[id])
+    }
+  }
+}
+
 pub spec fn Cluster.has_sent(self, message: Message) -> Bool {
   any earlier in @sent { identical(earlier, message) }
 }
@@ -80,6 +97,7 @@ pub fn Cluster.announce(edit self, members: [OfficeId]) -> Size {
 pub fn Cluster.notify(edit self, id: OfficeId, number: Size) -> Output {
   require id < @offices.size, number < @groups.size, @groups[number].members.has(id)
   claim identical(@sent, old @sent + result.messages)
+  claim reports_exactly(old @offices, @offices, id, result.changes)
 
   spec past = @world()
   var out = Output {}
@@ -94,6 +112,7 @@ pub fn Cluster.notify(edit self, id: OfficeId, number: Size) -> Output {
 pub fn Cluster.register(edit self, id: OfficeId, title: Str) -> Output {
   require id < @offices.size
   claim identical(@sent, old @sent + result.messages)
+  claim reports_exactly(old @offices, @offices, id, result.changes)
 
   spec past = @world()
   var out = Output {}
@@ -109,6 +128,7 @@ pub fn Cluster.deliver(edit self, id: OfficeId, message: Message) -> Output {
   require id < @offices.size
   proved require @has_sent(message)
   claim identical(@sent, old @sent + result.messages)
+  claim reports_exactly(old @offices, @offices, id, result.changes)
 
   spec past = @world()
   proof past.messages_are_trustworthy(@offices[id], message)

@@ -1,4 +1,5 @@
 // What one office knows: every entry's color, and the order that majorities have put them in.
+import ./proofs/changes { stays_exact }
 
 // An office's position in the list of all offices.
 pub type OfficeId = Size
@@ -73,6 +74,8 @@ pub spec fn History.agrees_with(self, other: History) -> Bool {
 
 // Every change of color goes through here, so each is reported, and none goes backward.
 fn paint(edit colors: Map<Entry, Color>, entry: Entry, color: Color, edit changes: List<Change>) {
+  claim stays_exact(old changes, old colors, changes, colors)
+
   from = colors.get(entry)
   if progress(color) <= progress(from) { return }
   changes.push(Change { entry, from, to: color })
@@ -91,6 +94,7 @@ fn paint_green(
     colors.get(exhibits[at]) is not some(:green(_))
   }
 
+  claim stays_exact(old changes, old colors, changes, colors)
   claim every at in start..exhibits.size { colors.get(exhibits[at]) == :green(at + 1) }
   claim every entry: Entry {
     colors.get(entry) == (old colors).get(entry)
@@ -98,6 +102,7 @@ fn paint_green(
   }
 
   for at in start..exhibits.size {
+    invariant stays_exact(old changes, old colors, changes, colors)
     invariant every done in start..at { colors.get(exhibits[done]) == :green(done + 1) }
     invariant every entry: Entry {
       colors.get(entry) == (old colors).get(entry)
@@ -114,11 +119,14 @@ fn paint_pending(
   theirs: Map<Entry, Color>,
   edit changes: List<Change>,
 ) {
+  claim stays_exact(old changes, old colors, changes, colors)
   claim every entry: Entry {
     colors.get(entry) == with_pending((old colors).get(entry), theirs.get(entry))
   }
 
   for entry, color in theirs {
+    invariant stays_exact(old changes, old colors, changes, colors)
+
     if color is not :green(_) { paint(edit colors, entry, color, edit changes) }
   }
 }
@@ -135,6 +143,7 @@ pub fn History.green(self) -> [Entry] { @order[..@green_count] }
 // Adds the entry as red, unless it's known already.
 pub fn History.learn(edit self, entry: Entry, edit changes: List<Change>) {
   claim @keeps(old self) and @colors.has(entry)
+  claim stays_exact(old changes, old @colors, changes, @colors)
 
   paint(edit @colors, entry, :red, edit changes)
 }
@@ -143,6 +152,7 @@ pub fn History.learn(edit self, entry: Entry, edit changes: List<Change>) {
 pub fn History.place(edit self, entry: Entry, edit changes: List<Change>) {
   proved require not @order.has(entry)
   claim @keeps(old self) and @order == old @order + [entry]
+  claim stays_exact(old changes, old @colors, changes, @colors)
 
   @learn(entry, edit changes)
   @order.push(entry)
@@ -152,6 +162,7 @@ pub fn History.place(edit self, entry: Entry, edit changes: List<Change>) {
 pub fn History.finalize(edit self, count: Size, edit changes: List<Change>) {
   proved require count <= @order.size
   claim @keeps(old self) and @green_count == max(old @green_count, count)
+  claim stays_exact(old changes, old @colors, changes, @colors)
   claim if (old self).places_all_with_yellow_first() { @places_all_with_yellow_first() }
 
   paint_green(edit @colors, @order[..count], @green_count, edit changes)
@@ -161,6 +172,7 @@ pub fn History.finalize(edit self, count: Size, edit changes: List<Change>) {
 // The office has left its group, and can't tell which of the proposed places became final.
 pub fn History.interrupt(edit self, edit changes: List<Change>) {
   claim @keeps(old self) and @is_interrupted()
+  claim stays_exact(old changes, old @colors, changes, @colors)
 
   // Only an entry that was being ordered turns yellow.
   claim every entry: Entry {
@@ -168,6 +180,7 @@ pub fn History.interrupt(edit self, edit changes: List<Change>) {
   }
 
   for at in @green_count..@order.size {
+    invariant stays_exact(old changes, old @colors, changes, @colors)
     invariant every done in 0..at { progress(@colors.get(@order[done])) >= progress(:yellow) }
     invariant every entry: Entry {
       @colors.get(entry) == (old @colors).get(entry)
@@ -191,6 +204,7 @@ pub fn History.is_ahead_of(self, other: History) -> Bool {
 pub fn History.merge(edit self, other: History, edit changes: List<Change>) {
   proved require @agrees_with(other)
   claim @keeps(old self) and @keeps(other)
+  claim stays_exact(old changes, old @colors, changes, @colors)
   claim @green_count == max(old @green_count, other.green_count)
   claim @era == max(old @era, other.era)
   claim @order == if other.is_ahead_of(old self) { other.order } else { old @order }

@@ -1,4 +1,5 @@
 // These tests run the real main on a simulated machine.
+import random
 import server/scenarios { CommandResult, run_command }
 
 fn with_tool(scene: fn()) {
@@ -151,4 +152,66 @@ test "options that don't go together are refused" with scenarios {
     result = run_command(arguments)
     expect result.exit_code == 2 and result.stdout == ""
   })
+}
+
+// Makes up a script for offices a to d, which shows their lists after every command.
+fn watched_script(seed: u32) -> Text {
+  var rng = random.new(seed), text = "offices a b c d\n"
+  offices: List<Text> = ["a", "b", "c", "d"]
+  for line in 0..40 {
+    names = rng.sample(offices, 1 + rng.below(4))
+    text.add(match rng.below(10) {
+      0..=2 => "register {names[0]} Title{line}"
+      3 => "split {names.join(" ")}"
+      4 => "join {names.join(" ")}"
+      5 => "settle"
+      else => "step {names.join(" ")}"
+    })
+
+    text.add("\nshow\n")
+  }
+
+  text
+}
+
+// Each office's entries, as in "a/1 Map", with their colors, as in "red" or "green exhibit 1:".
+type Lists = Map<(Text, Text), Text>
+
+// Takes "COLOR [exhibit N:] OFFICE/N TITLE" apart, into the entry and the rest.
+fn entry_and_color(words: [Text]) -> (Text, Text) {
+  (words.last_items(2).join(" "), words[..words.size - 2].join(" "))
+}
+
+test "the printed changes add up to what `show` prints" (seed: u32) with scenarios {
+  var transcript = ""
+  with_tool(() => {
+    transcript = run_command("", input: watched_script(seed)).stdout
+  })
+
+  var followed = Lists(), show_count = 0
+  for block in transcript.split_text("\n> ") {
+    lines: List<List<Text>> = block.lines().map(line => line.words().map(word => copy word))
+    var shown = Lists(), heading = ""
+    for words in lines[1..] {
+      match words {
+        [office, from, "->", ..] => {
+          (entry, color) = entry_and_color(words[3..])
+          expect from == (followed.get((office, entry)) else "new") and from != words[3]
+          followed[(office, entry)] = color
+        }
+        ["red" | "yellow" | "green", ..] => {
+          (entry, color) = entry_and_color(words)
+          expect shown.put((heading, entry), color) is none
+        }
+        else => heading = words[0].trim_suffix(":")
+      }
+    }
+
+    if lines[0] == ["show"] {
+      expect shown == followed
+      show_count += 1
+    }
+  }
+
+  expect show_count == 40
 }

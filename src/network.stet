@@ -1,10 +1,9 @@
 // The simulated network. The offices are divided into groups, and hear at once when theirs changes.
 // Messages within a group arrive in order, and those on a link that's cut are lost.
-import ./cluster { Cluster }
-import ./history { Change, OfficeId }
-import ./office { Message, Output }
-
-pub data Event { office: OfficeId, change: Change }
+import ./cluster { Cluster, reports_exactly }
+import ./events { Event, record, stays_on_record }
+import ./history { OfficeId }
+import ./office { Message, Office, Output }
 
 pub type Network {
   pub readonly cluster: Cluster,
@@ -27,6 +26,8 @@ pub fn Network.new(office_count: Size) -> Network {
 pub fn Network.everyone(self) -> List<OfficeId> { List.filled_by(@inboxes.size, id => id) }
 
 pub fn Network.register(edit self, id: OfficeId, title: Str, edit events: List<Event>) {
+  claim stays_on_record(old events, old @cluster.offices, events, @cluster.offices)
+
   @dispatch(id, @cluster.register(id, title), edit events)
 }
 
@@ -34,10 +35,13 @@ pub fn Network.register(edit self, id: OfficeId, title: Str, edit events: List<E
 // together, and a group whose members don't change is undisturbed.
 pub fn Network.split(edit self, ids: [OfficeId], edit events: List<Event>) {
   require not ids.is_empty()
+  claim stays_on_record(old events, old @cluster.offices, events, @cluster.offices)
 
   leaving = Set.of(ids)
   if @cluster.offices[ids[0]].group.members == leaving { return }
   for number in Set.of(ids.map(id => @cluster.offices[id].group.number)) {
+    invariant stays_on_record(old events, old @cluster.offices, events, @cluster.offices)
+
     staying = @cluster.groups[number].members.difference(leaving)
     if not staying.is_empty() { @connect(staying, edit events) }
   }
@@ -48,6 +52,7 @@ pub fn Network.split(edit self, ids: [OfficeId], edit events: List<Event>) {
 // Makes one group out of the groups that these offices are in.
 pub fn Network.join(edit self, ids: [OfficeId], edit events: List<Event>) {
   require not ids.is_empty()
+  claim stays_on_record(old events, old @cluster.offices, events, @cluster.offices)
 
   var members = Set<OfficeId>()
   for id in ids {
@@ -59,27 +64,47 @@ pub fn Network.join(edit self, ids: [OfficeId], edit events: List<Event>) {
 
 // Each of these offices reads the messages that are waiting for it. Answers wait for a later step.
 pub fn Network.step(edit self, ids: [OfficeId], edit events: List<Event>) {
+  claim stays_on_record(old events, old @cluster.offices, events, @cluster.offices)
+
   waiting = Map.of(ids, id => (id, @inboxes[id].size))
   for id, count in waiting {
-    for _ in 0..count { @deliver_next(id, edit events) }
+    invariant stays_on_record(old events, old @cluster.offices, events, @cluster.offices)
+
+    for _ in 0..count {
+      invariant stays_on_record(old events, old @cluster.offices, events, @cluster.offices)
+
+      @deliver_next(id, edit events)
+    }
   }
 }
 
 // Steps until no message is left.
 pub fn Network.settle(edit self, edit events: List<Event>) {
-  while @inboxes.any(inbox => not inbox.is_empty()) { @step(@everyone(), edit events) }
+  claim stays_on_record(old events, old @cluster.offices, events, @cluster.offices)
+
+  while @inboxes.any(inbox => not inbox.is_empty()) {
+    invariant stays_on_record(old events, old @cluster.offices, events, @cluster.offices)
+
+    @step(@everyone(), edit events)
+  }
 }
 
 fn Network.deliver_next(edit self, id: OfficeId, edit events: List<Event>) {
+  claim stays_on_record(old events, old @cluster.offices, events, @cluster.offices)
+
   message = @inboxes[id].pop_front() else panic("only a change of group loses messages")
   @dispatch(id, @cluster.deliver(id, message.value), edit events)
 }
 
 // The member that's first in the list of offices leads.
 fn Network.connect(edit self, members: Set<OfficeId>, edit events: List<Event>) {
+  claim stays_on_record(old events, old @cluster.offices, events, @cluster.offices)
+
   ids = members.keys().sorted()
   number = @cluster.announce(ids)
   for id in ids {
+    invariant stays_on_record(old events, old @cluster.offices, events, @cluster.offices)
+
     @inboxes[id].retain(message => members.has(message.from))
     @dispatch(id, @cluster.notify(id, number), edit events)
   }
@@ -88,8 +113,14 @@ fn Network.connect(edit self, members: Set<OfficeId>, edit events: List<Event>) 
 // Records an office's changes, and puts its messages on their way.
 fn Network.dispatch(edit self, id: OfficeId, take out: Output, edit events: List<Event>) {
   proved require every message in out.messages { @cluster.has_sent(message) }
+  claim identical(@cluster, old @cluster)
+  claim every before: List<Office> {
+    if reports_exactly(before, @cluster.offices, id, (old out).changes) {
+      stays_on_record(old events, before, events, @cluster.offices)
+    }
+  }
 
-  for change in take out.changes { events.push(Event { office: id, change }) }
+  record(id, take out.changes, edit events)
   for message in take out.messages { @post(Frozen.of(message)) }
 }
 

@@ -6,6 +6,7 @@
 // stored it. A minority just passes its entries around, as red.
 import ./group { Group }
 import ./history { Change, Entry, History, OfficeId }
+import ./proofs/changes { is_exact }
 import ./proofs/step { is_step }
 
 // What a member tells its leader.
@@ -26,6 +27,8 @@ pub data Message { from: OfficeId, group: Size, body: Body }
 
 // What an office did in answer to one event.
 pub data Output { messages: List<Message> = [], changes: List<Change> = [] }
+
+spec fn Output.is_empty(self) -> Bool { @messages.is_empty() and @changes.is_empty() }
 
 pub type Office {
   pub readonly id: OfficeId,
@@ -71,7 +74,8 @@ pub fn Office.is_ordering(self) -> Bool { @history.era == @group.number }
 
 // Accepts a new entry, whoever is in reach.
 pub fn Office.register(edit self, title: Str, edit out: Output) {
-  proved require out.messages.is_empty()
+  proved require out.is_empty()
+  claim is_exact(out.changes, old @history.colors, @history.colors)
   claim is_step(old self, none, self, out.messages)
   claim @group.number == (old self).group.number
 
@@ -91,7 +95,8 @@ pub fn Office.register(edit self, title: Str, edit out: Output) {
 // The office's connections have changed. Word of an earlier change than the last is ignored.
 pub fn Office.join(edit self, group: Group, edit out: Output) {
   proved require group.members.has(@id)
-  proved require out.messages.is_empty()
+  proved require out.is_empty()
+  claim is_exact(out.changes, old @history.colors, @history.colors)
   claim is_step(old self, none, self, out.messages)
   claim @group.number == (old self).group.number or identical(@group, group)
 
@@ -112,7 +117,8 @@ pub fn Office.join(edit self, group: Group, edit out: Output) {
 // back: once an office has reported its history, it stores nothing more for an earlier group.
 pub fn Office.receive(edit self, message: Message, edit out: Output) {
   proved require if message.group == @group.number { @can_trust(message.body) }
-  proved require out.messages.is_empty()
+  proved require out.is_empty()
+  claim is_exact(out.changes, old @history.colors, @history.colors)
   claim is_step(old self, message, self, out.messages)
 
   if message.group != @group.number { return }
@@ -123,7 +129,8 @@ pub fn Office.receive(edit self, message: Message, edit out: Output) {
 }
 
 fn Office.lead(edit self, from: OfficeId, request: Request, edit out: Output) {
-  proved require @is_leader() and @can_trust(:request(request)) and out.messages.is_empty()
+  proved require @is_leader() and @can_trust(:request(request)) and out.is_empty()
+  claim is_exact(out.changes, old @history.colors, @history.colors)
   claim is_step(
     old self,
     Message { from, group: @group.number, body: :request(request) },

@@ -1,8 +1,10 @@
 // Carries out a script's commands on the network, and words what happens.
+import ./events { Event, changes_at }
 import ./group { Group }
 import ./history { Color, Entry }
-import ./network { Event, Network }
-import ./script { Roster }
+import ./network { Network }
+import ./proofs/changes { is_exact }
+import ./script { Command, Roster }
 
 pub type Simulator { roster: Roster, network: Network, name_width: Size }
 
@@ -17,7 +19,35 @@ pub fn Simulator.new(words: [Text]) -> Simulator {
 
 // Carries out one of the later lines, and returns the lines to print below it.
 pub fn Simulator.run(edit self, words: [Text]) -> List<Text> {
+  // Each event has one line, and only a list of the groups comes before them.
+  claim if succeeds {
+    Simulator.carry_out.calls.size == 1
+      and every Simulator.carry_out(_, command) returned events {
+        start = if command is :split(_) | :join(_) { 1 } else { 0 }
+        command is :show
+          or (result.size == start + events.size
+            and every at, event in events { result[start + at] == @describe_event(event) })
+      }
+  }
+
   command = @roster.parse_command(words)
+  changes = @carry_out(command).map(event => @describe_event(event))
+  match command {
+    :split(_) | :join(_) => [@describe_groups()] + changes
+    :show => @lists()
+    :register(_, _) | :step(_) | :settle => changes
+  }
+}
+
+fn Simulator.carry_out(edit self, command: Command) -> List<Event> {
+  // **Changes.** The events are exactly each office's changes of color, in order.
+  claim every id, office in @network.cluster.offices {
+    before = (old @network).cluster.offices[id]
+    is_exact(changes_at(result, id), before.history.colors, office.history.colors)
+  }
+
+  claim if command is :show { result.is_empty() }
+
   var events = List<Event>()
   match command {
     :register(id, title) => @network.register(id, title, edit events)
@@ -25,11 +55,10 @@ pub fn Simulator.run(edit self, words: [Text]) -> List<Text> {
     :join(ids) => @network.join(ids, edit events)
     :step(ids) => @network.step(ids, edit events)
     :settle => @network.settle(edit events)
-    :show => return @lists()
+    :show => {}
   }
 
-  changes = events.map(event => @describe_event(event))
-  if command is :split(_) | :join(_) { [@describe_groups()] + changes } else { changes }
+  events
 }
 
 table color_name(color: Color?) -> Str {

@@ -1,0 +1,43 @@
+// The record of every office's changes of color, which is what the user is shown.
+import ./history { Change, OfficeId }
+import ./office { Office }
+import ./proofs/changes { stays_exact }
+
+pub data Event { office: OfficeId, change: Change }
+
+pub spec fn changes_at(events: [Event], id: OfficeId) -> [Change] {
+  events.filter(event => event.office == id).map(event => event.change)
+}
+
+// Each office's events were exact up to `before`, and those that were added keep them so.
+pub spec fn stays_on_record(
+  earlier: [Event],
+  before: [Office],
+  events: [Event],
+  after: [Office],
+) -> Bool {
+  after.size == before.size and every id in 0..after.size {
+    stays_exact(
+      changes_at(earlier, id),
+      before[id].history.colors,
+      changes_at(events, id),
+      after[id].history.colors,
+    )
+  }
+}
+
+pub fn record(id: OfficeId, take changes: List<Change>, edit events: List<Event>) {
+  claim every other: OfficeId {
+    added = if other == id { old changes } else { [] }
+    changes_at(events, other) == changes_at(old events, other) + added
+  }
+
+  for at, change in take changes {
+    invariant every other: OfficeId {
+      added = if other == id { (old changes)[..at] } else { [] }
+      changes_at(events, other) == changes_at(old events, other) + added
+    }
+
+    events.push(Event { office: id, change })
+  }
+}
