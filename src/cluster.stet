@@ -33,6 +33,9 @@ pub type Cluster {
   // **Minorities.** An office in a minority gains only exhibits that some office already had.
   claim every method { only_majorities_assign(old @offices, @offices) }
 
+  // **Origins.** Every entry was registered by the office that it names, with its serial and title.
+  claim all_are_registered(@offices)
+
 pub spec fn all_agree(offices: [Office]) -> Bool {
   every a in offices {
     every b in offices {
@@ -47,6 +50,14 @@ pub spec fn only_majorities_assign(before: [Office], after: [Office]) -> Bool {
   every office in after {
     2 * office.group.members.size > after.size
       or any source in before { office.history.green().is_prefix_of(source.history.green()) }
+  }
+}
+
+pub spec fn all_are_registered(offices: [Office]) -> Bool {
+  every office in offices {
+    every entry, _ in office.history.colors {
+      entry.origin < offices.size and offices[entry.origin].has_registered(entry)
+    }
   }
 }
 

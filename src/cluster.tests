@@ -6,7 +6,7 @@ import ./history { Change, Color, Entry }
 type Witness {
   seen: List<Map<Entry, Color>>,  // by office
   exhibits: List<Entry> = [],
-  registered: List<Int>,  // by office
+  titles: List<List<Text>>,  // by office
 }
 
 fn Witness.observe(edit self, id: OfficeId, change: Change, is_in_majority: Bool) {
@@ -15,7 +15,7 @@ fn Witness.observe(edit self, id: OfficeId, change: Change, is_in_majority: Bool
   expect (change.from, change.to) is (none, _)
     | (some(:red), :yellow | :green(_))
     | (some(:yellow), :green(_))
-  expect 1 <= entry.serial <= @registered[entry.origin]
+  expect @titles[entry.origin].get(entry.serial - 1) == entry.title
   @seen[id][entry] = change.to
 
   :green(number) = change.to else return
@@ -31,7 +31,7 @@ fn Witness.observe(edit self, id: OfficeId, change: Change, is_in_majority: Bool
 type Run { cluster: Cluster, witness: Witness, sent: List<Message> = [] }
 
 fn Run.new(count: Size) -> Run {
-  witness = Witness { seen: List.filled(count, Map()), registered: List.filled(count, 0) }
+  witness = Witness { seen: List.filled(count, Map()), titles: List.filled(count, []) }
   Run { cluster: Cluster(count), witness }
 }
 
@@ -48,8 +48,9 @@ fn Run.record(edit self, id: OfficeId, out: Output) {
 }
 
 fn Run.register(edit self, id: OfficeId) {
-  @witness.registered[id] += 1
-  @record(id, @cluster.register(id, "evidence"))
+  title = "evidence {@sent.size % 3}"  // Some titles are used twice.
+  @witness.titles[id].push(title)
+  @record(id, @cluster.register(id, title))
 }
 
 // Gives each message from `start` on, and the answers to it, to the offices that `hears` picks.
@@ -99,6 +100,6 @@ test "the rules hold on a hostile network, and all is numbered once it heals" (
   number = run.cluster.announce(List.filled_by(count, id => id))
   for id in 0..count { run.record(id, run.cluster.notify(id, number)) }
   run.spread(start, () => true)
-  expect run.witness.exhibits.size == run.witness.registered.sum()
+  expect run.witness.exhibits.size == run.witness.titles.sum(titles => titles.size)
   for office in run.cluster.offices { expect office.history.green() == run.witness.exhibits }
 }

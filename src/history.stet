@@ -36,7 +36,7 @@ pub type History {
     if color is :green(number) { 1 <= number <= @green_count and @order[number - 1] == entry }
   }
 
-table progress(color: Color?) -> Int {
+pub table progress(color: Color?) -> Int {
   none            => 0
   some(:red)      => 1
   some(:yellow)   => 2

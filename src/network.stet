@@ -16,6 +16,17 @@ pub type Network {
     every message in inbox { @cluster.has_sent(message.value) }
   }
 
+// Nothing has been registered since `earlier`, and every change of color has been recorded.
+pub spec fn Network.carries_on(
+  self,
+  earlier: Network,
+  earlier_events: [Event],
+  events: [Event],
+) -> Bool {
+  stays_on_record(earlier_events, earlier.cluster.offices, events, @cluster.offices)
+    and every id, office in @cluster.offices { office.titles == earlier.cluster.offices[id].titles }
+}
+
 // The offices start out connected.
 pub fn Network.new(office_count: Size) -> Network {
   require office_count > 0
@@ -27,6 +38,9 @@ pub fn Network.everyone(self) -> List<OfficeId> { List.filled_by(@inboxes.size, 
 
 pub fn Network.register(edit self, id: OfficeId, title: Str, edit events: List<Event>) {
   claim stays_on_record(old events, old @cluster.offices, events, @cluster.offices)
+  claim every other, office in @cluster.offices {
+    office.titles == (old @cluster).offices[other].titles + if other == id { [title] } else { [] }
+  }
 
   @dispatch(id, @cluster.register(id, title), edit events)
 }
@@ -35,12 +49,12 @@ pub fn Network.register(edit self, id: OfficeId, title: Str, edit events: List<E
 // together, and a group whose members don't change is undisturbed.
 pub fn Network.split(edit self, ids: [OfficeId], edit events: List<Event>) {
   require not ids.is_empty()
-  claim stays_on_record(old events, old @cluster.offices, events, @cluster.offices)
+  claim @carries_on(old self, old events, events)
 
   leaving = Set.of(ids)
   if @cluster.offices[ids[0]].group.members == leaving { return }
   for number in Set.of(ids.map(id => @cluster.offices[id].group.number)) {
-    invariant stays_on_record(old events, old @cluster.offices, events, @cluster.offices)
+    invariant @carries_on(old self, old events, events)
 
     staying = @cluster.groups[number].members.difference(leaving)
     if not staying.is_empty() { @connect(staying, edit events) }
@@ -52,7 +66,7 @@ pub fn Network.split(edit self, ids: [OfficeId], edit events: List<Event>) {
 // Makes one group out of the groups that these offices are in.
 pub fn Network.join(edit self, ids: [OfficeId], edit events: List<Event>) {
   require not ids.is_empty()
-  claim stays_on_record(old events, old @cluster.offices, events, @cluster.offices)
+  claim @carries_on(old self, old events, events)
 
   var members = Set<OfficeId>()
   for id in ids {
@@ -64,14 +78,14 @@ pub fn Network.join(edit self, ids: [OfficeId], edit events: List<Event>) {
 
 // Each of these offices reads the messages that are waiting for it. Answers wait for a later step.
 pub fn Network.step(edit self, ids: [OfficeId], edit events: List<Event>) {
-  claim stays_on_record(old events, old @cluster.offices, events, @cluster.offices)
+  claim @carries_on(old self, old events, events)
 
   waiting = Map.of(ids, id => (id, @inboxes[id].size))
   for id, count in waiting {
-    invariant stays_on_record(old events, old @cluster.offices, events, @cluster.offices)
+    invariant @carries_on(old self, old events, events)
 
     for _ in 0..count {
-      invariant stays_on_record(old events, old @cluster.offices, events, @cluster.offices)
+      invariant @carries_on(old self, old events, events)
 
       @deliver_next(id, edit events)
     }
@@ -80,17 +94,17 @@ pub fn Network.step(edit self, ids: [OfficeId], edit events: List<Event>) {
 
 // Steps until no message is left.
 pub fn Network.settle(edit self, edit events: List<Event>) {
-  claim stays_on_record(old events, old @cluster.offices, events, @cluster.offices)
+  claim @carries_on(old self, old events, events)
 
   while @inboxes.any(inbox => not inbox.is_empty()) {
-    invariant stays_on_record(old events, old @cluster.offices, events, @cluster.offices)
+    invariant @carries_on(old self, old events, events)
 
     @step(@everyone(), edit events)
   }
 }
 
 fn Network.deliver_next(edit self, id: OfficeId, edit events: List<Event>) {
-  claim stays_on_record(old events, old @cluster.offices, events, @cluster.offices)
+  claim @carries_on(old self, old events, events)
 
   message = @inboxes[id].pop_front() else panic("only a change of group loses messages")
   @dispatch(id, @cluster.deliver(id, message.value), edit events)
@@ -98,12 +112,12 @@ fn Network.deliver_next(edit self, id: OfficeId, edit events: List<Event>) {
 
 // The member that's first in the list of offices leads.
 fn Network.connect(edit self, members: Set<OfficeId>, edit events: List<Event>) {
-  claim stays_on_record(old events, old @cluster.offices, events, @cluster.offices)
+  claim @carries_on(old self, old events, events)
 
   ids = members.keys().sorted()
   number = @cluster.announce(ids)
   for id in ids {
-    invariant stays_on_record(old events, old @cluster.offices, events, @cluster.offices)
+    invariant @carries_on(old self, old events, events)
 
     @inboxes[id].retain(message => members.has(message.from))
     @dispatch(id, @cluster.notify(id, number), edit events)

@@ -5,7 +5,7 @@
 // back the merged one. A majority then orders entries, and a place is final once every member has
 // stored it. A minority just passes its entries around, as red.
 import ./group { Group }
-import ./history { Change, Entry, History, OfficeId }
+import ./history { Change, Color, Entry, History, OfficeId }
 import ./proofs/changes { is_exact }
 import ./proofs/step { is_step }
 
@@ -25,6 +25,20 @@ pub type Notice =
 pub type Body = request(Request) | notice(Notice)
 pub data Message { from: OfficeId, group: Size, body: Body }
 
+// The color that a message gives an entry, or none if it doesn't mention it.
+pub spec fn Body.color_of(self, entry: Entry) -> Color? {
+  match self {
+    :request(:report(history)) | :notice(:merged(history)) => history.colors.get(entry)
+    :request(:submit(named)) | :notice(:share(named)) | :notice(:place(_, named)) => if named
+        == entry {
+      :red
+    } else {
+      none
+    }
+    :request(:stored(_)) | :notice(:finalize(_)) => none
+  }
+}
+
 // What an office did in answer to one event.
 pub data Output { messages: List<Message> = [], changes: List<Change> = [] }
 
@@ -36,16 +50,27 @@ pub type Office {
   pub readonly history: History,
   registered: Size,
 
+  // Only the proof keeps the titles that were registered here, in order.
+  pub readonly titles: ProofOnly<List<Text>>,
+
   // A leader tracks whose reports it still needs, and how many places each other member has stored.
   pub readonly awaited: Set<OfficeId>,
   pub readonly stored: Map<OfficeId, Size>,
 }
   claim @group.members.has(@id) and @history.era <= @group.number
+  claim @titles.size == @registered
+  claim every entry: Entry {
+    if @has_registered(entry) { @history.colors.has(entry) }
+  }
 
   // A leader has no red entry in its order until the exchange is over.
   claim if @id == @group.leader {
     if @history.era == @group.number { @awaited.is_empty() } else { @history.is_interrupted() }
   }
+
+pub spec fn Office.has_registered(self, entry: Entry) -> Bool {
+  entry.origin == @id and @titles.get(entry.serial - 1) == entry.title
+}
 
 // What an office takes on trust about a message from its own group.
 pub spec fn Office.can_trust(self, body: Body) -> Bool {
@@ -64,7 +89,15 @@ pub spec fn Office.can_trust(self, body: Body) -> Bool {
 pub fn Office.new(id: OfficeId, everyone: Group) -> Office {
   proved require everyone.number == 0 and everyone.members.has(id)
 
-  Office { id, group: everyone, history: History(), registered: 0, awaited: Set(), stored: Map() }
+  Office {
+    id,
+    group: everyone,
+    history: History(),
+    registered: 0,
+    titles: proof_only([]),
+    awaited: Set(),
+    stored: Map(),
+  }
 }
 
 pub fn Office.is_leader(self) -> Bool { @id == @group.leader }
@@ -80,16 +113,19 @@ pub fn Office.register(edit self, title: Str, edit out: Output) {
   claim @group.number == (old self).group.number
 
   // The entry is accepted.
+  claim @titles == old @titles + [title]
   claim @history.colors.has(Entry { origin: @id, serial: old @registered + 1, title })
 
-  @registered += 1
-  entry = Entry { origin: @id, serial: @registered, title }
+  entry = Entry { origin: @id, serial: @registered + 1, title }
   if @is_leader() {
     @admit(entry, edit out)
   } else {
     @history.learn(entry, edit out.changes)
     @send(:request(:submit(entry)), edit out)
   }
+
+  @registered += 1
+  @titles = proof_only(@titles + [title])
 }
 
 // The office's connections have changed. Word of an earlier change than the last is ignored.
@@ -99,6 +135,7 @@ pub fn Office.join(edit self, group: Group, edit out: Output) {
   claim is_exact(out.changes, old @history.colors, @history.colors)
   claim is_step(old self, none, self, out.messages)
   claim @group.number == (old self).group.number or identical(@group, group)
+  claim @titles == old @titles
 
   if group.number <= @group.number { return }
   @history.interrupt(edit out.changes)
@@ -119,7 +156,7 @@ pub fn Office.receive(edit self, message: Message, edit out: Output) {
   proved require if message.group == @group.number { @can_trust(message.body) }
   proved require out.is_empty()
   claim is_exact(out.changes, old @history.colors, @history.colors)
-  claim is_step(old self, message, self, out.messages)
+  claim is_step(old self, message, self, out.messages) and @titles == old @titles
 
   if message.group != @group.number { return }
   match message.body {

@@ -46,6 +46,13 @@ fn Simulator.carry_out(edit self, command: Command) -> List<Event> {
     is_exact(changes_at(result, id), before.history.colors, office.history.colors)
   }
 
+  // Only `register` makes an entry, and it makes one, at that office and with that title.
+  claim every id, office in @network.cluster.offices {
+    titles = (old @network).cluster.offices[id].titles
+    office.titles
+      == if command is :register(at, title) and at == id { titles + [title] } else { titles }
+  }
+
   claim if command is :show { result.is_empty() }
 
   var events = List<Event>()

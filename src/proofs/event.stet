@@ -45,6 +45,15 @@ pub spec fn Event.is_lawful(self) -> Bool {
     and is_step(@before, @heard, @after, @sent)
 }
 
+// The message that it heard, if any, is one of these.
+pub spec fn Event.was_sent_in(self, sent: [Message]) -> Bool {
+  if @heard is some(message) {
+    any earlier in sent { identical(earlier, message) }
+  } else {
+    true
+  }
+}
+
 proof fn majorities_overlap(a: Group, b: Group) {
   require a.is_majority(), b.is_majority(), a.office_count == b.office_count
   claim any member in a.members { b.members.has(member) }

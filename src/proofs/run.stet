@@ -4,11 +4,14 @@ import ../group { Group }
 import ../office { Message }
 import ./event { Event }
 import ./lasting
+import ./origin
 import ./world { World }
 
 // Any message that was ever sent may yet arrive, so they all have to stay sound.
 pub spec fn is_sound_run(world: World, sent: [Message]) -> Bool {
-  world.is_sound() and every message in sent { world.is_sound_message(message) }
+  world.is_sound()
+    and (every message in sent { world.is_sound_message(message) })
+    and origin.holds(world.offices, sent)
 }
 
 pub proof fn begins(world: World) {
@@ -18,11 +21,11 @@ pub proof fn begins(world: World) {
     world.is_majority(0)
   require every office in world.offices {
     identical(office.group, world.groups[0])
-      and office.history.order.is_empty()
+      and office.history.colors.is_empty()
       and office.stored.is_empty()
   }
 
-  claim world.is_sound()
+  claim is_sound_run(world, [])
 }
 
 proof fn messages_stay_sound(past: World, now: World, sent: [Message]) {
@@ -83,7 +86,7 @@ proof fn minority_only_learns(event: Event) {
 }
 
 pub proof fn continues(event: Event, sent: [Message]) {
-  require is_sound_run(event.past, sent), event.is_lawful()
+  require is_sound_run(event.past, sent), event.is_lawful(), event.was_sent_in(sent)
 
   spec now = event.now()
   claim is_sound_run(now, sent + event.sent)
@@ -93,4 +96,5 @@ pub proof fn continues(event: Event, sent: [Message]) {
   messages_stay_sound(event.past, now, sent)
   soundness_gives_agreement(now)
   minority_only_learns(event)
+  origin.lasts(event, sent)
 }

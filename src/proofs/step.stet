@@ -1,12 +1,13 @@
 // What one event may do to an office, in as much detail as the rules need. Each of an office's
 // three handlers claims `is_step`, and the proof of agreement works from that.
-import ../history { History }
+import ../history { Color, Entry, History, progress }
 import ../office { Body, Message, Office }
 
 // `heard` is the message that was delivered, if that was the event.
 pub spec fn is_step(before: Office, heard: Message?, after: Office, sent: [Message]) -> Bool {
   after.id == before.id
     and after.history.keeps(before.history)
+    and is_entry_step(before, heard, after)
     and is_order_step(before, heard, after)
     and is_exchange_step(before, heard, after)
     and is_green_step(before, heard, after)
@@ -17,6 +18,20 @@ pub spec fn is_step(before: Office, heard: Message?, after: Office, sent: [Messa
 // What the message says, if it's from the office's own group.
 pub spec fn heeded(office: Office, heard: Message?) -> Body? {
   if heard is some(message) and message.group == office.group.number { message.body } else { none }
+}
+
+// The color that such a message gives the entry.
+pub spec fn told(office: Office, heard: Message?, entry: Entry) -> Color? {
+  (try heeded(office, heard)).color_of(entry)
+}
+
+// A new entry is one that the office has registered, or been told of.
+pub spec fn is_entry_step(before: Office, heard: Message?, after: Office) -> Bool {
+  before.titles.is_prefix_of(after.titles) and every entry, _ in after.history.colors {
+    before.history.colors.has(entry)
+      or after.has_registered(entry)
+      or told(before, heard, entry) is not none
+  }
 }
 
 // The history that the office merges with its own, if any.
@@ -104,16 +119,21 @@ pub spec fn is_tally_step(before: Office, heard: Message?, after: Office) -> Boo
 // The message tells the truth about its sender.
 pub spec fn stands_behind(office: Office, message: Message) -> Bool {
   history = office.history
-  message.from == office.id and message.group == office.group.number and match message.body {
-    :request(:report(reported)) =>
-      identical(reported, history) and not office.is_ordering() and history.is_interrupted()
-    :request(:stored(count)) => office.is_ordering() and count <= history.order.size
-    :notice(:merged(merged)) => merged.era == history.era
-      and merged.order == history.order
-      and merged.green_count <= history.green_count
-    :notice(:place(position, entry)) =>
-      office.is_leader() and office.is_ordering() and history.order.get(position) == entry
-    :notice(:finalize(count)) => count <= history.green_count and has_confirmed(office, count)
-    :request(:submit(_)) | :notice(:share(_)) => true
-  }
+  message.from == office.id
+    and message.group == office.group.number
+    and (every entry: Entry {
+      progress(message.body.color_of(entry)) <= progress(history.colors.get(entry))
+    })
+    and match message.body {
+      :request(:report(reported)) =>
+        identical(reported, history) and not office.is_ordering() and history.is_interrupted()
+      :request(:stored(count)) => office.is_ordering() and count <= history.order.size
+      :notice(:merged(merged)) => merged.era == history.era
+        and merged.order == history.order
+        and merged.green_count <= history.green_count
+      :notice(:place(position, entry)) =>
+        office.is_leader() and office.is_ordering() and history.order.get(position) == entry
+      :notice(:finalize(count)) => count <= history.green_count and has_confirmed(office, count)
+      :request(:submit(_)) | :notice(:share(_)) => true
+    }
 }

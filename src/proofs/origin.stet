@@ -1,0 +1,30 @@
+// Every entry was registered by the office that it names, since a message mentions only entries
+// that its sender has, and an office takes in only those that it registers or is told of.
+import ../cluster { all_are_registered }
+import ../history { Entry, progress }
+import ../office { Message, Office }
+import ./event { Event }
+
+// The sender still has every entry that the message mentions, in that color or a later one.
+pub spec fn is_backed(offices: [Office], message: Message) -> Bool {
+  opaque
+  message.from < offices.size and every entry: Entry {
+    progress(message.body.color_of(entry))
+      <= progress(offices[message.from].history.colors.get(entry))
+  }
+}
+
+pub spec fn holds(offices: [Office], sent: [Message]) -> Bool {
+  opaque
+  all_are_registered(offices) and every message in sent { is_backed(offices, message) }
+}
+
+pub proof fn lasts(event: Event, sent: [Message]) {
+  require event.is_lawful(), event.was_sent_in(sent), holds(event.past.offices, sent)
+  claim holds(event.now().offices, sent + event.sent)
+
+  spec now = event.now().offices
+  prove every message in sent { is_backed(now, message) }
+  prove every message in event.sent { is_backed(now, message) }
+  prove all_are_registered(now)
+}
