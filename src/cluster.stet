@@ -2,12 +2,13 @@
 // a group, and each may hear of it late or never. A message that was sent may reach any office at
 // any time, as often as the caller likes. The claims on Cluster hold through all of that.
 import ./group { Group }
-import ./history { Change, OfficeId }
+import ./history { Change, OfficeId, progress }
 import ./office { Message, Office, Output }
 import ./proofs/changes { is_exact }
 import ./proofs/event { Event }
 import ./proofs/run { is_sound_run }
 import ./proofs/world { Holdings, World }
+import ./proofs/yellow
 
 pub type Cluster {
   pub readonly offices: List<Office>,
@@ -33,6 +34,16 @@ pub type Cluster {
   // **Minorities.** An office in a minority gains only exhibits that some office already had.
   claim every method { only_majorities_assign(old @offices, @offices) }
 
+  // An entry that's red wherever it's known stays red at an office in a minority.
+  claim every method { minorities_keep_red(old @offices, @offices) }
+
+  // **Yellow.** Every yellow entry was in a majority's order when a member left that majority.
+  claim yellow.all_were_interrupted(World {
+    offices: @offices,
+    groups: @groups,
+    holdings: @holdings,
+  })
+
   // **Origins.** Every entry was registered by the office that it names, with its serial and title.
   claim all_are_registered(@offices)
 
@@ -50,6 +61,16 @@ pub spec fn only_majorities_assign(before: [Office], after: [Office]) -> Bool {
   every office in after {
     2 * office.group.members.size > after.size
       or any source in before { office.history.green().is_prefix_of(source.history.green()) }
+  }
+}
+
+pub spec fn minorities_keep_red(before: [Office], after: [Office]) -> Bool {
+  after.size == before.size and every id, office in after {
+    2 * max(before[id].group.members.size, office.group.members.size) > after.size
+      or every entry, color in office.history.colors {
+        color == :red
+          or any source in before { progress(source.history.colors.get(entry)) > progress(:red) }
+      }
   }
 }
 

@@ -6,6 +6,7 @@ import ./history { Change, Color, Entry }
 type Witness {
   seen: List<Map<Entry, Color>>,  // by office
   exhibits: List<Entry> = [],
+  interrupted: Set<Entry> = Set(),
   titles: List<List<Text>>,  // by office
 }
 
@@ -35,10 +36,16 @@ fn Run.new(count: Size) -> Run {
   Run { cluster: Cluster(count), witness }
 }
 
-fn Run.record(edit self, id: OfficeId, out: Output) {
+fn Run.is_in_majority(self, id: OfficeId) -> Bool {
+  @cluster.offices[id].group.members.size > @cluster.offices.size / 2
+}
+
+fn Run.record(edit self, id: OfficeId, out: Output, may_turn_yellow: [Entry] = []) {
   office = @cluster.offices[id]
-  is_in_majority = office.group.members.size > @cluster.offices.size / 2
-  for change in out.changes { @witness.observe(id, change, is_in_majority) }
+  for change in out.changes { @witness.observe(id, change, @is_in_majority(id)) }
+  expect out.changes
+    .filter(change => change.to == :yellow)
+    .all(change => may_turn_yellow.has(change.entry))
   expect @witness.seen[id] == office.history.colors
   expect office.history.green() == @witness.exhibits[..office.history.green_count]
 
@@ -53,12 +60,33 @@ fn Run.register(edit self, id: OfficeId) {
   @record(id, @cluster.register(id, title))
 }
 
+// Leaving a majority turns the red entries in the office's order yellow, and no others.
+fn Run.notify(edit self, id: OfficeId, number: Size) {
+  office = @cluster.offices[id]
+  is_leaving = number > office.group.number and @is_in_majority(id)
+  cut_short = office.history.order.filter(entry => is_leaving and @witness.seen[id][entry] == :red)
+  @record(id, @cluster.notify(id, number), cut_short)
+  expect cut_short.all(entry => @witness.seen[id][entry] == :yellow)
+  for entry in cut_short { @witness.interrupted.add(entry) }
+}
+
+// A message turns an entry yellow only if its history says so, and an interruption came first.
+fn Run.deliver(edit self, id: OfficeId, message: Message) {
+  var yellow = List<Entry>()
+  if message.body is :request(:report(history)) | :notice(:merged(history)) {
+    yellow = history.colors.filter((_, color) => color == :yellow).keys()
+  }
+
+  expect yellow.all(entry => @witness.interrupted.has(entry))
+  @record(id, @cluster.deliver(id, message), yellow)
+}
+
 // Gives each message from `start` on, and the answers to it, to the offices that `hears` picks.
 fn Run.spread(edit self, start: Size, hears: fn() -> Bool) {
   var next = start
   while next < @sent.size {
     for id in 0..@cluster.offices.size {
-      if hears() { @record(id, @cluster.deliver(id, @sent[next])) }
+      if hears() { @deliver(id, @sent[next]) }
     }
 
     next += 1
@@ -75,14 +103,14 @@ fn Run.act_at_random(edit self, edit rng: random.Rng) {
       members = rng.sample(List.filled_by(count, member => Size(member)), 1 + rng.below(count))
       number = @cluster.announce(members)
       for member in members {
-        if rng.chance(0.9) { @record(member, @cluster.notify(member, number)) }
+        if rng.chance(0.9) { @notify(member, number) }
       }
     }
     4 => {
       number = rng.below(@cluster.groups.size)
-      if @cluster.groups[number].members.has(id) { @record(id, @cluster.notify(id, number)) }
+      if @cluster.groups[number].members.has(id) { @notify(id, number) }
     }
-    5 => if rng.choice(@sent) is some(message) { @record(id, @cluster.deliver(id, message)) }
+    5 => if rng.choice(@sent) is some(message) { @deliver(id, message) }
     else => @spread(max(0, @sent.size - 1 - rng.below(8)), () => rng.chance(0.8))
   }
 }
@@ -98,7 +126,7 @@ test "the rules hold on a hostile network, and all is numbered once it heals" (
 
   start = run.sent.size
   number = run.cluster.announce(List.filled_by(count, id => id))
-  for id in 0..count { run.record(id, run.cluster.notify(id, number)) }
+  for id in 0..count { run.notify(id, number) }
   run.spread(start, () => true)
   expect run.witness.exhibits.size == run.witness.titles.sum(titles => titles.size)
   for office in run.cluster.offices { expect office.history.green() == run.witness.exhibits }

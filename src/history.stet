@@ -176,7 +176,8 @@ pub fn History.interrupt(edit self, edit changes: List<Change>) {
 
   // Only an entry that was being ordered turns yellow.
   claim every entry: Entry {
-    @order.has(entry) or @colors.get(entry) == (old @colors).get(entry)
+    color = (old @colors).get(entry)
+    @colors.get(entry) == if @order.has(entry) and color == :red { :yellow } else { color }
   }
 
   for at in @green_count..@order.size {
@@ -209,6 +210,12 @@ pub fn History.merge(edit self, other: History, edit changes: List<Change>) {
   claim @era == max(old @era, other.era)
   claim @order == if other.is_ahead_of(old self) { other.order } else { old @order }
   claim if (old self).is_interrupted() and other.is_interrupted() { @is_interrupted() }
+
+  // Each entry takes the later of its two colors.
+  claim every entry: Entry {
+    progress(@colors.get(entry))
+      == max(progress((old @colors).get(entry)), progress(other.colors.get(entry)))
+  }
 
   if other.is_ahead_of(self) {
     @order.truncate(@green_count)

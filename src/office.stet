@@ -63,10 +63,10 @@ pub type Office {
     if @has_registered(entry) { @history.colors.has(entry) }
   }
 
-  // A leader has no red entry in its order until the exchange is over.
-  claim if @id == @group.leader {
-    if @history.era == @group.number { @awaited.is_empty() } else { @history.is_interrupted() }
-  }
+  // A red entry has a place only while the office is ordering, and a leader has every report by
+  // then.
+  claim @is_ordering() or @history.is_interrupted()
+  claim if @is_leader() and @is_ordering() { @awaited.is_empty() }
 
 pub spec fn Office.has_registered(self, entry: Entry) -> Bool {
   entry.origin == @id and @titles.get(entry.serial - 1) == entry.title
@@ -77,7 +77,9 @@ pub spec fn Office.can_trust(self, body: Body) -> Bool {
   match body {
     :request(:report(theirs)) =>
       @history.agrees_with(theirs) and theirs.era < @group.number and theirs.is_interrupted()
-    :notice(:merged(theirs)) => @history.agrees_with(theirs) and theirs.era <= @group.number
+    :notice(:merged(theirs)) => @history.agrees_with(theirs)
+      and theirs.era <= @group.number
+      and (theirs.era == @group.number or theirs.is_interrupted())
     :notice(:place(position, entry)) =>
       not @is_ordering() or position != @history.order.size or not @history.order.has(entry)
     :notice(:finalize(count)) => count <= @history.order.size

@@ -1,17 +1,19 @@
 // The induction over a whole run: the invariant holds at the start, lasts, and implies the rules.
-import ../cluster { all_agree, only_majorities_assign }
+import ../cluster { all_agree, minorities_keep_red, only_majorities_assign }
 import ../group { Group }
 import ../office { Message }
 import ./event { Event }
 import ./lasting
 import ./origin
 import ./world { World }
+import ./yellow
 
 // Any message that was ever sent may yet arrive, so they all have to stay sound.
 pub spec fn is_sound_run(world: World, sent: [Message]) -> Bool {
   world.is_sound()
     and (every message in sent { world.is_sound_message(message) })
     and origin.holds(world.offices, sent)
+    and yellow.holds(world, sent)
 }
 
 pub proof fn begins(world: World) {
@@ -44,6 +46,7 @@ pub proof fn gains_group(past: World, sent: [Message], group: Group) {
   claim is_sound_run(now, sent)
 
   messages_stay_sound(past, now, sent)
+  yellow.interruptions_last(past, now)
   prove every office in past.offices { now.is_sound_office(office) } by {
     lasting.office_stays_sound(past, now, office)
   }
@@ -91,10 +94,13 @@ pub proof fn continues(event: Event, sent: [Message]) {
   spec now = event.now()
   claim is_sound_run(now, sent + event.sent)
   claim all_agree(now.offices) and only_majorities_assign(event.past.offices, now.offices)
+  claim minorities_keep_red(event.past.offices, now.offices)
 
   event.keeps_world_sound()
   messages_stay_sound(event.past, now, sent)
   soundness_gives_agreement(now)
   minority_only_learns(event)
   origin.lasts(event, sent)
+  yellow.lasts(event, sent)
+  yellow.minority_keeps_red(event, sent)
 }

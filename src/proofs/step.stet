@@ -8,6 +8,7 @@ pub spec fn is_step(before: Office, heard: Message?, after: Office, sent: [Messa
   after.id == before.id
     and after.history.keeps(before.history)
     and is_entry_step(before, heard, after)
+    and is_yellow_step(before, heard, after, sent)
     and is_order_step(before, heard, after)
     and is_exchange_step(before, heard, after)
     and is_green_step(before, heard, after)
@@ -31,6 +32,36 @@ pub spec fn is_entry_step(before: Office, heard: Message?, after: Office) -> Boo
     before.history.colors.has(entry)
       or after.has_registered(entry)
       or told(before, heard, entry) is not none
+  }
+}
+
+// The office has left a group that was ordering this entry.
+pub spec fn is_cut_short(before: Office, after: Office, entry: Entry) -> Bool {
+  after.group.number > before.group.number
+    and before.is_ordering()
+    and before.history.order.has(entry)
+    and before.history.colors.get(entry) == :red
+}
+
+pub spec fn may_be_yellow(before: Office, heard: Message?, after: Office, entry: Entry) -> Bool {
+  before.history.colors.get(entry) == :yellow
+    or is_cut_short(before, after, entry)
+    or told(before, heard, entry) == :yellow
+}
+
+// **Yellow.** An entry turns yellow whenever its ordering is cut short, and otherwise only on
+// another office's word. No message calls any other entry yellow.
+pub spec fn is_yellow_step(
+  before: Office,
+  heard: Message?,
+  after: Office,
+  sent: [Message],
+) -> Bool {
+  every entry: Entry {
+    color = after.history.colors.get(entry)
+    (if is_cut_short(before, after, entry) { progress(color) >= progress(:yellow) } else { true })
+      and (may_be_yellow(before, heard, after, entry)
+        or (color != :yellow and every message in sent { message.body.color_of(entry) != :yellow }))
   }
 }
 
@@ -131,6 +162,7 @@ pub spec fn stands_behind(office: Office, message: Message) -> Bool {
       :notice(:merged(merged)) => merged.era == history.era
         and merged.order == history.order
         and merged.green_count <= history.green_count
+        and (office.is_ordering() or merged.is_interrupted())
       :notice(:place(position, entry)) =>
         office.is_leader() and office.is_ordering() and history.order.get(position) == entry
       :notice(:finalize(count)) => count <= history.green_count and has_confirmed(office, count)

@@ -108,6 +108,7 @@ pub spec fn World.is_sound_message(self, message: Message) -> Bool {
     :notice(:merged(history)) => @is_sound_history(history)
       and history.green_count <= @offices[from].history.green_count
       and history.era <= number
+      and (history.era == number or history.is_interrupted())
     :notice(:place(position, entry)) => @proposal(number).get(position) == entry
     :notice(:finalize(count)) => @is_majority(number)
       and every member in @groups[number].members { count <= @held(number, member).size }

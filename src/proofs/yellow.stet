@@ -1,0 +1,83 @@
+// Yellow begins only where a majority is interrupted, and then spreads by messages.
+import ../cluster { minorities_keep_red, only_majorities_assign }
+import ../history { Entry }
+import ../office { Message }
+import ./event { Event }
+import ./lasting
+import ./origin
+import ./step { is_cut_short, may_be_yellow }
+import ./world { World }
+
+// A member of some majority had the entry in that majority's order, and has left it.
+pub spec fn was_interrupted(world: World, entry: Entry) -> Bool {
+  opaque
+  any number, group in world.groups {
+    group.is_majority() and any member in group.members {
+      world.has_reached(member, number + 1) and world.held(number, member).has(entry)
+    }
+  }
+}
+
+pub spec fn all_were_interrupted(world: World) -> Bool {
+  every office in world.offices {
+    every entry, color in office.history.colors {
+      if color == :yellow { was_interrupted(world, entry) }
+    }
+  }
+}
+
+pub spec fn holds(world: World, sent: [Message]) -> Bool {
+  opaque
+  all_were_interrupted(world) and every message in sent {
+    every entry: Entry {
+      if message.body.color_of(entry) == :yellow { was_interrupted(world, entry) }
+    }
+  }
+}
+
+pub proof fn interruptions_last(past: World, now: World) {
+  require lasting.leads_to(past, now)
+  claim every entry: Entry {
+    if was_interrupted(past, entry) { was_interrupted(now, entry) }
+  }
+}
+
+proof fn cut_short_is_interrupted(event: Event, entry: Entry) {
+  require event.is_lawful(), is_cut_short(event.before, event.after, entry)
+  claim event.before.group.is_majority() and was_interrupted(event.now(), entry)
+
+  spec number = event.before.group.number
+  prove event.past.is_sound_office(event.before)
+  prove event.now().held(number, event.after.id).has(entry)
+  prove event.now().has_reached(event.after.id, number + 1)
+}
+
+pub proof fn lasts(event: Event, sent: [Message]) {
+  require event.is_lawful(), event.was_sent_in(sent), holds(event.past, sent)
+  require lasting.leads_to(event.past, event.now())
+  claim holds(event.now(), sent + event.sent)
+
+  interruptions_last(event.past, event.now())
+  prove every entry: Entry {
+    if may_be_yellow(event.before, event.heard, event.after, entry) {
+      was_interrupted(event.now(), entry)
+    }
+  } by {
+    if is_cut_short(event.before, event.after, entry) { cut_short_is_interrupted(event, entry) }
+  }
+
+  prove all_were_interrupted(event.now())
+}
+
+pub proof fn minority_keeps_red(event: Event, sent: [Message]) {
+  spec past = event.past.offices
+  spec now = event.now().offices
+
+  require event.is_lawful(), event.was_sent_in(sent), origin.holds(past, sent)
+  require only_majorities_assign(past, now)
+
+  claim minorities_keep_red(past, now)
+
+  prove event.past.is_sound_office(event.before)
+  if event.heard is some(message) { prove origin.is_backed(past, message) }
+}
