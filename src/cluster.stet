@@ -2,12 +2,12 @@
 // a group, and each may hear of it late or never. A message that was sent may reach any office at
 // any time, as often as the caller likes. The claims on Cluster hold through all of that.
 import ./group { Group }
-import ./history { Change, OfficeId, progress }
+import ./history { Change, Entry, OfficeId, progress }
 import ./office { Message, Office, Output }
 import ./proofs/changes { is_exact }
 import ./proofs/event { Event }
 import ./proofs/run { is_sound_run }
-import ./proofs/world { Holdings, World }
+import ./proofs/world { Arrivals, Holdings, World }
 import ./proofs/yellow
 
 pub type Cluster {
@@ -16,11 +16,12 @@ pub type Cluster {
   // Every group there has been, by number.
   pub readonly groups: List<Group>,
 
-  // Only the proof keeps every message, and what each office held in each group.
+  // Only the proof keeps every message, and what each office brought to each group and held in it.
   pub readonly sent: ProofOnly<List<Message>>,
   holdings: ProofOnly<Holdings>,
+  arrivals: ProofOnly<Arrivals>,
 }
-  claim is_sound_run(World { offices: @offices, groups: @groups, holdings: @holdings }, @sent)
+  claim is_sound_run(@world(), @sent)
 
   // **Agreement.** Every green list is a prefix of the longest.
   claim all_agree(@offices)
@@ -38,11 +39,11 @@ pub type Cluster {
   claim every method { minorities_keep_red(old @offices, @offices) }
 
   // **Yellow.** Every yellow entry was in a majority's order when a member left that majority.
-  claim yellow.all_were_interrupted(World {
-    offices: @offices,
-    groups: @groups,
-    holdings: @holdings,
-  })
+  claim yellow.all_were_interrupted(@world())
+
+  // **Yellow first.** An entry that was yellow at any member of a new majority gets a lower number
+  // from it than one that was at most red at all of them.
+  claim numbers_yellow_first(@world())
 
   // **Origins.** Every entry was registered by the office that it names, with its serial and title.
   claim all_are_registered(@offices)
@@ -74,6 +75,21 @@ pub spec fn minorities_keep_red(before: [Office], after: [Office]) -> Bool {
   }
 }
 
+// A history's era is the majority whose order it has.
+pub spec fn numbers_yellow_first(world: World) -> Bool {
+  opaque
+  every office in world.offices {
+    every yellow: Entry {
+      every red: Entry {
+        era = office.history.era
+        if world.was_yellow(era, yellow) and world.was_only_red(era, red) {
+          office.history.numbers_before(yellow, red)
+        }
+      }
+    }
+  }
+}
+
 pub spec fn all_are_registered(offices: [Office]) -> Bool {
   every office in offices {
     every entry, _ in office.history.colors {
@@ -102,8 +118,8 @@ pub spec fn Cluster.has_sent(self, message: Message) -> Bool {
   any earlier in @sent { identical(earlier, message) }
 }
 
-spec fn Cluster.world(self) -> World {
-  World { offices: @offices, groups: @groups, holdings: @holdings }
+pub spec fn Cluster.world(self) -> World {
+  World { offices: @offices, groups: @groups, holdings: @holdings, arrivals: @arrivals }
 }
 
 pub fn Cluster.new(office_count: Size) -> Cluster {
@@ -112,8 +128,14 @@ pub fn Cluster.new(office_count: Size) -> Cluster {
 
   everyone = Group(0, List.filled_by(office_count, id => id), office_count)
   offices = List.filled_by(office_count, id => Office(id, everyone))
-  proof run.begins(World { offices, groups: [everyone], holdings: SpecMap() })
-  Cluster { offices, groups: [everyone], sent: proof_only([]), holdings: proof_only(SpecMap()) }
+  proof run.begins(World { offices, groups: [everyone], holdings: SpecMap(), arrivals: SpecMap() })
+  Cluster {
+    offices,
+    groups: [everyone],
+    sent: proof_only([]),
+    holdings: proof_only(SpecMap()),
+    arrivals: proof_only(SpecMap()),
+  }
 }
 
 // Makes a new group, and returns its number. Its members have yet to be told.
@@ -137,6 +159,7 @@ pub fn Cluster.notify(edit self, id: OfficeId, number: Size) -> Output {
   spec event = Event.at(past, none, @offices[id], out.messages)
   proof run.continues(event, @sent)
   @holdings = proof_only(event.now().holdings)
+  @arrivals = proof_only(event.now().arrivals)
   @sent = proof_only(@sent + out.messages)
   out
 }

@@ -7,10 +7,27 @@ type Witness {
   seen: List<Map<Entry, Color>>,  // by office
   exhibits: List<Entry> = [],
   interrupted: Set<Entry> = Set(),
+
+  // By group: the entries that were yellow, and those that were past red, at a member that joined.
+  brought_yellow: Map<Size, Set<Entry>> = Map(),
+  brought_past_red: Map<Size, Set<Entry>> = Map(),
   titles: List<List<Text>>,  // by office
 }
 
-fn Witness.observe(edit self, id: OfficeId, change: Change, is_in_majority: Bool) {
+fn Witness.arrive(edit self, id: OfficeId, group: Size) {
+  for entry, color in @seen[id] {
+    if color == :yellow { @brought_yellow.get_or_insert(group, Set()).add(entry) }
+    if color != :red { @brought_past_red.get_or_insert(group, Set()).add(entry) }
+  }
+}
+
+// If the entry was only red when this group met, all that were yellow have their numbers already.
+fn Witness.expect_yellow_went_first(self, group: Size, entry: Entry) {
+  yellow = @brought_yellow.get(group) else return
+  if not @brought_past_red[group].has(entry) { expect yellow.all(other => @exhibits.has(other)) }
+}
+
+fn Witness.observe(edit self, id: OfficeId, change: Change, group: Size, is_in_majority: Bool) {
   entry = change.entry
   expect change.from == @seen[id].get(entry)
   expect (change.from, change.to) is (none, _)
@@ -23,6 +40,7 @@ fn Witness.observe(edit self, id: OfficeId, change: Change, is_in_majority: Bool
   expect number == @seen[id].count((_, color) => color is :green(_))
   if number > @exhibits.size {
     expect is_in_majority and not @exhibits.has(entry)
+    @expect_yellow_went_first(group, entry)
     @exhibits.push(entry)
   }
 
@@ -42,7 +60,10 @@ fn Run.is_in_majority(self, id: OfficeId) -> Bool {
 
 fn Run.record(edit self, id: OfficeId, out: Output, may_turn_yellow: [Entry] = []) {
   office = @cluster.offices[id]
-  for change in out.changes { @witness.observe(id, change, @is_in_majority(id)) }
+  for change in out.changes {
+    @witness.observe(id, change, office.group.number, @is_in_majority(id))
+  }
+
   expect out.changes
     .filter(change => change.to == :yellow)
     .all(change => may_turn_yellow.has(change.entry))
@@ -63,11 +84,13 @@ fn Run.register(edit self, id: OfficeId) {
 // Leaving a majority turns the red entries in the office's order yellow, and no others.
 fn Run.notify(edit self, id: OfficeId, number: Size) {
   office = @cluster.offices[id]
-  is_leaving = number > office.group.number and @is_in_majority(id)
+  is_news = number > office.group.number
+  is_leaving = is_news and @is_in_majority(id)
   cut_short = office.history.order.filter(entry => is_leaving and @witness.seen[id][entry] == :red)
   @record(id, @cluster.notify(id, number), cut_short)
   expect cut_short.all(entry => @witness.seen[id][entry] == :yellow)
   for entry in cut_short { @witness.interrupted.add(entry) }
+  if is_news { @witness.arrive(id, number) }
 }
 
 // A message turns an entry yellow only if its history says so, and an interruption came first.

@@ -54,6 +54,24 @@ pub spec fn History.is_interrupted(self) -> Bool {
   every entry in @order { progress(@colors.get(entry)) >= progress(:yellow) }
 }
 
+// If `second` is in the list, then `first` comes before it.
+pub spec fn precedes(entries: [Entry], first: Entry, second: Entry) -> Bool {
+  every at, entry in entries {
+    if entry == second {
+      any earlier in 0..at { entries[earlier] == first }
+    }
+  }
+}
+
+// If `second` is an exhibit, then so is `first`, with a lower number.
+pub spec fn History.numbers_before(self, first: Entry, second: Entry) -> Bool {
+  if @colors.get(second) is some(:green(higher)) {
+    @colors.get(first) is some(:green(lower)) and lower < higher
+  } else {
+    true
+  }
+}
+
 // Every known entry has a place, and no red one comes before a yellow one.
 pub spec fn History.places_all_with_yellow_first(self) -> Bool {
   (every entry, _ in @colors { @order.has(entry) }) and every later in 0..@order.size {
@@ -253,6 +271,13 @@ pub fn History.begin_era(edit self, era: Size) {
   proved require @is_interrupted()
   claim @keeps(old self) and @era == era and (old @order).is_prefix_of(@order)
   claim identical(@colors, old @colors) and @places_all_with_yellow_first()
+  claim every yellow: Entry {
+    every red: Entry {
+      if progress(@colors.get(red)) <= progress(:red) < progress(@colors.get(yellow)) {
+        precedes(@order, yellow, red)
+      }
+    }
+  }
 
   @order.append(@waiting())
   @era = era

@@ -31,6 +31,11 @@ pub spec fn Event.now(self) -> World {
     },
     groups: @past.groups,
     holdings: @past.holdings.with_entry((@after.group.number, @after.id), holding(@after)),
+    arrivals: if @after.group.number > @before.group.number {
+      @past.arrivals.with_entry((@after.group.number, @after.id), @after.history)
+    } else {
+      @past.arrivals
+    },
   }
 }
 

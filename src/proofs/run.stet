@@ -1,10 +1,11 @@
 // The induction over a whole run: the invariant holds at the start, lasts, and implies the rules.
-import ../cluster { all_agree, minorities_keep_red, only_majorities_assign }
+import ../cluster { all_agree, minorities_keep_red, numbers_yellow_first, only_majorities_assign }
 import ../group { Group }
 import ../office { Message }
 import ./event { Event }
 import ./lasting
 import ./origin
+import ./precedence
 import ./world { World }
 import ./yellow
 
@@ -14,11 +15,14 @@ pub spec fn is_sound_run(world: World, sent: [Message]) -> Bool {
     and (every message in sent { world.is_sound_message(message) })
     and origin.holds(world.offices, sent)
     and yellow.holds(world, sent)
+    and precedence.holds(world, sent)
+    and numbers_yellow_first(world)
 }
 
 pub proof fn begins(world: World) {
   require world.is_well_formed(),
     world.holdings.is_empty(),
+    world.arrivals.is_empty(),
     world.groups.size == 1,
     world.is_majority(0)
   require every office in world.offices {
@@ -50,6 +54,9 @@ pub proof fn gains_group(past: World, sent: [Message], group: Group) {
   prove every office in past.offices { now.is_sound_office(office) } by {
     lasting.office_stays_sound(past, now, office)
   }
+
+  precedence.lasts_while_idle(past, now, sent)
+  precedence.gives_numbers(now, sent)
 }
 
 proof fn soundness_gives_agreement(world: World) {
@@ -101,6 +108,8 @@ pub proof fn continues(event: Event, sent: [Message]) {
   soundness_gives_agreement(now)
   minority_only_learns(event)
   origin.lasts(event, sent)
+  precedence.lasts(event, sent)
+  precedence.gives_numbers(now, sent + event.sent)
   yellow.lasts(event, sent)
   yellow.minority_keeps_red(event, sent)
 }

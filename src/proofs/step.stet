@@ -1,6 +1,6 @@
 // What one event may do to an office, in as much detail as the rules need. Each of an office's
 // three handlers claims `is_step`, and the proof of agreement works from that.
-import ../history { Color, Entry, History, progress }
+import ../history { Color, Entry, History, precedes, progress }
 import ../office { Body, Message, Office }
 
 // `heard` is the message that was delivered, if that was the event.
@@ -11,9 +11,13 @@ pub spec fn is_step(before: Office, heard: Message?, after: Office, sent: [Messa
     and is_yellow_step(before, heard, after, sent)
     and is_order_step(before, heard, after)
     and is_exchange_step(before, heard, after)
+    and is_gathering_step(before, heard, after)
     and is_green_step(before, heard, after)
     and is_tally_step(before, heard, after)
-    and every message in sent { stands_behind(after, message) }
+    and every message in sent {
+      stands_behind(after, message)
+        and (message.body is not :request(:report(_)) or after.group.number > before.group.number)
+    }
 }
 
 // What the message says, if it's from the office's own group.
@@ -110,6 +114,32 @@ pub spec fn is_exchange_step(before: Office, heard: Message?, after: Office) -> 
   (if offered(before, heard) is some(theirs) { after.history.keeps(theirs) } else { true })
     and (after.history.era == base(before, heard).era
       or after.history.places_all_with_yellow_first())
+}
+
+// The entry is yellow or green in the office's own history, or in the one that it's merging.
+pub spec fn was_past_red(before: Office, heard: Message?, after: Office, entry: Entry) -> Bool {
+  progress(before.history.colors.get(entry)) > progress(:red)
+    or is_cut_short(before, after, entry)
+    or (offered(before, heard) is some(theirs)
+      and progress(theirs.colors.get(entry)) > progress(:red))
+}
+
+// A leader takes nothing past red by itself during the exchange, and its first order goes by that.
+pub spec fn is_gathering_step(before: Office, heard: Message?, after: Office) -> Bool {
+  opaque
+  if not after.is_leader() or before.history.era == after.group.number { return true }
+  order = after.history.order
+  every entry: Entry {
+    if was_past_red(before, heard, after, entry) {
+      progress(after.history.colors.get(entry)) > progress(:red)
+        and (not after.is_ordering()
+          or (order.has(entry) and every red: Entry {
+            was_past_red(before, heard, after, red) or precedes(order, entry, red)
+          }))
+    } else {
+      after.is_ordering() or progress(after.history.colors.get(entry)) <= progress(:red)
+    }
+  }
 }
 
 // The office leads a majority, and all the other members have told it that they have these places.

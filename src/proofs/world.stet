@@ -4,13 +4,39 @@
 // with that one, who reported only after leaving it. So the later majority's order begins with all
 // that this member held, and that includes every final place.
 import ../group { Group }
-import ../history { Entry, History, OfficeId }
+import ../history { Color, Entry, History, OfficeId, progress }
 import ../office { Message, Office }
 
 // The order that each office last had in each group, by group number and office. No code keeps it.
 pub type Holdings = SpecMap<(Size, OfficeId), List<Entry>>
 
-pub spec data World { offices: List<Office>, groups: List<Group>, holdings: Holdings }
+// The history that each office had on joining each group, by group number and office.
+pub type Arrivals = SpecMap<(Size, OfficeId), History>
+
+pub spec data World {
+  offices: List<Office>,
+  groups: List<Group>,
+  holdings: Holdings,
+  arrivals: Arrivals,
+}
+
+// An entry's color at an office that had just joined this group.
+pub spec fn World.brought(self, number: Size, id: OfficeId, entry: Entry) -> Color? {
+  (try @arrivals.get((number, id))).colors.get(entry)
+}
+
+// The entry was yellow at some member that joined this group.
+pub spec fn World.was_yellow(self, number: Size, entry: Entry) -> Bool {
+  number < @groups.size
+    and any member in @groups[number].members { @brought(number, member, entry) == :yellow }
+}
+
+// The entry was red or unknown at every member that joined this group.
+pub spec fn World.was_only_red(self, number: Size, entry: Entry) -> Bool {
+  number < @groups.size and every member in @groups[number].members {
+    progress(@brought(number, member, entry)) <= progress(:red)
+  }
+}
 
 // This is empty if the office never ordered anything in that group.
 pub spec fn World.held(self, number: Size, id: OfficeId) -> [Entry] {
