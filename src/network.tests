@@ -2,11 +2,11 @@ import random
 import ./history { Color }
 
 fn Network.groups(self) -> List<List<OfficeId>> {
-  @cluster.offices.filter(office => office.is_leader()).map(office => office.group.members.keys())
+  @offices().filter(office => office.is_leader()).map(office => office.group.members.keys())
 }
 
 fn Network.colors(self) -> List<List<Color>> {
-  @cluster.offices.map(office => office.history.colors.values())
+  @offices().map(office => office.history.colors.values())
 }
 
 test "splits and joins change only the groups that they name" {
@@ -40,23 +40,23 @@ test "a message on a link that's cut is lost" {
   var network = Network(3), events = List<Event>()
   network.register(0, "map", edit events)
   network.split([0], edit events)
-  expect not network.inboxes[2].any(message => message.from == 0)
+  expect network.links.mail.count(2) == 0
   network.settle(edit events)
   expect network.colors() == [[:yellow], [], []]
 }
 
 // What must be so once the messages have run out.
 fn Network.expect_settled(self) {
-  for office in @cluster.offices {
+  for office in @offices() {
     history = office.history
-    leader = @cluster.offices[office.group.leader].history
+    leader = @offices()[office.group.leader].history
     expect history.colors == leader.colors and history.green() == leader.green()
-    if 2 * office.group.members.size > @inboxes.size {
+    if 2 * office.group.members.size > @offices().size {
       expect history.green_count == history.colors.size
     }
 
     // Each office's entries are numbered in the order that it registered them.
-    var counts = List.filled(@inboxes.size, 0)
+    var counts = List.filled(@offices().size, 0)
     for entry in history.green() {
       counts[entry.origin] += 1
       expect entry.serial == counts[entry.origin]
@@ -91,5 +91,5 @@ test "a group that settles agrees on every color, and a majority numbers all tha
   network.join(network.everyone(), edit events)
   network.settle(edit events)
   network.expect_settled()
-  expect network.cluster.offices[0].history.green_count == registered
+  expect network.offices()[0].history.green_count == registered
 }

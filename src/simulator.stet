@@ -41,14 +41,14 @@ pub fn Simulator.run(edit self, words: [Text]) -> List<Text> {
 
 fn Simulator.carry_out(edit self, command: Command) -> List<Event> {
   // **Changes.** The events are exactly each office's changes of color, in order.
-  claim every id, office in @network.cluster.offices {
-    before = (old @network).cluster.offices[id]
+  claim every id, office in @network.offices() {
+    before = (old @network).offices()[id]
     is_exact(changes_at(result, id), before.history.colors, office.history.colors)
   }
 
   // Only `register` makes an entry, and it makes one, at that office and with that title.
-  claim every id, office in @network.cluster.offices {
-    titles = (old @network).cluster.offices[id].titles
+  claim every id, office in @network.offices() {
+    titles = (old @network).offices()[id].titles
     office.titles
       == if command is :register(at, title) and at == id { titles + [title] } else { titles }
   }
@@ -94,7 +94,7 @@ fn Simulator.describe_group(self, group: Group) -> Text {
 
 fn Simulator.describe_groups(self) -> Text {
   var groups = List<Text>()
-  for office in @network.cluster.offices {
+  for office in @network.offices() {
     if office.is_leader() { groups.push(@describe_group(office.group)) }
   }
 
@@ -104,7 +104,7 @@ fn Simulator.describe_groups(self) -> Text {
 // Each office's green, yellow and red entries, in its own order.
 fn Simulator.lists(self) -> List<Text> {
   var lines: List<Text> = [@describe_groups()]
-  for office in @network.cluster.offices {
+  for office in @network.offices() {
     history = office.history
     name = @roster.name(office.id)
     lines.push(if history.colors.is_empty() { "{name}: no entries" } else { "{name}:" })

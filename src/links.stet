@@ -1,0 +1,71 @@
+// The offices and the links between them. Messages within a group arrive in order, and those on a
+// link that's cut are lost.
+import ./cluster { Cluster }
+import ./events { Event, record, stays_on_record }
+import ./history { OfficeId }
+import ./mail { Mail }
+
+pub type Links { pub readonly cluster: Cluster, pub readonly mail: Mail }
+  // No message is made up, which is all that the cluster's claims ask of a network.
+  claim every id: OfficeId {
+    every message in @mail.waiting(id) { @cluster.has_sent(message) }
+  }
+
+// Nothing has been registered since `earlier`, and every change of color has been recorded.
+pub spec fn Links.carries_on(
+  self,
+  earlier: Links,
+  earlier_events: [Event],
+  events: [Event],
+) -> Bool {
+  stays_on_record(earlier_events, earlier.cluster.offices, events, @cluster.offices)
+    and every id, office in @cluster.offices { office.titles == earlier.cluster.offices[id].titles }
+}
+
+pub fn Links.new(office_count: Size) -> Links {
+  require office_count > 0
+
+  Links { cluster: Cluster(office_count), mail: Mail(office_count) }
+}
+
+pub fn Links.register(edit self, id: OfficeId, title: Str, edit events: List<Event>) {
+  claim stays_on_record(old events, old @cluster.offices, events, @cluster.offices)
+  claim every other, office in @cluster.offices {
+    office.titles == (old @cluster).offices[other].titles + if other == id { [title] } else { [] }
+  }
+
+  out = @cluster.register(id, title)
+  record(id, take out.changes, edit events)
+  @mail.send(@cluster.offices[id], take out.messages)
+}
+
+pub fn Links.deliver_next(edit self, id: OfficeId, edit events: List<Event>) {
+  claim @carries_on(old self, old events, events)
+
+  message = @mail.take_next(id)
+  out = @cluster.deliver(id, message.value)
+  record(id, take out.changes, edit events)
+  @mail.send(@cluster.offices[id], take out.messages)
+}
+
+// Makes these offices a group. The member that's first in the list of offices leads.
+pub fn Links.connect(edit self, members: Set<OfficeId>, edit events: List<Event>) {
+  claim @carries_on(old self, old events, events)
+
+  ids = members.keys().sorted()
+  number = @cluster.announce(ids)
+  for id in ids {
+    invariant @carries_on(old self, old events, events)
+
+    @move(id, number, edit events)
+  }
+}
+
+fn Links.move(edit self, id: OfficeId, number: Size, edit events: List<Event>) {
+  claim @carries_on(old self, old events, events)
+
+  @mail.cut_off(id, @cluster.groups[number].members)
+  out = @cluster.notify(id, number)
+  record(id, take out.changes, edit events)
+  @mail.send(@cluster.offices[id], take out.messages)
+}

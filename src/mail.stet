@@ -1,0 +1,109 @@
+// The messages that are on their way to each office, in the order that they'll arrive.
+import ./history { OfficeId }
+import ./office { Message, Office }
+
+// A leader's notice is shared among its recipients.
+pub type Mail { inboxes: List<Deque<Frozen<Message>>> }
+
+pub spec fn Mail.waiting(self, id: OfficeId) -> [Message] {
+  opaque
+  if id < @inboxes.size { @inboxes[id].items().map(message => message.value) } else { [] }
+}
+
+// A leader writes to all the other members, and they write only to it.
+pub spec fn writes_to(sender: Office, id: OfficeId) -> Bool {
+  if sender.is_leader() {
+    sender.group.members.has(id) and id != sender.id
+  } else {
+    id == sender.group.leader
+  }
+}
+
+pub fn Mail.new(office_count: Size) -> Mail {
+  claim every id: OfficeId { result.waiting(id).is_empty() }
+
+  Mail { inboxes: List.filled_by(office_count, _ => Deque()) }
+}
+
+pub fn Mail.is_empty(self) -> Bool {
+  claim result == every id: OfficeId { @waiting(id).is_empty() }
+
+  prove every id, inbox in @inboxes { @waiting(id).size == inbox.size }
+  @inboxes.all(inbox => inbox.is_empty())
+}
+
+pub fn Mail.count(self, id: OfficeId) -> Size {
+  claim result == @waiting(id).size
+
+  @inboxes[id].size
+}
+
+pub fn Mail.take_next(edit self, id: OfficeId) -> Frozen<Message> {
+  claim identical([result.value] + @waiting(id), (old self).waiting(id))
+  claim every other: OfficeId {
+    other == id or identical(@waiting(other), (old self).waiting(other))
+  }
+
+  @inboxes[id].pop_front() else panic("only a change of group loses messages")
+}
+
+// Loses the office's messages from anyone but these members.
+pub fn Mail.cut_off(edit self, id: OfficeId, members: Set<OfficeId>) {
+  claim every message in @waiting(id) {
+    any kept in (old self).waiting(id) { identical(kept, message) }
+  }
+
+  claim every other: OfficeId {
+    other == id or identical(@waiting(other), (old self).waiting(other))
+  }
+
+  @inboxes[id].retain(message => members.has(message.from))
+}
+
+pub fn Mail.send(edit self, sender: Office, take messages: List<Message>) {
+  claim every id: OfficeId {
+    identical(
+      @waiting(id),
+      (old self).waiting(id) + if writes_to(sender, id) { old messages } else { [] },
+    )
+  }
+
+  for at, message in take messages {
+    invariant every id: OfficeId {
+      identical(
+        @waiting(id),
+        (old self).waiting(id) + if writes_to(sender, id) { (old messages)[..at] } else { [] },
+      )
+    }
+
+    @post(sender, Frozen.of(message))
+  }
+}
+
+fn Mail.post(edit self, sender: Office, message: Frozen<Message>) {
+  claim every id: OfficeId {
+    identical(
+      @waiting(id),
+      (old self).waiting(id) + if writes_to(sender, id) { [message.value] } else { [] },
+    )
+  }
+
+  if not sender.is_leader() { return @push(sender.group.leader, message) }
+  for member in sender.group.members {
+    invariant every id: OfficeId {
+      is_done = writes_to(sender, id) and not _rest.has(id)
+      identical(@waiting(id), (old self).waiting(id) + if is_done { [message.value] } else { [] })
+    }
+
+    if member != sender.id { @push(member, message) }
+  }
+}
+
+fn Mail.push(edit self, id: OfficeId, message: Frozen<Message>) {
+  claim identical(@waiting(id), (old self).waiting(id) + [message.value])
+  claim every other: OfficeId {
+    other == id or identical(@waiting(other), (old self).waiting(other))
+  }
+
+  @inboxes[id].push_back(message)
+}
