@@ -7,6 +7,7 @@ import ./office { Message, Office, Output }
 import ./proofs/changes { is_exact }
 import ./proofs/event { Event }
 import ./proofs/run { is_sound_run }
+import ./proofs/settling { is_below, rank }
 import ./proofs/world { Arrivals, Holdings, World }
 import ./proofs/yellow
 
@@ -182,6 +183,7 @@ pub fn Cluster.register(edit self, id: OfficeId, title: Str) -> Output {
 pub fn Cluster.deliver(edit self, id: OfficeId, message: Message) -> Output {
   require id < @offices.size
   proved require @has_sent(message)
+  claim is_below(result.messages, rank(message))
   claim identical(@sent, old @sent + result.messages)
   claim reports_exactly(old @offices, @offices, id, result.changes)
 

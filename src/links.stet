@@ -4,11 +4,12 @@ import ./cluster { Cluster }
 import ./events { Event, record, stays_on_record }
 import ./history { OfficeId }
 import ./mail { Mail }
+import ./proofs/settling { has_read, highest_rank, rank }
 
 pub type Links { pub readonly cluster: Cluster, pub readonly mail: Mail }
   // No message is made up, which is all that the cluster's claims ask of a network.
   claim every id: OfficeId {
-    every message in @mail.waiting(id) { @cluster.has_sent(message) }
+    every message in @mail.waiting(id) { id < @cluster.offices.size and @cluster.has_sent(message) }
   }
 
 // Nothing has been registered since `earlier`, and every change of color has been recorded.
@@ -39,7 +40,23 @@ pub fn Links.register(edit self, id: OfficeId, title: Str, edit events: List<Eve
   @mail.send(@cluster.offices[id], take out.messages)
 }
 
-pub fn Links.deliver_next(edit self, id: OfficeId, edit events: List<Event>) {
+// The office reads the first `count` of its messages.
+pub fn Links.deliver(edit self, id: OfficeId, count: Size, edit events: List<Event>) {
+  proved require count <= @mail.waiting(id).size
+  claim @carries_on(old self, old events, events)
+  claim has_read(old @mail, @mail, id, count, highest_rank(old @mail))
+
+  for done in 0..count {
+    invariant @carries_on(old self, old events, events)
+    invariant has_read(old @mail, @mail, id, done, highest_rank(old @mail))
+
+    @deliver_next(id, edit events)
+  }
+}
+
+fn Links.deliver_next(edit self, id: OfficeId, edit events: List<Event>) {
+  proved require not @mail.waiting(id).is_empty()
+  claim has_read(old @mail, @mail, id, 1, rank((old @mail).waiting(id)[0]))
   claim @carries_on(old self, old events, events)
 
   message = @mail.take_next(id)

@@ -39,6 +39,7 @@ pub fn Mail.count(self, id: OfficeId) -> Size {
 }
 
 pub fn Mail.take_next(edit self, id: OfficeId) -> Frozen<Message> {
+  proved require not @waiting(id).is_empty()
   claim identical([result.value] + @waiting(id), (old self).waiting(id))
   claim every other: OfficeId {
     other == id or identical(@waiting(other), (old self).waiting(other))

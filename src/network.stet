@@ -3,6 +3,7 @@ import ./events { Event }
 import ./history { OfficeId }
 import ./links { Links }
 import ./office { Office }
+import ./proofs/settling { highest_rank, is_all_below, is_below, is_below_after }
 
 pub type Network { pub readonly links: Links }
 
@@ -56,25 +57,40 @@ pub fn Network.join(edit self, ids: [OfficeId], edit events: List<Event>) {
 pub fn Network.step(edit self, ids: [OfficeId], edit events: List<Event>) {
   claim @links.carries_on(old @links, old events, events)
 
+  spec highest = highest_rank(old @links.mail)
+  claim every id in ids { is_below(@links.mail.waiting(id), highest) }
+
   waiting = Map.of(ids, id => (id, @links.mail.count(id)))
   for id, count in waiting {
     invariant @links.carries_on(old @links, old events, events)
-
-    for _ in 0..count {
-      invariant @links.carries_on(old @links, old events, events)
-
-      @links.deliver_next(id, edit events)
+    invariant is_all_below(@links.mail, highest + 1)
+    invariant every other, unread in waiting {
+      inbox = @links.mail.waiting(other)
+      left = if _rest.has(other) { unread } else { 0 }
+      left <= inbox.size and is_below_after(inbox, left, highest)
     }
+
+    @links.deliver(id, count, edit events)
   }
 }
 
 // Steps until no message is left.
 pub fn Network.settle(edit self, edit events: List<Event>) {
   claim @links.carries_on(old @links, old events, events)
+  claim terminates
 
   while not @links.mail.is_empty() {
     invariant @links.carries_on(old @links, old events, events)
+    decreases highest_rank(@links.mail)
 
-    @step(@everyone(), edit events)
+    spec highest = highest_rank(@links.mail)
+    prove highest >= 1
+    ids = @everyone()
+    @step(ids, edit events)
+    prove every id in 0..@offices().size {
+      ids[id] == id and is_below(@links.mail.waiting(id), highest)
+    }
+
+    prove is_all_below(@links.mail, highest)
   }
 }

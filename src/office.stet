@@ -7,6 +7,7 @@
 import ./group { Group }
 import ./history { Change, Color, Entry, History, OfficeId }
 import ./proofs/changes { is_exact }
+import ./proofs/settling { is_below, rank }
 import ./proofs/step { is_step }
 
 // What a member tells its leader.
@@ -159,6 +160,7 @@ pub fn Office.receive(edit self, message: Message, edit out: Output) {
   proved require out.is_empty()
   claim is_exact(out.changes, old @history.colors, @history.colors)
   claim is_step(old self, message, self, out.messages) and @titles == old @titles
+  claim is_below(out.messages, rank(message))
 
   if message.group != @group.number { return }
   match message.body {
@@ -170,6 +172,12 @@ pub fn Office.receive(edit self, message: Message, edit out: Output) {
 fn Office.lead(edit self, from: OfficeId, request: Request, edit out: Output) {
   proved require @is_leader() and @can_trust(:request(request)) and out.is_empty()
   claim is_exact(out.changes, old @history.colors, @history.colors)
+  claim is_below(out.messages, rank(Message {
+    from,
+    group: @group.number,
+    body: :request(request),
+  }))
+
   claim is_step(
     old self,
     Message { from, group: @group.number, body: :request(request) },

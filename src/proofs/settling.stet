@@ -1,0 +1,54 @@
+// Why the messages run out. Each is answered only by messages of a lower rank, so a step by all the
+// offices lowers the highest rank that's in the mail.
+import ../history { OfficeId }
+import ../mail { Mail }
+import ../office { Message }
+
+// The longest chain of messages that this one can begin.
+pub spec fn rank(message: Message) -> Int {
+  match message.body {
+    :request(:report(_) | :submit(_)) => 4
+    :notice(:merged(_) | :place(_, _)) => 3
+    :request(:stored(_)) => 2
+    :notice(:finalize(_) | :share(_)) => 1
+  }
+}
+
+pub spec fn is_below(messages: [Message], limit: Int) -> Bool {
+  every message in messages { rank(message) < limit }
+}
+
+pub spec fn is_below_after(messages: [Message], skipped: Int, limit: Int) -> Bool {
+  every at, message in messages { at < skipped or rank(message) < limit }
+}
+
+pub spec fn is_all_below(mail: Mail, limit: Int) -> Bool {
+  every id: OfficeId { is_below(mail.waiting(id), limit) }
+}
+
+// This is 0 if there's no mail.
+pub spec fn highest_rank(mail: Mail) -> Int {
+  opaque
+
+  claim 0 <= result <= 4 and is_all_below(mail, result + 1)
+  claim every limit in 1..=4 {
+    if is_all_below(mail, limit) { result < limit }
+  }
+
+  for limit in 1..=4 {
+    if is_all_below(mail, limit) { return limit - 1 }
+  }
+
+  4
+}
+
+// The office has read its first `count` messages, and all that's been added is below this rank.
+pub spec fn has_read(earlier: Mail, mail: Mail, reader: OfficeId, count: Int, limit: Int) -> Bool {
+  every id: OfficeId {
+    gone = if id == reader { count } else { 0 }
+    before = earlier.waiting(id)
+    0 <= gone <= before.size
+      and before[gone..].is_prefix_of(mail.waiting(id))
+      and is_below_after(mail.waiting(id), before.size - gone, limit)
+  }
+}
