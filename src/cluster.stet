@@ -23,6 +23,7 @@ pub type Cluster {
   arrivals: ProofOnly<Arrivals>,
 }
   claim is_sound_run(@world(), @sent)
+  claim every office in @offices { identical(@groups.get(office.group.number), office.group) }
 
   // **Agreement.** Every green list is a prefix of the longest.
   claim all_agree(@offices)
@@ -141,6 +142,12 @@ pub fn Cluster.new(office_count: Size) -> Cluster {
 
 // Makes a new group, and returns its number. Its members have yet to be told.
 pub fn Cluster.announce(edit self, members: [OfficeId]) -> Size {
+  claim result == (old @groups).size
+    and @groups.size == result + 1
+    and (old @groups).is_prefix_of(@groups)
+  claim @groups[result].leader == members[0]
+  claim every id: OfficeId { @groups[result].members.has(id) == members.has(id) }
+
   number = @groups.size
   group = Group(number, members, @offices.size)
   proof run.gains_group(@world(), @sent, group)
@@ -151,6 +158,7 @@ pub fn Cluster.announce(edit self, members: [OfficeId]) -> Size {
 // Tells an office that it's in a group.
 pub fn Cluster.notify(edit self, id: OfficeId, number: Size) -> Output {
   require id < @offices.size, number < @groups.size, @groups[number].members.has(id)
+  claim @offices[id].group.number == max(number, (old @offices)[id].group.number)
   claim identical(@sent, old @sent + result.messages)
   claim reports_exactly(old @offices, @offices, id, result.changes)
 

@@ -4,6 +4,7 @@ import ./cluster { Cluster }
 import ./events { Event, record, stays_on_record }
 import ./history { OfficeId }
 import ./mail { Mail }
+import ./proofs/dividing { has_connected }
 import ./proofs/settling { has_read, highest_rank, rank }
 
 pub type Links { pub readonly cluster: Cluster, pub readonly mail: Mail }
@@ -23,14 +24,42 @@ pub spec fn Links.carries_on(
     and every id, office in @cluster.offices { office.titles == earlier.cluster.offices[id].titles }
 }
 
+// Every office has heard of its group, and none has left one without the others hearing of it.
+pub spec fn Links.is_divided(self) -> Bool {
+  every office in @cluster.offices {
+    every member in office.group.members { @number_of(member) == office.group.number }
+  }
+}
+
+pub spec fn Links.number_of(self, id: OfficeId) -> Size? {
+  (try @cluster.offices.get(id)).group.number
+}
+
+pub proof fn Links.groups_are_disjoint(self) {
+  require @is_divided()
+  claim every office in @cluster.offices {
+    identical(@cluster.groups.get(office.group.number), office.group) and every other: OfficeId {
+      office.group.members.has(other) == (@number_of(other) == office.group.number)
+    }
+  }
+}
+
+pub spec fn Links.has_groups_of(self, earlier: Links) -> Bool {
+  @cluster.offices.size == earlier.cluster.offices.size and every id, office in @cluster.offices {
+    identical(office.group, earlier.cluster.offices[id].group)
+  }
+}
+
 pub fn Links.new(office_count: Size) -> Links {
   require office_count > 0
+  claim result.is_divided()
 
   Links { cluster: Cluster(office_count), mail: Mail(office_count) }
 }
 
 pub fn Links.register(edit self, id: OfficeId, title: Str, edit events: List<Event>) {
   claim stays_on_record(old events, old @cluster.offices, events, @cluster.offices)
+  claim @has_groups_of(old self)
   claim every other, office in @cluster.offices {
     office.titles == (old @cluster).offices[other].titles + if other == id { [title] } else { [] }
   }
@@ -44,10 +73,12 @@ pub fn Links.register(edit self, id: OfficeId, title: Str, edit events: List<Eve
 pub fn Links.deliver(edit self, id: OfficeId, count: Size, edit events: List<Event>) {
   proved require count <= @mail.waiting(id).size
   claim @carries_on(old self, old events, events)
+  claim @has_groups_of(old self)
   claim has_read(old @mail, @mail, id, count, highest_rank(old @mail))
 
   for done in 0..count {
     invariant @carries_on(old self, old events, events)
+    invariant @has_groups_of(old self)
     invariant has_read(old @mail, @mail, id, done, highest_rank(old @mail))
 
     @deliver_next(id, edit events)
@@ -56,6 +87,7 @@ pub fn Links.deliver(edit self, id: OfficeId, count: Size, edit events: List<Eve
 
 fn Links.deliver_next(edit self, id: OfficeId, edit events: List<Event>) {
   proved require not @mail.waiting(id).is_empty()
+  claim @has_groups_of(old self)
   claim has_read(old @mail, @mail, id, 1, rank((old @mail).waiting(id)[0]))
   claim @carries_on(old self, old events, events)
 
@@ -68,10 +100,21 @@ fn Links.deliver_next(edit self, id: OfficeId, edit events: List<Event>) {
 // Makes these offices a group. The member that's first in the list of offices leads.
 pub fn Links.connect(edit self, members: Set<OfficeId>, edit events: List<Event>) {
   claim @carries_on(old self, old events, events)
+  claim has_connected(old self, self, members)
 
   ids = members.keys().sorted()
   number = @cluster.announce(ids)
-  for id in ids {
+  spec groups = @cluster.groups
+  for at, id in ids {
+    invariant identical(@cluster.groups, groups)
+    invariant every other, office in @cluster.offices {
+      if ids[..at].has(other) {
+        office.group.number == number
+      } else {
+        identical(office.group, (old @cluster).offices[other].group)
+      }
+    }
+
     invariant @carries_on(old self, old events, events)
 
     @move(id, number, edit events)
@@ -80,6 +123,15 @@ pub fn Links.connect(edit self, members: Set<OfficeId>, edit events: List<Event>
 
 fn Links.move(edit self, id: OfficeId, number: Size, edit events: List<Event>) {
   claim @carries_on(old self, old events, events)
+  claim identical(@cluster.groups, (old @cluster).groups)
+  claim every other, office in @cluster.offices {
+    group = (old @cluster).offices[other].group
+    if other == id {
+      office.group.number == max(number, group.number)
+    } else {
+      identical(office.group, group)
+    }
+  }
 
   @mail.cut_off(id, @cluster.groups[number].members)
   out = @cluster.notify(id, number)

@@ -3,9 +3,11 @@ import ./events { Event }
 import ./history { OfficeId }
 import ./links { Links }
 import ./office { Office }
+import ./proofs/dividing { has_closed_ranks, has_split }
 import ./proofs/settling { highest_rank, is_all_below, is_below, is_below_after }
 
 pub type Network { pub readonly links: Links }
+  claim @links.is_divided()
 
 // The offices start out connected.
 pub fn Network.new(office_count: Size) -> Network {
@@ -27,17 +29,27 @@ pub fn Network.register(edit self, id: OfficeId, title: Str, edit events: List<E
 pub fn Network.split(edit self, ids: [OfficeId], edit events: List<Event>) {
   require not ids.is_empty()
   claim @links.carries_on(old @links, old events, events)
+  claim has_split(old @links, @links, ids)
 
+  spec start = @links
+  proof start.groups_are_disjoint()
   leaving = Set.of(ids)
   if @offices()[ids[0]].group.members == leaving { return }
-  for number in Set.of(ids.map(id => @offices()[id].group.number)) {
+  numbers = Set.of(ids.map(id => @offices()[id].group.number)).keys()
+  for at, number in numbers {
     invariant @links.carries_on(old @links, old events, events)
+    invariant has_closed_ranks(start, @links, leaving, numbers[..at])
 
+    spec before = @links
     staying = @links.cluster.groups[number].members.difference(leaving)
+    prove any id in ids { start.number_of(id) == number }
     if not staying.is_empty() { @links.connect(staying, edit events) }
+    proof dividing.one_more_closes(start, before, @links, leaving, numbers[..at], number, staying)
   }
 
+  spec before = @links
   @links.connect(leaving, edit events)
+  proof dividing.split_ends(start, before, @links, ids, leaving, numbers)
 }
 
 // Makes one group out of the groups that these offices are in.
@@ -58,11 +70,13 @@ pub fn Network.step(edit self, ids: [OfficeId], edit events: List<Event>) {
   claim @links.carries_on(old @links, old events, events)
 
   spec highest = highest_rank(old @links.mail)
+  claim @links.has_groups_of(old @links)
   claim every id in ids { is_below(@links.mail.waiting(id), highest) }
 
   waiting = Map.of(ids, id => (id, @links.mail.count(id)))
   for id, count in waiting {
     invariant @links.carries_on(old @links, old events, events)
+    invariant @links.has_groups_of(old @links)
     invariant is_all_below(@links.mail, highest + 1)
     invariant every other, unread in waiting {
       inbox = @links.mail.waiting(other)
@@ -77,10 +91,12 @@ pub fn Network.step(edit self, ids: [OfficeId], edit events: List<Event>) {
 // Steps until no message is left.
 pub fn Network.settle(edit self, edit events: List<Event>) {
   claim @links.carries_on(old @links, old events, events)
+  claim @links.has_groups_of(old @links)
   claim terminates
 
   while not @links.mail.is_empty() {
     invariant @links.carries_on(old @links, old events, events)
+    invariant @links.has_groups_of(old @links)
     decreases highest_rank(@links.mail)
 
     spec highest = highest_rank(@links.mail)
