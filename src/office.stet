@@ -7,6 +7,7 @@
 import ./group { Group }
 import ./history { Change, Color, Entry, History, OfficeId }
 import ./proofs/changes { is_exact }
+import ./proofs/facts { does_its_part }
 import ./proofs/settling { is_below, rank }
 import ./proofs/step { is_step }
 
@@ -113,6 +114,7 @@ pub fn Office.register(edit self, title: Str, edit out: Output) {
   proved require out.is_empty()
   claim is_exact(out.changes, old @history.colors, @history.colors)
   claim is_step(old self, none, self, out.messages)
+  claim does_its_part(old self, none, self, out.messages)
   claim @group.number == (old self).group.number
 
   // The entry is accepted.
@@ -137,6 +139,7 @@ pub fn Office.join(edit self, group: Group, edit out: Output) {
   proved require out.is_empty()
   claim is_exact(out.changes, old @history.colors, @history.colors)
   claim is_step(old self, none, self, out.messages)
+  claim does_its_part(old self, none, self, out.messages)
   claim @group.number == (old self).group.number or identical(@group, group)
   claim @titles == old @titles
 
@@ -160,6 +163,7 @@ pub fn Office.receive(edit self, message: Message, edit out: Output) {
   proved require out.is_empty()
   claim is_exact(out.changes, old @history.colors, @history.colors)
   claim is_step(old self, message, self, out.messages) and @titles == old @titles
+  claim does_its_part(old self, message, self, out.messages)
   claim is_below(out.messages, rank(message))
 
   if message.group != @group.number { return }
@@ -171,19 +175,12 @@ pub fn Office.receive(edit self, message: Message, edit out: Output) {
 
 fn Office.lead(edit self, from: OfficeId, request: Request, edit out: Output) {
   proved require @is_leader() and @can_trust(:request(request)) and out.is_empty()
-  claim is_exact(out.changes, old @history.colors, @history.colors)
-  claim is_below(out.messages, rank(Message {
-    from,
-    group: @group.number,
-    body: :request(request),
-  }))
 
-  claim is_step(
-    old self,
-    Message { from, group: @group.number, body: :request(request) },
-    self,
-    out.messages,
-  )
+  spec message = Message { from, group: (old self).group.number, body: :request(request) }
+  claim is_exact(out.changes, old @history.colors, @history.colors)
+  claim is_step(old self, message, self, out.messages)
+  claim does_its_part(old self, message, self, out.messages)
+  claim is_below(out.messages, rank(message))
 
   match request {
     :report(history) => if @awaited.swap_remove(from) {
@@ -243,6 +240,8 @@ pub fn Office.stored_by(self, member: OfficeId) -> Size { @stored.get(member) el
 fn Office.stored_by_all(self) -> Size {
   claim result <= @history.order.size
   claim every member in @group.members { member == @id or result <= @stored_by(member) }
+  claim result == @history.order.size
+    or any member in @group.members { member != @id and result == @stored_by(member) }
 
   var count = @history.order.size
   for member in @group.members {
