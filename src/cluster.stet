@@ -6,6 +6,7 @@ import ./history { Change, Entry, OfficeId, progress }
 import ./office { Message, Office, Output }
 import ./proofs/changes { is_exact }
 import ./proofs/event { Event }
+import ./proofs/facts { does_its_part }
 import ./proofs/run { is_sound_run }
 import ./proofs/settling { is_below, rank }
 import ./proofs/world { Arrivals, Holdings, World }
@@ -120,13 +121,32 @@ pub spec fn Cluster.has_sent(self, message: Message) -> Bool {
   any earlier in @sent { identical(earlier, message) }
 }
 
+// One office has followed the rules, and sent these messages.
+pub spec fn Cluster.has_acted(
+  self,
+  earlier: Cluster,
+  id: OfficeId,
+  heard: Message?,
+  sent: [Message],
+) -> Bool {
+  opaque
+  id < @offices.size
+    and @offices.size == earlier.offices.size
+    and identical(@groups, earlier.groups)
+    and identical(@sent, earlier.sent + sent)
+    and (every other, office in @offices {
+      other == id or identical(office, earlier.offices[other])
+    })
+    and does_its_part(earlier.offices[id], heard, @offices[id], sent)
+}
+
 pub spec fn Cluster.world(self) -> World {
   World { offices: @offices, groups: @groups, holdings: @holdings, arrivals: @arrivals }
 }
 
 pub fn Cluster.new(office_count: Size) -> Cluster {
   require office_count > 0
-  claim result.offices.size == office_count
+  claim result.offices.size == office_count and every office in result.offices { office.is_new() }
 
   everyone = Group(0, List.filled_by(office_count, id => id), office_count)
   offices = List.filled_by(office_count, id => Office(id, everyone))
@@ -159,7 +179,7 @@ pub fn Cluster.announce(edit self, members: [OfficeId]) -> Size {
 pub fn Cluster.notify(edit self, id: OfficeId, number: Size) -> Output {
   require id < @offices.size, number < @groups.size, @groups[number].members.has(id)
   claim @offices[id].group.number == max(number, (old @offices)[id].group.number)
-  claim identical(@sent, old @sent + result.messages)
+  claim @has_acted(old self, id, none, result.messages)
   claim reports_exactly(old @offices, @offices, id, result.changes)
 
   spec past = @world()
@@ -175,7 +195,8 @@ pub fn Cluster.notify(edit self, id: OfficeId, number: Size) -> Output {
 
 pub fn Cluster.register(edit self, id: OfficeId, title: Str) -> Output {
   require id < @offices.size
-  claim identical(@sent, old @sent + result.messages)
+  claim identical(@offices[id].group, (old @offices)[id].group)
+  claim @has_acted(old self, id, none, result.messages)
   claim reports_exactly(old @offices, @offices, id, result.changes)
 
   spec past = @world()
@@ -191,8 +212,9 @@ pub fn Cluster.register(edit self, id: OfficeId, title: Str) -> Output {
 pub fn Cluster.deliver(edit self, id: OfficeId, message: Message) -> Output {
   require id < @offices.size
   proved require @has_sent(message)
+  claim @has_acted(old self, id, message, result.messages)
+  claim identical(@offices[id].group, (old @offices)[id].group)
   claim is_below(result.messages, rank(message))
-  claim identical(@sent, old @sent + result.messages)
   claim reports_exactly(old @offices, @offices, id, result.changes)
 
   spec past = @world()

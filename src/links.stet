@@ -4,14 +4,24 @@ import ./cluster { Cluster }
 import ./events { Event, record, stays_on_record }
 import ./history { OfficeId }
 import ./mail { Mail }
+import ./proofs/delivery
 import ./proofs/dividing { has_connected }
 import ./proofs/settling { has_read, highest_rank, rank }
+import ./proofs/traffic
 
 pub type Links { pub readonly cluster: Cluster, pub readonly mail: Mail }
   // No message is made up, which is all that the cluster's claims ask of a network.
-  claim every id: OfficeId {
-    every message in @mail.waiting(id) { id < @cluster.offices.size and @cluster.has_sent(message) }
+  claim is_genuine(@cluster, @mail)
+
+  // No office is left waiting for something that it's owed.
+  claim delivery.holds(@cluster.offices, @mail)
+
+pub spec fn is_genuine(cluster: Cluster, mail: Mail) -> Bool {
+  opaque
+  every id: OfficeId {
+    every message in mail.waiting(id) { id < cluster.offices.size and cluster.has_sent(message) }
   }
+}
 
 // Nothing has been registered since `earlier`, and every change of color has been recorded.
 pub spec fn Links.carries_on(
@@ -54,7 +64,10 @@ pub fn Links.new(office_count: Size) -> Links {
   require office_count > 0
   claim result.is_divided()
 
-  Links { cluster: Cluster(office_count), mail: Mail(office_count) }
+  cluster = Cluster(office_count)
+  mail = Mail(office_count)
+  proof delivery.begins(cluster.offices, mail)
+  Links { cluster, mail }
 }
 
 pub fn Links.register(edit self, id: OfficeId, title: Str, edit events: List<Event>) {
@@ -64,9 +77,12 @@ pub fn Links.register(edit self, id: OfficeId, title: Str, edit events: List<Eve
     office.titles == (old @cluster).offices[other].titles + if other == id { [title] } else { [] }
   }
 
+  spec past = self
   out = @cluster.register(id, title)
+  spec sent = out.messages
   record(id, take out.changes, edit events)
   @mail.send(@cluster.offices[id], take out.messages)
+  proof traffic.registers(past, id, sent, @cluster, @mail)
 }
 
 // The office reads the first `count` of its messages.
@@ -91,10 +107,15 @@ fn Links.deliver_next(edit self, id: OfficeId, edit events: List<Event>) {
   claim has_read(old @mail, @mail, id, 1, rank((old @mail).waiting(id)[0]))
   claim @carries_on(old self, old events, events)
 
+  spec past = self
   message = @mail.take_next(id)
+  spec unread = @mail
+  prove identical(past.mail.waiting(id)[0], message.value)
   out = @cluster.deliver(id, message.value)
+  spec sent = out.messages
   record(id, take out.changes, edit events)
   @mail.send(@cluster.offices[id], take out.messages)
+  proof traffic.reads(past, id, message.value, unread, sent, @cluster, @mail)
 }
 
 // Makes these offices a group. The member that's first in the list of offices leads.
@@ -104,6 +125,7 @@ pub fn Links.connect(edit self, members: Set<OfficeId>, edit events: List<Event>
 
   ids = members.keys().sorted()
   number = @cluster.announce(ids)
+  prove ids.all_distinct(id => id) and every id: OfficeId { ids.has(id) == members.has(id) }
   spec groups = @cluster.groups
   for at, id in ids {
     invariant identical(@cluster.groups, groups)
@@ -117,24 +139,30 @@ pub fn Links.connect(edit self, members: Set<OfficeId>, edit events: List<Event>
 
     invariant @carries_on(old self, old events, events)
 
+    prove not ids[..at].has(id)
     @move(id, number, edit events)
   }
 }
 
 fn Links.move(edit self, id: OfficeId, number: Size, edit events: List<Event>) {
+  proved require number < @cluster.groups.size
+    and @number_of(id) is some(present)
+    and present < number
+  proved require id == @cluster.groups[number].leader
+    or @number_of(@cluster.groups[number].leader) == number
   claim @carries_on(old self, old events, events)
   claim identical(@cluster.groups, (old @cluster).groups)
   claim every other, office in @cluster.offices {
     group = (old @cluster).offices[other].group
-    if other == id {
-      office.group.number == max(number, group.number)
-    } else {
-      identical(office.group, group)
-    }
+    if other == id { office.group.number == number } else { identical(office.group, group) }
   }
 
+  spec past = self
   @mail.cut_off(id, @cluster.groups[number].members)
+  spec unread = @mail
   out = @cluster.notify(id, number)
+  spec sent = out.messages
   record(id, take out.changes, edit events)
   @mail.send(@cluster.offices[id], take out.messages)
+  proof traffic.moves(past, id, unread, sent, @cluster, @mail)
 }

@@ -38,56 +38,55 @@ pub fn Mail.count(self, id: OfficeId) -> Size {
   @inboxes[id].size
 }
 
+pub spec fn Mail.differs_only_at(self, earlier: Mail, id: OfficeId) -> Bool {
+  every other: OfficeId {
+    other == id or identical(@waiting(other), earlier.waiting(other))
+  }
+}
+
+pub spec fn Mail.has_taken(self, earlier: Mail, id: OfficeId, message: Message) -> Bool {
+  @differs_only_at(earlier, id) and identical([message] + @waiting(id), earlier.waiting(id))
+}
+
+pub spec fn Mail.has_only_lost(self, earlier: Mail, id: OfficeId) -> Bool {
+  @differs_only_at(earlier, id) and every message in @waiting(id) {
+    any had in earlier.waiting(id) { identical(had, message) }
+  }
+}
+
+// The messages are last in the inbox of each office that the sender writes to.
+pub spec fn Mail.has_sent(self, earlier: Mail, sender: Office, messages: [Message]) -> Bool {
+  every id: OfficeId {
+    identical(@waiting(id), earlier.waiting(id) + if writes_to(sender, id) { messages } else { [] })
+  }
+}
+
 pub fn Mail.take_next(edit self, id: OfficeId) -> Frozen<Message> {
   proved require not @waiting(id).is_empty()
-  claim identical([result.value] + @waiting(id), (old self).waiting(id))
-  claim every other: OfficeId {
-    other == id or identical(@waiting(other), (old self).waiting(other))
-  }
+  claim @has_taken(old self, id, result.value)
 
   @inboxes[id].pop_front() else panic("only a change of group loses messages")
 }
 
 // Loses the office's messages from anyone but these members.
 pub fn Mail.cut_off(edit self, id: OfficeId, members: Set<OfficeId>) {
-  claim every message in @waiting(id) {
-    any kept in (old self).waiting(id) { identical(kept, message) }
-  }
-
-  claim every other: OfficeId {
-    other == id or identical(@waiting(other), (old self).waiting(other))
-  }
+  claim @has_only_lost(old self, id)
 
   @inboxes[id].retain(message => members.has(message.from))
 }
 
 pub fn Mail.send(edit self, sender: Office, take messages: List<Message>) {
-  claim every id: OfficeId {
-    identical(
-      @waiting(id),
-      (old self).waiting(id) + if writes_to(sender, id) { old messages } else { [] },
-    )
-  }
+  claim @has_sent(old self, sender, old messages)
 
   for at, message in take messages {
-    invariant every id: OfficeId {
-      identical(
-        @waiting(id),
-        (old self).waiting(id) + if writes_to(sender, id) { (old messages)[..at] } else { [] },
-      )
-    }
+    invariant @has_sent(old self, sender, (old messages)[..at])
 
     @post(sender, Frozen.of(message))
   }
 }
 
 fn Mail.post(edit self, sender: Office, message: Frozen<Message>) {
-  claim every id: OfficeId {
-    identical(
-      @waiting(id),
-      (old self).waiting(id) + if writes_to(sender, id) { [message.value] } else { [] },
-    )
-  }
+  claim @has_sent(old self, sender, [message.value])
 
   if not sender.is_leader() { return @push(sender.group.leader, message) }
   for member in sender.group.members {
@@ -101,10 +100,8 @@ fn Mail.post(edit self, sender: Office, message: Frozen<Message>) {
 }
 
 fn Mail.push(edit self, id: OfficeId, message: Frozen<Message>) {
-  claim identical(@waiting(id), (old self).waiting(id) + [message.value])
-  claim every other: OfficeId {
-    other == id or identical(@waiting(other), (old self).waiting(other))
-  }
+  claim @differs_only_at(old self, id)
+    and identical(@waiting(id), (old self).waiting(id) + [message.value])
 
   @inboxes[id].push_back(message)
 }

@@ -11,6 +11,7 @@ import ./yellow
 
 // Any message that was ever sent may yet arrive, so they all have to stay sound.
 pub spec fn is_sound_run(world: World, sent: [Message]) -> Bool {
+  opaque
   world.is_sound()
     and (every message in sent { world.is_sound_message(message) })
     and origin.holds(world.offices, sent)

@@ -1,0 +1,181 @@
+// The invariant that makes a group catch up: whatever an office owes another, that one knows
+// already or has waiting in its inbox. So when the messages run out, each knows all that the other
+// does.
+import ../history { OfficeId }
+import ../mail { Mail, writes_to }
+import ../office { Message, Office }
+import ./facts { Fact, is_caught_up, is_in_turn, is_lasting, knows, owes, tells }
+import ./turn { Turn, is_about, is_well_placed, will_know, will_know_first }
+
+// No message is from a group that its reader has yet to join. One from its own group is of the kind
+// that it acts on, and a notice has no news for the leader.
+pub spec fn is_addressed(offices: [Office], reader: Office, message: Message) -> Bool {
+  opaque
+  message.group < reader.group.number
+    or (message.group == reader.group.number
+      and (message.body is :request(_)) == reader.is_leader()
+      and (reader.is_leader()
+        or (reader.group.leader < offices.size and every fact: Fact {
+          if is_lasting(fact) and tells(message, fact) { knows(offices[reader.group.leader], fact) }
+        })))
+}
+
+pub spec fn is_linked(sender: Office, reader: Office) -> Bool {
+  sender.group.number == reader.group.number and writes_to(sender, reader.id)
+}
+
+pub spec fn is_paying(sender: Office, reader: Office, inbox: [Message]) -> Bool {
+  opaque
+  every fact: Fact {
+    if owes(sender, fact) { will_know(reader, inbox, fact) }
+  }
+}
+
+// No place will come too soon for the office to store it.
+spec fn has_no_gap(office: Office, inbox: [Message]) -> Bool {
+  opaque
+  every position: Size {
+    will_know_first(office, inbox, :places(position), :places(position + 1))
+  }
+}
+
+pub spec fn holds(offices: [Office], mail: Mail) -> Bool {
+  opaque
+  every id, office in offices {
+    inbox = mail.waiting(id)
+    is_caught_up(office)
+      and office.group.leader < offices.size
+      and offices[office.group.leader].group.number >= office.group.number
+      and (every message in inbox { is_addressed(offices, office, message) })
+      and has_no_gap(office, inbox)
+      and every sender in offices {
+        if is_linked(sender, office) { is_paying(sender, office, inbox) }
+      }
+  }
+}
+
+pub proof fn begins(offices: [Office], mail: Mail) {
+  require every id: OfficeId { mail.waiting(id).is_empty() }
+  require every office in offices { office.is_new() and office.group.leader < offices.size }
+  claim holds(offices, mail)
+}
+
+// What an office needs to know for its next message, it knows by now.
+pub proof fn next_is_in_time(offices: [Office], mail: Mail, id: OfficeId) {
+  require holds(offices, mail), id < offices.size, not mail.waiting(id).is_empty()
+
+  spec office = offices[id]
+  spec message = mail.waiting(id)[0]
+  claim if message.group == office.group.number {
+    (message.body is :request(_)) == office.is_leader()
+      and if message.body is :notice(:place(position, _)) {
+        knows(office, :places(position))
+      } else {
+        true
+      }
+  }
+
+  prove is_addressed(offices, office, message) and has_no_gap(office, mail.waiting(id))
+  if message.body is :notice(:place(position, _)) {
+    prove will_know_first(office, mail.waiting(id), :places(position), :places(position + 1))
+  }
+}
+
+proof fn stays_addressed(turn: Turn, id: OfficeId) {
+  require turn.is_lawful(), holds(turn.past, turn.past_mail), id < turn.past.size
+  claim every message in turn.mail.waiting(id) { is_addressed(turn.now, turn.now[id], message) }
+
+  prove every message in turn.past_mail.waiting(id) {
+    if id != turn.id or not turn.has_moved() { is_addressed(turn.now, turn.now[id], message) }
+  } by {
+    prove is_addressed(turn.past, turn.past[id], message)
+  }
+
+  if id != turn.id and writes_to(turn.after(), id) {
+    prove every message in turn.sent { is_addressed(turn.now, turn.now[id], message) } by {
+      prove is_in_turn(turn.before(), turn.after(), message)
+      prove turn.now[id].group.number >= turn.after().group.number
+    }
+  }
+}
+
+proof fn leaves_no_gap(turn: Turn, id: OfficeId) {
+  require turn.is_lawful(), holds(turn.past, turn.past_mail), id < turn.past.size
+  claim has_no_gap(turn.now[id], turn.mail.waiting(id))
+
+  prove has_no_gap(turn.past[id], turn.past_mail.waiting(id))
+  prove if is_linked(turn.before(), turn.past[id]) {
+    is_paying(turn.before(), turn.past[id], turn.past_mail.waiting(id))
+  }
+
+  prove every position: Size {
+    will_know_first(turn.now[id], turn.mail.waiting(id), :places(position), :places(position + 1))
+  } by {
+    turn.keeps_order(id, :places(position), :places(position + 1))
+  }
+}
+
+// The office whose turn it was has sent word of all that it newly owes.
+proof fn actor_pays(turn: Turn, id: OfficeId, fact: Fact) {
+  require turn.is_lawful(), holds(turn.past, turn.past_mail), id < turn.past.size
+  require is_linked(turn.after(), turn.now[id]), owes(turn.after(), fact)
+  claim will_know(turn.now[id], turn.mail.waiting(id), fact)
+
+  prove id != turn.id
+
+  if not turn.has_moved() and owes(turn.before(), fact) {
+    prove is_paying(turn.before(), turn.past[id], turn.past_mail.waiting(id))
+    turn.loses_nothing(id, fact)
+  } else if turn.sent.first_where(message => tells(message, fact)) is some(message) {
+    prove is_in_turn(turn.before(), turn.after(), message)
+  } else if turn.heard is some(message) {
+    prove identical(turn.past_mail.waiting(turn.id)[0], message)
+    prove is_addressed(turn.past, turn.before(), message)
+  }
+}
+
+// An office that has just joined is owed nothing, since the leader is first to join and awaits it.
+proof fn other_pays(turn: Turn, sender: OfficeId, id: OfficeId, fact: Fact) {
+  require turn.is_lawful(), holds(turn.past, turn.past_mail), id < turn.past.size
+  require sender < turn.past.size, sender != turn.id
+  require is_linked(turn.now[sender], turn.now[id]), owes(turn.now[sender], fact)
+  claim will_know(turn.now[id], turn.mail.waiting(id), fact)
+
+  prove id != turn.id or not turn.has_moved()
+  prove is_paying(turn.past[sender], turn.past[id], turn.past_mail.waiting(id))
+
+  turn.loses_nothing(id, fact)
+}
+
+proof fn keeps_paying(turn: Turn, sender: OfficeId, id: OfficeId) {
+  require turn.is_lawful(), holds(turn.past, turn.past_mail), id < turn.past.size
+  require sender < turn.past.size, is_linked(turn.now[sender], turn.now[id])
+  claim is_paying(turn.now[sender], turn.now[id], turn.mail.waiting(id))
+
+  prove every fact: Fact {
+    if owes(turn.now[sender], fact) { will_know(turn.now[id], turn.mail.waiting(id), fact) }
+  } by {
+    if sender == turn.id { actor_pays(turn, id, fact) } else { other_pays(turn, sender, id, fact) }
+  }
+}
+
+pub proof fn lasts(turn: Turn) {
+  require turn.is_lawful(), holds(turn.past, turn.past_mail)
+  claim holds(turn.now, turn.mail)
+
+  prove every id, office in turn.now {
+    has_no_gap(office, turn.mail.waiting(id))
+      and every message in turn.mail.waiting(id) { is_addressed(turn.now, office, message) }
+  } by {
+    stays_addressed(turn, id)
+    leaves_no_gap(turn, id)
+  }
+
+  prove every id, office in turn.now {
+    every from, sender in turn.now {
+      if is_linked(sender, office) { is_paying(sender, office, turn.mail.waiting(id)) }
+    }
+  } by {
+    keeps_paying(turn, from, id)
+  }
+}

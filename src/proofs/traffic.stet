@@ -1,0 +1,108 @@
+// Each of the three things that the links have an office do is a lawful turn, and keeps their
+// claims.
+import ../cluster { Cluster }
+import ../history { OfficeId }
+import ../links { Links, is_genuine }
+import ../mail { Mail, writes_to }
+import ../office { Message }
+import ./delivery
+import ./turn { Turn }
+
+proof fn stays_genuine(
+  past: Links,
+  id: OfficeId,
+  heard: Message?,
+  unread: Mail,
+  sent: List<Message>,
+  cluster: Cluster,
+  mail: Mail,
+) {
+  require cluster.has_acted(past.cluster, id, heard, sent), unread.has_only_lost(past.mail, id)
+  require mail.has_sent(unread, cluster.offices[id], sent)
+  claim is_genuine(cluster, mail)
+
+  turn.cluster_is_well_placed(cluster)
+  prove every message in past.cluster.sent { cluster.has_sent(message) }
+  prove every message in sent { cluster.has_sent(message) }
+  prove is_genuine(cluster, unread)
+}
+
+pub proof fn registers(
+  past: Links,
+  id: OfficeId,
+  sent: List<Message>,
+  cluster: Cluster,
+  mail: Mail,
+) {
+  require cluster.has_acted(past.cluster, id, none, sent)
+  require identical(cluster.offices[id].group, past.cluster.offices[id].group)
+  require mail.has_sent(past.mail, cluster.offices[id], sent)
+  claim is_genuine(cluster, mail) and delivery.holds(cluster.offices, mail)
+
+  stays_genuine(past, id, none, past.mail, sent, cluster, mail)
+  turn.cluster_is_well_placed(past.cluster)
+  turn.cluster_is_well_placed(cluster)
+  prove not writes_to(cluster.offices[id], id)
+  delivery.lasts(Turn.of(past, id, none, sent, cluster, mail))
+}
+
+pub proof fn reads(
+  past: Links,
+  id: OfficeId,
+  message: Message,
+  unread: Mail,
+  sent: List<Message>,
+  cluster: Cluster,
+  mail: Mail,
+) {
+  require cluster.has_acted(past.cluster, id, message, sent),
+    unread.has_taken(past.mail, id, message)
+  require identical(cluster.offices[id].group, past.cluster.offices[id].group)
+  require mail.has_sent(unread, cluster.offices[id], sent)
+  claim is_genuine(cluster, mail) and delivery.holds(cluster.offices, mail)
+
+  prove identical(past.mail.waiting(id)[0], message)
+  prove every at, kept in unread.waiting(id) { identical(past.mail.waiting(id)[at + 1], kept) }
+
+  stays_genuine(past, id, message, unread, sent, cluster, mail)
+  turn.cluster_is_well_placed(past.cluster)
+  turn.cluster_is_well_placed(cluster)
+  prove not writes_to(cluster.offices[id], id)
+  if message.group == past.cluster.offices[id].group.number {
+    delivery.next_is_in_time(past.cluster.offices, past.mail, id)
+    turn.is_ready_if_in_time(past.cluster, id, message)
+  }
+
+  delivery.lasts(Turn.of(past, id, message, sent, cluster, mail))
+}
+
+pub proof fn moves(
+  past: Links,
+  id: OfficeId,
+  unread: Mail,
+  sent: List<Message>,
+  cluster: Cluster,
+  mail: Mail,
+) {
+  require cluster.has_acted(past.cluster, id, none, sent), unread.has_only_lost(past.mail, id)
+
+  spec group = cluster.offices[id].group
+
+  require group.number > past.cluster.offices[id].group.number
+  require id == group.leader or past.number_of(group.leader) == group.number
+  require mail.has_sent(unread, cluster.offices[id], sent)
+
+  claim is_genuine(cluster, mail) and delivery.holds(cluster.offices, mail)
+
+  stays_genuine(past, id, none, unread, sent, cluster, mail)
+  turn.cluster_is_well_placed(past.cluster)
+  turn.cluster_is_well_placed(cluster)
+  prove not writes_to(cluster.offices[id], id)
+  prove every message in past.mail.waiting(id) {
+    message.group <= past.cluster.offices[id].group.number
+  } by {
+    prove delivery.is_addressed(past.cluster.offices, past.cluster.offices[id], message)
+  }
+
+  delivery.lasts(Turn.of(past, id, none, sent, cluster, mail))
+}
