@@ -1,13 +1,29 @@
 // The simulated network. The offices are divided into groups, and hear at once when theirs changes.
 import ./events { Event }
-import ./history { OfficeId }
+import ./history { Entry, OfficeId }
 import ./links { Links }
 import ./office { Office }
 import ./proofs/dividing { has_closed_ranks, has_split }
+import ./proofs/settled
 import ./proofs/settling { highest_rank, is_all_below, is_below, is_below_after }
 
 pub type Network { pub readonly links: Links }
   claim @links.is_divided()
+
+// The members of each group agree on every color and number, and a majority's entries are all
+// green.
+pub spec fn is_settled(offices: [Office]) -> Bool {
+  every office in offices {
+    colors = office.history.colors
+    (2 * office.group.members.size <= offices.size
+        or every _, color in colors { color is :green(_) })
+      and every member in office.group.members {
+        member < offices.size and every entry: Entry {
+          colors.get(entry) == offices[member].history.colors.get(entry)
+        }
+      }
+  }
+}
 
 // The offices start out connected.
 pub fn Network.new(office_count: Size) -> Network {
@@ -92,7 +108,10 @@ pub fn Network.step(edit self, ids: [OfficeId], edit events: List<Event>) {
 pub fn Network.settle(edit self, edit events: List<Event>) {
   claim @links.carries_on(old @links, old events, events)
   claim @links.has_groups_of(old @links)
+
+  // **Progress.** It ends, with nothing left to number or to learn.
   claim terminates
+  claim is_settled(@offices())
 
   while not @links.mail.is_empty() {
     invariant @links.carries_on(old @links, old events, events)
@@ -109,4 +128,6 @@ pub fn Network.settle(edit self, edit events: List<Event>) {
 
     prove is_all_below(@links.mail, highest)
   }
+
+  proof settled.no_mail_is_settled(@links)
 }

@@ -2,7 +2,7 @@
 import ./events { Event, changes_at }
 import ./group { Group }
 import ./history { Color, Entry }
-import ./network { Network }
+import ./network { Network, is_settled }
 import ./proofs/changes { is_exact }
 import ./script { Command, Roster }
 
@@ -53,6 +53,7 @@ fn Simulator.carry_out(edit self, command: Command) -> List<Event> {
       == if command is :register(at, title) and at == id { titles + [title] } else { titles }
   }
 
+  claim if command is :settle { is_settled(@network.offices()) }
   claim if command is :show { result.is_empty() }
 
   var events = List<Event>()
