@@ -1,5 +1,6 @@
 // What one office knows: every entry's color, and the order that majorities have put them in.
 import ./proofs/changes { stays_exact }
+import ./proofs/sequence
 
 // An office's position in the list of all offices.
 pub type OfficeId = Size
@@ -93,6 +94,7 @@ pub spec fn History.agrees_with(self, other: History) -> Bool {
 // Every change of color goes through here, so each is reported, and none goes backward.
 fn paint(edit colors: Map<Entry, Color>, entry: Entry, color: Color, edit changes: List<Change>) {
   claim stays_exact(old changes, old colors, changes, colors)
+  claim sequence.hears_last(old colors, colors, entry)
 
   from = colors.get(entry)
   if progress(color) <= progress(from) { return }
@@ -108,11 +110,13 @@ fn paint_green(
   edit changes: List<Change>,
 ) {
   proved require exhibits.all_distinct(entry => entry)
+  proved require every at, entry in exhibits { at >= start or colors.has(entry) }
   proved require every at in start..exhibits.size {
     colors.get(exhibits[at]) is not some(:green(_))
   }
 
   claim stays_exact(old changes, old colors, changes, colors)
+  claim sequence.hears_exhibits(old colors, colors, exhibits)
   claim every at in start..exhibits.size { colors.get(exhibits[at]) == :green(at + 1) }
   claim every entry: Entry {
     colors.get(entry) == (old colors).get(entry)
@@ -121,6 +125,7 @@ fn paint_green(
 
   for at in start..exhibits.size {
     invariant stays_exact(old changes, old colors, changes, colors)
+    invariant sequence.hears_exhibits(old colors, colors, exhibits)
     invariant every done in start..at { colors.get(exhibits[done]) == :green(done + 1) }
     invariant every entry: Entry {
       colors.get(entry) == (old colors).get(entry)
@@ -137,12 +142,15 @@ fn paint_pending(
   theirs: Map<Entry, Color>,
   edit changes: List<Change>,
 ) {
+  proved require every entry, color in theirs { color is not :green(_) or colors.has(entry) }
+  claim sequence.hears_theirs(old colors, colors, theirs)
   claim stays_exact(old changes, old colors, changes, colors)
   claim every entry: Entry {
     colors.get(entry) == with_pending((old colors).get(entry), theirs.get(entry))
   }
 
   for entry, color in theirs {
+    invariant sequence.hears_theirs(old colors, colors, theirs)
     invariant stays_exact(old changes, old colors, changes, colors)
 
     if color is not :green(_) { paint(edit colors, entry, color, edit changes) }
@@ -162,6 +170,7 @@ pub fn History.green(self) -> [Entry] { @order[..@green_count] }
 pub fn History.learn(edit self, entry: Entry, edit changes: List<Change>) {
   claim @keeps(old self) and @colors.has(entry)
   claim stays_exact(old changes, old @colors, changes, @colors)
+  claim sequence.adds_behind(old self, self, entry, (old @colors).keys())
 
   paint(edit @colors, entry, :red, edit changes)
 }
@@ -171,6 +180,7 @@ pub fn History.place(edit self, entry: Entry, edit changes: List<Change>) {
   proved require not @order.has(entry)
   claim @keeps(old self) and @order == old @order + [entry]
   claim stays_exact(old changes, old @colors, changes, @colors)
+  claim sequence.adds_behind(old self, self, entry, old @order)
 
   @learn(entry, edit changes)
   @order.push(entry)
@@ -182,6 +192,7 @@ pub fn History.finalize(edit self, count: Size, edit changes: List<Change>) {
   claim @keeps(old self) and @green_count == max(old @green_count, count)
   claim stays_exact(old changes, old @colors, changes, @colors)
   claim if (old self).places_all_with_yellow_first() { @places_all_with_yellow_first() }
+  claim sequence.stays_ahead(old self, self)
 
   paint_green(edit @colors, @order[..count], @green_count, edit changes)
   @green_count = max(@green_count, count)
@@ -189,7 +200,7 @@ pub fn History.finalize(edit self, count: Size, edit changes: List<Change>) {
 
 // The office has left its group, and can't tell which of the proposed places became final.
 pub fn History.interrupt(edit self, edit changes: List<Change>) {
-  claim @keeps(old self) and @is_interrupted()
+  claim @keeps(old self) and @is_interrupted() and sequence.stays_ahead(old self, self)
   claim stays_exact(old changes, old @colors, changes, @colors)
 
   // Only an entry that was being ordered turns yellow.
@@ -200,6 +211,7 @@ pub fn History.interrupt(edit self, edit changes: List<Change>) {
 
   for at in @green_count..@order.size {
     invariant stays_exact(old changes, old @colors, changes, @colors)
+    invariant @colors.keys() == (old @colors).keys()
     invariant every done in 0..at { progress(@colors.get(@order[done])) >= progress(:yellow) }
     invariant every entry: Entry {
       @colors.get(entry) == (old @colors).get(entry)
@@ -228,6 +240,7 @@ pub fn History.merge(edit self, other: History, edit changes: List<Change>) {
   claim @era == max(old @era, other.era)
   claim @order == if other.is_ahead_of(old self) { other.order } else { old @order }
   claim if (old self).is_interrupted() and other.is_interrupted() { @is_interrupted() }
+  claim sequence.merges_in_order(old self, self, other)
 
   // Each entry takes the later of its two colors.
   claim every entry: Entry {
@@ -252,6 +265,11 @@ fn History.unplaced(self, wanted: Color) -> List<Entry> {
   claim result.all_distinct(entry => entry)
   claim every entry in result { @colors.get(entry) == wanted and not @order.has(entry) }
   claim every entry, color in @colors { color != wanted or @order.has(entry) or result.has(entry) }
+  claim every later, second in result {
+    every earlier, first in result {
+      if sequence.is_heard_first(@colors, first, second) { earlier < later }
+    }
+  }
 
   proposed = Set.of(@order[@green_count..])
   var found = List<Entry>()
@@ -270,6 +288,7 @@ pub fn History.waiting(self) -> List<Entry> { @unplaced(:yellow) + @unplaced(:re
 pub fn History.begin_era(edit self, era: Size) {
   proved require @is_interrupted()
   claim @keeps(old self) and @era == era and (old @order).is_prefix_of(@order)
+  claim sequence.stays_ahead(old self, self)
   claim identical(@colors, old @colors) and @places_all_with_yellow_first()
   claim every yellow: Entry {
     every red: Entry {

@@ -8,6 +8,7 @@ import ./group { Group }
 import ./history { Change, Color, Entry, History, OfficeId }
 import ./proofs/changes { is_exact }
 import ./proofs/facts { does_its_part }
+import ./proofs/sequence { keeps_in_order }
 import ./proofs/settling { is_below, rank }
 import ./proofs/step { is_step }
 
@@ -119,6 +120,7 @@ pub fn Office.register(edit self, title: Str, edit out: Output) {
   claim is_exact(out.changes, old @history.colors, @history.colors)
   claim is_step(old self, none, self, out.messages)
   claim does_its_part(old self, none, self, out.messages)
+  claim keeps_in_order(old self, none, self, out.messages)
   claim @group.number == (old self).group.number
 
   // The entry is accepted.
@@ -144,6 +146,7 @@ pub fn Office.join(edit self, group: Group, edit out: Output) {
   claim is_exact(out.changes, old @history.colors, @history.colors)
   claim is_step(old self, none, self, out.messages)
   claim does_its_part(old self, none, self, out.messages)
+  claim keeps_in_order(old self, none, self, out.messages)
   claim @group.number == (old self).group.number or identical(@group, group)
   claim @titles == old @titles
 
@@ -168,6 +171,7 @@ pub fn Office.receive(edit self, message: Message, edit out: Output) {
   claim is_exact(out.changes, old @history.colors, @history.colors)
   claim is_step(old self, message, self, out.messages) and @titles == old @titles
   claim does_its_part(old self, message, self, out.messages)
+  claim keeps_in_order(old self, message, self, out.messages)
   claim is_below(out.messages, rank(message))
 
   if message.group != @group.number { return }
@@ -184,6 +188,7 @@ fn Office.lead(edit self, from: OfficeId, request: Request, edit out: Output) {
   claim is_exact(out.changes, old @history.colors, @history.colors)
   claim is_step(old self, message, self, out.messages)
   claim does_its_part(old self, message, self, out.messages)
+  claim keeps_in_order(old self, message, self, out.messages)
   claim is_below(out.messages, rank(message))
 
   match request {
