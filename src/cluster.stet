@@ -8,6 +8,7 @@ import ./proofs/changes { is_exact }
 import ./proofs/event { Event }
 import ./proofs/facts { does_its_part }
 import ./proofs/run { is_sound_run }
+import ./proofs/sequence { keeps_in_order }
 import ./proofs/settling { is_below, rank }
 import ./proofs/world { Arrivals, Holdings, World }
 import ./proofs/yellow
@@ -138,6 +139,9 @@ pub spec fn Cluster.has_acted(
       other == id or identical(office, earlier.offices[other])
     })
     and does_its_part(earlier.offices[id], heard, @offices[id], sent)
+    and keeps_in_order(earlier.offices[id], heard, @offices[id], sent)
+    and earlier.offices[id].titles.is_prefix_of(@offices[id].titles)
+    and @offices[id].titles.size <= earlier.offices[id].titles.size + 1
 }
 
 pub spec fn Cluster.world(self) -> World {

@@ -2,10 +2,12 @@
 // link that's cut are lost.
 import ./cluster { Cluster }
 import ./events { Event, record, stays_on_record }
-import ./history { OfficeId }
+import ./history { Entry, OfficeId }
 import ./mail { Mail }
+import ./office { Office }
 import ./proofs/delivery
 import ./proofs/dividing { has_connected }
+import ./proofs/seniority { is_senior }
 import ./proofs/settling { has_read, highest_rank, rank }
 import ./proofs/traffic
 
@@ -15,6 +17,22 @@ pub type Links { pub readonly cluster: Cluster, pub readonly mail: Mail }
 
   // No office is left waiting for something that it's owed.
   claim delivery.holds(@cluster.offices, @mail)
+
+  // **Order.** An office's entries are numbered in the order that it registered them, and none is
+  // passed over.
+  claim seniority.holds(@cluster.offices, @mail)
+  claim numbers_in_order(@cluster.offices)
+
+pub spec fn numbers_in_order(offices: [Office]) -> Bool {
+  opaque
+  every office in offices {
+    every first: Entry {
+      every second: Entry {
+        if is_senior(offices, first, second) { office.history.numbers_before(first, second) }
+      }
+    }
+  }
+}
 
 pub spec fn is_genuine(cluster: Cluster, mail: Mail) -> Bool {
   opaque
@@ -87,7 +105,7 @@ pub fn Links.register(edit self, id: OfficeId, title: Str, edit events: List<Eve
 
 // The office reads the first `count` of its messages.
 pub fn Links.deliver(edit self, id: OfficeId, count: Size, edit events: List<Event>) {
-  proved require count <= @mail.waiting(id).size
+  proved require @is_divided() and count <= @mail.waiting(id).size
   claim @carries_on(old self, old events, events)
   claim @has_groups_of(old self)
   claim has_read(old @mail, @mail, id, count, highest_rank(old @mail))
@@ -102,7 +120,7 @@ pub fn Links.deliver(edit self, id: OfficeId, count: Size, edit events: List<Eve
 }
 
 fn Links.deliver_next(edit self, id: OfficeId, edit events: List<Event>) {
-  proved require not @mail.waiting(id).is_empty()
+  proved require @is_divided() and not @mail.waiting(id).is_empty()
   claim @has_groups_of(old self)
   claim has_read(old @mail, @mail, id, 1, rank((old @mail).waiting(id)[0]))
   claim @carries_on(old self, old events, events)

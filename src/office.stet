@@ -91,7 +91,7 @@ pub spec fn Office.can_trust(self, body: Body) -> Bool {
 }
 
 pub spec fn Office.is_new(self) -> Bool {
-  @group.number == 0 and @history.colors.is_empty() and @awaited.is_empty()
+  @group.number == 0 and @titles.is_empty() and @history.colors.is_empty() and @awaited.is_empty()
 }
 
 // All the offices start together in group 0, with nothing to exchange.

@@ -2,11 +2,20 @@
 // claims.
 import ../cluster { Cluster }
 import ../history { OfficeId }
-import ../links { Links, is_genuine }
+import ../links { Links, is_genuine, numbers_in_order }
 import ../mail { Mail, writes_to }
 import ../office { Message }
 import ./delivery
+import ./seniority
 import ./turn { Turn }
+
+// These are the claims on Links.
+spec fn is_sound(cluster: Cluster, mail: Mail) -> Bool {
+  is_genuine(cluster, mail)
+    and delivery.holds(cluster.offices, mail)
+    and seniority.holds(cluster.offices, mail)
+    and numbers_in_order(cluster.offices)
+}
 
 proof fn stays_genuine(
   past: Links,
@@ -37,13 +46,15 @@ pub proof fn registers(
   require cluster.has_acted(past.cluster, id, none, sent)
   require identical(cluster.offices[id].group, past.cluster.offices[id].group)
   require mail.has_sent(past.mail, cluster.offices[id], sent)
-  claim is_genuine(cluster, mail) and delivery.holds(cluster.offices, mail)
+  claim is_sound(cluster, mail)
 
   stays_genuine(past, id, none, past.mail, sent, cluster, mail)
   turn.cluster_is_well_placed(past.cluster)
   turn.cluster_is_well_placed(cluster)
   prove not writes_to(cluster.offices[id], id)
-  delivery.lasts(Turn.of(past, id, none, sent, cluster, mail))
+  spec taken = Turn.of(past, id, none, sent, cluster, mail)
+  delivery.lasts(taken)
+  seniority.lasts(past, taken)
 }
 
 pub proof fn reads(
@@ -58,8 +69,8 @@ pub proof fn reads(
   require cluster.has_acted(past.cluster, id, message, sent),
     unread.has_taken(past.mail, id, message)
   require identical(cluster.offices[id].group, past.cluster.offices[id].group)
-  require mail.has_sent(unread, cluster.offices[id], sent)
-  claim is_genuine(cluster, mail) and delivery.holds(cluster.offices, mail)
+  require mail.has_sent(unread, cluster.offices[id], sent), past.is_divided()
+  claim is_sound(cluster, mail)
 
   prove identical(past.mail.waiting(id)[0], message)
   prove every at, kept in unread.waiting(id) { identical(past.mail.waiting(id)[at + 1], kept) }
@@ -73,7 +84,9 @@ pub proof fn reads(
     turn.is_ready_if_in_time(past.cluster, id, message)
   }
 
-  delivery.lasts(Turn.of(past, id, message, sent, cluster, mail))
+  spec taken = Turn.of(past, id, message, sent, cluster, mail)
+  delivery.lasts(taken)
+  seniority.lasts(past, taken)
 }
 
 pub proof fn moves(
@@ -92,7 +105,7 @@ pub proof fn moves(
   require id == group.leader or past.number_of(group.leader) == group.number
   require mail.has_sent(unread, cluster.offices[id], sent)
 
-  claim is_genuine(cluster, mail) and delivery.holds(cluster.offices, mail)
+  claim is_sound(cluster, mail)
 
   stays_genuine(past, id, none, unread, sent, cluster, mail)
   turn.cluster_is_well_placed(past.cluster)
@@ -104,5 +117,7 @@ pub proof fn moves(
     prove delivery.is_addressed(past.cluster.offices, past.cluster.offices[id], message)
   }
 
-  delivery.lasts(Turn.of(past, id, none, sent, cluster, mail))
+  spec taken = Turn.of(past, id, none, sent, cluster, mail)
+  delivery.lasts(taken)
+  seniority.lasts(past, taken)
 }

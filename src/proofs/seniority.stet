@@ -1,0 +1,195 @@
+// An office's earlier entry stays ahead of its later one, in every history and on every link.
+import ../cluster { Cluster }
+import ../history { Entry, OfficeId, precedes }
+import ../links { Links, numbers_in_order }
+import ../mail { Mail }
+import ../office { Message, Office }
+import ./delivery { is_linked, is_paying }
+import ./facts { is_caught_up, is_in_turn }
+import ./origin
+import ./sequence { carries_ahead, comes_in_order, is_ahead, keeps_in_order }
+import ./turn { Turn, is_about, will_know_first }
+
+// `first` has been registered, and `second` has a later serial from the same office.
+pub spec fn is_senior(offices: [Office], first: Entry, second: Entry) -> Bool {
+  first.origin == second.origin
+    and first.serial < second.serial
+    and first.origin < offices.size
+    and offices[first.origin].has_registered(first)
+}
+
+spec fn is_ahead_at(office: Office, inbox: [Message], first: Entry, second: Entry) -> Bool {
+  opaque
+  is_ahead(office.history, first, second)
+    and will_know_first(office, inbox, :entry(first), :entry(second))
+    and every message in inbox { carries_ahead(message, first, second) }
+}
+
+spec fn is_ahead_everywhere(offices: [Office], mail: Mail, first: Entry, second: Entry) -> Bool {
+  every id, office in offices { is_ahead_at(office, mail.waiting(id), first, second) }
+}
+
+pub spec fn holds(offices: [Office], mail: Mail) -> Bool {
+  opaque
+  every first: Entry {
+    every second: Entry {
+      if is_senior(offices, first, second) { is_ahead_everywhere(offices, mail, first, second) }
+    }
+  }
+}
+
+pub proof fn gives_numbers(offices: [Office], mail: Mail) {
+  require holds(offices, mail)
+  claim numbers_in_order(offices)
+
+  prove every id, office in offices {
+    every first: Entry {
+      every second: Entry {
+        if is_senior(offices, first, second) { office.history.numbers_before(first, second) }
+      }
+    }
+  } by {
+    prove is_ahead_at(office, mail.waiting(id), first, second)
+  }
+}
+
+// An entry that has yet to be registered is nowhere, so it can't be ahead of anything.
+proof fn unregistered_is_behind(links: Links, id: OfficeId, first: Entry, second: Entry) {
+  spec offices = links.cluster.offices
+
+  require id < offices.size,
+    second.origin < offices.size,
+    not offices[second.origin].has_registered(second)
+
+  claim is_ahead_at(offices[id], links.mail.waiting(id), first, second)
+
+  prove every office in offices { not office.history.colors.has(second) }
+  prove every message in links.mail.waiting(id) { message.body.color_of(second) is none } by {
+    prove links.cluster.has_sent(message)
+    prove origin.is_backed(offices, message)
+  }
+
+  prove every message in links.mail.waiting(id) {
+    carries_ahead(message, first, second) and not is_about(message, :entry(second))
+  }
+}
+
+// A member's order is the start of its leader's, and so is the place that it's told of.
+proof fn place_follows_leader(
+  cluster: Cluster,
+  id: OfficeId,
+  message: Message,
+  first: Entry,
+  second: Entry,
+) {
+  require id < cluster.offices.size, cluster.has_sent(message)
+
+  spec office = cluster.offices[id]
+
+  require message.group == office.group.number, office.is_ordering()
+  require message.body == :notice(:place(office.history.order.size, second))
+  require cluster.offices.get(office.group.leader) is some(leader)
+    and leader.group.number == office.group.number
+    and precedes(leader.history.order, first, second)
+
+  claim office.history.order.has(first)
+
+  spec world = cluster.world()
+  prove world.is_sound_office(office) and world.is_sound_message(message)
+  prove world.is_sound_office(cluster.offices[office.group.leader])
+}
+
+proof fn next_comes_in_order(links: Links, id: OfficeId, first: Entry, second: Entry) {
+  spec offices = links.cluster.offices
+  spec inbox = links.mail.waiting(id)
+
+  require links.is_divided(), id < offices.size, not inbox.is_empty()
+  require is_ahead_everywhere(offices, links.mail, first, second)
+
+  claim comes_in_order(offices[id], inbox[0], first, second)
+
+  spec office = offices[id]
+  prove is_ahead_at(office, inbox, first, second)
+  if inbox[0].group == office.group.number
+      and office.is_ordering()
+      and inbox[0].body == :notice(:place(office.history.order.size, second)) {
+    spec leader = office.group.leader
+    prove is_ahead_at(offices[leader], links.mail.waiting(leader), first, second)
+    place_follows_leader(links.cluster, id, inbox[0], first, second)
+  }
+}
+
+// The turn is one that the links could have given, and the office kept its entries in order.
+pub spec fn is_orderly(past: Links, turn: Turn) -> Bool {
+  turn.is_lawful()
+    and identical(turn.past, past.cluster.offices)
+    and identical(turn.past_mail, past.mail)
+    and (turn.heard is none or past.is_divided())
+    and (every message in turn.mail.waiting(turn.id) {
+      any had in past.mail.waiting(turn.id) { identical(had, message) }
+    })
+    and turn.before().titles.is_prefix_of(turn.after().titles)
+    and turn.after().titles.size <= turn.before().titles.size + 1
+    and keeps_in_order(turn.before(), turn.heard, turn.after(), turn.sent)
+}
+
+proof fn was_ahead(past: Links, turn: Turn, first: Entry, second: Entry) {
+  require is_orderly(past, turn), is_senior(turn.now, first, second)
+  claim is_ahead_everywhere(turn.past, turn.past_mail, first, second)
+
+  if not is_senior(turn.past, first, second) {
+    prove every id, office in turn.past {
+      is_ahead_at(office, turn.past_mail.waiting(id), first, second)
+    } by {
+      unregistered_is_behind(past, id, first, second)
+    }
+  }
+}
+
+proof fn stays_ahead_at(past: Links, turn: Turn, id: OfficeId, first: Entry, second: Entry) {
+  require is_orderly(past, turn), is_senior(turn.now, first, second), id < turn.now.size
+  claim is_ahead_at(turn.now[id], turn.mail.waiting(id), first, second)
+
+  spec before = turn.before()
+  was_ahead(past, turn, first, second)
+  prove is_ahead_at(before, past.mail.waiting(turn.id), first, second) and is_caught_up(before)
+  prove is_ahead_at(turn.past[id], past.mail.waiting(id), first, second)
+  if turn.heard is some(message) {
+    prove identical(past.mail.waiting(turn.id)[0], message)
+    next_comes_in_order(past, turn.id, first, second)
+  }
+
+  prove before.has_registered(second)
+    or not turn.after().has_registered(second)
+    or before.has_registered(first)
+  prove is_ahead(turn.after().history, first, second)
+  prove every message in turn.sent {
+    is_in_turn(before, turn.after(), message) and carries_ahead(message, first, second)
+  }
+
+  prove if is_linked(before, turn.past[id]) {
+    is_paying(before, turn.past[id], past.mail.waiting(id))
+  }
+
+  turn.keeps_order(id, :entry(first), :entry(second))
+  prove every message in turn.mail.waiting(id) { carries_ahead(message, first, second) }
+}
+
+pub proof fn lasts(past: Links, turn: Turn) {
+  require is_orderly(past, turn)
+  claim holds(turn.now, turn.mail) and numbers_in_order(turn.now)
+
+  prove every id, office in turn.now {
+    every first: Entry {
+      every second: Entry {
+        if is_senior(turn.now, first, second) {
+          is_ahead_at(office, turn.mail.waiting(id), first, second)
+        }
+      }
+    }
+  } by {
+    stays_ahead_at(past, turn, id, first, second)
+  }
+
+  gives_numbers(turn.now, turn.mail)
+}
