@@ -68,13 +68,25 @@ pub fn Network.split(edit self, ids: [OfficeId], edit events: List<Event>) {
   proof dividing.split_ends(start, before, @links, ids, leaving, numbers)
 }
 
+pub spec fn Network.shares_a_group(self, ids: [OfficeId], other: OfficeId) -> Bool {
+  @links.number_of(other) is some(number) and any id in ids { @links.number_of(id) == number }
+}
+
 // Makes one group out of the groups that these offices are in.
 pub fn Network.join(edit self, ids: [OfficeId], edit events: List<Event>) {
-  require not ids.is_empty()
+  require not ids.is_empty(), ids.all(id => id < @offices().size)
   claim @links.carries_on(old @links, old events, events)
+  claim every id in ids {
+    every other: OfficeId {
+      @offices()[id].group.members.has(other) == (old self).shares_a_group(ids, other)
+    }
+  }
 
+  proof @links.groups_are_disjoint()
   var members = Set<OfficeId>()
-  for id in ids {
+  for at, id in ids {
+    invariant every other: OfficeId { members.has(other) == @shares_a_group(ids[..at], other) }
+
     if not members.has(id) { members.add_all(@offices()[id].group.members) }
   }
 
