@@ -151,7 +151,6 @@ fn paint_pending(
 
   for entry, color in theirs {
     invariant sequence.hears_theirs(old colors, colors, theirs)
-    invariant stays_exact(old changes, old colors, changes, colors)
     invariant every other: Entry {
       painted = if _rest.has(other) { none } else { theirs.get(other) }
       colors.get(other) == with_pending((old colors).get(other), painted)

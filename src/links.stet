@@ -128,7 +128,6 @@ fn Links.deliver_next(edit self, id: OfficeId, edit events: List<Event>) {
   spec past = self
   message = @mail.take_next(id)
   spec unread = @mail
-  prove identical(past.mail.waiting(id)[0], message.value)
   out = @cluster.deliver(id, message.value)
   spec sent = out.messages
   record(id, take out.changes, edit events)

@@ -28,7 +28,6 @@ pub fn Mail.new(office_count: Size) -> Mail {
 pub fn Mail.is_empty(self) -> Bool {
   claim result == every id: OfficeId { @waiting(id).is_empty() }
 
-  prove every id, inbox in @inboxes { @waiting(id).size == inbox.size }
   @inboxes.all(inbox => inbox.is_empty())
 }
 

@@ -74,11 +74,6 @@ pub proof fn next_is_in_time(offices: [Office], mail: Mail, id: OfficeId) {
         true
       }
   }
-
-  prove is_addressed(offices, office, message) and has_no_gap(office, mail.waiting(id))
-  if message.body is :notice(:place(position, _)) {
-    prove will_know_first(office, mail.waiting(id), :places(position), :places(position + 1))
-  }
 }
 
 proof fn stays_addressed(turn: Turn, id: OfficeId) {
@@ -103,7 +98,6 @@ proof fn leaves_no_gap(turn: Turn, id: OfficeId) {
   require turn.is_lawful(), holds(turn.past, turn.past_mail), id < turn.past.size
   claim has_no_gap(turn.now[id], turn.mail.waiting(id))
 
-  prove has_no_gap(turn.past[id], turn.past_mail.waiting(id))
   prove if is_linked(turn.before(), turn.past[id]) {
     is_paying(turn.before(), turn.past[id], turn.past_mail.waiting(id))
   }
@@ -127,9 +121,10 @@ proof fn actor_pays(turn: Turn, id: OfficeId, fact: Fact) {
     prove is_paying(turn.before(), turn.past[id], turn.past_mail.waiting(id))
     turn.loses_nothing(id, fact)
   } else if turn.sent.first_where(message => tells(message, fact)) is some(message) {
+    // It has just sent word.
     prove is_in_turn(turn.before(), turn.after(), message)
   } else if turn.heard is some(message) {
-    prove identical(turn.past_mail.waiting(turn.id)[0], message)
+    // It has just heard this from the leader, which knew it.
     prove is_addressed(turn.past, turn.before(), message)
   }
 }

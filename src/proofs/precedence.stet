@@ -103,10 +103,6 @@ proof fn fairness_lasts(past: World, now: World, number: Size, order: [Entry], l
   prove every entry: Entry {
     now.was_yellow(number, entry) == past.was_yellow(number, entry)
   }
-
-  prove every entry: Entry {
-    now.was_only_red(number, entry) == past.was_only_red(number, entry)
-  }
 }
 
 proof fn past_red_lasts(past: World, now: World, number: Size) {
@@ -122,7 +118,6 @@ proof fn idle_leader_has_gathered(past: World, now: World, leader: Office) {
     leader.group.number < past.groups.size
   claim has_gathered(now, leader)
 
-  past_red_lasts(past, now, leader.group.number)
   if leader.is_ordering() {
     fairness_lasts(past, now, leader.group.number, leader.history.order, leader.history.order)
   }
@@ -174,7 +169,6 @@ proof fn idle_parts_last(past: World, now: World, sent: [Message]) {
   claim every office in past.offices {
     if office.is_leader() { has_gathered(now, office) }
   } by {
-    prove past.is_sound_office(office)
     idle_leader_has_gathered(past, now, office)
   }
 
@@ -193,7 +187,6 @@ pub proof fn lasts(event: Event, sent: [Message]) {
   claim holds(event.now(), sent + event.sent)
 
   spec now = event.now()
-  prove only_adds_arrivals(event.past, now)
   idle_parts_last(event.past, now, sent)
   if event.after.is_leader() { acting_leader_has_gathered(event, sent) }
   prove has_no_early_arrival(now)
@@ -207,7 +200,6 @@ pub proof fn lasts_while_idle(past: World, now: World, sent: [Message]) {
   claim holds(now, sent)
 
   idle_parts_last(past, now, sent)
-  prove has_fair_proposals(now)
 }
 
 pub proof fn gives_numbers(world: World, sent: [Message]) {

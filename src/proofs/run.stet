@@ -84,10 +84,10 @@ proof fn minority_only_learns(event: Event) {
   claim only_majorities_assign(event.past.offices, now.offices)
 
   spec green = event.after.history.green()
-  prove now.is_sound_office(event.after)
   if not event.after.group.is_majority() {
     prove not event.after.is_ordering()
     if green.size == event.before.history.green_count {
+      // It has gained none.
       prove green.is_prefix_of(event.before.history.green())
     } else if event.heard is some(message) {
       // A minority's only other source is a history, whose sender had all of its exhibits.

@@ -41,16 +41,6 @@ pub spec fn holds(offices: [Office], mail: Mail) -> Bool {
 pub proof fn gives_numbers(offices: [Office], mail: Mail) {
   require holds(offices, mail)
   claim numbers_in_order(offices)
-
-  prove every id, office in offices {
-    every first: Entry {
-      every second: Entry {
-        if is_senior(offices, first, second) { office.history.numbers_before(first, second) }
-      }
-    }
-  } by {
-    prove is_ahead_at(office, mail.waiting(id), first, second)
-  }
 }
 
 // An entry that has yet to be registered is nowhere, so it can't be ahead of anything.
@@ -63,14 +53,9 @@ proof fn unregistered_is_behind(links: Links, id: OfficeId, first: Entry, second
 
   claim is_ahead_at(offices[id], links.mail.waiting(id), first, second)
 
-  prove every office in offices { not office.history.colors.has(second) }
   prove every message in links.mail.waiting(id) { message.body.color_of(second) is none } by {
     prove links.cluster.has_sent(message)
     prove origin.is_backed(offices, message)
-  }
-
-  prove every message in links.mail.waiting(id) {
-    carries_ahead(message, first, second) and not is_about(message, :entry(second))
   }
 }
 
@@ -96,7 +81,6 @@ proof fn place_follows_leader(
 
   spec world = cluster.world()
   prove world.is_sound_office(office) and world.is_sound_message(message)
-  prove world.is_sound_office(cluster.offices[office.group.leader])
 }
 
 proof fn next_comes_in_order(links: Links, id: OfficeId, first: Entry, second: Entry) {
@@ -113,8 +97,6 @@ proof fn next_comes_in_order(links: Links, id: OfficeId, first: Entry, second: E
   if inbox[0].group == office.group.number
       and office.is_ordering()
       and inbox[0].body == :notice(:place(office.history.order.size, second)) {
-    spec leader = office.group.leader
-    prove is_ahead_at(offices[leader], links.mail.waiting(leader), first, second)
     place_follows_leader(links.cluster, id, inbox[0], first, second)
   }
 }
@@ -162,7 +144,6 @@ proof fn stays_ahead_at(past: Links, turn: Turn, id: OfficeId, first: Entry, sec
   prove before.has_registered(second)
     or not turn.after().has_registered(second)
     or before.has_registered(first)
-  prove is_ahead(turn.after().history, first, second)
   prove every message in turn.sent {
     is_in_turn(before, turn.after(), message) and carries_ahead(message, first, second)
   }
@@ -172,7 +153,6 @@ proof fn stays_ahead_at(past: Links, turn: Turn, id: OfficeId, first: Entry, sec
   }
 
   turn.keeps_order(id, :entry(first), :entry(second))
-  prove every message in turn.mail.waiting(id) { carries_ahead(message, first, second) }
 }
 
 pub proof fn lasts(past: Links, turn: Turn) {

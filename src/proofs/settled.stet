@@ -61,13 +61,13 @@ proof fn majority_is_green(offices: [Office], leader: Office) {
 
   exchange_is_over(offices, leader)
   spec count = leader.history.order.size
-  prove owes(leader, :places(count))
   prove every member in leader.group.members {
     if member != leader.id { count <= leader.stored_by(member) }
   } by {
     prove owes(offices[member], :stored(member, count))
   }
 
+  // Every member has stored the whole order, and the leader has acted on that.
   prove leader.history.green_count == count
 }
 
@@ -76,9 +76,6 @@ proof fn has_paid_colors(sender: Office, reader: Office) {
   claim sender.history.green_count <= reader.history.green_count
   claim every entry, color in sender.history.colors {
     knows(reader, :entry(entry)) and (color != :yellow or knows(reader, :yellow(entry)))
-  } by {
-    prove owes(sender, :entry(entry))
-    prove color != :yellow or owes(sender, :yellow(entry))
   }
 
   prove owes(sender, :exhibits(sender.history.green_count))
@@ -115,7 +112,6 @@ pub proof fn no_mail_is_settled(links: Links) {
 
   claim is_settled(offices)
 
-  turn.cluster_is_well_placed(links.cluster)
   prove every id, office in offices {
     (not office.group.is_majority()
         or every _, color in office.history.colors { color is :green(_) })

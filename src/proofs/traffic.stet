@@ -30,9 +30,7 @@ proof fn stays_genuine(
   require mail.has_sent(unread, cluster.offices[id], sent)
   claim is_genuine(cluster, mail)
 
-  turn.cluster_is_well_placed(cluster)
   prove every message in past.cluster.sent { cluster.has_sent(message) }
-  prove every message in sent { cluster.has_sent(message) }
   prove is_genuine(cluster, unread)
 }
 
@@ -51,7 +49,6 @@ pub proof fn registers(
   stays_genuine(past, id, none, past.mail, sent, cluster, mail)
   turn.cluster_is_well_placed(past.cluster)
   turn.cluster_is_well_placed(cluster)
-  prove not writes_to(cluster.offices[id], id)
   spec taken = Turn.of(past, id, none, sent, cluster, mail)
   delivery.lasts(taken)
   seniority.lasts(past, taken)
@@ -72,13 +69,9 @@ pub proof fn reads(
   require mail.has_sent(unread, cluster.offices[id], sent), past.is_divided()
   claim is_sound(cluster, mail)
 
-  prove identical(past.mail.waiting(id)[0], message)
-  prove every at, kept in unread.waiting(id) { identical(past.mail.waiting(id)[at + 1], kept) }
-
   stays_genuine(past, id, message, unread, sent, cluster, mail)
   turn.cluster_is_well_placed(past.cluster)
   turn.cluster_is_well_placed(cluster)
-  prove not writes_to(cluster.offices[id], id)
   if message.group == past.cluster.offices[id].group.number {
     delivery.next_is_in_time(past.cluster.offices, past.mail, id)
     turn.is_ready_if_in_time(past.cluster, id, message)

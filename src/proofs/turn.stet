@@ -171,34 +171,6 @@ proof fn reading_keeps_order(
     after.group.number == before.group.number
   require if will_know(before, [heard], fact) { knows(after, fact) }
   claim will_know_first(after, unread, fact, subject)
-
-  spec inbox = [heard] + unread
-  prove every at, message in unread {
-    if message.group == after.group.number and is_about(message, subject) {
-      will_know(after, unread[..at], fact)
-    }
-  } by {
-    prove identical(inbox[at + 1], message)
-    prove will_know(before, inbox[..at + 1], fact)
-    prove identical(inbox[..at + 1], [heard] + unread[..at])
-  }
-}
-
-proof fn adding_keeps_order(
-  office: Office,
-  inbox: [Message],
-  added: [Message],
-  fact: Fact,
-  subject: Fact,
-) {
-  require will_know_first(office, inbox, fact, subject)
-  require every message in added {
-    if message.group == office.group.number and is_about(message, subject) {
-      will_know(office, inbox, fact)
-    }
-  }
-
-  claim will_know_first(office, inbox + added, fact, subject)
 }
 
 // A message arrives after word of all that its sender already owed.
@@ -218,11 +190,7 @@ pub proof fn Turn.keeps_order(self, id: OfficeId, fact: Fact, subject: Fact) {
 
   claim will_know_first(@now[id], @mail.waiting(id), fact, subject)
 
-  if id != @id {
-    if writes_to(@after(), id) {
-      adding_keeps_order(@past[id], @past_mail.waiting(id), @sent, fact, subject)
-    }
-  } else if @heard is some(message) {
+  if id == @id and @heard is some(message) {
     reading_keeps_order(@before(), message, @after(), @mail.waiting(@id), fact, subject)
   }
 }

@@ -46,10 +46,7 @@ proof fn cut_short_is_interrupted(event: Event, entry: Entry) {
   require event.is_lawful(), is_cut_short(event.before, event.after, entry)
   claim event.before.group.is_majority() and was_interrupted(event.now(), entry)
 
-  spec number = event.before.group.number
   prove event.past.is_sound_office(event.before)
-  prove event.now().held(number, event.after.id).has(entry)
-  prove event.now().has_reached(event.after.id, number + 1)
 }
 
 pub proof fn lasts(event: Event, sent: [Message]) {
