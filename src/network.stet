@@ -68,19 +68,24 @@ pub fn Network.split(edit self, ids: [OfficeId], edit events: List<Event>) {
   proof dividing.split_ends(start, before, @links, ids, leaving, numbers)
 }
 
-pub spec fn Network.shares_a_group(self, ids: [OfficeId], other: OfficeId) -> Bool {
+spec fn Network.shares_a_group(self, ids: [OfficeId], other: OfficeId) -> Bool {
   @links.number_of(other) is some(number) and any id in ids { @links.number_of(id) == number }
+}
+
+// Each of these offices is in a group with just those that any of them was with.
+pub spec fn Network.has_joined(self, earlier: Network, ids: [OfficeId]) -> Bool {
+  every id in ids {
+    id < @offices().size and every other: OfficeId {
+      @offices()[id].group.members.has(other) == earlier.shares_a_group(ids, other)
+    }
+  }
 }
 
 // Makes one group out of the groups that these offices are in.
 pub fn Network.join(edit self, ids: [OfficeId], edit events: List<Event>) {
   require not ids.is_empty(), ids.all(id => id < @offices().size)
   claim @links.carries_on(old @links, old events, events)
-  claim every id in ids {
-    every other: OfficeId {
-      @offices()[id].group.members.has(other) == (old self).shares_a_group(ids, other)
-    }
-  }
+  claim @has_joined(old self, ids)
 
   proof @links.groups_are_disjoint()
   var members = Set<OfficeId>()
@@ -90,6 +95,8 @@ pub fn Network.join(edit self, ids: [OfficeId], edit events: List<Event>) {
     if not members.has(id) { members.add_all(@offices()[id].group.members) }
   }
 
+  prove every other: OfficeId { members.keys().has(other) == @shares_a_group(ids, other) }
+  prove every id in ids { members.keys().has(id) }
   @split(members.keys(), edit events)
 }
 

@@ -27,6 +27,16 @@ test "a split or a join that changes nothing interrupts nothing" {
   expect network.colors() == [[:red], []]
 }
 
+test "a split or a join elsewhere doesn't interrupt a majority" {
+  var network = Network(5), events = List<Event>()
+  network.split([3, 4], edit events)
+  network.settle(edit events)
+  network.register(0, "map", edit events)
+  network.split([4], edit events)
+  network.join([3, 4], edit events)
+  expect network.colors() == [[:red], [], [], [], []]
+}
+
 test "a message takes a step, even to an office that's named twice" {
   var network = Network(2), events = List<Event>()
   network.register(0, "map", edit events)

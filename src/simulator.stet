@@ -4,6 +4,7 @@ import ./group { Group }
 import ./history { Color, Entry }
 import ./network { Network, is_settled }
 import ./proofs/changes { is_exact }
+import ./proofs/dividing { has_split }
 import ./script { Command, Roster }
 
 pub type Simulator { roster: Roster, network: Network, name_width: Size }
@@ -53,6 +54,8 @@ fn Simulator.carry_out(edit self, command: Command) -> List<Event> {
       == if command is :register(at, title) and at == id { titles + [title] } else { titles }
   }
 
+  claim if command is :split(ids) { has_split((old @network).links, @network.links, ids) }
+  claim if command is :join(ids) { @network.has_joined(old @network, ids) }
   claim if command is :settle { is_settled(@network.offices()) }
   claim if command is :show { result.is_empty() }
 
