@@ -14,10 +14,16 @@
 1. Two offices never disagree about an exhibit: every green list is a prefix of one common list.
 2. An exhibit number is permanent, and no entry gets two.
 3. A minority never assigns an exhibit number. It only learns those that others have assigned.
-4. A new majority places the surviving yellow entries before the red ones.
+4. A new majority places the surviving yellow entries before the red ones. An entry that's yellow at
+   any of its members gets a lower number from it than one that's only red there.
 5. An office always accepts an entry and never forgets one, and a color never goes backward.
 6. If a majority stays connected, every entry that its members know of turns green at all of them.
-7. Every change of color is printed, once.
+   The members of a minority come to agree on every color too, and `settle` always ends.
+7. Every change of color is printed, once, and no other is.
+8. An entry turns yellow only when a majority is interrupted while ordering it, or when another
+   office says that it's yellow. A minority's own entries stay red.
+9. Every entry is one that some office registered, and has the title that it was given.
+10. An office's entries are numbered in the order that it registered them.
 
 ## Other rules
 - A color is one office's view, so an entry can be green at one office and yellow at another.

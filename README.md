@@ -51,27 +51,54 @@ sends back the merged one. A majority then proposes an order, and a place is fin
 has stored it. Any two majorities share an office, so the next one always hears of that place.
 
 src/office.stet has the rules that an office follows, and src/history.stet has its lists.
-src/cluster.stet states what holds of all the offices together, and src/proofs/ says why.
-src/network.stet is the simulated network.
+src/cluster.stet states what holds of all the offices together, on any network. src/links.stet and
+src/network.stet are the simulated network, and state what it adds. src/proofs/ says why it all
+holds: start at run.stet for the cluster, and at traffic.stet for the links.
 
 Offices exchange whole histories, so a change of connections takes longer as the inquiry grows:
 about 20 ms at 100,000 entries and five offices. Offices don't crash, and nothing is saved.
 
 ## What's proved
-These hold for any number of offices, even if messages are lost, repeated or reordered, and even if
-offices hear of a change of connections late or never. The network has to give each new group a
-higher number and make up no messages, and the simulated one is proved to do both.
+**On any network.** These hold for any number of offices, even if messages are lost, repeated or
+reordered, and even if offices hear of a change of connections late or never. The network has to
+give each new group a higher number and make up no messages, and the simulated one is proved to do
+both.
 - Every office's green list is a prefix of the longest one.
-- An office never renumbers an exhibit, gives an entry two numbers, forgets an entry or turns a
-  color back.
-- An office whose group is a minority gains only exhibits that some office already had.
-- A new majority's order has every entry that its members reported, and no entry that's red for its
-  leader comes before one that's yellow.
+- An office accepts every entry that's registered with it. It never renumbers an exhibit, gives an
+  entry two numbers, forgets an entry or turns a color back.
+- Every entry at any office was registered by the office that it names, with that count and title.
+- An office whose group is a minority gains only exhibits that some office already had. While an
+  entry is red wherever it's known, as a minority's own entries are, it stays red in a minority.
+- An office that leaves a majority turns yellow the red entries that it had in that majority's
+  order. Otherwise an entry turns yellow only on another office's word, and every yellow entry goes
+  back to such an interruption.
+- A new majority's order has every entry that its members reported. An entry that was yellow at any
+  member when it joined gets a lower number from that majority than one that was red or unknown at
+  all of them. If that majority is interrupted before it numbers them, the next goes by the colors
+  that its own members bring.
+
+**On the simulated network,** where a group's messages arrive in order and only a change of
+connections loses any. These hold for any number of offices and any commands.
+- `settle` ends. The members of each group then agree on every entry's color and number, so a
+  minority has learned all its members' exhibits. In a majority, every entry that any member knows
+  of is green at all of them.
+- Each office's entries are numbered in the order that it registered them, and none is passed over.
+- A command reports exactly the changes of color at each office: none is left out, repeated or made
+  up. An office's changes to an entry come in order, with the right old color, new color and number.
+  Each change becomes one line, whose wording is only tested.
+- `split` and `join` put the offices that they name in the groups that the table above says.
+
+The proofs begin at a parsed command, and end at the changes that are handed over to be worded. They
+say nothing of a run that panics or runs out of memory.
 
 ## What's only tested
-- That entries do get numbered: once a group's messages run out, its members agree on every color,
-  and in a majority all their entries are green.
-- That each office's entries are numbered in the order that it registered them. This needs the
-  simulated network's ordered links.
-- That every change of color is printed once, with the right number.
-- Reading scripts, and which groups `split` and `join` make.
+- Wording the changes and printing the lines, and what `show` prints. A test reads random
+  transcripts back, and checks that the printed changes add up to `show`'s lists after each command.
+- Reading scripts and options, including which office and title a `register` line names.
+- Which messages a `step` delivers, that a group's first member leads, and that a `split` or a
+  `join` doesn't interrupt a group whose members it leaves alone.
+- The script that `--random` makes up.
+
+## What's checked at run time
+That a group has members, and that an office that's named exists. The parser is tested to refuse a
+script with either mistake first.
