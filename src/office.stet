@@ -147,7 +147,7 @@ pub fn Office.join(edit self, group: Group, edit out: Output) {
   claim is_step(old self, none, self, out.messages)
   claim does_its_part(old self, none, self, out.messages)
   claim keeps_in_order(old self, none, self, out.messages)
-  claim @group.number == (old self).group.number or identical(@group, group)
+  claim identical(@group, if group.number > (old self).group.number { group } else { old @group })
   claim @titles == old @titles
 
   if group.number <= @group.number { return }
