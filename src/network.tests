@@ -55,6 +55,17 @@ test "a message on a link that's cut is lost" {
   expect network.colors() == [[:yellow], [], []]
 }
 
+test "histories don't pile up while a link keeps failing and nobody reads" {
+  var network = Network(3), events = List<Event>()
+  for _ in 0..10 {
+    network.split([2], edit events)
+    network.join([0, 2], edit events)
+  }
+
+  // The leader has one report from each of the other members.
+  expect network.everyone().map(id => network.links.mail.count(id)) == [2, 0, 0]
+}
+
 // What must be so once the messages have run out.
 fn Network.expect_settled(self) {
   for office in @offices() {
