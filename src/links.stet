@@ -15,6 +15,10 @@ pub type Links { pub readonly cluster: Cluster, pub readonly mail: Mail }
   // No message is made up, which is all that the cluster's claims ask of a network.
   claim is_genuine(@cluster, @mail)
 
+  // No message is kept for a group that its reader has left, so the mail doesn't grow with each
+  // change of connections.
+  claim is_current(@cluster.offices, @mail)
+
   // No office is left waiting for something that it's owed.
   claim delivery.holds(@cluster.offices, @mail)
 
@@ -38,6 +42,13 @@ pub spec fn is_genuine(cluster: Cluster, mail: Mail) -> Bool {
   opaque
   every id: OfficeId {
     every message in mail.waiting(id) { id < cluster.offices.size and cluster.has_sent(message) }
+  }
+}
+
+pub spec fn is_current(offices: [Office], mail: Mail) -> Bool {
+  opaque
+  every id, office in offices {
+    every message in mail.waiting(id) { message.group == office.group.number }
   }
 }
 
@@ -89,6 +100,7 @@ pub fn Links.new(office_count: Size) -> Links {
 }
 
 pub fn Links.register(edit self, id: OfficeId, title: Str, edit events: List<Event>) {
+  proved require @is_divided()
   claim stays_on_record(old events, old @cluster.offices, events, @cluster.offices)
   claim @has_groups_of(old self)
   claim every other, office in @cluster.offices {
@@ -162,7 +174,7 @@ pub fn Links.connect(edit self, members: Set<OfficeId>, edit events: List<Event>
 }
 
 fn Links.move(edit self, id: OfficeId, number: Size, edit events: List<Event>) {
-  proved require number < @cluster.groups.size
+  proved require number == @cluster.groups.size - 1
     and @number_of(id) is some(present)
     and present < number
   proved require id == @cluster.groups[number].leader

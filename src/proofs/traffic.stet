@@ -2,16 +2,18 @@
 // claims.
 import ../cluster { Cluster }
 import ../history { OfficeId }
-import ../links { Links, is_genuine, numbers_in_order }
+import ../links { Links, is_current, is_genuine, numbers_in_order }
 import ../mail { Mail, writes_to }
 import ../office { Message }
 import ./delivery
+import ./facts { is_in_turn }
 import ./seniority
 import ./turn { Turn }
 
 // These are the claims on Links.
 spec fn is_sound(cluster: Cluster, mail: Mail) -> Bool {
   is_genuine(cluster, mail)
+    and is_current(cluster.offices, mail)
     and delivery.holds(cluster.offices, mail)
     and seniority.holds(cluster.offices, mail)
     and numbers_in_order(cluster.offices)
@@ -34,6 +36,23 @@ proof fn stays_genuine(
   prove is_genuine(cluster, unread)
 }
 
+// What's sent goes to offices in the sender's group.
+proof fn stays_current(turn: Turn) {
+  require turn.is_lawful(), is_current(turn.past, turn.past_mail)
+  require not turn.has_moved() or turn.mail.waiting(turn.id).is_empty()
+  require every id, office in turn.now {
+    turn.sent.is_empty()
+      or not writes_to(turn.after(), id)
+      or office.group.number == turn.after().group.number
+  }
+
+  claim is_current(turn.now, turn.mail)
+
+  prove every message in turn.sent { message.group == turn.after().group.number } by {
+    prove is_in_turn(turn.before(), turn.after(), message)
+  }
+}
+
 pub proof fn registers(
   past: Links,
   id: OfficeId,
@@ -43,13 +62,14 @@ pub proof fn registers(
 ) {
   require cluster.has_acted(past.cluster, id, none, sent)
   require identical(cluster.offices[id].group, past.cluster.offices[id].group)
-  require mail.has_sent(past.mail, cluster.offices[id], sent)
+  require mail.has_sent(past.mail, cluster.offices[id], sent), past.is_divided()
   claim is_sound(cluster, mail)
 
   stays_genuine(past, id, none, past.mail, sent, cluster, mail)
   turn.cluster_is_well_placed(past.cluster)
   turn.cluster_is_well_placed(cluster)
   spec taken = Turn.of(past, id, none, sent, cluster, mail)
+  stays_current(taken)
   delivery.lasts(taken)
   seniority.lasts(past, taken)
 }
@@ -78,6 +98,7 @@ pub proof fn reads(
   }
 
   spec taken = Turn.of(past, id, message, sent, cluster, mail)
+  stays_current(taken)
   delivery.lasts(taken)
   seniority.lasts(past, taken)
 }
@@ -91,10 +112,12 @@ pub proof fn moves(
   mail: Mail,
 ) {
   require cluster.has_acted(past.cluster, id, none, sent), unread.has_only_lost(past.mail, id)
+  require unread.waiting(id).is_empty()
 
   spec group = cluster.offices[id].group
 
   require group.number > past.cluster.offices[id].group.number
+  require group.number == cluster.groups.size - 1
   require id == group.leader or past.number_of(group.leader) == group.number
   require mail.has_sent(unread, cluster.offices[id], sent)
 
@@ -111,6 +134,7 @@ pub proof fn moves(
   }
 
   spec taken = Turn.of(past, id, none, sent, cluster, mail)
+  stays_current(taken)
   delivery.lasts(taken)
   seniority.lasts(past, taken)
 }
