@@ -1,5 +1,5 @@
-// The offices and the links between them. Messages within a group arrive in order, and those on a
-// link that's cut are lost.
+// The offices and the links between them. Messages within a group arrive in order, and those that
+// are waiting when it changes are lost.
 import ./cluster { Cluster }
 import ./events { Event, record, stays_on_record }
 import ./history { Entry, OfficeId }
@@ -187,7 +187,7 @@ fn Links.move(edit self, id: OfficeId, number: Size, edit events: List<Event>) {
   }
 
   spec past = self
-  @mail.cut_off(id, @cluster.groups[number].members)
+  @mail.discard(id)
   spec unread = @mail
   out = @cluster.notify(id, number)
   spec sent = out.messages

@@ -67,11 +67,11 @@ pub fn Mail.take_next(edit self, id: OfficeId) -> Frozen<Message> {
   @inboxes[id].pop_front() else panic("only a change of group loses messages")
 }
 
-// Loses the office's messages from anyone but these members.
-pub fn Mail.cut_off(edit self, id: OfficeId, members: Set<OfficeId>) {
-  claim @has_only_lost(old self, id)
+// Loses all the messages that are waiting for the office.
+pub fn Mail.discard(edit self, id: OfficeId) {
+  claim @differs_only_at(old self, id) and @waiting(id).is_empty()
 
-  @inboxes[id].retain(message => members.has(message.from))
+  @inboxes[id].clear()
 }
 
 pub fn Mail.send(edit self, sender: Office, take messages: List<Message>) {

@@ -39,7 +39,6 @@ proof fn stays_genuine(
 // What's sent goes to offices in the sender's group.
 proof fn stays_current(turn: Turn) {
   require turn.is_lawful(), is_current(turn.past, turn.past_mail)
-  require not turn.has_moved() or turn.mail.waiting(turn.id).is_empty()
   require every id, office in turn.now {
     turn.sent.is_empty()
       or not writes_to(turn.after(), id)
@@ -111,7 +110,7 @@ pub proof fn moves(
   cluster: Cluster,
   mail: Mail,
 ) {
-  require cluster.has_acted(past.cluster, id, none, sent), unread.has_only_lost(past.mail, id)
+  require cluster.has_acted(past.cluster, id, none, sent), unread.differs_only_at(past.mail, id)
   require unread.waiting(id).is_empty()
 
   spec group = cluster.offices[id].group
@@ -127,12 +126,6 @@ pub proof fn moves(
   turn.cluster_is_well_placed(past.cluster)
   turn.cluster_is_well_placed(cluster)
   prove not writes_to(cluster.offices[id], id)
-  prove every message in past.mail.waiting(id) {
-    message.group <= past.cluster.offices[id].group.number
-  } by {
-    prove delivery.is_addressed(past.cluster.offices, past.cluster.offices[id], message)
-  }
-
   spec taken = Turn.of(past, id, none, sent, cluster, mail)
   stays_current(taken)
   delivery.lasts(taken)

@@ -139,7 +139,7 @@ pub spec fn Turn.is_lawful(self) -> Bool {
     })
     and if @has_moved() {
       @heard is none
-        and (every message in @mail.waiting(@id) { message.group <= @before().group.number })
+        and @mail.waiting(@id).is_empty()
         and @now[@after().group.leader].group.number >= @after().group.number
     } else {
       identical(@after().group, @before().group)
