@@ -1,13 +1,13 @@
 // What it means for a list of changes to be exact.
-import ../history { Change, Color, Entry }
+import ../history { Change, Color, Entry, progress }
 
 // The changes to this entry lead from one color to the other. Each begins where the last one ended,
-// and ends on another color.
+// and ends on a later color.
 pub spec fn traces(changes: [Change], entry: Entry, from: Color?, to: Color?) -> Bool {
   last = changes.last() else return from == to
   earlier = changes[..changes.size - 1]
   if last.entry == entry {
-    last.to == to and last.from != to and traces(earlier, entry, from, last.from)
+    last.to == to and progress(last.from) < progress(to) and traces(earlier, entry, from, last.from)
   } else {
     traces(earlier, entry, from, to)
   }
