@@ -1,5 +1,5 @@
 // What one office knows: every entry's color, and the order that majorities have put them in.
-import ./proofs/changes { stays_exact }
+import ./proofs/changes { adds_true_yellow, stays_exact }
 import ./proofs/sequence
 
 // An office's position in the list of all offices.
@@ -116,6 +116,7 @@ fn paint_green(
   }
 
   claim stays_exact(old changes, old colors, changes, colors)
+  claim every change in changes { change.to != :yellow or (old changes).has(change) }
   claim sequence.hears_exhibits(old colors, colors, exhibits)
   claim every at in start..exhibits.size { colors.get(exhibits[at]) == :green(at + 1) }
   claim every entry: Entry {
@@ -125,6 +126,7 @@ fn paint_green(
 
   for at in start..exhibits.size {
     invariant stays_exact(old changes, old colors, changes, colors)
+    invariant every change in changes { change.to != :yellow or (old changes).has(change) }
     invariant sequence.hears_exhibits(old colors, colors, exhibits)
     invariant every done in start..at { colors.get(exhibits[done]) == :green(done + 1) }
     invariant every entry: Entry {
@@ -145,6 +147,7 @@ fn paint_pending(
   proved require every entry, color in theirs { color is not :green(_) or colors.has(entry) }
   claim sequence.hears_theirs(old colors, colors, theirs)
   claim stays_exact(old changes, old colors, changes, colors)
+  claim adds_true_yellow(old changes, changes, colors)
   claim every entry: Entry {
     colors.get(entry) == with_pending((old colors).get(entry), theirs.get(entry))
   }
@@ -205,6 +208,7 @@ pub fn History.finalize(edit self, count: Size, edit changes: List<Change>) {
 pub fn History.interrupt(edit self, edit changes: List<Change>) {
   claim @keeps(old self) and @is_interrupted() and sequence.stays_ahead(old self, self)
   claim stays_exact(old changes, old @colors, changes, @colors)
+  claim adds_true_yellow(old changes, changes, @colors)
 
   // Only an entry that was being ordered turns yellow.
   claim every entry: Entry {
@@ -214,6 +218,7 @@ pub fn History.interrupt(edit self, edit changes: List<Change>) {
 
   for at in @green_count..@order.size {
     invariant stays_exact(old changes, old @colors, changes, @colors)
+    invariant adds_true_yellow(old changes, changes, @colors)
     invariant @colors.keys() == (old @colors).keys()
     invariant every done in 0..at { progress(@colors.get(@order[done])) >= progress(:yellow) }
     invariant every entry: Entry {
@@ -239,6 +244,7 @@ pub fn History.merge(edit self, other: History, edit changes: List<Change>) {
   proved require @agrees_with(other)
   claim @keeps(old self) and @keeps(other)
   claim stays_exact(old changes, old @colors, changes, @colors)
+  claim adds_true_yellow(old changes, changes, @colors)
   claim @green_count == max(old @green_count, other.green_count)
   claim @era == max(old @era, other.era)
   claim @order == if other.is_ahead_of(old self) { other.order } else { old @order }

@@ -10,7 +10,7 @@ import ./proofs/changes { is_exact }
 import ./proofs/facts { does_its_part }
 import ./proofs/sequence { keeps_in_order }
 import ./proofs/settling { is_below, rank }
-import ./proofs/step { is_step }
+import ./proofs/step { is_step, reports_true_yellow }
 
 // What a member tells its leader.
 pub type Request =
@@ -118,6 +118,7 @@ pub fn Office.is_ordering(self) -> Bool { @history.era == @group.number }
 pub fn Office.register(edit self, title: Str, edit out: Output) {
   proved require out.is_empty()
   claim is_exact(out.changes, old @history.colors, @history.colors)
+  claim reports_true_yellow(old self, none, self, out.changes)
   claim is_step(old self, none, self, out.messages)
   claim does_its_part(old self, none, self, out.messages)
   claim keeps_in_order(old self, none, self, out.messages)
@@ -144,6 +145,7 @@ pub fn Office.join(edit self, group: Group, edit out: Output) {
   proved require group.members.has(@id)
   proved require out.is_empty()
   claim is_exact(out.changes, old @history.colors, @history.colors)
+  claim reports_true_yellow(old self, none, self, out.changes)
   claim is_step(old self, none, self, out.messages)
   claim does_its_part(old self, none, self, out.messages)
   claim keeps_in_order(old self, none, self, out.messages)
@@ -169,6 +171,7 @@ pub fn Office.receive(edit self, message: Message, edit out: Output) {
   proved require if message.group == @group.number { @can_trust(message.body) }
   proved require out.is_empty()
   claim is_exact(out.changes, old @history.colors, @history.colors)
+  claim reports_true_yellow(old self, message, self, out.changes)
   claim is_step(old self, message, self, out.messages) and @titles == old @titles
   claim does_its_part(old self, message, self, out.messages)
   claim keeps_in_order(old self, message, self, out.messages)
@@ -186,6 +189,7 @@ fn Office.lead(edit self, from: OfficeId, request: Request, edit out: Output) {
 
   spec message = Message { from, group: (old self).group.number, body: :request(request) }
   claim is_exact(out.changes, old @history.colors, @history.colors)
+  claim reports_true_yellow(old self, message, self, out.changes)
   claim is_step(old self, message, self, out.messages)
   claim does_its_part(old self, message, self, out.messages)
   claim keeps_in_order(old self, message, self, out.messages)

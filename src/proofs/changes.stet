@@ -38,6 +38,14 @@ pub spec fn stays_exact(
   }
 }
 
+// An exact list could still take an entry through yellow on its way to green. Here, each change to
+// yellow that's been added is of an entry that's yellow now.
+pub spec fn adds_true_yellow(earlier: [Change], changes: [Change], now: Map<Entry, Color>) -> Bool {
+  every change in changes {
+    change.to != :yellow or earlier.has(change) or now.get(change.entry) == :yellow
+  }
+}
+
 proof fn traces_join(
   first: [Change],
   second: [Change],

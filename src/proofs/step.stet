@@ -1,6 +1,6 @@
 // What one event may do to an office, in as much detail as the rules need. Each of an office's
 // three handlers claims `is_step`, and the proof of agreement works from that.
-import ../history { Color, Entry, History, precedes, progress }
+import ../history { Change, Color, Entry, History, precedes, progress }
 import ../office { Body, Message, Office }
 
 // `heard` is the message that was delivered, if that was the event.
@@ -66,6 +66,18 @@ pub spec fn is_yellow_step(
     (if is_cut_short(before, after, entry) { progress(color) >= progress(:yellow) } else { true })
       and (may_be_yellow(before, heard, after, entry)
         or (color != :yellow and every message in sent { message.body.color_of(entry) != :yellow }))
+  }
+}
+
+// Nor is any other entry reported as turning yellow, even on its way to green.
+pub spec fn reports_true_yellow(
+  before: Office,
+  heard: Message?,
+  after: Office,
+  changes: [Change],
+) -> Bool {
+  every change in changes {
+    change.to != :yellow or may_be_yellow(before, heard, after, change.entry)
   }
 }
 
