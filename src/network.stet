@@ -72,11 +72,16 @@ spec fn Network.shares_a_group(self, ids: [OfficeId], other: OfficeId) -> Bool {
   @links.number_of(other) is some(number) and any id in ids { @links.number_of(id) == number }
 }
 
-// Each of these offices is in a group with just those that any of them was with.
+// The groups that these offices were in have become one, and the others have the members they had.
 pub spec fn Network.has_joined(self, earlier: Network, ids: [OfficeId]) -> Bool {
-  every id in ids {
-    id < @offices().size and every other: OfficeId {
-      @offices()[id].group.members.has(other) == earlier.shares_a_group(ids, other)
+  @offices().size == earlier.offices().size and every id, office in @offices() {
+    every other: OfficeId {
+      office.group.members.has(other)
+        == if earlier.shares_a_group(ids, id) {
+          earlier.shares_a_group(ids, other)
+        } else {
+          earlier.offices()[id].group.members.has(other)
+        }
     }
   }
 }

@@ -56,6 +56,7 @@ fn Simulator.carry_out(edit self, command: Command) -> List<Event> {
 
   claim if command is :split(ids) { has_split((old @network).links, @network.links, ids) }
   claim if command is :join(ids) { @network.has_joined(old @network, ids) }
+  claim command is :split(_) | :join(_) or @network.links.has_groups_of((old @network).links)
   claim if command is :settle { is_settled(@network.offices()) }
   claim if command is :show { result.is_empty() }
 
