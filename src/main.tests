@@ -146,6 +146,16 @@ test "a random run numbers every entry, and its transcript replays" (seed: Int) 
   expect_transcript(transcript.trim_end())
 }
 
+test "a random run goes by its seed, and has 12 entries and some interruptions" with scenarios {
+  with_tool(() => {
+    transcript = run_command("--random 7").stdout
+    expect transcript.count("> register ") == 12
+    expect transcript.contains("minority: ") and transcript.contains("red -> yellow")
+    expect run_command("--random 7").stdout == transcript
+    expect run_command("--random 8").stdout != transcript
+  })
+}
+
 test "options that don't go together are refused" with scenarios {
   with_tool(() => {
     arguments = each("script --random 1", "--entries 3", "--random 1 --entries=-1", "--random x")
