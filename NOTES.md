@@ -1,6 +1,11 @@
 # Notes
 
 ## Open questions about the spec
+- **Should yellow entries keep the order that they were proposed in?** Here they lose it once a later
+  majority overrules it, even one that orders nothing, and go by when the next leader heard of them.
+  So in examples/overruled.txt, a red entry that was placed behind a yellow one turns yellow too, and
+  gets the lower number. The other way is for each office to keep its overruled order, which needs a
+  rule for two such orders that disagree.
 - **Which yellow entries "survive"?** Here it's every one that a member of the new majority knows
   of. Those that the latest majority was ordering keep their places, since they may be green
   somewhere. Those left over from earlier majorities come next, and then the red ones. The other
@@ -9,6 +14,9 @@
   not of the previous majority. Headquarters has no extra vote, so an even split numbers nothing.
 - **What color is an entry that a majority is ordering right now?** It keeps the color it had. The
   spec makes it yellow only if the group is interrupted.
+- **May a comment follow a command?** Here it can't, so that `#4` can be in a name or a title. But
+  `offices a b c # three offices` then names six offices with no warning, and a and b aren't a
+  majority. The other way is to refuse a name that begins with `#`.
 
 ## Rules that must always hold
 1. Two offices never disagree about an exhibit: every green list is a prefix of one common list.
@@ -28,8 +36,10 @@
 ## Other rules
 - A color is one office's view, so an entry can be green at one office and yellow at another.
 - An office that first hears of an entry as yellow or green skips the earlier colors.
-- A group that splits again before its exchange is over has ordered nothing, so its red entries
-  stay red.
+- A group that changes before its leader has read every member's history has ordered nothing, so
+  its red entries stay red. After that, they turn yellow at each office that has heard of the order.
+- A change of group loses all the messages that were waiting for its members, even between two that
+  stay together. The exchange makes up for them.
 - A group's leader is its member that comes first on the `offices` line.
 - Members of a minority pass their red and yellow entries to each other too.
 - Waiting entries of one color are placed in the order that the leader heard of them.

@@ -1,10 +1,14 @@
 #!/bin/sh
-# Runs the built program, $PROGRAM, on the example, and on a script with a mistake.
+# Runs the built program, $PROGRAM, on the examples, and on a script with a mistake.
 set -eu
 
 "$PROGRAM" "$(dirname "$0")/../examples/hearing.txt" > out
 grep -qxF '  hq     yellow -> green   exhibit 3: hq/1 Survey map' out
 grep -qxF '    yellow  north/2 Radio log' out
+
+"$PROGRAM" "$(dirname "$0")/../examples/overruled.txt" > out
+grep -qxF '  a  yellow -> green   exhibit 1: a/1 Letter' out
+grep -qxF '  a  yellow -> green   exhibit 2: b/1 Map' out
 
 code=0
 printf 'offices hq\nsplit north\n' | "$PROGRAM" > out 2> err || code=$?
