@@ -77,11 +77,7 @@ pub fn Mail.discard(edit self, id: OfficeId) {
 pub fn Mail.send(edit self, sender: Office, take messages: List<Message>) {
   claim @has_sent(old self, sender, old messages)
 
-  for at, message in take messages {
-    invariant @has_sent(old self, sender, (old messages)[..at])
-
-    @post(sender, Frozen.of(message))
-  }
+  for message in take messages { @post(sender, Frozen.of(message)) }
 }
 
 fn Mail.post(edit self, sender: Office, message: Frozen<Message>) {

@@ -101,7 +101,6 @@ pub fn Network.join(edit self, ids: [OfficeId], edit events: List<Event>) {
   }
 
   prove every other: OfficeId { members.keys().has(other) == @shares_a_group(ids, other) }
-  prove every id in ids { members.keys().has(id) }
   @split(members.keys(), edit events)
 }
 

@@ -32,7 +32,6 @@ proof fn stays_genuine(
   require mail.has_sent(unread, cluster.offices[id], sent)
   claim is_genuine(cluster, mail)
 
-  prove every message in past.cluster.sent { cluster.has_sent(message) }
   prove is_genuine(cluster, unread)
 }
 
@@ -47,9 +46,7 @@ proof fn stays_current(turn: Turn) {
 
   claim is_current(turn.now, turn.mail)
 
-  prove every message in turn.sent { message.group == turn.after().group.number } by {
-    prove is_in_turn(turn.before(), turn.after(), message)
-  }
+  prove every message in turn.sent { message.group == turn.after().group.number }
 }
 
 pub proof fn registers(
