@@ -36,8 +36,8 @@
 ## Other rules
 - A color is one office's view, so an entry can be green at one office and yellow at another.
 - An office that first hears of an entry as yellow or green skips the earlier colors.
-- A group that changes before its leader has read every member's history has ordered nothing, so
-  its red entries stay red. After that, they turn yellow at each office that has heard of the order.
+- A majority that changes before its leader has read every member's history has ordered nothing, so
+  its red entries stay red. If it changes later, they turn yellow wherever its order has arrived.
 - A change of group loses all the messages that were waiting for its members, even between two that
   stay together. The exchange makes up for them.
 - A group's leader is its member that comes first on the `offices` line.

@@ -43,7 +43,8 @@ a's yellow entry is numbered ahead of c's red one, which was registered first:
       c  yellow -> green   exhibit 1: a/1 Map
       c     red -> green   exhibit 2: c/1 Letter
 
-It exits with 1 at a mistake in the script, and with 2 for a wrong option or an unreadable file.
+It exits with 1 at a mistake in the script, and with 2 for a wrong option or an unreadable file. If
+it can't write its output, it exits with 101, or with 141 for a closed pipe.
 
 ## How it works
 When connections change, each member of a new group sends its history to the group's leader, which
@@ -56,7 +57,10 @@ src/network.stet are the simulated network, and state what it adds. src/proofs/ 
 holds: start at run.stet for the cluster, and at traffic.stet for the links.
 
 Offices exchange whole histories, so a change of connections takes longer as the inquiry grows:
-about 20 ms at 100,000 entries and five offices. Offices don't crash, and nothing is saved.
+about 20 ms at 100,000 entries and five offices. `--random` changes them after every entry or two,
+so its time grows with the square of `--entries`: about 5 s for 12,000. Each office keeps a list of
+its group's members, so memory grows with the square of the offices: about 1 GB for 4,000. Offices
+don't crash, and nothing is saved.
 
 ## What's proved
 **On any network.** These hold for any number of offices, even if messages are lost, repeated or
@@ -70,12 +74,12 @@ both.
 - An office whose group is a minority gains only exhibits that some office already had. While an
   entry is red wherever it's known, as a minority's own entries are, it stays red in a minority.
 - An office that leaves a majority turns yellow the red entries that it had in that majority's
-  order. Otherwise an entry turns yellow only on another office's word, and every yellow entry goes
-  back to such an interruption.
+  order. Otherwise it turns an entry yellow, or reports that it has, only on another office's word.
+  Every yellow entry goes back to such an interruption.
 - A new majority's order has every entry that its members reported. An entry that was yellow at any
   member when it joined gets a lower number from that majority than one that was red or unknown at
   all of them. If that majority is interrupted before it numbers them, the next goes by the colors
-  that its own members bring.
+  that its own members bring. Both may be yellow by then, and then either can come first.
 
 **On the simulated network,** where a group's messages arrive in order and only a change of
 connections loses any. These hold for any number of offices and any commands.
@@ -83,10 +87,12 @@ connections loses any. These hold for any number of offices and any commands.
   minority has learned all its members' exhibits. In a majority, every entry that any member knows
   of is green at all of them.
 - Each office's entries are numbered in the order that it registered them, and none is passed over.
-- A command reports exactly the changes of color at each office: none is left out, repeated or made
-  up. An office's changes to an entry come in order, with the right old color, new color and number.
-  Each change becomes one line, whose wording is only tested.
-- `split` and `join` put the offices that they name in the groups that the table above says.
+- The changes that a command reports lead from each entry's old color at each office to its new one,
+  with the right number. Each begins where the last ended and goes to a later color, so none is
+  repeated or undone. Each change becomes one line, whose wording is only tested.
+- `split` and `join` put the offices that they name in the groups that the table above says. Groups
+  that have none of those offices keep their members, and no other command changes a group.
+- No message is kept for a group that its reader has left.
 
 The proofs begin at a parsed command, and end at the changes that are handed over to be worded. They
 say nothing of a run that panics or runs out of memory.
@@ -94,6 +100,8 @@ say nothing of a run that panics or runs out of memory.
 ## What's only tested
 - Wording the changes and printing the lines, and what `show` prints. A test reads random
   transcripts back, and checks that the printed changes add up to `show`'s lists after each command.
+- That the lines show just the colors that an entry passed through within one command, as when a
+  `settle` takes it from new through yellow to green.
 - Reading scripts and options, including which office and title a `register` line names.
 - Which messages a `step` delivers, that a group's first member leads, and that a `split` or a
   `join` doesn't interrupt a group whose members it leaves alone.
