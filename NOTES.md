@@ -1,19 +1,6 @@
 # Notes
 
 ## Open questions about the spec
-- **Should yellow entries keep the order that they were proposed in?** Here they lose it once a later
-  majority overrules it, even one that orders nothing, and go by when the next leader heard of them.
-  So in examples/overruled.txt, a red entry that was placed behind a yellow one turns yellow too, and
-  gets the lower number. The other way is for each office to keep its overruled order, which needs a
-  rule for two such orders that disagree.
-- **Which yellow entries "survive"?** Here it's every one that a member of the new majority knows
-  of. Those that the latest majority was ordering keep their places, since they may be green
-  somewhere. Those left over from earlier majorities come next, and then the red ones. The other
-  reading would turn the leftovers red again.
-- **A majority of what?** Here it's more than half of all the offices, whose number is fixed, and
-  not of the previous majority. Headquarters has no extra vote, so an even split numbers nothing.
-- **What color is an entry that a majority is ordering right now?** It keeps the color it had. The
-  spec makes it yellow only if the group is interrupted.
 - **May a comment follow a command?** Here it can't, so that `#4` can be in a name or a title. But
   `offices a b c # three offices` then names six offices with no warning, and a and b aren't a
   majority. The other way is to refuse a name that begins with `#`.
@@ -34,6 +21,14 @@
 10. An office's entries are numbered in the order that it registered them.
 
 ## Other rules
+- A majority is more than half of all the offices, and none has an extra vote, so an even split
+  numbers nothing.
+- An entry keeps its color while a majority is ordering it.
+- Every yellow entry that a member of the new majority knows of survives. Those that the latest
+  majority was ordering keep their places, since they may be green somewhere. Those left over from
+  earlier majorities come next, and then the red ones.
+- Yellow entries whose proposed order was overruled, even by a majority that ordered nothing, go by
+  when the next leader heard of them. examples/overruled.txt shows this.
 - A color is one office's view, so an entry can be green at one office and yellow at another.
 - An office that first hears of an entry as yellow or green skips the earlier colors.
 - A majority that changes before its leader has read every member's history has ordered nothing, so

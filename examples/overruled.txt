@@ -1,4 +1,4 @@
-# A yellow entry can end up behind one that was red. See the first question in NOTES.md.
+# A yellow entry can end up behind one that was red, once their proposed order is overruled.
 offices a b c d e
 
 # The map turns yellow at b, and the letter is red at a.
