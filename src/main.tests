@@ -113,6 +113,18 @@ test "two entries with one title are two exhibits" with scenarios {
     """)
 }
 
+test "the columns line up by characters, and not by bytes" with scenarios {
+  expect_transcript("""
+    > offices Zürich hq
+    > register hq Map
+      hq         new -> red     hq/1 Map
+    > settle
+      Zürich     new -> red     hq/1 Map
+      Zürich     red -> green   exhibit 1: hq/1 Map
+      hq         red -> green   exhibit 1: hq/1 Map
+    """)
+}
+
 test "files, mistakes and exit codes" with scenarios {
   with_tool(() => {
     expect run_command("script").stdout
