@@ -94,8 +94,12 @@ connections loses any. These hold for any number of offices and any commands.
   that have none of those offices keep their members, and no other command changes a group.
 - No message is kept for a group that its reader has left.
 
-The proofs begin at a parsed command, and end at the changes that are handed over to be worded. They
-say nothing of a run that panics or runs out of memory.
+Those proofs begin at a parsed command, and end at the changes that are handed over to be worded.
+
+**Of the text that's read and printed.**
+- No line of a transcript has a control character, whatever the script holds.
+
+No proof says anything of a run that panics or runs out of memory.
 
 ## What's only tested
 - Wording the changes and printing the lines, and what `show` prints. A test reads random

@@ -30,6 +30,9 @@ Options is cli.Cli {
 const default_entry_count = 12
 
 // Names and titles are other people's text, which mustn't control the terminal.
+claim before Console.print(line) { not line.chars.remaining().any(c => c.is_unsafe_to_print()) }
+claim never uses Console.print except [Console.print, cli.read, cli.report]
+
 fn print(line: Str) { Console.print(printf.replace_control_chars(line)) }
 
 // The simulator is none until the script has named the offices.

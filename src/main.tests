@@ -148,6 +148,24 @@ test "a name can't control the terminal" with scenarios {
   })
 }
 
+test "a title can't control the terminal" with scenarios {
+  with_tool(() => {
+    expect run_command("", input: "offices hq\nregister hq Map\u{1b}[2J\nshow\n") == CommandResult {
+      stdout: """
+        > offices hq
+        > register hq Map\u{fffd}[2J
+          hq     new -> red     hq/1 Map\u{fffd}[2J
+          hq     red -> green   exhibit 1: hq/1 Map\u{fffd}[2J
+        > show
+          majority: hq
+          hq:
+            green   exhibit 1: hq/1 Map\u{fffd}[2J
+
+        """,
+    }
+  })
+}
+
 test "a random run numbers every entry, and its transcript replays" (seed: Int) with scenarios {
   var transcript = ""
   with_tool(() => {
