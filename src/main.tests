@@ -141,6 +141,41 @@ test "files, mistakes and exit codes" with scenarios {
   })
 }
 
+// Expects a script to print `printed`, and then to stop at a mistake.
+fn expect_mistake(input: Str, line: Int, message: Str, printed: Str = "") {
+  with_tool(() => {
+    expect run_command("", input: input) == CommandResult {
+      exit_code: 1,
+      stdout: printed,
+      stderr: "exhibits: line {line}: {message}\n",
+    }
+  })
+}
+
+test "a comment after the offices is refused" with scenarios {
+  message = "an office's name can't begin with #"
+  expect_mistake("offices a b c # three offices\nsplit a b\nregister a Map\nsettle\n", 1, message)
+  expect_mistake("# The harbor inquiry\n\noffices hq #4 hq\nshow\n", 3, message)
+}
+
+test "# may be inside a name, and anywhere in a title" with scenarios {
+  input = "offices room#4 hq\r\n# a comment\r\nregister room#4 #7 Knife # in a bag\r\nsettle\r\n"
+  with_tool(() => {
+    expect run_command("", input: input) == CommandResult {
+      stdout: """
+        > offices room#4 hq
+        > register room#4 #7 Knife # in a bag
+          room#4     new -> red     room#4/1 #7 Knife # in a bag
+        > settle
+          hq         new -> red     room#4/1 #7 Knife # in a bag
+          room#4     red -> green   exhibit 1: room#4/1 #7 Knife # in a bag
+          hq         red -> green   exhibit 1: room#4/1 #7 Knife # in a bag
+
+        """,
+    }
+  })
+}
+
 test "a name can't control the terminal" with scenarios {
   with_tool(() => {
     result = run_command("", input: "offices a\u{1b}[2J\nshow\nsplit b\u{1b}[2J")
