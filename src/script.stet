@@ -18,6 +18,9 @@ Mistake is Shown {
 
 // The offices' names. An office's id is its position here.
 pub type Roster { names: Set<Text> }
+  claim every name in @names { is_good_name(name) }
+
+spec fn is_good_name(name: Str) -> Bool { not name.starts_with("#") }
 
 // Returns a line's words, or none if it's blank or a comment.
 pub fn words_of(line: [u8]) -> List<Text>? {
@@ -55,6 +58,12 @@ fn Roster.ids(self, names: [Text]) -> List<OfficeId> {
 }
 
 pub fn Roster.parse_command(self, words: [Text]) -> Command {
+  // What looks like a comment is never read as part of a command, except in a title.
+  claim if succeeds {
+    before_title = if result is :register(_, _) { words[..2] } else { words }
+    every word in before_title { not word.starts_with("#") }
+  }
+
   match words {
     ["register", name, _, ..] => :register(@id(name), words[2..].join(" "))
     ["register", ..] => fail Mistake { message: "expected: register OFFICE TITLE" }
