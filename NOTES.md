@@ -1,9 +1,7 @@
 # Notes
 
 ## Open questions about the spec
-- **May a comment follow a command?** Here it can't, so that `#4` can be in a name or a title. But
-  `offices a b c # three offices` then names six offices with no warning, and a and b aren't a
-  majority. The other way is to refuse a name that begins with `#`.
+None.
 
 ## Rules that must always hold
 1. Two offices never disagree about an exhibit: every green list is a prefix of one common list.

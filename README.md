@@ -20,9 +20,12 @@ has its number. The program prints every change of color at every office.
 | `settle` | Steps until no message is left. |
 | `show` | Prints each office's green, yellow and red entries. |
 
-Blank lines and lines that begin with `#` are skipped. Messages move only on `step` and `settle`,
-so a `split` that comes sooner interrupts them. The output repeats each command after `>`. Here,
-a's yellow entry is numbered ahead of c's red one, which was registered first:
+Blank lines and lines that begin with `#` are skipped. A comment needs a line of its own, so an
+office's name can't begin with `#`. `room#4` is a good name, and a `#` in a title is part of it.
+
+Messages move only on `step` and `settle`, so a `split` that comes sooner interrupts them. The
+output repeats each command after `>`. Here, a's yellow entry is numbered ahead of c's red one,
+which was registered first:
 
     > offices a b c
     > split c
@@ -98,6 +101,7 @@ Those proofs begin at a parsed command, and end at the changes that are handed o
 
 **Of the text that's read and printed.**
 - No line of a transcript has a control character, whatever the script holds.
+- A word that begins with `#` is never taken for an office, or for any part of a command but a title.
 
 No proof says anything of a run that panics or runs out of memory.
 

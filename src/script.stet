@@ -30,10 +30,17 @@ pub fn words_of(line: [u8]) -> List<Text>? {
   if first.starts_with("#") { none } else { words }
 }
 
+fn check_name(name: Str) {
+  if name.starts_with("#") {
+    fail Mistake { message: "an office's name can't begin with #" }
+  }
+}
+
 pub fn Roster.parse(words: [Text]) -> Roster {
   ["offices", _, ..] = words else fail Mistake { message: "a script begins with: offices NAME..." }
   var names = Set<Text>()
   for name in words[1..] {
+    check_name(name)
     if not names.add(name) { fail Mistake { message: "two offices are named {name}" } }
   }
 
