@@ -176,6 +176,17 @@ test "# may be inside a name, and anywhere in a title" with scenarios {
   })
 }
 
+test "a line that ends in a carriage return alone is refused" with scenarios {
+  message = "a line must end with LF or CRLF"
+  expect_mistake("# The harbor inquiry\roffices a b c\rregister a Map\rsettle\r", 1, message)
+  expect_mistake(
+    "offices a b c\nregister b Letter\nregister a Map\rsettle\nshow\n",
+    3,
+    message,
+    printed: "> offices a b c\n> register b Letter\n  b     new -> red     b/1 Letter\n",
+  )
+}
+
 test "a name can't control the terminal" with scenarios {
   with_tool(() => {
     result = run_command("", input: "offices a\u{1b}[2J\nshow\nsplit b\u{1b}[2J")
