@@ -187,6 +187,32 @@ test "a line that ends in a carriage return alone is refused" with scenarios {
   )
 }
 
+table Ending  | text: Str {
+  lf          | "\n"
+  crlf        | "\r\n"
+  padded_crlf | "\r \t\r\n"
+  cr          | "\r"
+}
+
+test "line ends never change what a script means" (endings: [Ending; 5]) with scenarios {
+  lines = ["offices a b", "# A comment", "register a Map", "settle", "show"]
+  var input = ""
+  for at, line in lines { input.add("{line}{endings[at].text}") }
+
+  // It runs as it would with LF, and stops at the first line that runs into the next.
+  stop = endings[..lines.size - 1].find(:cr)
+  with_tool(() => {
+    stdout = run_command("", input: lines[..stop else lines.size].join("\n")).stdout
+    result = run_command("", input: input)
+    if stop is some(at) {
+      stderr = "exhibits: line {at + 1}: a line must end with LF or CRLF\n"
+      expect result == CommandResult { exit_code: 1, stdout, stderr }
+    } else {
+      expect result == CommandResult { stdout }
+    }
+  })
+}
+
 test "a name can't control the terminal" with scenarios {
   with_tool(() => {
     result = run_command("", input: "offices a\u{1b}[2J\nshow\nsplit b\u{1b}[2J")

@@ -22,8 +22,15 @@ pub type Roster { names: Set<Text> }
 
 spec fn is_good_name(name: Str) -> Bool { not name.starts_with("#") }
 
+// An editor would show anything that follows a carriage return on a later line.
+spec fn is_one_line(line: [u8]) -> Bool {
+  every at, byte in line { byte.is_space() or not line[..at].has('\r') }
+}
+
 // Returns a line's words, or none if it's blank or a comment.
 pub fn words_of(line: [u8]) -> List<Text>? {
+  claim succeeds == (line.utf8() is not none and is_one_line(line))
+
   text = line.utf8() else fail Mistake { message: "the line isn't UTF-8" }
   words: List<Text> = text.words().map(word => copy word)
   first = try words.first()
