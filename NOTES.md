@@ -41,4 +41,7 @@ None.
 - An entry is named by its office and a count, as in `north/2`. Two with one title are two entries.
 - An office's name is one word, and its case matters. Runs of spaces in a title become one space,
   and control characters are printed as U+FFFD.
+- White space is what separates words: a space, a tab, a form feed or a carriage return. So a
+  vertical tab or a no-break space can't follow a carriage return.
+- A line is checked for UTF-8 first, then for a carriage return, and then for any other mistake.
 - Each line of a script runs as it's read, and nothing is settled at the end unless it says so.

@@ -22,6 +22,8 @@ has its number. The program prints every change of color at every office.
 
 Blank lines and lines that begin with `#` are skipped. A comment needs a line of its own, so an
 office's name can't begin with `#`. `room#4` is a good name, and a `#` in a title is part of it.
+Lines end with LF or CRLF. It's a mistake for anything but white space to follow a carriage return
+within a line, even in a comment.
 
 Messages move only on `step` and `settle`, so a `split` that comes sooner interrupts them. The
 output repeats each command after `>`. Here, a's yellow entry is numbered ahead of c's red one,
@@ -102,6 +104,8 @@ Those proofs begin at a parsed command, and end at the changes that are handed o
 **Of the text that's read and printed.**
 - No line of a transcript has a control character, whatever the script holds.
 - A word that begins with `#` is never taken for an office, or for any part of a command but a title.
+- A line's words are read just when it's UTF-8 and only white space follows any carriage return in
+  it. Cutting the input into lines is only tested.
 
 No proof says anything of a run that panics or runs out of memory.
 

@@ -32,6 +32,7 @@ pub fn words_of(line: [u8]) -> List<Text>? {
   claim succeeds == (line.utf8() is not none and is_one_line(line))
 
   text = line.utf8() else fail Mistake { message: "the line isn't UTF-8" }
+  if line.trim_end().has('\r') { fail Mistake { message: "a line must end with LF or CRLF" } }
   words: List<Text> = text.words().map(word => copy word)
   first = try words.first()
   if first.starts_with("#") { none } else { words }

@@ -34,7 +34,16 @@ test "blank lines and comments have no words" {
   expect words_of(each("", " \t", "# show", "  #show")) is none
 }
 
+test "only white space may follow a carriage return" {
+  expect words_of(each("show\r", "show\r\r", "show \r \t\u{c}\r")) == ["show"]
+  expect words_of(each("\r", "# show\r ")) is none
+  expect words_of(
+    each("\rshow", "# show\r#", "show\r \r.\r", "show\r\u{b}", "show\r\u{a0}")
+  ) fails Mistake { message: "a line must end with LF or CRLF" }
+}
+
 expect words_of([0xff]) fails Mistake { message: "the line isn't UTF-8" }
+expect words_of(['\r', 'a', 0xff]) fails Mistake { message: "the line isn't UTF-8" }
 expect roster("offices hq north").name(1) == "north"
 expect roster("offices hq north hq") fails Mistake { message: "two offices are named hq" }
 expect roster("offices") fails Mistake { message: "a script begins with: offices NAME..." }
