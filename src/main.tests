@@ -213,6 +213,11 @@ test "line ends never change what a script means" (endings: [Ending; 5]) with sc
   })
 }
 
+test "two names that would print alike are refused" with scenarios {
+  input = "offices a\u{1} a\u{2} c\nregister a\u{1} Map\nsettle\n"
+  expect_mistake(input, 1, "an office's name can't have a control character")
+}
+
 test "a name can't control the terminal" with scenarios {
   with_tool(() => {
     result = run_command("", input: "offices a\u{1b}[2J\nshow\nsplit b\u{1b}[2J")
