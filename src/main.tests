@@ -218,6 +218,25 @@ test "two names that would print alike are refused" with scenarios {
   expect_mistake(input, 1, "an office's name can't have a control character")
 }
 
+test "a name is refused just if it would be printed as something else" (drawn: Char)
+    with scenarios {
+  c = each(drawn, '\u{b}', '\u{7f}', '\u{85}', '\u{a0}', '\u{200b}', '\u{202e}', '\u{fffd}')
+  name = "a{c}z"
+  if name.words().count() > 1 { return }  // White space makes two names.
+
+  with_tool(() => {
+    is_kept = run_command("", input: "offices hq\nregister hq {name}").stdout.contains(name)
+    result = run_command("", input: "offices {name}\nshow")
+    if is_kept {
+      stdout = "> offices {name}\n> show\n  majority: {name}\n  {name}: no entries\n"
+      expect result == CommandResult { stdout }
+    } else {
+      stderr = "exhibits: line 1: an office's name can't have a control character\n"
+      expect result == CommandResult { exit_code: 1, stderr }
+    }
+  })
+}
+
 test "a name can't control the terminal" with scenarios {
   with_tool(() => {
     result = run_command("", input: "offices a\u{1b}[2J\nshow\nsplit b\u{1b}[2J")

@@ -1,4 +1,5 @@
 // Reads the lines of a script. The first names the offices, and each of the others is a command.
+import printf
 import system
 import ./history { OfficeId }
 
@@ -20,7 +21,16 @@ Mistake is Shown {
 pub type Roster { names: Set<Text> }
   claim every name in @names { is_good_name(name) }
 
-spec fn is_good_name(name: Str) -> Bool { not name.starts_with("#") }
+spec fn is_good_name(name: Str) -> Bool {
+  not name.starts_with("#") and not name.chars.remaining().any(c => c.is_unsafe_to_print())
+}
+
+// The output has its control characters replaced, and still tells any two offices apart.
+pub proof fn names_print_apart(roster: Roster, a: OfficeId, b: OfficeId) {
+  require a < b < roster.size()
+
+  claim printf.replace_control_chars(roster.name(a)) != printf.replace_control_chars(roster.name(b))
+}
 
 // An editor would show anything that follows a carriage return on a later line.
 spec fn is_one_line(line: [u8]) -> Bool {
