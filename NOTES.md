@@ -17,6 +17,7 @@ None.
    office says that it's yellow. A minority's own entries stay red.
 9. Every entry is one that some office registered, and has the title that it was given.
 10. An office's entries are numbered in the order that it registered them.
+11. No two offices' names are printed as the same text.
 
 ## Other rules
 - A majority is more than half of all the offices, and none has an extra vote, so an even split
@@ -39,8 +40,10 @@ None.
 - A member that's left out of every `step` holds up its group, until it's stepped or split off.
 - A `split` or a `join` that leaves a group's members as they were doesn't interrupt it.
 - An entry is named by its office and a count, as in `north/2`. Two with one title are two entries.
-- An office's name is one word, and its case matters. Runs of spaces in a title become one space,
-  and control characters are printed as U+FFFD.
+- An office's name is one word, and its case matters. Runs of spaces in a title become one space.
+- The names on the `offices` line are checked from left to right, and the first mistake is reported.
+  Within one name, a leading `#` comes before a control character. In any other command, such a name
+  is just one that no office has.
 - White space is what separates words: a space, a tab, a form feed or a carriage return. So a
   vertical tab or a no-break space can't follow a carriage return.
 - A line is checked for UTF-8 first, then for a carriage return, and then for any other mistake.

@@ -25,6 +25,10 @@ office's name can't begin with `#`. `room#4` is a good name, and a `#` in a titl
 Lines end with LF or CRLF. It's a mistake for anything but white space to follow a carriage return
 within a line, even in a comment.
 
+Control characters, which here include direction marks and Unicode's line separators, are printed as
+U+FFFD. A title may have them, but an office's name can't. Names that merely look alike, such as a
+Latin `a` and a Cyrillic `а`, are still allowed.
+
 Messages move only on `step` and `settle`, so a `split` that comes sooner interrupts them. The
 output repeats each command after `>`. Here, a's yellow entry is numbered ahead of c's red one,
 which was registered first:
@@ -103,6 +107,8 @@ Those proofs begin at a parsed command, and end at the changes that are handed o
 
 **Of the text that's read and printed.**
 - No line of a transcript has a control character, whatever the script holds.
+- No two offices' names are the same text once control characters are replaced for printing. That a
+  line shows the right office's name is only tested.
 - A word that begins with `#` is never taken for an office, or for any part of a command but a title.
 - A line's words are read just when it's UTF-8 and only white space follows any carriage return in
   it. Cutting the input into lines is only tested.

@@ -239,7 +239,8 @@ test "a name is refused just if it would be printed as something else" (drawn: C
 
 test "a name can't control the terminal" with scenarios {
   with_tool(() => {
-    result = run_command("", input: "offices a\u{1b}[2J\nshow\nsplit b\u{1b}[2J")
+    input = each("offices a\u{1b}[2J\nshow\nsplit b\u{1b}[2J", "offices a\nshow\nsplit b\u{1b}[2J")
+    result = run_command("", input: input)
     expect result.exit_code == 1 and not (result.stdout + result.stderr).contains("\u{1b}")
   })
 }

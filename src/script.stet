@@ -52,6 +52,10 @@ fn check_name(name: Str) {
   if name.starts_with("#") {
     fail Mistake { message: "an office's name can't begin with #" }
   }
+
+  if name.chars.any(c => c.is_unsafe_to_print()) {
+    fail Mistake { message: "an office's name can't have a control character" }
+  }
 }
 
 pub fn Roster.parse(words: [Text]) -> Roster {

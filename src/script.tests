@@ -25,9 +25,27 @@ test mistake {
   "register east Map" => "there's no office named east"
   "split"             => "expected: split OFFICE..."
   "join hq HQ"        => "there's no office named HQ"
+  "split hq # alone"  => "there's no office named #"
   "settle hq"         => "nothing may follow settle"
   "offices east"      => "the offices have been named already"
   "dance"             => "expected register, split, join, step, settle or show"
+}
+
+fn roster_mistake(line: Str) -> Text {
+  _ = roster(line) catch e { return e.message }
+  "accepted"
+}
+
+// The first mistake from the left is reported, and within one name, # comes first.
+test roster_mistake {
+  "offices #a b\u{1}"       => "an office's name can't begin with #"
+  "offices b\u{1} #a"       => "an office's name can't have a control character"
+  "offices #\u{1}"          => "an office's name can't begin with #"
+  "offices \u{1}#"          => "an office's name can't have a control character"
+  "offices a a #b c\u{1}"   => "two offices are named a"
+  "offices a #b a"          => "an office's name can't begin with #"
+  "offices a b\u{1} a"      => "an office's name can't have a control character"
+  "offices \u{e9} e\u{301}" => "accepted"
 }
 
 test "blank lines and comments have no words" {
