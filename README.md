@@ -109,9 +109,12 @@ Those proofs begin at a parsed command, and end at the changes that are handed o
 - No line of a transcript has a control character, whatever the script holds.
 - No two offices' names are the same text once control characters are replaced for printing. That a
   line shows the right office's name is only tested.
-- A word that begins with `#` is never taken for an office, or for any part of a command but a title.
-- A line's words are read just when it's UTF-8 and only white space follows any carriage return in
-  it. Cutting the input into lines is only tested.
+- A word that begins with `#` is never taken for an office, or for any part of a command except a
+  title.
+- An `offices` line names just the offices on it, in order. It's refused only if it has no name, or
+  one that's repeated, begins with `#` or has a control character.
+- A line is refused if it isn't UTF-8, or if more than white space follows a carriage return in it.
+  Any other line gets as far as being cut into words.
 
 No proof says anything of a run that panics or runs out of memory.
 
@@ -120,7 +123,8 @@ No proof says anything of a run that panics or runs out of memory.
   transcripts back, and checks that the printed changes add up to `show`'s lists after each command.
 - That the lines show just the colors that an entry passed through within one command, as when a
   `settle` takes it from new through yellow to green.
-- Reading scripts and options, including which office and title a `register` line names.
+- The rest of reading scripts and options: cutting the input into lines and words, which office and
+  title a `register` line names, which mistake is reported, and that the script stops there.
 - Which messages a `step` delivers, that a group's first member leads, and that a `split` or a
   `join` doesn't interrupt a group whose members it leaves alone.
 - The script that `--random` makes up.

@@ -59,6 +59,13 @@ fn check_name(name: Str) {
 }
 
 pub fn Roster.parse(words: [Text]) -> Roster {
+  // Any good names are accepted, if they differ, and the offices are just those, in that order.
+  claim succeeds
+    == (words.size > 1
+      and words[0] == "offices"
+      and every at in 1..words.size { is_good_name(words[at]) and not words[1..at].has(words[at]) })
+  claim if succeeds { result.names.keys() == words[1..] }
+
   ["offices", _, ..] = words else fail Mistake { message: "a script begins with: offices NAME..." }
   var names = Set<Text>()
   for name in words[1..] {
