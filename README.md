@@ -111,8 +111,8 @@ Those proofs begin at a parsed command, and end at the changes that are handed o
   line shows the right office's name is only tested.
 - A word that begins with `#` is never taken for an office, or for any part of a command except a
   title.
-- An `offices` line names just the offices on it, in order. It's refused only if it has no name, or
-  one that's repeated, begins with `#` or has a control character.
+- The offices are just the names on the first `offices` line, in order. Those names are refused only
+  if there are none, or if one is repeated, begins with `#` or has a control character.
 - A line is refused if it isn't UTF-8, or if more than white space follows a carriage return in it.
   Any other line gets as far as being cut into words.
 
