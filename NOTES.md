@@ -4,24 +4,41 @@
 None.
 
 ## Rules that must always hold
-1. Two offices never disagree about an exhibit: every green list is a prefix of one common list.
-2. An exhibit number is permanent, and no entry gets two.
+1. Two offices never disagree about an exhibit or a green notice: every green list is a prefix of
+   one common list.
+2. An exhibit number is permanent, and no entry gets two. Exhibits run 1, 2, 3 with no gap, and a
+   notice takes no number.
 3. A minority never assigns an exhibit number. It only learns those that others have assigned.
 4. A new majority places the surviving yellow entries before the red ones. An entry that's yellow at
-   any of its members gets a lower number from it than one that's only red there.
-5. An office always accepts an entry and never forgets one, and a color never goes backward.
+   any of its members gets an earlier place from it than one that's only red there.
+5. An office always accepts an entry and never forgets one, and a color never goes backward. That's
+   so of an office that isn't open too, so a closed office's entries are never lost.
 6. If a majority stays connected, every entry that its members know of turns green at all of them.
    The members of a minority come to agree on every color too, and `settle` always ends.
 7. Every change of color is printed, once, and no other is.
 8. An entry turns yellow only when a majority is interrupted while ordering it, or when another
    office says that it's yellow. A minority's own entries stay red.
-9. Every entry is one that some office registered, and has the title that it was given.
-10. An office's entries are numbered in the order that it registered them.
+9. Every entry is one that some office registered, and has the title or the notice that it was given.
+10. An office's entries are placed in the order that it registered them.
 11. No two offices' names are printed as the same text.
+12. However openings and closings are interrupted, two separated groups are never both majorities.
+13. A majority stays one until its connections change. So it gives no place to a notice after which
+    it would have half of the open offices or fewer. Such a notice keeps its color, reaches the other
+    members and waits. It's the only exception to rules 4, 6 and 10.
 
 ## Other rules
-- A majority is more than half of all the offices, and none has an extra vote, so an even split
-  numbers nothing.
+- The open offices are those on the `offices` line or opened by a notice, less those closed by one.
+  Closing is for good, even if it's placed before the opening, and closing again changes nothing.
+- A group goes by its members' green notices, and the longest copy that any of them holds of the
+  latest majority's order. It's a majority if it has more than half of the offices that are open by
+  those green notices, and after each further notice in that order. A notice with no place there has
+  no effect. The line of groups says the same, even before the members have exchanged histories.
+- No office has an extra vote, so an even split numbers nothing.
+- An office that isn't open accepts entries, learns, leads and holds up its group like any member.
+- A majority always places next the first waiting entry that it may, so a notice that had to wait is
+  placed as soon as another notice, or a new group, allows it.
+- `show` lists an office's entries that have a place, and then those that are waiting. So a yellow
+  notice that has to wait comes after the red entries that went ahead of it.
 - An entry keeps its color while a majority is ordering it.
 - Every yellow entry that a member of the new majority knows of survives. Those that the latest
   majority was ordering keep their places, since they may be green somewhere. Those left over from
@@ -34,7 +51,8 @@ None.
   its red entries stay red. If it changes later, they turn yellow wherever its order has arrived.
 - A change of group loses all the messages that were waiting for its members, even between two that
   stay together. The exchange makes up for them.
-- A group's leader is its member that comes first on the `offices` line.
+- A group's leader is its member that comes first in the list of offices. `open` adds to its end.
+- `open` changes its group's connections, so it interrupts a majority as `join` does.
 - Members of a minority pass their red and yellow entries to each other too.
 - Waiting entries of one color are placed in the order that the leader heard of them.
 - A member that's left out of every `step` holds up its group, until it's stepped or split off.
@@ -42,8 +60,11 @@ None.
 - An entry is named by its office and a count, as in `north/2`. Two with one title are two entries.
 - An office's name is one word, and its case matters. Runs of spaces in a title become one space.
 - The names on the `offices` line are checked from left to right, and the first mistake is reported.
-  Within one name, a leading `#` comes before a control character. In any other command, such a name
-  is just one that no office has.
+  Within one name, a leading `#` comes before a control character. The new name in `open` is checked
+  in the same way, and can't be a closed office's. Anywhere else, such a name is just one that no
+  office has.
+- `open` and `close` are checked for their form first, and then their names from left to right. The
+  new office doesn't exist yet, so `open east at east` is a mistake.
 - White space is what separates words: a space, a tab, a form feed or a carriage return. So a
   vertical tab or a no-break space can't follow a carriage return.
 - A line is checked for UTF-8 first, then for a carriage return, and then for any other mistake.
