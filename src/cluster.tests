@@ -96,7 +96,7 @@ fn Run.notify(edit self, id: OfficeId, number: Size) {
 // A message turns an entry yellow only if its history says so, and an interruption came first.
 fn Run.deliver(edit self, id: OfficeId, message: Message) {
   var yellow = List<Entry>()
-  if message.body is :request(:report(history)) | :notice(:merged(history)) {
+  if message.body is :request(:report(history)) | :bulletin(:merged(history)) {
     yellow = history.colors.filter((_, color) => color == :yellow).keys()
   }
 

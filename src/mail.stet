@@ -2,7 +2,7 @@
 import ./history { OfficeId }
 import ./office { Message, Office }
 
-// A leader's notice is shared among its recipients.
+// A leader's bulletin is shared among its recipients.
 pub type Mail { inboxes: List<Deque<Frozen<Message>>> }
 
 pub spec fn Mail.waiting(self, id: OfficeId) -> [Message] {

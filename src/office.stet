@@ -19,26 +19,26 @@ pub type Request =
   | stored(Size)     // I have this many places of your order.
 
 // What a leader tells the other members.
-pub type Notice =
+pub type Bulletin =
   | merged(History)     // This is what we know between us, and in a majority, my order.
   | share(Entry)        // Here's an entry that we can't order.
   | place(Size, Entry)  // I propose this position for this entry.
   | finalize(Size)      // Everyone has stored this many places.
 
-pub type Body = request(Request) | notice(Notice)
+pub type Body = request(Request) | bulletin(Bulletin)
 pub data Message { from: OfficeId, group: Size, body: Body }
 
 // The color that a message gives an entry, or none if it doesn't mention it.
 pub spec fn Body.color_of(self, entry: Entry) -> Color? {
   match self {
-    :request(:report(history)) | :notice(:merged(history)) => history.colors.get(entry)
-    :request(:submit(named)) | :notice(:share(named)) | :notice(:place(_, named)) => if named
+    :request(:report(history)) | :bulletin(:merged(history)) => history.colors.get(entry)
+    :request(:submit(named)) | :bulletin(:share(named)) | :bulletin(:place(_, named)) => if named
         == entry {
       :red
     } else {
       none
     }
-    :request(:stored(_)) | :notice(:finalize(_)) => none
+    :request(:stored(_)) | :bulletin(:finalize(_)) => none
   }
 }
 
@@ -80,12 +80,12 @@ pub spec fn Office.can_trust(self, body: Body) -> Bool {
   match body {
     :request(:report(theirs)) =>
       @history.agrees_with(theirs) and theirs.era < @group.number and theirs.is_interrupted()
-    :notice(:merged(theirs)) => @history.agrees_with(theirs)
+    :bulletin(:merged(theirs)) => @history.agrees_with(theirs)
       and theirs.era <= @group.number
       and (theirs.era == @group.number or theirs.is_interrupted())
-    :notice(:place(position, entry)) =>
+    :bulletin(:place(position, entry)) =>
       not @is_ordering() or position != @history.order.size or not @history.order.has(entry)
-    :notice(:finalize(count)) => count <= @history.order.size
+    :bulletin(:finalize(count)) => count <= @history.order.size
     else => true
   }
 }
@@ -180,7 +180,7 @@ pub fn Office.receive(edit self, message: Message, edit out: Output) {
   if message.group != @group.number { return }
   match message.body {
     :request(request) => if @is_leader() { @lead(message.from, request, edit out) }
-    :notice(notice) => if not @is_leader() { @follow(notice, edit out) }
+    :bulletin(bulletin) => if not @is_leader() { @follow(bulletin, edit out) }
   }
 }
 
@@ -208,10 +208,10 @@ fn Office.lead(edit self, from: OfficeId, request: Request, edit out: Output) {
   }
 }
 
-fn Office.follow(edit self, notice: Notice, edit out: Output) {
-  proved require not @is_leader() and @can_trust(:notice(notice))
+fn Office.follow(edit self, bulletin: Bulletin, edit out: Output) {
+  proved require not @is_leader() and @can_trust(:bulletin(bulletin))
 
-  match notice {
+  match bulletin {
     :merged(history) => {
       @history.merge(history, edit out.changes)
       if @is_ordering() { @send(:request(:stored(@history.order.size)), edit out) }
@@ -230,7 +230,7 @@ fn Office.end_exchange_if_ready(edit self, edit out: Output) {
 
   if not @awaited.is_empty() { return }
   if @group.is_majority() { @history.begin_era(@group.number) }
-  @send(:notice(:merged(@history)), edit out)
+  @send(:bulletin(:merged(@history)), edit out)
   if @is_ordering() { @finalize_stored(edit out) }
 }
 
@@ -238,12 +238,12 @@ fn Office.end_exchange_if_ready(edit self, edit out: Output) {
 fn Office.admit(edit self, entry: Entry, edit out: Output) {
   if @history.colors.has(entry) { return }
   if @is_ordering() {
-    @send(:notice(:place(@history.order.size, entry)), edit out)
+    @send(:bulletin(:place(@history.order.size, entry)), edit out)
     @history.place(entry, edit out.changes)
     @finalize_stored(edit out)
   } else {
     @history.learn(entry, edit out.changes)
-    if @awaited.is_empty() { @send(:notice(:share(entry)), edit out) }
+    if @awaited.is_empty() { @send(:bulletin(:share(entry)), edit out) }
   }
 }
 
@@ -269,7 +269,7 @@ fn Office.finalize_stored(edit self, edit out: Output) {
   count = @stored_by_all()
   if count <= @history.green_count { return }
   @history.finalize(count, edit out.changes)
-  @send(:notice(:finalize(count)), edit out)
+  @send(:bulletin(:finalize(count)), edit out)
 }
 
 fn Office.send(self, take body: Body, edit out: Output) {

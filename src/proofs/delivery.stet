@@ -8,7 +8,7 @@ import ./facts { Fact, is_caught_up, is_in_turn, is_lasting, knows, owes, tells 
 import ./turn { Turn, is_about, is_well_placed, will_know, will_know_first }
 
 // No message is from a group that its reader has yet to join. One from its own group is of the kind
-// that it acts on, and a notice has no news for the leader.
+// that it acts on, and a bulletin has no news for the leader.
 pub spec fn is_addressed(offices: [Office], reader: Office, message: Message) -> Bool {
   opaque
   message.group < reader.group.number
@@ -68,7 +68,7 @@ pub proof fn next_is_in_time(offices: [Office], mail: Mail, id: OfficeId) {
   spec message = mail.waiting(id)[0]
   claim if message.group == office.group.number {
     (message.body is :request(_)) == office.is_leader()
-      and if message.body is :notice(:place(position, _)) {
+      and if message.body is :bulletin(:place(position, _)) {
         knows(office, :places(position))
       } else {
         true

@@ -31,12 +31,12 @@ pub spec fn tells(message: Message, fact: Fact) -> Bool {
   match (fact, message.body) {
     (:entry(entry), body) => body.color_of(entry) is not none
     (:yellow(entry), body) => body.color_of(entry) == :yellow
-    (:exhibits(count), :request(:report(history)) | :notice(:merged(history))) =>
+    (:exhibits(count), :request(:report(history)) | :bulletin(:merged(history))) =>
       count <= history.green_count
-    (:exhibits(count), :notice(:finalize(final))) => count <= final
-    (:places(count), :notice(:merged(history))) =>
+    (:exhibits(count), :bulletin(:finalize(final))) => count <= final
+    (:places(count), :bulletin(:merged(history))) =>
       history.era == message.group and count <= history.order.size
-    (:places(count), :notice(:place(position, _))) => count <= position + 1
+    (:places(count), :bulletin(:place(position, _))) => count <= position + 1
     (:reported(member), :request(:report(_))) => member == message.from
     (:stored(member, count), :request(:stored(stored))) =>
       member == message.from and count <= stored
@@ -85,7 +85,7 @@ pub spec fn is_ready_for(office: Office, message: Message) -> Bool {
     and match message.body {
       :request(:report(theirs)) => office.awaited.has(message.from) or history.keeps(theirs)
       :request(:stored(count)) => office.is_ordering() or count == 0
-      :notice(:place(position, entry)) => knows(office, :places(position))
+      :bulletin(:place(position, entry)) => knows(office, :places(position))
         and (position == history.order.size or history.colors.has(entry))
       else => true
     }
@@ -123,18 +123,18 @@ pub spec fn passes_on(before: Office, heard: Message?, after: Office, sent: [Mes
   }
 }
 
-// Requests come from the other members. Notices come from a leader that has every report, and a
+// Requests come from the other members. Bulletins come from a leader that has every report, and a
 // place that it proposes is the next one.
 pub spec fn is_in_turn(before: Office, after: Office, message: Message) -> Bool {
   opaque
   message.group == after.group.number
     and if after.is_leader() {
-      message.body is :notice(notice)
+      message.body is :bulletin(bulletin)
         and after.awaited.is_empty()
         and (every fact: Fact {
           if is_lasting(fact) and tells(message, fact) { knows(after, fact) }
         })
-        and if notice is :place(position, _) {
+        and if bulletin is :place(position, _) {
           after.group.number == before.group.number and owes(before, :places(position))
         } else {
           true

@@ -79,7 +79,7 @@ pub proof fn message_stays_sound(past: World, now: World, message: Message) {
   claim now.is_sound_message(message)
 
   // Only these two carry a history.
-  if message.body is :request(:report(history)) | :notice(:merged(history)) {
+  if message.body is :request(:report(history)) | :bulletin(:merged(history)) {
     history_stays_sound(past, now, history)
   }
 }

@@ -72,7 +72,7 @@ proof fn place_follows_leader(
   spec office = cluster.offices[id]
 
   require message.group == office.group.number, office.is_ordering()
-  require message.body == :notice(:place(office.history.order.size, second))
+  require message.body == :bulletin(:place(office.history.order.size, second))
   require cluster.offices.get(office.group.leader) is some(leader)
     and leader.group.number == office.group.number
     and precedes(leader.history.order, first, second)
@@ -96,7 +96,7 @@ proof fn next_comes_in_order(links: Links, id: OfficeId, first: Entry, second: E
   prove is_ahead_at(office, inbox, first, second)
   if inbox[0].group == office.group.number
       and office.is_ordering()
-      and inbox[0].body == :notice(:place(office.history.order.size, second)) {
+      and inbox[0].body == :bulletin(:place(office.history.order.size, second)) {
     place_follows_leader(links.cluster, id, inbox[0], first, second)
   }
 }

@@ -95,7 +95,7 @@ pub spec fn merges_in_order(before: History, after: History, other: History) -> 
 
 // It's so of the history that the message carries, if any.
 pub spec fn carries_ahead(message: Message, first: Entry, second: Entry) -> Bool {
-  if message.body is :request(:report(history)) | :notice(:merged(history)) {
+  if message.body is :request(:report(history)) | :bulletin(:merged(history)) {
     is_ahead(history, first, second)
   } else {
     true
@@ -108,7 +108,7 @@ pub spec fn comes_in_order(office: Office, message: Message, first: Entry, secon
   message.group != office.group.number
     or (carries_ahead(message, first, second)
       and (not is_about(message, :entry(second)) or history.colors.has(first))
-      and (message.body != :notice(:place(history.order.size, second))
+      and (message.body != :bulletin(:place(history.order.size, second))
         or not office.is_ordering()
         or history.order.has(first)))
 }

@@ -8,9 +8,9 @@ import ../office { Message }
 pub spec fn rank(message: Message) -> Int {
   match message.body {
     :request(:report(_) | :submit(_)) => 4
-    :notice(:merged(_) | :place(_, _)) => 3
+    :bulletin(:merged(_) | :place(_, _)) => 3
     :request(:stored(_)) => 2
-    :notice(:finalize(_) | :share(_)) => 1
+    :bulletin(:finalize(_) | :share(_)) => 1
   }
 }
 

@@ -87,7 +87,7 @@ pub spec fn offered(office: Office, heard: Message?) -> History? {
   match heeded(office, heard) {
     some(:request(:report(theirs))) if office.is_leader() and office.awaited.has(message.from) =>
       theirs
-    some(:notice(:merged(theirs))) if not office.is_leader() => theirs
+    some(:bulletin(:merged(theirs))) if not office.is_leader() => theirs
     else => none
   }
 }
@@ -114,7 +114,7 @@ pub spec fn is_order_step(before: Office, heard: Message?, after: Office) -> Boo
     after.history.era == start.era
       and (order == start.order
         or (after.is_ordering()
-          and heeded(before, heard) is some(:notice(:place(position, entry)))
+          and heeded(before, heard) is some(:bulletin(:place(position, entry)))
           and position == start.order.size
           and order == start.order + [entry]))
   }
@@ -167,7 +167,7 @@ pub spec fn is_green_step(before: Office, heard: Message?, after: Office) -> Boo
   count == before.history.green_count
     or has_confirmed(after, count)
     or (offered(before, heard) is some(theirs) and theirs.green() == after.history.green())
-    or (heeded(before, heard) is some(:notice(:finalize(told))) and count == told)
+    or (heeded(before, heard) is some(:bulletin(:finalize(told))) and count == told)
 }
 
 // A leader's records of another member start empty, and change only on that member's word.
@@ -201,13 +201,13 @@ pub spec fn stands_behind(office: Office, message: Message) -> Bool {
       :request(:report(reported)) =>
         identical(reported, history) and not office.is_ordering() and history.is_interrupted()
       :request(:stored(count)) => office.is_ordering() and count <= history.order.size
-      :notice(:merged(merged)) => merged.era == history.era
+      :bulletin(:merged(merged)) => merged.era == history.era
         and merged.order == history.order
         and merged.green_count <= history.green_count
         and (office.is_ordering() or merged.is_interrupted())
-      :notice(:place(position, entry)) =>
+      :bulletin(:place(position, entry)) =>
         office.is_leader() and office.is_ordering() and history.order.get(position) == entry
-      :notice(:finalize(count)) => count <= history.green_count and has_confirmed(office, count)
-      :request(:submit(_)) | :notice(:share(_)) => true
+      :bulletin(:finalize(count)) => count <= history.green_count and has_confirmed(office, count)
+      :request(:submit(_)) | :bulletin(:share(_)) => true
     }
 }

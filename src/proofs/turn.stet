@@ -19,9 +19,9 @@ pub spec fn will_know(office: Office, inbox: [Message], fact: Fact) -> Bool {
 // The message is about this one entry or place.
 pub spec fn is_about(message: Message, subject: Fact) -> Bool {
   match (subject, message.body) {
-    (:entry(entry), :request(:submit(named)) | :notice(:share(named) | :place(_, named))) =>
+    (:entry(entry), :request(:submit(named)) | :bulletin(:share(named) | :place(_, named))) =>
       named == entry
-    (:places(count), :notice(:place(position, _))) => count == position + 1
+    (:places(count), :bulletin(:place(position, _))) => count == position + 1
     else => false
   }
 }
@@ -66,7 +66,7 @@ pub proof fn is_ready_if_in_time(cluster: Cluster, id: OfficeId, message: Messag
   spec office = cluster.offices[id]
 
   require message.group == office.group.number, (message.body is :request(_)) == office.is_leader()
-  require if message.body is :notice(:place(position, _)) { knows(office, :places(position)) }
+  require if message.body is :bulletin(:place(position, _)) { knows(office, :places(position)) }
 
   claim is_ready_for(office, message)
 

@@ -131,14 +131,14 @@ pub spec fn World.is_sound_message(self, message: Message) -> Bool {
       and history.is_interrupted()
       and @covers(history, from, number)
     :request(:stored(count)) => count <= @held(number, from).size
-    :notice(:merged(history)) => @is_sound_history(history)
+    :bulletin(:merged(history)) => @is_sound_history(history)
       and history.green_count <= @offices[from].history.green_count
       and history.era <= number
       and (history.era == number or history.is_interrupted())
-    :notice(:place(position, entry)) => @proposal(number).get(position) == entry
-    :notice(:finalize(count)) => @is_majority(number)
+    :bulletin(:place(position, entry)) => @proposal(number).get(position) == entry
+    :bulletin(:finalize(count)) => @is_majority(number)
       and every member in @groups[number].members { count <= @held(number, member).size }
-    :request(:submit(_)) | :notice(:share(_)) => true
+    :request(:submit(_)) | :bulletin(:share(_)) => true
   }
 }
 
@@ -174,7 +174,7 @@ pub proof fn World.messages_are_trustworthy(self, office: Office, message: Messa
   require @has_sound_holdings(), @is_sound_office(office), @is_sound_message(message)
   claim if message.group == office.group.number { office.can_trust(message.body) }
 
-  if message.body is :request(:report(theirs)) | :notice(:merged(theirs)) {
+  if message.body is :request(:report(theirs)) | :bulletin(:merged(theirs)) {
     @histories_agree(office.history, theirs)
   }
 }
