@@ -2,7 +2,7 @@
 // a group, and each may hear of it late or never. A message that was sent may reach any office at
 // any time, as often as the caller likes. The claims on Cluster hold through all of that.
 import ./group { Group }
-import ./history { Change, Entry, OfficeId, progress }
+import ./history { Change, Content, Entry, OfficeId, progress }
 import ./office { Message, Office, Output }
 import ./proofs/changes { is_exact }
 import ./proofs/event { Event }
@@ -49,7 +49,8 @@ pub type Cluster {
   // from it than one that was at most red at all of them.
   claim numbers_yellow_first(@world())
 
-  // **Origins.** Every entry was registered by the office that it names, with its serial and title.
+  // **Origins.** Every entry was registered by the office that it names, with that serial and
+  // content.
   claim all_are_registered(@offices)
 
 pub spec fn all_agree(offices: [Office]) -> Bool {
@@ -140,8 +141,8 @@ pub spec fn Cluster.has_acted(
     })
     and does_its_part(earlier.offices[id], heard, @offices[id], sent)
     and keeps_in_order(earlier.offices[id], heard, @offices[id], sent)
-    and earlier.offices[id].titles.is_prefix_of(@offices[id].titles)
-    and @offices[id].titles.size <= earlier.offices[id].titles.size + 1
+    and earlier.offices[id].contents.is_prefix_of(@offices[id].contents)
+    and @offices[id].contents.size <= earlier.offices[id].contents.size + 1
 }
 
 pub spec fn Cluster.world(self) -> World {
@@ -197,7 +198,7 @@ pub fn Cluster.notify(edit self, id: OfficeId, number: Size) -> Output {
   out
 }
 
-pub fn Cluster.register(edit self, id: OfficeId, title: Str) -> Output {
+pub fn Cluster.register(edit self, id: OfficeId, content: Content) -> Output {
   require id < @offices.size
   claim identical(@offices[id].group, (old @offices)[id].group)
   claim @has_acted(old self, id, none, result.messages)
@@ -205,7 +206,7 @@ pub fn Cluster.register(edit self, id: OfficeId, title: Str) -> Output {
 
   spec past = @world()
   var out = Output {}
-  @offices[id].register(title, edit out)
+  @offices[id].register(content, edit out)
   spec event = Event.at(past, none, @offices[id], out.messages)
   proof run.continues(event, @sent)
   @holdings = proof_only(event.now().holdings)

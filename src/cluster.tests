@@ -1,7 +1,7 @@
 // Runs the offices over a hostile network, which loses, repeats and reorders messages, and tells
 // offices of their groups late. A witness checks the rules from the reported changes alone.
 import random
-import ./history { Change, Color, Entry }
+import ./history { Change, Color, Content, Entry }
 
 type Witness {
   seen: List<Map<Entry, Color>>,  // by office
@@ -11,7 +11,7 @@ type Witness {
   // By group: the entries that were yellow, and those that were past red, at a member that joined.
   brought_yellow: Map<Size, Set<Entry>> = Map(),
   brought_past_red: Map<Size, Set<Entry>> = Map(),
-  titles: List<List<Text>>,  // by office
+  contents: List<List<Content>>,  // by office
 }
 
 fn Witness.arrive(edit self, id: OfficeId, group: Size) {
@@ -33,10 +33,10 @@ fn Witness.observe(edit self, id: OfficeId, change: Change, group: Size, is_in_m
   expect (change.from, change.to) is (none, _)
     | (some(:red), :yellow | :green(_))
     | (some(:yellow), :green(_))
-  expect @titles[entry.origin].get(entry.serial - 1) == entry.title
+  expect @contents[entry.origin].get(entry.serial - 1) == entry.content
   @seen[id][entry] = change.to
 
-  :green(number) = change.to else return
+  :green(some(number)) = change.to else return
   expect number == @seen[id].count((_, color) => color is :green(_))
   if number > @exhibits.size {
     expect is_in_majority and not @exhibits.has(entry)
@@ -50,7 +50,7 @@ fn Witness.observe(edit self, id: OfficeId, change: Change, group: Size, is_in_m
 type Run { cluster: Cluster, witness: Witness, sent: List<Message> = [] }
 
 fn Run.new(count: Size) -> Run {
-  witness = Witness { seen: List.filled(count, Map()), titles: List.filled(count, []) }
+  witness = Witness { seen: List.filled(count, Map()), contents: List.filled(count, []) }
   Run { cluster: Cluster(count), witness }
 }
 
@@ -76,9 +76,9 @@ fn Run.record(edit self, id: OfficeId, out: Output, may_turn_yellow: [Entry] = [
 }
 
 fn Run.register(edit self, id: OfficeId) {
-  title = "evidence {@sent.size % 3}"  // Some titles are used twice.
-  @witness.titles[id].push(title)
-  @record(id, @cluster.register(id, title))
+  content = Content.evidence("evidence {@sent.size % 3}")  // Some titles are used twice.
+  @witness.contents[id].push(content)
+  @record(id, @cluster.register(id, content))
 }
 
 // Leaving a majority turns the red entries in the office's order yellow, and no others.
@@ -151,6 +151,6 @@ test "the rules hold on a hostile network, and all is numbered once it heals" (
   number = run.cluster.announce(List.filled_by(count, id => id))
   for id in 0..count { run.notify(id, number) }
   run.spread(start, () => true)
-  expect run.witness.exhibits.size == run.witness.titles.sum(titles => titles.size)
+  expect run.witness.exhibits.size == run.witness.contents.sum(contents => contents.size)
   for office in run.cluster.offices { expect office.history.green() == run.witness.exhibits }
 }

@@ -1,16 +1,25 @@
 // What one office knows: every entry's color, and the order that majorities have put them in.
 import ./proofs/changes { adds_true_yellow, stays_exact }
 import ./proofs/sequence
+import ./roll { Notice, Roll }
 
 // An office's position in the list of all offices.
 pub type OfficeId = Size
 
-// A piece of evidence. Each office counts its own entries from 1, so it needs nobody's help to
-// make one that's unique.
-pub data Entry { origin: OfficeId, serial: Int, title: Text }
+// An entry is a piece of evidence with its title, or a notice that an office opens or closes.
+pub type Content = evidence(Text) | notice(Notice)
 
-// A green entry has its exhibit number.
-pub type Color = red | yellow | green(Int)
+// Each office counts its own entries from 1, so it needs nobody's help to make one that's unique.
+pub data Entry { origin: OfficeId, serial: Int, content: Content }
+
+pub fn Entry.notice(self) -> Notice? {
+  if @content is :notice(notice) { notice } else { none }
+}
+
+pub fn Entry.is_evidence(self) -> Bool { @content is :evidence(_) }
+
+// A green entry has its exhibit number, unless it's a notice.
+pub type Color = red | yellow | green(Int?)
 
 // `from` is none if the office has only now heard of the entry.
 pub data Change { entry: Entry, from: Color?, to: Color }
@@ -24,6 +33,10 @@ pub type History {
   pub readonly order: List<Entry>,
   pub readonly green_count: Size,
   pub readonly era: Size,
+
+  // The notices that have a place, and how many of the final places are exhibits.
+  pub readonly roll: Roll,
+  pub readonly exhibit_count: Size,
 }
   claim @green_count <= @order.size
   claim every entry in @order { @colors.has(entry) }
@@ -31,11 +44,44 @@ pub type History {
   // No entry has two places.
   claim @order.all_distinct(entry => entry)
 
-  // An entry is green just when its place is final, and its exhibit number is that place.
-  claim every at in 0..@green_count { @colors.get(@order[at]) == :green(at + 1) }
-  claim every entry, color in @colors {
-    if color is :green(number) { 1 <= number <= @green_count and @order[number - 1] == entry }
+  // An entry is green just when its place is final.
+  claim every at in 0..@green_count { @colors.get(@order[at]) is some(:green(_)) }
+  claim every entry, color in @colors { color is not :green(_) or @green().has(entry) }
+
+  // **Numbers.** The exhibits run 1, 2, 3 in the order of their places, and a notice has no number.
+  claim is_numbered(@colors, @green())
+
+  claim @roll.notices == notices_in(@order) and @exhibit_count == exhibits_in(@green())
+
+pub spec fn exhibits_in(entries: [Entry]) -> Int {
+  opaque
+
+  claim 0 <= result <= entries.size
+
+  entries.count(entry => entry.is_evidence())
+}
+
+pub spec fn notices_in(entries: [Entry]) -> [Notice] {
+  opaque
+
+  claim result.size == entries.size - exhibits_in(entries)
+
+  last = entries.last() else return []
+  earlier = notices_in(entries[..entries.size - 1])
+  if last.notice() is some(notice) { earlier + [notice] } else { earlier }
+}
+
+pub spec fn is_numbered(colors: Map<Entry, Color>, green: [Entry]) -> Bool {
+  opaque
+  every at, entry in green {
+    colors.get(entry) is some(:green(number))
+      and if number is some(exhibit) {
+        entry.is_evidence() and exhibit == exhibits_in(green[..at]) + 1
+      } else {
+        not entry.is_evidence()
+      }
   }
+}
 
 pub table progress(color: Color?) -> Int {
   none            => 0
@@ -64,13 +110,15 @@ pub spec fn precedes(entries: [Entry], first: Entry, second: Entry) -> Bool {
   }
 }
 
-// If `second` is an exhibit, then so is `first`, with a lower number.
+// If `second` is green, then so is `first`, with an earlier place. Of two exhibits, `first` has the
+// lower number.
 pub spec fn History.numbers_before(self, first: Entry, second: Entry) -> Bool {
-  if @colors.get(second) is some(:green(higher)) {
-    @colors.get(first) is some(:green(lower)) and lower < higher
-  } else {
-    true
-  }
+  precedes(@green(), first, second)
+    and if first.is_evidence() and @colors.get(second) is some(:green(some(higher))) {
+      @colors.get(first) is some(:green(some(lower))) and lower < higher
+    } else {
+      true
+    }
 }
 
 // Every known entry has a place, and no red one comes before a yellow one.
@@ -82,13 +130,14 @@ pub spec fn History.places_all_with_yellow_first(self) -> Bool {
   }
 }
 
-// The order that would win a merge begins with both lists of exhibits.
+// The order that would win a merge begins with both green lists.
 pub spec fn History.agrees_with(self, other: History) -> Bool {
-  if other.is_ahead_of(self) {
-    @green().is_prefix_of(other.order)
-  } else {
-    other.green().is_prefix_of(@order)
-  }
+  @roll.founder_count == other.roll.founder_count
+    and if other.is_ahead_of(self) {
+      @green().is_prefix_of(other.order)
+    } else {
+      other.green().is_prefix_of(@order)
+    }
 }
 
 // Every change of color goes through here, so each is reported, and none goes backward.
@@ -102,39 +151,44 @@ fn paint(edit colors: Map<Entry, Color>, entry: Entry, color: Color, edit change
   colors[entry] = color
 }
 
-// Paints the exhibits from position `start` on, each with its number.
+// Paints the entries from position `start` on, and gives each piece of evidence the next number.
 fn paint_green(
   edit colors: Map<Entry, Color>,
-  exhibits: [Entry],
+  edit exhibit_count: Size,
+  green: [Entry],
   start: Size,
   edit changes: List<Change>,
 ) {
-  proved require exhibits.all_distinct(entry => entry)
-  proved require every at, entry in exhibits { at >= start or colors.has(entry) }
-  proved require every at in start..exhibits.size {
-    colors.get(exhibits[at]) is not some(:green(_))
-  }
+  proved require green.all_distinct(entry => entry) and start <= green.size
+  proved require is_numbered(colors, green[..start])
+    and exhibit_count == exhibits_in(green[..start])
+  proved require every at in 0..start { colors.has(green[at]) }
+  proved require every at in start..green.size { colors.get(green[at]) is not some(:green(_)) }
 
   claim stays_exact(old changes, old colors, changes, colors)
   claim every change in changes { change.to != :yellow or (old changes).has(change) }
-  claim sequence.hears_exhibits(old colors, colors, exhibits)
-  claim every at in start..exhibits.size { colors.get(exhibits[at]) == :green(at + 1) }
+  claim sequence.hears_exhibits(old colors, colors, green)
+  claim is_numbered(colors, green) and exhibit_count == exhibits_in(green)
+  claim every at in start..green.size { colors.get(green[at]) is some(:green(_)) }
   claim every entry: Entry {
     colors.get(entry) == (old colors).get(entry)
-      or any at in start..exhibits.size { exhibits[at] == entry }
+      or any at in start..green.size { green[at] == entry }
   }
 
-  for at in start..exhibits.size {
+  for at in start..green.size {
     invariant stays_exact(old changes, old colors, changes, colors)
     invariant every change in changes { change.to != :yellow or (old changes).has(change) }
-    invariant sequence.hears_exhibits(old colors, colors, exhibits)
-    invariant every done in start..at { colors.get(exhibits[done]) == :green(done + 1) }
+    invariant sequence.hears_exhibits(old colors, colors, green)
+    invariant is_numbered(colors, green[..at]) and exhibit_count == exhibits_in(green[..at])
+    invariant every done in start..at { colors.get(green[done]) is some(:green(_)) }
     invariant every entry: Entry {
-      colors.get(entry) == (old colors).get(entry)
-        or any done in start..at { exhibits[done] == entry }
+      colors.get(entry) == (old colors).get(entry) or any done in start..at { green[done] == entry }
     }
 
-    paint(edit colors, exhibits[at], :green(at + 1), edit changes)
+    entry = green[at]
+    if entry.is_evidence() { exhibit_count += 1 }
+    number: Int? = if entry.is_evidence() { exhibit_count } else { none }
+    paint(edit colors, entry, :green(number), edit changes)
   }
 }
 
@@ -167,10 +221,19 @@ spec fn with_pending(ours: Color?, theirs: Color?) -> Color? {
   if theirs is not some(:green(_)) and progress(theirs) > progress(ours) { theirs } else { ours }
 }
 
-pub fn History.new() -> History { History { colors: Map(), order: [], green_count: 0, era: 0 } }
+pub fn History.new(founder_count: Size) -> History {
+  roll = Roll(founder_count)
+  History { colors: Map(), order: [], green_count: 0, era: 0, roll, exhibit_count: 0 }
+}
 
-// The exhibits, from number 1.
+// The exhibits and the green notices.
 pub fn History.green(self) -> [Entry] { @order[..@green_count] }
+
+pub fn History.green_notice_count(self) -> Size {
+  claim result == notices_in(@green()).size
+
+  @green_count - @exhibit_count
+}
 
 // Adds the entry as red, unless it's known already.
 pub fn History.learn(edit self, entry: Entry, edit changes: List<Change>) {
@@ -190,6 +253,7 @@ pub fn History.place(edit self, entry: Entry, edit changes: List<Change>) {
 
   @learn(entry, edit changes)
   @order.push(entry)
+  if entry.notice() is some(notice) { @roll.add(notice) }
 }
 
 // Makes the first `count` places final.
@@ -200,8 +264,9 @@ pub fn History.finalize(edit self, count: Size, edit changes: List<Change>) {
   claim if (old self).places_all_with_yellow_first() { @places_all_with_yellow_first() }
   claim sequence.stays_ahead(old self, self)
 
-  paint_green(edit @colors, @order[..count], @green_count, edit changes)
-  @green_count = max(@green_count, count)
+  if count <= @green_count { return }
+  paint_green(edit @colors, edit @exhibit_count, @order[..count], @green_count, edit changes)
+  @green_count = count
 }
 
 // The office has left its group, and can't tell which of the proposed places became final.
@@ -261,11 +326,15 @@ pub fn History.merge(edit self, other: History, edit changes: List<Change>) {
     @order.truncate(@green_count)
     @order.extend(other.order[@green_count..])
     @era = other.era
+    @roll = other.roll
   }
 
-  paint_green(edit @colors, other.green(), @green_count, edit changes)
+  if other.green_count > @green_count {
+    paint_green(edit @colors, edit @exhibit_count, other.green(), @green_count, edit changes)
+    @green_count = other.green_count
+  }
+
   paint_pending(edit @colors, other.colors, edit changes)
-  @green_count = max(@green_count, other.green_count)
 }
 
 // The entries of one color that have no place, in the order that this office heard of them.
@@ -307,6 +376,10 @@ pub fn History.begin_era(edit self, era: Size) {
     }
   }
 
-  @order.append(@waiting())
+  for entry in @waiting() {
+    @order.push(entry)
+    if entry.notice() is some(notice) { @roll.add(notice) }
+  }
+
   @era = era
 }

@@ -1,12 +1,26 @@
-fn entry(title: Str) -> Entry { Entry { origin: 0, serial: 1, title } }
+fn entry(title: Str) -> Entry { Entry { origin: 0, serial: 1, content: :evidence(title) } }
+
+fn notice(content: Notice) -> Entry { Entry { origin: 0, serial: 1, content: :notice(content) } }
+
+fn Entry.title(self) -> Text {
+  match @content {
+    :evidence(title) => title
+    :notice(content) => "{content}"
+  }
+}
 
 // Writes each change as the title and the new color.
 fn summary(changes: [Change]) -> Text {
-  changes.map(change => "{change.entry.title} {change.to}").join(", ")
+  changes
+    .map(change => {
+      color = if change.to is :green(some(number)) { "green({number})" } else { "{change.to}" }
+      "{change.entry.title()} {color}"
+    })
+    .join(", ")
 }
 
 test "an entry is red until its place is final" {
-  var history = History.new(), changes = List<Change>()
+  var history = History(3), changes = List<Change>()
   history.learn(entry("map"), edit changes)
   history.place(entry("log"), edit changes)
   history.place(entry("map"), edit changes)
@@ -20,8 +34,22 @@ test "an entry is red until its place is final" {
   expect history.green() == [entry("log"), entry("map")]
 }
 
+test "a notice takes a place but no number, whether it's made final here or learned" {
+  var history = History(3), other = History(3), changes = List<Change>()
+  for placed in [notice(:close(2)), entry("map"), notice(:open(3)), entry("log")] {
+    history.place(placed, edit changes)
+  }
+
+  history.finalize(each(0..=4), edit changes)
+  other.merge(history, edit changes)
+  history.finalize(4, edit changes)
+  other.merge(history, edit changes)
+  expect history.colors.values() == [:green(none), :green(1), :green(none), :green(2)]
+  expect other == history and other.roll.notices == [:close(2), :open(3)]
+}
+
 test "an interruption turns only the entries that were being ordered yellow" {
-  var history = History.new(), changes = List<Change>()
+  var history = History(3), changes = List<Change>()
   history.place(entry("final"), edit changes)
   history.finalize(1, edit changes)
   history.place(entry("placed"), edit changes)
@@ -33,7 +61,7 @@ test "an interruption turns only the entries that were being ordered yellow" {
 }
 
 test "old news changes nothing" {
-  var history = History.new(), changes = List<Change>()
+  var history = History(3), changes = List<Change>()
   history.place(entry("map"), edit changes)
   history.place(entry("log"), edit changes)
   history.finalize(1, edit changes)
@@ -50,7 +78,7 @@ test "old news changes nothing" {
 
 // The history of an office that has left its group. Each word is a title.
 fn left_with(era: Size, green: Str = "", yellow: Str = "", red: Str = "") -> History {
-  var history = History.new(), changes = List<Change>()
+  var history = History(3), changes = List<Change>()
   history.begin_era(era)
   for title in green.words() { history.place(entry(title), edit changes) }
   history.finalize(history.order.size, edit changes)
@@ -65,7 +93,7 @@ fn proposal(histories: [History]) -> Text {
   var merged = histories[0], changes = List<Change>()
   for other in histories[1..] { merged.merge(other, edit changes) }
   merged.begin_era(9)
-  merged.order.map(placed => placed.title).join(" ")
+  merged.order.map(placed => placed.title()).join(" ")
 }
 
 test "a merge reports what was learned, with the exhibits first" {

@@ -2,7 +2,7 @@
 // are waiting when it changes are lost.
 import ./cluster { Cluster }
 import ./events { Event, record, stays_on_record }
-import ./history { Entry, OfficeId }
+import ./history { Content, Entry, OfficeId }
 import ./mail { Mail }
 import ./office { Office }
 import ./proofs/delivery
@@ -60,7 +60,9 @@ pub spec fn Links.carries_on(
   events: [Event],
 ) -> Bool {
   stays_on_record(earlier_events, earlier.cluster.offices, events, @cluster.offices)
-    and every id, office in @cluster.offices { office.titles == earlier.cluster.offices[id].titles }
+    and every id, office in @cluster.offices {
+      office.contents == earlier.cluster.offices[id].contents
+    }
 }
 
 // Every office has heard of its group, and none has left one without the others hearing of it.
@@ -99,16 +101,17 @@ pub fn Links.new(office_count: Size) -> Links {
   Links { cluster, mail }
 }
 
-pub fn Links.register(edit self, id: OfficeId, title: Str, edit events: List<Event>) {
+pub fn Links.register(edit self, id: OfficeId, content: Content, edit events: List<Event>) {
   proved require @is_divided()
   claim stays_on_record(old events, old @cluster.offices, events, @cluster.offices)
   claim @has_groups_of(old self)
   claim every other, office in @cluster.offices {
-    office.titles == (old @cluster).offices[other].titles + if other == id { [title] } else { [] }
+    office.contents
+      == (old @cluster).offices[other].contents + if other == id { [content] } else { [] }
   }
 
   spec past = self
-  out = @cluster.register(id, title)
+  out = @cluster.register(id, content)
   spec sent = out.messages
   record(id, take out.changes, edit events)
   @mail.send(@cluster.offices[id], take out.messages)

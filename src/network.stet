@@ -1,6 +1,6 @@
 // The simulated network. The offices are divided into groups, and hear at once when theirs changes.
 import ./events { Event }
-import ./history { Entry, OfficeId }
+import ./history { Content, Entry, OfficeId }
 import ./links { Links }
 import ./office { Office }
 import ./proofs/dividing { has_closed_ranks, has_split }
@@ -36,8 +36,8 @@ pub fn Network.offices(self) -> [Office] { @links.cluster.offices }
 
 pub fn Network.everyone(self) -> List<OfficeId> { List.filled_by(@offices().size, id => id) }
 
-pub fn Network.register(edit self, id: OfficeId, title: Str, edit events: List<Event>) {
-  @links.register(id, title, edit events)
+pub fn Network.register(edit self, id: OfficeId, content: Content, edit events: List<Event>) {
+  @links.register(id, content, edit events)
 }
 
 // Makes these offices a group, cut off from all others. What's left of their old groups stays

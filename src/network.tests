@@ -21,7 +21,7 @@ test "splits and joins change only the groups that they name" {
 
 test "a split or a join that changes nothing interrupts nothing" {
   var network = Network(2), events = List<Event>()
-  network.register(0, "map", edit events)
+  network.register(0, :evidence("map"), edit events)
   network.join([0, 1], edit events)
   network.split([1, 0, 1], edit events)
   expect network.colors() == [[:red], []]
@@ -31,7 +31,7 @@ test "a split or a join elsewhere doesn't interrupt a majority" {
   var network = Network(5), events = List<Event>()
   network.split([3, 4], edit events)
   network.settle(edit events)
-  network.register(0, "map", edit events)
+  network.register(0, :evidence("map"), edit events)
   network.split([4], edit events)
   network.join([3, 4], edit events)
   expect network.colors() == [[:red], [], [], [], []]
@@ -39,7 +39,7 @@ test "a split or a join elsewhere doesn't interrupt a majority" {
 
 test "a message takes a step, even to an office that's named twice" {
   var network = Network(2), events = List<Event>()
-  network.register(0, "map", edit events)
+  network.register(0, :evidence("map"), edit events)
   network.step([1, 0, 0], edit events)
   expect network.colors() == [[:red], [:red]]
   network.step([0, 1], edit events)
@@ -48,7 +48,7 @@ test "a message takes a step, even to an office that's named twice" {
 
 test "a message on a link that's cut is lost" {
   var network = Network(3), events = List<Event>()
-  network.register(0, "map", edit events)
+  network.register(0, :evidence("map"), edit events)
   network.split([0], edit events)
   expect network.links.mail.count(2) == 0
   network.settle(edit events)
@@ -96,7 +96,7 @@ test "a group that settles agrees on every color, and a majority numbers all tha
     ids = rng.sample(network.everyone(), 1 + rng.below(count))
     match rng.below(16) {
       0..=4 => {
-        network.register(ids[0], "evidence", edit events)
+        network.register(ids[0], :evidence("evidence"), edit events)
         registered += 1
       }
       5 | 6 => network.split(ids, edit events)

@@ -5,7 +5,7 @@
 // back the merged one. A majority then orders entries, and a place is final once every member has
 // stored it. A minority just passes its entries around, as red.
 import ./group { Group }
-import ./history { Change, Color, Entry, History, OfficeId }
+import ./history { Change, Color, Content, Entry, History, OfficeId }
 import ./proofs/changes { is_exact }
 import ./proofs/facts { does_its_part }
 import ./proofs/sequence { keeps_in_order }
@@ -53,15 +53,15 @@ pub type Office {
   pub readonly history: History,
   registered: Size,
 
-  // Only the proof keeps the titles that were registered here, in order.
-  pub readonly titles: ProofOnly<List<Text>>,
+  // Only the proof keeps what was registered here, in order.
+  pub readonly contents: ProofOnly<List<Content>>,
 
   // A leader tracks whose reports it still needs, and how many places each other member has stored.
   pub readonly awaited: Set<OfficeId>,
   pub readonly stored: Map<OfficeId, Size>,
 }
   claim @group.members.has(@id) and @history.era <= @group.number
-  claim @titles.size == @registered
+  claim @contents.size == @registered
   claim every entry: Entry {
     if @has_registered(entry) { @history.colors.has(entry) }
   }
@@ -72,7 +72,7 @@ pub type Office {
   claim if @is_leader() and @is_ordering() { @awaited.is_empty() }
 
 pub spec fn Office.has_registered(self, entry: Entry) -> Bool {
-  entry.origin == @id and @titles.get(entry.serial - 1) == entry.title
+  entry.origin == @id and @contents.get(entry.serial - 1) == entry.content
 }
 
 // What an office takes on trust about a message from its own group.
@@ -91,7 +91,7 @@ pub spec fn Office.can_trust(self, body: Body) -> Bool {
 }
 
 pub spec fn Office.is_new(self) -> Bool {
-  @group.number == 0 and @titles.is_empty() and @history.colors.is_empty() and @awaited.is_empty()
+  @group.number == 0 and @contents.is_empty() and @history.colors.is_empty() and @awaited.is_empty()
 }
 
 // All the offices start together in group 0, with nothing to exchange.
@@ -101,9 +101,9 @@ pub fn Office.new(id: OfficeId, everyone: Group) -> Office {
   Office {
     id,
     group: everyone,
-    history: History(),
+    history: History(everyone.office_count),
     registered: 0,
-    titles: proof_only([]),
+    contents: proof_only([]),
     awaited: Set(),
     stored: Map(),
   }
@@ -115,7 +115,7 @@ pub fn Office.is_leader(self) -> Bool { @id == @group.leader }
 pub fn Office.is_ordering(self) -> Bool { @history.era == @group.number }
 
 // Accepts a new entry, whoever is in reach.
-pub fn Office.register(edit self, title: Str, edit out: Output) {
+pub fn Office.register(edit self, content: Content, edit out: Output) {
   proved require out.is_empty()
   claim is_exact(out.changes, old @history.colors, @history.colors)
   claim reports_true_yellow(old self, none, self, out.changes)
@@ -125,10 +125,10 @@ pub fn Office.register(edit self, title: Str, edit out: Output) {
   claim @group.number == (old self).group.number
 
   // The entry is accepted.
-  claim @titles == old @titles + [title]
-  claim @history.colors.has(Entry { origin: @id, serial: old @registered + 1, title })
+  claim @contents == old @contents + [content]
+  claim @history.colors.has(Entry { origin: @id, serial: old @registered + 1, content })
 
-  entry = Entry { origin: @id, serial: @registered + 1, title }
+  entry = Entry { origin: @id, serial: @registered + 1, content }
   if @is_leader() {
     @admit(entry, edit out)
   } else {
@@ -137,7 +137,7 @@ pub fn Office.register(edit self, title: Str, edit out: Output) {
   }
 
   @registered += 1
-  @titles = proof_only(@titles + [title])
+  @contents = proof_only(@contents + [content])
 }
 
 // The office's connections have changed. Word of an earlier change than the last is ignored.
@@ -150,7 +150,7 @@ pub fn Office.join(edit self, group: Group, edit out: Output) {
   claim does_its_part(old self, none, self, out.messages)
   claim keeps_in_order(old self, none, self, out.messages)
   claim identical(@group, if group.number > (old self).group.number { group } else { old @group })
-  claim @titles == old @titles
+  claim @contents == old @contents
 
   if group.number <= @group.number { return }
   @history.interrupt(edit out.changes)
@@ -172,7 +172,7 @@ pub fn Office.receive(edit self, message: Message, edit out: Output) {
   proved require out.is_empty()
   claim is_exact(out.changes, old @history.colors, @history.colors)
   claim reports_true_yellow(old self, message, self, out.changes)
-  claim is_step(old self, message, self, out.messages) and @titles == old @titles
+  claim is_step(old self, message, self, out.messages) and @contents == old @contents
   claim does_its_part(old self, message, self, out.messages)
   claim keeps_in_order(old self, message, self, out.messages)
   claim is_below(out.messages, rank(message))

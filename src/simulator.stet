@@ -49,9 +49,13 @@ fn Simulator.carry_out(edit self, command: Command) -> List<Event> {
 
   // Only `register` makes an entry, and it makes one, at that office and with that title.
   claim every id, office in @network.offices() {
-    titles = (old @network).offices()[id].titles
-    office.titles
-      == if command is :register(at, title) and at == id { titles + [title] } else { titles }
+    contents = (old @network).offices()[id].contents
+    office.contents
+      == if command is :register(at, title) and at == id {
+        contents + [:evidence(title)]
+      } else {
+        contents
+      }
   }
 
   claim if command is :split(ids) { has_split((old @network).links, @network.links, ids) }
@@ -62,7 +66,7 @@ fn Simulator.carry_out(edit self, command: Command) -> List<Event> {
 
   var events = List<Event>()
   match command {
-    :register(id, title) => @network.register(id, title, edit events)
+    :register(id, title) => @network.register(id, :evidence(title), edit events)
     :split(ids) => @network.split(ids, edit events)
     :join(ids) => @network.join(ids, edit events)
     :step(ids) => @network.step(ids, edit events)
@@ -81,8 +85,13 @@ table color_name(color: Color?) -> Str {
 }
 
 fn Simulator.describe_entry(self, entry: Entry, color: Color) -> Text {
-  text = "{@roster.name(entry.origin)}/{entry.serial} {entry.title}"
-  if color is :green(number) { "exhibit {number}: {text}" } else { text }
+  label = "{@roster.name(entry.origin)}/{entry.serial}"
+  match entry.content {
+    :evidence(title) if color is :green(some(number)) => "exhibit {number}: {label} {title}"
+    :evidence(title) => "{label} {title}"
+    :notice(:open(id)) => "notice {label}: open {@roster.name(id)}"
+    :notice(:close(id)) => "notice {label}: close {@roster.name(id)}"
+  }
 }
 
 fn Simulator.describe_event(self, event: Event) -> Text {

@@ -110,8 +110,8 @@ pub spec fn is_orderly(past: Links, turn: Turn) -> Bool {
     and (every message in turn.mail.waiting(turn.id) {
       any had in past.mail.waiting(turn.id) { identical(had, message) }
     })
-    and turn.before().titles.is_prefix_of(turn.after().titles)
-    and turn.after().titles.size <= turn.before().titles.size + 1
+    and turn.before().contents.is_prefix_of(turn.after().contents)
+    and turn.after().contents.size <= turn.before().contents.size + 1
     and keeps_in_order(turn.before(), turn.heard, turn.after(), turn.sent)
 }
 

@@ -32,7 +32,7 @@ pub spec fn told(office: Office, heard: Message?, entry: Entry) -> Color? {
 
 // A new entry is one that the office has registered, or been told of.
 pub spec fn is_entry_step(before: Office, heard: Message?, after: Office) -> Bool {
-  before.titles.is_prefix_of(after.titles) and every entry, _ in after.history.colors {
+  before.contents.is_prefix_of(after.contents) and every entry, _ in after.history.colors {
     before.history.colors.has(entry)
       or after.has_registered(entry)
       or told(before, heard, entry) is not none
