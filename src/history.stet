@@ -1,7 +1,7 @@
 // What one office knows: every entry's color, and the order that majorities have put them in.
 import ./proofs/changes { adds_true_yellow, stays_exact }
 import ./proofs/sequence
-import ./roll { Notice, Roll }
+import ./roll { Notice, Roll, is_majority }
 
 // An office's position in the list of all offices.
 pub type OfficeId = Size
@@ -121,11 +121,50 @@ pub spec fn History.numbers_before(self, first: Entry, second: Entry) -> Bool {
     }
 }
 
-// Every known entry has a place, and no red one comes before a yellow one.
-pub spec fn History.places_all_with_yellow_first(self) -> Bool {
-  (every entry, _ in @colors { @order.has(entry) }) and every later in 0..@order.size {
+// A majority may give the entry this place, since it would still be one afterward.
+pub spec fn History.allows(self, members: Set<OfficeId>, at: Size, entry: Entry) -> Bool {
+  at <= @order.size
+    and if entry.notice() is some(notice) {
+      is_majority(members, @roll.founder_count, notices_in(@order[..at]) + [notice])
+    } else {
+      true
+    }
+}
+
+// Every known entry has a place, except a notice that has to wait.
+pub spec fn History.has_placed_all(self, members: Set<OfficeId>) -> Bool {
+  every entry, _ in @colors {
+    @order.has(entry) or not @allows(members, @order.size, entry)
+  }
+}
+
+// No red entry comes before yellow evidence.
+pub spec fn History.places_yellow_first(self) -> Bool {
+  every later, entry in @order {
     every earlier in 0..later {
-      not (@colors.get(@order[earlier]) == :red and @colors.get(@order[later]) == :yellow)
+      not (@colors.get(@order[earlier]) == :red
+        and @colors.get(entry) == :yellow
+        and entry.is_evidence())
+    }
+  }
+}
+
+// Entries wait for a place by color, and then in the order that the office heard of them.
+pub spec fn waits_ahead(colors: Map<Entry, Color>, first: Entry, second: Entry) -> Bool {
+  progress(colors.get(first)) > progress(colors.get(second))
+    or (colors.has(first)
+      and colors.get(first) == colors.get(second)
+      and sequence.is_heard_first(colors, first, second))
+}
+
+// Each place from `start` on went to the first waiting entry that was allowed it.
+pub spec fn History.places_in_turn(self, members: Set<OfficeId>, start: Size) -> Bool {
+  opaque
+  every at in start..@order.size {
+    @allows(members, at, @order[at]) and every other: Entry {
+      if waits_ahead(@colors, other, @order[at]) and @allows(members, at, other) {
+        @order[..at].has(other)
+      }
     }
   }
 }
@@ -252,8 +291,17 @@ pub fn History.place(edit self, entry: Entry, edit changes: List<Change>) {
   claim sequence.adds_behind(old self, self, entry, old @order)
 
   @learn(entry, edit changes)
+  @append(entry)
+}
+
+// Returns true if the entry is a notice that repeats no earlier one. Nothing else can change which
+// entries may be placed.
+fn History.append(edit self, entry: Entry) -> ignorable Bool {
+  proved require @colors.has(entry) and not @order.has(entry)
+
   @order.push(entry)
-  if entry.notice() is some(notice) { @roll.add(notice) }
+  notice = entry.notice() else return false
+  @roll.add(notice)
 }
 
 // Makes the first `count` places final.
@@ -261,7 +309,7 @@ pub fn History.finalize(edit self, count: Size, edit changes: List<Change>) {
   proved require count <= @order.size
   claim @keeps(old self) and @green_count == max(old @green_count, count)
   claim stays_exact(old changes, old @colors, changes, @colors)
-  claim if (old self).places_all_with_yellow_first() { @places_all_with_yellow_first() }
+  claim if (old self).places_yellow_first() { @places_yellow_first() }
   claim sequence.stays_ahead(old self, self)
 
   if count <= @green_count { return }
@@ -358,28 +406,70 @@ fn History.unplaced(self, wanted: Color) -> List<Entry> {
   found
 }
 
-// The entries that have no place, in the order that a new majority would give them one.
+// The entries that have no place, in the order that they wait for one.
 pub fn History.waiting(self) -> List<Entry> { @unplaced(:yellow) + @unplaced(:red) }
+
+// A majority gives no place to a notice after which it would have half of the open offices or
+// fewer.
+fn History.may_place(self, entry: Entry, members: Set<OfficeId>) -> Bool {
+  claim result == @allows(members, @order.size, entry)
+
+  notice = entry.notice() else return true
+  @roll.allows(members, notice)
+}
+
+// Places the first waiting entry that this majority may, until there's none.
+fn History.place_waiting(edit self, members: Set<OfficeId>) {
+  claim @places_in_turn(members, (old @order).size) and @has_placed_all(members)
+
+  while @place_up_to_change(members) {}
+}
+
+// Returns true if it stopped at a notice that may allow one of those that it passed over.
+fn History.place_up_to_change(edit self, members: Set<OfficeId>) -> Bool {
+  for entry in @waiting() {
+    if @may_place(entry, members) and @append(entry) { return true }
+  }
+
+  false
+}
+
+// A majority's leader takes in a new entry, and places it if it may. The notices that were waiting
+// for it follow.
+pub fn History.propose(
+  edit self,
+  entry: Entry,
+  members: Set<OfficeId>,
+  edit changes: List<Change>,
+) {
+  proved require not @colors.has(entry)
+  claim @keeps(old self) and @colors.has(entry) and (old @order).is_prefix_of(@order)
+  claim stays_exact(old changes, old @colors, changes, @colors)
+  claim if (old self).has_placed_all(members) {
+    @places_in_turn(members, (old @order).size) and @has_placed_all(members)
+  }
+
+  @learn(entry, edit changes)
+  if @may_place(entry, members) and @append(entry) { @place_waiting(members) }
+}
 
 // Proposes a new majority's order. The last majority's places are kept, since any of them may be
 // final at an office that's out of reach. The other yellow entries follow, and then the red ones.
-pub fn History.begin_era(edit self, era: Size) {
+pub fn History.begin_era(edit self, era: Size, members: Set<OfficeId>) {
   proved require @is_interrupted()
   claim @keeps(old self) and @era == era and (old @order).is_prefix_of(@order)
   claim sequence.stays_ahead(old self, self)
-  claim identical(@colors, old @colors) and @places_all_with_yellow_first()
+  claim identical(@colors, old @colors) and @places_yellow_first()
+  claim @places_in_turn(members, (old @order).size) and @has_placed_all(members)
   claim every yellow: Entry {
     every red: Entry {
-      if progress(@colors.get(red)) <= progress(:red) < progress(@colors.get(yellow)) {
+      if yellow.is_evidence()
+          and progress(@colors.get(red)) <= progress(:red) < progress(@colors.get(yellow)) {
         precedes(@order, yellow, red)
       }
     }
   }
 
-  for entry in @waiting() {
-    @order.push(entry)
-    if entry.notice() is some(notice) { @roll.add(notice) }
-  }
-
+  @place_waiting(members)
   @era = era
 }

@@ -76,10 +76,12 @@ test "old news changes nothing" {
   expect history == before and changes.is_empty()
 }
 
+fn everyone() -> Set<OfficeId> { Set.of([0, 1, 2]) }
+
 // The history of an office that has left its group. Each word is a title.
 fn left_with(era: Size, green: Str = "", yellow: Str = "", red: Str = "") -> History {
   var history = History(3), changes = List<Change>()
-  history.begin_era(era)
+  history.begin_era(era, everyone())
   for title in green.words() { history.place(entry(title), edit changes) }
   history.finalize(history.order.size, edit changes)
   for title in red.words() { history.learn(entry(title), edit changes) }
@@ -92,7 +94,7 @@ fn left_with(era: Size, green: Str = "", yellow: Str = "", red: Str = "") -> His
 fn proposal(histories: [History]) -> Text {
   var merged = histories[0], changes = List<Change>()
   for other in histories[1..] { merged.merge(other, edit changes) }
-  merged.begin_era(9)
+  merged.begin_era(9, everyone())
   merged.order.map(placed => placed.title()).join(" ")
 }
 
@@ -118,4 +120,29 @@ test "a later majority overrules a longer order, whose entries still go before t
   later = left_with(2, green: "a", yellow: "b", red: "r")
   expect proposal([earlier, later]) == "a b x y r"
   expect proposal([later, earlier]) == "a b x y r"
+}
+
+// The order that offices 0 and 1, of three, give to these entries. They hear of the first `backlog`
+// before they're a majority.
+fn order_of_two(entries: [Entry], backlog: Size) -> Text {
+  var history = History(3), changes = List<Change>()
+  members = Set.of([Size(0), 1])
+  for waiting in entries[..backlog] { history.learn(waiting, edit changes) }
+  history.begin_era(1, members)
+  for late in entries[backlog..] { history.propose(late, members, edit changes) }
+  history.order.map(placed => placed.title()).join(" ")
+}
+
+test "a notice that would cost the majority waits until another allows it" {
+  entries = [notice(:close(1)), entry("map"), notice(:close(2)), entry("log")]
+  expect order_of_two(entries[..2], each(0..=2)) == "map"
+  expect order_of_two(entries, each(0..=4)) == "map close(2) close(1) log"
+}
+
+test "of the notices that were waiting, the first that may be placed always goes next" {
+  entries = [notice(:close(1)), notice(:open(3)), notice(:close(0)), notice(:close(2))]
+  expect order_of_two(entries, each(0..=4)) == "close(2) close(1)"
+
+  // Closing an office that never opened changes no count, but it makes the opening harmless.
+  expect order_of_two([notice(:open(3)), notice(:close(3))], each(0..=2)) == "close(3) open(3)"
 }

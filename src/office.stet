@@ -229,7 +229,7 @@ fn Office.end_exchange_if_ready(edit self, edit out: Output) {
   proved require @is_leader() and not @is_ordering()
 
   if not @awaited.is_empty() { return }
-  if @group.is_majority() { @history.begin_era(@group.number) }
+  if @group.is_majority() { @history.begin_era(@group.number, @group.members) }
   @send(:bulletin(:merged(@history)), edit out)
   if @is_ordering() { @finalize_stored(edit out) }
 }
@@ -237,14 +237,20 @@ fn Office.end_exchange_if_ready(edit self, edit out: Output) {
 // The leader takes in an entry. During the exchange, the merged history will carry it to the rest.
 fn Office.admit(edit self, entry: Entry, edit out: Output) {
   if @history.colors.has(entry) { return }
+  position = @history.order.size
   if @is_ordering() {
-    @send(:bulletin(:place(@history.order.size, entry)), edit out)
-    @history.place(entry, edit out.changes)
-    @finalize_stored(edit out)
+    @history.propose(entry, @group.members, edit out.changes)
   } else {
     @history.learn(entry, edit out.changes)
-    if @awaited.is_empty() { @send(:bulletin(:share(entry)), edit out) }
   }
+
+  if not @awaited.is_empty() { return }
+  if @history.order.size == position { return @send(:bulletin(:share(entry)), edit out) }
+
+  // If notices that were waiting have followed it, the members get the whole order.
+  is_alone = @history.order.size == position + 1
+  @send(:bulletin(if is_alone { :place(position, entry) } else { :merged(@history) }), edit out)
+  @finalize_stored(edit out)
 }
 
 pub fn Office.stored_by(self, member: OfficeId) -> Size { @stored.get(member) else 0 }

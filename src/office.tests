@@ -1,11 +1,18 @@
 // These tests carry each message by hand, between offices 0, 1 and 2.
 import ./history { Color }
+import ./roll { Notice }
 
 fn office(id: OfficeId) -> Office { Office(id, Group(0, [0, 1, 2], 3)) }
 
 fn Office.registers(edit self, title: Str) -> List<Message> {
   var out = Output {}
   @register(:evidence(title), edit out)
+  out.messages
+}
+
+fn Office.gives(edit self, notice: Notice) -> List<Message> {
+  var out = Output {}
+  @register(:notice(notice), edit out)
   out.messages
 }
 
@@ -85,4 +92,16 @@ test "a minority's leader numbers nothing, whatever it's told has been stored" {
   _ = leader.joins(1, [0])
   _ = leader.hears([Message { from: 0, group: 1, body: :request(:stored(1)) }])
   expect leader.colors() == [:yellow]
+}
+
+test "a notice that has to wait reaches the members, and is placed behind the one that allows it" {
+  var leader = office(0), north = office(1)
+  _ = leader.joins(1, [0, 1])
+  _ = north.hears(leader.hears(north.joins(1, [0, 1])))
+  expect north.hears(leader.gives(:close(1))).is_empty()
+  expect north.colors() == [:red] and leader.history.order.is_empty()
+
+  _ = north.hears(leader.hears(north.hears(leader.gives(:close(2)))))
+  expect north.colors() == [:green(none), :green(none)]
+  expect north.history.roll.notices == [:close(2), :close(1)]
 }

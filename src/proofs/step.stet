@@ -120,12 +120,13 @@ pub spec fn is_order_step(before: Office, heard: Message?, after: Office) -> Boo
   }
 }
 
-// **Yellow first.** Nothing that's reported is dropped, and a new majority's order has all of it,
-// with the yellow entries before the red ones.
+// **Yellow first.** Nothing that's reported is dropped, and a new majority's order has all of it
+// that it may, with the yellow evidence before the red entries.
 pub spec fn is_exchange_step(before: Office, heard: Message?, after: Office) -> Bool {
   (if offered(before, heard) is some(theirs) { after.history.keeps(theirs) } else { true })
     and (after.history.era == base(before, heard).era
-      or after.history.places_all_with_yellow_first())
+      or (after.history.has_placed_all(after.group.members)
+        and after.history.places_yellow_first()))
 }
 
 // The entry is yellow or green in the office's own history, or in the one that it's merging.
