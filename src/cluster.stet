@@ -12,6 +12,7 @@ import ./proofs/sequence { keeps_in_order }
 import ./proofs/settling { is_below, rank }
 import ./proofs/world { Arrivals, Holdings, World }
 import ./proofs/yellow
+import ./roll { is_majority_from }
 
 pub type Cluster {
   pub readonly offices: List<Office>,
@@ -36,17 +37,19 @@ pub type Cluster {
       and every id, office in @offices { office.history.keeps((old @offices)[id].history) }
   }
 
-  // **Minorities.** An office in a minority gains only exhibits that some office already had.
+  // **Minorities.** Only a majority orders entries, and any other office gains only exhibits that
+  // some office already had.
+  claim only_majorities_order(@offices)
   claim every method { only_majorities_assign(old @offices, @offices) }
 
-  // An entry that's red wherever it's known stays red at an office in a minority.
+  // An entry that's red wherever it's known stays red at an office that isn't ordering.
   claim every method { minorities_keep_red(old @offices, @offices) }
 
   // **Yellow.** Every yellow entry was in a majority's order when a member left that majority.
   claim yellow.all_were_interrupted(@world())
 
-  // **Yellow first.** An entry that was yellow at any member of a new majority gets a lower number
-  // from it than one that was at most red at all of them.
+  // **Yellow first.** Evidence that was yellow at any member of a new majority gets an earlier
+  // place from it than an entry that was at most red at all of them.
   claim numbers_yellow_first(@world())
 
   // **Origins.** Every entry was registered by the office that it names, with that serial and
@@ -63,16 +66,24 @@ pub spec fn all_agree(offices: [Office]) -> Bool {
   }
 }
 
+pub spec fn only_majorities_order(offices: [Office]) -> Bool {
+  opaque
+  every office in offices {
+    if office.is_ordering() { office.history.is_majority(office.group.members) }
+  }
+}
+
 pub spec fn only_majorities_assign(before: [Office], after: [Office]) -> Bool {
   every office in after {
-    2 * office.group.members.size > after.size
+    office.is_ordering()
       or any source in before { office.history.green().is_prefix_of(source.history.green()) }
   }
 }
 
 pub spec fn minorities_keep_red(before: [Office], after: [Office]) -> Bool {
   after.size == before.size and every id, office in after {
-    2 * max(before[id].group.members.size, office.group.members.size) > after.size
+    before[id].is_ordering()
+      or office.is_ordering()
       or every entry, color in office.history.colors {
         color == :red
           or any source in before { progress(source.history.colors.get(entry)) > progress(:red) }
@@ -87,7 +98,7 @@ pub spec fn numbers_yellow_first(world: World) -> Bool {
     every yellow: Entry {
       every red: Entry {
         era = office.history.era
-        if world.was_yellow(era, yellow) and world.was_only_red(era, red) {
+        if yellow.is_evidence() and world.was_yellow(era, yellow) and world.was_only_red(era, red) {
           office.history.numbers_before(yellow, red)
         }
       }
@@ -153,8 +164,8 @@ pub fn Cluster.new(office_count: Size) -> Cluster {
   require office_count > 0
   claim result.offices.size == office_count and every office in result.offices { office.is_new() }
 
-  everyone = Group(0, List.filled_by(office_count, id => id), office_count)
-  offices = List.filled_by(office_count, id => Office(id, everyone))
+  everyone = Group(0, List.filled_by(office_count, id => id))
+  offices = List.filled_by(office_count, id => Office(id, everyone, office_count))
   proof run.begins(World { offices, groups: [everyone], holdings: SpecMap(), arrivals: SpecMap() })
   Cluster {
     offices,
@@ -165,8 +176,59 @@ pub fn Cluster.new(office_count: Size) -> Cluster {
   }
 }
 
+// Of these members, one has the longest copy of the latest order, and one has the most green
+// places.
+pub spec fn know_most(
+  offices: [Office],
+  members: Set<OfficeId>,
+  latest: OfficeId,
+  greenest: OfficeId,
+) -> Bool {
+  members.has(latest)
+    and members.has(greenest)
+    and latest < offices.size
+    and greenest < offices.size
+    and every member in members {
+      member < offices.size
+        and not offices[member].history.is_ahead_of(offices[latest].history)
+        and offices[member].history.green_count <= offices[greenest].history.green_count
+    }
+}
+
+// These offices are a majority by what they know between them.
+pub spec fn is_majority(offices: [Office], members: Set<OfficeId>) -> Bool {
+  opaque
+  any latest in members {
+    any greenest in members {
+      know_most(offices, members, latest, greenest)
+        and is_majority_from(
+          members,
+          offices[latest].history.roll.founder_count,
+          offices[latest].history.roll.notices,
+          offices[greenest].history.green_notice_count(),
+        )
+    }
+  }
+}
+
+// What the group's leader decides once it has every report. No one office need know that yet.
+pub fn Cluster.is_majority(self, group: Group) -> Bool {
+  claim result == is_majority(@offices, group.members)
+
+  var latest = group.leader, greenest = group.leader
+  for member in group.members {
+    history = @offices[member].history
+    if history.is_ahead_of(@offices[latest].history) { latest = member }
+    if history.green_count > @offices[greenest].history.green_count { greenest = member }
+  }
+
+  start = @offices[greenest].history.green_notice_count()
+  @offices[latest].history.roll.is_majority_from(group.members, start)
+}
+
 // Makes a new group, and returns its number. Its members have yet to be told.
 pub fn Cluster.announce(edit self, members: [OfficeId]) -> Size {
+  require members.all(member => member < @offices.size)
   claim result == (old @groups).size
     and @groups.size == result + 1
     and (old @groups).is_prefix_of(@groups)
@@ -174,7 +236,7 @@ pub fn Cluster.announce(edit self, members: [OfficeId]) -> Size {
   claim every id: OfficeId { @groups[result].members.has(id) == members.has(id) }
 
   number = @groups.size
-  group = Group(number, members, @offices.size)
+  group = Group(number, members)
   proof run.gains_group(@world(), @sent, group)
   @groups.push(group)
   number

@@ -1,7 +1,7 @@
 // What one office knows: every entry's color, and the order that majorities have put them in.
 import ./proofs/changes { adds_true_yellow, stays_exact }
 import ./proofs/sequence
-import ./roll { Notice, Roll, is_majority }
+import ./roll { Notice, Roll, is_majority, is_majority_from }
 
 // An office's position in the list of all offices.
 pub type OfficeId = Size
@@ -272,6 +272,15 @@ pub fn History.green_notice_count(self) -> Size {
   claim result == notices_in(@green()).size
 
   @green_count - @exhibit_count
+}
+
+// Whether a group that knows just this is a majority. It needs more than half of the offices that
+// are open by the green notices, and after each further notice in the order.
+pub fn History.is_majority(self, members: Set<OfficeId>) -> Bool {
+  claim result
+    == is_majority_from(members, @roll.founder_count, @roll.notices, @green_notice_count())
+
+  @roll.is_majority_from(members, @green_notice_count())
 }
 
 // Adds the entry as red, unless it's known already.

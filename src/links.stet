@@ -22,8 +22,7 @@ pub type Links { pub readonly cluster: Cluster, pub readonly mail: Mail }
   // No office is left waiting for something that it's owed.
   claim delivery.holds(@cluster.offices, @mail)
 
-  // **Order.** An office's entries are numbered in the order that it registered them, and none is
-  // passed over.
+  // **Order.** An office's evidence is never passed over by an entry that it registered later.
   claim seniority.holds(@cluster.offices, @mail)
   claim numbers_in_order(@cluster.offices)
 

@@ -1,4 +1,5 @@
 // The simulated network. The offices are divided into groups, and hear at once when theirs changes.
+import ./cluster { is_majority }
 import ./events { Event }
 import ./history { Content, Entry, OfficeId }
 import ./links { Links }
@@ -11,12 +12,14 @@ pub type Network { pub readonly links: Links }
   claim @links.is_divided()
 
 // The members of each group agree on every color and number, and a majority's entries are all
-// green.
+// green, except a notice that has to wait.
 pub spec fn is_settled(offices: [Office]) -> Bool {
   every office in offices {
     colors = office.history.colors
-    (2 * office.group.members.size <= offices.size
-        or every _, color in colors { color is :green(_) })
+    (not is_majority(offices, office.group.members) or every entry, color in colors {
+      color is :green(_)
+        or not office.history.allows(office.group.members, office.history.green_count, entry)
+    })
       and every member in office.group.members {
         member < offices.size and every entry: Entry {
           colors.get(entry) == offices[member].history.colors.get(entry)

@@ -66,6 +66,37 @@ test "histories don't pile up while a link keeps failing and nobody reads" {
   expect network.everyone().map(id => network.links.mail.count(id)) == [2, 0, 0]
 }
 
+fn Network.majorities(self) -> List<List<OfficeId>> {
+  @groups().filter(members => @links.cluster.is_majority(@offices()[members[0]].group))
+}
+
+test "a group goes by the green notices of any member, even before they've been exchanged" {
+  var network = Network(5), events = List<Event>()
+  network.split([0], edit events)
+  network.register(1, :notice(:close(3)), edit events)
+  network.register(1, :notice(:close(4)), edit events)
+  network.settle(edit events)
+  network.split([0, 1], edit events)
+  expect network.majorities() == [[0, 1]] and network.offices()[0].history.order.is_empty()
+
+  network.settle(edit events)
+  expect network.majorities() == [[0, 1]] and network.offices()[0].is_ordering()
+}
+
+test "a notice with a place counts against a group, though it never counts for one" {
+  var network = Network(3), events = List<Event>()
+  network.register(0, :notice(:close(1)), edit events)
+  network.register(0, :notice(:close(2)), edit events)
+  network.split([0, 1], edit events)
+  expect network.majorities().is_empty()
+  network.split([0], edit events)
+  expect network.majorities().is_empty()
+
+  // The other two never heard of the notices.
+  network.join([1, 2], edit events)
+  expect network.majorities() == [[1, 2]]
+}
+
 // What must be so once the messages have run out.
 fn Network.expect_settled(self) {
   for office in @offices() {

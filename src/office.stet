@@ -95,13 +95,13 @@ pub spec fn Office.is_new(self) -> Bool {
 }
 
 // All the offices start together in group 0, with nothing to exchange.
-pub fn Office.new(id: OfficeId, everyone: Group) -> Office {
+pub fn Office.new(id: OfficeId, everyone: Group, founder_count: Size) -> Office {
   proved require everyone.number == 0 and everyone.members.has(id)
 
   Office {
     id,
     group: everyone,
-    history: History(everyone.office_count),
+    history: History(founder_count),
     registered: 0,
     contents: proof_only([]),
     awaited: Set(),
@@ -229,7 +229,7 @@ fn Office.end_exchange_if_ready(edit self, edit out: Output) {
   proved require @is_leader() and not @is_ordering()
 
   if not @awaited.is_empty() { return }
-  if @group.is_majority() { @history.begin_era(@group.number, @group.members) }
+  if @history.is_majority(@group.members) { @history.begin_era(@group.number, @group.members) }
   @send(:bulletin(:merged(@history)), edit out)
   if @is_ordering() { @finalize_stored(edit out) }
 }

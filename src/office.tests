@@ -2,7 +2,7 @@
 import ./history { Color }
 import ./roll { Notice }
 
-fn office(id: OfficeId) -> Office { Office(id, Group(0, [0, 1, 2], 3)) }
+fn office(id: OfficeId) -> Office { Office(id, Group(0, [0, 1, 2]), 3) }
 
 fn Office.registers(edit self, title: Str) -> List<Message> {
   var out = Output {}
@@ -18,7 +18,7 @@ fn Office.gives(edit self, notice: Notice) -> List<Message> {
 
 fn Office.joins(edit self, number: Size, members: [OfficeId]) -> List<Message> {
   var out = Output {}
-  @join(Group(number, members, 3), edit out)
+  @join(Group(number, members), edit out)
   out.messages
 }
 
@@ -79,7 +79,7 @@ test "a repeated message takes no second place, and an early one leaves no gap" 
 }
 
 test "an office on its own accepts entries, and numbers them only if it's the only office" {
-  var south = office(2), sole = Office(0, Group(0, [0], 1))
+  var south = office(2), sole = Office(0, Group(0, [0]), 1)
   _ = south.joins(1, [2])
   _ = south.registers("map")
   _ = sole.registers("map")

@@ -20,6 +20,7 @@ test open_of_five {
 test "a majority has more than half of the open offices, whoever else it has" {
   expect roll(1, []).is_majority(Set.of([0])) and roll(3, []).is_majority(Set.of([0, 2]))
   expect not roll(4, []).is_majority(Set.of([0, 2]))
+  expect not roll(3, []).is_majority(Set.of([2, 2]))
   expect roll(4, [:close(3)]).is_majority(Set.of([0, 2]))
   expect not roll(3, [:close(2)]).is_majority(Set.of([0, 2, 3]))
 }

@@ -103,7 +103,7 @@ fn Simulator.describe_event(self, event: Event) -> Text {
 
 fn Simulator.describe_group(self, group: Group) -> Text {
   names = group.members.map(id => @roster.name(id)).join(" ")
-  if group.is_majority() { "majority: {names}" } else { "minority: {names}" }
+  if @network.links.cluster.is_majority(group) { "majority: {names}" } else { "minority: {names}" }
 }
 
 fn Simulator.describe_groups(self) -> Text {

@@ -1,5 +1,4 @@
 // An event at one office keeps the invariant in world.stet.
-import ../group { Group }
 import ../history { History }
 import ../office { Message, Office }
 import ./lasting
@@ -59,15 +58,6 @@ pub spec fn Event.was_sent_in(self, sent: [Message]) -> Bool {
   }
 }
 
-proof fn majorities_overlap(a: Group, b: Group) {
-  require a.is_majority(), b.is_majority(), a.office_count == b.office_count
-  claim any member in a.members { b.members.has(member) }
-
-  if every member in a.members { not b.members.has(member) } {
-    pigeonhole_in_range(a.members.keys() + b.members.keys(), member => member, 0, a.office_count)
-  }
-}
-
 // The heart of the proof: a history that covers a whole majority succeeds every earlier majority.
 proof fn new_era_succeeds(world: World, history: History, number: Size, earlier: Size) {
   require world.is_well_formed(), world.has_sound_holdings()
@@ -77,8 +67,6 @@ proof fn new_era_succeeds(world: World, history: History, number: Size, earlier:
   claim world.succeeds(history.order, earlier)
 
   if earlier >= history.era {
-    majorities_overlap(world.groups[earlier], world.groups[number])
-
     // A member of both has left the earlier group, and the history has all that it held there.
     prove every member in world.groups[earlier].members {
       if world.groups[number].members.has(member) {

@@ -64,7 +64,7 @@ pub spec fn is_caught_up(office: Office) -> Bool {
   history = office.history
   if not office.is_leader() { return true }
   if not office.is_ordering() {
-    return not (office.group.is_majority() and office.awaited.is_empty())
+    return not (history.is_majority(office.group.members) and office.awaited.is_empty())
       and every member in office.awaited {
         office.group.members.has(member) and member != office.id
       }

@@ -45,7 +45,7 @@ proof fn messages_stay_sound(past: World, now: World, sent: [Message]) {
 pub proof fn gains_group(past: World, sent: [Message], group: Group) {
   require is_sound_run(past, sent),
     group.number == past.groups.size,
-    group.office_count == past.offices.size
+    every member in group.members { member < past.offices.size }
 
   spec now = World { ..past, groups: past.groups + [group] }
   claim is_sound_run(now, sent)
@@ -84,8 +84,7 @@ proof fn minority_only_learns(event: Event) {
   claim only_majorities_assign(event.past.offices, now.offices)
 
   spec green = event.after.history.green()
-  if not event.after.group.is_majority() {
-    prove not event.after.is_ordering()
+  if not event.after.is_ordering() {
     if green.size == event.before.history.green_count {
       // It has gained none.
       prove green.is_prefix_of(event.before.history.green())

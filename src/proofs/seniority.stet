@@ -10,9 +10,11 @@ import ./origin
 import ./sequence { carries_ahead, comes_in_order, is_ahead, keeps_in_order }
 import ./turn { Turn, is_about, will_know_first }
 
-// `first` has been registered, and `second` has a later serial from the same office.
+// `first` is evidence that has been registered, and `second` has a later serial from the same
+// office.
 pub spec fn is_senior(offices: [Office], first: Entry, second: Entry) -> Bool {
-  first.origin == second.origin
+  first.is_evidence()
+    and first.origin == second.origin
     and first.serial < second.serial
     and first.origin < offices.size
     and offices[first.origin].has_registered(first)

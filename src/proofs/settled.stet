@@ -56,7 +56,7 @@ proof fn exchange_is_over(offices: [Office], leader: Office) {
 }
 
 proof fn majority_is_green(offices: [Office], leader: Office) {
-  require is_quiet(offices, leader), leader.group.is_majority()
+  require is_quiet(offices, leader), leader.is_ordering()
   claim every _, color in leader.history.colors { color is :green(_) }
 
   exchange_is_over(offices, leader)
@@ -89,7 +89,7 @@ proof fn follows_its_leader(links: Links, id: OfficeId) {
   spec ours = offices[id].history
   spec leader = offices[offices[id].group.leader]
   claim every entry: Entry { ours.colors.get(entry) == leader.history.colors.get(entry) }
-  claim if offices[id].group.is_majority() {
+  claim if offices[id].is_ordering() {
     every _, color in ours.colors { color is :green(_) }
   }
 
@@ -97,7 +97,7 @@ proof fn follows_its_leader(links: Links, id: OfficeId) {
   no_mail_is_quiet(links, id)
   prove identical(offices[id].group, leader.group)
   exchange_is_over(offices, leader)
-  if leader.group.is_majority() { majority_is_green(offices, leader) }
+  if leader.is_ordering() { majority_is_green(offices, leader) }
   if id != leader.id {
     has_paid_colors(offices[id], leader)
     has_paid_colors(leader, offices[id])
@@ -113,8 +113,7 @@ pub proof fn no_mail_is_settled(links: Links) {
   claim is_settled(offices)
 
   prove every id, office in offices {
-    (not office.group.is_majority()
-        or every _, color in office.history.colors { color is :green(_) })
+    (not office.is_ordering() or every _, color in office.history.colors { color is :green(_) })
       and every entry: Entry {
         office.history.colors.get(entry) == offices[office.group.leader].history.colors.get(entry)
       }

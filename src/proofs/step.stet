@@ -109,7 +109,7 @@ pub spec fn is_order_step(before: Office, heard: Message?, after: Office) -> Boo
   if after.is_leader() and after.is_ordering() {
     start.order.is_prefix_of(order)
       and (start.era == after.history.era
-        or (after.group.is_majority() and after.awaited.is_empty()))
+        or (after.history.is_majority(after.group.members) and after.awaited.is_empty()))
   } else {
     after.history.era == start.era
       and (order == start.order

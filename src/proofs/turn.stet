@@ -41,7 +41,7 @@ pub spec fn is_well_placed(offices: [Office]) -> Bool {
   opaque
   every id, office in offices {
     office.id == id
-      and office.group.office_count == offices.size
+      and (every member in office.group.members { member < offices.size })
       and (every other in offices {
         if other.group.number == office.group.number { identical(other.group, office.group) }
       })

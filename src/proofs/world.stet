@@ -52,8 +52,9 @@ pub spec fn World.has_reached(self, id: OfficeId, number: Int) -> Bool {
   id < @offices.size and @offices[id].group.number >= number
 }
 
+// The group has begun to order entries.
 pub spec fn World.is_majority(self, number: Size) -> Bool {
-  number < @groups.size and @groups[number].is_majority()
+  number < @groups.size and (number == 0 or not @proposal(number).is_empty())
 }
 
 // The order has all that this group could ever make final, since it has all that some member held
@@ -153,7 +154,7 @@ pub spec fn World.has_sound_holdings(self) -> Bool {
 
 pub spec fn World.is_well_formed(self) -> Bool {
   (every number, group in @groups {
-    group.number == number and group.office_count == @offices.size
+    group.number == number and every member in group.members { member < @offices.size }
   }) and every id, office in @offices { office.id == id }
 }
 

@@ -12,7 +12,7 @@ import ./world { World }
 pub spec fn was_interrupted(world: World, entry: Entry) -> Bool {
   opaque
   any number, group in world.groups {
-    group.is_majority() and any member in group.members {
+    world.is_majority(number) and any member in group.members {
       world.has_reached(member, number + 1) and world.held(number, member).has(entry)
     }
   }
@@ -44,7 +44,7 @@ pub proof fn interruptions_last(past: World, now: World) {
 
 proof fn cut_short_is_interrupted(event: Event, entry: Entry) {
   require event.is_lawful(), is_cut_short(event.before, event.after, entry)
-  claim event.before.group.is_majority() and was_interrupted(event.now(), entry)
+  claim was_interrupted(event.now(), entry)
 
   prove event.past.is_sound_office(event.before)
 }
