@@ -5,6 +5,7 @@ import ./history { OfficeId }
 
 pub type Command =
   | register(OfficeId, Text)
+  | close(OfficeId, at: OfficeId)
   | split(List<OfficeId>)
   | join(List<OfficeId>)
   | step(List<OfficeId>)
@@ -103,6 +104,8 @@ pub fn Roster.parse_command(self, words: [Text]) -> Command {
   match words {
     ["register", name, _, ..] => :register(@id(name), words[2..].join(" "))
     ["register", ..] => fail Mistake { message: "expected: register OFFICE TITLE" }
+    ["close", name, "at", office] => :close(@id(name), @id(office))
+    ["close", ..] => fail Mistake { message: "expected: close NAME at OFFICE" }
     ["split"] => fail Mistake { message: "expected: split OFFICE..." }
     ["split", ..] => :split(@ids(words[1..]))
     ["join", ..] => :join(@ids(words[1..]))
@@ -111,6 +114,6 @@ pub fn Roster.parse_command(self, words: [Text]) -> Command {
     ["show"] => :show
     ["settle" | "show", ..] => fail Mistake { message: "nothing may follow {words[0]}" }
     ["offices", ..] => fail Mistake { message: "the offices have been named already" }
-    else => fail Mistake { message: "expected register, split, join, step, settle or show" }
+    else => fail Mistake { message: "expected register, close, split, join, step, settle or show" }
   }
 }

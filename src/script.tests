@@ -11,6 +11,7 @@ fn mistake(line: Str) -> Text {
 
 test command {
   "register north  Letter\t#4 " => :register(1, "Letter #4")
+  "close north at hq"           => :close(1, 0)
   "split south hq"              => :split([2, 0])
   "join north"                  => :join([1])
   "join"                        => :join([0, 1, 2])
@@ -21,14 +22,19 @@ test command {
 }
 
 test mistake {
-  "register hq"       => "expected: register OFFICE TITLE"
-  "register east Map" => "there's no office named east"
-  "split"             => "expected: split OFFICE..."
-  "join hq HQ"        => "there's no office named HQ"
-  "split hq # alone"  => "there's no office named #"
-  "settle hq"         => "nothing may follow settle"
-  "offices east"      => "the offices have been named already"
-  "dance"             => "expected register, split, join, step, settle or show"
+  "register hq"           => "expected: register OFFICE TITLE"
+  "register east Map"     => "there's no office named east"
+  "close hq north"        => "expected: close NAME at OFFICE"
+  "close east in west"    => "expected: close NAME at OFFICE"
+  "close hq at north now" => "expected: close NAME at OFFICE"
+  "close east at west"    => "there's no office named east"
+  "close hq at west"      => "there's no office named west"
+  "split"                 => "expected: split OFFICE..."
+  "join hq HQ"            => "there's no office named HQ"
+  "split hq # alone"      => "there's no office named #"
+  "settle hq"             => "nothing may follow settle"
+  "offices east"          => "the offices have been named already"
+  "dance"                 => "expected register, close, split, join, step, settle or show"
 }
 
 fn roster_mistake(line: Str) -> Text {

@@ -1,7 +1,7 @@
 // Carries out a script's commands on the network, and words what happens.
 import ./events { Event, changes_at }
 import ./group { Group }
-import ./history { Color, Entry }
+import ./history { Color, Content, Entry, History, OfficeId }
 import ./network { Network, is_settled }
 import ./proofs/changes { is_exact }
 import ./proofs/dividing { has_split }
@@ -36,7 +36,16 @@ pub fn Simulator.run(edit self, words: [Text]) -> List<Text> {
   match command {
     :split(_) | :join(_) => [@describe_groups()] + changes
     :show => @lists()
-    :register(_, _) | :step(_) | :settle => changes
+    :register(_, _) | :close(_, _) | :step(_) | :settle => changes
+  }
+}
+
+// What the command has this office register.
+spec fn registered(command: Command, id: OfficeId) -> [Content] {
+  match command {
+    :register(at, title) if at == id => [:evidence(title)]
+    :close(closing, at) if at == id => [:notice(:close(closing))]
+    else => []
   }
 }
 
@@ -47,15 +56,9 @@ fn Simulator.carry_out(edit self, command: Command) -> List<Event> {
     is_exact(changes_at(result, id), before.history.colors, office.history.colors)
   }
 
-  // Only `register` makes an entry, and it makes one, at that office and with that title.
+  // No entry is made but the one that the command asks for.
   claim every id, office in @network.offices() {
-    contents = (old @network).offices()[id].contents
-    office.contents
-      == if command is :register(at, title) and at == id {
-        contents + [:evidence(title)]
-      } else {
-        contents
-      }
+    office.contents == (old @network).offices()[id].contents + registered(command, id)
   }
 
   claim if command is :split(ids) { has_split((old @network).links, @network.links, ids) }
@@ -67,6 +70,7 @@ fn Simulator.carry_out(edit self, command: Command) -> List<Event> {
   var events = List<Event>()
   match command {
     :register(id, title) => @network.register(id, :evidence(title), edit events)
+    :close(id, at) => @network.register(at, :notice(:close(id)), edit events)
     :split(ids) => @network.split(ids, edit events)
     :join(ids) => @network.join(ids, edit events)
     :step(ids) => @network.step(ids, edit events)
@@ -115,6 +119,13 @@ fn Simulator.describe_groups(self) -> Text {
   groups.join(" | ")
 }
 
+// The offices that are open by the history's green notices.
+fn Simulator.describe_open(self, history: History) -> Text {
+  roll = history.roll.as_of(history.green_notice_count())
+  open = @network.everyone().filter(id => roll.is_open(id))
+  "open: {open.map(id => @roster.name(id)).join(" ")}"
+}
+
 // Each office's green, yellow and red entries, in its own order.
 fn Simulator.lists(self) -> List<Text> {
   var lines: List<Text> = [@describe_groups()]
@@ -126,6 +137,8 @@ fn Simulator.lists(self) -> List<Text> {
       color = history.colors[entry]
       lines.push("  {color_name(color).pad_end(6)}  {@describe_entry(entry, color)}")
     }
+
+    if history.green_notice_count() > 0 { lines.push("  {@describe_open(history)}") }
   }
 
   lines
