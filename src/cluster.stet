@@ -15,7 +15,9 @@ import ./proofs/yellow
 import ./roll { is_majority_from }
 
 pub type Cluster {
+  // The founders come first, and then the offices that were added.
   pub readonly offices: List<Office>,
+  founder_count: Size,
 
   // Every group there has been, by number.
   pub readonly groups: List<Group>,
@@ -33,8 +35,8 @@ pub type Cluster {
 
   // **Permanence.** No office renumbers an exhibit, forgets an entry or turns a color back.
   claim every method {
-    @offices.size == (old @offices).size
-      and every id, office in @offices { office.history.keeps((old @offices)[id].history) }
+    @offices.size >= (old @offices).size
+      and every id, was in old @offices { @offices[id].history.keeps(was.history) }
   }
 
   // **Minorities.** Only a majority orders entries, and any other office gains only exhibits that
@@ -81,8 +83,8 @@ pub spec fn only_majorities_assign(before: [Office], after: [Office]) -> Bool {
 }
 
 pub spec fn minorities_keep_red(before: [Office], after: [Office]) -> Bool {
-  after.size == before.size and every id, office in after {
-    before[id].is_ordering()
+  every id, office in after {
+    (id < before.size and before[id].is_ordering())
       or office.is_ordering()
       or every entry, color in office.history.colors {
         color == :red
@@ -169,6 +171,7 @@ pub fn Cluster.new(office_count: Size) -> Cluster {
   proof run.begins(World { offices, groups: [everyone], holdings: SpecMap(), arrivals: SpecMap() })
   Cluster {
     offices,
+    founder_count: office_count,
     groups: [everyone],
     sent: proof_only([]),
     holdings: proof_only(SpecMap()),
@@ -240,6 +243,28 @@ pub fn Cluster.announce(edit self, members: [OfficeId]) -> Size {
   proof run.gains_group(@world(), @sent, group)
   @groups.push(group)
   number
+}
+
+// The last office is new. It has no entries, and is alone in the last group.
+pub spec fn Cluster.has_added_office(self, earlier: Cluster) -> Bool {
+  id = earlier.offices.size
+  @offices.size == id + 1
+    and earlier.offices.is_prefix_of(@offices)
+    and identical(@groups, earlier.groups + [@offices[id].group])
+    and identical(@sent, earlier.sent)
+    and @offices[id].is_new()
+    and not @offices[id].history.is_majority(@offices[id].group.members)
+    and every other: OfficeId { @offices[id].group.members.has(other) == (other == id) }
+}
+
+// Makes an office, which isn't open until a notice says so.
+pub fn Cluster.add_office(edit self) {
+  claim @has_added_office(old self)
+
+  id = @offices.size
+  alone = Group(@groups.size, [id])
+  @offices.push(Office(id, alone, @founder_count))
+  @groups.push(alone)
 }
 
 // Tells an office that it's in a group.

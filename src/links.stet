@@ -100,6 +100,14 @@ pub fn Links.new(office_count: Size) -> Links {
   Links { cluster, mail }
 }
 
+pub fn Links.add_office(edit self) {
+  proved require @is_divided()
+  claim @is_divided() and @cluster.has_added_office(old @cluster)
+
+  @cluster.add_office()
+  @mail.add_inbox()
+}
+
 pub fn Links.register(edit self, id: OfficeId, content: Content, edit events: List<Event>) {
   proved require @is_divided()
   claim stays_on_record(old events, old @cluster.offices, events, @cluster.offices)

@@ -25,6 +25,12 @@ pub fn Mail.new(office_count: Size) -> Mail {
   Mail { inboxes: List.filled_by(office_count, _ => Deque()) }
 }
 
+pub fn Mail.add_inbox(edit self) {
+  claim every id: OfficeId { identical(@waiting(id), (old self).waiting(id)) }
+
+  @inboxes.push(Deque())
+}
+
 pub fn Mail.is_empty(self) -> Bool {
   claim result == every id: OfficeId { @waiting(id).is_empty() }
 

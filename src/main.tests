@@ -617,3 +617,83 @@ test "a closing in any other form is refused" with scenarios {
   message = "expected: close NAME at OFFICE"
   expect_mistake("offices hq north\nclose hq north\n", 2, message, printed: "> offices hq north\n")
 }
+
+test "a new office learns the exhibits, and counts once its notice is green" with scenarios {
+  expect_transcript("""
+    > offices hq
+    > register hq Map
+      hq     new -> red     hq/1 Map
+      hq     red -> green   exhibit 1: hq/1 Map
+    > open eastgate at hq
+      majority: hq eastgate
+      hq           new -> red     notice hq/2: open eastgate
+    > register eastgate Letter
+      eastgate     new -> red     eastgate/1 Letter
+    > settle
+      hq           new -> red     eastgate/1 Letter
+      eastgate     new -> green   exhibit 1: hq/1 Map
+      eastgate     new -> red     notice hq/2: open eastgate
+      hq           red -> green   notice hq/2: open eastgate
+      hq           red -> green   exhibit 2: eastgate/1 Letter
+      eastgate     red -> green   notice hq/2: open eastgate
+      eastgate     red -> green   exhibit 2: eastgate/1 Letter
+    > split hq
+      minority: hq | minority: eastgate
+    > register hq Invoice
+      hq           new -> red     hq/3 Invoice
+    > show
+      minority: hq | minority: eastgate
+      hq:
+        green   exhibit 1: hq/1 Map
+        green   notice hq/2: open eastgate
+        green   exhibit 2: eastgate/1 Letter
+        red     hq/3 Invoice
+        open: hq eastgate
+      eastgate:
+        green   exhibit 1: hq/1 Map
+        green   notice hq/2: open eastgate
+        green   exhibit 2: eastgate/1 Letter
+        open: hq eastgate
+    """)
+}
+
+test "a closed office's name can't be used again" with scenarios {
+  printed = """
+    > offices hq north
+    > close north at hq
+      hq        new -> red     notice hq/1: close north
+    > settle
+      north     new -> red     notice hq/1: close north
+      hq        red -> green   notice hq/1: close north
+      north     red -> green   notice hq/1: close north
+
+    """
+  input = "offices hq north\nclose north at hq\nsettle\nopen north at hq\nshow\n"
+  expect_mistake(input, 4, "two offices are named north", printed: printed)
+}
+
+test "an opening interrupts its group, and waits while the new office is away" with scenarios {
+  expect_transcript("""
+    > offices a b
+    > close b at a
+      a     new -> red     notice a/1: close b
+    > open Köln at a
+      majority: a b Köln
+      a        red -> yellow  notice a/1: close b
+      a        new -> red     notice a/2: open Köln
+    > split Köln
+      majority: a b | minority: Köln
+    > settle
+      b        new -> yellow  notice a/1: close b
+      b        new -> red     notice a/2: open Köln
+      a     yellow -> green   notice a/1: close b
+      b     yellow -> green   notice a/1: close b
+    > split a Köln
+      majority: a Köln | minority: b
+    > settle
+      Köln     new -> green   notice a/1: close b
+      Köln     new -> red     notice a/2: open Köln
+      a        red -> green   notice a/2: open Köln
+      Köln     red -> green   notice a/2: open Köln
+    """)
+}

@@ -107,6 +107,16 @@ pub fn Network.join(edit self, ids: [OfficeId], edit events: List<Event>) {
   @split(members.keys(), edit events)
 }
 
+// Makes an office, last in the list. It joins the host's group, and the host registers the notice.
+pub fn Network.open(edit self, host: OfficeId, edit events: List<Event>) {
+  require host < @offices().size
+
+  id = @offices().size
+  @links.add_office()
+  @join([host, id], edit events)
+  @register(host, :notice(:open(id)), edit events)
+}
+
 // Each of these offices reads the messages that are waiting for it. Answers wait for a later step.
 pub fn Network.step(edit self, ids: [OfficeId], edit events: List<Event>) {
   claim @links.carries_on(old @links, old events, events)

@@ -91,16 +91,17 @@ pub spec fn Office.can_trust(self, body: Body) -> Bool {
 }
 
 pub spec fn Office.is_new(self) -> Bool {
-  @group.number == 0 and @contents.is_empty() and @history.colors.is_empty() and @awaited.is_empty()
+  @contents.is_empty() and @history.colors.is_empty() and @awaited.is_empty()
 }
 
-// All the offices start together in group 0, with nothing to exchange.
-pub fn Office.new(id: OfficeId, everyone: Group, founder_count: Size) -> Office {
-  proved require everyone.number == 0 and everyone.members.has(id)
+// The founders start together in group 0, and a later office starts alone. So there's nothing to
+// exchange.
+pub fn Office.new(id: OfficeId, group: Group, founder_count: Size) -> Office {
+  proved require group.members.has(id)
 
   Office {
     id,
-    group: everyone,
+    group,
     history: History(founder_count),
     registered: 0,
     contents: proof_only([]),

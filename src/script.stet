@@ -5,6 +5,7 @@ import ./history { OfficeId }
 
 pub type Command =
   | register(OfficeId, Text)
+  | open(Text, at: OfficeId)
   | close(OfficeId, at: OfficeId)
   | split(List<OfficeId>)
   | join(List<OfficeId>)
@@ -49,7 +50,7 @@ pub fn words_of(line: [u8]) -> List<Text>? {
   if first.starts_with("#") { none } else { words }
 }
 
-fn check_name(name: Str) {
+fn check_new_name(names: Set<Text>, name: Str) {
   if name.starts_with("#") {
     fail Mistake { message: "an office's name can't begin with #" }
   }
@@ -57,6 +58,8 @@ fn check_name(name: Str) {
   if name.chars.any(c => c.is_unsafe_to_print()) {
     fail Mistake { message: "an office's name can't have a control character" }
   }
+
+  if names.has(name) { fail Mistake { message: "two offices are named {name}" } }
 }
 
 pub fn Roster.parse(words: [Text]) -> Roster {
@@ -70,11 +73,20 @@ pub fn Roster.parse(words: [Text]) -> Roster {
   ["offices", _, ..] = words else fail Mistake { message: "a script begins with: offices NAME..." }
   var names = Set<Text>()
   for name in words[1..] {
-    check_name(name)
-    if not names.add(name) { fail Mistake { message: "two offices are named {name}" } }
+    check_new_name(names, name)
+    names.add(name)
   }
 
   Roster { names }
+}
+
+pub spec fn Roster.can_add(self, name: Str) -> Bool { is_good_name(name) and not @names.has(name) }
+
+pub fn Roster.add(edit self, name: Str) {
+  proved require @can_add(name)
+  claim @names.keys() == (old @names).keys() + [name]
+
+  @names.add(name)
 }
 
 pub fn Roster.size(self) -> Size { @names.size }
@@ -101,9 +113,16 @@ pub fn Roster.parse_command(self, words: [Text]) -> Command {
     every word in before_title { not word.starts_with("#") }
   }
 
+  claim if succeeds and result is :open(name, _) { name == words[1] and @can_add(name) }
+
   match words {
     ["register", name, _, ..] => :register(@id(name), words[2..].join(" "))
     ["register", ..] => fail Mistake { message: "expected: register OFFICE TITLE" }
+    ["open", name, "at", office] => {
+      check_new_name(@names, name)
+      :open(name, @id(office))
+    }
+    ["open", ..] => fail Mistake { message: "expected: open NAME at OFFICE" }
     ["close", name, "at", office] => :close(@id(name), @id(office))
     ["close", ..] => fail Mistake { message: "expected: close NAME at OFFICE" }
     ["split"] => fail Mistake { message: "expected: split OFFICE..." }
@@ -114,6 +133,8 @@ pub fn Roster.parse_command(self, words: [Text]) -> Command {
     ["show"] => :show
     ["settle" | "show", ..] => fail Mistake { message: "nothing may follow {words[0]}" }
     ["offices", ..] => fail Mistake { message: "the offices have been named already" }
-    else => fail Mistake { message: "expected register, close, split, join, step, settle or show" }
+    else => fail Mistake {
+      message: "expected register, open, close, split, join, step, settle or show",
+    }
   }
 }

@@ -11,6 +11,7 @@ fn mistake(line: Str) -> Text {
 
 test command {
   "register north  Letter\t#4 " => :register(1, "Letter #4")
+  "open at at south"            => :open("at", 2)
   "close north at hq"           => :close(1, 0)
   "split south hq"              => :split([2, 0])
   "join north"                  => :join([1])
@@ -24,6 +25,13 @@ test command {
 test mistake {
   "register hq"           => "expected: register OFFICE TITLE"
   "register east Map"     => "there's no office named east"
+  "open east"             => "expected: open NAME at OFFICE"
+  "open #east in hq"      => "expected: open NAME at OFFICE"
+  "open east at hq # new" => "expected: open NAME at OFFICE"
+  "open #east at west"    => "an office's name can't begin with #"
+  "open e\u{1} at west"   => "an office's name can't have a control character"
+  "open north at west"    => "two offices are named north"
+  "open east at east"     => "there's no office named east"
   "close hq north"        => "expected: close NAME at OFFICE"
   "close east in west"    => "expected: close NAME at OFFICE"
   "close hq at north now" => "expected: close NAME at OFFICE"
@@ -34,7 +42,7 @@ test mistake {
   "split hq # alone"      => "there's no office named #"
   "settle hq"             => "nothing may follow settle"
   "offices east"          => "the offices have been named already"
-  "dance"                 => "expected register, close, split, join, step, settle or show"
+  "dance"                 => "expected register, open, close, split, join, step, settle or show"
 }
 
 fn roster_mistake(line: Str) -> Text {

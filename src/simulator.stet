@@ -3,7 +3,7 @@ import ./events { Event, changes_at }
 import ./group { Group }
 import ./history { Color, Content, Entry, History, OfficeId }
 import ./network { Network, is_settled }
-import ./proofs/changes { is_exact }
+import ./proofs/changes { traces }
 import ./proofs/dividing { has_split }
 import ./script { Command, Roster }
 
@@ -24,7 +24,7 @@ pub fn Simulator.run(edit self, words: [Text]) -> List<Text> {
   claim if succeeds {
     Simulator.carry_out.calls.size == 1
       and every Simulator.carry_out(_, command) returned events {
-        start = if command is :split(_) | :join(_) { 1 } else { 0 }
+        start = if command is :split(_) | :join(_) | :open(_, _) { 1 } else { 0 }
         command is :show
           or (result.size == start + events.size
             and every at, event in events { result[start + at] == @describe_event(event) })
@@ -34,42 +34,56 @@ pub fn Simulator.run(edit self, words: [Text]) -> List<Text> {
   command = @roster.parse_command(words)
   changes = @carry_out(command).map(event => @describe_event(event))
   match command {
-    :split(_) | :join(_) => [@describe_groups()] + changes
+    :split(_) | :join(_) | :open(_, _) => [@describe_groups()] + changes
     :show => @lists()
     :register(_, _) | :close(_, _) | :step(_) | :settle => changes
   }
 }
 
 // What the command has this office register.
-spec fn registered(command: Command, id: OfficeId) -> [Content] {
+spec fn registered(command: Command, id: OfficeId, office_count: Size) -> [Content] {
   match command {
     :register(at, title) if at == id => [:evidence(title)]
+    :open(_, at) if at == id => [:notice(:open(office_count))]
     :close(closing, at) if at == id => [:notice(:close(closing))]
     else => []
   }
 }
 
 fn Simulator.carry_out(edit self, command: Command) -> List<Event> {
+  proved require if command is :open(name, _) { @roster.can_add(name) }
+
+  spec before = (old @network).offices()
+
   // **Changes.** The events are exactly each office's changes of color, in order.
   claim every id, office in @network.offices() {
-    before = (old @network).offices()[id]
-    is_exact(changes_at(result, id), before.history.colors, office.history.colors)
+    every entry: Entry {
+      was = if id < before.size { before[id].history.colors.get(entry) } else { none }
+      traces(changes_at(result, id), entry, was, office.history.colors.get(entry))
+    }
   }
 
   // No entry is made but the one that the command asks for.
   claim every id, office in @network.offices() {
-    office.contents == (old @network).offices()[id].contents + registered(command, id)
+    had = if id < before.size { before[id].contents } else { [] }
+    office.contents == had + registered(command, id, before.size)
   }
 
   claim if command is :split(ids) { has_split((old @network).links, @network.links, ids) }
   claim if command is :join(ids) { @network.has_joined(old @network, ids) }
-  claim command is :split(_) | :join(_) or @network.links.has_groups_of((old @network).links)
+  claim command is :split(_) | :join(_) | :open(_, _)
+    or @network.links.has_groups_of((old @network).links)
   claim if command is :settle { is_settled(@network.offices()) }
   claim if command is :show { result.is_empty() }
 
   var events = List<Event>()
   match command {
     :register(id, title) => @network.register(id, :evidence(title), edit events)
+    :open(name, at) => {
+      @roster.add(name)
+      @name_width = max(@name_width, name.char_count())
+      @network.open(at, edit events)
+    }
     :close(id, at) => @network.register(at, :notice(:close(id)), edit events)
     :split(ids) => @network.split(ids, edit events)
     :join(ids) => @network.join(ids, edit events)
