@@ -37,6 +37,8 @@ None.
 - An office that isn't open accepts entries, learns, leads and holds up its group like any member.
 - A majority always places next the first waiting entry that it may, so a notice that had to wait is
   placed as soon as another notice, or a new group, allows it.
+- An entry that went ahead of its office's waiting notice can turn yellow while that stays red. It
+  then stays ahead, even in a majority that could place the notice.
 - `show` lists an office's entries that have a place, and then those that are waiting. So a yellow
   notice that has to wait comes after the red entries that went ahead of it.
 - An entry keeps its color while a majority is ordering it.

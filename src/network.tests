@@ -1,5 +1,6 @@
 import random
 import ./history { Color }
+import ./model { any_content, has_most, must_wait }
 
 fn Network.groups(self) -> List<List<OfficeId>> {
   @offices().filter(office => office.is_leader()).map(office => office.group.members.keys())
@@ -97,21 +98,82 @@ test "a notice with a place counts against a group, though it never counts for o
   expect network.majorities() == [[1, 2]]
 }
 
+// Goes by the members' green entries, and the longest copy of the latest majority's order.
+fn Network.model_is_majority(self, members: Set<OfficeId>, founder_count: Size) -> Bool {
+  histories = members.map(id => @offices()[id].history)
+  latest = histories.max_by(history => (history.era, history.order.size)) else return false
+  greenest = histories.max_by(history => history.green_count) else return false
+  further = latest.order.filter(entry => not greenest.green().has(entry))
+  List
+    .filled_by(further.size + 1, count => count)
+    .all(count => has_most(members, founder_count, greenest.green() + further[..count]))
+}
+
+// `verdicts` says whether each group was a majority when it was first seen.
+fn Network.expect_majorities(self, founder_count: Size, edit verdicts: Map<Size, Bool>) {
+  expect @majorities().size <= 1
+  for office in @offices() {
+    group = office.group
+    is_majority = @links.cluster.is_majority(group)
+    expect is_majority == verdicts.get_or_insert(group.number, is_majority)
+    expect is_majority or not office.is_ordering()
+    if office.is_leader() {
+      expect is_majority == @model_is_majority(group.members, founder_count)
+    }
+  }
+}
+
 // What must be so once the messages have run out.
-fn Network.expect_settled(self) {
+fn Network.expect_settled(self, founder_count: Size) {
   for office in @offices() {
     history = office.history
+    members = office.group.members
     leader = @offices()[office.group.leader].history
     expect history.colors == leader.colors and history.green() == leader.green()
-    if 2 * office.group.members.size > @offices().size {
-      expect history.green_count == history.colors.size
+    if @model_is_majority(members, founder_count) {
+      expect history.colors.all(
+        (entry, color) => color is :green(_)
+          or must_wait(members, founder_count, history.green(), entry)
+      )
+    }
+  }
+}
+
+// Each notice that had to wait, with a later entry of the same office that went ahead of it.
+type Overtakings = Set<(Entry, Entry)>
+
+// The leader has just placed this entry. An office's entries go in the order that it registered
+// them, except a notice that has to wait. An entry that overtook it may then turn yellow, and so
+// stay ahead of it in a later majority.
+fn expect_in_order(leader: Office, at: Size, founder_count: Size, edit overtakings: Overtakings) {
+  earlier = leader.history.order[..at]
+  placed = leader.history.order[at]
+  known = leader.history.colors.keys()
+  seniors = known.filter(entry => entry.origin == placed.origin and entry.serial < placed.serial)
+  expect seniors.size == placed.serial - 1
+  for senior in seniors.filter(entry => not earlier.has(entry)) {
+    if must_wait(leader.group.members, founder_count, earlier, senior) {
+      overtakings.add((senior, placed))
     }
 
-    // Each office's entries are numbered in the order that it registered them.
-    var counts = List.filled(@offices().size, 0)
-    for entry in history.green() {
-      counts[entry.origin] += 1
-      expect entry.serial == counts[entry.origin]
+    expect overtakings.has((senior, placed))
+  }
+}
+
+// Checks each place that a leader has given since `before`.
+fn Network.expect_new_places_in_order(
+  self,
+  before: [Office],
+  founder_count: Size,
+  edit overtakings: Overtakings,
+) {
+  for leader in @offices() {
+    if not (leader.is_leader() and leader.is_ordering()) { continue }
+    histories = leader.group.members.filter_map(id => before.get(id)?.history)
+    latest = histories.max_by(history => (history.era, history.order.size)) else continue
+    expect leader.history.order.first_items(latest.order.size) == latest.order
+    for at in latest.order.size..leader.history.order.size {
+      expect_in_order(leader, at, founder_count, edit overtakings)
     }
   }
 }
@@ -123,25 +185,43 @@ test "a group that settles agrees on every color, and a majority numbers all tha
   count: OfficeCount,
 ) {
   var network = Network(count), events = List<Event>(), rng = random.new(seed), registered = 0
+  var verdicts = Map<Size, Bool>(), overtakings = Overtakings()
+  notice_chance = each(0.0, 0.2)
   for _ in 0..120 {
-    ids = rng.sample(network.everyone(), 1 + rng.below(count))
+    before = copy network.offices()
+    ids = rng.sample(network.everyone(), 1 + rng.below(before.size))
     match rng.below(16) {
+      0 if before.size < 8 and rng.chance(2.0 * notice_chance) => network.open(ids[0], edit events)
       0..=4 => {
-        network.register(ids[0], :evidence("evidence"), edit events)
-        registered += 1
+        content = any_content(edit rng, before.size, notice_chance)
+        network.register(ids[0], content, edit events)
+        if content is :evidence(_) { registered += 1 }
       }
       5 | 6 => network.split(ids, edit events)
       7 => network.join(ids, edit events)
       8 => {
         network.settle(edit events)
-        network.expect_settled()
+        network.expect_settled(count)
       }
       else => network.step(ids, edit events)
     }
+
+    network.expect_majorities(count, edit verdicts)
+    network.expect_new_places_in_order(before, count, edit overtakings)
   }
 
+  before = copy network.offices()
   network.join(network.everyone(), edit events)
   network.settle(edit events)
-  network.expect_settled()
-  expect network.offices()[0].history.green_count == registered
+  network.expect_new_places_in_order(before, count, edit overtakings)
+  network.expect_settled(count)
+  numbers = network.offices()[0].history
+    .green()
+    .filter_map(entry => if network.offices()[0].history.colors[entry] is :green(number) {
+      number
+    } else {
+      none
+    })
+
+  expect numbers == List.filled_by(registered, at => at + 1)
 }

@@ -6,7 +6,7 @@ set -eu
 # every number, and no entry got two.
 expect_exhibits() {
   awk -v expected="$2" '
-    $3 == "->" && $4 == "green" {
+    $3 == "->" && $4 == "green" && $5 == "exhibit" {
       number = $6 + 0
       if (number != ++count[$1]) bad = 1
       if (!(number in entry)) { if (numbered[$7]++) bad = 1; entry[number] = $7 }
@@ -32,3 +32,28 @@ expect_exhibits backlog 100000
 # The connections change about two thousand times.
 "$PROGRAM" --random 1 --entries 3000 > stormy
 expect_exhibits stormy 3000
+
+# Half of the entries are notices, which have to wait. The evidence goes ahead of them, until closing
+# o4 allows them all.
+awk 'BEGIN {
+  print "offices o0 o1 o2 o3"
+  print "open o4 at o0"
+  print "settle"
+  print "split o0 o1 o2"
+  for (i = 0; i < 50000; i++) {
+    print "register o" (i % 3) " Document " i
+    print "close o2 at o" (i % 3)
+    if (i == 25000) print "settle"
+  }
+  print "close o4 at o1"
+  print "close o3 at o1"
+  print "settle"
+  print "split o0 o1"
+  print "join"
+  print "settle"
+  print "show"
+}' | "$PROGRAM" > hearings
+expect_exhibits hearings 50000
+grep -qxF '  majority: o0 o1 | minority: o2 | minority: o3 o4' hearings
+[ "$(grep -cxF '    open: o0 o1' hearings)" = 5 ]
+[ "$(grep -c '^    green ' hearings)" = $((5 * 100003)) ]

@@ -1,0 +1,40 @@
+// The rules on open offices, written plainly, for the random tests to check the program against.
+import random
+import ./history { Content, Entry, OfficeId }
+
+pub fn open_after(founder_count: Size, entries: [Entry]) -> Set<OfficeId> {
+  var open = Set.of(List.filled_by(founder_count, id => Size(id)))
+  for entry in entries {
+    if entry.content is :notice(:open(id)) { open.add(id) }
+  }
+
+  for entry in entries {
+    if entry.content is :notice(:close(id)) { open.swap_remove(id) }
+  }
+
+  open
+}
+
+pub fn has_most(members: Set<OfficeId>, founder_count: Size, entries: [Entry]) -> Bool {
+  open = open_after(founder_count, entries)
+  open.intersection(members).size > open.size / 2
+}
+
+// The entry is a notice that this group may not place after `order`.
+pub fn must_wait(
+  members: Set<OfficeId>,
+  founder_count: Size,
+  order: [Entry],
+  entry: Entry,
+) -> Bool {
+  entry.content is :notice(_) and not has_most(members, founder_count, order + [entry])
+}
+
+// With this chance it's a closing, of any office. Some titles are used twice.
+pub fn any_content(edit rng: random.Rng, office_count: Size, notice_chance: F64) -> Content {
+  if rng.chance(notice_chance) {
+    :notice(:close(rng.below(office_count)))
+  } else {
+    :evidence("evidence {rng.below(3)}")
+  }
+}
