@@ -71,7 +71,7 @@ pub spec fn all_agree(offices: [Office]) -> Bool {
 pub spec fn only_majorities_order(offices: [Office]) -> Bool {
   opaque
   every office in offices {
-    if office.is_ordering() { office.history.is_majority(office.group.members) }
+    if office.is_ordering() { office.history.gives_majority(office.group.members) }
   }
 }
 
@@ -253,7 +253,7 @@ pub spec fn Cluster.has_added_office(self, earlier: Cluster) -> Bool {
     and identical(@groups, earlier.groups + [@offices[id].group])
     and identical(@sent, earlier.sent)
     and @offices[id].is_new()
-    and not @offices[id].history.is_majority(@offices[id].group.members)
+    and not @offices[id].history.gives_majority(@offices[id].group.members)
     and every other: OfficeId { @offices[id].group.members.has(other) == (other == id) }
 }
 

@@ -1,7 +1,9 @@
 // What one office knows: every entry's color, and the order that majorities have put them in.
 import ./proofs/changes { adds_true_yellow, stays_exact }
+import ./proofs/numbering
+import ./proofs/placing
 import ./proofs/sequence
-import ./roll { Notice, Roll, is_majority, is_majority_from }
+import ./roll { Notice, Roll, is_majority }
 
 // An office's position in the list of all offices.
 pub type OfficeId = Size
@@ -90,9 +92,12 @@ pub table progress(color: Color?) -> Int {
   some(:green(_)) => 3
 }
 
-// No exhibit has been renumbered, no entry has been forgotten, and no color has gone backward.
+// No exhibit has been renumbered, no entry has been forgotten, and no color has gone backward. Nor
+// has the order gone back to an earlier one.
 pub spec fn History.keeps(self, earlier: History) -> Bool {
   earlier.green().is_prefix_of(@green())
+    and not earlier.is_ahead_of(self)
+    and @roll.founder_count == earlier.roll.founder_count
     and every entry, color in earlier.colors { progress(color) <= progress(@colors.get(entry)) }
 }
 
@@ -121,20 +126,42 @@ pub spec fn History.numbers_before(self, first: Entry, second: Entry) -> Bool {
     }
 }
 
-// A majority may give the entry this place, since it would still be one afterward.
-pub spec fn History.allows(self, members: Set<OfficeId>, at: Size, entry: Entry) -> Bool {
-  at <= @order.size
-    and if entry.notice() is some(notice) {
-      is_majority(members, @roll.founder_count, notices_in(@order[..at]) + [notice])
-    } else {
-      true
-    }
+// The group has more than half of the offices that are open once these entries have their places.
+pub spec fn has_majority(members: Set<OfficeId>, founder_count: Size, order: [Entry]) -> Bool {
+  opaque
+  is_majority(members, founder_count, notices_in(order))
+}
+
+// It has after the first `start` places, and still has after each further one.
+pub spec fn keeps_majority(
+  members: Set<OfficeId>,
+  founder_count: Size,
+  order: [Entry],
+  start: Size,
+) -> Bool {
+  opaque
+  every count in start..=order.size { has_majority(members, founder_count, order[..count]) }
+}
+
+// A group that knows just this is a majority.
+pub spec fn History.gives_majority(self, members: Set<OfficeId>) -> Bool {
+  keeps_majority(members, @roll.founder_count, @order, @green_count)
+}
+
+// A majority may give the entry the next place, since it would still be one afterward.
+pub spec fn may_follow(
+  members: Set<OfficeId>,
+  founder_count: Size,
+  order: [Entry],
+  entry: Entry,
+) -> Bool {
+  entry.is_evidence() or has_majority(members, founder_count, order + [entry])
 }
 
 // Every known entry has a place, except a notice that has to wait.
 pub spec fn History.has_placed_all(self, members: Set<OfficeId>) -> Bool {
   every entry, _ in @colors {
-    @order.has(entry) or not @allows(members, @order.size, entry)
+    @order.has(entry) or not may_follow(members, @roll.founder_count, @order, entry)
   }
 }
 
@@ -157,16 +184,37 @@ pub spec fn waits_ahead(colors: Map<Entry, Color>, first: Entry, second: Entry) 
       and sequence.is_heard_first(colors, first, second))
 }
 
+// The entry is the first of those that are waiting that may follow this order.
+pub spec fn is_next(
+  colors: Map<Entry, Color>,
+  members: Set<OfficeId>,
+  founder_count: Size,
+  order: [Entry],
+  entry: Entry,
+) -> Bool {
+  opaque
+  may_follow(members, founder_count, order, entry) and every other: Entry {
+    if waits_ahead(colors, other, entry) and may_follow(members, founder_count, order, other) {
+      order.has(other)
+    }
+  }
+}
+
 // Each place from `start` on went to the first waiting entry that was allowed it.
 pub spec fn History.places_in_turn(self, members: Set<OfficeId>, start: Size) -> Bool {
   opaque
   every at in start..@order.size {
-    @allows(members, at, @order[at]) and every other: Entry {
-      if waits_ahead(@colors, other, @order[at]) and @allows(members, at, other) {
-        @order[..at].has(other)
-      }
-    }
+    is_next(@colors, members, @roll.founder_count, @order[..at], @order[at])
   }
+}
+
+// The order may have grown, and nothing else has changed.
+pub spec fn History.has_added_places(self, earlier: History) -> Bool {
+  earlier.order.is_prefix_of(@order)
+    and identical(@colors, earlier.colors)
+    and @green_count == earlier.green_count
+    and @era == earlier.era
+    and @roll.founder_count == earlier.roll.founder_count
 }
 
 // The order that would win a merge begins with both green lists.
@@ -227,7 +275,9 @@ fn paint_green(
     entry = green[at]
     if entry.is_evidence() { exhibit_count += 1 }
     number: Int? = if entry.is_evidence() { exhibit_count } else { none }
+    spec before = colors
     paint(edit colors, entry, :green(number), edit changes)
+    proof numbering.numbers_one_more(before, colors, green, at)
   }
 }
 
@@ -277,9 +327,9 @@ pub fn History.green_notice_count(self) -> Size {
 // Whether a group that knows just this is a majority. It needs more than half of the offices that
 // are open by the green notices, and after each further notice in the order.
 pub fn History.is_majority(self, members: Set<OfficeId>) -> Bool {
-  claim result
-    == is_majority_from(members, @roll.founder_count, @roll.notices, @green_notice_count())
+  claim result == @gives_majority(members)
 
+  proof placing.notices_decide(members, @roll.founder_count, @order, @green_count)
   @roll.is_majority_from(members, @green_notice_count())
 }
 
@@ -307,7 +357,11 @@ pub fn History.place(edit self, entry: Entry, edit changes: List<Change>) {
 // entries may be placed.
 fn History.append(edit self, entry: Entry) -> ignorable Bool {
   proved require @colors.has(entry) and not @order.has(entry)
+  claim @has_added_places(old self) and @order == old @order + [entry]
+  claim result == (entry.notice() is some(notice) and not (old @roll).notices.has(notice))
 
+  proof placing.one_more_place(@order, entry)
+  prove (@order + [entry])[..@green_count] == @green()
   @order.push(entry)
   notice = entry.notice() else return false
   @roll.add(notice)
@@ -416,28 +470,67 @@ fn History.unplaced(self, wanted: Color) -> List<Entry> {
 }
 
 // The entries that have no place, in the order that they wait for one.
-pub fn History.waiting(self) -> List<Entry> { @unplaced(:yellow) + @unplaced(:red) }
+pub fn History.waiting(self) -> List<Entry> {
+  claim result.all_distinct(entry => entry)
+  claim every entry in result { @colors.has(entry) and not @order.has(entry) }
+  claim every entry, _ in @colors { @order.has(entry) or result.has(entry) }
+  claim every later, second in result {
+    every earlier, first in result {
+      if waits_ahead(@colors, first, second) { earlier < later }
+    }
+  }
+
+  @unplaced(:yellow) + @unplaced(:red)
+}
 
 // A majority gives no place to a notice after which it would have half of the open offices or
 // fewer.
 fn History.may_place(self, entry: Entry, members: Set<OfficeId>) -> Bool {
-  claim result == @allows(members, @order.size, entry)
+  claim result == may_follow(members, @roll.founder_count, @order, entry)
 
+  proof placing.one_more_place(@order, entry)
   notice = entry.notice() else return true
   @roll.allows(members, notice)
 }
 
 // Places the first waiting entry that this majority may, until there's none.
 fn History.place_waiting(edit self, members: Set<OfficeId>) {
+  claim @has_added_places(old self)
   claim @places_in_turn(members, (old @order).size) and @has_placed_all(members)
 
-  while @place_up_to_change(members) {}
+  loop {
+    invariant @has_added_places(old self) and @places_in_turn(members, (old @order).size)
+    decreases @colors.size - @order.size
+
+    spec before = self
+    has_changed = @place_until_change(members)
+    proof placing.turns_add_up(before, self, members, (old @order).size)
+    proof placing.has_room(self)
+    if not has_changed { return }
+  }
 }
 
 // Returns true if it stopped at a notice that may allow one of those that it passed over.
-fn History.place_up_to_change(edit self, members: Set<OfficeId>) -> Bool {
-  for entry in @waiting() {
-    if @may_place(entry, members) and @append(entry) { return true }
+fn History.place_until_change(edit self, members: Set<OfficeId>) -> Bool {
+  claim @has_added_places(old self) and @places_in_turn(members, (old @order).size)
+  claim if result { @order.size > (old @order).size } else { @has_placed_all(members) }
+
+  waiting = @waiting()
+  for at, entry in waiting {
+    invariant @has_added_places(old self) and @places_in_turn(members, (old @order).size)
+    invariant every later in at..waiting.size { not @order.has(waiting[later]) }
+    invariant every done in 0..at {
+      @order.has(waiting[done])
+        or not may_follow(members, @roll.founder_count, @order, waiting[done])
+    }
+
+    if not @may_place(entry, members) { continue }
+    spec before = self
+    prove is_next(@colors, members, @roll.founder_count, @order, entry)
+    is_change = @append(entry)
+    proof placing.takes_its_turn(before, self, members, (old @order).size, entry)
+    if is_change { return true }
+    proof placing.allows_the_same(members, @roll.founder_count, before.order, entry)
   }
 
   false
@@ -454,18 +547,52 @@ pub fn History.propose(
   proved require not @colors.has(entry)
   claim @keeps(old self) and @colors.has(entry) and (old @order).is_prefix_of(@order)
   claim stays_exact(old changes, old @colors, changes, @colors)
+  claim identical(@colors.keys(), (old @colors).keys() + [entry])
+  claim every other: Entry {
+    @colors.get(other) == if other == entry { :red } else { (old @colors).get(other) }
+  }
+
+  claim @era == old @era and @green_count == old @green_count
+  claim @order == old @order or @order.get((old @order).size) == entry
+  claim if (old self).gives_majority(members) { @gives_majority(members) }
   claim if (old self).has_placed_all(members) {
-    @places_in_turn(members, (old @order).size) and @has_placed_all(members)
+    @places_in_turn(members, (old @order).size)
+      and @has_placed_all(members)
+      and sequence.adds_behind(old self, self, entry, (old @colors).keys())
   }
 
   @learn(entry, edit changes)
-  if @may_place(entry, members) and @append(entry) { @place_waiting(members) }
+  spec start = self
+  if @may_place(entry, members) {
+    is_change = @append(entry)
+    spec placed = self
+    if is_change {
+      @place_waiting(members)
+    } else {
+      proof placing.allows_the_same(members, @roll.founder_count, start.order, entry)
+    }
+
+    prove if start.gives_majority(members) { @gives_majority(members) } by {
+      prove placed.order[..start.order.size] == start.order
+      placing.majority_lasts(members, @roll.founder_count, start.order, placed.order, @green_count)
+      placing.keeps_the_rules(placed, self, members)
+    }
+
+    prove if (old self).has_placed_all(members) { @places_in_turn(members, start.order.size) } by {
+      placing.takes_its_turn(start, placed, members, start.order.size, entry)
+      placing.turns_add_up(placed, self, members, start.order.size)
+    }
+  }
+
+  proof if (old self).has_placed_all(members) { placing.keeps_the_rules(start, self, members) }
 }
 
 // Proposes a new majority's order. The last majority's places are kept, since any of them may be
 // final at an office that's out of reach. The other yellow entries follow, and then the red ones.
 pub fn History.begin_era(edit self, era: Size, members: Set<OfficeId>) {
-  proved require @is_interrupted()
+  proved require @is_interrupted() and era > @era
+  claim @green_count == old @green_count
+  claim if (old self).gives_majority(members) { @gives_majority(members) }
   claim @keeps(old self) and @era == era and (old @order).is_prefix_of(@order)
   claim sequence.stays_ahead(old self, self)
   claim identical(@colors, old @colors) and @places_yellow_first()
@@ -480,5 +607,6 @@ pub fn History.begin_era(edit self, era: Size, members: Set<OfficeId>) {
   }
 
   @place_waiting(members)
+  proof placing.keeps_the_rules(old self, self, members)
   @era = era
 }

@@ -1,7 +1,7 @@
 // The simulated network. The offices are divided into groups, and hear at once when theirs changes.
 import ./cluster { is_majority }
 import ./events { Event }
-import ./history { Content, Entry, OfficeId }
+import ./history { Content, Entry, OfficeId, may_follow }
 import ./links { Links }
 import ./office { Office }
 import ./proofs/dividing { has_closed_ranks, has_split }
@@ -18,7 +18,12 @@ pub spec fn is_settled(offices: [Office]) -> Bool {
     colors = office.history.colors
     (not is_majority(offices, office.group.members) or every entry, color in colors {
       color is :green(_)
-        or not office.history.allows(office.group.members, office.history.green_count, entry)
+        or not may_follow(
+          office.group.members,
+          office.history.roll.founder_count,
+          office.history.green(),
+          entry,
+        )
     })
       and every member in office.group.members {
         member < offices.size and every entry: Entry {

@@ -58,19 +58,19 @@ pub spec fn owes(office: Office, fact: Fact) -> Bool {
 }
 
 // A leader has left nothing undone that it could do. It has begun ordering if it may, given every
-// entry a place, and made final each place that all the others have stored.
+// entry a place that it may, and made final each place that all the others have stored.
 pub spec fn is_caught_up(office: Office) -> Bool {
   opaque
   history = office.history
   if not office.is_leader() { return true }
   if not office.is_ordering() {
-    return not (history.is_majority(office.group.members) and office.awaited.is_empty())
+    return not (history.gives_majority(office.group.members) and office.awaited.is_empty())
       and every member in office.awaited {
         office.group.members.has(member) and member != office.id
       }
   }
 
-  (every entry, _ in history.colors { history.order.has(entry) })
+  history.has_placed_all(office.group.members)
     and (history.green_count == history.order.size or any member in office.group.members {
       member != office.id and office.stored_by(member) <= history.green_count
     })

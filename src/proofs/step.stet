@@ -1,6 +1,6 @@
 // What one event may do to an office, in as much detail as the rules need. Each of an office's
 // three handlers claims `is_step`, and the proof of agreement works from that.
-import ../history { Change, Color, Entry, History, precedes, progress }
+import ../history { Change, Color, Entry, History, keeps_majority, precedes, progress }
 import ../office { Body, Message, Office }
 
 // `heard` is the message that was delivered, if that was the event.
@@ -10,6 +10,7 @@ pub spec fn is_step(before: Office, heard: Message?, after: Office, sent: [Messa
     and is_entry_step(before, heard, after)
     and is_yellow_step(before, heard, after, sent)
     and is_order_step(before, heard, after)
+    and is_majority_step(before, heard, after)
     and is_exchange_step(before, heard, after)
     and is_gathering_step(before, heard, after)
     and is_green_step(before, heard, after)
@@ -101,15 +102,13 @@ pub spec fn base(office: Office, heard: Message?) -> History {
   }
 }
 
-// An era begins only at a majority's leader that has every report. Only the leader adds places as
+// An era begins only at a leader that has every report. Only the leader adds places as
 // it likes, and the others add just the one that it proposes.
 pub spec fn is_order_step(before: Office, heard: Message?, after: Office) -> Bool {
   start = base(before, heard)
   order = after.history.order
   if after.is_leader() and after.is_ordering() {
-    start.order.is_prefix_of(order)
-      and (start.era == after.history.era
-        or (after.history.is_majority(after.group.members) and after.awaited.is_empty()))
+    start.order.is_prefix_of(order) and (start.era == after.history.era or after.awaited.is_empty())
   } else {
     after.history.era == start.era
       and (order == start.order
@@ -117,6 +116,34 @@ pub spec fn is_order_step(before: Office, heard: Message?, after: Office) -> Boo
           and heeded(before, heard) is some(:bulletin(:place(position, entry)))
           and position == start.order.size
           and order == start.order + [entry]))
+  }
+}
+
+// How many green places the office has, or is told of by the history that it merges.
+pub spec fn learned(office: Office, heard: Message?) -> Size {
+  own = office.history.green_count
+  if offered(office, heard) is some(theirs) and theirs.green_count > own {
+    theirs.green_count
+  } else {
+    own
+  }
+}
+
+// **Majorities.** A leader begins an era only if its group is a majority, and then keeps it one.
+pub spec fn is_majority_step(before: Office, heard: Message?, after: Office) -> Bool {
+  members = after.group.members
+  is_beginning = before.history.era != after.group.number
+  if after.is_leader()
+      and after.is_ordering()
+      and (is_beginning or before.history.gives_majority(members)) {
+    keeps_majority(
+      members,
+      after.history.roll.founder_count,
+      after.history.order,
+      learned(before, heard),
+    )
+  } else {
+    true
   }
 }
 
@@ -146,6 +173,7 @@ pub spec fn is_gathering_step(before: Office, heard: Message?, after: Office) ->
     if was_past_red(before, heard, after, entry) {
       progress(after.history.colors.get(entry)) > progress(:red)
         and (not after.is_ordering()
+          or not entry.is_evidence()
           or (order.has(entry) and every red: Entry {
             was_past_red(before, heard, after, red) or precedes(order, entry, red)
           }))
@@ -202,7 +230,9 @@ pub spec fn stands_behind(office: Office, message: Message) -> Bool {
       :request(:report(reported)) =>
         identical(reported, history) and not office.is_ordering() and history.is_interrupted()
       :request(:stored(count)) => office.is_ordering() and count <= history.order.size
-      :bulletin(:merged(merged)) => merged.era == history.era
+      :bulletin(:merged(merged)) => office.is_leader()
+        and merged.roll.founder_count == history.roll.founder_count
+        and merged.era == history.era
         and merged.order == history.order
         and merged.green_count <= history.green_count
         and (office.is_ordering() or merged.is_interrupted())

@@ -1,0 +1,204 @@
+// What follows from giving each place to the first waiting entry that may have it.
+import ../history {
+  Entry, History, OfficeId, exhibits_in, has_majority, is_next, keeps_majority, may_follow,
+  notices_in, precedes, waits_ahead,
+}
+import ../roll { Notice, is_majority, is_majority_from, is_open, open_offices }
+import ./sequence
+
+pub proof fn one_more_place(order: [Entry], entry: Entry) {
+  claim exhibits_in(order + [entry]) == exhibits_in(order) + Int(entry.is_evidence())
+  claim notices_in(order + [entry])
+    == notices_in(order) + if entry.notice() is some(notice) { [notice] } else { [] }
+}
+
+// Only the notices matter, so a roll can tell whether a group keeps its majority.
+pub proof fn notices_decide(
+  members: Set<OfficeId>,
+  founder_count: Size,
+  order: [Entry],
+  start: Size,
+) {
+  decreases order.size
+  require start <= order.size
+  claim notices_in(order[..start]).size <= notices_in(order).size
+  claim keeps_majority(members, founder_count, order, start)
+    == is_majority_from(members, founder_count, notices_in(order), notices_in(order[..start]).size)
+
+  spec notices = notices_in(order)
+  spec skipped = notices_in(order[..start]).size
+  prove order[..order.size] == order and notices[..notices.size] == notices
+  if start < order.size {
+    spec earlier = order[..order.size - 1]
+    notices_decide(members, founder_count, earlier, start)
+    prove earlier[..start] == order[..start]
+    one_more_place(earlier, order[order.size - 1])
+    prove order == earlier + [order[order.size - 1]]
+    majority_goes_on(members, founder_count, earlier, order[order.size - 1], start)
+    if order[order.size - 1].notice() is some(notice) {
+      majority_goes_on_after(members, founder_count, notices_in(earlier), notice, skipped)
+    }
+  }
+}
+
+proof fn majority_goes_on(
+  members: Set<OfficeId>,
+  founder_count: Size,
+  order: [Entry],
+  entry: Entry,
+  start: Size,
+) {
+  require start <= order.size
+  claim keeps_majority(members, founder_count, order + [entry], start)
+    == (keeps_majority(members, founder_count, order, start)
+      and has_majority(members, founder_count, order + [entry]))
+
+  spec longer = order + [entry]
+  prove every count in 0..=order.size { longer[..count] == order[..count] }
+  prove longer[..longer.size] == longer
+}
+
+proof fn majority_goes_on_after(
+  members: Set<OfficeId>,
+  founder_count: Size,
+  notices: [Notice],
+  notice: Notice,
+  start: Int,
+) {
+  require start <= notices.size
+  claim is_majority_from(members, founder_count, notices + [notice], start)
+    == (is_majority_from(members, founder_count, notices, start)
+      and is_majority(members, founder_count, notices + [notice]))
+
+  spec longer = notices + [notice]
+  prove every count in 0..=notices.size { longer[..count] == notices[..count] }
+  prove longer[..longer.size] == longer
+}
+
+proof fn repeat_changes_nothing(
+  members: Set<OfficeId>,
+  founder_count: Size,
+  notices: [Notice],
+  repeat: Notice,
+  next: Notice,
+) {
+  require notices.has(repeat)
+  claim is_majority(members, founder_count, notices + [repeat] + [next])
+    == is_majority(members, founder_count, notices + [next])
+
+  spec longer = notices + [repeat]
+  prove every id: OfficeId {
+    is_open(founder_count, longer, id) == is_open(founder_count, notices, id)
+  }
+
+  prove every id: OfficeId {
+    is_open(founder_count, longer + [next], id) == is_open(founder_count, notices + [next], id)
+  }
+
+  prove open_offices(founder_count, longer).size() == open_offices(founder_count, notices).size()
+  prove open_offices(founder_count, longer + [next]).size()
+    == open_offices(founder_count, notices + [next]).size()
+}
+
+// Evidence, or a notice that repeats an earlier one, allows just what was allowed before it.
+pub proof fn allows_the_same(
+  members: Set<OfficeId>,
+  founder_count: Size,
+  order: [Entry],
+  entry: Entry,
+) {
+  require if entry.notice() is some(notice) { notices_in(order).has(notice) }
+  claim every next: Entry {
+    may_follow(members, founder_count, order + [entry], next)
+      == may_follow(members, founder_count, order, next)
+  } by {
+    one_more_place(order, entry)
+    one_more_place(order, next)
+    one_more_place(order + [entry], next)
+    if entry.notice() is some(repeat) and next.notice() is some(notice) {
+      repeat_changes_nothing(members, founder_count, notices_in(order), repeat, notice)
+    }
+  }
+}
+
+pub proof fn takes_its_turn(
+  before: History,
+  after: History,
+  members: Set<OfficeId>,
+  start: Size,
+  entry: Entry,
+) {
+  require before.places_in_turn(members, start)
+  require is_next(before.colors, members, before.roll.founder_count, before.order, entry)
+  require after.has_added_places(before), after.order == before.order + [entry]
+  claim after.places_in_turn(members, start)
+
+  prove every at in 0..=before.order.size { after.order[..at] == before.order[..at] }
+}
+
+pub proof fn turns_add_up(before: History, after: History, members: Set<OfficeId>, start: Size) {
+  require before.places_in_turn(members, start), after.has_added_places(before)
+  require after.places_in_turn(members, before.order.size)
+  claim after.places_in_turn(members, start)
+
+  prove every at in 0..=before.order.size { after.order[..at] == before.order[..at] }
+}
+
+pub proof fn majority_lasts(
+  members: Set<OfficeId>,
+  founder_count: Size,
+  order: [Entry],
+  longer: [Entry],
+  start: Size,
+) {
+  decreases longer.size
+  require keeps_majority(members, founder_count, order, start),
+    start <= order.size,
+    order.is_prefix_of(longer)
+  require every at in order.size..longer.size {
+    may_follow(members, founder_count, longer[..at], longer[at])
+  }
+
+  claim keeps_majority(members, founder_count, longer, start)
+
+  if order.size == longer.size {
+    prove order == longer
+  } else {
+    spec earlier = longer[..longer.size - 1]
+    spec last = longer[longer.size - 1]
+    prove every at in 0..earlier.size { earlier[..at] == longer[..at] }
+    majority_lasts(members, founder_count, order, earlier, start)
+    prove longer == earlier + [last] and earlier[..earlier.size] == earlier
+    one_more_place(earlier, last)
+    majority_goes_on(members, founder_count, earlier, last, start)
+  }
+}
+
+// Evidence may always be placed, so nothing that waited behind it goes ahead of it.
+pub proof fn keeps_the_rules(before: History, after: History, members: Set<OfficeId>) {
+  require after.has_added_places(before), after.places_in_turn(members, before.order.size)
+  claim every first: Entry {
+    every second: Entry {
+      if first.is_evidence()
+          and precedes(before.order, first, second)
+          and (waits_ahead(before.colors, first, second)
+            or before.order.has(second)
+            or not before.colors.has(second)) {
+        precedes(after.order, first, second)
+      }
+    }
+  }
+
+  claim sequence.stays_ahead(before, after)
+  claim if before.gives_majority(members) { after.gives_majority(members) } by {
+    majority_lasts(
+      members, before.roll.founder_count, before.order, after.order, before.green_count,
+    )
+  }
+}
+
+pub proof fn has_room(history: History) {
+  claim history.order.size <= history.colors.size
+
+  pigeonhole(history.order, entry => entry, history.colors.keys())
+}
