@@ -4,13 +4,15 @@
 import ./group { Group }
 import ./history { Change, Content, Entry, OfficeId, progress }
 import ./office { Message, Office, Output }
+import ./proofs/agreement
 import ./proofs/changes { is_exact }
 import ./proofs/event { Event }
 import ./proofs/facts { does_its_part }
+import ./proofs/placing
 import ./proofs/run { is_sound_run }
 import ./proofs/sequence { keeps_in_order }
 import ./proofs/settling { is_below, rank }
-import ./proofs/world { Arrivals, Holdings, World }
+import ./proofs/world { Arrivals, Bases, Basis, Holdings, World }
 import ./proofs/yellow
 import ./roll { is_majority_from }
 
@@ -22,11 +24,14 @@ pub type Cluster {
   // Every group there has been, by number.
   pub readonly groups: List<Group>,
 
-  // Only the proof keeps every message, and what each office brought to each group and held in it.
+  // Only the proof keeps every message, what each office brought to each group and held in it,
+  // and what each majority began from.
   pub readonly sent: ProofOnly<List<Message>>,
   holdings: ProofOnly<Holdings>,
   arrivals: ProofOnly<Arrivals>,
+  bases: ProofOnly<Bases>,
 }
+  claim 0 < @founder_count <= @offices.size
   claim is_sound_run(@world(), @sent)
   claim every office in @offices { identical(@groups.get(office.group.number), office.group) }
 
@@ -159,16 +164,35 @@ pub spec fn Cluster.has_acted(
 }
 
 pub spec fn Cluster.world(self) -> World {
-  World { offices: @offices, groups: @groups, holdings: @holdings, arrivals: @arrivals }
+  World {
+    founder_count: @founder_count,
+    offices: @offices,
+    groups: @groups,
+    holdings: @holdings,
+    arrivals: @arrivals,
+    bases: @bases,
+  }
 }
 
 pub fn Cluster.new(office_count: Size) -> Cluster {
   require office_count > 0
-  claim result.offices.size == office_count and every office in result.offices { office.is_new() }
+  claim result.offices.size == office_count
+    and every office in result.offices { office.is_new() and office.group.number == 0 }
 
   everyone = Group(0, List.filled_by(office_count, id => id))
   offices = List.filled_by(office_count, id => Office(id, everyone, office_count))
-  proof run.begins(World { offices, groups: [everyone], holdings: SpecMap(), arrivals: SpecMap() })
+  spec bases =
+    SpecMap<Size, Basis>().with_entry(0, Basis { latest: offices[0].history, green_count: 0 })
+  proof placing.founders_are_majority(everyone.members, offices[0].history)
+  proof run.begins(World {
+    founder_count: office_count,
+    offices,
+    groups: [everyone],
+    holdings: SpecMap(),
+    arrivals: SpecMap(),
+    bases,
+  })
+
   Cluster {
     offices,
     founder_count: office_count,
@@ -176,6 +200,7 @@ pub fn Cluster.new(office_count: Size) -> Cluster {
     sent: proof_only([]),
     holdings: proof_only(SpecMap()),
     arrivals: proof_only(SpecMap()),
+    bases: proof_only(bases),
   }
 }
 
@@ -249,7 +274,7 @@ pub fn Cluster.announce(edit self, members: [OfficeId]) -> Size {
 pub spec fn Cluster.has_added_office(self, earlier: Cluster) -> Bool {
   id = earlier.offices.size
   @offices.size == id + 1
-    and earlier.offices.is_prefix_of(@offices)
+    and identical(@offices[..id], earlier.offices)
     and identical(@groups, earlier.groups + [@offices[id].group])
     and identical(@sent, earlier.sent)
     and @offices[id].is_new()
@@ -263,7 +288,10 @@ pub fn Cluster.add_office(edit self) {
 
   id = @offices.size
   alone = Group(@groups.size, [id])
-  @offices.push(Office(id, alone, @founder_count))
+  office = Office(id, alone, @founder_count)
+  proof run.gains_office(@world(), @sent, office)
+  proof placing.newcomer_is_minority(alone.members, office.history)
+  @offices.push(office)
   @groups.push(alone)
 }
 
@@ -280,6 +308,7 @@ pub fn Cluster.notify(edit self, id: OfficeId, number: Size) -> Output {
   spec event = Event.at(past, none, @offices[id], out.messages)
   proof run.continues(event, @sent)
   @holdings = proof_only(event.now().holdings)
+  @bases = proof_only(event.now().bases)
   @arrivals = proof_only(event.now().arrivals)
   @sent = proof_only(@sent + out.messages)
   out
@@ -297,6 +326,7 @@ pub fn Cluster.register(edit self, id: OfficeId, content: Content) -> Output {
   spec event = Event.at(past, none, @offices[id], out.messages)
   proof run.continues(event, @sent)
   @holdings = proof_only(event.now().holdings)
+  @bases = proof_only(event.now().bases)
   @sent = proof_only(@sent + out.messages)
   out
 }
@@ -310,12 +340,13 @@ pub fn Cluster.deliver(edit self, id: OfficeId, message: Message) -> Output {
   claim reports_exactly(old @offices, @offices, id, result.changes)
 
   spec past = @world()
-  proof past.messages_are_trustworthy(@offices[id], message)
+  proof agreement.messages_are_trustworthy(past, @offices[id], message)
   var out = Output {}
   @offices[id].receive(message, edit out)
   spec event = Event.at(past, message, @offices[id], out.messages)
   proof run.continues(event, @sent)
   @holdings = proof_only(event.now().holdings)
+  @bases = proof_only(event.now().bases)
   @sent = proof_only(@sent + out.messages)
   out
 }

@@ -1,5 +1,5 @@
 // What one office knows: every entry's color, and the order that majorities have put them in.
-import ./proofs/changes { adds_true_yellow, stays_exact }
+import ./proofs/changes { adds_no_yellow, adds_true_yellow, stays_exact }
 import ./proofs/numbering
 import ./proofs/placing
 import ./proofs/sequence
@@ -253,7 +253,7 @@ fn paint_green(
   proved require every at in start..green.size { colors.get(green[at]) is not some(:green(_)) }
 
   claim stays_exact(old changes, old colors, changes, colors)
-  claim every change in changes { change.to != :yellow or (old changes).has(change) }
+  claim adds_no_yellow(old changes, changes)
   claim sequence.hears_exhibits(old colors, colors, green)
   claim is_numbered(colors, green) and exhibit_count == exhibits_in(green)
   claim every at in start..green.size { colors.get(green[at]) is some(:green(_)) }
@@ -264,7 +264,7 @@ fn paint_green(
 
   for at in start..green.size {
     invariant stays_exact(old changes, old colors, changes, colors)
-    invariant every change in changes { change.to != :yellow or (old changes).has(change) }
+    invariant adds_no_yellow(old changes, changes)
     invariant sequence.hears_exhibits(old colors, colors, green)
     invariant is_numbered(colors, green[..at]) and exhibit_count == exhibits_in(green[..at])
     invariant every done in start..at { colors.get(green[done]) is some(:green(_)) }
@@ -372,6 +372,15 @@ pub fn History.finalize(edit self, count: Size, edit changes: List<Change>) {
   proved require count <= @order.size
   claim @keeps(old self) and @green_count == max(old @green_count, count)
   claim stays_exact(old changes, old @colors, changes, @colors)
+  claim adds_no_yellow(old changes, changes)
+  claim every entry: Entry {
+    if @green().has(entry) {
+      @colors.get(entry) is some(:green(_))
+    } else {
+      @colors.get(entry) == (old @colors).get(entry)
+    }
+  }
+
   claim if (old self).places_yellow_first() { @places_yellow_first() }
   claim sequence.stays_ahead(old self, self)
 
@@ -547,7 +556,7 @@ pub fn History.propose(
   proved require not @colors.has(entry)
   claim @keeps(old self) and @colors.has(entry) and (old @order).is_prefix_of(@order)
   claim stays_exact(old changes, old @colors, changes, @colors)
-  claim identical(@colors.keys(), (old @colors).keys() + [entry])
+  claim adds_no_yellow(old changes, changes)
   claim every other: Entry {
     @colors.get(other) == if other == entry { :red } else { (old @colors).get(other) }
   }

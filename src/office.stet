@@ -8,6 +8,7 @@ import ./group { Group }
 import ./history { Change, Color, Content, Entry, History, OfficeId }
 import ./proofs/changes { is_exact }
 import ./proofs/facts { does_its_part }
+import ./proofs/proposing
 import ./proofs/sequence { keeps_in_order }
 import ./proofs/settling { is_below, rank }
 import ./proofs/step { is_step, reports_true_yellow }
@@ -91,7 +92,11 @@ pub spec fn Office.can_trust(self, body: Body) -> Bool {
 }
 
 pub spec fn Office.is_new(self) -> Bool {
-  @contents.is_empty() and @history.colors.is_empty() and @awaited.is_empty()
+  @contents.is_empty()
+    and @history.colors.is_empty()
+    and @history.era == 0
+    and @awaited.is_empty()
+    and @stored.is_empty()
 }
 
 // The founders start together in group 0, and a later office starts alone. So there's nothing to
@@ -130,6 +135,7 @@ pub fn Office.register(edit self, content: Content, edit out: Output) {
   claim @history.colors.has(Entry { origin: @id, serial: old @registered + 1, content })
 
   entry = Entry { origin: @id, serial: @registered + 1, content }
+  spec made = entry
   if @is_leader() {
     @admit(entry, edit out)
   } else {
@@ -137,8 +143,12 @@ pub fn Office.register(edit self, content: Content, edit out: Output) {
     @send(:request(:submit(entry)), edit out)
   }
 
+  spec decided = self
   @registered += 1
   @contents = proof_only(@contents + [content])
+  proof if (old self).will_propose(made) {
+    proposing.follows_the_rules(old self, none, made, decided, self, out.messages)
+  }
 }
 
 // The office's connections have changed. Word of an earlier change than the last is ignored.
@@ -201,7 +211,12 @@ fn Office.lead(edit self, from: OfficeId, request: Request, edit out: Output) {
       @history.merge(history, edit out.changes)
       @end_exchange_if_ready(edit out)
     }
-    :submit(entry) => @admit(entry, edit out)
+    :submit(entry) => {
+      @admit(entry, edit out)
+      proof if (old self).will_propose(entry) {
+        proposing.follows_the_rules(old self, message, entry, self, self, out.messages)
+      }
+    }
     :stored(count) => if @is_ordering() and count > @stored_by(from) {
       @stored[from] = count
       @finalize_stored(edit out)
@@ -237,21 +252,44 @@ fn Office.end_exchange_if_ready(edit self, edit out: Output) {
 
 // The leader takes in an entry. During the exchange, the merged history will carry it to the rest.
 fn Office.admit(edit self, entry: Entry, edit out: Output) {
+  proved require @is_leader() and out.is_empty()
+
   if @history.colors.has(entry) { return }
-  position = @history.order.size
   if @is_ordering() {
-    @history.propose(entry, @group.members, edit out.changes)
+    @propose(entry, edit out)
   } else {
     @history.learn(entry, edit out.changes)
+    if @awaited.is_empty() { @send(:bulletin(:share(entry)), edit out) }
+  }
+}
+
+spec fn Office.will_propose(self, entry: Entry) -> Bool {
+  @is_leader() and @is_ordering() and not @history.colors.has(entry)
+}
+
+// The members hear of the entry even if it's a notice that has to wait. If waiting notices follow
+// it into the order, they get the whole order.
+fn Office.propose(edit self, entry: Entry, edit out: Output) {
+  proved require @will_propose(entry) and out.is_empty()
+  claim @history.keeps(old @history) and @history.colors.has(entry)
+  claim is_exact(out.changes, old @history.colors, @history.colors)
+  claim every change in out.changes { change.to != :yellow }
+  claim proposing.has_proposed(old self, entry, self, out.messages)
+
+  position = @history.order.size
+  @history.propose(entry, @group.members, edit out.changes)
+  bulletin: Bulletin = match @history.order.size - position {
+    0 => :share(entry)
+    1 => :place(position, entry)
+    else => :merged(@history)
   }
 
-  if not @awaited.is_empty() { return }
-  if @history.order.size == position { return @send(:bulletin(:share(entry)), edit out) }
-
-  // If notices that were waiting have followed it, the members get the whole order.
-  is_alone = @history.order.size == position + 1
-  @send(:bulletin(if is_alone { :place(position, entry) } else { :merged(@history) }), edit out)
+  spec proposed = @history
+  prove proposing.has_taken_in(old @history, entry, @group.members, proposed)
+  @send(:bulletin(bulletin), edit out)
   @finalize_stored(edit out)
+  prove proposing.has_finalized(proposed, self)
+  prove proposing.has_proposed_as(old self, entry, proposed, self, out.messages)
 }
 
 pub fn Office.stored_by(self, member: OfficeId) -> Size { @stored.get(member) else 0 }

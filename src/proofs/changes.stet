@@ -46,6 +46,10 @@ pub spec fn adds_true_yellow(earlier: [Change], changes: [Change], now: Map<Entr
   }
 }
 
+pub spec fn adds_no_yellow(earlier: [Change], changes: [Change]) -> Bool {
+  every change in changes { change.to != :yellow or earlier.has(change) }
+}
+
 proof fn traces_join(
   first: [Change],
   second: [Change],

@@ -56,7 +56,10 @@ pub spec fn holds(offices: [Office], mail: Mail) -> Bool {
 
 pub proof fn begins(offices: [Office], mail: Mail) {
   require every id: OfficeId { mail.waiting(id).is_empty() }
-  require every office in offices { office.is_new() and office.group.leader < offices.size }
+  require every office in offices {
+    office.is_new() and office.group.number == 0 and office.group.leader < offices.size
+  }
+
   claim holds(offices, mail)
 }
 

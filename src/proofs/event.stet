@@ -1,9 +1,11 @@
 // An event at one office keeps the invariant in world.stet.
-import ../history { History }
+import ../history { History, keeps_majority }
 import ../office { Message, Office }
+import ./agreement
 import ./lasting
-import ./step { base, has_confirmed, heeded, is_step, offered, stands_behind }
-import ./world { World, holding }
+import ./placing
+import ./step { base, has_confirmed, heeded, is_step, learned, offered, stands_behind }
+import ./world { Basis, World, holding }
 
 pub spec data Event {
   past: World,
@@ -19,10 +21,21 @@ pub spec fn Event.at(past: World, heard: Message?, after: Office, sent: List<Mes
   Event { past, before: past.offices[after.id], heard, after, sent }
 }
 
+// The office has begun to lead a majority.
+pub spec fn Event.begins_era(self) -> Bool {
+  @after.is_leader() and @after.is_ordering() and @before.history.era != @after.group.number
+}
+
+// What the office knew once it had merged the history that it was offered, if any.
+pub spec fn Event.basis(self) -> Basis {
+  Basis { latest: base(@before, @heard), green_count: learned(@before, @heard) }
+}
+
 // The world after the event.
 pub spec fn Event.now(self) -> World {
   offices = @past.offices
   World {
+    founder_count: @past.founder_count,
     offices: if @after.id < offices.size {
       offices.with_item_at(@after.id, @after)
     } else {
@@ -34,6 +47,11 @@ pub spec fn Event.now(self) -> World {
       @past.arrivals.with_entry((@after.group.number, @after.id), @after.history)
     } else {
       @past.arrivals
+    },
+    bases: if @begins_era() {
+      @past.bases.with_entry(@after.group.number, @basis())
+    } else {
+      @past.bases
     },
   }
 }
@@ -58,26 +76,7 @@ pub spec fn Event.was_sent_in(self, sent: [Message]) -> Bool {
   }
 }
 
-// The heart of the proof: a history that covers a whole majority succeeds every earlier majority.
-proof fn new_era_succeeds(world: World, history: History, number: Size, earlier: Size) {
-  require world.is_well_formed(), world.has_sound_holdings()
-  require world.is_sound_order(history.order, history.era)
-  require earlier < number, world.is_majority(earlier), world.is_majority(number)
-  require every member in world.groups[number].members { world.covers(history, member, number) }
-  claim world.succeeds(history.order, earlier)
-
-  if earlier >= history.era {
-    // A member of both has left the earlier group, and the history has all that it held there.
-    prove every member in world.groups[earlier].members {
-      if world.groups[number].members.has(member) {
-        world.has_reached(member, earlier + 1)
-          and world.held(earlier, member).is_prefix_of(history.order)
-      }
-    }
-  }
-}
-
-proof fn Event.starts_soundly(self) {
+pub proof fn Event.starts_soundly(self) {
   require @is_lawful()
 
   spec start = base(@before, @heard)
@@ -86,6 +85,36 @@ proof fn Event.starts_soundly(self) {
   claim start.order.is_prefix_of(@after.history.order)
   claim if offered(@before, @heard) is some(theirs) {
     @past.is_sound_history(theirs) and not theirs.is_ahead_of(start)
+  }
+
+  claim if @begins_era() {
+    not @past.is_majority(@after.group.number) and start.era < @after.group.number
+  } by {
+    prove @past.is_sound_basis(@after.group.number)
+  }
+}
+
+// The green entries that the office has learned are final, and its order begins with them.
+pub proof fn Event.learns_soundly(self) {
+  require @is_lawful()
+
+  spec basis = @basis()
+  claim basis.green_count <= basis.latest.order.size
+    and basis.green_count <= @after.history.green_count
+  claim @past.is_final_by(basis.green(), basis.latest.era)
+
+  @starts_soundly()
+  if offered(@before, @heard) is some(theirs) {
+    agreement.histories_agree(@past, @before.history, theirs)
+    prove basis.green() == theirs.green() or basis.green() == @before.history.green()
+    lasting.finality_lasts(@past, @past, theirs.green(), theirs.era, basis.latest.era)
+    lasting.finality_lasts(
+      @past,
+      @past,
+      @before.history.green(),
+      @before.history.era,
+      basis.latest.era,
+    )
   }
 }
 
@@ -101,6 +130,7 @@ proof fn Event.moves_forward(self) {
   require @is_lawful()
   claim lasting.leads_to(@past, @now())
 
+  @starts_soundly()
   @only_adds_to_its_holding()
 }
 
@@ -142,18 +172,95 @@ proof fn Event.keeps_order_sound(self) {
   spec number = @after.group.number
   spec order = @after.history.order
 
-  if start.era == @after.history.era {
+  if not @begins_era() {
     lasting.order_stays_sound(@past, now, start.order, order, start.era)
-  } else {
-    prove every member in @after.group.members { now.covers(start, member, number) } by {
-      @covers(member)
-    }
+  }
+}
 
-    prove every earlier in 0..number {
-      if now.is_majority(earlier) { now.succeeds(order, earlier) }
-    } by {
-      new_era_succeeds(now, start, number, earlier)
-      lasting.succession_lasts(now, now, start.order, order, earlier)
+// A new majority's basis has every member's report.
+proof fn Event.begins_soundly(self) {
+  require @is_lawful(), @begins_era()
+  claim @now().is_sound_basis(@after.group.number)
+
+  @starts_soundly()
+  @learns_soundly()
+  @moves_forward()
+  spec now = @now()
+  spec basis = @basis()
+  spec start = basis.latest
+  spec members = @after.group.members
+  prove every member in members { now.covers(start, member, @after.group.number) } by {
+    @covers(member)
+  }
+
+  lasting.order_stays_sound(@past, now, start.order, start.order, start.era)
+  lasting.finality_lasts(@past, now, basis.green(), start.era, start.era)
+  prove now.proposal(@after.group.number) == @after.history.order
+  placing.majority_narrows(
+    members, now.founder_count, @after.history.order, basis.green_count, start.order,
+    basis.green_count,
+  )
+}
+
+// An office that's ordering has all that its majority began from, so it's a majority by its
+// history.
+pub proof fn ordering_is_majority(world: World, office: Office) {
+  require world.has_sound_holdings(),
+    world.has_sound_bases(),
+    world.is_sound_office(office),
+    office.is_ordering()
+  claim office.history.gives_majority(office.group.members)
+
+  spec number = office.group.number
+  prove world.is_sound_basis(number)
+  placing.majority_narrows(
+    office.group.members,
+    world.founder_count,
+    world.proposal(number),
+    world.bases[number].green_count,
+    office.history.order,
+    office.history.green_count,
+  )
+}
+
+proof fn Event.keeps_basis_sound(self, number: Size) {
+  require @is_lawful(), @past.is_majority(number)
+  claim @now().is_sound_basis(number)
+
+  @starts_soundly()
+  @moves_forward()
+  prove @past.is_sound_basis(number)
+  if number == @after.group.number and @after.is_leader() {
+    prove @before.history.era == number and @before.group.number == number
+    @learns_soundly()
+    ordering_is_majority(@past, @before)
+    prove @now().proposal(number) == @after.history.order
+      and @past.proposal(number) == @before.history.order
+    placing.majorities_add_up(
+      @after.group.members,
+      @past.founder_count,
+      @before.history.order,
+      @past.bases[number].green_count,
+      @after.history.order,
+      learned(@before, @heard),
+    )
+  } else {
+    prove @now().proposal(number) == @past.proposal(number)
+  }
+
+  lasting.basis_stays_sound(@past, @now(), number)
+}
+
+proof fn Event.keeps_bases_sound(self) {
+  require @is_lawful()
+  claim @now().has_sound_bases()
+
+  prove every number: Size { @now().is_sound_basis(number) } by {
+    prove @past.is_sound_basis(number)
+    if @past.is_majority(number) {
+      @keeps_basis_sound(number)
+    } else if @begins_era() {
+      @begins_soundly()
     }
   }
 }
@@ -209,6 +316,8 @@ proof fn Event.keeps_its_office_sound(self) {
   @starts_soundly()
   @keeps_order_sound()
   @keeps_exhibits_final()
+  @learns_soundly()
+  @moves_forward()
   spec number = @after.group.number
   prove every member in @after.group.members {
     if member == @after.id or (@after.is_leader() and not @after.awaited.has(member)) {
@@ -219,10 +328,21 @@ proof fn Event.keeps_its_office_sound(self) {
   }
 }
 
-proof fn truthful_message_is_sound(world: World, office: Office, message: Message) {
+proof fn truthful_message_is_sound(
+  world: World,
+  office: Office,
+  message: Message,
+  green_count: Size,
+) {
   require office.id < world.offices.size, identical(world.offices[office.id], office)
-  require world.is_sound_office(office), stands_behind(office, message)
+  require world.is_sound_office(office), stands_behind(office, message, green_count)
+  require world.bases.get(office.history.era) is some(basis) and basis.green_count <= green_count
   claim world.is_sound_message(message)
+
+  if message.body is :bulletin(:merged(merged)) {
+    prove merged.green().is_prefix_of(office.history.green())
+    prove world.is_final_by(merged.green(), merged.era)
+  }
 }
 
 pub proof fn Event.keeps_world_sound(self) {
@@ -232,6 +352,7 @@ pub proof fn Event.keeps_world_sound(self) {
 
   @moves_forward()
   @keeps_holdings_sound()
+  @keeps_bases_sound()
   @keeps_its_office_sound()
   prove every id, office in @past.offices {
     if id != @after.id { @now().is_sound_office(office) }
@@ -240,6 +361,7 @@ pub proof fn Event.keeps_world_sound(self) {
   }
 
   prove every message in @sent { @now().is_sound_message(message) } by {
-    truthful_message_is_sound(@now(), @after, message)
+    @starts_soundly()
+    truthful_message_is_sound(@now(), @after, message, learned(@before, @heard))
   }
 }

@@ -1,15 +1,18 @@
 // What the invariant in world.stet says of a history, a message or an idle office stays true as
 // time passes.
-import ../history { Entry, History, OfficeId }
+import ../history { Entry, History, OfficeId, keeps_majority }
 import ../office { Message, Office }
 import ./world { World }
 
 // Time has only moved forward. In particular, an office adds nothing to a group that it has left.
 pub spec fn leads_to(past: World, now: World) -> Bool {
   past.groups.is_prefix_of(now.groups)
-    and now.offices.size == past.offices.size
+    and now.offices.size >= past.offices.size
+    and now.founder_count == past.founder_count
+    and (every number, basis in past.bases { identical(now.bases.get(number), basis) })
     and (every id, office in past.offices {
       office.group.number <= now.offices[id].group.number
+        and not office.history.is_ahead_of(now.offices[id].history)
         and office.history.green_count <= now.offices[id].history.green_count
     })
     and every number: Size {
@@ -21,15 +24,20 @@ pub spec fn leads_to(past: World, now: World) -> Bool {
     }
 }
 
-pub proof fn succession_lasts(
-  past: World,
-  now: World,
-  order: [Entry],
-  longer: [Entry],
-  number: Size,
-) {
-  require leads_to(past, now), past.succeeds(order, number), order.is_prefix_of(longer)
-  claim now.succeeds(longer, number)
+// Nothing has changed, except that there may be more groups, and new offices that are alone.
+pub spec fn has_only_grown(past: World, now: World) -> Bool {
+  identical(now, World { ..past, offices: now.offices, groups: now.groups })
+    and past.groups.is_prefix_of(now.groups)
+    and now.offices.size >= past.offices.size
+    and every id, office in now.offices {
+      if id < past.offices.size {
+        identical(office, past.offices[id])
+      } else {
+        office.is_new()
+          and office.group.number >= past.groups.size
+          and every member in office.group.members { member == id }
+      }
+    }
 }
 
 pub proof fn finality_lasts(
@@ -72,6 +80,29 @@ pub proof fn cover_lasts(
 ) {
   require leads_to(past, now), past.covers(history, member, number), not history.is_ahead_of(later)
   claim now.covers(later, member, number)
+}
+
+// A majority's basis stays sound as long as its leader proposes only what it may.
+pub proof fn basis_stays_sound(past: World, now: World, number: Size) {
+  require leads_to(past, now), past.is_majority(number), past.is_sound_basis(number)
+  require keeps_majority(
+    past.groups[number].members,
+    past.founder_count,
+    now.proposal(number),
+    past.bases[number].green_count,
+  )
+  claim now.is_sound_basis(number)
+
+  spec basis = past.bases[number]
+  if number > 0 {
+    order_stays_sound(past, now, basis.latest.order, basis.latest.order, basis.latest.era)
+    finality_lasts(past, now, basis.green(), basis.latest.era, basis.latest.era)
+    prove every member in past.groups[number].members {
+      now.outdoes(basis.latest, member, number)
+    } by {
+      cover_lasts(past, now, basis.latest, basis.latest, member, number)
+    }
+  }
 }
 
 pub proof fn message_stays_sound(past: World, now: World, message: Message) {

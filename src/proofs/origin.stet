@@ -26,5 +26,16 @@ pub proof fn lasts(event: Event, sent: [Message]) {
   spec now = event.now().offices
   prove every message in sent { is_backed(now, message) }
   prove every message in event.sent { is_backed(now, message) }
+  if event.heard is some(message) { prove is_backed(event.past.offices, message) }
+  prove every entry: Entry {
+    if entry.origin < now.size and event.past.offices[entry.origin].has_registered(entry) {
+      now[entry.origin].has_registered(entry)
+    }
+  }
+
+  prove every entry, _ in event.after.history.colors {
+    entry.origin < now.size and now[entry.origin].has_registered(entry)
+  }
+
   prove all_are_registered(now)
 }

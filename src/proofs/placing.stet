@@ -174,6 +174,38 @@ pub proof fn majority_lasts(
   }
 }
 
+// A group that's a majority from some place on is one from any later place, and in a shorter order.
+pub proof fn majority_narrows(
+  members: Set<OfficeId>,
+  founder_count: Size,
+  order: [Entry],
+  start: Size,
+  shorter: [Entry],
+  later: Size,
+) {
+  require keeps_majority(members, founder_count, order, start),
+    shorter.is_prefix_of(order),
+    start <= later
+  claim keeps_majority(members, founder_count, shorter, later)
+
+  prove every count in 0..=shorter.size { shorter[..count] == order[..count] }
+}
+
+pub proof fn majorities_add_up(
+  members: Set<OfficeId>,
+  founder_count: Size,
+  order: [Entry],
+  start: Size,
+  longer: [Entry],
+  later: Size,
+) {
+  require keeps_majority(members, founder_count, order, start), order.is_prefix_of(longer)
+  require keeps_majority(members, founder_count, longer, later), later <= order.size
+  claim keeps_majority(members, founder_count, longer, start)
+
+  prove every count in 0..=order.size { longer[..count] == order[..count] }
+}
+
 // Evidence may always be placed, so nothing that waited behind it goes ahead of it.
 pub proof fn keeps_the_rules(before: History, after: History, members: Set<OfficeId>) {
   require after.has_added_places(before), after.places_in_turn(members, before.order.size)
@@ -195,6 +227,34 @@ pub proof fn keeps_the_rules(before: History, after: History, members: Set<Offic
       members, before.roll.founder_count, before.order, after.order, before.green_count,
     )
   }
+}
+
+pub proof fn founders_are_majority(members: Set<OfficeId>, history: History) {
+  spec count = history.roll.founder_count
+
+  require history.order.is_empty(),
+    count > 0,
+    every id: OfficeId { members.has(id) == (id < count) }
+
+  claim history.gives_majority(members)
+
+  pigeonhole(open_offices(count, []).keys(), id => id, members.keys())
+  prove members.keys().count(id => is_open(count, [], id)) == members.size
+  prove is_majority(members, count, [])
+  prove notices_in(history.order[..0]) == []
+}
+
+pub proof fn newcomer_is_minority(members: Set<OfficeId>, history: History) {
+  spec count = history.roll.founder_count
+
+  require history.order.is_empty(), every id in members { id >= count }
+
+  claim not history.gives_majority(members)
+
+  prove members.keys().count(id => is_open(count, [], id)) == 0
+  prove not is_majority(members, count, [])
+  prove notices_in(history.order[..0]) == []
+  prove not has_majority(members, count, history.order[..0])
 }
 
 pub proof fn has_room(history: History) {

@@ -5,6 +5,7 @@ import ../history { Entry, History, precedes, progress }
 import ../office { Message, Office }
 import ./event { Event }
 import ./lasting
+import ./numbering
 import ./step { base, offered, was_past_red }
 import ./world { World }
 
@@ -14,11 +15,11 @@ spec fn is_complete(world: World, number: Size) -> Bool {
     and every member in world.groups[number].members { world.has_reached(member, number) }
 }
 
-// The order has each entry that was yellow, ahead of any that was only red.
+// The order has all evidence that was yellow, ahead of any that was only red.
 spec fn is_fair(world: World, number: Size, order: [Entry]) -> Bool {
   opaque
   is_complete(world, number) and every yellow: Entry {
-    if world.was_yellow(number, yellow) {
+    if yellow.is_evidence() and world.was_yellow(number, yellow) {
       order.has(yellow) and every red: Entry {
         if world.was_only_red(number, red) { precedes(order, yellow, red) }
       }
@@ -196,7 +197,7 @@ pub proof fn lasts(event: Event, sent: [Message]) {
 
 pub proof fn lasts_while_idle(past: World, now: World, sent: [Message]) {
   require past.is_sound(), holds(past, sent), lasting.leads_to(past, now)
-  require identical(now, World { ..past, groups: now.groups })
+  require lasting.has_only_grown(past, now), now.is_well_formed()
   claim holds(now, sent)
 
   idle_parts_last(past, now, sent)
@@ -210,7 +211,7 @@ pub proof fn gives_numbers(world: World, sent: [Message]) {
     every yellow: Entry {
       every red: Entry {
         era = office.history.era
-        if world.was_yellow(era, yellow) and world.was_only_red(era, red) {
+        if yellow.is_evidence() and world.was_yellow(era, yellow) and world.was_only_red(era, red) {
           office.history.numbers_before(yellow, red)
         }
       }
@@ -219,5 +220,6 @@ pub proof fn gives_numbers(world: World, sent: [Message]) {
     prove world.is_sound_office(office)
     prove precedes(world.proposal(office.history.era), yellow, red)
     prove precedes(office.history.order, yellow, red)
+    numbering.numbers_follow_places(office.history, yellow, red)
   }
 }

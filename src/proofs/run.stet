@@ -1,12 +1,16 @@
 // The induction over a whole run: the invariant holds at the start, lasts, and implies the rules.
-import ../cluster { all_agree, minorities_keep_red, numbers_yellow_first, only_majorities_assign }
+import ../cluster {
+  all_agree, minorities_keep_red, numbers_yellow_first, only_majorities_assign,
+  only_majorities_order,
+}
 import ../group { Group }
-import ../office { Message }
-import ./event { Event }
+import ../office { Message, Office }
+import ./agreement
+import ./event { Event, ordering_is_majority }
 import ./lasting
 import ./origin
 import ./precedence
-import ./world { World }
+import ./world { Basis, World }
 import ./yellow
 
 // Any message that was ever sent may yet arrive, so they all have to stay sound.
@@ -18,6 +22,7 @@ pub spec fn is_sound_run(world: World, sent: [Message]) -> Bool {
     and yellow.holds(world, sent)
     and precedence.holds(world, sent)
     and numbers_yellow_first(world)
+    and only_majorities_order(world.offices)
 }
 
 pub proof fn begins(world: World) {
@@ -25,14 +30,36 @@ pub proof fn begins(world: World) {
     world.holdings.is_empty(),
     world.arrivals.is_empty(),
     world.groups.size == 1,
-    world.is_majority(0)
+    world.founder_count == world.offices.size,
+    world.offices.size > 0,
+    identical(world.bases, SpecMap<Size, Basis>()
+      .with_entry(0, Basis { latest: world.offices[0].history, green_count: 0 })),
+    world.offices[0].history.gives_majority(world.groups[0].members)
   require every office in world.offices {
     identical(office.group, world.groups[0])
       and office.history.colors.is_empty()
+      and office.history.roll.founder_count == world.founder_count
       and office.stored.is_empty()
   }
 
   claim is_sound_run(world, [])
+
+  prove world.proposal(0) == world.offices[0].history.order
+  prove every number: Size { world.is_sound_basis(number) }
+  prove world.is_sound()
+
+  soundness_gives_majorities(world)
+}
+
+proof fn soundness_gives_majorities(world: World) {
+  require world.is_sound()
+  claim only_majorities_order(world.offices)
+
+  prove every office in world.offices {
+    if office.is_ordering() { office.history.gives_majority(office.group.members) }
+  } by {
+    ordering_is_majority(world, office)
+  }
 }
 
 proof fn messages_stay_sound(past: World, now: World, sent: [Message]) {
@@ -50,14 +77,58 @@ pub proof fn gains_group(past: World, sent: [Message], group: Group) {
   spec now = World { ..past, groups: past.groups + [group] }
   claim is_sound_run(now, sent)
 
+  lasts_while_idle(past, now, sent)
+}
+
+// A new office knows nothing, and is alone in a new group.
+pub proof fn gains_office(past: World, sent: [Message], office: Office) {
+  require is_sound_run(past, sent), office.is_new(), office.id == past.offices.size
+  require office.history.roll.founder_count == past.founder_count,
+    office.group.number == past.groups.size
+  require every member in office.group.members { member == office.id }
+
+  spec now = World {
+    ..past,
+    offices: past.offices + [office],
+    groups: past.groups + [office.group],
+  }
+
+  claim is_sound_run(now, sent) and all_agree(now.offices)
+
+  prove past.is_sound_basis(0) and not past.is_majority(past.groups.size)
+  prove now.is_final_in([], 0)
+  prove office.history.green() == []
+  prove now.is_sound_office(office)
+  lasts_while_idle(past, now, sent)
+  soundness_gives_agreement(now)
+}
+
+// No office has acted, though there may be new groups and offices.
+proof fn lasts_while_idle(past: World, now: World, sent: [Message]) {
+  require is_sound_run(past, sent), now.is_well_formed(), lasting.has_only_grown(past, now)
+  require every id in past.offices.size..now.offices.size { now.is_sound_office(now.offices[id]) }
+  claim is_sound_run(now, sent)
+
+  prove lasting.leads_to(past, now)
+
   messages_stay_sound(past, now, sent)
   yellow.interruptions_last(past, now)
   prove every office in past.offices { now.is_sound_office(office) } by {
     lasting.office_stays_sound(past, now, office)
   }
 
+  prove every number: Size { now.is_sound_basis(number) } by {
+    prove past.is_sound_basis(number)
+    if past.is_majority(number) { lasting.basis_stays_sound(past, now, number) }
+  }
+
+  prove now.has_sound_holdings()
+  prove now.is_sound()
+  prove origin.holds(now.offices, sent)
+  prove yellow.holds(now, sent)
   precedence.lasts_while_idle(past, now, sent)
   precedence.gives_numbers(now, sent)
+  soundness_gives_majorities(now)
 }
 
 proof fn soundness_gives_agreement(world: World) {
@@ -71,7 +142,7 @@ proof fn soundness_gives_agreement(world: World) {
       }
     }
   } by {
-    world.histories_agree(a.history, b.history)
+    agreement.histories_agree(world, a.history, b.history)
   }
 }
 
@@ -106,6 +177,7 @@ pub proof fn continues(event: Event, sent: [Message]) {
   event.keeps_world_sound()
   messages_stay_sound(event.past, now, sent)
   soundness_gives_agreement(now)
+  soundness_gives_majorities(now)
   minority_only_learns(event)
   origin.lasts(event, sent)
   precedence.lasts(event, sent)

@@ -6,6 +6,7 @@ import ../mail { Mail }
 import ../office { Message, Office }
 import ./delivery { is_linked, is_paying }
 import ./facts { is_caught_up, is_in_turn }
+import ./numbering
 import ./origin
 import ./sequence { carries_ahead, comes_in_order, is_ahead, keeps_in_order }
 import ./turn { Turn, is_about, will_know_first }
@@ -43,6 +44,17 @@ pub spec fn holds(offices: [Office], mail: Mail) -> Bool {
 pub proof fn gives_numbers(offices: [Office], mail: Mail) {
   require holds(offices, mail)
   claim numbers_in_order(offices)
+
+  prove every id, office in offices {
+    every first: Entry {
+      every second: Entry {
+        if is_senior(offices, first, second) { office.history.numbers_before(first, second) }
+      }
+    }
+  } by {
+    prove is_ahead_at(office, mail.waiting(id), first, second)
+    numbering.numbers_follow_places(office.history, first, second)
+  }
 }
 
 // An entry that has yet to be registered is nowhere, so it can't be ahead of anything.

@@ -16,7 +16,7 @@ pub spec fn is_step(before: Office, heard: Message?, after: Office, sent: [Messa
     and is_green_step(before, heard, after)
     and is_tally_step(before, heard, after)
     and every message in sent {
-      stands_behind(after, message)
+      stands_behind(after, message, learned(before, heard))
         and (message.body is not :request(:report(_)) or after.group.number > before.group.number)
     }
 }
@@ -218,8 +218,8 @@ pub spec fn is_tally_step(before: Office, heard: Message?, after: Office) -> Boo
   }
 }
 
-// The message tells the truth about its sender.
-pub spec fn stands_behind(office: Office, message: Message) -> Bool {
+// The message tells the truth about its sender, which had at least `green_count` green places.
+pub spec fn stands_behind(office: Office, message: Message, green_count: Size) -> Bool {
   history = office.history
   message.from == office.id
     and message.group == office.group.number
@@ -234,7 +234,7 @@ pub spec fn stands_behind(office: Office, message: Message) -> Bool {
         and merged.roll.founder_count == history.roll.founder_count
         and merged.era == history.era
         and merged.order == history.order
-        and merged.green_count <= history.green_count
+        and green_count <= merged.green_count <= history.green_count
         and (office.is_ordering() or merged.is_interrupted())
       :bulletin(:place(position, entry)) =>
         office.is_leader() and office.is_ordering() and history.order.get(position) == entry

@@ -1,10 +1,10 @@
 // The invariant that makes the offices agree.
 //
-// A place is final once every member of a majority has held it. Any later majority shares a member
-// with that one, who reported only after leaving it. So the later majority's order begins with all
-// that this member held, and that includes every final place.
+// A place is final once every member of a majority has held it. Each majority began from what its
+// members knew on leaving their earlier groups, and has more than half of the open offices from
+// there to the end of its order. agreement.stet says why that's enough.
 import ../group { Group }
-import ../history { Color, Entry, History, OfficeId, progress }
+import ../history { Color, Entry, History, OfficeId, keeps_majority, progress }
 import ../office { Message, Office }
 
 // The order that each office last had in each group, by group number and office. No code keeps it.
@@ -13,11 +13,25 @@ pub type Holdings = SpecMap<(Size, OfficeId), List<Entry>>
 // The history that each office had on joining each group, by group number and office.
 pub type Arrivals = SpecMap<(Size, OfficeId), History>
 
+// What some offices know between them: the latest order, and how much of it is green anywhere.
+pub spec data Basis { latest: History, green_count: Size }
+
+pub spec fn Basis.green(self) -> [Entry] { @latest.order[..min(@green_count, @latest.order.size)] }
+
+pub spec fn Basis.gives_majority(self, members: Set<OfficeId>) -> Bool {
+  keeps_majority(members, @latest.roll.founder_count, @latest.order, @green_count)
+}
+
+// What each majority's leader knew when it began to order entries, by group number.
+pub type Bases = SpecMap<Size, Basis>
+
 pub spec data World {
+  founder_count: Size,
   offices: List<Office>,
   groups: List<Group>,
   holdings: Holdings,
   arrivals: Arrivals,
+  bases: Bases,
 }
 
 // An entry's color at an office that had just joined this group.
@@ -54,16 +68,7 @@ pub spec fn World.has_reached(self, id: OfficeId, number: Int) -> Bool {
 
 // The group has begun to order entries.
 pub spec fn World.is_majority(self, number: Size) -> Bool {
-  number < @groups.size and (number == 0 or not @proposal(number).is_empty())
-}
-
-// The order has all that this group could ever make final, since it has all that some member held
-// on leaving.
-pub spec fn World.succeeds(self, order: [Entry], number: Size) -> Bool {
-  opaque
-  number < @groups.size and any member in @groups[number].members {
-    @has_reached(member, number + 1) and @held(number, member).is_prefix_of(order)
-  }
+  number < @groups.size and @bases.has(number)
 }
 
 // Every member of this majority has held these places.
@@ -73,11 +78,11 @@ pub spec fn World.is_final_in(self, exhibits: [Entry], number: Size) -> Bool {
     and every member in @groups[number].members { exhibits.is_prefix_of(@held(number, member)) }
 }
 
-// A majority proposed this order, and it undoes nothing that an earlier one did.
+// A majority proposed this order, and it has all that the majority began from.
 pub spec fn World.is_sound_order(self, order: [Entry], era: Size) -> Bool {
-  @is_majority(era) and order.is_prefix_of(@proposal(era)) and every earlier in 0..era {
-    if @is_majority(earlier) { @succeeds(order, earlier) }
-  }
+  @is_majority(era)
+    and @bases[era].latest.order.is_prefix_of(order)
+    and order.is_prefix_of(@proposal(era))
 }
 
 pub spec fn World.is_final_by(self, exhibits: [Entry], era: Size) -> Bool {
@@ -86,17 +91,58 @@ pub spec fn World.is_final_by(self, exhibits: [Entry], era: Size) -> Bool {
 }
 
 pub spec fn World.is_sound_history(self, history: History) -> Bool {
-  @is_sound_order(history.order, history.era) and @is_final_by(history.green(), history.era)
+  history.roll.founder_count == @founder_count
+    and @is_sound_order(history.order, history.era)
+    and @bases[history.era].green_count <= history.green_count
+    and @is_final_by(history.green(), history.era)
 }
 
-// The member has left all groups before this one, and held nothing in them that's ahead of the
-// history.
-pub spec fn World.covers(self, history: History, member: OfficeId, number: Size) -> Bool {
+// The member held nothing in the groups before this one that's ahead of the history.
+pub spec fn World.outdoes(self, history: History, member: OfficeId, number: Size) -> Bool {
   opaque
-  @has_reached(member, number) and every earlier in 0..number {
+  every earlier in 0..number {
     size = @held(earlier, member).size
     size == 0 or earlier < history.era or (earlier == history.era and size <= history.order.size)
   }
+}
+
+// It has left them too, so it never will.
+pub spec fn World.covers(self, history: History, member: OfficeId, number: Size) -> Bool {
+  @has_reached(member, number) and @outdoes(history, member, number)
+}
+
+// The basis is true, and takes in all that these members held in the groups before this one.
+pub spec fn World.is_informed(self, basis: Basis, members: Set<OfficeId>, number: Size) -> Bool {
+  latest = basis.latest
+  latest.era < number
+    and basis.green_count <= latest.order.size
+    and latest.roll.founder_count == @founder_count
+    and @is_sound_order(latest.order, latest.era)
+    and @is_final_by(basis.green(), latest.era)
+    and every member in members { @outdoes(latest, member, number) }
+}
+
+// The group was a majority by all that its members knew, and has been ever since. The first group
+// began from nothing.
+pub spec fn World.is_sound_basis(self, number: Size) -> Bool {
+  opaque
+  basis = @bases.get(number) else return true
+  group = @groups.get(number) else return false
+  @offices.get(group.leader) is some(leader)
+    and leader.history.era >= number
+    and basis.latest.order.is_prefix_of(@proposal(number))
+    and keeps_majority(group.members, @founder_count, @proposal(number), basis.green_count)
+    and (every member in group.members { @has_reached(member, number) })
+    and if number == 0 {
+      basis.latest.order.is_empty() and basis.green_count == 0
+    } else {
+      @is_informed(basis, group.members, number) and basis.gives_majority(group.members)
+    }
+}
+
+pub spec fn World.has_sound_bases(self) -> Bool {
+  opaque
+  @is_majority(0) and every number: Size { @is_sound_basis(number) }
 }
 
 // What an office holds in its present group.
@@ -128,12 +174,15 @@ pub spec fn World.is_sound_message(self, message: Message) -> Bool {
   from < @offices.size and number < @groups.size and match message.body {
     :request(:report(history)) => @is_sound_history(history)
       and history.green_count <= @offices[from].history.green_count
+      and not history.is_ahead_of(@offices[from].history)
       and history.era < number
       and history.is_interrupted()
       and @covers(history, from, number)
     :request(:stored(count)) => count <= @held(number, from).size
     :bulletin(:merged(history)) => @is_sound_history(history)
       and history.green_count <= @offices[from].history.green_count
+      and not history.is_ahead_of(@offices[from].history)
+      and from == @groups[number].leader
       and history.era <= number
       and (history.era == number or history.is_interrupted())
     :bulletin(:place(position, entry)) => @proposal(number).get(position) == entry
@@ -147,8 +196,10 @@ pub spec fn World.is_sound_message(self, message: Message) -> Bool {
 pub spec fn World.has_sound_holdings(self) -> Bool {
   opaque
   every number: Size {
-    @proposal(number).all_distinct(entry => entry)
-      and every id: OfficeId { @held(number, id).is_prefix_of(@proposal(number)) }
+    @proposal(number).all_distinct(entry => entry) and every id: OfficeId {
+      @held(number, id).is_prefix_of(@proposal(number))
+        and (id < @offices.size or @held(number, id).is_empty())
+    }
   }
 }
 
@@ -161,21 +212,6 @@ pub spec fn World.is_well_formed(self) -> Bool {
 pub spec fn World.is_sound(self) -> Bool {
   @is_well_formed()
     and @has_sound_holdings()
+    and @has_sound_bases()
     and every office in @offices { @is_sound_office(office) }
-}
-
-pub proof fn World.histories_agree(self, ours: History, theirs: History) {
-  require @is_sound_history(ours), @is_sound_history(theirs)
-  claim ours.agrees_with(theirs)
-  claim if ours.green_count <= theirs.green_count { ours.green().is_prefix_of(theirs.green()) }
-}
-
-// What an office takes on trust is true.
-pub proof fn World.messages_are_trustworthy(self, office: Office, message: Message) {
-  require @has_sound_holdings(), @is_sound_office(office), @is_sound_message(message)
-  claim if message.group == office.group.number { office.can_trust(message.body) }
-
-  if message.body is :request(:report(theirs)) | :bulletin(:merged(theirs)) {
-    @histories_agree(office.history, theirs)
-  }
 }

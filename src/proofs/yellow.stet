@@ -11,9 +11,9 @@ import ./world { World }
 // A member of some majority had the entry in that majority's order, and has left it.
 pub spec fn was_interrupted(world: World, entry: Entry) -> Bool {
   opaque
-  any number, group in world.groups {
-    world.is_majority(number) and any member in group.members {
-      world.has_reached(member, number + 1) and world.held(number, member).has(entry)
+  any group in world.groups {
+    world.is_majority(group.number) and any member in group.members {
+      world.has_reached(member, group.number + 1) and world.held(group.number, member).has(entry)
     }
   }
 }
