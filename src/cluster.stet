@@ -2,7 +2,7 @@
 // a group, and each may hear of it late or never. A message that was sent may reach any office at
 // any time, as often as the caller likes. The claims on Cluster hold through all of that.
 import ./group { Group }
-import ./history { Change, Content, Entry, OfficeId, progress }
+import ./history { Change, Content, Entry, OfficeId, keeps_majority, progress }
 import ./office { Message, Office, Output }
 import ./proofs/agreement
 import ./proofs/changes { is_exact }
@@ -12,9 +12,9 @@ import ./proofs/placing
 import ./proofs/run { is_sound_run }
 import ./proofs/sequence { keeps_in_order }
 import ./proofs/settling { is_below, rank }
+import ./proofs/verdict
 import ./proofs/world { Arrivals, Bases, Basis, Holdings, World }
 import ./proofs/yellow
-import ./roll { is_majority_from }
 
 pub type Cluster {
   // The founders come first, and then the offices that were added.
@@ -48,6 +48,10 @@ pub type Cluster {
   // some office already had.
   claim only_majorities_order(@offices)
   claim every method { only_majorities_assign(old @offices, @offices) }
+
+  // **Staying a majority.** Nothing but a change of connections makes a group a majority, or stops
+  // it from being one.
+  claim every method { keeps_verdicts(old @offices, @offices) }
 
   // An entry that's red wherever it's known stays red at an office that isn't ordering.
   claim every method { minorities_keep_red(old @offices, @offices) }
@@ -229,27 +233,85 @@ pub spec fn is_majority(offices: [Office], members: Set<OfficeId>) -> Bool {
   any latest in members {
     any greenest in members {
       know_most(offices, members, latest, greenest)
-        and is_majority_from(
+        and keeps_majority(
           members,
           offices[latest].history.roll.founder_count,
-          offices[latest].history.roll.notices,
-          offices[greenest].history.green_notice_count(),
+          offices[latest].history.order,
+          offices[greenest].history.green_count,
         )
     }
   }
 }
 
+// Every member has heard of the group, and none has left it.
+pub spec fn is_intact(offices: [Office], group: Group) -> Bool {
+  every member in group.members {
+    member < offices.size and identical(offices[member].group, group)
+  }
+}
+
+// Offices move only to later groups. One that has been intact all along is a majority just if it
+// was.
+pub spec fn keeps_verdicts(before: [Office], after: [Office]) -> Bool {
+  opaque
+  before.size <= after.size
+    and (every id, office in before {
+      identical(after[id].group, office.group) or after[id].group.number > office.group.number
+    })
+    and every group: Group {
+      if is_intact(before, group) and is_intact(after, group) {
+        is_majority(after, group.members) == is_majority(before, group.members)
+      }
+    }
+}
+
+proof fn verdicts_add_up(first: [Office], second: [Office], third: [Office]) {
+  about keeps_verdicts(first, second), keeps_verdicts(second, third)
+
+  require keeps_verdicts(first, second), keeps_verdicts(second, third)
+
+  claim keeps_verdicts(first, third)
+
+  prove every group: Group {
+    if is_intact(first, group) and is_intact(third, group) { is_intact(second, group) }
+  }
+}
+
+// **One majority.** Any offices that are a majority share a member with any others that are.
+pub proof fn Cluster.majorities_meet(self, a: Set<OfficeId>, b: Set<OfficeId>) {
+  require is_majority(@offices, a), is_majority(@offices, b)
+  claim any member in a { b.has(member) }
+
+  verdict.majorities_meet(@world(), @groups.size, a, b)
+}
+
 // What the group's leader decides once it has every report. No one office need know that yet.
 pub fn Cluster.is_majority(self, group: Group) -> Bool {
+  require group.leader < @offices.size
   claim result == is_majority(@offices, group.members)
 
   var latest = group.leader, greenest = group.leader
   for member in group.members {
+    invariant group.members.has(latest)
+      and group.members.has(greenest)
+      and latest < @offices.size
+      and greenest < @offices.size
+    invariant every done in group.members {
+      _rest.has(done)
+        or (done < @offices.size
+          and not @offices[done].history.is_ahead_of(@offices[latest].history)
+          and @offices[done].history.green_count <= @offices[greenest].history.green_count)
+    }
+
     history = @offices[member].history
     if history.is_ahead_of(@offices[latest].history) { latest = member }
     if history.green_count > @offices[greenest].history.green_count { greenest = member }
   }
 
+  spec basis = verdict.basis_of(@offices, latest, greenest)
+  proof verdict.basis_is_true(@world(), @groups.size, group.members, latest, greenest)
+  proof verdict.basis_decides(@world(), group.members, basis)
+  proof placing.notices_decide(group.members, @founder_count, basis.latest.order, basis.green_count)
   start = @offices[greenest].history.green_notice_count()
   @offices[latest].history.roll.is_majority_from(group.members, start)
 }
@@ -290,6 +352,7 @@ pub fn Cluster.add_office(edit self) {
   alone = Group(@groups.size, [id])
   office = Office(id, alone, @founder_count)
   proof run.gains_office(@world(), @sent, office)
+  proof verdict.newcomer_keeps_verdicts(@offices, office)
   proof placing.newcomer_is_minority(alone.members, office.history)
   @offices.push(office)
   @groups.push(alone)

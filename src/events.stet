@@ -1,7 +1,7 @@
 // The record of every office's changes of color, which is what the user is shown.
-import ./history { Change, OfficeId }
+import ./history { Change, Entry, OfficeId }
 import ./office { Office }
-import ./proofs/changes { stays_exact }
+import ./proofs/changes { stays_exact, traces }
 
 pub data Event { office: OfficeId, change: Change }
 
@@ -23,6 +23,16 @@ pub spec fn stays_on_record(
       changes_at(events, id),
       after[id].history.colors,
     )
+  }
+}
+
+// The events are exactly each office's changes of color. One that's new began with no entries.
+pub spec fn are_exact(events: [Event], before: [Office], after: [Office]) -> Bool {
+  every id, office in after {
+    every entry: Entry {
+      was = if id < before.size { before[id].history.colors.get(entry) } else { none }
+      traces(changes_at(events, id), entry, was, office.history.colors.get(entry))
+    }
   }
 }
 

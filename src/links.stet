@@ -1,6 +1,6 @@
 // The offices and the links between them. Messages within a group arrive in order, and those that
 // are waiting when it changes are lost.
-import ./cluster { Cluster }
+import ./cluster { Cluster, keeps_verdicts }
 import ./events { Event, record, stays_on_record }
 import ./history { Content, Entry, OfficeId }
 import ./mail { Mail }
@@ -51,7 +51,8 @@ pub spec fn is_current(offices: [Office], mail: Mail) -> Bool {
   }
 }
 
-// Nothing has been registered since `earlier`, and every change of color has been recorded.
+// Nothing has been registered since `earlier`, every change of color has been recorded, and no
+// group has become a majority or stopped being one.
 pub spec fn Links.carries_on(
   self,
   earlier: Links,
@@ -59,6 +60,7 @@ pub spec fn Links.carries_on(
   events: [Event],
 ) -> Bool {
   stays_on_record(earlier_events, earlier.cluster.offices, events, @cluster.offices)
+    and keeps_verdicts(earlier.cluster.offices, @cluster.offices)
     and every id, office in @cluster.offices {
       office.contents == earlier.cluster.offices[id].contents
     }
@@ -103,14 +105,18 @@ pub fn Links.new(office_count: Size) -> Links {
 pub fn Links.add_office(edit self) {
   proved require @is_divided()
   claim @is_divided() and @cluster.has_added_office(old @cluster)
+  claim keeps_verdicts(old @cluster.offices, @cluster.offices)
 
+  spec past = self
   @cluster.add_office()
   @mail.add_inbox()
+  proof traffic.gains_office(past, @cluster, @mail)
 }
 
 pub fn Links.register(edit self, id: OfficeId, content: Content, edit events: List<Event>) {
   proved require @is_divided()
   claim stays_on_record(old events, old @cluster.offices, events, @cluster.offices)
+  claim keeps_verdicts(old @cluster.offices, @cluster.offices)
   claim @has_groups_of(old self)
   claim every other, office in @cluster.offices {
     office.contents

@@ -1,11 +1,12 @@
 // The simulated network. The offices are divided into groups, and hear at once when theirs changes.
-import ./cluster { is_majority }
-import ./events { Event }
+import ./cluster { is_intact, is_majority, keeps_verdicts }
+import ./events { Event, are_exact }
 import ./history { Content, Entry, OfficeId, may_follow }
 import ./links { Links }
 import ./office { Office }
 import ./proofs/dividing { has_closed_ranks, has_split }
 import ./proofs/settled
+import ./proofs/verdict
 import ./proofs/settling { highest_rank, is_all_below, is_below, is_below_after }
 
 pub type Network { pub readonly links: Links }
@@ -31,6 +32,31 @@ pub spec fn is_settled(offices: [Office]) -> Bool {
         }
       }
   }
+}
+
+// **One majority.** Two separated groups are never both majorities.
+pub proof fn Network.has_one_majority(self, a: OfficeId, b: OfficeId) {
+  require a < @offices().size, b < @offices().size
+
+  spec ours = @offices()[a].group.members
+  spec theirs = @offices()[b].group.members
+  claim if is_majority(@offices(), ours) and is_majority(@offices(), theirs) { ours.has(b) }
+
+  @links.groups_are_disjoint()
+  if is_majority(@offices(), ours) and is_majority(@offices(), theirs) {
+    @links.cluster.majorities_meet(ours, theirs)
+  }
+}
+
+// An office orders entries only in a group that's called a majority.
+pub proof fn Network.orders_only_in_majority(self, id: OfficeId) {
+  require id < @offices().size, @offices()[id].is_ordering()
+  claim is_majority(@offices(), @offices()[id].group.members)
+
+  @links.groups_are_disjoint()
+  prove @links.cluster.world().is_sound_office(@offices()[id])
+  prove is_intact(@offices(), @offices()[id].group)
+  verdict.ordering_group_is_majority(@links.cluster.world(), @offices()[id].group)
 }
 
 // The offices start out connected.
@@ -112,13 +138,44 @@ pub fn Network.join(edit self, ids: [OfficeId], edit events: List<Event>) {
   @split(members.keys(), edit events)
 }
 
+// There's one more office, which has joined the host's group. The others have the members they had.
+pub spec fn Network.has_opened(self, earlier: Network, host: OfficeId) -> Bool {
+  added = earlier.offices().size
+  @offices().size == added + 1 and every id, office in @offices() {
+    every other: OfficeId {
+      office.group.members.has(other)
+        == if id == added or earlier.shares_a_group([host], id) {
+          other == added or earlier.shares_a_group([host], other)
+        } else {
+          earlier.offices()[id].group.members.has(other)
+        }
+    }
+  }
+}
+
 // Makes an office, last in the list. It joins the host's group, and the host registers the notice.
 pub fn Network.open(edit self, host: OfficeId, edit events: List<Event>) {
   require host < @offices().size
 
+  spec before = (old self).offices()
+  claim @has_opened(old self, host) and keeps_verdicts(before, @offices())
+  claim if (old events).is_empty() { are_exact(events, before, @offices()) }
+  claim every other, office in @offices() {
+    had = if other < before.size { before[other].contents } else { [] }
+    office.contents == had + if other == host { [:notice(:open(before.size))] } else { [] }
+  }
+
   id = @offices().size
   @links.add_office()
+  spec added = self
   @join([host, id], edit events)
+  prove every other: OfficeId {
+    added.shares_a_group([host, id], other)
+      == (other == id or (old self).shares_a_group([host], other))
+  }
+
+  prove if (old events).is_empty() { are_exact(old events, before, added.offices()) }
+  prove if (old events).is_empty() { are_exact(events, before, @offices()) }
   @register(host, :notice(:open(id)), edit events)
 }
 

@@ -113,6 +113,11 @@ pub fn Roster.parse_command(self, words: [Text]) -> Command {
     every word in before_title { not word.starts_with("#") }
   }
 
+  // A new office's name is refused just if it would be on the `offices` line.
+  claim if words is ["open", name, "at", office] {
+    succeeds == (@can_add(name) and @names.has(office))
+  }
+
   claim if succeeds and result is :open(name, _) { name == words[1] and @can_add(name) }
 
   match words {

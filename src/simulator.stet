@@ -1,9 +1,9 @@
 // Carries out a script's commands on the network, and words what happens.
-import ./events { Event, changes_at }
+import ./cluster { keeps_verdicts }
+import ./events { Event, are_exact }
 import ./group { Group }
 import ./history { Color, Content, Entry, History, OfficeId }
 import ./network { Network, is_settled }
-import ./proofs/changes { traces }
 import ./proofs/dividing { has_split }
 import ./script { Command, Roster }
 
@@ -56,12 +56,10 @@ fn Simulator.carry_out(edit self, command: Command) -> List<Event> {
   spec before = (old @network).offices()
 
   // **Changes.** The events are exactly each office's changes of color, in order.
-  claim every id, office in @network.offices() {
-    every entry: Entry {
-      was = if id < before.size { before[id].history.colors.get(entry) } else { none }
-      traces(changes_at(result, id), entry, was, office.history.colors.get(entry))
-    }
-  }
+  claim are_exact(result, before, @network.offices())
+
+  // A majority stays one until its connections change, and so does a minority.
+  claim keeps_verdicts(before, @network.offices())
 
   // No entry is made but the one that the command asks for.
   claim every id, office in @network.offices() {
@@ -71,6 +69,7 @@ fn Simulator.carry_out(edit self, command: Command) -> List<Event> {
 
   claim if command is :split(ids) { has_split((old @network).links, @network.links, ids) }
   claim if command is :join(ids) { @network.has_joined(old @network, ids) }
+  claim if command is :open(_, at) { @network.has_opened(old @network, at) }
   claim command is :split(_) | :join(_) | :open(_, _)
     or @network.links.has_groups_of((old @network).links)
   claim if command is :settle { is_settled(@network.offices()) }

@@ -63,6 +63,24 @@ pub proof fn begins(offices: [Office], mail: Mail) {
   claim holds(offices, mail)
 }
 
+// A new office is linked to nobody.
+pub proof fn gains_office(past: [Office], past_mail: Mail, office: Office, mail: Mail) {
+  require holds(past, past_mail), mail.waiting(office.id).is_empty()
+  require every id: OfficeId { identical(mail.waiting(id), past_mail.waiting(id)) }
+  require office.is_new(), office.id == past.size, office.is_leader()
+  require not office.history.gives_majority(office.group.members)
+  require every other in past { other.group.number < office.group.number }
+  claim holds(past + [office], mail)
+
+  spec now = past + [office]
+  prove is_caught_up(office) and has_no_gap(office, mail.waiting(office.id))
+  prove every id, other in past {
+    every message in mail.waiting(id) { is_addressed(now, other, message) }
+  } by {
+    prove is_addressed(past, other, message)
+  }
+}
+
 // What an office needs to know for its next message, it knows by now.
 pub proof fn next_is_in_time(offices: [Office], mail: Mail, id: OfficeId) {
   require holds(offices, mail), id < offices.size, not mail.waiting(id).is_empty()

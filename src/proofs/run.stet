@@ -1,6 +1,6 @@
 // The induction over a whole run: the invariant holds at the start, lasts, and implies the rules.
 import ../cluster {
-  all_agree, minorities_keep_red, numbers_yellow_first, only_majorities_assign,
+  all_agree, keeps_verdicts, minorities_keep_red, numbers_yellow_first, only_majorities_assign,
   only_majorities_order,
 }
 import ../group { Group }
@@ -10,6 +10,7 @@ import ./event { Event, ordering_is_majority }
 import ./lasting
 import ./origin
 import ./precedence
+import ./verdict
 import ./world { Basis, World }
 import ./yellow
 
@@ -21,6 +22,7 @@ pub spec fn is_sound_run(world: World, sent: [Message]) -> Bool {
     and origin.holds(world.offices, sent)
     and yellow.holds(world, sent)
     and precedence.holds(world, sent)
+    and verdict.holds(world)
     and numbers_yellow_first(world)
     and only_majorities_order(world.offices)
 }
@@ -126,6 +128,7 @@ proof fn lasts_while_idle(past: World, now: World, sent: [Message]) {
   prove now.is_sound()
   prove origin.holds(now.offices, sent)
   prove yellow.holds(now, sent)
+  verdict.lasts_while_idle(past, now)
   precedence.lasts_while_idle(past, now, sent)
   precedence.gives_numbers(now, sent)
   soundness_gives_majorities(now)
@@ -173,6 +176,7 @@ pub proof fn continues(event: Event, sent: [Message]) {
   claim is_sound_run(now, sent + event.sent)
   claim all_agree(now.offices) and only_majorities_assign(event.past.offices, now.offices)
   claim minorities_keep_red(event.past.offices, now.offices)
+  claim keeps_verdicts(event.past.offices, now.offices)
 
   event.keeps_world_sound()
   messages_stay_sound(event.past, now, sent)
@@ -182,6 +186,8 @@ pub proof fn continues(event: Event, sent: [Message]) {
   origin.lasts(event, sent)
   precedence.lasts(event, sent)
   precedence.gives_numbers(now, sent + event.sent)
+  verdict.lasts(event)
+  verdict.event_keeps_verdicts(event, sent)
   yellow.lasts(event, sent)
   yellow.minority_keeps_red(event, sent)
 }

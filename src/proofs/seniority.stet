@@ -57,11 +57,36 @@ pub proof fn gives_numbers(offices: [Office], mail: Mail) {
   }
 }
 
+pub proof fn gains_office(
+  past: [Office],
+  past_mail: Mail,
+  office: Office,
+  now: [Office],
+  mail: Mail,
+) {
+  require holds(past, past_mail), identical(now, past + [office])
+  require office.is_new(), office.id == past.size, mail.waiting(office.id).is_empty()
+  require every id: OfficeId { identical(mail.waiting(id), past_mail.waiting(id)) }
+  claim holds(now, mail) and numbers_in_order(now)
+
+  prove every first: Entry {
+    every second: Entry {
+      if is_senior(now, first, second) { is_ahead_everywhere(now, mail, first, second) }
+    }
+  } by {
+    prove is_senior(past, first, second)
+    prove is_ahead_at(office, mail.waiting(office.id), first, second)
+  }
+
+  gives_numbers(now, mail)
+}
+
 // An entry that has yet to be registered is nowhere, so it can't be ahead of anything.
 proof fn unregistered_is_behind(links: Links, id: OfficeId, first: Entry, second: Entry) {
   spec offices = links.cluster.offices
 
   require id < offices.size,
+    first.is_evidence(),
     second.origin < offices.size,
     not offices[second.origin].has_registered(second)
 

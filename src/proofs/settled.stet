@@ -1,11 +1,14 @@
 // What the invariant in delivery.stet comes to once no message is left.
-import ../history { Entry, OfficeId }
+import ../cluster { is_intact, is_majority }
+import ../history { Entry, History, OfficeId, may_follow }
 import ../links { Links }
 import ../network { is_settled }
 import ../office { Office }
 import ./delivery { is_linked, is_paying }
 import ./facts { Fact, is_caught_up, knows, owes }
+import ./numbering
 import ./turn
+import ./verdict
 
 spec fn has_paid(sender: Office, reader: Office) -> Bool {
   every fact: Fact {
@@ -55,9 +58,16 @@ proof fn exchange_is_over(offices: [Office], leader: Office) {
   }
 }
 
+spec fn is_done(history: History, members: Set<OfficeId>) -> Bool {
+  every entry, color in history.colors {
+    color is :green(_)
+      or not may_follow(members, history.roll.founder_count, history.green(), entry)
+  }
+}
+
 proof fn majority_is_green(offices: [Office], leader: Office) {
   require is_quiet(offices, leader), leader.is_ordering()
-  claim every _, color in leader.history.colors { color is :green(_) }
+  claim is_done(leader.history, leader.group.members)
 
   exchange_is_over(offices, leader)
   spec count = leader.history.order.size
@@ -69,6 +79,7 @@ proof fn majority_is_green(offices: [Office], leader: Office) {
 
   // Every member has stored the whole order, and the leader has acted on that.
   prove leader.history.green_count == count
+  prove leader.history.green() == leader.history.order
 }
 
 proof fn has_paid_colors(sender: Office, reader: Office) {
@@ -89,19 +100,23 @@ proof fn follows_its_leader(links: Links, id: OfficeId) {
   spec ours = offices[id].history
   spec leader = offices[offices[id].group.leader]
   claim every entry: Entry { ours.colors.get(entry) == leader.history.colors.get(entry) }
-  claim if offices[id].is_ordering() {
-    every _, color in ours.colors { color is :green(_) }
-  }
+  claim if is_majority(offices, leader.group.members) { is_done(ours, leader.group.members) }
 
   turn.cluster_is_well_placed(links.cluster)
   no_mail_is_quiet(links, id)
   prove identical(offices[id].group, leader.group)
   exchange_is_over(offices, leader)
+  prove is_intact(offices, leader.group)
+  verdict.leader_decides(links.cluster.world(), links.cluster.sent, leader.group)
   if leader.is_ordering() { majority_is_green(offices, leader) }
   if id != leader.id {
     has_paid_colors(offices[id], leader)
     has_paid_colors(leader, offices[id])
     prove ours.green() == leader.history.green()
+    numbering.numbers_agree(ours, leader.history)
+    prove links.cluster.world().is_sound_office(offices[id])
+      and links.cluster.world().is_sound_office(leader)
+    prove ours.roll.founder_count == leader.history.roll.founder_count
   }
 }
 
@@ -113,11 +128,13 @@ pub proof fn no_mail_is_settled(links: Links) {
   claim is_settled(offices)
 
   prove every id, office in offices {
-    (not office.is_ordering() or every _, color in office.history.colors { color is :green(_) })
+    (not is_majority(offices, office.group.members)
+        or is_done(office.history, office.group.members))
       and every entry: Entry {
         office.history.colors.get(entry) == offices[office.group.leader].history.colors.get(entry)
       }
   } by {
     follows_its_leader(links, id)
+    links.groups_are_disjoint()
   }
 }

@@ -1,5 +1,5 @@
 // Each of the three things that the links have an office do is a lawful turn, and keeps their
-// claims.
+// claims. So does adding an office.
 import ../cluster { Cluster }
 import ../history { OfficeId }
 import ../links { Links, is_current, is_genuine, numbers_in_order }
@@ -123,8 +123,29 @@ pub proof fn moves(
   turn.cluster_is_well_placed(past.cluster)
   turn.cluster_is_well_placed(cluster)
   prove not writes_to(cluster.offices[id], id)
+  prove every office in cluster.offices { office.group.number <= group.number }
+  if not sent.is_empty() {
+    prove is_in_turn(past.cluster.offices[id], cluster.offices[id], sent[0])
+  }
+
   spec taken = Turn.of(past, id, none, sent, cluster, mail)
   stays_current(taken)
   delivery.lasts(taken)
   seniority.lasts(past, taken)
+}
+
+pub proof fn gains_office(past: Links, cluster: Cluster, mail: Mail) {
+  require cluster.has_added_office(past.cluster)
+  require every id: OfficeId { identical(mail.waiting(id), past.mail.waiting(id)) }
+  claim is_sound(cluster, mail)
+
+  spec id = past.cluster.offices.size
+  spec office = cluster.offices[id]
+  prove mail.waiting(id).is_empty() and office.id == id
+  prove identical(cluster.offices, past.cluster.offices + [office])
+  prove every other in past.cluster.offices { other.group.number < office.group.number }
+  prove is_genuine(cluster, mail)
+  prove is_current(cluster.offices, mail)
+  delivery.gains_office(past.cluster.offices, past.mail, office, mail)
+  seniority.gains_office(past.cluster.offices, past.mail, office, cluster.offices, mail)
 }
