@@ -271,10 +271,6 @@ proof fn verdicts_add_up(first: [Office], second: [Office], third: [Office]) {
   require keeps_verdicts(first, second), keeps_verdicts(second, third)
 
   claim keeps_verdicts(first, third)
-
-  prove every group: Group {
-    if is_intact(first, group) and is_intact(third, group) { is_intact(second, group) }
-  }
 }
 
 // **One majority.** Any offices that are a majority share a member with any others that are.
@@ -292,10 +288,6 @@ pub fn Cluster.is_majority(self, group: Group) -> Bool {
 
   var latest = group.leader, greenest = group.leader
   for member in group.members {
-    invariant group.members.has(latest)
-      and group.members.has(greenest)
-      and latest < @offices.size
-      and greenest < @offices.size
     invariant every done in group.members {
       _rest.has(done)
         or (done < @offices.size

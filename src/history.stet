@@ -360,8 +360,6 @@ fn History.append(edit self, entry: Entry) -> ignorable Bool {
   claim @has_added_places(old self) and @order == old @order + [entry]
   claim result == (entry.notice() is some(notice) and not (old @roll).notices.has(notice))
 
-  proof placing.one_more_place(@order, entry)
-  prove (@order + [entry])[..@green_count] == @green()
   @order.push(entry)
   notice = entry.notice() else return false
   @roll.add(notice)
@@ -508,12 +506,9 @@ fn History.place_waiting(edit self, members: Set<OfficeId>) {
   claim @places_in_turn(members, (old @order).size) and @has_placed_all(members)
 
   loop {
-    invariant @has_added_places(old self) and @places_in_turn(members, (old @order).size)
     decreases @colors.size - @order.size
 
-    spec before = self
     has_changed = @place_until_change(members)
-    proof placing.turns_add_up(before, self, members, (old @order).size)
     proof placing.has_room(self)
     if not has_changed { return }
   }
@@ -526,7 +521,6 @@ fn History.place_until_change(edit self, members: Set<OfficeId>) -> Bool {
 
   waiting = @waiting()
   for at, entry in waiting {
-    invariant @has_added_places(old self) and @places_in_turn(members, (old @order).size)
     invariant every later in at..waiting.size { not @order.has(waiting[later]) }
     invariant every done in 0..at {
       @order.has(waiting[done])
@@ -537,7 +531,6 @@ fn History.place_until_change(edit self, members: Set<OfficeId>) -> Bool {
     spec before = self
     prove is_next(@colors, members, @roll.founder_count, @order, entry)
     is_change = @append(entry)
-    proof placing.takes_its_turn(before, self, members, (old @order).size, entry)
     if is_change { return true }
     proof placing.allows_the_same(members, @roll.founder_count, before.order, entry)
   }
@@ -582,14 +575,12 @@ pub fn History.propose(
     }
 
     prove if start.gives_majority(members) { @gives_majority(members) } by {
-      prove placed.order[..start.order.size] == start.order
       placing.majority_lasts(members, @roll.founder_count, start.order, placed.order, @green_count)
       placing.keeps_the_rules(placed, self, members)
     }
 
     prove if (old self).has_placed_all(members) { @places_in_turn(members, start.order.size) } by {
       placing.takes_its_turn(start, placed, members, start.order.size, entry)
-      placing.turns_add_up(placed, self, members, start.order.size)
     }
   }
 

@@ -171,9 +171,7 @@ pub fn Links.connect(edit self, members: Set<OfficeId>, edit events: List<Event>
   ids = members.keys().sorted()
   number = @cluster.announce(ids)
   prove ids.all_distinct(id => id) and every id: OfficeId { ids.has(id) == members.has(id) }
-  spec groups = @cluster.groups
   for at, id in ids {
-    invariant identical(@cluster.groups, groups)
     invariant every other, office in @cluster.offices {
       if ids[..at].has(other) {
         office.group.number == number

@@ -91,11 +91,6 @@ fn Mail.post(edit self, sender: Office, message: Frozen<Message>) {
 
   if not sender.is_leader() { return @push(sender.group.leader, message) }
   for member in sender.group.members {
-    invariant every id: OfficeId {
-      is_done = writes_to(sender, id) and not _rest.has(id)
-      identical(@waiting(id), (old self).waiting(id) + if is_done { [message.value] } else { [] })
-    }
-
     if member != sender.id { @push(member, message) }
   }
 }

@@ -53,9 +53,6 @@ pub proof fn Network.orders_only_in_majority(self, id: OfficeId) {
   require id < @offices().size, @offices()[id].is_ordering()
   claim is_majority(@offices(), @offices()[id].group.members)
 
-  @links.groups_are_disjoint()
-  prove @links.cluster.world().is_sound_office(@offices()[id])
-  prove is_intact(@offices(), @offices()[id].group)
   verdict.ordering_group_is_majority(@links.cluster.world(), @offices()[id].group)
 }
 
@@ -213,7 +210,6 @@ pub fn Network.settle(edit self, edit events: List<Event>) {
 
   while not @links.mail.is_empty() {
     invariant @links.carries_on(old @links, old events, events)
-    invariant @links.has_groups_of(old @links)
     decreases highest_rank(@links.mail)
 
     spec highest = highest_rank(@links.mail)
@@ -223,8 +219,6 @@ pub fn Network.settle(edit self, edit events: List<Event>) {
     prove every id in 0..@offices().size {
       ids[id] == id and is_below(@links.mail.waiting(id), highest)
     }
-
-    prove is_all_below(@links.mail, highest)
   }
 
   proof settled.no_mail_is_settled(@links)

@@ -285,7 +285,6 @@ fn Office.propose(edit self, entry: Entry, edit out: Output) {
   }
 
   spec proposed = @history
-  prove proposing.has_taken_in(old @history, entry, @group.members, proposed)
   @send(:bulletin(bulletin), edit out)
   @finalize_stored(edit out)
   prove proposing.has_finalized(proposed, self)

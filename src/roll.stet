@@ -125,7 +125,6 @@ pub fn Roll.is_majority_from(self, members: Set<OfficeId>, start: Size) -> Bool 
 
   var roll = @as_of(start)
   for at in start..@notices.size {
-    invariant roll.founder_count == @founder_count and roll.notices == @notices[..at]
     invariant every count in start..at { is_majority(members, @founder_count, @notices[..count]) }
 
     if not roll.is_majority(members) { return false }

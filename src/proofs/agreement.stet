@@ -42,6 +42,8 @@ pub proof fn orders_meet(
   claim any member in a { b.has(member) }
 
   spec common = if our_start > their_start { our_start } else { their_start }
+
+  // Both orders pass through the longer green list.
   prove ours[..common] == theirs[..common]
   majorities_overlap(a, b, founder_count, ours[..common])
 }

@@ -89,8 +89,6 @@ pub proof fn Event.starts_soundly(self) {
 
   claim if @begins_era() {
     not @past.is_majority(@after.group.number) and start.era < @after.group.number
-  } by {
-    prove @past.is_sound_basis(@after.group.number)
   }
 }
 
@@ -106,15 +104,6 @@ pub proof fn Event.learns_soundly(self) {
   @starts_soundly()
   if offered(@before, @heard) is some(theirs) {
     agreement.histories_agree(@past, @before.history, theirs)
-    prove basis.green() == theirs.green() or basis.green() == @before.history.green()
-    lasting.finality_lasts(@past, @past, theirs.green(), theirs.era, basis.latest.era)
-    lasting.finality_lasts(
-      @past,
-      @past,
-      @before.history.green(),
-      @before.history.era,
-      basis.latest.era,
-    )
   }
 }
 
@@ -165,16 +154,7 @@ proof fn Event.keeps_order_sound(self) {
   claim @now().is_sound_order(@after.history.order, @after.history.era)
 
   @starts_soundly()
-  @moves_forward()
   @keeps_holdings_sound()
-  spec start = base(@before, @heard)
-  spec now = @now()
-  spec number = @after.group.number
-  spec order = @after.history.order
-
-  if not @begins_era() {
-    lasting.order_stays_sound(@past, now, start.order, order, start.era)
-  }
 }
 
 // A new majority's basis has every member's report.
@@ -256,7 +236,6 @@ proof fn Event.keeps_bases_sound(self) {
   claim @now().has_sound_bases()
 
   prove every number: Size { @now().is_sound_basis(number) } by {
-    prove @past.is_sound_basis(number)
     if @past.is_majority(number) {
       @keeps_basis_sound(number)
     } else if @begins_era() {

@@ -1,6 +1,5 @@
 // An exhibit's number depends only on the green entries that come before it.
 import ../history { Color, Entry, History, exhibits_in, is_numbered, precedes }
-import ./placing
 
 pub proof fn numbers_one_more(
   before: Map<Entry, Color>,
@@ -19,33 +18,17 @@ pub proof fn numbers_one_more(
 
   claim is_numbered(after, green[..at + 1])
   claim exhibits_in(green[..at + 1]) == exhibits_in(green[..at]) + Int(green[at].is_evidence())
-
-  prove green[..at + 1] == green[..at] + [green[at]]
-  prove every done in 0..=at {
-    green[..at + 1][..done] == green[..at][..done] and green[..at][..done] == green[..done]
-  }
-
-  placing.one_more_place(green[..at], green[at])
-}
-
-pub proof fn numbers_stay(before: Map<Entry, Color>, after: Map<Entry, Color>, green: [Entry]) {
-  require is_numbered(before, green), every entry in green { after.get(entry) == before.get(entry) }
-  claim is_numbered(after, green)
 }
 
 // Whatever is green in the shorter of two green lists has the same number in the longer.
 pub proof fn numbers_agree(shorter: History, longer: History) {
   require shorter.green().is_prefix_of(longer.green())
   claim every entry in shorter.green() { longer.colors.get(entry) == shorter.colors.get(entry) }
-
-  prove every at in 0..shorter.green_count { shorter.green()[..at] == longer.green()[..at] }
 }
 
 proof fn later_number_is_higher(green: [Entry], earlier: Size, later: Size) {
   require earlier < later <= green.size, green[earlier].is_evidence()
   claim exhibits_in(green[..earlier]) < exhibits_in(green[..later])
-
-  prove green[..later] == green[..earlier] + [green[earlier]] + green[earlier + 1..later]
 }
 
 pub proof fn numbers_follow_places(history: History, first: Entry, second: Entry) {
@@ -53,7 +36,6 @@ pub proof fn numbers_follow_places(history: History, first: Entry, second: Entry
   claim history.numbers_before(first, second)
 
   spec green = history.green()
-  prove precedes(green, first, second)
   prove every later in 0..green.size {
     every earlier in 0..later {
       if green[earlier].is_evidence() {

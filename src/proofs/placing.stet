@@ -52,10 +52,6 @@ proof fn majority_goes_on(
   claim keeps_majority(members, founder_count, order + [entry], start)
     == (keeps_majority(members, founder_count, order, start)
       and has_majority(members, founder_count, order + [entry]))
-
-  spec longer = order + [entry]
-  prove every count in 0..=order.size { longer[..count] == order[..count] }
-  prove longer[..longer.size] == longer
 }
 
 proof fn majority_goes_on_after(
@@ -69,10 +65,6 @@ proof fn majority_goes_on_after(
   claim is_majority_from(members, founder_count, notices + [notice], start)
     == (is_majority_from(members, founder_count, notices, start)
       and is_majority(members, founder_count, notices + [notice]))
-
-  spec longer = notices + [notice]
-  prove every count in 0..=notices.size { longer[..count] == notices[..count] }
-  prove longer[..longer.size] == longer
 }
 
 proof fn repeat_changes_nothing(
@@ -88,16 +80,10 @@ proof fn repeat_changes_nothing(
 
   spec longer = notices + [repeat]
   prove every id: OfficeId {
-    is_open(founder_count, longer, id) == is_open(founder_count, notices, id)
-  }
-
-  prove every id: OfficeId {
     is_open(founder_count, longer + [next], id) == is_open(founder_count, notices + [next], id)
   }
 
   prove open_offices(founder_count, longer).size() == open_offices(founder_count, notices).size()
-  prove open_offices(founder_count, longer + [next]).size()
-    == open_offices(founder_count, notices + [next]).size()
 }
 
 // Evidence, or a notice that repeats an earlier one, allows just what was allowed before it.
@@ -113,8 +99,6 @@ pub proof fn allows_the_same(
       == may_follow(members, founder_count, order, next)
   } by {
     one_more_place(order, entry)
-    one_more_place(order, next)
-    one_more_place(order + [entry], next)
     if entry.notice() is some(repeat) and next.notice() is some(notice) {
       repeat_changes_nothing(members, founder_count, notices_in(order), repeat, notice)
     }
@@ -132,16 +116,6 @@ pub proof fn takes_its_turn(
   require is_next(before.colors, members, before.roll.founder_count, before.order, entry)
   require after.has_added_places(before), after.order == before.order + [entry]
   claim after.places_in_turn(members, start)
-
-  prove every at in 0..=before.order.size { after.order[..at] == before.order[..at] }
-}
-
-pub proof fn turns_add_up(before: History, after: History, members: Set<OfficeId>, start: Size) {
-  require before.places_in_turn(members, start), after.has_added_places(before)
-  require after.places_in_turn(members, before.order.size)
-  claim after.places_in_turn(members, start)
-
-  prove every at in 0..=before.order.size { after.order[..at] == before.order[..at] }
 }
 
 pub proof fn majority_lasts(
@@ -161,16 +135,8 @@ pub proof fn majority_lasts(
 
   claim keeps_majority(members, founder_count, longer, start)
 
-  if order.size == longer.size {
-    prove order == longer
-  } else {
-    spec earlier = longer[..longer.size - 1]
-    spec last = longer[longer.size - 1]
-    prove every at in 0..earlier.size { earlier[..at] == longer[..at] }
-    majority_lasts(members, founder_count, order, earlier, start)
-    prove longer == earlier + [last] and earlier[..earlier.size] == earlier
-    one_more_place(earlier, last)
-    majority_goes_on(members, founder_count, earlier, last, start)
+  if order.size < longer.size {
+    majority_lasts(members, founder_count, order, longer[..longer.size - 1], start)
   }
 }
 
@@ -187,8 +153,6 @@ pub proof fn majority_narrows(
     shorter.is_prefix_of(order),
     start <= later
   claim keeps_majority(members, founder_count, shorter, later)
-
-  prove every count in 0..=shorter.size { shorter[..count] == order[..count] }
 }
 
 pub proof fn majorities_add_up(
@@ -202,8 +166,6 @@ pub proof fn majorities_add_up(
   require keeps_majority(members, founder_count, order, start), order.is_prefix_of(longer)
   require keeps_majority(members, founder_count, longer, later), later <= order.size
   claim keeps_majority(members, founder_count, longer, start)
-
-  prove every count in 0..=order.size { longer[..count] == order[..count] }
 }
 
 // Evidence may always be placed, so nothing that waited behind it goes ahead of it.
@@ -240,8 +202,6 @@ pub proof fn founders_are_majority(members: Set<OfficeId>, history: History) {
 
   pigeonhole(open_offices(count, []).keys(), id => id, members.keys())
   prove members.keys().count(id => is_open(count, [], id)) == members.size
-  prove is_majority(members, count, [])
-  prove notices_in(history.order[..0]) == []
 }
 
 pub proof fn newcomer_is_minority(members: Set<OfficeId>, history: History) {
@@ -252,9 +212,6 @@ pub proof fn newcomer_is_minority(members: Set<OfficeId>, history: History) {
   claim not history.gives_majority(members)
 
   prove members.keys().count(id => is_open(count, [], id)) == 0
-  prove not is_majority(members, count, [])
-  prove notices_in(history.order[..0]) == []
-  prove not has_majority(members, count, history.order[..0])
 }
 
 pub proof fn has_room(history: History) {

@@ -219,7 +219,6 @@ pub proof fn gives_numbers(world: World, sent: [Message]) {
   } by {
     prove world.is_sound_office(office)
     prove precedes(world.proposal(office.history.era), yellow, red)
-    prove precedes(office.history.order, yellow, red)
     numbering.numbers_follow_places(office.history, yellow, red)
   }
 }

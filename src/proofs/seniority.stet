@@ -69,15 +69,6 @@ pub proof fn gains_office(
   require every id: OfficeId { identical(mail.waiting(id), past_mail.waiting(id)) }
   claim holds(now, mail) and numbers_in_order(now)
 
-  prove every first: Entry {
-    every second: Entry {
-      if is_senior(now, first, second) { is_ahead_everywhere(now, mail, first, second) }
-    }
-  } by {
-    prove is_senior(past, first, second)
-    prove is_ahead_at(office, mail.waiting(office.id), first, second)
-  }
-
   gives_numbers(now, mail)
 }
 
@@ -174,7 +165,6 @@ proof fn stays_ahead_at(past: Links, turn: Turn, id: OfficeId, first: Entry, sec
   spec before = turn.before()
   was_ahead(past, turn, first, second)
   prove is_ahead_at(before, past.mail.waiting(turn.id), first, second) and is_caught_up(before)
-  prove is_ahead_at(turn.past[id], past.mail.waiting(id), first, second)
   if turn.heard is some(message) {
     prove identical(past.mail.waiting(turn.id)[0], message)
     next_comes_in_order(past, turn.id, first, second)

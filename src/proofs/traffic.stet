@@ -141,11 +141,9 @@ pub proof fn gains_office(past: Links, cluster: Cluster, mail: Mail) {
 
   spec id = past.cluster.offices.size
   spec office = cluster.offices[id]
-  prove mail.waiting(id).is_empty() and office.id == id
   prove identical(cluster.offices, past.cluster.offices + [office])
   prove every other in past.cluster.offices { other.group.number < office.group.number }
   prove is_genuine(cluster, mail)
-  prove is_current(cluster.offices, mail)
   delivery.gains_office(past.cluster.offices, past.mail, office, mail)
   seniority.gains_office(past.cluster.offices, past.mail, office, cluster.offices, mail)
 }

@@ -8,7 +8,6 @@ import ../office { Message, Office }
 import ./agreement
 import ./event { Event, ordering_is_majority }
 import ./lasting
-import ./placing
 import ./precedence
 import ./step { offered }
 import ./world { Basis, World }
@@ -170,10 +169,6 @@ pub proof fn ordering_group_is_majority(world: World, group: Group) {
 
   greenest = most_known(world.offices, group.members.keys()).1
   spec basis = basis_of(world.offices, group.leader, greenest)
-  placing.majority_narrows(
-    group.members, world.founder_count, leader.history.order, leader.history.green_count,
-    leader.history.order, basis.green_count,
-  )
   basis_decides(world, group.members, basis)
 }
 
@@ -213,10 +208,6 @@ pub proof fn lasts(event: Event) {
 pub proof fn lasts_while_idle(past: World, now: World) {
   require holds(past), lasting.has_only_grown(past, now), now.is_well_formed()
   claim holds(now)
-
-  prove every id, office in now.offices { only_follows(now, office) } by {
-    if id < past.offices.size { prove only_follows(past, office) }
-  }
 }
 
 // A leader that has every report, and isn't ordering, knows all that its members do.
@@ -254,8 +245,6 @@ proof fn offer_is_known(event: Event, sent: [Message], group: Group) {
       and not theirs.is_ahead_of(event.past.offices[message.from].history)
       and theirs.green_count <= event.past.offices[message.from].history.green_count
   }
-
-  prove event.past.is_sound_office(event.before)
 
   if event.heard is some(message) {
     prove event.past.is_sound_message(message) and precedence.is_true_report(event.past, message)
@@ -333,30 +322,11 @@ pub proof fn event_keeps_verdicts(event: Event, sent: [Message]) {
       exchange_adds_nothing(event, sent, group)
     } else {
       ordering_group_is_majority(now, group)
-      if past.is_majority(group.number) {
-        ordering_group_is_majority(past, group)
-      } else {
-        prove past.is_sound_office(past.offices[group.leader])
-        era_begins_in_majority(event, sent, group)
-      }
+      if not past.is_majority(group.number) { era_begins_in_majority(event, sent, group) }
     }
   }
 }
 
 pub proof fn newcomer_keeps_verdicts(before: [Office], office: Office) {
   claim keeps_verdicts(before, before + [office])
-
-  spec after = before + [office]
-  prove every group: Group {
-    if is_intact(before, group) {
-      is_majority(after, group.members) == is_majority(before, group.members)
-    }
-  } by {
-    prove every latest: OfficeId {
-      every greenest: OfficeId {
-        know_most(after, group.members, latest, greenest)
-          == know_most(before, group.members, latest, greenest)
-      }
-    }
-  }
 }
