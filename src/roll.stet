@@ -123,6 +123,7 @@ fn Roll.is_majority(self, members: Set<OfficeId>) -> Bool {
 pub fn Roll.is_majority_from(self, members: Set<OfficeId>, start: Size) -> Bool {
   claim result == is_majority_from(members, @founder_count, @notices, start)
 
+  if start == @notices.size { return @is_majority(members) }
   var roll = @as_of(start)
   for at in start..@notices.size {
     invariant every count in start..at { is_majority(members, @founder_count, @notices[..count]) }
