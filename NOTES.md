@@ -18,13 +18,13 @@ None.
 7. Every change of color is printed, once, and no other is.
 8. An entry turns yellow only when a majority is interrupted while ordering it, or when another
    office says that it's yellow. A minority's own entries stay red.
-9. Every entry is one that some office registered, and has the title or the notice that it was given.
+9. Every entry is one that some office registered, and has the title or notice that it was given.
 10. An office's entries are placed in the order that it registered them.
 11. No two offices' names are printed as the same text.
 12. However openings and closings are interrupted, two separated groups are never both majorities.
 13. A majority stays one until its connections change. So it gives no place to a notice after which
-    it would have half of the open offices or fewer. Such a notice keeps its color, reaches the other
-    members and waits. It's the only exception to rules 4, 6 and 10.
+    it would have half of the open offices or fewer. Such a notice keeps its color, reaches the
+    other members and waits. It's the only exception to rules 4, 6 and 10.
 
 ## Other rules
 - The open offices are those on the `offices` line or opened by a notice, less those closed by one.

@@ -14,11 +14,13 @@ has its number. The program prints every change of color at every office.
 |-|-|
 | `offices NAME...` | Names the offices, which start connected. This comes first. |
 | `register OFFICE TITLE` | Registers an entry there. |
+| `open NAME at OFFICE` | Makes a new office in that one's group, which registers a notice of it. |
+| `close NAME at OFFICE` | Registers a notice there that NAME closes. No connection changes. |
 | `split OFFICE...` | Makes these offices a group, cut off from the rest. |
 | `join [OFFICE...]` | Reconnects these offices' groups, or all of them. |
 | `step [OFFICE...]` | Lets these offices, or all, read the messages that are waiting for them. |
 | `settle` | Steps until no message is left. |
-| `show` | Prints each office's green, yellow and red entries. |
+| `show` | Prints each office's entries, and the open offices if it has a green notice. |
 
 Blank lines and lines that begin with `#` are skipped. A comment needs a line of its own, so an
 office's name can't begin with `#`. `room#4` is a good name, and a `#` in a title is part of it.
@@ -55,52 +57,119 @@ which was registered first:
 It exits with 1 at a mistake in the script, and with 2 for a wrong option or an unreadable file. If
 it can't write its output, it exits with 101, or with 141 for a closed pipe.
 
+## Opening and closing hearings
+A majority is more than half of the *open* offices: those on the `offices` line or opened by a
+notice, less those closed by one. A notice is an entry that gets a place but no exhibit number.
+Closing is for good. An office that isn't open still registers entries, and works like any other
+member of its group. This is examples/visit.txt:
+
+    > offices hq
+    > open east at hq
+      majority: hq east
+      hq       new -> red     notice hq/1: open east
+    > register east Letter
+      east     new -> red     east/1 Letter
+    > settle
+      hq       new -> red     east/1 Letter
+      east     new -> red     notice hq/1: open east
+      hq       red -> green   notice hq/1: open east
+      hq       red -> green   exhibit 1: east/1 Letter
+      east     red -> green   notice hq/1: open east
+      east     red -> green   exhibit 1: east/1 Letter
+    > close east at east
+      east     new -> red     notice east/2: close east
+    > settle
+      hq       new -> red     notice east/2: close east
+      hq       red -> green   notice east/2: close east
+      east     red -> green   notice east/2: close east
+    > split east
+      majority: hq | minority: east
+    > register hq Map
+      hq       new -> red     hq/2 Map
+      hq       red -> green   exhibit 2: hq/2 Map
+    > show
+      majority: hq | minority: east
+      hq:
+        green   notice hq/1: open east
+        green   exhibit 1: east/1 Letter
+        green   notice east/2: close east
+        green   exhibit 2: hq/2 Map
+        open: hq
+      east:
+        green   notice hq/1: open east
+        green   exhibit 1: east/1 Letter
+        green   notice east/2: close east
+        open: hq
+
+Let a closing turn green before the hearing leaves. A group goes by its members' green notices, and
+has to stay a majority after each further notice in the latest order that any of them holds.
+
+A majority doesn't place a notice after which it would have half of the open offices or fewer, so
+the last open office can't close. That notice keeps its color and waits while later entries go
+ahead, until another notice or a new group allows it.
+
 ## How it works
 When connections change, each member of a new group sends its history to the group's leader, which
 sends back the merged one. A majority then proposes an order, and a place is final once every member
-has stored it. Any two majorities share an office, so the next one always hears of that place.
+has stored it. Each majority has more than half of the open offices at every place from its green
+entries to the end of its order. So it shares an office with the one before it, and hears of that
+place.
 
-src/office.stet has the rules that an office follows, and src/history.stet has its lists.
+src/office.stet has the rules that an office follows, src/history.stet has its lists, and
+src/roll.stet counts the open offices.
 src/cluster.stet states what holds of all the offices together, on any network. src/links.stet and
 src/network.stet are the simulated network, and state what it adds. src/proofs/ says why it all
-holds: start at run.stet for the cluster, and at traffic.stet for the links.
+holds: start at run.stet for the cluster, at agreement.stet for why majorities overlap, and at
+traffic.stet for the links.
 
 Offices exchange whole histories, so a change of connections takes longer as the inquiry grows:
 about 20 ms at 100,000 entries and five offices. `--random` changes them after every entry or two,
 so its time grows with the square of `--entries`: about 5 s for 12,000. Each office keeps a list of
-its group's members, so memory grows with the square of the offices: about 1 GB for 4,000. Offices
-don't crash, and nothing is saved.
+its group's members, so memory grows with the square of the offices: about 1 GB for 4,000. An
+`open` costs what a `join` does. Offices don't crash, and nothing is saved.
 
 ## What's proved
 **On any network.** These hold for any number of offices, even if messages are lost, repeated or
 reordered, and even if offices hear of a change of connections late or never. The network has to
 give each new group a higher number and make up no messages, and the simulated one is proved to do
 both.
-- Every office's green list is a prefix of the longest one.
-- An office accepts every entry that's registered with it. It never renumbers an exhibit, gives an
-  entry two numbers, forgets an entry or turns a color back.
-- Every entry at any office was registered by the office that it names, with that count and title.
-- An office whose group is a minority gains only exhibits that some office already had. While an
-  entry is red wherever it's known, as a minority's own entries are, it stays red in a minority.
+- Every office's green list, of exhibits and notices, is a prefix of the longest one. Its exhibits
+  run 1, 2, 3 in that order, with no gap, and its notices have no number.
+- An office accepts every entry that's registered with it, whether or not it's open. It never
+  renumbers an exhibit, gives an entry two numbers, forgets an entry or turns a color back.
+- Every entry at any office was registered by the office that it names, with that count and that
+  title or notice.
+- Any offices that are a majority, by what they know between them, share a member with any others
+  that are. While all of a group's members are in it, it stays a majority or stays a minority.
+- An office orders entries only if its group is a majority by that office's green notices and its
+  order. Any other office gains only green entries that some office already had. While an entry is
+  red wherever it's known, as a minority's own entries are, it stays red in a minority.
 - An office that leaves a majority turns yellow the red entries that it had in that majority's
   order. Otherwise it turns an entry yellow, or reports that it has, only on another office's word.
   Every yellow entry goes back to such an interruption.
-- A new majority's order has every entry that its members reported. An entry that was yellow at any
-  member when it joined gets a lower number from that majority than one that was red or unknown at
-  all of them. If that majority is interrupted before it numbers them, the next goes by the colors
-  that its own members bring. Both may be yellow by then, and then either can come first.
+- A new majority's order has every entry that its members reported, except a notice that has to
+  wait. Evidence that was yellow at any member when it joined gets an earlier place from that
+  majority, and so a lower number, than an entry that was red or unknown at all of them. If that
+  majority is interrupted before it numbers them, the next goes by the colors that its own members
+  bring. Both may be yellow by then, and then either can come first.
 
 **On the simulated network,** where a group's messages arrive in order and only a change of
 connections loses any. These hold for any number of offices and any commands.
+- Two separated groups are never both majorities, and no command changes whether a group is one
+  without making it a new group. An office orders entries only in a group that's a majority. That
+  the line of groups prints this answer is only tested.
 - `settle` ends. The members of each group then agree on every entry's color and number, so a
   minority has learned all its members' exhibits. In a majority, every entry that any member knows
-  of is green at all of them.
-- Each office's entries are numbered in the order that it registered them, and none is passed over.
+  of is green at all of them, even a closed office's. The only exception is a notice after which the
+  group would have half of the open offices or fewer.
+- Each office's evidence is numbered in the order that it was registered, and none is passed over by
+  that office's later evidence or notices.
 - The changes that a command reports lead from each entry's old color at each office to its new one,
   with the right number. Each begins where the last ended and goes to a later color, so none is
   repeated or undone. Each change becomes one line, whose wording is only tested.
-- `split` and `join` put the offices that they name in the groups that the table above says. Groups
-  that have none of those offices keep their members, and no other command changes a group.
+- `open` and `close` register just their notice, at the office after `at`.
+- `split`, `join` and `open` put the offices that they name in the groups that the table above says.
+  Groups that have none of those offices keep their members, and no other command changes a group.
 - No message is kept for a group that its reader has left.
 
 Those proofs begin at a parsed command, and end at the changes that are handed over to be worded.
@@ -111,8 +180,9 @@ Those proofs begin at a parsed command, and end at the changes that are handed o
   line shows the right office's name is only tested.
 - A word that begins with `#` is never taken for an office, or for any part of a command except a
   title.
-- The offices are just the names on the first `offices` line, in order. Those names are refused only
-  if there are none, or if one is repeated, begins with `#` or has a control character.
+- The first offices are just the names on the first `offices` line, in order. Those names are
+  refused only if there are none, or if one is repeated, begins with `#` or has a control character.
+  The new name in `open` is refused just if it's taken, begins with `#` or has a control character.
 - A line is refused if it isn't UTF-8, or if more than white space follows a carriage return in it.
   Any other line gets as far as being cut into words.
 
@@ -120,11 +190,16 @@ No proof says anything of a run that panics or runs out of memory.
 
 ## What's only tested
 - Wording the changes and printing the lines, and what `show` prints. A test reads random
-  transcripts back, and checks that the printed changes add up to `show`'s lists after each command.
+  transcripts back, and checks that the printed changes add up to `show`'s lists after each command,
+  and that its `open:` lines follow from the green notices.
+- That a notice comes before its office's later entries, and a yellow notice before red entries,
+  unless it has had to wait. What's proved is the step that a leader takes: each place goes to the
+  first of its waiting entries that may have it.
 - That the lines show just the colors that an entry passed through within one command, as when a
   `settle` takes it from new through yellow to green.
-- The rest of reading scripts and options: cutting the input into lines and words, which office and
-  title a `register` line names, which mistake is reported, and that the script stops there.
+- The rest of reading scripts and options: cutting the input into lines and words, which offices and
+  title a `register`, `open` or `close` line names, which mistake is reported, and that the script
+  stops there.
 - Which messages a `step` delivers, that a group's first member leads, and that a `split` or a
   `join` doesn't interrupt a group whose members it leaves alone.
 - The script that `--random` makes up.

@@ -169,6 +169,8 @@ pub fn Links.connect(edit self, members: Set<OfficeId>, edit events: List<Event>
   claim has_connected(old self, self, members)
 
   ids = members.keys().sorted()
+
+  // allow(slow-guard): making the group goes through its members anyway
   number = @cluster.announce(ids)
   prove ids.all_distinct(id => id) and every id: OfficeId { ids.has(id) == members.has(id) }
   for at, id in ids {

@@ -10,6 +10,10 @@ grep -qxF '    yellow  north/2 Radio log' out
 grep -qxF '  a  yellow -> green   exhibit 1: a/1 Letter' out
 grep -qxF '  a  yellow -> green   exhibit 2: b/1 Map' out
 
+"$PROGRAM" "$(dirname "$0")/../examples/visit.txt" > out
+grep -qxF '  majority: hq | minority: east' out
+grep -qxF '  hq       red -> green   exhibit 2: hq/2 Map' out
+
 code=0
 printf 'offices hq\nsplit north\n' | "$PROGRAM" > out 2> err || code=$?
 [ "$code" = 1 ]
