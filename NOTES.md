@@ -1,7 +1,13 @@
 # Notes
 
 ## Open questions about the spec
-None.
+Urgent entries are meant to go ahead of the ordinary entries and notices that are waiting. In two
+cases that would break a rule below, and the rule is kept.
+- Should a red urgent entry pass a yellow one that's waiting for a place? SPEC.md and rule 4 put
+  yellow before red, so it doesn't. Urgency counts only among entries of one color.
+- Should an urgent entry pass its own office's earlier entries? Rule 10 forbids that, so it takes
+  those that are still waiting to the front with it. They then go ahead of other offices' ordinary
+  entries, and of urgent ones that were heard of after it.
 
 ## Rules that must always hold
 1. Two offices never disagree about an exhibit or a green notice: every green list is a prefix of
@@ -25,6 +31,9 @@ None.
 13. A majority stays one until its connections change. So it gives no place to a notice after which
     it would have half of the open offices or fewer. Such a notice keeps its color, reaches the
     other members and waits. It's the only exception to rules 4, 6 and 10.
+14. An entry is urgent at every office that knows of it, or at none.
+15. Urgency never moves an entry that already has a place.
+16. Urgency changes nothing in the transcript of a script that has no urgent entry.
 
 ## Other rules
 - The open offices are those on the `offices` line or opened by a notice, less those closed by one.
@@ -45,8 +54,8 @@ None.
 - Every yellow entry that a member of the new majority knows of survives. Those that the latest
   majority was ordering keep their places, since they may be green somewhere. Those left over from
   earlier majorities come next, and then the red ones.
-- Yellow entries whose proposed order was overruled, even by a majority that ordered nothing, go by
-  when the next leader heard of them. examples/overruled.txt shows this.
+- Yellow entries whose proposed order was overruled, even by a majority that ordered nothing, have no
+  place, and wait for one again. examples/overruled.txt shows this.
 - A color is one office's view, so an entry can be green at one office and yellow at another.
 - An office that first hears of an entry as yellow or green skips the earlier colors.
 - A majority that changes before its leader has read every member's history has ordered nothing, so
@@ -56,7 +65,11 @@ None.
 - A group's leader is its member that comes first in the list of offices. `open` adds to its end.
 - `open` changes its group's connections, so it interrupts a majority as `join` does.
 - Members of a minority pass their red and yellow entries to each other too.
-- Waiting entries of one color are placed in the order that the leader heard of them.
+- Of the waiting entries of one color, the urgent ones are placed first, each just behind its own
+  office's earlier ones. Otherwise they all go in the order that the leader heard of them. `show`
+  lists them in the same way, by when that office heard of them.
+- A notice that has to wait doesn't hold back its office's urgent entry. Once that has a place, the
+  notice waits like any other.
 - A member that's left out of every `step` holds up its group, until it's stepped or split off.
 - A `split` or a `join` that leaves a group's members as they were doesn't interrupt it.
 - An entry is named by its office and a count, as in `north/2`. Two with one title are two entries.
