@@ -8,8 +8,9 @@ import ./roll { Notice, Roll, is_majority }
 // An office's position in the list of all offices.
 pub type OfficeId = Size
 
-// An entry is a piece of evidence with its title, or a notice that an office opens or closes.
-pub type Content = evidence(Text) | notice(Notice)
+// An entry is a piece of ordinary or urgent evidence with its title, or a notice that an office
+// opens or closes.
+pub type Content = evidence(Text) | urgent(Text) | notice(Notice)
 
 // Each office counts its own entries from 1, so it needs nobody's help to make one that's unique.
 pub data Entry { origin: OfficeId, serial: Int, content: Content }
@@ -18,7 +19,9 @@ pub fn Entry.notice(self) -> Notice? {
   if @content is :notice(notice) { notice } else { none }
 }
 
-pub fn Entry.is_evidence(self) -> Bool { @content is :evidence(_) }
+pub fn Entry.is_evidence(self) -> Bool { @content is :evidence(_) | :urgent(_) }
+
+pub fn Entry.is_urgent(self) -> Bool { @content is :urgent(_) }
 
 // A green entry has its exhibit number, unless it's a notice.
 pub type Color = red | yellow | green(Int?)

@@ -4,7 +4,7 @@ fn notice(content: Notice) -> Entry { Entry { origin: 0, serial: 1, content: :no
 
 fn Entry.title(self) -> Text {
   match @content {
-    :evidence(title) => title
+    :evidence(title) | :urgent(title) => title
     :notice(content) => "{content}"
   }
 }

@@ -727,3 +727,74 @@ test "an opening interrupts its group, and waits while the new office is away" w
       Köln     red -> green   notice a/2: open Köln
     """)
 }
+
+test "an urgent entry is marked in every color, and a title marks nothing" with scenarios {
+  expect_transcript("""
+    > offices hq north
+    > urgent hq Confession #2
+      hq        new -> red     urgent hq/1 Confession #2
+    > register hq urgent letter
+      hq        new -> red     hq/2 urgent letter
+    > split north
+      minority: hq | minority: north
+      hq        red -> yellow  urgent hq/1 Confession #2
+      hq        red -> yellow  hq/2 urgent letter
+    > show
+      minority: hq | minority: north
+      hq:
+        yellow  urgent hq/1 Confession #2
+        yellow  hq/2 urgent letter
+      north: no entries
+    > join
+      majority: hq north
+    > settle
+      north     new -> yellow  urgent hq/1 Confession #2
+      north     new -> yellow  hq/2 urgent letter
+      hq     yellow -> green   exhibit 1: urgent hq/1 Confession #2
+      hq     yellow -> green   exhibit 2: hq/2 urgent letter
+      north  yellow -> green   exhibit 1: urgent hq/1 Confession #2
+      north  yellow -> green   exhibit 2: hq/2 urgent letter
+    """)
+}
+
+test "in a majority that's ordering, an urgent entry takes the next place" with scenarios {
+  expect_transcript("""
+    > offices hq north
+    > register hq Receipt
+      hq        new -> red     hq/1 Receipt
+    > urgent north Confession
+      north     new -> red     urgent north/1 Confession
+    > step hq
+      hq        new -> red     urgent north/1 Confession
+    > show
+      majority: hq north
+      hq:
+        red     hq/1 Receipt
+        red     urgent north/1 Confession
+      north:
+        red     urgent north/1 Confession
+    > settle
+      north     new -> red     hq/1 Receipt
+      hq        red -> green   exhibit 1: hq/1 Receipt
+      hq        red -> green   exhibit 2: urgent north/1 Confession
+      north     red -> green   exhibit 1: hq/1 Receipt
+      north     red -> green   exhibit 2: urgent north/1 Confession
+    """)
+}
+
+test "an urgent entry needs a title" with scenarios {
+  printed = """
+    > offices hq
+    > urgent hq Knife
+      hq     new -> red     urgent hq/1 Knife
+      hq     red -> green   exhibit 1: urgent hq/1 Knife
+
+    """
+  input = "offices hq\nurgent hq Knife\nurgent hq\nshow\n"
+  expect_mistake(input, 3, "expected: urgent OFFICE TITLE", printed: printed)
+}
+
+test "an unknown command is refused with a list of the commands" with scenarios {
+  message = "expected register, urgent, open, close, split, join, step, settle or show"
+  expect_mistake("offices hq\nrush hq Knife\n", 2, message, printed: "> offices hq\n")
+}

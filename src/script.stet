@@ -5,6 +5,7 @@ import ./history { OfficeId }
 
 pub type Command =
   | register(OfficeId, Text)
+  | urgent(OfficeId, Text)
   | open(Text, at: OfficeId)
   | close(OfficeId, at: OfficeId)
   | split(List<OfficeId>)
@@ -109,7 +110,7 @@ fn Roster.ids(self, names: [Text]) -> List<OfficeId> {
 pub fn Roster.parse_command(self, words: [Text]) -> Command {
   // What looks like a comment is never read as part of a command, except in a title.
   claim if succeeds {
-    before_title = if result is :register(_, _) { words[..2] } else { words }
+    before_title = if result is :register(_, _) | :urgent(_, _) { words[..2] } else { words }
     every word in before_title { not word.starts_with("#") }
   }
 
@@ -123,6 +124,8 @@ pub fn Roster.parse_command(self, words: [Text]) -> Command {
   match words {
     ["register", name, _, ..] => :register(@id(name), words[2..].join(" "))
     ["register", ..] => fail Mistake { message: "expected: register OFFICE TITLE" }
+    ["urgent", name, _, ..] => :urgent(@id(name), words[2..].join(" "))
+    ["urgent", ..] => fail Mistake { message: "expected: urgent OFFICE TITLE" }
     ["open", name, "at", office] => {
       check_new_name(@names, name)
       :open(name, @id(office))
@@ -139,7 +142,7 @@ pub fn Roster.parse_command(self, words: [Text]) -> Command {
     ["settle" | "show", ..] => fail Mistake { message: "nothing may follow {words[0]}" }
     ["offices", ..] => fail Mistake { message: "the offices have been named already" }
     else => fail Mistake {
-      message: "expected register, open, close, split, join, step, settle or show",
+      message: "expected register, urgent, open, close, split, join, step, settle or show",
     }
   }
 }

@@ -11,6 +11,7 @@ fn mistake(line: Str) -> Text {
 
 test command {
   "register north  Letter\t#4 " => :register(1, "Letter #4")
+  "urgent south Knife  #2"      => :urgent(2, "Knife #2")
   "open at at south"            => :open("at", 2)
   "close north at hq"           => :close(1, 0)
   "split south hq"              => :split([2, 0])
@@ -25,6 +26,9 @@ test command {
 test mistake {
   "register hq"           => "expected: register OFFICE TITLE"
   "register east Map"     => "there's no office named east"
+  "urgent"                => "expected: urgent OFFICE TITLE"
+  "urgent east"           => "expected: urgent OFFICE TITLE"
+  "urgent east Knife"     => "there's no office named east"
   "open east"             => "expected: open NAME at OFFICE"
   "open #east in hq"      => "expected: open NAME at OFFICE"
   "open east at hq # new" => "expected: open NAME at OFFICE"
@@ -42,7 +46,7 @@ test mistake {
   "split hq # alone"      => "there's no office named #"
   "settle hq"             => "nothing may follow settle"
   "offices east"          => "the offices have been named already"
-  "dance"                 => "expected register, open, close, split, join, step, settle or show"
+  "dance"                 => "expected register, urgent, open, close, split, join, step, settle or show"
 }
 
 fn roster_mistake(line: Str) -> Text {

@@ -36,7 +36,7 @@ pub fn Simulator.run(edit self, words: [Text]) -> List<Text> {
   match command {
     :split(_) | :join(_) | :open(_, _) => [@describe_groups()] + changes
     :show => @lists()
-    :register(_, _) | :close(_, _) | :step(_) | :settle => changes
+    :register(_, _) | :urgent(_, _) | :close(_, _) | :step(_) | :settle => changes
   }
 }
 
@@ -44,6 +44,7 @@ pub fn Simulator.run(edit self, words: [Text]) -> List<Text> {
 spec fn registered(command: Command, id: OfficeId, office_count: Size) -> [Content] {
   match command {
     :register(at, title) if at == id => [:evidence(title)]
+    :urgent(at, title) if at == id => [:urgent(title)]
     :open(_, at) if at == id => [:notice(:open(office_count))]
     :close(closing, at) if at == id => [:notice(:close(closing))]
     else => []
@@ -78,6 +79,7 @@ fn Simulator.carry_out(edit self, command: Command) -> List<Event> {
   var events = List<Event>()
   match command {
     :register(id, title) => @network.register(id, :evidence(title), edit events)
+    :urgent(id, title) => @network.register(id, :urgent(title), edit events)
     :open(name, at) => {
       @roster.add(name)
       @name_width = max(@name_width, name.char_count())
@@ -102,10 +104,12 @@ table color_name(color: Color?) -> Str {
 }
 
 fn Simulator.describe_entry(self, entry: Entry, color: Color) -> Text {
-  label = "{@roster.name(entry.origin)}/{entry.serial}"
+  mark = if entry.is_urgent() { "urgent " } else { "" }
+  label = "{mark}{@roster.name(entry.origin)}/{entry.serial}"
   match entry.content {
-    :evidence(title) if color is :green(some(number)) => "exhibit {number}: {label} {title}"
-    :evidence(title) => "{label} {title}"
+    :evidence(title) | :urgent(title) if color is :green(some(number)) =>
+      "exhibit {number}: {label} {title}"
+    :evidence(title) | :urgent(title) => "{label} {title}"
     :notice(:open(id)) => "notice {label}: open {@roster.name(id)}"
     :notice(:close(id)) => "notice {label}: close {@roster.name(id)}"
   }
