@@ -4,6 +4,7 @@ import ./proofs/numbering
 import ./proofs/placing
 import ./proofs/sequence
 import ./roll { Notice, Roll, is_majority }
+import ./urgency { urgent_first }
 
 // An office's position in the list of all offices.
 pub type OfficeId = Size
@@ -490,7 +491,7 @@ pub fn History.waiting(self) -> List<Entry> {
     }
   }
 
-  @unplaced(:yellow) + @unplaced(:red)
+  urgent_first(@unplaced(:yellow)) + urgent_first(@unplaced(:red))
 }
 
 // A majority gives no place to a notice after which it would have half of the open offices or

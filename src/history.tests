@@ -146,3 +146,34 @@ test "of the notices that were waiting, the first that may be placed always goes
   // Closing an office that never opened changes no count, but it makes the opening harmless.
   expect order_of_two([notice(:open(3)), notice(:close(3))], each(0..=2)) == "close(3) open(3)"
 }
+
+fn urgent(title: Str, origin: OfficeId) -> Entry {
+  Entry { origin, serial: 2, content: :urgent(title) }
+}
+
+test "a red urgent entry stays behind yellow ones, whether or not they have a place" {
+  var hearing = left_with(each(1, 3), red: "r"), changes = List<Change>()
+  hearing.learn(urgent("u", 1), edit changes)
+  expect proposal([hearing, left_with(2, yellow: "y")]) == "y u r"
+}
+
+test "a yellow urgent entry goes ahead of other yellow ones only if their places were overruled" {
+  var history = left_with(1, yellow: "y"), changes = List<Change>()
+  history.place(urgent("u", 1), edit changes)
+  history.interrupt(edit changes)
+  expect proposal([history]) == "y u"
+  expect proposal([history, left_with(2, yellow: "p")]) == "p u y"
+}
+
+test "an urgent entry follows its office's earlier notice, unless that has to wait" {
+  map = Entry { ..entry("map"), origin: 1 }
+  expect order_of_two([map, notice(:close(2)), urgent("u", 0)], 3) == "close(2) u map"
+  expect order_of_two([map, notice(:close(1)), urgent("u", 0), urgent("v", 2)], 4) == "u v map"
+}
+
+test "a notice that an urgent entry has passed waits like any other" {
+  map = Entry { ..entry("map"), origin: 1 }
+  allowing = Entry { ..notice(:close(2)), origin: 2 }
+  entries = [map, notice(:close(1)), urgent("u", 0), allowing, urgent("v", 2)]
+  expect order_of_two(entries, 5) == "u close(2) v map close(1)"
+}

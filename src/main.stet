@@ -10,7 +10,7 @@ import ./simulator { Simulator }
 //
 //   offices NAME...        name the offices, which start connected (the first line)
 //   register OFFICE TITLE  register an entry at an office
-//   urgent OFFICE TITLE    register an entry, and mark it urgent
+//   urgent OFFICE TITLE    register an entry that goes ahead of others that are waiting
 //   open NAME at OFFICE    add an office to this one's group, and register a notice of it
 //   close NAME at OFFICE   register a notice that an office closes
 //   split OFFICE...        make these offices a group, cut off from the rest

@@ -798,3 +798,181 @@ test "an unknown command is refused with a list of the commands" with scenarios 
   message = "expected register, urgent, open, close, split, join, step, settle or show"
   expect_mistake("offices hq\nrush hq Knife\n", 2, message, printed: "> offices hq\n")
 }
+
+test "an urgent entry goes ahead of the ordinary ones that were waiting" with scenarios {
+  expect_transcript("""
+    > offices hq north
+    > split north
+      minority: hq | minority: north
+    > register hq Routine letter
+      hq        new -> red     hq/1 Routine letter
+    > register hq Receipt
+      hq        new -> red     hq/2 Receipt
+    > urgent north Signed confession
+      north     new -> red     urgent north/1 Signed confession
+    > join
+      majority: hq north
+    > settle
+      hq        new -> red     urgent north/1 Signed confession
+      north     new -> red     hq/1 Routine letter
+      north     new -> red     hq/2 Receipt
+      hq        red -> green   exhibit 1: urgent north/1 Signed confession
+      hq        red -> green   exhibit 2: hq/1 Routine letter
+      hq        red -> green   exhibit 3: hq/2 Receipt
+      north     red -> green   exhibit 1: urgent north/1 Signed confession
+      north     red -> green   exhibit 2: hq/1 Routine letter
+      north     red -> green   exhibit 3: hq/2 Receipt
+    """)
+}
+
+test "urgent entries go in the order that the leader heard of them" with scenarios {
+  expect_transcript("""
+    > offices hq north south
+    > split north
+      majority: hq south | minority: north
+    > split south
+      minority: hq | minority: north | minority: south
+    > register hq Receipt
+      hq        new -> red     hq/1 Receipt
+    > urgent south Knife
+      south     new -> red     urgent south/1 Knife
+    > urgent north Confession
+      north     new -> red     urgent north/1 Confession
+    > urgent north Photograph
+      north     new -> red     urgent north/2 Photograph
+    > register north Timetable
+      north     new -> red     north/3 Timetable
+    > join
+      majority: hq north south
+    > settle
+      hq        new -> red     urgent north/1 Confession
+      hq        new -> red     urgent north/2 Photograph
+      hq        new -> red     north/3 Timetable
+      hq        new -> red     urgent south/1 Knife
+      north     new -> red     hq/1 Receipt
+      north     new -> red     urgent south/1 Knife
+      south     new -> red     hq/1 Receipt
+      south     new -> red     urgent north/1 Confession
+      south     new -> red     urgent north/2 Photograph
+      south     new -> red     north/3 Timetable
+      hq        red -> green   exhibit 1: urgent north/1 Confession
+      hq        red -> green   exhibit 2: urgent north/2 Photograph
+      hq        red -> green   exhibit 3: urgent south/1 Knife
+      hq        red -> green   exhibit 4: hq/1 Receipt
+      hq        red -> green   exhibit 5: north/3 Timetable
+      north     red -> green   exhibit 1: urgent north/1 Confession
+      north     red -> green   exhibit 2: urgent north/2 Photograph
+      north     red -> green   exhibit 3: urgent south/1 Knife
+      north     red -> green   exhibit 4: hq/1 Receipt
+      north     red -> green   exhibit 5: north/3 Timetable
+      south     red -> green   exhibit 1: urgent north/1 Confession
+      south     red -> green   exhibit 2: urgent north/2 Photograph
+      south     red -> green   exhibit 3: urgent south/1 Knife
+      south     red -> green   exhibit 4: hq/1 Receipt
+      south     red -> green   exhibit 5: north/3 Timetable
+    """)
+}
+
+test "show lists an urgent entry first in a minority too" with scenarios {
+  expect_transcript("""
+    > offices hq north south east
+    > split hq north
+      minority: hq north | minority: south east
+    > settle
+    > register hq Receipt
+      hq        new -> red     hq/1 Receipt
+    > urgent north Confession
+      north     new -> red     urgent north/1 Confession
+    > settle
+      hq        new -> red     urgent north/1 Confession
+      north     new -> red     hq/1 Receipt
+    > show
+      minority: hq north | minority: south east
+      hq:
+        red     urgent north/1 Confession
+        red     hq/1 Receipt
+      north:
+        red     urgent north/1 Confession
+        red     hq/1 Receipt
+      south: no entries
+      east: no entries
+    """)
+}
+
+test "a closed office's urgent entry goes ahead of a notice" with scenarios {
+  expect_transcript("""
+    > offices hq north south
+    > close south at hq
+      hq        new -> red     notice hq/1: close south
+    > settle
+      north     new -> red     notice hq/1: close south
+      south     new -> red     notice hq/1: close south
+      hq        red -> green   notice hq/1: close south
+      north     red -> green   notice hq/1: close south
+      south     red -> green   notice hq/1: close south
+    > split north
+      minority: hq south | minority: north
+    > split south
+      minority: hq | minority: north | minority: south
+    > close north at hq
+      hq        new -> red     notice hq/2: close north
+    > urgent south Late statement
+      south     new -> red     urgent south/1 Late statement
+    > join
+      majority: hq north south
+    > settle
+      hq        new -> red     urgent south/1 Late statement
+      north     new -> red     notice hq/2: close north
+      north     new -> red     urgent south/1 Late statement
+      south     new -> red     notice hq/2: close north
+      hq        red -> green   exhibit 1: urgent south/1 Late statement
+      hq        red -> green   notice hq/2: close north
+      north     red -> green   exhibit 1: urgent south/1 Late statement
+      north     red -> green   notice hq/2: close north
+      south     red -> green   exhibit 1: urgent south/1 Late statement
+      south     red -> green   notice hq/2: close north
+    > show
+      majority: hq north south
+      hq:
+        green   notice hq/1: close south
+        green   exhibit 1: urgent south/1 Late statement
+        green   notice hq/2: close north
+        open: hq
+      north:
+        green   notice hq/1: close south
+        green   exhibit 1: urgent south/1 Late statement
+        green   notice hq/2: close north
+        open: hq
+      south:
+        green   notice hq/1: close south
+        green   exhibit 1: urgent south/1 Late statement
+        green   notice hq/2: close north
+        open: hq
+    """)
+}
+
+test "an urgent entry takes its office's earlier entry to the front with it" with scenarios {
+  expect_transcript("""
+    > offices hq north
+    > split north
+      minority: hq | minority: north
+    > register hq Receipt
+      hq        new -> red     hq/1 Receipt
+    > register north Map
+      north     new -> red     north/1 Map
+    > urgent north Confession
+      north     new -> red     urgent north/2 Confession
+    > join
+      majority: hq north
+    > settle
+      hq        new -> red     north/1 Map
+      hq        new -> red     urgent north/2 Confession
+      north     new -> red     hq/1 Receipt
+      hq        red -> green   exhibit 1: north/1 Map
+      hq        red -> green   exhibit 2: urgent north/2 Confession
+      hq        red -> green   exhibit 3: hq/1 Receipt
+      north     red -> green   exhibit 1: north/1 Map
+      north     red -> green   exhibit 2: urgent north/2 Confession
+      north     red -> green   exhibit 3: hq/1 Receipt
+    """)
+}

@@ -1,4 +1,5 @@
-// The rules on open offices, written plainly, for the random tests to check the program against.
+// The rules on open offices and urgent entries, written plainly, for the random tests to check the
+// program against.
 import random
 import ./history { Content, Entry, OfficeId }
 
@@ -28,6 +29,18 @@ pub fn must_wait(
   entry: Entry,
 ) -> Bool {
   entry.content is :notice(_) and not has_most(members, founder_count, order + [entry])
+}
+
+// The urgent entries go first and then the rest, but never before their own office's earlier ones.
+pub fn by_urgency(heard: [Entry]) -> List<Entry> {
+  var order = List<Entry>()
+  for next in heard.filter(entry => entry.content is :urgent(_)) + heard {
+    for entry in heard {
+      if entry.origin == next.origin and entry.serial <= next.serial { order.push_unique(entry) }
+    }
+  }
+
+  order
 }
 
 // With this chance it's a closing, of any office. Some titles are used twice.

@@ -14,6 +14,9 @@ grep -qxF '  a  yellow -> green   exhibit 2: b/1 Map' out
 grep -qxF '  majority: hq | minority: east' out
 grep -qxF '  hq       red -> green   exhibit 2: hq/2 Map' out
 
+"$PROGRAM" "$(dirname "$0")/../examples/urgent.txt" > out
+grep -qxF '  hq        red -> green   exhibit 2: urgent north/2 Confession' out
+
 code=0
 printf 'offices hq\nsplit north\n' | "$PROGRAM" > out 2> err || code=$?
 [ "$code" = 1 ]
