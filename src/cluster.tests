@@ -148,12 +148,12 @@ fn Run.spread(edit self, start: Size, hears: fn() -> Bool) {
 }
 
 // Mostly acts on recent groups and messages, so that majorities get somewhere before they're upset.
-fn Run.act_at_random(edit self, edit rng: random.Rng, notice_chance: F64) {
+fn Run.act_at_random(edit self, edit rng: random.Rng, notice_chance: F64, urgent_chance: F64) {
   count = @cluster.offices.size
   id = rng.below(count)
   match rng.below(10) {
     0 if count < 7 and rng.chance(notice_chance) => @open(id)
-    0..=2 => @register(id, any_content(edit rng, count, notice_chance))
+    0..=2 => @register(id, any_content(edit rng, count, notice_chance, urgent_chance))
     3 => {
       members = rng.sample(List.filled_by(count, member => Size(member)), 1 + rng.below(count))
       number = @cluster.announce(members)
@@ -178,7 +178,8 @@ test "the rules hold on a hostile network, and all is numbered once it heals" (
 ) {
   var run = Run(count), rng = random.new(seed)
   notice_chance = each(0.0, 0.4)
-  for _ in 0..80 { run.act_at_random(edit rng, notice_chance) }
+  urgent_chance = each(0.0, 0.3)
+  for _ in 0..80 { run.act_at_random(edit rng, notice_chance, urgent_chance) }
 
   start = run.sent.size
   everyone = List.filled_by(run.cluster.offices.size, id => Size(id))

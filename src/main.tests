@@ -292,12 +292,13 @@ test "options that don't go together are refused" with scenarios {
 }
 
 // Makes up a script that begins with offices a to d, and shows the lists after every command.
-fn watched_script(seed: u32, has_notices: Bool) -> Text {
+fn watched_script(seed: u32, has_notices: Bool, has_urgent: Bool) -> Text {
   var rng = random.new(seed), text = "offices a b c d\n"
   var offices: List<Text> = ["a", "b", "c", "d"]
   for line in 0..40 {
     names = rng.sample(offices, 1 + rng.below(offices.size))
     text.add(match rng.below(if has_notices { 12 } else { 10 }) {
+      0 if has_urgent => "urgent {names[0]} Title{line}"
       0..=2 => "register {names[0]} Title{line}"
       3 => "split {names.join(" ")}"
       4 => "join {names.join(" ")}"
@@ -319,10 +320,10 @@ fn watched_script(seed: u32, has_notices: Bool) -> Text {
 // Each office's entries, as in "a/1 Map", with their colors, as in "red" or "green exhibit 1:".
 type Lists = Map<(Text, Text), Text>
 
-// Takes "COLOR [exhibit N:] OFFICE/N TITLE" or "COLOR notice ..." apart, into the entry and the
-// rest.
+// Takes "COLOR [exhibit N:] [urgent] OFFICE/N TITLE" or "COLOR notice ..." apart, into the entry
+// and the rest.
 fn entry_and_color(words: [Text]) -> (Text, Text) {
-  start = if words[1] == "notice" { 1 } else { words.size - 2 }
+  start = if words[1] == "exhibit" { 3 } else { 1 }
   (words[start..].join(" "), words[..start].join(" "))
 }
 
@@ -344,11 +345,14 @@ fn open_at(office: Str, lists: Lists, offices: [Text]) -> List<Text> {
   )
 }
 
-test "the printed changes add up to what `show` prints" (seed: u32, has_notices: Bool)
-    with scenarios {
+test "the printed changes add up to what `show` prints" (
+  seed: u32,
+  has_notices: Bool,
+  has_urgent: Bool,
+) with scenarios {
   var transcript = ""
   with_tool(() => {
-    transcript = run_command("", input: watched_script(seed, has_notices)).stdout
+    transcript = run_command("", input: watched_script(seed, has_notices, has_urgent)).stdout
   })
 
   var followed = Lists(), show_count = 0, offices: List<Text> = ["a", "b", "c", "d"]

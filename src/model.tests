@@ -43,10 +43,17 @@ pub fn by_urgency(heard: [Entry]) -> List<Entry> {
   order
 }
 
-// With this chance it's a closing, of any office. Some titles are used twice.
-pub fn any_content(edit rng: random.Rng, office_count: Size, notice_chance: F64) -> Content {
+// It's a closing, of any office, or else urgent, with these chances. Some titles are used twice.
+pub fn any_content(
+  edit rng: random.Rng,
+  office_count: Size,
+  notice_chance: F64,
+  urgent_chance: F64,
+) -> Content {
   if rng.chance(notice_chance) {
     :notice(:close(rng.below(office_count)))
+  } else if rng.chance(urgent_chance) {
+    :urgent("evidence {rng.below(3)}")
   } else {
     :evidence("evidence {rng.below(3)}")
   }

@@ -1,6 +1,6 @@
 import random
-import ./history { Color }
-import ./model { any_content, has_most, must_wait }
+import ./history { Color, History }
+import ./model { any_content, by_urgency, has_most, must_wait }
 
 fn Network.groups(self) -> List<List<OfficeId>> {
   @offices().filter(office => office.is_leader()).map(office => office.group.members.keys())
@@ -178,6 +178,13 @@ fn Network.expect_new_places_in_order(
   }
 }
 
+fn expect_waiting_order(history: History) {
+  unplaced = history.colors.keys().filter(entry => not history.order.has(entry))
+  yellow = unplaced.filter(entry => history.colors[entry] == :yellow)
+  red = unplaced.filter(entry => history.colors[entry] == :red)
+  expect history.waiting() == by_urgency(yellow) + by_urgency(red)
+}
+
 type OfficeCount = Int where 1 <= it <= 6
 
 test "a group that settles agrees on every color, and a majority numbers all that it knows" (
@@ -187,15 +194,16 @@ test "a group that settles agrees on every color, and a majority numbers all tha
   var network = Network(count), events = List<Event>(), rng = random.new(seed), registered = 0
   var verdicts = Map<Size, Bool>(), overtakings = Overtakings()
   notice_chance = each(0.0, 0.2)
+  urgent_chance = each(0.0, 0.3)
   for _ in 0..120 {
     before = copy network.offices()
     ids = rng.sample(network.everyone(), 1 + rng.below(before.size))
     match rng.below(16) {
       0 if before.size < 8 and rng.chance(2.0 * notice_chance) => network.open(ids[0], edit events)
       0..=4 => {
-        content = any_content(edit rng, before.size, notice_chance)
+        content = any_content(edit rng, before.size, notice_chance, urgent_chance)
         network.register(ids[0], content, edit events)
-        if content is :evidence(_) { registered += 1 }
+        if content is :evidence(_) | :urgent(_) { registered += 1 }
       }
       5 | 6 => network.split(ids, edit events)
       7 => network.join(ids, edit events)
@@ -207,6 +215,7 @@ test "a group that settles agrees on every color, and a majority numbers all tha
     }
 
     network.expect_majorities(count, edit verdicts)
+    for office in network.offices() { expect_waiting_order(office.history) }
     network.expect_new_places_in_order(before, count, edit overtakings)
   }
 
@@ -224,4 +233,34 @@ test "a group that settles agrees on every color, and a majority numbers all tha
     })
 
   expect numbers == List.filled_by(registered, at => at + 1)
+}
+
+// Who heard of which entry during each command of a random run. Exhibits are learned in the order
+// of their numbers, which urgency does change, so here they're sorted.
+fn news_in_run(seed: u32, has_urgent: Bool) -> List<List<(OfficeId, OfficeId, Int)>> {
+  var network = Network(5), rng = random.new(seed)
+  List.filled_by(120, _ => {
+    var events = List<Event>()
+    ids = rng.sample(network.everyone(), 1 + rng.below(5))
+    match rng.below(10) {
+      0 if has_urgent => network.register(ids[0], :urgent("map"), edit events)
+      0..=3 => network.register(ids[0], :evidence("map"), edit events)
+      4 => network.split(ids, edit events)
+      5 => network.join(ids, edit events)
+      else => network.step(ids, edit events)
+    }
+
+    news(events.filter(event => event.change.to is :green(_))).sorted()
+      + news(events.filter(event => event.change.to is not :green(_)))
+  })
+}
+
+fn news(events: [Event]) -> List<(OfficeId, OfficeId, Int)> {
+  events
+    .filter(event => event.change.from is none)
+    .map(event => (event.office, event.change.entry.origin, event.change.entry.serial))
+}
+
+test "an urgent entry travels no faster" (seed: u32) {
+  expect news_in_run(seed, true) == news_in_run(seed, false)
 }

@@ -8,9 +8,10 @@ expect_exhibits() {
   awk -v expected="$2" '
     $3 == "->" && $4 == "green" && $5 == "exhibit" {
       number = $6 + 0
+      name = $7 == "urgent" ? $8 : $7
       if (number != ++count[$1]) bad = 1
-      if (!(number in entry)) { if (numbered[$7]++) bad = 1; entry[number] = $7 }
-      if (entry[number] != $7) bad = 1
+      if (!(number in entry)) { if (numbered[name]++) bad = 1; entry[number] = name }
+      if (entry[number] != name) bad = 1
     }
     END {
       for (office in count) if (count[office] == expected) complete++
@@ -28,6 +29,19 @@ awk 'BEGIN {
   print "settle"
 }' | "$PROGRAM" > backlog
 expect_exhibits backlog 100000
+
+# The same, but every other entry of o4's is urgent. They take its other entries to the front.
+awk 'BEGIN {
+  print "offices o0 o1 o2 o3 o4"
+  for (i = 0; i < 5; i++) print "split o" i
+  for (i = 0; i < 100000; i++) print (i % 10 == 9 ? "urgent" : "register") " o" (i % 5) " Document " i
+  print "join"
+  print "settle"
+}' | "$PROGRAM" > hurried
+expect_exhibits hurried 100000
+grep -qF 'exhibit 1: o4/1 ' hurried
+grep -qF 'exhibit 20000: urgent o4/20000 ' hurried
+grep -qF 'exhibit 20001: o0/1 ' hurried
 
 # The connections change about two thousand times.
 "$PROGRAM" --random 1 --entries 3000 > stormy
