@@ -125,6 +125,14 @@ pub spec fn all_are_registered(offices: [Office]) -> Bool {
   }
 }
 
+// **Urgency.** An entry is urgent at every office that knows of it, or at none.
+pub proof fn Cluster.agrees_on_urgency(self, a: OfficeId, ours: Entry, b: OfficeId, theirs: Entry) {
+  require a < @offices.size, @offices[a].history.colors.has(ours)
+  require b < @offices.size, @offices[b].history.colors.has(theirs)
+  require ours.origin == theirs.origin, ours.serial == theirs.serial
+  claim ours.is_urgent() == theirs.is_urgent()
+}
+
 // **Changes.** Only one office has acted, and these are exactly its changes of color.
 pub spec fn reports_exactly(
   before: [Office],

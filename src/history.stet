@@ -1,5 +1,6 @@
 // What one office knows: every entry's color, and the order that majorities have put them in.
 import ./proofs/changes { adds_no_yellow, adds_true_yellow, stays_exact }
+import ./proofs/hurrying { are_as_heard, are_in_turn, are_unplaced }
 import ./proofs/numbering
 import ./proofs/placing
 import ./proofs/sequence
@@ -180,12 +181,50 @@ pub spec fn History.places_yellow_first(self) -> Bool {
   }
 }
 
-// Entries wait for a place by color, and then in the order that the office heard of them.
-pub spec fn waits_ahead(colors: Map<Entry, Color>, first: Entry, second: Entry) -> Bool {
+// An urgent entry that's waiting hurries itself, and its office's earlier entries of its color.
+pub spec fn hurries(
+  colors: Map<Entry, Color>,
+  order: [Entry],
+  urgent: Entry,
+  entry: Entry,
+) -> Bool {
+  urgent.is_urgent()
+    and colors.has(urgent)
+    and not order.has(urgent)
+    and urgent.origin == entry.origin
+    and colors.get(urgent) == colors.get(entry)
+    and not sequence.is_heard_first(colors, urgent, entry)
+}
+
+// How soon the office heard of the first entry that hurries this one. It's last if none does.
+pub spec fn priority(colors: Map<Entry, Color>, order: [Entry], entry: Entry) -> Int {
+  opaque
+
+  claim 0 <= result <= colors.size
+  claim if result < colors.size { hurries(colors, order, colors.keys()[result], entry) }
+  claim every urgent: Entry {
+    if hurries(colors, order, urgent, entry) {
+      colors.position(urgent) is some(at) and result <= at
+    }
+  }
+
+  colors.keys().find_where(urgent => hurries(colors, order, urgent, entry)) else colors.size
+}
+
+// Entries wait for a place by color, then by urgency, and then in the order that the office heard
+// of them.
+pub spec fn waits_ahead(
+  colors: Map<Entry, Color>,
+  order: [Entry],
+  first: Entry,
+  second: Entry,
+) -> Bool {
+  ours = priority(colors, order, first)
+  theirs = priority(colors, order, second)
   progress(colors.get(first)) > progress(colors.get(second))
     or (colors.has(first)
       and colors.get(first) == colors.get(second)
-      and sequence.is_heard_first(colors, first, second))
+      and (ours < theirs or (ours == theirs and sequence.is_heard_first(colors, first, second))))
 }
 
 // The entry is the first of those that are waiting that may follow this order.
@@ -198,7 +237,8 @@ pub spec fn is_next(
 ) -> Bool {
   opaque
   may_follow(members, founder_count, order, entry) and every other: Entry {
-    if waits_ahead(colors, other, entry) and may_follow(members, founder_count, order, other) {
+    if waits_ahead(colors, order, other, entry)
+        and may_follow(members, founder_count, order, other) {
       order.has(other)
     }
   }
@@ -210,6 +250,40 @@ pub spec fn History.places_in_turn(self, members: Set<OfficeId>, start: Size) ->
   every at in start..@order.size {
     is_next(@colors, members, @roll.founder_count, @order[..at], @order[at])
   }
+}
+
+// `other` has no place and no later color. The office heard of `urgent` before any urgent entry
+// that could take `other` along, which might be `other` itself.
+pub spec fn History.is_more_urgent(self, urgent: Entry, other: Entry) -> Bool {
+  urgent.content is :urgent(_)
+    and @colors.has(urgent)
+    and not @order.has(other)
+    and other.origin != urgent.origin
+    and progress(@colors.get(other)) <= progress(@colors.get(urgent))
+    and every rival: Entry {
+      if rival.content is :urgent(_) and rival.origin == other.origin and not @order.has(rival) {
+        sequence.is_heard_first(@colors, urgent, rival)
+          or sequence.is_heard_first(@colors, rival, other)
+      }
+    }
+}
+
+// **Urgency.** An urgent entry isn't left behind other offices' less urgent ones.
+pub spec fn puts_urgent_first(history: History, order: [Entry]) -> Bool {
+  opaque
+  every urgent: Entry {
+    every other: Entry {
+      if history.is_more_urgent(urgent, other) { precedes(order, urgent, other) }
+    }
+  }
+}
+
+// With no urgent entry waiting, those of one color go just by when the office heard of them.
+pub proof fn History.waits_as_heard(self, first: Entry, second: Entry) {
+  require every entry, _ in @colors { entry.content is not :urgent(_) or @order.has(entry) }
+  require @colors.has(first), @colors.get(first) == @colors.get(second)
+  claim waits_ahead(@colors, @order, first, second)
+    == sequence.is_heard_first(@colors, first, second)
 }
 
 // The order may have grown, and nothing else has changed.
@@ -462,14 +536,7 @@ pub fn History.merge(edit self, other: History, edit changes: List<Change>) {
 // The entries of one color that have no place, in the order that this office heard of them.
 fn History.unplaced(self, wanted: Color) -> List<Entry> {
   proved require wanted is not :green(_)
-  claim result.all_distinct(entry => entry)
-  claim every entry in result { @colors.get(entry) == wanted and not @order.has(entry) }
-  claim every entry, color in @colors { color != wanted or @order.has(entry) or result.has(entry) }
-  claim every later, second in result {
-    every earlier, first in result {
-      if sequence.is_heard_first(@colors, first, second) { earlier < later }
-    }
-  }
+  claim are_unplaced(self, wanted, result) and are_as_heard(self, result)
 
   proposed = Set.of(@order[@green_count..])
   var found = List<Entry>()
@@ -480,18 +547,26 @@ fn History.unplaced(self, wanted: Color) -> List<Entry> {
   found
 }
 
+// The same entries, in the order that they wait for a place.
+fn History.queue(self, color: Color) -> List<Entry> {
+  proved require color is not :green(_)
+  claim are_unplaced(self, color, result) and are_in_turn(self, result)
+
+  heard = @unplaced(color)
+  spec unsorted = heard
+  sorted = urgent_first(heard)
+  proof hurrying.sorts_in_turn(self, color, unsorted, sorted)
+  sorted
+}
+
 // The entries that have no place, in the order that they wait for one.
 pub fn History.waiting(self) -> List<Entry> {
   claim result.all_distinct(entry => entry)
   claim every entry in result { @colors.has(entry) and not @order.has(entry) }
   claim every entry, _ in @colors { @order.has(entry) or result.has(entry) }
-  claim every later, second in result {
-    every earlier, first in result {
-      if waits_ahead(@colors, first, second) { earlier < later }
-    }
-  }
+  claim are_in_turn(self, result)
 
-  urgent_first(@unplaced(:yellow)) + urgent_first(@unplaced(:red))
+  @queue(:yellow) + @queue(:red)
 }
 
 // A majority gives no place to a notice after which it would have half of the open offices or
@@ -525,6 +600,10 @@ fn History.place_until_change(edit self, members: Set<OfficeId>) -> Bool {
 
   waiting = @waiting()
   for at, entry in waiting {
+    invariant every placed in @order {
+      (old @order).has(placed) or any done in 0..at { waiting[done] == placed }
+    }
+
     invariant every later in at..waiting.size { not @order.has(waiting[later]) }
     invariant every done in 0..at {
       @order.has(waiting[done])
@@ -533,6 +612,7 @@ fn History.place_until_change(edit self, members: Set<OfficeId>) -> Bool {
 
     if not @may_place(entry, members) { continue }
     spec before = self
+    proof hurrying.keeps_its_turn(old self, waiting, at, @order)
     prove is_next(@colors, members, @roll.founder_count, @order, entry)
     is_change = @append(entry)
     if is_change { return true }
@@ -600,6 +680,7 @@ pub fn History.begin_era(edit self, era: Size, members: Set<OfficeId>) {
   claim @keeps(old self) and @era == era and (old @order).is_prefix_of(@order)
   claim sequence.stays_ahead(old self, self)
   claim identical(@colors, old @colors) and @places_yellow_first()
+  claim puts_urgent_first(old self, @order)
   claim @places_in_turn(members, (old @order).size) and @has_placed_all(members)
   claim every yellow: Entry {
     every red: Entry {
@@ -612,5 +693,6 @@ pub fn History.begin_era(edit self, era: Size, members: Set<OfficeId>) {
 
   @place_waiting(members)
   proof placing.keeps_the_rules(old self, self, members)
+  proof placing.urgent_goes_first(old self, self, members)
   @era = era
 }

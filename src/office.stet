@@ -207,10 +207,7 @@ fn Office.lead(edit self, from: OfficeId, request: Request, edit out: Output) {
   claim is_below(out.messages, rank(message))
 
   match request {
-    :report(history) => if @awaited.swap_remove(from) {
-      @history.merge(history, edit out.changes)
-      @end_exchange_if_ready(edit out)
-    }
+    :report(history) => @gather(from, history, edit out)
     :submit(entry) => {
       @admit(entry, edit out)
       proof if (old self).will_propose(entry) {
@@ -222,6 +219,23 @@ fn Office.lead(edit self, from: OfficeId, request: Request, edit out: Output) {
       @finalize_stored(edit out)
     }
   }
+}
+
+// The leader takes in a member's report, unless it has already.
+fn Office.gather(edit self, from: OfficeId, history: History, edit out: Output) {
+  proved require @is_leader() and @can_trust(:request(:report(history))) and out.is_empty()
+
+  spec message = Message { from, group: (old self).group.number, body: :request(:report(history)) }
+  claim is_exact(out.changes, old @history.colors, @history.colors)
+  claim reports_true_yellow(old self, message, self, out.changes)
+  claim is_step(old self, message, self, out.messages)
+  claim does_its_part(old self, message, self, out.messages)
+  claim keeps_in_order(old self, message, self, out.messages)
+  claim is_below(out.messages, rank(message))
+
+  if not @awaited.swap_remove(from) { return }
+  @history.merge(history, edit out.changes)
+  @end_exchange_if_ready(edit out)
 }
 
 fn Office.follow(edit self, bulletin: Bulletin, edit out: Output) {

@@ -1,12 +1,68 @@
 // The order in which entries of one color wait for a place, when some of them are urgent.
-import ./history { Entry, OfficeId }
+import ./history { Entry, OfficeId, precedes }
 
-// For each entry, the position of its office's first urgent entry from there on, or else the end.
+// The position of the office's first urgent entry from `start` on, or else the end.
+pub spec fn next_urgent(entries: [Entry], origin: OfficeId, start: Int) -> Int {
+  opaque
+
+  decreases entries.size - start
+  require 0 <= start <= entries.size
+  claim start <= result <= entries.size
+  claim if result < entries.size {
+    entries[result].is_urgent() and entries[result].origin == origin
+  }
+
+  claim every at in start..result {
+    not (entries[at].is_urgent() and entries[at].origin == origin)
+  }
+
+  entry = entries.get(start) else return start
+  if entry.is_urgent() and entry.origin == origin {
+    start
+  } else {
+    next_urgent(entries, origin, start + 1)
+  }
+}
+
+// Of the entries at two positions, the one whose office has an urgent entry sooner goes first.
+pub spec fn goes_ahead(entries: [Entry], first: Int, second: Int) -> Bool {
+  require 0 <= first < entries.size, 0 <= second < entries.size
+
+  ours = next_urgent(entries, entries[first].origin, first)
+  theirs = next_urgent(entries, entries[second].origin, second)
+  ours < theirs or (ours == theirs and first < second)
+}
+
+pub spec fn is_urgent_first(entries: [Entry], sorted: [Entry]) -> Bool {
+  opaque
+  sorted.all_distinct(entry => entry)
+    and (every entry in sorted { entries.has(entry) })
+    and (every entry in entries { sorted.has(entry) })
+    and every a, first in entries {
+      every b, second in entries {
+        if goes_ahead(entries, a, b) { precedes(sorted, first, second) }
+      }
+    }
+}
+
 fn priorities_of(entries: [Entry]) -> List<Int> {
-  var priorities = List.filled(entries.size, entries.size), next_urgent = Map<OfficeId, Int>()
+  claim result.size == entries.size
+  claim every at, entry in entries { result[at] == next_urgent(entries, entry.origin, at) }
+
+  var priorities = List.filled(entries.size, entries.size), upcoming = Map<OfficeId, Int>()
   for at, entry in reverse entries {
-    if entry.is_urgent() { next_urgent[entry.origin] = at }
-    if next_urgent.get(entry.origin) is some(position) { priorities[at] = position }
+    invariant priorities.size == entries.size
+    invariant every id: OfficeId {
+      (upcoming.get(id) else entries.size) == next_urgent(entries, id, at)
+    }
+
+    invariant every left in 0..at { priorities[left] == entries.size }
+    invariant every done in at..entries.size {
+      priorities[done] == next_urgent(entries, entries[done].origin, done)
+    }
+
+    if entry.is_urgent() { upcoming[entry.origin] = at }
+    if upcoming.get(entry.origin) is some(position) { priorities[at] = position }
   }
 
   priorities
@@ -15,6 +71,9 @@ fn priorities_of(entries: [Entry]) -> List<Int> {
 // Moves the urgent entries to the front. None may pass its own office's earlier entries, so each
 // takes those along, just ahead of it. Ties keep their order.
 pub fn urgent_first(take entries: List<Entry>) -> List<Entry> {
+  proved require entries.all_distinct(entry => entry)
+  claim is_urgent_first(old entries, result)
+
   if not entries.any(entry => entry.is_urgent()) { return entries }
   priorities = priorities_of(entries)
   var positions = List.filled_by(entries.size, at => at)

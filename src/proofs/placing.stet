@@ -1,9 +1,10 @@
 // What follows from giving each place to the first waiting entry that may have it.
 import ../history {
   Entry, History, OfficeId, exhibits_in, has_majority, is_next, keeps_majority, may_follow,
-  notices_in, precedes, waits_ahead,
+  notices_in, precedes, progress, puts_urgent_first, waits_ahead,
 }
 import ../roll { Notice, is_majority, is_majority_from, is_open, open_offices }
+import ./hurrying
 import ./sequence
 
 pub proof fn one_more_place(order: [Entry], entry: Entry) {
@@ -168,22 +169,79 @@ pub proof fn majorities_add_up(
   claim keeps_majority(members, founder_count, longer, start)
 }
 
-// Evidence may always be placed, so nothing that waited behind it goes ahead of it.
+// Evidence may always be placed, so nothing that waits behind it goes ahead of it.
+proof fn goes_in_turn(
+  before: History,
+  after: History,
+  members: Set<OfficeId>,
+  first: Entry,
+  second: Entry,
+) {
+  require after.has_added_places(before), after.places_in_turn(members, before.order.size)
+  require first.is_evidence(), precedes(before.order, first, second)
+  require every at in before.order.size..after.order.size {
+    if after.order[at] == second and not after.order[..at].has(first) {
+      waits_ahead(before.colors, after.order[..at], first, second)
+    }
+  }
+
+  claim precedes(after.order, first, second)
+}
+
+pub proof fn urgent_goes_first(before: History, after: History, members: Set<OfficeId>) {
+  require after.has_added_places(before), after.places_in_turn(members, before.order.size)
+  claim puts_urgent_first(before, after.order)
+
+  prove every urgent: Entry {
+    every other: Entry {
+      if before.is_more_urgent(urgent, other) { precedes(after.order, urgent, other) }
+    }
+  } by {
+    prove every at in before.order.size..after.order.size {
+      if not after.order[..at].has(urgent) {
+        waits_ahead(before.colors, after.order[..at], urgent, other)
+      }
+    } by {
+      hurrying.urgent_waits_ahead(before, after.order[..at], urgent, other)
+    }
+
+    goes_in_turn(before, after, members, urgent, other)
+  }
+}
+
+// Whatever is urgent, evidence stays ahead of an earlier color, and of its office's later entries.
 pub proof fn keeps_the_rules(before: History, after: History, members: Set<OfficeId>) {
   require after.has_added_places(before), after.places_in_turn(members, before.order.size)
   claim every first: Entry {
     every second: Entry {
       if first.is_evidence()
           and precedes(before.order, first, second)
-          and (waits_ahead(before.colors, first, second)
-            or before.order.has(second)
-            or not before.colors.has(second)) {
+          and progress(before.colors.get(first)) > progress(before.colors.get(second)) {
         precedes(after.order, first, second)
       }
     }
+  } by {
+    goes_in_turn(before, after, members, first, second)
   }
 
-  claim sequence.stays_ahead(before, after)
+  claim sequence.stays_ahead(before, after) by {
+    prove every first: Entry {
+      every second: Entry {
+        if sequence.is_ahead(before, first, second) { precedes(after.order, first, second) }
+      }
+    } by {
+      prove every at in before.order.size..after.order.size {
+        if after.order[at] == second and not after.order[..at].has(first) {
+          waits_ahead(before.colors, after.order[..at], first, second)
+        }
+      } by {
+        hurrying.keeps_own_order(before.colors, after.order[..at])
+      }
+
+      goes_in_turn(before, after, members, first, second)
+    }
+  }
+
   claim if before.gives_majority(members) { after.gives_majority(members) } by {
     majority_lasts(
       members, before.roll.founder_count, before.order, after.order, before.green_count,

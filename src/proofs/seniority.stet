@@ -78,6 +78,7 @@ proof fn unregistered_is_behind(links: Links, id: OfficeId, first: Entry, second
 
   require id < offices.size,
     first.is_evidence(),
+    first.origin == second.origin,
     second.origin < offices.size,
     not offices[second.origin].has_registered(second)
 

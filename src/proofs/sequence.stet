@@ -54,11 +54,12 @@ pub spec fn hears_theirs(
   }
 }
 
-// `first` is evidence, and is ahead of `second` in each of the ways that decide a new majority's
-// order.
+// `first` is evidence from the same office as `second`, and is ahead of it in each of the ways that
+// decide a new majority's order.
 pub spec fn is_ahead(history: History, first: Entry, second: Entry) -> Bool {
   colors = history.colors
   first.is_evidence()
+    and first.origin == second.origin
     and is_heard_first(colors, first, second)
     and precedes(history.order, first, second)
     and (progress(colors.get(second)) <= progress(:red)
