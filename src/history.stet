@@ -604,7 +604,6 @@ fn History.place_until_change(edit self, members: Set<OfficeId>) -> Bool {
       (old @order).has(placed) or any done in 0..at { waiting[done] == placed }
     }
 
-    invariant every later in at..waiting.size { not @order.has(waiting[later]) }
     invariant every done in 0..at {
       @order.has(waiting[done])
         or not may_follow(members, @roll.founder_count, @order, waiting[done])

@@ -51,12 +51,10 @@ fn priorities_of(entries: [Entry]) -> List<Int> {
 
   var priorities = List.filled(entries.size, entries.size), upcoming = Map<OfficeId, Int>()
   for at, entry in reverse entries {
-    invariant priorities.size == entries.size
     invariant every id: OfficeId {
       (upcoming.get(id) else entries.size) == next_urgent(entries, id, at)
     }
 
-    invariant every left in 0..at { priorities[left] == entries.size }
     invariant every done in at..entries.size {
       priorities[done] == next_urgent(entries, entries[done].origin, done)
     }

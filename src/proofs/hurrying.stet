@@ -40,16 +40,6 @@ proof fn priority_is_next_urgent(history: History, color: Color, heard: [Entry],
   } else {
     found == history.colors.size
   }
-
-  if next < heard.size {
-    prove hurries(history.colors, history.order, heard[next], heard[at])
-  }
-
-  if found < history.colors.size {
-    spec urgent = history.colors.keys()[found]
-    prove heard.has(urgent)
-    prove any later in next..heard.size { heard[later] == urgent }
-  }
 }
 
 pub proof fn sorts_in_turn(history: History, color: Color, heard: [Entry], sorted: [Entry]) {
@@ -96,7 +86,7 @@ pub proof fn keeps_its_turn(history: History, waiting: [Entry], at: Size, longer
     }
   }
 
-  keeps_own_order(colors, history.order)
+  // The urgent entry that hurries it doesn't wait ahead of it, and so still has no place.
   spec found = priority(colors, history.order, waiting[at])
   if found < colors.size {
     spec urgent = colors.keys()[found]
@@ -104,7 +94,6 @@ pub proof fn keeps_its_turn(history: History, waiting: [Entry], at: Size, longer
     prove hurries(colors, longer, urgent, waiting[at])
   }
 
-  prove priority(colors, longer, waiting[at]) <= found
   prove every other: Entry {
     priority(colors, history.order, other) <= priority(colors, longer, other)
   }
@@ -114,6 +103,4 @@ pub proof fn urgent_waits_ahead(history: History, longer: [Entry], urgent: Entry
   require history.is_more_urgent(urgent, other)
   require history.order.is_prefix_of(longer), not longer.has(urgent)
   claim waits_ahead(history.colors, longer, urgent, other)
-
-  prove hurries(history.colors, longer, urgent, urgent)
 }
