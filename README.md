@@ -14,6 +14,7 @@ has its number. The program prints every change of color at every office.
 |-|-|
 | `offices NAME...` | Names the offices, which start connected. This comes first. |
 | `register OFFICE TITLE` | Registers an entry there. |
+| `urgent OFFICE TITLE` | Registers an urgent entry there, which goes ahead of others that wait. |
 | `open NAME at OFFICE` | Makes a new office in that one's group, which registers a notice of it. |
 | `close NAME at OFFICE` | Registers a notice there that NAME closes. No connection changes. |
 | `split OFFICE...` | Makes these offices a group, cut off from the rest. |
@@ -56,6 +57,40 @@ which was registered first:
 
 It exits with 1 at a mistake in the script, and with 2 for a wrong option or an unreadable file. If
 it can't write its output, it exits with 101, or with 141 for a closed pipe.
+
+## Urgent entries
+When a majority gives places to the entries that are waiting, urgent ones go ahead of ordinary
+entries and notices, in the order that its leader heard of them. `show` lists an office's waiting
+entries in the same way. An urgent entry travels no faster, and it never passes:
+- an entry that already has a place. In a majority that's already ordering, it takes the next.
+- a yellow entry, if it's red itself.
+- its own office's earlier entries. It takes those to the front with it, so they also go ahead of
+  urgent entries that were heard of after it.
+
+Like any other entry, it does pass a notice that has to wait (see below). This is
+examples/urgent.txt:
+
+    > offices hq north
+    > split north
+      minority: hq | minority: north
+    > register hq Receipt
+      hq        new -> red     hq/1 Receipt
+    > register north Map
+      north     new -> red     north/1 Map
+    > urgent north Confession
+      north     new -> red     urgent north/2 Confession
+    > join
+      majority: hq north
+    > settle
+      hq        new -> red     north/1 Map
+      hq        new -> red     urgent north/2 Confession
+      north     new -> red     hq/1 Receipt
+      hq        red -> green   exhibit 1: north/1 Map
+      hq        red -> green   exhibit 2: urgent north/2 Confession
+      hq        red -> green   exhibit 3: hq/1 Receipt
+      north     red -> green   exhibit 1: north/1 Map
+      north     red -> green   exhibit 2: urgent north/2 Confession
+      north     red -> green   exhibit 3: hq/1 Receipt
 
 ## Opening and closing hearings
 A majority is more than half of the *open* offices: those on the `offices` line or opened by a
@@ -115,8 +150,8 @@ has stored it. Each majority has more than half of the open offices at every pla
 entries to the end of its order. So it shares an office with the one before it, and hears of that
 place.
 
-src/office.stet has the rules that an office follows, src/history.stet has its lists, and
-src/roll.stet counts the open offices.
+src/office.stet has the rules that an office follows, src/history.stet has its lists,
+src/urgency.stet moves urgent entries to the front, and src/roll.stet counts the open offices.
 src/cluster.stet states what holds of all the offices together, on any network. src/links.stet and
 src/network.stet are the simulated network, and state what it adds. src/proofs/ says why it all
 holds: start at run.stet for the cluster, at agreement.stet for why majorities overlap, and at
@@ -138,7 +173,7 @@ both.
 - An office accepts every entry that's registered with it, whether or not it's open. It never
   renumbers an exhibit, gives an entry two numbers, forgets an entry or turns a color back.
 - Every entry at any office was registered by the office that it names, with that count and that
-  title or notice.
+  title or notice. It's urgent at every office that knows of it, or at none.
 - Any offices that are a majority, by what they know between them, share a member with any others
   that are. While all of a group's members are in it, it stays a majority or stays a minority.
 - An office orders entries only if its group is a majority by that office's green notices and its
@@ -152,6 +187,10 @@ both.
   majority, and so a lower number, than an entry that was red or unknown at all of them. If that
   majority is interrupted before it numbers them, the next goes by the colors that its own members
   bring. Both may be yellow by then, and then either can come first.
+- A leader only adds to the order that it has, so urgency moves no entry that has a place there.
+- A new majority's leader puts an urgent entry ahead of another office's waiting entry of the same
+  color, unless that is, or comes before, a waiting urgent entry of that office that it heard of
+  sooner. With no urgent entry waiting, those of one color wait in the order that it heard of them.
 
 **On the simulated network,** where a group's messages arrive in order and only a change of
 connections loses any. These hold for any number of offices and any commands.
@@ -163,11 +202,12 @@ connections loses any. These hold for any number of offices and any commands.
   of is green at all of them, even a closed office's. The only exception is a notice after which the
   group would have half of the open offices or fewer.
 - Each office's evidence is numbered in the order that it was registered, and none is passed over by
-  that office's later evidence or notices.
+  that office's later evidence, even if it's urgent, or by its later notices.
 - The changes that a command reports lead from each entry's old color at each office to its new one,
   with the right number. Each begins where the last ended and goes to a later color, so none is
   repeated or undone. Each change becomes one line, whose wording is only tested.
-- `open` and `close` register just their notice, at the office after `at`.
+- `open` and `close` register just their notice, at the office after `at`. `urgent` registers just
+  one urgent entry, and no other command makes one.
 - `split`, `join` and `open` put the offices that they name in the groups that the table above says.
   Groups that have none of those offices keep their members, and no other command changes a group.
 - No message is kept for a group that its reader has left.
@@ -195,11 +235,12 @@ No proof says anything of a run that panics or runs out of memory.
 - That a notice comes before its office's later entries, and a yellow notice before red entries,
   unless it has had to wait. What's proved is the step that a leader takes: each place goes to the
   first of its waiting entries that may have it.
+- That an urgent entry travels no faster, and that a script without one prints what it used to.
 - That the lines show just the colors that an entry passed through within one command, as when a
   `settle` takes it from new through yellow to green.
 - The rest of reading scripts and options: cutting the input into lines and words, which offices and
-  title a `register`, `open` or `close` line names, which mistake is reported, and that the script
-  stops there.
+  title a `register`, `urgent`, `open` or `close` line names, which mistake is reported, and that
+  the script stops there.
 - Which messages a `step` delivers, that a group's first member leads, and that a `split` or a
   `join` doesn't interrupt a group whose members it leaves alone.
 - The script that `--random` makes up.
