@@ -174,23 +174,27 @@ both.
   renumbers an exhibit, gives an entry two numbers, forgets an entry or turns a color back.
 - Every entry at any office was registered by the office that it names, with that count and that
   title or notice. It's urgent at every office that knows of it, or at none.
-- Any offices that are a majority, by what they know between them, share a member with any others
-  that are. While all of a group's members are in it, it stays a majority or stays a minority.
-- An office orders entries only if its group is a majority by that office's green notices and its
-  order. Any other office gains only green entries that some office already had. While an entry is
-  red wherever it's known, as a minority's own entries are, it stays red in a minority.
+- Any two majorities share an office, where each goes by what its members know between them. Until a
+  member leaves it, a group stays a majority or stays a minority.
+- An office orders entries only if, by the notices that it holds, its group is a majority. Any other
+  office learns only green entries that some office already had.
+- An entry that's red wherever it's known, as a minority's own entries are, stays red in a minority.
 - An office that leaves a majority turns yellow the red entries that it had in that majority's
   order. Otherwise it turns an entry yellow, or reports that it has, only on another office's word.
   Every yellow entry goes back to such an interruption.
-- A new majority's order has every entry that its members reported, except a notice that has to
-  wait. Evidence that was yellow at any member when it joined gets an earlier place from that
-  majority, and so a lower number, than an entry that was red or unknown at all of them. If that
-  majority is interrupted before it numbers them, the next goes by the colors that its own members
-  bring. Both may be yellow by then, and then either can come first.
-- A leader only adds to the order that it has, so urgency moves no entry that has a place there.
-- A new majority's leader puts an urgent entry ahead of another office's waiting entry of the same
-  color, unless that is, or comes before, a waiting urgent entry of that office that it heard of
-  sooner. With no urgent entry waiting, those of one color wait in the order that it heard of them.
+- A new majority gives a place to every entry that its members reported, except a notice that has to
+  wait.
+- It puts evidence that was yellow at any member ahead of entries that were red or unknown at all of
+  them.
+- A majority's leader only adds places at the end of its order, so urgency moves none of them.
+- When a new majority's leader places the waiting entries of one color, it puts an urgent entry
+  ahead of other offices' entries. The exceptions are urgent entries that it heard of sooner, and
+  the earlier entries that those take along. If none is urgent, they wait in the order that it heard
+  of them. This is proved of that one step, and only tested of a whole run.
+
+A place isn't final until it's green. If a majority is interrupted and the next one doesn't hear of
+a place, that entry waits again, by the color that it has by then. So an urgent entry can pass one
+that used to have a place, and a red entry can turn yellow and pass one that was yellow before it.
 
 **On the simulated network,** where a group's messages arrive in order and only a change of
 connections loses any. These hold for any number of offices and any commands.
@@ -229,18 +233,17 @@ Those proofs begin at a parsed command, and end at the changes that are handed o
 No proof says anything of a run that panics or runs out of memory.
 
 ## What's only tested
-- Wording the changes and printing the lines, and what `show` prints. A test reads random
-  transcripts back, and checks that the printed changes add up to `show`'s lists after each command,
-  and that its `open:` lines follow from the green notices.
+- Wording the changes, with the `urgent` mark, printing the lines, and what `show` prints. A test
+  reads random transcripts back, and checks that the printed changes add up to `show`'s lists after
+  each command, and that its `open:` lines follow from the green notices.
 - That a notice comes before its office's later entries, and a yellow notice before red entries,
   unless it has had to wait. What's proved is the step that a leader takes: each place goes to the
   first of its waiting entries that may have it.
 - That an urgent entry travels no faster, and that a script without one prints what it used to.
 - That the lines show just the colors that an entry passed through within one command, as when a
   `settle` takes it from new through yellow to green.
-- The rest of reading scripts and options: cutting the input into lines and words, which offices and
-  title a `register`, `urgent`, `open` or `close` line names, which mistake is reported, and that
-  the script stops there.
+- The rest of reading scripts and options: cutting the input into lines and words, which command,
+  offices and title a line names, which mistake is reported, and that the script stops there.
 - Which messages a `step` delivers, that a group's first member leads, and that a `split` or a
   `join` doesn't interrupt a group whose members it leaves alone.
 - The script that `--random` makes up.
