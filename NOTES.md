@@ -1,13 +1,7 @@
 # Notes
 
 ## Open questions about the spec
-Urgent entries are meant to go ahead of the ordinary entries and notices that are waiting. In two
-cases that would break a rule below, and the rule is kept.
-- Should a red urgent entry pass a yellow one that's waiting for a place? SPEC.md and rule 4 put
-  yellow before red, so it doesn't. Urgency counts only among entries of one color.
-- Should an urgent entry pass its own office's earlier entries? Rule 10 forbids that, so it takes
-  those that are still waiting to the front with it. They then go ahead of other offices' ordinary
-  entries, and of urgent ones that were heard of after it.
+None.
 
 ## Rules that must always hold
 1. Two offices never disagree about an exhibit or a green notice: every green list is a prefix of
@@ -30,10 +24,13 @@ cases that would break a rule below, and the rule is kept.
 12. However openings and closings are interrupted, two separated groups are never both majorities.
 13. A majority stays one until its connections change. So it gives no place to a notice after which
     it would have half of the open offices or fewer. Such a notice keeps its color, reaches the
-    other members and waits. It's the only exception to rules 4, 6 and 10.
+    other members and waits. It's the only exception to rules 4, 6, 10 and 17.
 14. An entry is urgent at every office that knows of it, or at none.
-15. Urgency never moves an entry that already has a place.
+15. Urgency never moves an entry that already has a place. An overruled place is no place, so
+    urgency may pass it.
 16. Urgency changes nothing in the transcript of a script that has no urgent entry.
+17. A red urgent entry doesn't pass a yellow entry, and no urgent entry passes its own office's
+    earlier entries. Rules 4 and 10 hold of it as of any other.
 
 ## Other rules
 - The open offices are those on the `offices` line or opened by a notice, less those closed by one.

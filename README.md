@@ -62,7 +62,8 @@ it can't write its output, it exits with 101, or with 141 for a closed pipe.
 When a majority gives places to the entries that are waiting, urgent ones go ahead of ordinary
 entries and notices, in the order that its leader heard of them. `show` lists an office's waiting
 entries in the same way. An urgent entry travels no faster, and it never passes:
-- an entry that already has a place. In a majority that's already ordering, it takes the next.
+- an entry that already has a place. In a majority that's already ordering, it takes the next. A
+  place that a later majority has overruled is no place, so it may pass an entry that had one.
 - a yellow entry, if it's red itself.
 - its own office's earlier entries. It takes those to the front with it, so they also go ahead of
   urgent entries that were heard of after it.
@@ -136,12 +137,15 @@ member of its group. This is examples/visit.txt:
         green   notice east/2: close east
         open: hq
 
-Let a closing turn green before the hearing leaves. A group goes by its members' green notices, and
-has to stay a majority after each further notice in the latest order that any of them holds.
+Let a hearing's opening turn green before it leaves, and its closing too. Otherwise all numbering can
+stop until it's back. A group goes by its members' green notices, and has to stay a majority after
+each further notice in the latest order that any of them holds.
 
 A majority doesn't place a notice after which it would have half of the open offices or fewer, so
 the last open office can't close. That notice keeps its color and waits while later entries go
-ahead, until another notice or a new group allows it.
+ahead, until another notice or a new group allows it. **A closing that's waiting can't be withdrawn,
+and may take effect much later.** After `offices hq` and `close hq at hq`, hq goes on numbering, but
+closes for good as soon as another office opens.
 
 ## How it works
 When connections change, each member of a new group sends its history to the group's leader, which
