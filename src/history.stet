@@ -278,6 +278,43 @@ pub spec fn puts_urgent_first(history: History, order: [Entry]) -> Bool {
   }
 }
 
+// `letter` is ordinary evidence that `urgent` has to take along.
+pub spec fn holds_up(
+  colors: Map<Entry, Color>,
+  order: [Entry],
+  letter: Entry,
+  urgent: Entry,
+) -> Bool {
+  letter.content is :evidence(_)
+    and not order.has(letter)
+    and letter.origin == urgent.origin
+    and colors.get(letter) == colors.get(urgent)
+    and sequence.is_heard_first(colors, letter, urgent)
+}
+
+// The entry is urgent, and none of its own office's ordinary evidence is ahead of it.
+pub spec fn History.has_clear_way(self, urgent: Entry) -> Bool {
+  urgent.content is :urgent(_)
+    and @colors.has(urgent)
+    and every letter, _ in @colors { not holds_up(@colors, @order, letter, urgent) }
+}
+
+// **No waiting behind letters.** Such an entry goes ahead of all the ordinary evidence that's
+// waiting in its color, whatever else is urgent.
+pub spec fn puts_letters_behind(history: History, order: [Entry]) -> Bool {
+  opaque
+  every urgent: Entry {
+    every letter: Entry {
+      if history.has_clear_way(urgent)
+          and letter.content is :evidence(_)
+          and not history.order.has(letter)
+          and history.colors.get(letter) == history.colors.get(urgent) {
+        precedes(order, urgent, letter)
+      }
+    }
+  }
+}
+
 // With no urgent entry waiting, those of one color go just by when the office heard of them.
 pub proof fn History.waits_as_heard(self, first: Entry, second: Entry) {
   require every entry, _ in @colors { entry.content is not :urgent(_) or @order.has(entry) }
@@ -680,6 +717,7 @@ pub fn History.begin_era(edit self, era: Size, members: Set<OfficeId>) {
   claim sequence.stays_ahead(old self, self)
   claim identical(@colors, old @colors) and @places_yellow_first()
   claim puts_urgent_first(old self, @order)
+  claim puts_letters_behind(old self, @order)
   claim @places_in_turn(members, (old @order).size) and @has_placed_all(members)
   claim every yellow: Entry {
     every red: Entry {

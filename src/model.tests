@@ -31,13 +31,27 @@ pub fn must_wait(
   entry.content is :notice(_) and not has_most(members, founder_count, order + [entry])
 }
 
-// The urgent entries go first and then the rest, but never before their own office's earlier ones.
+// Of these waiting entries of one color, the urgent one that goes next, behind those that it takes
+// along. If none is urgent, it's all of them.
+fn next_to_go(heard: [Entry]) -> List<Entry> {
+  batches = heard
+    .filter(entry => entry.content is :urgent(_))
+    .map(
+      urgent => heard.filter(
+        entry => entry.origin == urgent.origin and entry.serial <= urgent.serial
+      )
+    )
+
+  fewest = batches.map(batch => letters_in(batch)).min() else return copy heard
+  batches.filter(batch => letters_in(batch) == fewest)[0]
+}
+
+fn letters_in(entries: [Entry]) -> Int { entries.count(entry => entry.content is :evidence(_)) }
+
 pub fn by_urgency(heard: [Entry]) -> List<Entry> {
   var order = List<Entry>()
-  for next in heard.filter(entry => entry.content is :urgent(_)) + heard {
-    for entry in heard {
-      if entry.origin == next.origin and entry.serial <= next.serial { order.push_unique(entry) }
-    }
+  while order.size < heard.size {
+    order.append(next_to_go(heard.filter(entry => not order.has(entry))))
   }
 
   order

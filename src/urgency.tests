@@ -1,3 +1,4 @@
+import ./history { Content }
 import ./model
 
 // Each letter is an entry from the office of that name, and a capital is urgent.
@@ -35,16 +36,31 @@ test reordered {
 
 type FewOffices = Int where 0 <= it < 3
 
-test "urgent entries go first just as in the plain model" (drawn: List<(FewOffices, Bool)>) {
+// Each is from one of a few offices, and is ordinary, urgent or a notice.
+fn entries_of(drawn: [(FewOffices, Content)]) -> List<Entry> {
   var entries = List<Entry>()
-  for (origin, is_urgent) in drawn {
+  for (origin, content) in drawn {
     serial = entries.count(entry => entry.origin == origin) + 1
-    entries.push(Entry {
-      origin,
-      serial,
-      content: if is_urgent { :urgent("") } else { :evidence("") },
-    })
+    entries.push(Entry { origin, serial, content })
   }
 
+  entries
+}
+
+test "urgent entries go first just as in the plain model" (drawn: List<(FewOffices, Content)>) {
+  entries = entries_of(drawn)
   expect urgent_first(entries) == model.by_urgency(entries)
+}
+
+test "an urgent entry with no letter of its own ahead passes every letter" (
+  drawn: List<(FewOffices, Content)>,
+) {
+  entries = entries_of(drawn)
+  sorted = urgent_first(entries)
+  for at, urgent in sorted {
+    letters = sorted[..at].filter(entry => entry.content is :evidence(_))
+    if urgent.content is :urgent(_) and not letters.is_empty() {
+      expect letters.any(letter => letter.origin == urgent.origin and letter.serial < urgent.serial)
+    }
+  }
 }
