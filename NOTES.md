@@ -31,6 +31,8 @@ None.
 16. Urgency changes nothing in the transcript of a script that has no urgent entry.
 17. A red urgent entry doesn't pass a yellow entry, and no urgent entry passes its own office's
     earlier entries. Rules 4 and 10 hold of it as of any other.
+18. Among waiting entries of one color, an urgent entry with none of its own office's ordinary
+    entries ahead of it is placed before every ordinary entry.
 
 ## Other rules
 - The open offices are those on the `offices` line or opened by a notice, less those closed by one.
@@ -62,9 +64,8 @@ None.
 - A group's leader is its member that comes first in the list of offices. `open` adds to its end.
 - `open` changes its group's connections, so it interrupts a majority as `join` does.
 - Members of a minority pass their red and yellow entries to each other too.
-- Of the waiting entries of one color, the urgent ones are placed first, each just behind its own
-  office's earlier ones. Otherwise they all go in the order that the leader heard of them. `show`
-  lists them in the same way, by when that office heard of them.
+- Waiting entries of one color that no urgent entry takes along come last, in the order that the
+  leader heard of them. `show` lists them in the same way, by when that office heard of them.
 - A notice that has to wait doesn't hold back its office's urgent entry. Once that has a place, the
   notice waits like any other.
 - A member that's left out of every `step` holds up its group, until it's stepped or split off.

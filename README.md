@@ -60,15 +60,18 @@ it can't write its output, it exits with 101, or with 141 for a closed pipe.
 
 ## Urgent entries
 When a majority gives places to the entries that are waiting, urgent ones go ahead of ordinary
-entries and notices, in the order that its leader heard of them. `show` lists an office's waiting
-entries in the same way. An urgent entry travels no faster, and it never passes:
+entries and notices. An urgent entry travels no faster, and it never passes:
 - an entry that already has a place. In a majority that's already ordering, it takes the next. A
   place that a later majority has overruled is no place, so it may pass an entry that had one.
 - a yellow entry, if it's red itself.
-- its own office's earlier entries. It takes those to the front with it, so they also go ahead of
-  urgent entries that were heard of after it.
+- its own office's earlier entries. It takes those to the front with it.
 
-Like any other entry, it does pass a notice that has to wait (see below). This is
+Of the urgent entries that are waiting in one color, the next to go is the one with the fewest
+ordinary entries of its own office and color still waiting ahead of it. Notices don't count. A tie
+goes to the one that the leader heard of first, and once it has gone, the rest are counted afresh.
+`show` lists an office's waiting entries in the same way, by when that office heard of them.
+
+Like any other entry, an urgent one does pass a notice that has to wait (see below). This is
 examples/urgent.txt:
 
     > offices hq north

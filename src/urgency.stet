@@ -1,6 +1,9 @@
 // The order in which entries of one color wait for a place, when some of them are urgent.
 import ./history { Entry, OfficeId, precedes }
 
+// A number of letters, and the position of an urgent entry. The lower goes first.
+pub type Rank = (Int, Int)
+
 // The position of the office's first urgent entry from `start` on, or else the end.
 pub spec fn next_urgent(entries: [Entry], origin: OfficeId, start: Int) -> Int {
   opaque
@@ -45,36 +48,63 @@ pub spec fn is_urgent_first(entries: [Entry], sorted: [Entry]) -> Bool {
     }
 }
 
-fn priorities_of(entries: [Entry]) -> List<Int> {
+// For each entry, the position of the urgent entry that takes it along, or else the end.
+fn carriers_of(entries: [Entry]) -> List<Int> {
   claim result.size == entries.size
   claim every at, entry in entries { result[at] == next_urgent(entries, entry.origin, at) }
 
-  var priorities = List.filled(entries.size, entries.size), upcoming = Map<OfficeId, Int>()
+  var carriers = List.filled(entries.size, entries.size), upcoming = Map<OfficeId, Int>()
   for at, entry in reverse entries {
     invariant every id: OfficeId {
       (upcoming.get(id) else entries.size) == next_urgent(entries, id, at)
     }
 
     invariant every done in at..entries.size {
-      priorities[done] == next_urgent(entries, entries[done].origin, done)
+      carriers[done] == next_urgent(entries, entries[done].origin, done)
     }
 
     if entry.is_urgent() { upcoming[entry.origin] = at }
-    if upcoming.get(entry.origin) is some(position) { priorities[at] = position }
+    if upcoming.get(entry.origin) is some(position) { carriers[at] = position }
   }
 
-  priorities
+  carriers
+}
+
+// An urgent entry ranks by how many letters it takes along, and then by its position. Those that it
+// takes along share its rank, and the rest come last.
+fn ranks_of(entries: [Entry]) -> List<Rank> {
+  carriers = carriers_of(entries)
+  var letters = List.filled(entries.size + 1, 0)
+  for at, entry in entries {
+    if entry.content is :evidence(_) { letters[carriers[at]] += 1 }
+  }
+
+  letters[entries.size] = entries.size
+  carriers.map(carrier => (letters[carrier], carrier))
+}
+
+// An entry can't go before its office's earlier ones, so its turn comes with the worst of their
+// ranks and its own.
+fn turns_of(entries: [Entry]) -> List<Rank> {
+  var turns = ranks_of(entries), worst = Map<OfficeId, Rank>()
+  for at, entry in entries {
+    if worst.get(entry.origin) is some(earlier) and earlier > turns[at] { turns[at] = earlier }
+    worst[entry.origin] = turns[at]
+  }
+
+  turns
 }
 
 // Moves the urgent entries to the front. None may pass its own office's earlier entries, so each
-// takes those along, just ahead of it. Ties keep their order.
+// takes those along, just ahead of it. The next to go is always the one with the fewest letters
+// left to take, and of those the earliest.
 pub fn urgent_first(take entries: List<Entry>) -> List<Entry> {
   proved require entries.all_distinct(entry => entry)
   claim is_urgent_first(old entries, result)
 
   if not entries.any(entry => entry.is_urgent()) { return entries }
-  priorities = priorities_of(entries)
+  turns = turns_of(entries)
   var positions = List.filled_by(entries.size, at => at)
-  positions.sort_by_int(at => priorities[at])
+  positions.sort_by(at => turns[at])
   positions.map(at => entries[at])
 }

@@ -30,7 +30,11 @@ test reordered {
   "aCBBb"   => "C1 B1 B2 a1 b3"
   "abaBb"   => "b1 B2 a1 a2 b3"
   "aaBA"    => "B1 a1 a2 A3"
-  "aaAB"    => "a1 a2 A3 B1"
+  "aaAB"    => "B1 a1 a2 A3"
+  "aAbB"    => "a1 A2 b1 B2"
+  "abBA"    => "b1 B2 a1 A2"
+  "aaAAbB"  => "b1 B2 a1 a2 A3 A4"
+  "bbBaAaA" => "a1 A2 a3 A4 b1 b2 B3"
   "cabBbAB" => "b1 B2 a1 A2 b3 B4 c1"
 }
 

@@ -43,6 +43,21 @@ grep -qF 'exhibit 1: o4/1 ' hurried
 grep -qF 'exhibit 20000: urgent o4/20000 ' hurried
 grep -qF 'exhibit 20001: o0/1 ' hurried
 
+# Every office has urgent entries. o0's each follow four letters, o1's three, and so on.
+awk 'BEGIN {
+  print "offices o0 o1 o2 o3 o4"
+  for (i = 0; i < 5; i++) print "split o" i
+  for (i = 0; i < 5; i++) for (n = 1; n <= 18000; n++) {
+    print (n % (5 - i) == 0 ? "urgent" : "register") " o" i " Document " n
+  }
+  print "join"
+  print "settle"
+}' | "$PROGRAM" > rivals
+expect_exhibits rivals 90000
+grep -qF 'exhibit 1: urgent o4/1 ' rivals
+grep -qF 'exhibit 18001: o3/1 ' rivals
+grep -qF 'exhibit 72001: o0/1 ' rivals
+
 # The connections change about two thousand times.
 "$PROGRAM" --random 1 --entries 3000 > stormy
 expect_exhibits stormy 3000
