@@ -194,10 +194,11 @@ both.
 - It puts evidence that was yellow at any member ahead of entries that were red or unknown at all of
   them.
 - A majority's leader only adds places at the end of its order, so urgency moves none of them.
-- When a new majority's leader places the waiting entries of one color, it puts an urgent entry
-  ahead of other offices' entries. The exceptions are urgent entries that it heard of sooner, and
-  the earlier entries that those take along. If none is urgent, they wait in the order that it heard
-  of them. This is proved of that one step, and only tested of a whole run.
+- When a new majority's leader places the waiting entries of one color, it follows the order under
+  "Urgent entries", and counts afresh after each place. An urgent entry with none of its own office's
+  ordinary entries ahead of it goes before every ordinary entry. Any urgent entry goes before other
+  offices' entries that nothing urgent takes along. If none is urgent, they wait in the order that
+  the leader heard of them. This is proved of that one step, and only tested of a whole run.
 
 A place isn't final until it's green. If a majority is interrupted and the next one doesn't hear of
 a place, that entry waits again, by the color that it has by then. So an urgent entry can pass one

@@ -5,7 +5,7 @@ import ./proofs/numbering
 import ./proofs/placing
 import ./proofs/sequence
 import ./roll { Notice, Roll, is_majority }
-import ./urgency { urgent_first }
+import ./urgency { Rank, urgent_first }
 
 // An office's position in the list of all offices.
 pub type OfficeId = Size
@@ -211,16 +211,49 @@ pub spec fn priority(colors: Map<Entry, Color>, order: [Entry], entry: Entry) ->
   colors.keys().find_where(urgent => hurries(colors, order, urgent, entry)) else colors.size
 }
 
-// Entries wait for a place by color, then by urgency, and then in the order that the office heard
-// of them.
+// `letter` is ordinary evidence that `urgent` has to take along.
+pub spec fn holds_up(
+  colors: Map<Entry, Color>,
+  order: [Entry],
+  letter: Entry,
+  urgent: Entry,
+) -> Bool {
+  letter.content is :evidence(_)
+    and not order.has(letter)
+    and letter.origin == urgent.origin
+    and colors.get(letter) == colors.get(urgent)
+    and sequence.is_heard_first(colors, letter, urgent)
+}
+
+pub spec fn letters_ahead(colors: Map<Entry, Color>, order: [Entry], urgent: Entry) -> [Entry] {
+  opaque
+
+  claim result.size <= colors.size and result.all_distinct(letter => letter)
+  claim every letter: Entry {
+    result.has(letter) == (colors.has(letter) and holds_up(colors, order, letter, urgent))
+  }
+
+  colors.keys().filter(letter => holds_up(colors, order, letter, urgent))
+}
+
+// How many letters are still ahead of the first entry that hurries this one, and then how soon the
+// office heard of that. It's last if none does.
+pub spec fn rank_of(colors: Map<Entry, Color>, order: [Entry], entry: Entry) -> Rank {
+  at = priority(colors, order, entry)
+  if at == colors.size { return (at, at) }
+  (letters_ahead(colors, order, colors.keys()[at]).size, at)
+}
+
+// Entries wait for the next place by color, then by rank, and then in the order that the office
+// heard of them. Each place that's given can change the ranks.
 pub spec fn waits_ahead(
   colors: Map<Entry, Color>,
   order: [Entry],
   first: Entry,
   second: Entry,
 ) -> Bool {
-  ours = priority(colors, order, first)
-  theirs = priority(colors, order, second)
+  ours = rank_of(colors, order, first)
+  theirs = rank_of(colors, order, second)
   progress(colors.get(first)) > progress(colors.get(second))
     or (colors.has(first)
       and colors.get(first) == colors.get(second)
@@ -252,8 +285,15 @@ pub spec fn History.places_in_turn(self, members: Set<OfficeId>, start: Size) ->
   }
 }
 
-// `other` has no place and no later color. The office heard of `urgent` before any urgent entry
-// that could take `other` along, which might be `other` itself.
+// The entry is urgent, and none of its own office's ordinary evidence is ahead of it.
+pub spec fn History.has_clear_way(self, urgent: Entry) -> Bool {
+  urgent.content is :urgent(_)
+    and @colors.has(urgent)
+    and every letter, _ in @colors { not holds_up(@colors, @order, letter, urgent) }
+}
+
+// `other` has no place and no later color. No urgent entry could take it along, which might be
+// `other` itself, unless `urgent` has a clear way and was heard of sooner.
 pub spec fn History.is_more_urgent(self, urgent: Entry, other: Entry) -> Bool {
   urgent.content is :urgent(_)
     and @colors.has(urgent)
@@ -262,7 +302,7 @@ pub spec fn History.is_more_urgent(self, urgent: Entry, other: Entry) -> Bool {
     and progress(@colors.get(other)) <= progress(@colors.get(urgent))
     and every rival: Entry {
       if rival.content is :urgent(_) and rival.origin == other.origin and not @order.has(rival) {
-        sequence.is_heard_first(@colors, urgent, rival)
+        (@has_clear_way(urgent) and sequence.is_heard_first(@colors, urgent, rival))
           or sequence.is_heard_first(@colors, rival, other)
       }
     }
@@ -276,27 +316,6 @@ pub spec fn puts_urgent_first(history: History, order: [Entry]) -> Bool {
       if history.is_more_urgent(urgent, other) { precedes(order, urgent, other) }
     }
   }
-}
-
-// `letter` is ordinary evidence that `urgent` has to take along.
-pub spec fn holds_up(
-  colors: Map<Entry, Color>,
-  order: [Entry],
-  letter: Entry,
-  urgent: Entry,
-) -> Bool {
-  letter.content is :evidence(_)
-    and not order.has(letter)
-    and letter.origin == urgent.origin
-    and colors.get(letter) == colors.get(urgent)
-    and sequence.is_heard_first(colors, letter, urgent)
-}
-
-// The entry is urgent, and none of its own office's ordinary evidence is ahead of it.
-pub spec fn History.has_clear_way(self, urgent: Entry) -> Bool {
-  urgent.content is :urgent(_)
-    and @colors.has(urgent)
-    and every letter, _ in @colors { not holds_up(@colors, @order, letter, urgent) }
 }
 
 // **No waiting behind letters.** Such an entry goes ahead of all the ordinary evidence that's
@@ -603,7 +622,10 @@ pub fn History.waiting(self) -> List<Entry> {
   claim every entry, _ in @colors { @order.has(entry) or result.has(entry) }
   claim are_in_turn(self, result)
 
-  @queue(:yellow) + @queue(:red)
+  yellow = @queue(:yellow)
+  red = @queue(:red)
+  proof hurrying.colors_take_turns(self, yellow, red)
+  yellow + red
 }
 
 // A majority gives no place to a notice after which it would have half of the open offices or
@@ -731,5 +753,6 @@ pub fn History.begin_era(edit self, era: Size, members: Set<OfficeId>) {
   @place_waiting(members)
   proof placing.keeps_the_rules(old self, self, members)
   proof placing.urgent_goes_first(old self, self, members)
+  proof placing.letters_go_behind(old self, self, members)
   @era = era
 }

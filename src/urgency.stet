@@ -27,12 +27,71 @@ pub spec fn next_urgent(entries: [Entry], origin: OfficeId, start: Int) -> Int {
   }
 }
 
-// Of the entries at two positions, the one whose office has an urgent entry sooner goes first.
+// The letters before `end` that the urgent entry at position `carrier` takes along.
+pub spec fn letters_taken(entries: [Entry], carrier: Int, end: Int) -> [Entry] {
+  opaque
+
+  decreases end
+  require 0 <= end <= entries.size
+  claim result.size <= end
+  claim every letter: Entry {
+    result.has(letter)
+      == any at in 0..end { entries[at] == letter and is_taken(entries, at, carrier) }
+  }
+
+  claim if entries.all_distinct(entry => entry) { result.all_distinct(entry => entry) }
+
+  if end == 0 { return [] }
+  earlier = letters_taken(entries, carrier, end - 1)
+  if is_taken(entries, end - 1, carrier) { earlier + [entries[end - 1]] } else { earlier }
+}
+
+pub spec fn is_taken(entries: [Entry], at: Int, carrier: Int) -> Bool {
+  require 0 <= at < entries.size
+
+  entries[at].content is :evidence(_) and next_urgent(entries, entries[at].origin, at) == carrier
+}
+
+pub spec fn rank_at(entries: [Entry], at: Int) -> Rank {
+  require 0 <= at < entries.size
+
+  carrier = next_urgent(entries, entries[at].origin, at)
+  if carrier == entries.size { return (carrier, carrier) }
+  (letters_taken(entries, carrier, entries.size).size, carrier)
+}
+
+// The worst rank among the office's entries before `end`.
+pub spec fn worst_rank(entries: [Entry], origin: OfficeId, end: Int) -> Rank {
+  opaque
+
+  decreases end
+  require 0 <= end <= entries.size
+  claim every at in 0..end {
+    entries[at].origin != origin or rank_at(entries, at) <= result
+  }
+
+  claim result == (0, 0) or any at in 0..end {
+    entries[at].origin == origin and rank_at(entries, at) == result
+  }
+
+  if end == 0 { return (0, 0) }
+  earlier = worst_rank(entries, origin, end - 1)
+  rank = rank_at(entries, end - 1)
+  if entries[end - 1].origin == origin and rank > earlier { rank } else { earlier }
+}
+
+pub spec fn turn_at(entries: [Entry], at: Int) -> Rank {
+  require 0 <= at < entries.size
+
+  worst_rank(entries, entries[at].origin, at + 1)
+}
+
+// Of the entries at two positions, the one whose turn comes sooner goes first.
 pub spec fn goes_ahead(entries: [Entry], first: Int, second: Int) -> Bool {
   require 0 <= first < entries.size, 0 <= second < entries.size
 
-  ours = next_urgent(entries, entries[first].origin, first)
-  theirs = next_urgent(entries, entries[second].origin, second)
+  ours = turn_at(entries, first)
+  theirs = turn_at(entries, second)
   ours < theirs or (ours == theirs and first < second)
 }
 
@@ -73,9 +132,14 @@ fn carriers_of(entries: [Entry]) -> List<Int> {
 // An urgent entry ranks by how many letters it takes along, and then by its position. Those that it
 // takes along share its rank, and the rest come last.
 fn ranks_of(entries: [Entry]) -> List<Rank> {
+  claim result.size == entries.size
+  claim every at, rank in result { rank == rank_at(entries, at) }
+
   carriers = carriers_of(entries)
   var letters = List.filled(entries.size + 1, 0)
   for at, entry in entries {
+    invariant every carrier, count in letters { count == letters_taken(entries, carrier, at).size }
+
     if entry.content is :evidence(_) { letters[carriers[at]] += 1 }
   }
 
@@ -86,8 +150,16 @@ fn ranks_of(entries: [Entry]) -> List<Rank> {
 // An entry can't go before its office's earlier ones, so its turn comes with the worst of their
 // ranks and its own.
 fn turns_of(entries: [Entry]) -> List<Rank> {
+  claim result.size == entries.size
+  claim every at, turn in result { turn == turn_at(entries, at) }
+
   var turns = ranks_of(entries), worst = Map<OfficeId, Rank>()
   for at, entry in entries {
+    invariant every id: OfficeId { (worst.get(id) else (0, 0)) == worst_rank(entries, id, at) }
+    invariant every other, turn in turns {
+      turn == if other < at { turn_at(entries, other) } else { rank_at(entries, other) }
+    }
+
     if worst.get(entry.origin) is some(earlier) and earlier > turns[at] { turns[at] = earlier }
     worst[entry.origin] = turns[at]
   }

@@ -1,6 +1,6 @@
 // Sorting one color's list by urgency gives the order that `waits_ahead` describes.
-import ../history { Color, Entry, History, hurries, priority, waits_ahead }
-import ../urgency { goes_ahead, is_urgent_first, next_urgent }
+import ../history { Color, Entry, History, letters_ahead, priority, rank_of, waits_ahead }
+import ../urgency { goes_ahead, is_urgent_first, letters_taken, next_urgent, rank_at, turn_at }
 import ./sequence { is_heard_first }
 
 // These are just the entries of one color that have no place.
@@ -22,38 +22,36 @@ pub spec fn are_as_heard(history: History, entries: [Entry]) -> Bool {
   }
 }
 
+// Once those before it have their places, none of the rest waits ahead of an entry.
 pub spec fn are_in_turn(history: History, entries: [Entry]) -> Bool {
-  every later, second in entries {
-    every earlier, first in entries {
-      if waits_ahead(history.colors, history.order, first, second) { earlier < later }
+  opaque
+  every at, entry in entries {
+    every later in at..entries.size {
+      not waits_ahead(history.colors, history.order + entries[..at], entries[later], entry)
     }
   }
 }
 
-proof fn priority_is_next_urgent(history: History, color: Color, heard: [Entry], at: Size) {
-  require are_unplaced(history, color, heard), are_as_heard(history, heard), at < heard.size
+// A later entry of the same office and color has no better rank.
+proof fn later_ranks_behind(
+  colors: Map<Entry, Color>,
+  order: [Entry],
+  first: Entry,
+  second: Entry,
+) {
+  require first.origin == second.origin, colors.has(first), colors.get(first) == colors.get(second)
+  require is_heard_first(colors, first, second)
+  claim rank_of(colors, order, first) <= rank_of(colors, order, second)
 
-  spec next = next_urgent(heard, heard[at].origin, at)
-  spec found = priority(history.colors, history.order, heard[at])
-  claim if next < heard.size {
-    history.colors.position(heard[next]) is some(position) and position == found
-  } else {
-    found == history.colors.size
-  }
-}
-
-pub proof fn sorts_in_turn(history: History, color: Color, heard: [Entry], sorted: [Entry]) {
-  require are_unplaced(history, color, heard), are_as_heard(history, heard)
-  require is_urgent_first(heard, sorted)
-  claim are_unplaced(history, color, sorted) and are_in_turn(history, sorted)
-
-  prove every a, first in heard {
-    every b, second in heard {
-      if waits_ahead(history.colors, history.order, first, second) { goes_ahead(heard, a, b) }
-    }
-  } by {
-    priority_is_next_urgent(history, color, heard, a)
-    priority_is_next_urgent(history, color, heard, b)
+  spec ours = priority(colors, order, first)
+  spec theirs = priority(colors, order, second)
+  prove ours <= theirs
+  if theirs < colors.size {
+    pigeonhole(
+      letters_ahead(colors, order, colors.keys()[ours]),
+      letter => letter,
+      letters_ahead(colors, order, colors.keys()[theirs]),
+    )
   }
 }
 
@@ -68,39 +66,333 @@ pub proof fn keeps_own_order(colors: Map<Entry, Color>, order: [Entry]) {
         waits_ahead(colors, order, first, second)
       }
     }
+  } by {
+    later_ranks_behind(colors, order, first, second)
   }
 }
 
-// Placing some of the entries that wait ahead of this one puts no other ahead of it.
-pub proof fn keeps_its_turn(history: History, waiting: [Entry], at: Size, longer: [Entry]) {
-  require are_in_turn(history, waiting), at < waiting.size, not longer.has(waiting[at])
-  require history.order.is_prefix_of(longer)
+proof fn turns_rise(heard: [Entry], first: Int, second: Int) {
+  require 0 <= first < second < heard.size, heard[first].origin == heard[second].origin
+  claim goes_ahead(heard, first, second)
+}
+
+// Of the entries that were waiting, `longer` has placed just those that go ahead of the one at
+// position `next`.
+spec fn has_reached(
+  history: History,
+  color: Color,
+  heard: [Entry],
+  longer: [Entry],
+  next: Int,
+) -> Bool {
+  are_unplaced(history, color, heard)
+    and are_as_heard(history, heard)
+    and 0 <= next < heard.size
+    and (every entry in history.order { longer.has(entry) })
+    and every at, entry in heard { longer.has(entry) == goes_ahead(heard, at, next) }
+}
+
+proof fn priority_is_next_urgent(
+  history: History,
+  color: Color,
+  heard: [Entry],
+  longer: [Entry],
+  next: Int,
+  at: Int,
+) {
+  require has_reached(history, color, heard, longer, next)
+  require 0 <= at < heard.size, not goes_ahead(heard, at, next)
+
+  spec carrier = next_urgent(heard, heard[at].origin, at)
+  spec found = priority(history.colors, longer, heard[at])
+  claim if carrier < heard.size {
+    history.colors.position(heard[carrier]) is some(position) and position == found
+  } else {
+    found == history.colors.size
+  }
+
+  if at < carrier < heard.size { turns_rise(heard, at, carrier) }
+}
+
+// The office's earlier urgent entries have gone with their letters, so only the next one's are
+// left.
+proof fn has_no_more_letters(
+  history: History,
+  color: Color,
+  heard: [Entry],
+  longer: [Entry],
+  next: Int,
+) {
+  require has_reached(history, color, heard, longer, next)
+
+  spec carrier = next_urgent(heard, heard[next].origin, next)
+
+  require carrier < heard.size
+
+  spec left = letters_ahead(history.colors, longer, heard[carrier])
+  spec taken = letters_taken(heard, carrier, heard.size)
+  claim left.size <= taken.size
+
+  prove every at, letter in heard {
+    if left.has(letter) { taken.has(letter) }
+  } by {
+    if at < next { turns_rise(heard, at, next) }
+    prove next <= at < carrier
+    prove next_urgent(heard, letter.origin, at) == carrier
+  }
+
+  pigeonhole(left, letter => letter, taken)
+}
+
+// An entry whose turn is still to come is behind all the letters of the rank that gave it that
+// turn.
+proof fn has_letters_left(
+  history: History,
+  color: Color,
+  heard: [Entry],
+  longer: [Entry],
+  next: Int,
+  worst: Int,
+  carrier: Int,
+) {
+  require has_reached(history, color, heard, longer, next)
+  require 0 <= worst <= carrier < heard.size, heard[carrier].is_urgent()
+  require heard[worst].origin == heard[carrier].origin, turn_at(heard, next) < rank_at(heard, worst)
+
+  spec left = letters_ahead(history.colors, longer, heard[carrier])
+  claim rank_at(heard, worst) <= (left.size, carrier)
+
+  spec earlier = next_urgent(heard, heard[worst].origin, worst)
+  spec taken = letters_taken(heard, earlier, heard.size)
+  prove earlier <= carrier
+  prove every at, letter in heard {
+    if taken.has(letter) { left.has(letter) }
+  } by {
+    prove next_urgent(heard, letter.origin, at) == earlier and letter.content is :evidence(_)
+    prove rank_at(heard, at) == rank_at(heard, worst)
+    prove not goes_ahead(heard, at, next)
+    prove at < carrier and letter.origin == heard[carrier].origin
+  }
+
+  pigeonhole(taken, letter => letter, left)
+}
+
+// The turns were worked out at the start, but counting afresh picks the same entry.
+proof fn goes_next(
+  history: History,
+  color: Color,
+  heard: [Entry],
+  longer: [Entry],
+  next: Int,
+  other: Int,
+) {
+  require has_reached(history, color, heard, longer, next)
+  require 0 <= other < heard.size, not goes_ahead(heard, other, next)
+  claim not waits_ahead(history.colors, longer, heard[other], heard[next])
+
+  priority_is_next_urgent(history, color, heard, longer, next, next)
+  priority_is_next_urgent(history, color, heard, longer, next, other)
+  spec ours = next_urgent(heard, heard[next].origin, next)
+  spec theirs = next_urgent(heard, heard[other].origin, other)
+  if heard[other].origin == heard[next].origin {
+    if other < next { turns_rise(heard, other, next) }
+    if next < other {
+      later_ranks_behind(history.colors, longer, heard[next], heard[other])
+    }
+  } else if theirs < heard.size {
+    spec worst = worst_position(heard, other)
+    spec own_worst = worst_position(heard, next)
+    prove rank_at(heard, own_worst) < rank_at(heard, worst)
+    prove ours < heard.size
+    has_no_more_letters(history, color, heard, longer, next)
+    has_letters_left(history, color, heard, longer, next, worst, theirs)
+    spec our_letters = letters_ahead(history.colors, longer, heard[ours]).size
+    spec their_letters = letters_ahead(history.colors, longer, heard[theirs]).size
+    prove (our_letters, ours) < (their_letters, theirs)
+    prove rank_of(history.colors, longer, heard[next]).0 == our_letters
+    prove rank_of(history.colors, longer, heard[other]).0 == their_letters
+    prove if ours < theirs { is_heard_first(history.colors, heard[ours], heard[theirs]) }
+    prove rank_of(history.colors, longer, heard[next])
+      < rank_of(history.colors, longer, heard[other])
+  } else if ours == heard.size {
+    prove rank_at(heard, worst_position(heard, other)) <= rank_at(heard, next)
+    prove next < other
+  }
+}
+
+// The position of the entry whose rank gives this one its turn.
+spec fn worst_position(heard: [Entry], at: Int) -> Int {
+  opaque
+
+  require 0 <= at < heard.size
+  claim 0 <= result <= at and heard[result].origin == heard[at].origin
+  claim rank_at(heard, result) == turn_at(heard, at) and rank_at(heard, at) <= turn_at(heard, at)
+
+  range_list(0, at).find_where(
+    worst => heard[worst].origin == heard[at].origin and rank_at(heard, worst) == turn_at(heard, at)
+  ) else at
+}
+
+proof fn reaches(
+  history: History,
+  color: Color,
+  heard: [Entry],
+  sorted: [Entry],
+  at: Int,
+  next: Int,
+) {
+  require are_unplaced(history, color, heard), are_as_heard(history, heard)
+  require is_urgent_first(heard, sorted),
+    0 <= at < sorted.size,
+    0 <= next < heard.size,
+    heard[next] == sorted[at]
+  claim has_reached(history, color, heard, history.order + sorted[..at], next)
+
+  prove every other, entry in heard {
+    sorted[..at].has(entry) == goes_ahead(heard, other, next)
+  } by {
+    prove other == next or goes_ahead(heard, other, next) or goes_ahead(heard, next, other)
+  }
+}
+
+pub proof fn sorts_in_turn(history: History, color: Color, heard: [Entry], sorted: [Entry]) {
+  require are_unplaced(history, color, heard), are_as_heard(history, heard)
+  require is_urgent_first(heard, sorted)
+  claim are_unplaced(history, color, sorted) and are_in_turn(history, sorted)
+
+  prove every at, entry in sorted {
+    every later in at..sorted.size {
+      not waits_ahead(history.colors, history.order + sorted[..at], sorted[later], entry)
+    }
+  } by {
+    if heard.find(entry) is some(next) and heard.find(sorted[later]) is some(other) {
+      reaches(history, color, heard, sorted, at, next)
+      prove not (history.order + sorted[..at]).has(sorted[later])
+      goes_next(history, color, heard, history.order + sorted[..at], next, other)
+    }
+  }
+}
+
+// A rank depends only on which evidence of its color has a place.
+proof fn ranks_the_same(colors: Map<Entry, Color>, a: [Entry], b: [Entry], entry: Entry) {
+  require every other: Entry {
+    if other.is_evidence() and colors.get(other) == colors.get(entry) {
+      a.has(other) == b.has(other)
+    }
+  }
+
+  claim rank_of(colors, a, entry) == rank_of(colors, b, entry)
+
+  spec at = priority(colors, a, entry)
+  prove at == priority(colors, b, entry)
+  if at < colors.size {
+    spec urgent = colors.keys()[at]
+    pigeonhole(letters_ahead(colors, a, urgent), letter => letter, letters_ahead(colors, b, urgent))
+    pigeonhole(letters_ahead(colors, b, urgent), letter => letter, letters_ahead(colors, a, urgent))
+  }
+}
+
+proof fn waits_the_same(
+  colors: Map<Entry, Color>,
+  a: [Entry],
+  b: [Entry],
+  first: Entry,
+  second: Entry,
+) {
+  require every other: Entry {
+    if other.is_evidence() and colors.get(other) == colors.get(second) {
+      a.has(other) == b.has(other)
+    }
+  }
+
+  claim waits_ahead(colors, a, first, second) == waits_ahead(colors, b, first, second)
+
+  ranks_the_same(colors, a, b, second)
+  if colors.get(first) == colors.get(second) { ranks_the_same(colors, a, b, first) }
+}
+
+pub proof fn colors_take_turns(history: History, yellow: [Entry], red: [Entry]) {
+  require are_unplaced(history, :yellow, yellow), are_in_turn(history, yellow)
+  require are_unplaced(history, :red, red), are_in_turn(history, red)
+
+  spec both = yellow + red
+  claim are_in_turn(history, both)
+
+  prove every at, entry in both {
+    every later in at..both.size {
+      not waits_ahead(history.colors, history.order + both[..at], both[later], entry)
+    }
+  } by {
+    if at < yellow.size {
+      prove both[..at] == yellow[..at]
+    } else {
+      spec reds = red[..at - yellow.size]
+      prove both[..at] == yellow + reds
+      prove entry == red[at - yellow.size] and both[later] == red[later - yellow.size]
+      waits_the_same(
+        history.colors,
+        history.order + both[..at],
+        history.order + reds,
+        both[later],
+        entry,
+      )
+    }
+  }
+}
+
+// Passing over the notices that have to wait puts no later entry ahead of this one.
+pub proof fn keeps_its_turn(history: History, waiting: [Entry], at: Int, longer: [Entry]) {
+  require are_in_turn(history, waiting), 0 <= at < waiting.size, history.order.is_prefix_of(longer)
   require every entry in longer {
     history.order.has(entry) or any done in 0..at { waiting[done] == entry }
   }
 
+  require every done in 0..at { longer.has(waiting[done]) or not waiting[done].is_evidence() }
+  claim every later in at..waiting.size {
+    not waits_ahead(history.colors, longer, waiting[later], waiting[at])
+  } by {
+    waits_the_same(
+      history.colors,
+      longer,
+      history.order + waiting[..at],
+      waiting[later],
+      waiting[at],
+    )
+  }
+}
+
+proof fn clear_way_ranks_first(history: History, longer: [Entry], urgent: Entry) {
+  require history.has_clear_way(urgent), history.order.is_prefix_of(longer), not longer.has(urgent)
+
   spec colors = history.colors
-  claim every other: Entry {
-    if waits_ahead(colors, longer, other, waiting[at]) {
-      waits_ahead(colors, history.order, other, waiting[at])
-    }
-  }
+  claim colors.position(urgent) is some(at) and rank_of(colors, longer, urgent) == (0, at)
 
-  // The urgent entry that hurries it doesn't wait ahead of it, and so still has no place.
-  spec found = priority(colors, history.order, waiting[at])
-  if found < colors.size {
-    spec urgent = colors.keys()[found]
-    prove urgent == waiting[at] or waits_ahead(colors, history.order, waiting[at], urgent)
-    prove hurries(colors, longer, urgent, waiting[at])
-  }
-
-  prove every other: Entry {
-    priority(colors, history.order, other) <= priority(colors, longer, other)
-  }
+  prove colors.position(urgent) is some(at) and priority(colors, longer, urgent) == at
+  pigeonhole(letters_ahead(colors, longer, urgent), letter => letter, [])
 }
 
 pub proof fn urgent_waits_ahead(history: History, longer: [Entry], urgent: Entry, other: Entry) {
   require history.is_more_urgent(urgent, other)
   require history.order.is_prefix_of(longer), not longer.has(urgent)
   claim waits_ahead(history.colors, longer, urgent, other)
+
+  if history.has_clear_way(urgent) { clear_way_ranks_first(history, longer, urgent) }
+}
+
+// A letter counts against whichever urgent entry takes it along.
+pub proof fn passes_letter(history: History, longer: [Entry], urgent: Entry, letter: Entry) {
+  require history.has_clear_way(urgent), history.order.is_prefix_of(longer), not longer.has(urgent)
+  require letter.content is :evidence(_), not longer.has(letter)
+
+  spec colors = history.colors
+
+  require colors.get(letter) == colors.get(urgent)
+
+  claim waits_ahead(colors, longer, urgent, letter)
+
+  clear_way_ranks_first(history, longer, urgent)
+  spec at = priority(colors, longer, letter)
+  if at < colors.size {
+    prove letters_ahead(colors, longer, colors.keys()[at]).has(letter)
+  }
 }

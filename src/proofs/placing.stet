@@ -1,7 +1,7 @@
 // What follows from giving each place to the first waiting entry that may have it.
 import ../history {
   Entry, History, OfficeId, exhibits_in, has_majority, is_next, keeps_majority, may_follow,
-  notices_in, precedes, progress, puts_urgent_first, waits_ahead,
+  notices_in, precedes, progress, puts_letters_behind, puts_urgent_first, waits_ahead,
 }
 import ../roll { Notice, is_majority, is_majority_from, is_open, open_offices }
 import ./hurrying
@@ -206,6 +206,32 @@ pub proof fn urgent_goes_first(before: History, after: History, members: Set<Off
     }
 
     goes_in_turn(before, after, members, urgent, other)
+  }
+}
+
+pub proof fn letters_go_behind(before: History, after: History, members: Set<OfficeId>) {
+  require after.has_added_places(before), after.places_in_turn(members, before.order.size)
+  claim puts_letters_behind(before, after.order)
+
+  prove every urgent: Entry {
+    every letter: Entry {
+      if before.has_clear_way(urgent)
+          and letter.content is :evidence(_)
+          and not before.order.has(letter)
+          and before.colors.get(letter) == before.colors.get(urgent) {
+        precedes(after.order, urgent, letter)
+      }
+    }
+  } by {
+    prove every at in before.order.size..after.order.size {
+      if after.order[at] == letter and not after.order[..at].has(urgent) {
+        waits_ahead(before.colors, after.order[..at], urgent, letter)
+      }
+    } by {
+      hurrying.passes_letter(before, after.order[..at], urgent, letter)
+    }
+
+    goes_in_turn(before, after, members, urgent, letter)
   }
 }
 
