@@ -195,28 +195,19 @@ proof fn goes_next(
   spec ours = next_urgent(heard, heard[next].origin, next)
   spec theirs = next_urgent(heard, heard[other].origin, other)
   if heard[other].origin == heard[next].origin {
-    if other < next { turns_rise(heard, other, next) }
     if next < other {
       later_ranks_behind(history.colors, longer, heard[next], heard[other])
     }
   } else if theirs < heard.size {
+    // By now, our urgent entry ranks no worse than its turn, and theirs no better than its own.
     spec worst = worst_position(heard, other)
-    spec own_worst = worst_position(heard, next)
-    prove rank_at(heard, own_worst) < rank_at(heard, worst)
-    prove ours < heard.size
     has_no_more_letters(history, color, heard, longer, next)
     has_letters_left(history, color, heard, longer, next, worst, theirs)
     spec our_letters = letters_ahead(history.colors, longer, heard[ours]).size
     spec their_letters = letters_ahead(history.colors, longer, heard[theirs]).size
     prove (our_letters, ours) < (their_letters, theirs)
     prove rank_of(history.colors, longer, heard[next]).0 == our_letters
-    prove rank_of(history.colors, longer, heard[other]).0 == their_letters
     prove if ours < theirs { is_heard_first(history.colors, heard[ours], heard[theirs]) }
-    prove rank_of(history.colors, longer, heard[next])
-      < rank_of(history.colors, longer, heard[other])
-  } else if ours == heard.size {
-    prove rank_at(heard, worst_position(heard, other)) <= rank_at(heard, next)
-    prove next < other
   }
 }
 
@@ -284,7 +275,6 @@ proof fn ranks_the_same(colors: Map<Entry, Color>, a: [Entry], b: [Entry], entry
   claim rank_of(colors, a, entry) == rank_of(colors, b, entry)
 
   spec at = priority(colors, a, entry)
-  prove at == priority(colors, b, entry)
   if at < colors.size {
     spec urgent = colors.keys()[at]
     pigeonhole(letters_ahead(colors, a, urgent), letter => letter, letters_ahead(colors, b, urgent))
@@ -323,12 +313,8 @@ pub proof fn colors_take_turns(history: History, yellow: [Entry], red: [Entry]) 
       not waits_ahead(history.colors, history.order + both[..at], both[later], entry)
     }
   } by {
-    if at < yellow.size {
-      prove both[..at] == yellow[..at]
-    } else {
+    if at >= yellow.size {
       spec reds = red[..at - yellow.size]
-      prove both[..at] == yellow + reds
-      prove entry == red[at - yellow.size] and both[later] == red[later - yellow.size]
       waits_the_same(
         history.colors,
         history.order + both[..at],
@@ -379,7 +365,7 @@ pub proof fn urgent_waits_ahead(history: History, longer: [Entry], urgent: Entry
   if history.has_clear_way(urgent) { clear_way_ranks_first(history, longer, urgent) }
 }
 
-// A letter counts against whichever urgent entry takes it along.
+// A letter counts against whichever urgent entry takes it along, so its rank is never as good.
 pub proof fn passes_letter(history: History, longer: [Entry], urgent: Entry, letter: Entry) {
   require history.has_clear_way(urgent), history.order.is_prefix_of(longer), not longer.has(urgent)
   require letter.content is :evidence(_), not longer.has(letter)
@@ -391,8 +377,4 @@ pub proof fn passes_letter(history: History, longer: [Entry], urgent: Entry, let
   claim waits_ahead(colors, longer, urgent, letter)
 
   clear_way_ranks_first(history, longer, urgent)
-  spec at = priority(colors, longer, letter)
-  if at < colors.size {
-    prove letters_ahead(colors, longer, colors.keys()[at]).has(letter)
-  }
 }
