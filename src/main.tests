@@ -237,6 +237,27 @@ test "a name is refused just if it would be printed as something else" (drawn: C
   })
 }
 
+test "a name with a blank character is refused" with scenarios {
+  message = "an office's name can't have a blank character"
+  expect_mistake(
+    "offices hq north south \u{a0}\nsplit hq north\nregister hq Map\nsettle\n",
+    1,
+    message,
+  )
+  expect_mistake("offices a a\u{200b}\nshow\n", 1, message)
+  expect_mistake(
+    "\u{feff}offices hq c#\n# The\u{a0}harbor\nregister hq Room\u{a0}4\nopen hq\u{200b} at hq\nshow\n",
+    4,
+    message,
+    printed: """
+      > offices hq c#
+      > register hq Room\u{a0}4
+        hq     new -> red     hq/1 Room\u{a0}4
+
+      """,
+  )
+}
+
 test "a name can't control the terminal" with scenarios {
   with_tool(() => {
     input = each("offices a\u{1b}[2J\nshow\nsplit b\u{1b}[2J", "offices a\nshow\nsplit b\u{1b}[2J")
