@@ -25,7 +25,15 @@ pub type Roster { names: Set<Text> }
   claim every name in @names { is_good_name(name) }
 
 spec fn is_good_name(name: Str) -> Bool {
-  not name.starts_with("#") and not name.chars.remaining().any(c => c.is_unsafe_to_print())
+  not name.starts_with("#")
+    and not name.chars.remaining().any(c => c.is_unsafe_to_print())
+    and not name.chars.remaining().any(c => looks_blank(c))
+}
+
+// These don't separate words, but they show as a space or as nothing.
+fn looks_blank(c: Char) -> Bool {
+  c is '\u{a0}' | '\u{1680}' | '\u{2000}'..='\u{200b}' | '\u{202f}' | '\u{205f}' | '\u{2060}'
+    | '\u{3000}' | '\u{feff}'
 }
 
 // The output has its control characters replaced, and still tells any two offices apart.

@@ -34,6 +34,8 @@ test mistake {
   "open east at hq # new" => "expected: open NAME at OFFICE"
   "open #east at west"    => "an office's name can't begin with #"
   "open e\u{1} at west"   => "an office's name can't have a control character"
+  "open e\u{a0} at west"  => "an office's name can't have a blank character"
+  "close hq\u{a0} at hq"  => "there's no office named hq\u{a0}"
   "open north at west"    => "two offices are named north"
   "open east at east"     => "there's no office named east"
   "close hq north"        => "expected: close NAME at OFFICE"
@@ -54,16 +56,43 @@ fn roster_mistake(line: Str) -> Text {
   "accepted"
 }
 
-// The first mistake from the left is reported, and within one name, # comes first.
+// The first mistake from the left is reported, and within one name, # comes first and a blank last.
 test roster_mistake {
-  "offices #a b\u{1}"       => "an office's name can't begin with #"
-  "offices b\u{1} #a"       => "an office's name can't have a control character"
-  "offices #\u{1}"          => "an office's name can't begin with #"
-  "offices \u{1}#"          => "an office's name can't have a control character"
-  "offices a a #b c\u{1}"   => "two offices are named a"
-  "offices a #b a"          => "an office's name can't begin with #"
-  "offices a b\u{1} a"      => "an office's name can't have a control character"
-  "offices \u{e9} e\u{301}" => "accepted"
+  "offices #a b\u{1}"          => "an office's name can't begin with #"
+  "offices b\u{1} #a"          => "an office's name can't have a control character"
+  "offices #\u{1}"             => "an office's name can't begin with #"
+  "offices \u{1}#"             => "an office's name can't have a control character"
+  "offices a a #b c\u{1}"      => "two offices are named a"
+  "offices a #b a"             => "an office's name can't begin with #"
+  "offices a b\u{1} a"         => "an office's name can't have a control character"
+  "offices #\u{a0}"            => "an office's name can't begin with #"
+  "offices \u{a0}\u{1}"        => "an office's name can't have a control character"
+  "offices \u{feff}a #b"       => "an office's name can't have a blank character"
+  "offices a a \u{a0}"         => "two offices are named a"
+  "offices a b c\u{a0}# three" => "an office's name can't have a blank character"
+  "offices c# a a\u{200d}"     => "accepted"
+  "offices \u{e9} e\u{301}"    => "accepted"
+}
+
+// The code points that make a line have this mistake, when they're put between `before` and
+// `after`.
+fn refused_as(message: Str, before: Str, after: Str, mistake_in: fn(Str) -> Text) -> List<Int> {
+  var refused = List<Int>()
+  for code in 0..=0xffff {
+    c = Char.of(u32(code)) else continue
+    if mistake_in("{before}{c}{after}") == message { refused.push(code) }
+  }
+
+  refused
+}
+
+test "just the blank characters are refused as such, wherever a name is new" {
+  message = "an office's name can't have a blank character"
+  blanks = [0xa0, 0x1680]
+    + List.filled_by(12, at => 0x2000 + at)
+    + [0x202f, 0x205f, 0x2060, 0x3000, 0xfeff]
+  expect refused_as(message, "offices hq ", "", roster_mistake) == blanks
+  expect refused_as(message, "open a", "z at hq", mistake) == blanks
 }
 
 test "blank lines and comments have no words" {
