@@ -20,7 +20,7 @@ None.
    office says that it's yellow. A minority's own entries stay red.
 9. Every entry is one that some office registered, and has the title or notice that it was given.
 10. An office's entries are placed in the order that it registered them.
-11. No two offices' names are printed as the same text.
+11. No two offices' names are printed as the same text, and none has a blank character.
 12. However openings and closings are interrupted, two separated groups are never both majorities.
 13. A majority stays one until its connections change. So it gives no place to a notice after which
     it would have half of the open offices or fewer. Such a notice keeps its color, reaches the
@@ -73,9 +73,9 @@ None.
 - An entry is named by its office and a count, as in `north/2`. Two with one title are two entries.
 - An office's name is one word, and its case matters. Runs of spaces in a title become one space.
 - The names on the `offices` line are checked from left to right, and the first mistake is reported.
-  Within one name, a leading `#` comes before a control character. The new name in `open` is checked
-  in the same way, and can't be a closed office's. Anywhere else, such a name is just one that no
-  office has.
+  Within one name, a leading `#` comes first, then a control character, and then a blank one. The
+  new name in `open` is checked in the same way, and can't be a closed office's. Anywhere else, such
+  a name is just one that no office has.
 - `open` and `close` are checked for their form first, and then their names from left to right. The
   new office doesn't exist yet, so `open east at east` is a mistake.
 - White space is what separates words: a space, a tab, a form feed or a carriage return. So a

@@ -29,8 +29,13 @@ Lines end with LF or CRLF. It's a mistake for anything but white space to follow
 within a line, even in a comment.
 
 Control characters, which here include direction marks and Unicode's line separators, are printed as
-U+FFFD. A title may have them, but an office's name can't. Names that merely look alike, such as a
-Latin `a` and a Cyrillic `а`, are still allowed.
+U+FFFD. A title may have them, but an office's name can't. Nor can a name have a blank character:
+U+00A0, U+1680, U+2000 to U+200B, U+202F, U+205F, U+2060, U+3000 or U+FEFF. Titles and comments may
+have those, and a script may begin with a byte order mark.
+
+The checks on names go no further. Other look-alikes are good names, such as a Latin `a` and a
+Cyrillic `а`, or a name with an invisible character that isn't in that list. So is `c#`, which means
+that `offices a b c# three offices` makes five offices.
 
 Messages move only on `step` and `settle`, so a `split` that comes sooner interrupts them. The
 output repeats each command after `>`. Here, a's yellow entry is numbered ahead of c's red one,
@@ -233,8 +238,9 @@ Those proofs begin at a parsed command, and end at the changes that are handed o
 - A word that begins with `#` is never taken for an office, or for any part of a command except a
   title.
 - The first offices are just the names on the first `offices` line, in order. Those names are
-  refused only if there are none, or if one is repeated, begins with `#` or has a control character.
-  The new name in `open` is refused just if it's taken, begins with `#` or has a control character.
+  refused just if there are none, or if one is repeated, begins with `#` or has a control or blank
+  character. The new name in `open` is refused just if it's taken, begins with `#` or has such a
+  character. Which characters count as blank is only tested.
 - A line is refused if it isn't UTF-8, or if more than white space follows a carriage return in it.
   Any other line gets as far as being cut into words.
 

@@ -1,6 +1,7 @@
 // These tests run the real main on a simulated machine.
 import random
 import server/scenarios { CommandResult, run_command }
+import ./model
 
 fn with_tool(scene: fn()) {
   scenarios.run(main, autostart: false, files: [("script", "offices hq\r\nshow")], scene)
@@ -218,7 +219,7 @@ test "two names that would print alike are refused" with scenarios {
   expect_mistake(input, 1, "an office's name can't have a control character")
 }
 
-test "a name is refused just if it would be printed as something else" (drawn: Char)
+test "a name is refused just if it would be printed as something else, or as a blank" (drawn: Char)
     with scenarios {
   c = each(drawn, '\u{b}', '\u{7f}', '\u{85}', '\u{a0}', '\u{200b}', '\u{202e}', '\u{fffd}')
   name = "a{c}z"
@@ -227,7 +228,10 @@ test "a name is refused just if it would be printed as something else" (drawn: C
   with_tool(() => {
     is_kept = run_command("", input: "offices hq\nregister hq {name}").stdout.contains(name)
     result = run_command("", input: "offices {name}\nshow")
-    if is_kept {
+    if model.blank_codes().has(Int(c)) {
+      stderr = "exhibits: line 1: an office's name can't have a blank character\n"
+      expect is_kept and result == CommandResult { exit_code: 1, stderr }
+    } else if is_kept {
       stdout = "> offices {name}\n> show\n  majority: {name}\n  {name}: no entries\n"
       expect result == CommandResult { stdout }
     } else {

@@ -1,5 +1,5 @@
-// The rules on open offices and urgent entries, written plainly, for the random tests to check the
-// program against.
+// The rules on open offices, urgent entries and names, written plainly, for the random tests to
+// check the program against.
 import random
 import ./history { Content, Entry, OfficeId }
 
@@ -55,6 +55,11 @@ pub fn by_urgency(heard: [Entry]) -> List<Entry> {
   }
 
   order
+}
+
+// The blank characters, which a name can't have.
+pub fn blank_codes() -> List<Int> {
+  [0xa0, 0x1680] + List.filled_by(12, at => 0x2000 + at) + [0x202f, 0x205f, 0x2060, 0x3000, 0xfeff]
 }
 
 // It's a closing, of any office, or else urgent, with these chances. Some titles are used twice.

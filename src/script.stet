@@ -68,6 +68,10 @@ fn check_new_name(names: Set<Text>, name: Str) {
     fail Mistake { message: "an office's name can't have a control character" }
   }
 
+  if name.chars.any(c => looks_blank(c)) {
+    fail Mistake { message: "an office's name can't have a blank character" }
+  }
+
   if names.has(name) { fail Mistake { message: "two offices are named {name}" } }
 }
 

@@ -1,3 +1,5 @@
+import ./model
+
 fn roster(line: Str) -> Roster { Roster.parse(words_of(line) else []) }
 
 fn command(line: Str) -> Command {
@@ -88,11 +90,8 @@ fn refused_as(message: Str, before: Str, after: Str, mistake_in: fn(Str) -> Text
 
 test "just the blank characters are refused as such, wherever a name is new" {
   message = "an office's name can't have a blank character"
-  blanks = [0xa0, 0x1680]
-    + List.filled_by(12, at => 0x2000 + at)
-    + [0x202f, 0x205f, 0x2060, 0x3000, 0xfeff]
-  expect refused_as(message, "offices hq ", "", roster_mistake) == blanks
-  expect refused_as(message, "open a", "z at hq", mistake) == blanks
+  expect refused_as(message, "offices hq ", "", roster_mistake) == model.blank_codes()
+  expect refused_as(message, "open a", "z at hq", mistake) == model.blank_codes()
 }
 
 test "blank lines and comments have no words" {
