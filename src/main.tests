@@ -188,6 +188,28 @@ test "a line that ends in a carriage return alone is refused" with scenarios {
   )
 }
 
+test "a line that an editor would show as two is refused" with scenarios {
+  message = "a line must end with LF or CRLF"
+  expect_mistake(
+    "offices hq\nregister hq Map\n# From the harbor\u{2028}register hq Knife\nshow\n",
+    3,
+    message,
+    printed: """
+      > offices hq
+      > register hq Map
+        hq     new -> red     hq/1 Map
+        hq     red -> green   exhibit 1: hq/1 Map
+
+      """,
+  )
+  expect_mistake(
+    "offices hq\nregister hq Knife\u{85}settle\nshow\n",
+    2,
+    message,
+    printed: "> offices hq\n",
+  )
+}
+
 table Ending  | text: Str {
   lf          | "\n"
   crlf        | "\r\n"
