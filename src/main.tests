@@ -210,11 +210,14 @@ test "a line that an editor would show as two is refused" with scenarios {
   )
 }
 
-table Ending  | text: Str {
-  lf          | "\n"
-  crlf        | "\r\n"
-  padded_crlf | "\r \t\r\n"
-  cr          | "\r"
+table Ending  | text: Str   | is_separator: Bool {
+  lf          | "\n"        | false
+  crlf        | "\r\n"      | false
+  padded_crlf | "\r \t\r\n" | false
+  cr          | "\r"        | false
+  next_line   | "\u{85}"    | true
+  line        | "\u{2028}"  | true
+  paragraph   | "\u{2029}"  | true
 }
 
 test "line ends never change what a script means" (endings: [Ending; 5]) with scenarios {
@@ -222,8 +225,10 @@ test "line ends never change what a script means" (endings: [Ending; 5]) with sc
   var input = ""
   for at, line in lines { input.add("{line}{endings[at].text}") }
 
-  // It runs as it would with LF, and stops at the first line that runs into the next.
-  stop = endings[..lines.size - 1].find(:cr)
+  // It runs as it would with LF, and stops at the first line that runs into the next. A separator
+  // is refused even after the last.
+  stop = endings[..lines.size - 1].find_where(ending => ending == :cr or ending.is_separator)
+    else endings.find_where(ending => ending.is_separator)
   with_tool(() => {
     stdout = run_command("", input: lines[..stop else lines.size].join("\n")).stdout
     result = run_command("", input: input)

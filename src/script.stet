@@ -43,14 +43,18 @@ pub proof fn names_print_apart(roster: Roster, a: OfficeId, b: OfficeId) {
   claim printf.replace_control_chars(roster.name(a)) != printf.replace_control_chars(roster.name(b))
 }
 
-// An editor would show anything that follows a carriage return on a later line.
-spec fn is_one_line(line: [u8]) -> Bool {
-  every at, byte in line { byte.is_space() or not line[..at].has('\r') }
+// An editor may begin a new line at each of these, though a script doesn't.
+fn is_line_separator(c: Char) -> Bool { c is '\u{85}' | '\u{2028}' | '\u{2029}' }
+
+// An editor would show anything that follows a carriage return on a later line too.
+spec fn is_one_line(line: Str) -> Bool {
+  not line.chars.remaining().any(c => is_line_separator(c))
+    and every at, byte in line.bytes { byte.is_space() or not line.bytes[..at].has('\r') }
 }
 
 // Returns a line's words, or none if it's blank or a comment.
 pub fn words_of(line: [u8]) -> List<Text>? {
-  claim succeeds == (line.utf8() is not none and is_one_line(line))
+  claim succeeds == (line.utf8() is some(decoded) and is_one_line(decoded))
 
   text = line.utf8() else fail Mistake { message: "the line isn't UTF-8" }
   if line.trim_end().has('\r') { fail Mistake { message: "a line must end with LF or CRLF" } }

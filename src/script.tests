@@ -106,6 +106,14 @@ test "only white space may follow a carriage return" {
   ) fails Mistake { message: "a line must end with LF or CRLF" }
 }
 
+test "just a carriage return and the separators would end a line, wherever they are" {
+  message = "a line must end with LF or CRLF"
+  before = each("", "# A comment", "register hq Knife", "open east")
+  expect refused_as(message, before, "show", mistake) == [0xd, 0x85, 0x2028, 0x2029]
+  expect refused_as(message, before, "", mistake) == [0x85, 0x2028, 0x2029]
+}
+
+expect words_of([0xc2, 0x85, 0xff]) fails Mistake { message: "the line isn't UTF-8" }
 expect words_of([0xff]) fails Mistake { message: "the line isn't UTF-8" }
 expect words_of(['\r', 'a', 0xff]) fails Mistake { message: "the line isn't UTF-8" }
 expect roster("offices hq north").name(1) == "north"
