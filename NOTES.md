@@ -80,5 +80,6 @@ None.
   new office doesn't exist yet, so `open east at east` is a mistake.
 - White space is what separates words: a space, a tab, a form feed or a carriage return. So a
   vertical tab or a no-break space can't follow a carriage return.
-- A line is checked for UTF-8 first, then for a carriage return, and then for any other mistake.
+- A line is checked for UTF-8 first, then for a carriage return or a line separator, and then for any
+  other mistake. A separator is refused even at the very end of a line.
 - Each line of a script runs as it's read, and nothing is settled at the end unless it says so.

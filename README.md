@@ -26,12 +26,13 @@ has its number. The program prints every change of color at every office.
 Blank lines and lines that begin with `#` are skipped. A comment needs a line of its own, so an
 office's name can't begin with `#`. `room#4` is a good name, and a `#` in a title is part of it.
 Lines end with LF or CRLF. It's a mistake for anything but white space to follow a carriage return
-within a line, even in a comment.
+within a line, even in a comment. So is U+0085, U+2028 or U+2029 anywhere, since an editor may show
+those as line ends.
 
-Control characters, which here include direction marks and Unicode's line separators, are printed as
-U+FFFD. A title may have them, but an office's name can't. Nor can a name have a blank character:
-U+00A0, U+1680, U+2000 to U+200B, U+202F, U+205F, U+2060, U+3000 or U+FEFF. Titles and comments may
-have those, and a script may begin with a byte order mark.
+Other control characters, which here include direction marks, are printed as U+FFFD. A title may
+have them, but an office's name can't. Nor can a name have a blank character: U+00A0, U+1680, U+2000
+to U+200B, U+202F, U+205F, U+2060, U+3000 or U+FEFF. Titles and comments may have those, and a script
+may begin with a byte order mark.
 
 The checks on names go no further. Other look-alikes are good names, such as a Latin `a` and a
 Cyrillic `а`, or a name with an invisible character that isn't in that list. So is `c#`, which means
@@ -241,8 +242,9 @@ Those proofs begin at a parsed command, and end at the changes that are handed o
   refused just if there are none, or if one is repeated, begins with `#` or has a control or blank
   character. The new name in `open` is refused just if it's taken, begins with `#` or has such a
   character. Which characters count as blank is only tested.
-- A line is refused if it isn't UTF-8, or if more than white space follows a carriage return in it.
-  Any other line gets as far as being cut into words.
+- A line is refused if it isn't UTF-8, if more than white space follows a carriage return in it, or
+  if it has a line separator. Any other line gets as far as being cut into words. That the
+  separators are U+0085, U+2028 and U+2029 is only tested.
 
 No proof says anything of a run that panics or runs out of memory.
 

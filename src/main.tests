@@ -255,7 +255,10 @@ test "a name is refused just if it would be printed as something else, or as a b
   with_tool(() => {
     is_kept = run_command("", input: "offices hq\nregister hq {name}").stdout.contains(name)
     result = run_command("", input: "offices {name}\nshow")
-    if model.blank_codes().has(Int(c)) {
+    if c is '\u{85}' | '\u{2028}' | '\u{2029}' {
+      stderr = "exhibits: line 1: a line must end with LF or CRLF\n"
+      expect not is_kept and result == CommandResult { exit_code: 1, stderr }
+    } else if model.blank_codes().has(Int(c)) {
       stderr = "exhibits: line 1: an office's name can't have a blank character\n"
       expect is_kept and result == CommandResult { exit_code: 1, stderr }
     } else if is_kept {

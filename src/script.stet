@@ -57,7 +57,10 @@ pub fn words_of(line: [u8]) -> List<Text>? {
   claim succeeds == (line.utf8() is some(decoded) and is_one_line(decoded))
 
   text = line.utf8() else fail Mistake { message: "the line isn't UTF-8" }
-  if line.trim_end().has('\r') { fail Mistake { message: "a line must end with LF or CRLF" } }
+  if line.trim_end().has('\r') or text.chars.any(c => is_line_separator(c)) {
+    fail Mistake { message: "a line must end with LF or CRLF" }
+  }
+
   words: List<Text> = text.words().map(word => copy word)
   first = try words.first()
   if first.starts_with("#") { none } else { words }
