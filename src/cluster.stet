@@ -294,6 +294,9 @@ pub fn Cluster.is_majority(self, group: Group) -> Bool {
   require group.leader < @offices.size
   claim result == is_majority(@offices, group.members)
 
+  // It's asked of every group for each line of groups, so it copies nobody's lists.
+  claim never allocates
+
   var latest = group.leader, greenest = group.leader
   for member in group.members {
     invariant every done in group.members {

@@ -1,4 +1,5 @@
 // Which offices are open after some notices, and whether a group has more than half of them.
+import cost
 import ./history { OfficeId }
 
 pub type Notice = open(OfficeId) | close(OfficeId)
@@ -122,6 +123,12 @@ fn Roll.is_majority(self, members: Set<OfficeId>) -> Bool {
 // after each further one.
 pub fn Roll.is_majority_from(self, members: Set<OfficeId>, start: Size) -> Bool {
   claim result == is_majority_from(members, @founder_count, @notices, start)
+
+  // Each line of groups asks this of every group, so the earlier notices mustn't add to the work.
+  claim never allocates
+  claim if start <= @notices.size {
+    cost.steps() <= 2 * (members.size + 1) * (@notices.size - start + 1)
+  }
 
   if start == @notices.size { return @is_majority(members) }
   var roll = @as_of(start)
