@@ -174,7 +174,8 @@ Offices exchange whole histories, so a change of connections takes longer as the
 about 20 ms at 100,000 entries and five offices. `--random` changes them after every entry or two,
 so its time grows with the square of `--entries`: about 5 s for 12,000. Each office keeps a list of
 its group's members, so memory grows with the square of the offices: about 1 GB for 4,000. An
-`open` costs what a `join` does. Offices don't crash, and nothing is saved.
+`open` costs what a `join` does. 2,000 hearings that come and go take about 3 s and 2 GB, whether or
+not their closings are green when they leave. Offices don't crash, and nothing is saved.
 
 ## What's proved
 **On any network.** These hold for any number of offices, even if messages are lost, repeated or
@@ -245,6 +246,9 @@ Those proofs begin at a parsed command, and end at the changes that are handed o
 - A line is refused if it isn't UTF-8, if more than white space follows a carriage return in it, or
   if it has a line separator. Any other line gets as far as being cut into words. That the
   separators are U+0085, U+2028 and U+2029 is only tested.
+
+**Of the work done.** Judging from an order's notices whether a group is a majority takes steps only
+for its members and the notices that aren't green yet. How long a whole run takes is only tested.
 
 No proof says anything of a run that panics or runs out of memory.
 

@@ -235,7 +235,14 @@ fn Office.gather(edit self, from: OfficeId, history: History, edit out: Output) 
 
   if not @awaited.swap_remove(from) { return }
   @history.merge(history, edit out.changes)
+  spec merged = self
   @end_exchange_if_ready(edit out)
+  prove @history.keeps(merged.history) and sequence.stays_ahead(merged.history, @history)
+  prove facts.remembers(old self, self)
+  prove facts.takes_in(message, self)
+  prove facts.passes_on(old self, message, self, out.messages)
+  prove every sent in out.messages { facts.is_in_turn(old self, self, sent) }
+  prove not facts.is_caught_up(old self) or facts.is_caught_up(self)
 }
 
 fn Office.follow(edit self, bulletin: Bulletin, edit out: Output) {

@@ -56,21 +56,51 @@ pub type Roll {
   pub readonly founder_count: Size,
   pub readonly notices: List<Notice>,
 
-  // These save going through the notices each time.
-  distinct: Set<Notice>,
-  open_count: Size,
+  // Where each notice first comes, and how many offices are open at first and after each notice.
+  // These save going through the notices, even to ask about an earlier time.
+  first_at: Map<Notice, Size>,
+  open_counts: List<Size>,
 }
-  claim every notice: Notice { @distinct.has(notice) == @notices.has(notice) }
-  claim @open_count == open_offices(@founder_count, @notices).size()
+  claim are_first_places(@first_at, @notices)
+  claim are_open_counts(@open_counts, @founder_count, @notices)
+
+spec fn are_first_places(first_at: Map<Notice, Size>, notices: [Notice]) -> Bool {
+  opaque
+  (every notice: Notice { first_at.has(notice) == notices.has(notice) })
+    and every notice, at in first_at { notices.get(at) == notice and not notices[..at].has(notice) }
+}
+
+spec fn are_open_counts(open_counts: [Size], founder_count: Size, notices: [Notice]) -> Bool {
+  opaque
+  open_counts.size == notices.size + 1 and every count, open_count in open_counts {
+    open_count == open_offices(founder_count, notices[..count]).size()
+  }
+}
 
 pub fn Roll.new(founder_count: Size) -> Roll {
-  Roll { founder_count, notices: [], distinct: Set(), open_count: founder_count }
+  Roll { founder_count, notices: [], first_at: Map(), open_counts: [founder_count] }
 }
 
-pub fn Roll.is_open(self, id: OfficeId) -> Bool {
+// Whether the notice is among the first `count`.
+fn Roll.had(self, count: Size, notice: Notice) -> Bool {
+  proved require count <= @notices.size
+  claim result == @notices[..count].has(notice)
+
+  @first_at.get(notice) is some(at) and at < count
+}
+
+// Whether the office was open after the first `count` notices.
+pub fn Roll.was_open(self, count: Size, id: OfficeId) -> Bool {
+  require count <= @notices.size
+  claim result == is_open(@founder_count, @notices[..count], id)
+
+  (id < @founder_count or @had(count, :open(id))) and not @had(count, :close(id))
+}
+
+fn Roll.is_open(self, id: OfficeId) -> Bool {
   claim result == is_open(@founder_count, @notices, id)
 
-  (id < @founder_count or @distinct.has(:open(id))) and not @distinct.has(:close(id))
+  @was_open(@notices.size, id)
 }
 
 // Closing is for good, even if it comes before the opening.
@@ -78,32 +108,25 @@ fn Roll.is_open_after(self, notice: Notice, id: OfficeId) -> Bool {
   claim result == is_open(@founder_count, @notices + [notice], id)
 
   if notice.office() != id { return @is_open(id) }
-  notice is :open(_) and not @distinct.has(:close(id))
+  notice is :open(_) and not @first_at.has(:close(id))
 }
 
 fn Roll.open_count_after(self, notice: Notice) -> Size {
   claim result == open_offices(@founder_count, @notices + [notice]).size()
 
   id = notice.office()
-  @open_count - Int(@is_open(id)) + Int(@is_open_after(notice, id))
+  @open_counts[@notices.size] - Int(@is_open(id)) + Int(@is_open_after(notice, id))
 }
 
 // Returns false if the notice repeats an earlier one, and so changes nothing.
 pub fn Roll.add(edit self, notice: Notice) -> ignorable Bool {
   claim @notices == old @notices + [notice] and result == not (old @notices).has(notice)
 
-  @open_count = @open_count_after(notice)
+  @open_counts.push(@open_count_after(notice))
+  is_new = not @first_at.has(notice)
+  if is_new { @first_at[notice] = @notices.size }
   @notices.push(notice)
-  @distinct.add(notice)
-}
-
-// The roll as it was after the first `count` notices.
-pub fn Roll.as_of(self, count: Size) -> Roll {
-  claim result.founder_count == @founder_count and result.notices == @notices[..count]
-
-  var roll = Roll(@founder_count)
-  for notice in @notices[..count] { roll.add(notice) }
-  roll
+  is_new
 }
 
 // Whether the group would have more than half of the open offices after one more notice.
@@ -113,10 +136,11 @@ pub fn Roll.allows(self, members: Set<OfficeId>, notice: Notice) -> Bool {
   2 * members.count(id => @is_open_after(notice, id)) > @open_count_after(notice)
 }
 
-fn Roll.is_majority(self, members: Set<OfficeId>) -> Bool {
-  claim result == is_majority(members, @founder_count, @notices)
+fn Roll.was_majority(self, count: Size, members: Set<OfficeId>) -> Bool {
+  proved require count <= @notices.size
+  claim result == is_majority(members, @founder_count, @notices[..count])
 
-  2 * members.count(id => @is_open(id)) > @open_count
+  2 * members.count(id => @was_open(count, id)) > @open_counts[count]
 }
 
 // Whether the group has more than half of the open offices after the first `start` notices, and
@@ -130,14 +154,11 @@ pub fn Roll.is_majority_from(self, members: Set<OfficeId>, start: Size) -> Bool 
     cost.steps() <= 2 * (members.size + 1) * (@notices.size - start + 1)
   }
 
-  if start == @notices.size { return @is_majority(members) }
-  var roll = @as_of(start)
-  for at in start..@notices.size {
-    invariant every count in start..at { is_majority(members, @founder_count, @notices[..count]) }
+  for count in start..@notices.size + 1 {
+    invariant every done in start..count { is_majority(members, @founder_count, @notices[..done]) }
 
-    if not roll.is_majority(members) { return false }
-    roll.add(@notices[at])
+    if not @was_majority(count, members) { return false }
   }
 
-  roll.is_majority(members)
+  true
 }

@@ -4,6 +4,8 @@ fn roll(founder_count: Size, notices: [Notice]) -> Roll {
   made
 }
 
+fn Roll.is_majority(self, members: Set<OfficeId>) -> Bool { @was_majority(@notices.size, members) }
+
 fn open_of_five(notices: [Notice]) -> List<OfficeId> {
   after = roll(3, notices)
   List.filled_by(5, id => Size(id)).filter(id => after.is_open(id))
@@ -35,7 +37,7 @@ test "a notice isn't allowed if it leaves the group half of the open offices or 
 test "a group has to be a majority after each further notice, and not just at both ends" {
   members = Set.of([Size(0), 1])
   dip = roll(3, [:close(1), :close(2)])
-  expect dip.as_of(0).is_majority(members) and dip.is_majority(members)
+  expect dip.was_majority(0, members) and dip.is_majority(members)
   expect not dip.is_majority_from(members, each(0, 1))
   expect dip.is_majority_from(members, 2)
 }

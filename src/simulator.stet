@@ -138,8 +138,8 @@ fn Simulator.describe_groups(self) -> Text {
 
 // The offices that are open by the history's green notices.
 fn Simulator.describe_open(self, history: History) -> Text {
-  roll = history.roll.as_of(history.green_notice_count())
-  open = @network.everyone().filter(id => roll.is_open(id))
+  count = history.green_notice_count()
+  open = @network.everyone().filter(id => history.roll.was_open(count, id))
   "open: {open.map(id => @roster.name(id)).join(" ")}"
 }
 
