@@ -155,8 +155,6 @@ pub fn Roll.is_majority_from(self, members: Set<OfficeId>, start: Size) -> Bool 
   }
 
   for count in start..@notices.size + 1 {
-    invariant every done in start..count { is_majority(members, @founder_count, @notices[..done]) }
-
     if not @was_majority(count, members) { return false }
   }
 

@@ -206,7 +206,6 @@ proof fn goes_next(
     spec our_letters = letters_ahead(history.colors, longer, heard[ours]).size
     spec their_letters = letters_ahead(history.colors, longer, heard[theirs]).size
     prove (our_letters, ours) < (their_letters, theirs)
-    prove rank_of(history.colors, longer, heard[next]).0 == our_letters
     prove if ours < theirs { is_heard_first(history.colors, heard[ours], heard[theirs]) }
   }
 }
@@ -353,7 +352,6 @@ proof fn clear_way_ranks_first(history: History, longer: [Entry], urgent: Entry)
   spec colors = history.colors
   claim colors.position(urgent) is some(at) and rank_of(colors, longer, urgent) == (0, at)
 
-  prove colors.position(urgent) is some(at) and priority(colors, longer, urgent) == at
   pigeonhole(letters_ahead(colors, longer, urgent), letter => letter, [])
 }
 
