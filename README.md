@@ -247,9 +247,6 @@ Those proofs begin at a parsed command, and end at the changes that are handed o
   if it has a line separator. Any other line gets as far as being cut into words. That the
   separators are U+0085, U+2028 and U+2029 is only tested.
 
-**Of the work done.** Judging from an order's notices whether a group is a majority takes steps only
-for its members and the notices that aren't green yet. How long a whole run takes is only tested.
-
 No proof says anything of a run that panics or runs out of memory.
 
 ## What's only tested
@@ -267,6 +264,8 @@ No proof says anything of a run that panics or runs out of memory.
 - Which messages a `step` delivers, that a group's first member leads, and that a `split` or a
   `join` doesn't interrupt a group whose members it leaves alone.
 - The script that `--random` makes up.
+- That hearings that leave early don't slow an inquiry down. The compiler checks only that judging
+  whether a group is a majority allocates nothing.
 
 ## What's checked at run time
 That a group has members, and that an office that's named exists. The parser is tested to refuse a

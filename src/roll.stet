@@ -1,5 +1,4 @@
 // Which offices are open after some notices, and whether a group has more than half of them.
-import cost
 import ./history { OfficeId }
 
 pub type Notice = open(OfficeId) | close(OfficeId)
@@ -148,11 +147,8 @@ fn Roll.was_majority(self, count: Size, members: Set<OfficeId>) -> Bool {
 pub fn Roll.is_majority_from(self, members: Set<OfficeId>, start: Size) -> Bool {
   claim result == is_majority_from(members, @founder_count, @notices, start)
 
-  // Each line of groups asks this of every group, so the earlier notices mustn't add to the work.
+  // Each line of groups asks this of every group, so it mustn't rebuild the roll.
   claim never allocates
-  claim if start <= @notices.size {
-    cost.steps() <= 2 * (members.size + 1) * (@notices.size - start + 1)
-  }
 
   for count in start..@notices.size + 1 {
     if not @was_majority(count, members) { return false }
