@@ -170,7 +170,17 @@ pub fn Office.join(edit self, group: Group, edit out: Output) {
   @awaited = group.members
   @awaited.swap_remove(@id)
   if @is_leader() {
+    spec joined = self
     @end_exchange_if_ready(edit out)
+    prove @history.keeps(joined.history)
+    prove step.is_yellow_step(old self, none, self, out.messages)
+    prove step.is_order_step(old self, none, self)
+    prove step.is_majority_step(old self, none, self)
+    prove step.is_exchange_step(old self, none, self)
+    prove step.is_green_step(old self, none, self)
+    prove every sent in out.messages {
+      step.stands_behind(self, sent, step.learned(old self, none))
+    }
   } else {
     @send(:request(:report(@history)), edit out)
   }
