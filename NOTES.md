@@ -53,8 +53,8 @@ None.
 - Every yellow entry that a member of the new majority knows of survives. Those that the latest
   majority was ordering keep their places, since they may be green somewhere. Those left over from
   earlier majorities come next, and then the red ones.
-- Yellow entries whose proposed order was overruled, even by a majority that ordered nothing, have no
-  place, and wait for one again. examples/overruled.txt shows this.
+- Yellow entries whose proposed order was overruled, even by a majority that ordered nothing, have
+  no place, and wait for one again. examples/overruled.txt shows this.
 - A color is one office's view, so an entry can be green at one office and yellow at another.
 - An office that first hears of an entry as yellow or green skips the earlier colors.
 - A majority that changes before its leader has read every member's history has ordered nothing, so
@@ -80,6 +80,6 @@ None.
   new office doesn't exist yet, so `open east at east` is a mistake.
 - White space is what separates words: a space, a tab, a form feed or a carriage return. So a
   vertical tab or a no-break space can't follow a carriage return.
-- A line is checked for UTF-8 first, then for a carriage return or a line separator, and then for any
-  other mistake. A separator is refused even at the very end of a line.
+- A line is checked for UTF-8 first, then for a carriage return or a line separator, and then for
+  any other mistake. A separator is refused even at the very end of a line.
 - Each line of a script runs as it's read, and nothing is settled at the end unless it says so.

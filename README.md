@@ -31,8 +31,8 @@ those as line ends.
 
 Other control characters, which here include direction marks, are printed as U+FFFD. A title may
 have them, but an office's name can't. Nor can a name have a blank character: U+00A0, U+1680, U+2000
-to U+200B, U+202F, U+205F, U+2060, U+3000 or U+FEFF. Titles and comments may have those, and a script
-may begin with a byte order mark.
+to U+200B, U+202F, U+205F, U+2060, U+3000 or U+FEFF. Titles and comments may have those, and a
+script may begin with a byte order mark.
 
 The checks on names go no further. Other look-alikes are good names, such as a Latin `a` and a
 Cyrillic `а`, or a name with an invisible character that isn't in that list. So is `c#`, which means
@@ -146,9 +146,9 @@ member of its group. This is examples/visit.txt:
         green   notice east/2: close east
         open: hq
 
-Let a hearing's opening turn green before it leaves, and its closing too. Otherwise all numbering can
-stop until it's back. A group goes by its members' green notices, and has to stay a majority after
-each further notice in the latest order that any of them holds.
+Let a hearing's opening turn green before it leaves, and its closing too. Otherwise all numbering
+can stop until it's back. A group goes by its members' green notices, and has to stay a majority
+after each further notice in the latest order that any of them holds.
 
 A majority doesn't place a notice after which it would have half of the open offices or fewer, so
 the last open office can't close. That notice keeps its color and waits while later entries go
@@ -202,10 +202,11 @@ both.
   them.
 - A majority's leader only adds places at the end of its order, so urgency moves none of them.
 - When a new majority's leader places the waiting entries of one color, it follows the order under
-  "Urgent entries", and counts afresh after each place. An urgent entry with none of its own office's
-  ordinary entries ahead of it goes before every ordinary entry. Any urgent entry goes before other
-  offices' entries that nothing urgent takes along. If none is urgent, they wait in the order that
-  the leader heard of them. This is proved of that one step, and only tested of a whole run.
+  "Urgent entries", and counts afresh after each place. An urgent entry with none of its own
+  office's ordinary entries ahead of it goes before every ordinary entry. Any urgent entry goes
+  before other offices' entries that nothing urgent takes along. If none is urgent, they wait in the
+  order that the leader heard of them. This is proved of that one step, and only tested of a whole
+  run.
 
 A place isn't final until it's green. If a majority is interrupted and the next one doesn't hear of
 a place, that entry waits again, by the color that it has by then. So an urgent entry can pass one

@@ -1,4 +1,5 @@
-// The order in which entries of one color wait for a place, when some of them are urgent.
+// The order in which entries of one color wait for a place, when some of them are urgent. A letter
+// here is any piece of ordinary evidence, and so never a notice.
 import ./history { Entry, OfficeId, precedes }
 
 // A number of letters, and the position of an urgent entry. The lower goes first.
@@ -52,6 +53,7 @@ pub spec fn is_taken(entries: [Entry], at: Int, carrier: Int) -> Bool {
   entries[at].content is :evidence(_) and next_urgent(entries, entries[at].origin, at) == carrier
 }
 
+// The rank of the urgent entry that takes this one along. It's the worst there is if none does.
 pub spec fn rank_at(entries: [Entry], at: Int) -> Rank {
   require 0 <= at < entries.size
 
