@@ -1,6 +1,6 @@
 // How entries turn red, yellow and green as the connections change.
 import server/scenarios
-import ../main { expect_transcript }
+import ../main { expect_mistake, expect_transcript }
 
 test "a new majority places a yellow entry before an older red one" with scenarios {
   expect_transcript("""
@@ -99,4 +99,39 @@ test "two entries with one title are two exhibits" with scenarios {
       hq     new -> red     hq/2 Map
       hq     red -> green   exhibit 2: hq/2 Map
     """)
+}
+
+test "a place is final once every member has stepped, and `settle` takes no offices"
+    with scenarios {
+  input = """
+    offices hq north south
+    register hq Map
+    join north
+    split south north hq
+    step hq north
+    step hq north
+    step south
+    step hq
+    settle north
+    show
+
+    """
+  printed = """
+    > offices hq north south
+    > register hq Map
+      hq        new -> red     hq/1 Map
+    > join north
+      majority: hq north south
+    > split south north hq
+      majority: hq north south
+    > step hq north
+      north     new -> red     hq/1 Map
+    > step hq north
+    > step south
+      south     new -> red     hq/1 Map
+    > step hq
+      hq        red -> green   exhibit 1: hq/1 Map
+
+    """
+  expect_mistake(input, 9, "nothing may follow settle", printed: printed)
 }

@@ -346,3 +346,89 @@ test "an opening interrupts its group, and waits while the new office is away" w
       Köln     red -> green   notice a/2: open Köln
     """)
 }
+
+test "a hearing that leaves before its closing is green stops all numbering" with scenarios {
+  expect_transcript("""
+    > offices hq
+    > open east at hq
+      majority: hq east
+      hq       new -> red     notice hq/1: open east
+    > settle
+      east     new -> red     notice hq/1: open east
+      hq       red -> green   notice hq/1: open east
+      east     red -> green   notice hq/1: open east
+    > close east at hq
+      hq       new -> red     notice hq/2: close east
+    > step
+      east     new -> red     notice hq/2: close east
+    > split east
+      minority: hq | minority: east
+      hq       red -> yellow  notice hq/2: close east
+      east     red -> yellow  notice hq/2: close east
+    > register hq Map
+      hq       new -> red     hq/3 Map
+    > settle
+    > show
+      minority: hq | minority: east
+      hq:
+        green   notice hq/1: open east
+        yellow  notice hq/2: close east
+        red     hq/3 Map
+        open: hq east
+      east:
+        green   notice hq/1: open east
+        yellow  notice hq/2: close east
+        open: hq east
+    > join
+      majority: hq east
+    > settle
+      east     new -> red     hq/3 Map
+      hq    yellow -> green   notice hq/2: close east
+      hq       red -> green   exhibit 1: hq/3 Map
+      east  yellow -> green   notice hq/2: close east
+      east     red -> green   exhibit 1: hq/3 Map
+    """)
+}
+
+test "a closing that has waited takes effect once another office opens" with scenarios {
+  expect_transcript("""
+    > offices hq
+    > close hq at hq
+      hq     new -> red     notice hq/1: close hq
+    > register hq Map
+      hq     new -> red     hq/2 Map
+      hq     red -> green   exhibit 1: hq/2 Map
+    > open east at hq
+      majority: hq east
+      hq       new -> red     notice hq/3: open east
+    > settle
+      east     new -> green   exhibit 1: hq/2 Map
+      east     new -> red     notice hq/1: close hq
+      east     new -> red     notice hq/3: open east
+      hq       red -> green   notice hq/3: open east
+      hq       red -> green   notice hq/1: close hq
+      east     red -> green   notice hq/3: open east
+      east     red -> green   notice hq/1: close hq
+    > split east
+      minority: hq | majority: east
+    > register hq Receipt
+      hq       new -> red     hq/4 Receipt
+    > register east Letter
+      east     new -> red     east/1 Letter
+      east     red -> green   exhibit 2: east/1 Letter
+    > show
+      minority: hq | majority: east
+      hq:
+        green   exhibit 1: hq/2 Map
+        green   notice hq/3: open east
+        green   notice hq/1: close hq
+        red     hq/4 Receipt
+        open: east
+      east:
+        green   exhibit 1: hq/2 Map
+        green   notice hq/3: open east
+        green   notice hq/1: close hq
+        green   exhibit 2: east/1 Letter
+        open: east
+    """)
+}

@@ -477,3 +477,52 @@ test "a letter of another color doesn't count against an urgent entry" with scen
       south     red -> green   exhibit 5: urgent north/2 Confession
     """)
 }
+
+test "an urgent entry passes one whose place was overruled" with scenarios {
+  expect_transcript("""
+    > offices a b c d e
+    > register a Letter
+      a     new -> red     a/1 Letter
+    > urgent b Knife
+      b     new -> red     urgent b/1 Knife
+    > step a
+      a     new -> red     urgent b/1 Knife
+    > split a b
+      minority: a b | majority: c d e
+      a     red -> yellow  a/1 Letter
+      a     red -> yellow  urgent b/1 Knife
+    > settle
+      b     new -> yellow  a/1 Letter
+      b     red -> yellow  urgent b/1 Knife
+    > show
+      minority: a b | majority: c d e
+      a:
+        yellow  a/1 Letter
+        yellow  urgent b/1 Knife
+      b:
+        yellow  a/1 Letter
+        yellow  urgent b/1 Knife
+      c: no entries
+      d: no entries
+      e: no entries
+    > join
+      majority: a b c d e
+    > settle
+      c     new -> yellow  a/1 Letter
+      c     new -> yellow  urgent b/1 Knife
+      d     new -> yellow  a/1 Letter
+      d     new -> yellow  urgent b/1 Knife
+      e     new -> yellow  a/1 Letter
+      e     new -> yellow  urgent b/1 Knife
+      a  yellow -> green   exhibit 1: urgent b/1 Knife
+      a  yellow -> green   exhibit 2: a/1 Letter
+      b  yellow -> green   exhibit 1: urgent b/1 Knife
+      b  yellow -> green   exhibit 2: a/1 Letter
+      c  yellow -> green   exhibit 1: urgent b/1 Knife
+      c  yellow -> green   exhibit 2: a/1 Letter
+      d  yellow -> green   exhibit 1: urgent b/1 Knife
+      d  yellow -> green   exhibit 2: a/1 Letter
+      e  yellow -> green   exhibit 1: urgent b/1 Knife
+      e  yellow -> green   exhibit 2: a/1 Letter
+    """)
+}
