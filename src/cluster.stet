@@ -2,8 +2,9 @@
 // a group, and each may hear of it late or never. A message that was sent may reach any office at
 // any time, as often as the caller likes. The claims on Cluster hold through all of that.
 import ./group { Group }
-import ./history { Change, Content, Entry, OfficeId, keeps_majority, progress }
+import ./history { Change, Content, Entry, keeps_majority, progress }
 import ./office { Message, Office, Output }
+import ./office_id { OfficeId }
 import ./proofs/agreement
 import ./proofs/changes { is_exact }
 import ./proofs/event { Event }

@@ -1,6 +1,7 @@
 // The record of every office's changes of color, which is what the user is shown.
-import ./history { Change, Entry, OfficeId }
+import ./history { Change, Entry }
 import ./office { Office }
+import ./office_id { OfficeId }
 import ./proofs/changes { stays_exact, traces }
 
 pub data Event { office: OfficeId, change: Change }

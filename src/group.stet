@@ -1,5 +1,5 @@
 // A group is some offices that can reach each other, until their connections next change.
-import ./history { OfficeId }
+import ./office_id { OfficeId }
 
 pub type Group {
   // Each group has a higher number than those before it.

@@ -1,4 +1,5 @@
 // What one office knows: every entry's color, and the order that majorities have put them in.
+import ./office_id { OfficeId }
 import ./proofs/changes { adds_no_yellow, adds_true_yellow, stays_exact }
 import ./proofs/hurrying { are_as_heard, are_in_turn, are_unplaced }
 import ./proofs/numbering
@@ -6,9 +7,6 @@ import ./proofs/placing
 import ./proofs/sequence
 import ./roll { Notice, Roll, is_majority }
 import ./urgency { Rank, urgent_first }
-
-// An office's position in the list of all offices.
-pub type OfficeId = Size
 
 // An entry is a piece of ordinary or urgent evidence with its title, or a notice that an office
 // opens or closes.

@@ -2,9 +2,10 @@
 // are waiting when it changes are lost.
 import ./cluster { Cluster, keeps_verdicts }
 import ./events { Event, record, stays_on_record }
-import ./history { Content, Entry, OfficeId }
+import ./history { Content, Entry }
 import ./mail { Mail }
 import ./office { Office }
+import ./office_id { OfficeId }
 import ./proofs/delivery
 import ./proofs/dividing { has_connected }
 import ./proofs/seniority { is_senior }

@@ -1,6 +1,6 @@
 // The messages that are on their way to each office, in the order that they'll arrive.
-import ./history { OfficeId }
 import ./office { Message, Office }
+import ./office_id { OfficeId }
 
 // A leader's bulletin is shared among its recipients.
 pub type Mail { inboxes: List<Deque<Frozen<Message>>> }

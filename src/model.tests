@@ -1,7 +1,8 @@
 // The rules on open offices, urgent entries and names, written plainly, for the random tests to
 // check the program against.
 import random
-import ./history { Content, Entry, OfficeId }
+import ./history { Content, Entry }
+import ./office_id { OfficeId }
 
 pub fn open_after(founder_count: Size, entries: [Entry]) -> Set<OfficeId> {
   var open = Set.of(List.filled_by(founder_count, id => Size(id)))

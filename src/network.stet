@@ -1,13 +1,14 @@
 // The simulated network. The offices are divided into groups, and hear at once when theirs changes.
-import ./cluster { is_intact, is_majority, keeps_verdicts }
+import ./cluster { is_majority, keeps_verdicts }
 import ./events { Event, are_exact }
-import ./history { Content, Entry, OfficeId, may_follow }
+import ./history { Content, Entry, may_follow }
 import ./links { Links }
 import ./office { Office }
+import ./office_id { OfficeId }
 import ./proofs/dividing { has_closed_ranks, has_split }
 import ./proofs/settled
-import ./proofs/verdict
 import ./proofs/settling { highest_rank, is_all_below, is_below, is_below_after }
+import ./proofs/verdict
 
 pub type Network { pub readonly links: Links }
   claim @links.is_divided()

@@ -5,7 +5,8 @@
 // back the merged one. A majority then orders entries, and a place is final once every member has
 // stored it. A minority just passes its entries around, as red.
 import ./group { Group }
-import ./history { Change, Color, Content, Entry, History, OfficeId }
+import ./history { Change, Color, Content, Entry, History }
+import ./office_id { OfficeId }
 import ./proofs/changes { is_exact }
 import ./proofs/facts { does_its_part }
 import ./proofs/proposing

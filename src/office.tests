@@ -1,5 +1,4 @@
 // These tests carry each message by hand, between offices 0, 1 and 2.
-import ./history { Color }
 import ./roll { Notice }
 
 fn office(id: OfficeId) -> Office { Office(id, Group(0, [0, 1, 2]), 3) }

@@ -1,5 +1,5 @@
 // Which offices are open after some notices, and whether a group has more than half of them.
-import ./history { OfficeId }
+import ./office_id { OfficeId }
 
 pub type Notice = open(OfficeId) | close(OfficeId)
 

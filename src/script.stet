@@ -1,7 +1,7 @@
 // Reads the lines of a script. The first names the offices, and each of the others is a command.
 import printf
 import system
-import ./history { OfficeId }
+import ./office_id { OfficeId }
 
 pub type Command =
   | register(OfficeId, Text)

@@ -2,8 +2,9 @@
 import ./cluster { keeps_verdicts }
 import ./events { Event, are_exact }
 import ./group { Group }
-import ./history { Color, Content, Entry, History, OfficeId }
+import ./history { Color, Content, Entry, History }
 import ./network { Network, is_settled }
+import ./office_id { OfficeId }
 import ./proofs/dividing { has_split }
 import ./script { Command, Roster }
 

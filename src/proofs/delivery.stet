@@ -1,11 +1,11 @@
 // The invariant that makes a group catch up: whatever an office owes another, that one knows
 // already or has waiting in its inbox. So when the messages run out, each knows all that the other
 // does.
-import ../history { OfficeId }
 import ../mail { Mail, writes_to }
 import ../office { Message, Office }
+import ../office_id { OfficeId }
 import ./facts { Fact, is_caught_up, is_in_turn, is_lasting, knows, owes, tells }
-import ./turn { Turn, is_about, is_well_placed, will_know, will_know_first }
+import ./turn { Turn, will_know, will_know_first }
 
 // No message is from a group that its reader has yet to join. One from its own group is of the kind
 // that it acts on, and a bulletin has no news for the leader.

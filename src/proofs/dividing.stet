@@ -1,6 +1,6 @@
 // A split leaves the offices divided into groups, though they aren't while it's under way.
-import ../history { OfficeId }
 import ../links { Links }
+import ../office_id { OfficeId }
 
 // These offices have become a new group, and the others are as they were.
 pub spec fn has_connected(before: Links, now: Links, members: Set<OfficeId>) -> Bool {

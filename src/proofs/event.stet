@@ -1,10 +1,9 @@
 // An event at one office keeps the invariant in world.stet.
-import ../history { History, keeps_majority }
 import ../office { Message, Office }
 import ./agreement
 import ./lasting
 import ./placing
-import ./step { base, has_confirmed, heeded, is_step, learned, offered, stands_behind }
+import ./step { base, is_step, learned, offered, stands_behind }
 import ./world { Basis, World, holding }
 
 pub spec data Event {

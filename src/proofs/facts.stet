@@ -1,8 +1,9 @@
 // What the members of a group owe each other. The other proofs say that an office does nothing
 // wrong, and this says that it does its part: it passes on what it learns, and takes in what it's
 // told.
-import ../history { Entry, OfficeId, progress }
+import ../history { Entry, progress }
 import ../office { Message, Office }
+import ../office_id { OfficeId }
 
 pub spec type Fact =
   | entry(Entry)           // There's such an entry.

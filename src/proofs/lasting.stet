@@ -1,7 +1,8 @@
 // What the invariant in world.stet says of a history, a message or an idle office stays true as
 // time passes.
-import ../history { Entry, History, OfficeId, keeps_majority }
+import ../history { Entry, History, keeps_majority }
 import ../office { Message, Office }
+import ../office_id { OfficeId }
 import ./world { World }
 
 // Time has only moved forward. In particular, an office adds nothing to a group that it has left.

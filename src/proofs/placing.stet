@@ -1,8 +1,9 @@
 // What follows from giving each place to the first waiting entry that may have it.
 import ../history {
-  Entry, History, OfficeId, exhibits_in, has_majority, is_next, keeps_majority, may_follow,
-  notices_in, precedes, progress, puts_letters_behind, puts_urgent_first, waits_ahead,
+  Entry, History, exhibits_in, has_majority, is_next, keeps_majority, may_follow, notices_in,
+  precedes, progress, puts_letters_behind, puts_urgent_first, waits_ahead,
 }
+import ../office_id { OfficeId }
 import ../roll { Notice, is_majority, is_majority_from, is_open, open_offices }
 import ./hurrying
 import ./sequence

@@ -1,12 +1,12 @@
 // Follows "yellow before red" from the colors that the members had on joining a majority, through
 // their reports and its leader's proposal, to the exhibit numbers.
 import ../cluster { numbers_yellow_first }
-import ../history { Entry, History, precedes, progress }
+import ../history { Entry, precedes }
 import ../office { Message, Office }
 import ./event { Event }
 import ./lasting
 import ./numbering
-import ./step { base, offered, was_past_red }
+import ./step { was_past_red }
 import ./world { World }
 
 // Nobody has yet to join the group, so what its members brought to it is settled.

@@ -1,7 +1,8 @@
 // A majority's leader follows the rules when it takes in a new entry, however many places that
 // gives.
-import ../history { Entry, History, OfficeId }
+import ../history { Entry, History }
 import ../office { Message, Office }
+import ../office_id { OfficeId }
 import ./facts { does_its_part, is_caught_up, is_in_turn, passes_on, remembers, takes_in }
 import ./sequence { adds_behind, keeps_in_order, stays_ahead }
 import ./step { has_confirmed, is_step }

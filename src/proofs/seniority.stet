@@ -1,15 +1,16 @@
 // An office's earlier entry stays ahead of its later one, in every history and on every link.
 import ../cluster { Cluster }
-import ../history { Entry, OfficeId, precedes }
+import ../history { Entry, precedes }
 import ../links { Links, numbers_in_order }
 import ../mail { Mail }
 import ../office { Message, Office }
+import ../office_id { OfficeId }
 import ./delivery { is_linked, is_paying }
 import ./facts { is_caught_up, is_in_turn }
 import ./numbering
 import ./origin
 import ./sequence { carries_ahead, comes_in_order, is_ahead, keeps_in_order }
-import ./turn { Turn, is_about, will_know_first }
+import ./turn { Turn, will_know_first }
 
 // `first` is evidence that has been registered, and `second` has a later serial from the same
 // office.

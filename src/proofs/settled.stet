@@ -1,9 +1,10 @@
 // What the invariant in delivery.stet comes to once no message is left.
 import ../cluster { is_intact, is_majority }
-import ../history { Entry, History, OfficeId, may_follow }
+import ../history { Entry, History, may_follow }
 import ../links { Links }
 import ../network { is_settled }
 import ../office { Office }
+import ../office_id { OfficeId }
 import ./delivery { is_linked, is_paying }
 import ./facts { Fact, is_caught_up, knows, owes }
 import ./numbering

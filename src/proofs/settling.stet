@@ -1,8 +1,8 @@
 // Why the messages run out. Each is answered only by messages of a lower rank, so a step by all the
 // offices lowers the highest rank that's in the mail.
-import ../history { OfficeId }
 import ../mail { Mail }
 import ../office { Message }
+import ../office_id { OfficeId }
 
 // The longest chain of messages that this one can begin.
 pub spec fn rank(message: Message) -> Int {

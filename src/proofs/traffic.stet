@@ -1,10 +1,10 @@
 // Each of the three things that the links have an office do is a lawful turn, and keeps their
 // claims. So does adding an office.
 import ../cluster { Cluster }
-import ../history { OfficeId }
 import ../links { Links, is_current, is_genuine, numbers_in_order }
 import ../mail { Mail, writes_to }
 import ../office { Message }
+import ../office_id { OfficeId }
 import ./delivery
 import ./facts { is_in_turn }
 import ./seniority

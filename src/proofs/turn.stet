@@ -1,10 +1,10 @@
 // One office's turn on the simulated links, where a group's messages arrive in order and aren't
 // lost.
 import ../cluster { Cluster }
-import ../history { OfficeId }
 import ../links { Links }
 import ../mail { Mail, writes_to }
 import ../office { Message, Office }
+import ../office_id { OfficeId }
 import ./facts { Fact, does_its_part, is_ready_for, knows, owes, takes_in, tells }
 import ./precedence
 

@@ -3,8 +3,8 @@
 // one.
 import ../cluster { is_intact, is_majority, keeps_verdicts, know_most }
 import ../group { Group }
-import ../history { OfficeId }
 import ../office { Message, Office }
+import ../office_id { OfficeId }
 import ./agreement
 import ./event { Event, ordering_is_majority }
 import ./lasting

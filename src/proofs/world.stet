@@ -4,8 +4,9 @@
 // members knew on leaving their earlier groups, and has more than half of the open offices from
 // there to the end of its order. agreement.stet says why that's enough.
 import ../group { Group }
-import ../history { Color, Entry, History, OfficeId, keeps_majority, progress }
+import ../history { Color, Entry, History, keeps_majority, progress }
 import ../office { Message, Office }
+import ../office_id { OfficeId }
 
 // The order that each office last had in each group, by group number and office. No code keeps it.
 pub type Holdings = SpecMap<(Size, OfficeId), List<Entry>>
