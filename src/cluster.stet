@@ -1,8 +1,10 @@
 // All the offices together, with no assumptions about the network. Any offices may be announced as
 // a group, and each may hear of it late or never. A message that was sent may reach any office at
 // any time, as often as the caller likes. The claims on Cluster hold through all of that.
+import ./color { Change, progress }
+import ./entry { Content, Entry }
 import ./group { Group }
-import ./history { Change, Content, Entry, keeps_majority, progress }
+import ./history { keeps_majority }
 import ./office { Message, Office, Output }
 import ./office_id { OfficeId }
 import ./proofs/agreement

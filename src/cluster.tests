@@ -1,7 +1,7 @@
 // Runs the offices over a hostile network, which loses, repeats and reorders messages, and tells
 // offices of their groups late. A witness checks the rules from the reported changes alone.
 import random
-import ./history { Color }
+import ./color { Color }
 import ./model { any_content, has_most, must_wait }
 
 type Witness {

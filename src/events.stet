@@ -1,5 +1,6 @@
 // The record of every office's changes of color, which is what the user is shown.
-import ./history { Change, Entry }
+import ./color { Change }
+import ./entry { Entry }
 import ./office { Office }
 import ./office_id { OfficeId }
 import ./proofs/changes { stays_exact, traces }

@@ -1,33 +1,14 @@
 // What one office knows: every entry's color, and the order that majorities have put them in.
+import ./color { Change, Color, paint, paint_green, paint_pending, progress }
+import ./entry { Entry, precedes }
+import ./exhibits { exhibits_in, is_numbered }
 import ./office_id { OfficeId }
 import ./proofs/changes { adds_no_yellow, adds_true_yellow, stays_exact }
 import ./proofs/hurrying { are_as_heard, are_in_turn, are_unplaced }
-import ./proofs/numbering
 import ./proofs/placing
 import ./proofs/sequence
 import ./roll { Notice, Roll, is_majority }
 import ./urgency { Rank, urgent_first }
-
-// An entry is a piece of ordinary or urgent evidence with its title, or a notice that an office
-// opens or closes.
-pub type Content = evidence(Text) | urgent(Text) | notice(Notice)
-
-// Each office counts its own entries from 1, so it needs nobody's help to make one that's unique.
-pub data Entry { origin: OfficeId, serial: Int, content: Content }
-
-pub fn Entry.notice(self) -> Notice? {
-  if @content is :notice(notice) { notice } else { none }
-}
-
-pub fn Entry.is_evidence(self) -> Bool { @content is :evidence(_) | :urgent(_) }
-
-pub fn Entry.is_urgent(self) -> Bool { @content is :urgent(_) }
-
-// A green entry has its exhibit number, unless it's a notice.
-pub type Color = red | yellow | green(Int?)
-
-// `from` is none if the office has only now heard of the entry.
-pub data Change { entry: Entry, from: Color?, to: Color }
 
 pub type History {
   // Every known entry, in the order that this office heard of them.
@@ -58,14 +39,6 @@ pub type History {
 
   claim @roll.notices == notices_in(@order) and @exhibit_count == exhibits_in(@green())
 
-pub spec fn exhibits_in(entries: [Entry]) -> Int {
-  opaque
-
-  claim 0 <= result <= entries.size
-
-  entries.count(entry => entry.is_evidence())
-}
-
 pub spec fn notices_in(entries: [Entry]) -> [Notice] {
   opaque
 
@@ -74,25 +47,6 @@ pub spec fn notices_in(entries: [Entry]) -> [Notice] {
   last = entries.last() else return []
   earlier = notices_in(entries[..entries.size - 1])
   if last.notice() is some(notice) { earlier + [notice] } else { earlier }
-}
-
-pub spec fn is_numbered(colors: Map<Entry, Color>, green: [Entry]) -> Bool {
-  opaque
-  every at, entry in green {
-    colors.get(entry) is some(:green(number))
-      and if number is some(exhibit) {
-        entry.is_evidence() and exhibit == exhibits_in(green[..at]) + 1
-      } else {
-        not entry.is_evidence()
-      }
-  }
-}
-
-pub table progress(color: Color?) -> Int {
-  none            => 0
-  some(:red)      => 1
-  some(:yellow)   => 2
-  some(:green(_)) => 3
 }
 
 // No exhibit has been renumbered, no entry has been forgotten, and no color has gone backward. Nor
@@ -107,15 +61,6 @@ pub spec fn History.keeps(self, earlier: History) -> Bool {
 // No red entry has a place.
 pub spec fn History.is_interrupted(self) -> Bool {
   every entry in @order { progress(@colors.get(entry)) >= progress(:yellow) }
-}
-
-// If `second` is in the list, then `first` comes before it.
-pub spec fn precedes(entries: [Entry], first: Entry, second: Entry) -> Bool {
-  every at, entry in entries {
-    if entry == second {
-      any earlier in 0..at { entries[earlier] == first }
-    }
-  }
 }
 
 // If `second` is green, then so is `first`, with an earlier place. Of two exhibits, `first` has the
@@ -357,89 +302,6 @@ pub spec fn History.agrees_with(self, other: History) -> Bool {
     } else {
       other.green().is_prefix_of(@order)
     }
-}
-
-// Every change of color goes through here, so each is reported, and none goes backward.
-fn paint(edit colors: Map<Entry, Color>, entry: Entry, color: Color, edit changes: List<Change>) {
-  claim stays_exact(old changes, old colors, changes, colors)
-  claim sequence.hears_last(old colors, colors, entry)
-
-  from = colors.get(entry)
-  if progress(color) <= progress(from) { return }
-  changes.push(Change { entry, from, to: color })
-  colors[entry] = color
-}
-
-// Paints the entries from position `start` on, and gives each piece of evidence the next number.
-fn paint_green(
-  edit colors: Map<Entry, Color>,
-  edit exhibit_count: Size,
-  green: [Entry],
-  start: Size,
-  edit changes: List<Change>,
-) {
-  proved require green.all_distinct(entry => entry) and start <= green.size
-  proved require is_numbered(colors, green[..start])
-    and exhibit_count == exhibits_in(green[..start])
-  proved require every at in 0..start { colors.has(green[at]) }
-  proved require every at in start..green.size { colors.get(green[at]) is not some(:green(_)) }
-
-  claim stays_exact(old changes, old colors, changes, colors)
-  claim adds_no_yellow(old changes, changes)
-  claim sequence.hears_exhibits(old colors, colors, green)
-  claim is_numbered(colors, green) and exhibit_count == exhibits_in(green)
-  claim every at in start..green.size { colors.get(green[at]) is some(:green(_)) }
-  claim every entry: Entry {
-    colors.get(entry) == (old colors).get(entry)
-      or any at in start..green.size { green[at] == entry }
-  }
-
-  for at in start..green.size {
-    invariant stays_exact(old changes, old colors, changes, colors)
-    invariant adds_no_yellow(old changes, changes)
-    invariant sequence.hears_exhibits(old colors, colors, green)
-    invariant is_numbered(colors, green[..at]) and exhibit_count == exhibits_in(green[..at])
-    invariant every done in start..at { colors.get(green[done]) is some(:green(_)) }
-    invariant every entry: Entry {
-      colors.get(entry) == (old colors).get(entry) or any done in start..at { green[done] == entry }
-    }
-
-    entry = green[at]
-    if entry.is_evidence() { exhibit_count += 1 }
-    number: Int? = if entry.is_evidence() { exhibit_count } else { none }
-    spec before = colors
-    paint(edit colors, entry, :green(number), edit changes)
-    proof numbering.numbers_one_more(before, colors, green, at)
-  }
-}
-
-// Paints what's red or yellow in `theirs`.
-fn paint_pending(
-  edit colors: Map<Entry, Color>,
-  theirs: Map<Entry, Color>,
-  edit changes: List<Change>,
-) {
-  proved require every entry, color in theirs { color is not :green(_) or colors.has(entry) }
-  claim sequence.hears_theirs(old colors, colors, theirs)
-  claim stays_exact(old changes, old colors, changes, colors)
-  claim adds_true_yellow(old changes, changes, colors)
-  claim every entry: Entry {
-    colors.get(entry) == with_pending((old colors).get(entry), theirs.get(entry))
-  }
-
-  for entry, color in theirs {
-    invariant sequence.hears_theirs(old colors, colors, theirs)
-    invariant every other: Entry {
-      painted = if _rest.has(other) { none } else { theirs.get(other) }
-      colors.get(other) == with_pending((old colors).get(other), painted)
-    }
-
-    if color is not :green(_) { paint(edit colors, entry, color, edit changes) }
-  }
-}
-
-spec fn with_pending(ours: Color?, theirs: Color?) -> Color? {
-  if theirs is not some(:green(_)) and progress(theirs) > progress(ours) { theirs } else { ours }
 }
 
 pub fn History.new(founder_count: Size) -> History {

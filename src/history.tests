@@ -2,8 +2,8 @@ fn entry(title: Str) -> Entry { Entry { origin: 0, serial: 1, content: :evidence
 
 fn notice(content: Notice) -> Entry { Entry { origin: 0, serial: 1, content: :notice(content) } }
 
-fn Entry.title(self) -> Text {
-  match @content {
+fn title_of(named: Entry) -> Text {
+  match named.content {
     :evidence(title) | :urgent(title) => title
     :notice(content) => "{content}"
   }
@@ -14,7 +14,7 @@ fn summary(changes: [Change]) -> Text {
   changes
     .map(change => {
       color = if change.to is :green(some(number)) { "green({number})" } else { "{change.to}" }
-      "{change.entry.title()} {color}"
+      "{title_of(change.entry)} {color}"
     })
     .join(", ")
 }
@@ -95,7 +95,7 @@ fn proposal(histories: [History]) -> Text {
   var merged = histories[0], changes = List<Change>()
   for other in histories[1..] { merged.merge(other, edit changes) }
   merged.begin_era(9, everyone())
-  merged.order.map(placed => placed.title()).join(" ")
+  merged.order.map(placed => title_of(placed)).join(" ")
 }
 
 test "a merge reports what was learned, with the exhibits first" {
@@ -130,7 +130,7 @@ fn order_of_two(entries: [Entry], backlog: Size) -> Text {
   for waiting in entries[..backlog] { history.learn(waiting, edit changes) }
   history.begin_era(1, members)
   for late in entries[backlog..] { history.propose(late, members, edit changes) }
-  history.order.map(placed => placed.title()).join(" ")
+  history.order.map(placed => title_of(placed)).join(" ")
 }
 
 test "a notice that would cost the majority waits until another allows it" {

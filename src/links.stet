@@ -1,8 +1,8 @@
 // The offices and the links between them. Messages within a group arrive in order, and those that
 // are waiting when it changes are lost.
 import ./cluster { Cluster, keeps_verdicts }
+import ./entry { Content, Entry }
 import ./events { Event, record, stays_on_record }
-import ./history { Content, Entry }
 import ./mail { Mail }
 import ./office { Office }
 import ./office_id { OfficeId }

@@ -1,7 +1,7 @@
 // The rules on open offices, urgent entries and names, written plainly, for the random tests to
 // check the program against.
 import random
-import ./history { Content, Entry }
+import ./entry { Content, Entry }
 import ./office_id { OfficeId }
 
 pub fn open_after(founder_count: Size, entries: [Entry]) -> Set<OfficeId> {

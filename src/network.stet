@@ -1,7 +1,8 @@
 // The simulated network. The offices are divided into groups, and hear at once when theirs changes.
 import ./cluster { is_majority, keeps_verdicts }
+import ./entry { Content, Entry }
 import ./events { Event, are_exact }
-import ./history { Content, Entry, may_follow }
+import ./history { may_follow }
 import ./links { Links }
 import ./office { Office }
 import ./office_id { OfficeId }

@@ -1,5 +1,6 @@
 import random
-import ./history { Color, History }
+import ./color { Color }
+import ./history { History }
 import ./model { any_content, by_urgency, has_most, must_wait }
 
 fn Network.groups(self) -> List<List<OfficeId>> {

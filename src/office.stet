@@ -4,8 +4,10 @@
 // A new group begins with an exchange: each member reports its history to the leader, which sends
 // back the merged one. A majority then orders entries, and a place is final once every member has
 // stored it. A minority just passes its entries around, as red.
+import ./color { Change, Color }
+import ./entry { Content, Entry }
 import ./group { Group }
-import ./history { Change, Color, Content, Entry, History }
+import ./history { History }
 import ./office_id { OfficeId }
 import ./proofs/changes { is_exact }
 import ./proofs/facts { does_its_part }

@@ -1,8 +1,10 @@
 // Carries out a script's commands on the network, and words what happens.
 import ./cluster { keeps_verdicts }
+import ./color { Color }
+import ./entry { Content, Entry }
 import ./events { Event, are_exact }
 import ./group { Group }
-import ./history { Color, Content, Entry, History }
+import ./history { History }
 import ./network { Network, is_settled }
 import ./office_id { OfficeId }
 import ./proofs/dividing { has_split }

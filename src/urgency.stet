@@ -1,6 +1,6 @@
 // The order in which entries of one color wait for a place, when some of them are urgent. A letter
 // here is any piece of ordinary evidence, and so never a notice.
-import ./history { Entry, precedes }
+import ./entry { Entry, precedes }
 import ./office_id { OfficeId }
 
 // A number of letters, and the position of an urgent entry. The lower goes first.

@@ -1,4 +1,4 @@
-import ./history { Content }
+import ./entry { Content }
 import ./model
 
 // Each letter is an entry from the office of that name, and a capital is urgent.

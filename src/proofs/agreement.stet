@@ -4,7 +4,8 @@
 // entries that the other started from. So both orders pass through the longer of those two lists,
 // and both groups have more than half of the offices that are open there. They share a member, and
 // the later group knows of all that this member held.
-import ../history { Entry, History, has_majority, keeps_majority, notices_in }
+import ../entry { Entry }
+import ../history { History, has_majority, keeps_majority, notices_in }
 import ../office { Message, Office }
 import ../office_id { OfficeId }
 import ../roll { is_open, open_offices }

@@ -1,5 +1,6 @@
 // What it means for a list of changes to be exact.
-import ../history { Change, Color, Entry, progress }
+import ../color { Change, Color, progress }
+import ../entry { Entry }
 
 // The changes to this entry lead from one color to the other. Each begins where the last one ended,
 // and ends on a later color.

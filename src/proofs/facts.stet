@@ -1,7 +1,8 @@
 // What the members of a group owe each other. The other proofs say that an office does nothing
 // wrong, and this says that it does its part: it passes on what it learns, and takes in what it's
 // told.
-import ../history { Entry, progress }
+import ../color { progress }
+import ../entry { Entry }
 import ../office { Message, Office }
 import ../office_id { OfficeId }
 

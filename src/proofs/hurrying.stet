@@ -1,5 +1,7 @@
 // Sorting one color's list by urgency gives the order that `waits_ahead` describes.
-import ../history { Color, Entry, History, letters_ahead, priority, rank_of, waits_ahead }
+import ../color { Color }
+import ../entry { Entry }
+import ../history { History, letters_ahead, priority, rank_of, waits_ahead }
 import ../urgency { goes_ahead, is_urgent_first, letters_taken, next_urgent, rank_at, turn_at }
 import ./sequence { is_heard_first }
 

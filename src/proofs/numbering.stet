@@ -1,5 +1,8 @@
 // An exhibit's number depends only on the green entries that come before it.
-import ../history { Color, Entry, History, exhibits_in, is_numbered, precedes }
+import ../color { Color }
+import ../entry { Entry, precedes }
+import ../exhibits { exhibits_in, is_numbered }
+import ../history { History }
 
 pub proof fn numbers_one_more(
   before: Map<Entry, Color>,

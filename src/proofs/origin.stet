@@ -1,7 +1,8 @@
 // Every entry was registered by the office that it names, since a message mentions only entries
 // that its sender has, and an office takes in only those that it registers or is told of.
 import ../cluster { all_are_registered }
-import ../history { Entry, progress }
+import ../color { progress }
+import ../entry { Entry }
 import ../office { Message, Office }
 import ./event { Event }
 

@@ -1,7 +1,10 @@
 // What follows from giving each place to the first waiting entry that may have it.
+import ../color { progress }
+import ../entry { Entry, precedes }
+import ../exhibits { exhibits_in }
 import ../history {
-  Entry, History, exhibits_in, has_majority, is_next, keeps_majority, may_follow, notices_in,
-  precedes, progress, puts_letters_behind, puts_urgent_first, waits_ahead,
+  History, has_majority, is_next, keeps_majority, may_follow, notices_in, puts_letters_behind,
+  puts_urgent_first, waits_ahead,
 }
 import ../office_id { OfficeId }
 import ../roll { Notice, is_majority, is_majority_from, is_open, open_offices }

@@ -1,7 +1,7 @@
 // Follows "yellow before red" from the colors that the members had on joining a majority, through
 // their reports and its leader's proposal, to the exhibit numbers.
 import ../cluster { numbers_yellow_first }
-import ../history { Entry, precedes }
+import ../entry { Entry, precedes }
 import ../office { Message, Office }
 import ./event { Event }
 import ./lasting

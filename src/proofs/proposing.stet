@@ -1,6 +1,7 @@
 // A majority's leader follows the rules when it takes in a new entry, however many places that
 // gives.
-import ../history { Entry, History }
+import ../entry { Entry }
+import ../history { History }
 import ../office { Message, Office }
 import ../office_id { OfficeId }
 import ./facts { does_its_part, is_caught_up, is_in_turn, passes_on, remembers, takes_in }

@@ -1,6 +1,6 @@
 // An office's earlier entry stays ahead of its later one, in every history and on every link.
 import ../cluster { Cluster }
-import ../history { Entry, precedes }
+import ../entry { Entry, precedes }
 import ../links { Links, numbers_in_order }
 import ../mail { Mail }
 import ../office { Message, Office }

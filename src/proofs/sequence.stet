@@ -1,5 +1,7 @@
 // What it takes for one entry to stay ahead of another, in a history and at an office.
-import ../history { Color, Entry, History, precedes, progress }
+import ../color { Color, progress }
+import ../entry { Entry, precedes }
+import ../history { History }
 import ../office { Message, Office }
 import ./facts { is_caught_up, owes }
 import ./turn { is_about }

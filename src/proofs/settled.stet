@@ -1,6 +1,7 @@
 // What the invariant in delivery.stet comes to once no message is left.
 import ../cluster { is_intact, is_majority }
-import ../history { Entry, History, may_follow }
+import ../entry { Entry }
+import ../history { History, may_follow }
 import ../links { Links }
 import ../network { is_settled }
 import ../office { Office }

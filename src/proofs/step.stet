@@ -1,6 +1,8 @@
 // What one event may do to an office, in as much detail as the rules need. Each of an office's
 // three handlers claims `is_step`, and the proof of agreement works from that.
-import ../history { Change, Color, Entry, History, keeps_majority, precedes, progress }
+import ../color { Change, Color, progress }
+import ../entry { Entry, precedes }
+import ../history { History, keeps_majority }
 import ../office { Body, Message, Office }
 
 // `heard` is the message that was delivered, if that was the event.

@@ -3,8 +3,10 @@
 // A place is final once every member of a majority has held it. Each majority began from what its
 // members knew on leaving their earlier groups, and has more than half of the open offices from
 // there to the end of its order. agreement.stet says why that's enough.
+import ../color { Color, progress }
+import ../entry { Entry }
 import ../group { Group }
-import ../history { Color, Entry, History, keeps_majority, progress }
+import ../history { History, keeps_majority }
 import ../office { Message, Office }
 import ../office_id { OfficeId }
 

@@ -1,6 +1,6 @@
 // Yellow begins only where a majority is interrupted, and then spreads by messages.
 import ../cluster { minorities_keep_red, only_majorities_assign }
-import ../history { Entry }
+import ../entry { Entry }
 import ../office { Message }
 import ./event { Event }
 import ./lasting
