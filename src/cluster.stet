@@ -4,7 +4,7 @@
 import ./color { Change, progress }
 import ./entry { Content, Entry }
 import ./group { Group }
-import ./history { keeps_majority }
+import ./majority { keeps_majority }
 import ./office { Message, Office, Output }
 import ./office_id { OfficeId }
 import ./proofs/agreement

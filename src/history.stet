@@ -2,13 +2,15 @@
 import ./color { Change, Color, paint, paint_green, paint_pending, progress }
 import ./entry { Entry, precedes }
 import ./exhibits { exhibits_in, is_numbered }
+import ./majority { keeps_majority, may_follow, notices_in }
 import ./office_id { OfficeId }
 import ./proofs/changes { adds_no_yellow, adds_true_yellow, stays_exact }
 import ./proofs/hurrying { are_as_heard, are_in_turn, are_unplaced }
 import ./proofs/placing
 import ./proofs/sequence
-import ./roll { Notice, Roll, is_majority }
-import ./urgency { Rank, urgent_first }
+import ./roll { Roll }
+import ./urgency { urgent_first }
+import ./waiting { is_next, puts_letters_behind, puts_urgent_first }
 
 pub type History {
   // Every known entry, in the order that this office heard of them.
@@ -39,16 +41,6 @@ pub type History {
 
   claim @roll.notices == notices_in(@order) and @exhibit_count == exhibits_in(@green())
 
-pub spec fn notices_in(entries: [Entry]) -> [Notice] {
-  opaque
-
-  claim result.size == entries.size - exhibits_in(entries)
-
-  last = entries.last() else return []
-  earlier = notices_in(entries[..entries.size - 1])
-  if last.notice() is some(notice) { earlier + [notice] } else { earlier }
-}
-
 // No exhibit has been renumbered, no entry has been forgotten, and no color has gone backward. Nor
 // has the order gone back to an earlier one.
 pub spec fn History.keeps(self, earlier: History) -> Bool {
@@ -74,36 +66,9 @@ pub spec fn History.numbers_before(self, first: Entry, second: Entry) -> Bool {
     }
 }
 
-// The group has more than half of the offices that are open once these entries have their places.
-pub spec fn has_majority(members: Set<OfficeId>, founder_count: Size, order: [Entry]) -> Bool {
-  opaque
-  is_majority(members, founder_count, notices_in(order))
-}
-
-// It has after the first `start` places, and still has after each further one.
-pub spec fn keeps_majority(
-  members: Set<OfficeId>,
-  founder_count: Size,
-  order: [Entry],
-  start: Size,
-) -> Bool {
-  opaque
-  every count in start..=order.size { has_majority(members, founder_count, order[..count]) }
-}
-
 // A group that knows just this is a majority.
 pub spec fn History.gives_majority(self, members: Set<OfficeId>) -> Bool {
   keeps_majority(members, @roll.founder_count, @order, @green_count)
-}
-
-// A majority may give the entry the next place, since it would still be one afterward.
-pub spec fn may_follow(
-  members: Set<OfficeId>,
-  founder_count: Size,
-  order: [Entry],
-  entry: Entry,
-) -> Bool {
-  entry.is_evidence() or has_majority(members, founder_count, order + [entry])
 }
 
 // Every known entry has a place, except a notice that has to wait.
@@ -124,165 +89,12 @@ pub spec fn History.places_yellow_first(self) -> Bool {
   }
 }
 
-// An urgent entry that's waiting hurries itself, and its office's earlier entries of its color.
-pub spec fn hurries(
-  colors: Map<Entry, Color>,
-  order: [Entry],
-  urgent: Entry,
-  entry: Entry,
-) -> Bool {
-  urgent.is_urgent()
-    and colors.has(urgent)
-    and not order.has(urgent)
-    and urgent.origin == entry.origin
-    and colors.get(urgent) == colors.get(entry)
-    and not sequence.is_heard_first(colors, urgent, entry)
-}
-
-// How soon the office heard of the first entry that hurries this one. It's last if none does.
-pub spec fn priority(colors: Map<Entry, Color>, order: [Entry], entry: Entry) -> Int {
-  opaque
-
-  claim 0 <= result <= colors.size
-  claim if result < colors.size { hurries(colors, order, colors.keys()[result], entry) }
-  claim every urgent: Entry {
-    if hurries(colors, order, urgent, entry) {
-      colors.position(urgent) is some(at) and result <= at
-    }
-  }
-
-  colors.keys().find_where(urgent => hurries(colors, order, urgent, entry)) else colors.size
-}
-
-// `letter` is ordinary evidence that `urgent` has to take along.
-pub spec fn holds_up(
-  colors: Map<Entry, Color>,
-  order: [Entry],
-  letter: Entry,
-  urgent: Entry,
-) -> Bool {
-  letter.content is :evidence(_)
-    and not order.has(letter)
-    and letter.origin == urgent.origin
-    and colors.get(letter) == colors.get(urgent)
-    and sequence.is_heard_first(colors, letter, urgent)
-}
-
-pub spec fn letters_ahead(colors: Map<Entry, Color>, order: [Entry], urgent: Entry) -> [Entry] {
-  opaque
-
-  claim result.size <= colors.size and result.all_distinct(letter => letter)
-  claim every letter: Entry {
-    result.has(letter) == (colors.has(letter) and holds_up(colors, order, letter, urgent))
-  }
-
-  colors.keys().filter(letter => holds_up(colors, order, letter, urgent))
-}
-
-// How many letters are still ahead of the first entry that hurries this one, and then how soon the
-// office heard of that. It's last if none does.
-pub spec fn rank_of(colors: Map<Entry, Color>, order: [Entry], entry: Entry) -> Rank {
-  at = priority(colors, order, entry)
-  if at == colors.size { return (at, at) }
-  (letters_ahead(colors, order, colors.keys()[at]).size, at)
-}
-
-// Entries wait for the next place by color, then by rank, and then in the order that the office
-// heard of them. Each place that's given can change the ranks.
-pub spec fn waits_ahead(
-  colors: Map<Entry, Color>,
-  order: [Entry],
-  first: Entry,
-  second: Entry,
-) -> Bool {
-  ours = rank_of(colors, order, first)
-  theirs = rank_of(colors, order, second)
-  progress(colors.get(first)) > progress(colors.get(second))
-    or (colors.has(first)
-      and colors.get(first) == colors.get(second)
-      and (ours < theirs or (ours == theirs and sequence.is_heard_first(colors, first, second))))
-}
-
-// The entry is the first of those that are waiting that may follow this order.
-pub spec fn is_next(
-  colors: Map<Entry, Color>,
-  members: Set<OfficeId>,
-  founder_count: Size,
-  order: [Entry],
-  entry: Entry,
-) -> Bool {
-  opaque
-  may_follow(members, founder_count, order, entry) and every other: Entry {
-    if waits_ahead(colors, order, other, entry)
-        and may_follow(members, founder_count, order, other) {
-      order.has(other)
-    }
-  }
-}
-
 // Each place from `start` on went to the first waiting entry that was allowed it.
 pub spec fn History.places_in_turn(self, members: Set<OfficeId>, start: Size) -> Bool {
   opaque
   every at in start..@order.size {
     is_next(@colors, members, @roll.founder_count, @order[..at], @order[at])
   }
-}
-
-// The entry is urgent, and none of its own office's ordinary evidence is ahead of it.
-pub spec fn History.has_clear_way(self, urgent: Entry) -> Bool {
-  urgent.content is :urgent(_)
-    and @colors.has(urgent)
-    and every letter, _ in @colors { not holds_up(@colors, @order, letter, urgent) }
-}
-
-// `other` has no place and no later color. No urgent entry could take it along, which might be
-// `other` itself, unless `urgent` has a clear way and was heard of sooner.
-pub spec fn History.is_more_urgent(self, urgent: Entry, other: Entry) -> Bool {
-  urgent.content is :urgent(_)
-    and @colors.has(urgent)
-    and not @order.has(other)
-    and other.origin != urgent.origin
-    and progress(@colors.get(other)) <= progress(@colors.get(urgent))
-    and every rival: Entry {
-      if rival.content is :urgent(_) and rival.origin == other.origin and not @order.has(rival) {
-        (@has_clear_way(urgent) and sequence.is_heard_first(@colors, urgent, rival))
-          or sequence.is_heard_first(@colors, rival, other)
-      }
-    }
-}
-
-// **Urgency.** An urgent entry isn't left behind other offices' less urgent ones.
-pub spec fn puts_urgent_first(history: History, order: [Entry]) -> Bool {
-  opaque
-  every urgent: Entry {
-    every other: Entry {
-      if history.is_more_urgent(urgent, other) { precedes(order, urgent, other) }
-    }
-  }
-}
-
-// **No waiting behind letters.** Such an entry goes ahead of all the ordinary evidence that's
-// waiting in its color, whatever else is urgent.
-pub spec fn puts_letters_behind(history: History, order: [Entry]) -> Bool {
-  opaque
-  every urgent: Entry {
-    every letter: Entry {
-      if history.has_clear_way(urgent)
-          and letter.content is :evidence(_)
-          and not history.order.has(letter)
-          and history.colors.get(letter) == history.colors.get(urgent) {
-        precedes(order, urgent, letter)
-      }
-    }
-  }
-}
-
-// With no urgent entry waiting, those of one color go just by when the office heard of them.
-pub proof fn History.waits_as_heard(self, first: Entry, second: Entry) {
-  require every entry, _ in @colors { entry.content is not :urgent(_) or @order.has(entry) }
-  require @colors.has(first), @colors.get(first) == @colors.get(second)
-  claim waits_ahead(@colors, @order, first, second)
-    == sequence.is_heard_first(@colors, first, second)
 }
 
 // The order may have grown, and nothing else has changed.

@@ -1,3 +1,5 @@
+import ./roll { Notice }
+
 fn entry(title: Str) -> Entry { Entry { origin: 0, serial: 1, content: :evidence(title) } }
 
 fn notice(content: Notice) -> Entry { Entry { origin: 0, serial: 1, content: :notice(content) } }

@@ -2,8 +2,8 @@
 import ./cluster { is_majority, keeps_verdicts }
 import ./entry { Content, Entry }
 import ./events { Event, are_exact }
-import ./history { may_follow }
 import ./links { Links }
+import ./majority { may_follow }
 import ./office { Office }
 import ./office_id { OfficeId }
 import ./proofs/dividing { has_closed_ranks, has_split }

@@ -5,7 +5,8 @@
 // and both groups have more than half of the offices that are open there. They share a member, and
 // the later group knows of all that this member held.
 import ../entry { Entry }
-import ../history { History, has_majority, keeps_majority, notices_in }
+import ../history { History }
+import ../majority { has_majority, keeps_majority, notices_in }
 import ../office { Message, Office }
 import ../office_id { OfficeId }
 import ../roll { is_open, open_offices }

@@ -1,8 +1,9 @@
 // Sorting one color's list by urgency gives the order that `waits_ahead` describes.
 import ../color { Color }
 import ../entry { Entry }
-import ../history { History, letters_ahead, priority, rank_of, waits_ahead }
+import ../history { History }
 import ../urgency { goes_ahead, is_urgent_first, letters_taken, next_urgent, rank_at, turn_at }
+import ../waiting { has_clear_way, is_more_urgent, letters_ahead, priority, rank_of, waits_ahead }
 import ./sequence { is_heard_first }
 
 // These are just the entries of one color that have no place.
@@ -349,7 +350,7 @@ pub proof fn keeps_its_turn(history: History, waiting: [Entry], at: Int, longer:
 }
 
 proof fn clear_way_ranks_first(history: History, longer: [Entry], urgent: Entry) {
-  require history.has_clear_way(urgent), history.order.is_prefix_of(longer), not longer.has(urgent)
+  require has_clear_way(history, urgent), history.order.is_prefix_of(longer), not longer.has(urgent)
 
   spec colors = history.colors
   claim colors.position(urgent) is some(at) and rank_of(colors, longer, urgent) == (0, at)
@@ -358,16 +359,16 @@ proof fn clear_way_ranks_first(history: History, longer: [Entry], urgent: Entry)
 }
 
 pub proof fn urgent_waits_ahead(history: History, longer: [Entry], urgent: Entry, other: Entry) {
-  require history.is_more_urgent(urgent, other)
+  require is_more_urgent(history, urgent, other)
   require history.order.is_prefix_of(longer), not longer.has(urgent)
   claim waits_ahead(history.colors, longer, urgent, other)
 
-  if history.has_clear_way(urgent) { clear_way_ranks_first(history, longer, urgent) }
+  if has_clear_way(history, urgent) { clear_way_ranks_first(history, longer, urgent) }
 }
 
 // A letter counts against whichever urgent entry takes it along, so its rank is never as good.
 pub proof fn passes_letter(history: History, longer: [Entry], urgent: Entry, letter: Entry) {
-  require history.has_clear_way(urgent), history.order.is_prefix_of(longer), not longer.has(urgent)
+  require has_clear_way(history, urgent), history.order.is_prefix_of(longer), not longer.has(urgent)
   require letter.content is :evidence(_), not longer.has(letter)
 
   spec colors = history.colors

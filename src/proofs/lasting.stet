@@ -1,7 +1,8 @@
 // What the invariant in world.stet says of a history, a message or an idle office stays true as
 // time passes.
 import ../entry { Entry }
-import ../history { History, keeps_majority }
+import ../history { History }
+import ../majority { keeps_majority }
 import ../office { Message, Office }
 import ../office_id { OfficeId }
 import ./world { World }

@@ -2,12 +2,13 @@
 import ../color { progress }
 import ../entry { Entry, precedes }
 import ../exhibits { exhibits_in }
-import ../history {
-  History, has_majority, is_next, keeps_majority, may_follow, notices_in, puts_letters_behind,
-  puts_urgent_first, waits_ahead,
-}
+import ../history { History }
+import ../majority { has_majority, keeps_majority, may_follow, notices_in }
 import ../office_id { OfficeId }
 import ../roll { Notice, is_majority, is_majority_from, is_open, open_offices }
+import ../waiting {
+  has_clear_way, is_more_urgent, is_next, puts_letters_behind, puts_urgent_first, waits_ahead,
+}
 import ./hurrying
 import ./sequence
 
@@ -198,7 +199,7 @@ pub proof fn urgent_goes_first(before: History, after: History, members: Set<Off
 
   prove every urgent: Entry {
     every other: Entry {
-      if before.is_more_urgent(urgent, other) { precedes(after.order, urgent, other) }
+      if is_more_urgent(before, urgent, other) { precedes(after.order, urgent, other) }
     }
   } by {
     prove every at in before.order.size..after.order.size {
@@ -219,7 +220,7 @@ pub proof fn letters_go_behind(before: History, after: History, members: Set<Off
 
   prove every urgent: Entry {
     every letter: Entry {
-      if before.has_clear_way(urgent)
+      if has_clear_way(before, urgent)
           and letter.content is :evidence(_)
           and not before.order.has(letter)
           and before.colors.get(letter) == before.colors.get(urgent) {

@@ -1,8 +1,9 @@
 // What the invariant in delivery.stet comes to once no message is left.
 import ../cluster { is_intact, is_majority }
 import ../entry { Entry }
-import ../history { History, may_follow }
+import ../history { History }
 import ../links { Links }
+import ../majority { may_follow }
 import ../network { is_settled }
 import ../office { Office }
 import ../office_id { OfficeId }

@@ -2,7 +2,8 @@
 // three handlers claims `is_step`, and the proof of agreement works from that.
 import ../color { Change, Color, progress }
 import ../entry { Entry, precedes }
-import ../history { History, keeps_majority }
+import ../history { History }
+import ../majority { keeps_majority }
 import ../office { Body, Message, Office }
 
 // `heard` is the message that was delivered, if that was the event.

@@ -6,7 +6,8 @@
 import ../color { Color, progress }
 import ../entry { Entry }
 import ../group { Group }
-import ../history { History, keeps_majority }
+import ../history { History }
+import ../majority { keeps_majority }
 import ../office { Message, Office }
 import ../office_id { OfficeId }
 

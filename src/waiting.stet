@@ -1,0 +1,169 @@
+// The order in which entries wait for a place, counted afresh after each one. Only claims use this.
+// urgency.stet has the code.
+import ./color { Color, progress }
+import ./entry { Entry, precedes }
+import ./history { History }
+import ./majority { may_follow }
+import ./office_id { OfficeId }
+import ./proofs/sequence
+import ./urgency { Rank }
+
+// An urgent entry that's waiting hurries itself, and its office's earlier entries of its color.
+pub spec fn hurries(
+  colors: Map<Entry, Color>,
+  order: [Entry],
+  urgent: Entry,
+  entry: Entry,
+) -> Bool {
+  urgent.is_urgent()
+    and colors.has(urgent)
+    and not order.has(urgent)
+    and urgent.origin == entry.origin
+    and colors.get(urgent) == colors.get(entry)
+    and not sequence.is_heard_first(colors, urgent, entry)
+}
+
+// How soon the office heard of the first entry that hurries this one. It's last if none does.
+pub spec fn priority(colors: Map<Entry, Color>, order: [Entry], entry: Entry) -> Int {
+  opaque
+
+  claim 0 <= result <= colors.size
+  claim if result < colors.size { hurries(colors, order, colors.keys()[result], entry) }
+  claim every urgent: Entry {
+    if hurries(colors, order, urgent, entry) {
+      colors.position(urgent) is some(at) and result <= at
+    }
+  }
+
+  colors.keys().find_where(urgent => hurries(colors, order, urgent, entry)) else colors.size
+}
+
+// `letter` is ordinary evidence that `urgent` has to take along.
+pub spec fn holds_up(
+  colors: Map<Entry, Color>,
+  order: [Entry],
+  letter: Entry,
+  urgent: Entry,
+) -> Bool {
+  letter.content is :evidence(_)
+    and not order.has(letter)
+    and letter.origin == urgent.origin
+    and colors.get(letter) == colors.get(urgent)
+    and sequence.is_heard_first(colors, letter, urgent)
+}
+
+pub spec fn letters_ahead(colors: Map<Entry, Color>, order: [Entry], urgent: Entry) -> [Entry] {
+  opaque
+
+  claim result.size <= colors.size and result.all_distinct(letter => letter)
+  claim every letter: Entry {
+    result.has(letter) == (colors.has(letter) and holds_up(colors, order, letter, urgent))
+  }
+
+  colors.keys().filter(letter => holds_up(colors, order, letter, urgent))
+}
+
+// How many letters are still ahead of the first entry that hurries this one, and then how soon the
+// office heard of that. It's last if none does.
+pub spec fn rank_of(colors: Map<Entry, Color>, order: [Entry], entry: Entry) -> Rank {
+  at = priority(colors, order, entry)
+  if at == colors.size { return (at, at) }
+  (letters_ahead(colors, order, colors.keys()[at]).size, at)
+}
+
+// Entries wait for the next place by color, then by rank, and then in the order that the office
+// heard of them. Each place that's given can change the ranks.
+pub spec fn waits_ahead(
+  colors: Map<Entry, Color>,
+  order: [Entry],
+  first: Entry,
+  second: Entry,
+) -> Bool {
+  ours = rank_of(colors, order, first)
+  theirs = rank_of(colors, order, second)
+  progress(colors.get(first)) > progress(colors.get(second))
+    or (colors.has(first)
+      and colors.get(first) == colors.get(second)
+      and (ours < theirs or (ours == theirs and sequence.is_heard_first(colors, first, second))))
+}
+
+// The entry is the first of those that are waiting that may follow this order.
+pub spec fn is_next(
+  colors: Map<Entry, Color>,
+  members: Set<OfficeId>,
+  founder_count: Size,
+  order: [Entry],
+  entry: Entry,
+) -> Bool {
+  opaque
+  may_follow(members, founder_count, order, entry) and every other: Entry {
+    if waits_ahead(colors, order, other, entry)
+        and may_follow(members, founder_count, order, other) {
+      order.has(other)
+    }
+  }
+}
+
+// The entry is urgent, and none of its own office's ordinary evidence is ahead of it.
+pub spec fn has_clear_way(history: History, urgent: Entry) -> Bool {
+  urgent.content is :urgent(_)
+    and history.colors.has(urgent)
+    and every letter, _ in history.colors {
+      not holds_up(history.colors, history.order, letter, urgent)
+    }
+}
+
+// `other` has no place and no later color. No urgent entry could take it along, which might be
+// `other` itself, unless `urgent` has a clear way and was heard of sooner.
+pub spec fn is_more_urgent(history: History, urgent: Entry, other: Entry) -> Bool {
+  urgent.content is :urgent(_)
+    and history.colors.has(urgent)
+    and not history.order.has(other)
+    and other.origin != urgent.origin
+    and progress(history.colors.get(other)) <= progress(history.colors.get(urgent))
+    and every rival: Entry {
+      if rival.content is :urgent(_)
+          and rival.origin == other.origin
+          and not history.order.has(rival) {
+        (has_clear_way(history, urgent) and sequence.is_heard_first(history.colors, urgent, rival))
+          or sequence.is_heard_first(history.colors, rival, other)
+      }
+    }
+}
+
+// **Urgency.** An urgent entry isn't left behind other offices' less urgent ones.
+pub spec fn puts_urgent_first(history: History, order: [Entry]) -> Bool {
+  opaque
+  every urgent: Entry {
+    every other: Entry {
+      if is_more_urgent(history, urgent, other) { precedes(order, urgent, other) }
+    }
+  }
+}
+
+// **No waiting behind letters.** Such an entry goes ahead of all the ordinary evidence that's
+// waiting in its color, whatever else is urgent.
+pub spec fn puts_letters_behind(history: History, order: [Entry]) -> Bool {
+  opaque
+  every urgent: Entry {
+    every letter: Entry {
+      if has_clear_way(history, urgent)
+          and letter.content is :evidence(_)
+          and not history.order.has(letter)
+          and history.colors.get(letter) == history.colors.get(urgent) {
+        precedes(order, urgent, letter)
+      }
+    }
+  }
+}
+
+// With no urgent entry waiting, those of one color go just by when the office heard of them.
+pub proof fn waits_as_heard(history: History, first: Entry, second: Entry) {
+  require every entry, _ in history.colors {
+    entry.content is not :urgent(_) or history.order.has(entry)
+  }
+
+  require history.colors.has(first), history.colors.get(first) == history.colors.get(second)
+  claim waits_ahead(history.colors, history.order, first, second)
+    == sequence.is_heard_first(history.colors, first, second)
+}
