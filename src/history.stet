@@ -1,4 +1,6 @@
 // What one office knows: every entry's color, and the order that majorities have put them in.
+part history/merging, history/placing
+
 import ./color { Change, Color, paint, paint_green, paint_pending, progress }
 import ./entry { Entry, precedes }
 import ./exhibits { exhibits_in, is_numbered }
@@ -40,81 +42,6 @@ pub type History {
   claim is_numbered(@colors, @green())
 
   claim @roll.notices == notices_in(@order) and @exhibit_count == exhibits_in(@green())
-
-// No exhibit has been renumbered, no entry has been forgotten, and no color has gone backward. Nor
-// has the order gone back to an earlier one.
-pub spec fn History.keeps(self, earlier: History) -> Bool {
-  earlier.green().is_prefix_of(@green())
-    and not earlier.is_ahead_of(self)
-    and @roll.founder_count == earlier.roll.founder_count
-    and every entry, color in earlier.colors { progress(color) <= progress(@colors.get(entry)) }
-}
-
-// No red entry has a place.
-pub spec fn History.is_interrupted(self) -> Bool {
-  every entry in @order { progress(@colors.get(entry)) >= progress(:yellow) }
-}
-
-// If `second` is green, then so is `first`, with an earlier place. Of two exhibits, `first` has the
-// lower number.
-pub spec fn History.numbers_before(self, first: Entry, second: Entry) -> Bool {
-  precedes(@green(), first, second)
-    and if first.is_evidence() and @colors.get(second) is some(:green(some(higher))) {
-      @colors.get(first) is some(:green(some(lower))) and lower < higher
-    } else {
-      true
-    }
-}
-
-// A group that knows just this is a majority.
-pub spec fn History.gives_majority(self, members: Set<OfficeId>) -> Bool {
-  keeps_majority(members, @roll.founder_count, @order, @green_count)
-}
-
-// Every known entry has a place, except a notice that has to wait.
-pub spec fn History.has_placed_all(self, members: Set<OfficeId>) -> Bool {
-  every entry, _ in @colors {
-    @order.has(entry) or not may_follow(members, @roll.founder_count, @order, entry)
-  }
-}
-
-// No red entry comes before yellow evidence.
-pub spec fn History.places_yellow_first(self) -> Bool {
-  every later, entry in @order {
-    every earlier in 0..later {
-      not (@colors.get(@order[earlier]) == :red
-        and @colors.get(entry) == :yellow
-        and entry.is_evidence())
-    }
-  }
-}
-
-// Each place from `start` on went to the first waiting entry that was allowed it.
-pub spec fn History.places_in_turn(self, members: Set<OfficeId>, start: Size) -> Bool {
-  opaque
-  every at in start..@order.size {
-    is_next(@colors, members, @roll.founder_count, @order[..at], @order[at])
-  }
-}
-
-// The order may have grown, and nothing else has changed.
-pub spec fn History.has_added_places(self, earlier: History) -> Bool {
-  earlier.order.is_prefix_of(@order)
-    and identical(@colors, earlier.colors)
-    and @green_count == earlier.green_count
-    and @era == earlier.era
-    and @roll.founder_count == earlier.roll.founder_count
-}
-
-// The order that would win a merge begins with both green lists.
-pub spec fn History.agrees_with(self, other: History) -> Bool {
-  @roll.founder_count == other.roll.founder_count
-    and if other.is_ahead_of(self) {
-      @green().is_prefix_of(other.order)
-    } else {
-      other.green().is_prefix_of(@order)
-    }
-}
 
 pub fn History.new(founder_count: Size) -> History {
   roll = Roll(founder_count)
@@ -221,210 +148,32 @@ pub fn History.interrupt(edit self, edit changes: List<Change>) {
   }
 }
 
-// A later majority began from all that an earlier one could have made final, so its order wins.
-// Within one majority the order only grows, so the longer one wins.
-pub fn History.is_ahead_of(self, other: History) -> Bool {
-  @era > other.era or (@era == other.era and @order.size > other.order.size)
+// No exhibit has been renumbered, no entry has been forgotten, and no color has gone backward. Nor
+// has the order gone back to an earlier one.
+pub spec fn History.keeps(self, earlier: History) -> Bool {
+  earlier.green().is_prefix_of(@green())
+    and not earlier.is_ahead_of(self)
+    and @roll.founder_count == earlier.roll.founder_count
+    and every entry, color in earlier.colors { progress(color) <= progress(@colors.get(entry)) }
 }
 
-// Adds all that another office knows. An entry whose proposed place is overruled keeps its color,
-// and waits for a new place.
-pub fn History.merge(edit self, other: History, edit changes: List<Change>) {
-  proved require @agrees_with(other)
-  claim @keeps(old self) and @keeps(other)
-  claim stays_exact(old changes, old @colors, changes, @colors)
-  claim adds_true_yellow(old changes, changes, @colors)
-  claim @green_count == max(old @green_count, other.green_count)
-  claim @era == max(old @era, other.era)
-  claim @order == if other.is_ahead_of(old self) { other.order } else { old @order }
-  claim if (old self).is_interrupted() and other.is_interrupted() { @is_interrupted() }
-  claim sequence.merges_in_order(old self, self, other)
-
-  // Each entry takes the later of its two colors.
-  claim every entry: Entry {
-    progress(@colors.get(entry))
-      == max(progress((old @colors).get(entry)), progress(other.colors.get(entry)))
-  }
-
-  if other.is_ahead_of(self) {
-    @order.truncate(@green_count)
-    @order.extend(other.order[@green_count..])
-    @era = other.era
-    @roll = other.roll
-  }
-
-  if other.green_count > @green_count {
-    paint_green(edit @colors, edit @exhibit_count, other.green(), @green_count, edit changes)
-    @green_count = other.green_count
-  }
-
-  paint_pending(edit @colors, other.colors, edit changes)
+// No red entry has a place.
+pub spec fn History.is_interrupted(self) -> Bool {
+  every entry in @order { progress(@colors.get(entry)) >= progress(:yellow) }
 }
 
-// The entries of one color that have no place, in the order that this office heard of them.
-fn History.unplaced(self, wanted: Color) -> List<Entry> {
-  proved require wanted is not :green(_)
-  claim are_unplaced(self, wanted, result) and are_as_heard(self, result)
-
-  proposed = Set.of(@order[@green_count..])
-  var found = List<Entry>()
-  for entry, color in @colors {
-    if color == wanted and not proposed.has(entry) { found.push(entry) }
-  }
-
-  found
-}
-
-// The same entries, in the order that they wait for a place.
-fn History.queue(self, color: Color) -> List<Entry> {
-  proved require color is not :green(_)
-  claim are_unplaced(self, color, result) and are_in_turn(self, result)
-
-  heard = @unplaced(color)
-  spec unsorted = heard
-  sorted = urgent_first(heard)
-  proof hurrying.sorts_in_turn(self, color, unsorted, sorted)
-  sorted
-}
-
-// The entries that have no place, in the order that they wait for one.
-pub fn History.waiting(self) -> List<Entry> {
-  claim result.all_distinct(entry => entry)
-  claim every entry in result { @colors.has(entry) and not @order.has(entry) }
-  claim every entry, _ in @colors { @order.has(entry) or result.has(entry) }
-  claim are_in_turn(self, result)
-
-  yellow = @queue(:yellow)
-  red = @queue(:red)
-  proof hurrying.colors_take_turns(self, yellow, red)
-  yellow + red
-}
-
-// A majority gives no place to a notice after which it would have half of the open offices or
-// fewer.
-fn History.may_place(self, entry: Entry, members: Set<OfficeId>) -> Bool {
-  claim result == may_follow(members, @roll.founder_count, @order, entry)
-
-  proof placing.one_more_place(@order, entry)
-  notice = entry.notice() else return true
-  @roll.allows(members, notice)
-}
-
-// Places the first waiting entry that this majority may, until there's none.
-fn History.place_waiting(edit self, members: Set<OfficeId>) {
-  claim @has_added_places(old self)
-  claim @places_in_turn(members, (old @order).size) and @has_placed_all(members)
-
-  loop {
-    decreases @colors.size - @order.size
-
-    has_changed = @place_until_change(members)
-    proof placing.has_room(self)
-    if not has_changed { return }
-  }
-}
-
-// Returns true if it stopped at a notice that may allow one of those that it passed over.
-fn History.place_until_change(edit self, members: Set<OfficeId>) -> Bool {
-  claim @has_added_places(old self) and @places_in_turn(members, (old @order).size)
-  claim if result { @order.size > (old @order).size } else { @has_placed_all(members) }
-
-  waiting = @waiting()
-  for at, entry in waiting {
-    invariant every placed in @order {
-      (old @order).has(placed) or any done in 0..at { waiting[done] == placed }
-    }
-
-    invariant every done in 0..at {
-      @order.has(waiting[done])
-        or not may_follow(members, @roll.founder_count, @order, waiting[done])
-    }
-
-    if not @may_place(entry, members) { continue }
-    spec before = self
-    proof hurrying.keeps_its_turn(old self, waiting, at, @order)
-    prove is_next(@colors, members, @roll.founder_count, @order, entry)
-    is_change = @append(entry)
-    if is_change { return true }
-    proof placing.allows_the_same(members, @roll.founder_count, before.order, entry)
-  }
-
-  false
-}
-
-// A majority's leader takes in a new entry, and places it if it may. The notices that were waiting
-// for it follow.
-pub fn History.propose(
-  edit self,
-  entry: Entry,
-  members: Set<OfficeId>,
-  edit changes: List<Change>,
-) {
-  proved require not @colors.has(entry)
-  claim @keeps(old self) and @colors.has(entry) and (old @order).is_prefix_of(@order)
-  claim stays_exact(old changes, old @colors, changes, @colors)
-  claim adds_no_yellow(old changes, changes)
-  claim every other: Entry {
-    @colors.get(other) == if other == entry { :red } else { (old @colors).get(other) }
-  }
-
-  claim @era == old @era and @green_count == old @green_count
-  claim @order == old @order or @order.get((old @order).size) == entry
-  claim if (old self).gives_majority(members) { @gives_majority(members) }
-  claim if (old self).has_placed_all(members) {
-    @places_in_turn(members, (old @order).size)
-      and @has_placed_all(members)
-      and sequence.adds_behind(old self, self, entry, (old @colors).keys())
-  }
-
-  @learn(entry, edit changes)
-  spec start = self
-  if @may_place(entry, members) {
-    is_change = @append(entry)
-    spec placed = self
-    if is_change {
-      @place_waiting(members)
+// If `second` is green, then so is `first`, with an earlier place. Of two exhibits, `first` has the
+// lower number.
+pub spec fn History.numbers_before(self, first: Entry, second: Entry) -> Bool {
+  precedes(@green(), first, second)
+    and if first.is_evidence() and @colors.get(second) is some(:green(some(higher))) {
+      @colors.get(first) is some(:green(some(lower))) and lower < higher
     } else {
-      proof placing.allows_the_same(members, @roll.founder_count, start.order, entry)
+      true
     }
-
-    prove if start.gives_majority(members) { @gives_majority(members) } by {
-      placing.majority_lasts(members, @roll.founder_count, start.order, placed.order, @green_count)
-      placing.keeps_the_rules(placed, self, members)
-    }
-
-    prove if (old self).has_placed_all(members) { @places_in_turn(members, start.order.size) } by {
-      placing.takes_its_turn(start, placed, members, start.order.size, entry)
-    }
-  }
-
-  proof if (old self).has_placed_all(members) { placing.keeps_the_rules(start, self, members) }
 }
 
-// Proposes a new majority's order. The last majority's places are kept, since any of them may be
-// final at an office that's out of reach. The other yellow entries follow, and then the red ones.
-pub fn History.begin_era(edit self, era: Size, members: Set<OfficeId>) {
-  proved require @is_interrupted() and era > @era
-  claim @green_count == old @green_count
-  claim if (old self).gives_majority(members) { @gives_majority(members) }
-  claim @keeps(old self) and @era == era and (old @order).is_prefix_of(@order)
-  claim sequence.stays_ahead(old self, self)
-  claim identical(@colors, old @colors) and @places_yellow_first()
-  claim puts_urgent_first(old self, @order)
-  claim puts_letters_behind(old self, @order)
-  claim @places_in_turn(members, (old @order).size) and @has_placed_all(members)
-  claim every yellow: Entry {
-    every red: Entry {
-      if yellow.is_evidence()
-          and progress(@colors.get(red)) <= progress(:red) < progress(@colors.get(yellow)) {
-        precedes(@order, yellow, red)
-      }
-    }
-  }
-
-  @place_waiting(members)
-  proof placing.keeps_the_rules(old self, self, members)
-  proof placing.urgent_goes_first(old self, self, members)
-  proof placing.letters_go_behind(old self, self, members)
-  @era = era
+// A group that knows just this is a majority.
+pub spec fn History.gives_majority(self, members: Set<OfficeId>) -> Bool {
+  keeps_majority(members, @roll.founder_count, @order, @green_count)
 }
