@@ -6,8 +6,8 @@ import ./entry { Entry, precedes }
 import ./exhibits { exhibits_in, is_numbered }
 import ./majority { keeps_majority, may_follow, notices_in }
 import ./office_id { OfficeId }
+import ./proofs/carrying { are_as_heard, are_in_turn, are_unplaced }
 import ./proofs/changes { adds_no_yellow, adds_true_yellow, stays_exact }
-import ./proofs/hurrying { are_as_heard, are_in_turn, are_unplaced }
 import ./proofs/placing
 import ./proofs/sequence
 import ./roll { Roll }

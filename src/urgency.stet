@@ -1,13 +1,98 @@
-// The order in which entries of one color wait for a place, when some of them are urgent. A letter
-// here is any piece of ordinary evidence, and so never a notice.
+// Sorts the waiting entries of one color, when some of them are urgent. waiting.stet states the
+// rule, and says what a letter, a carrier and a rank are. One more word is needed here: an
+// entry's *turn* is the worst of its own rank and those of its office's earlier entries.
+//
+// The code comes first. The terms for its claims follow, and name each entry by its position.
 import ./entry { Entry, precedes }
 import ./office_id { OfficeId }
 
-// A number of letters, and the position of an urgent entry. The lower goes first.
+// A carrier's number of letters, and its position. The lower goes first.
 pub type Rank = (Int, Int)
 
-// The position of the office's first urgent entry from `start` on, or else the end.
-pub spec fn next_urgent(entries: [Entry], origin: OfficeId, start: Int) -> Int {
+// Moves the urgent entries to the front. None may pass its own office's earlier entries, so each
+// carries those, just ahead of it. The next to go is always the one with the fewest letters left to
+// carry, and of those the earliest.
+//
+// One sort gives the same order as counting afresh after each place. A carrier's going changes no
+// other office's counts, and leaves its own office's next carrier with just the letters between the
+// two. So every rank is known from the start. A carrier that ranks better than an earlier one of
+// its office has to wait for that one, but then beats all that lost to it, so it shares that one's
+// turn. `sorts_in_turn` in proofs/carrying.stet proves this, and urgency.tests compares the sort
+// with a model that does count afresh.
+pub fn urgent_first(take entries: List<Entry>) -> List<Entry> {
+  proved require entries.all_distinct(entry => entry)
+  claim is_urgent_first(old entries, result)
+
+  if not entries.any(entry => entry.is_urgent()) { return entries }
+  turns = turns_of(entries)
+  var positions = List.filled_by(entries.size, at => at)
+  positions.sort_by(at => turns[at])
+  positions.map(at => entries[at])
+}
+
+// An entry can't go before its office's earlier ones, so its turn comes with the worst of their
+// ranks and its own.
+fn turns_of(entries: [Entry]) -> List<Rank> {
+  claim result.size == entries.size
+  claim every at, turn in result { turn == turn_at(entries, at) }
+
+  var turns = ranks_of(entries), worst = Map<OfficeId, Rank>()
+  for at, entry in entries {
+    invariant every id: OfficeId { (worst.get(id) else (0, 0)) == worst_rank(entries, id, at) }
+    invariant every other, turn in turns {
+      turn == if other < at { turn_at(entries, other) } else { rank_at(entries, other) }
+    }
+
+    if worst.get(entry.origin) is some(earlier) and earlier > turns[at] { turns[at] = earlier }
+    worst[entry.origin] = turns[at]
+  }
+
+  turns
+}
+
+// Each entry's rank at the time when its carrier is the first that its office has left.
+fn ranks_of(entries: [Entry]) -> List<Rank> {
+  claim result.size == entries.size
+  claim every at, rank in result { rank == rank_at(entries, at) }
+
+  carriers = carriers_of(entries)
+  var letters = List.filled(entries.size + 1, 0)
+  for at, entry in entries {
+    invariant every carrier, count in letters { count == letters_at(entries, carrier, at).size }
+
+    if entry.content is :evidence(_) { letters[carriers[at]] += 1 }
+  }
+
+  // The last count is of the letters that have no carrier, and may be small. Those entries have to
+  // rank last, so it's replaced with more letters than any carrier can have.
+  letters[entries.size] = entries.size
+  carriers.map(carrier => (letters[carrier], carrier))
+}
+
+// For each entry, the position of its carrier, or else the end.
+fn carriers_of(entries: [Entry]) -> List<Int> {
+  claim result.size == entries.size
+  claim every at, entry in entries { result[at] == carrier_at(entries, entry.origin, at) }
+
+  var carriers = List.filled(entries.size, entries.size), upcoming = Map<OfficeId, Int>()
+  for at, entry in reverse entries {
+    invariant every id: OfficeId {
+      (upcoming.get(id) else entries.size) == carrier_at(entries, id, at)
+    }
+
+    invariant every done in at..entries.size {
+      carriers[done] == carrier_at(entries, entries[done].origin, done)
+    }
+
+    if entry.is_urgent() { upcoming[entry.origin] = at }
+    if upcoming.get(entry.origin) is some(position) { carriers[at] = position }
+  }
+
+  carriers
+}
+
+// The position of the carrier of an entry that this office has at `start`, or else the end.
+pub spec fn carrier_at(entries: [Entry], origin: OfficeId, start: Int) -> Int {
   opaque
 
   decreases entries.size - start
@@ -25,42 +110,42 @@ pub spec fn next_urgent(entries: [Entry], origin: OfficeId, start: Int) -> Int {
   if entry.is_urgent() and entry.origin == origin {
     start
   } else {
-    next_urgent(entries, origin, start + 1)
+    carrier_at(entries, origin, start + 1)
   }
 }
 
-// The letters before `end` that the urgent entry at position `carrier` takes along.
-pub spec fn letters_taken(entries: [Entry], carrier: Int, end: Int) -> [Entry] {
+// The letters before `end` whose carrier is at this position.
+pub spec fn letters_at(entries: [Entry], carrier: Int, end: Int) -> [Entry] {
   opaque
 
   decreases end
   require 0 <= end <= entries.size
   claim result.size <= end
   claim every letter: Entry {
-    result.has(letter)
-      == any at in 0..end { entries[at] == letter and is_taken(entries, at, carrier) }
+    result.has(letter) == any at in 0..end {
+      entries[at] == letter and carries_letter_at(entries, carrier, at)
+    }
   }
 
   claim if entries.all_distinct(entry => entry) { result.all_distinct(entry => entry) }
 
   if end == 0 { return [] }
-  earlier = letters_taken(entries, carrier, end - 1)
-  if is_taken(entries, end - 1, carrier) { earlier + [entries[end - 1]] } else { earlier }
+  earlier = letters_at(entries, carrier, end - 1)
+  if carries_letter_at(entries, carrier, end - 1) { earlier + [entries[end - 1]] } else { earlier }
 }
 
-pub spec fn is_taken(entries: [Entry], at: Int, carrier: Int) -> Bool {
+pub spec fn carries_letter_at(entries: [Entry], carrier: Int, at: Int) -> Bool {
   require 0 <= at < entries.size
 
-  entries[at].content is :evidence(_) and next_urgent(entries, entries[at].origin, at) == carrier
+  entries[at].content is :evidence(_) and carrier_at(entries, entries[at].origin, at) == carrier
 }
 
-// The rank of the urgent entry that takes this one along. It's the worst there is if none does.
 pub spec fn rank_at(entries: [Entry], at: Int) -> Rank {
   require 0 <= at < entries.size
 
-  carrier = next_urgent(entries, entries[at].origin, at)
+  carrier = carrier_at(entries, entries[at].origin, at)
   if carrier == entries.size { return (carrier, carrier) }
-  (letters_taken(entries, carrier, entries.size).size, carrier)
+  (letters_at(entries, carrier, entries.size).size, carrier)
 }
 
 // The worst rank among the office's entries before `end`.
@@ -108,78 +193,4 @@ pub spec fn is_urgent_first(entries: [Entry], sorted: [Entry]) -> Bool {
         if goes_ahead(entries, a, b) { precedes(sorted, first, second) }
       }
     }
-}
-
-// For each entry, the position of the urgent entry that takes it along, or else the end.
-fn carriers_of(entries: [Entry]) -> List<Int> {
-  claim result.size == entries.size
-  claim every at, entry in entries { result[at] == next_urgent(entries, entry.origin, at) }
-
-  var carriers = List.filled(entries.size, entries.size), upcoming = Map<OfficeId, Int>()
-  for at, entry in reverse entries {
-    invariant every id: OfficeId {
-      (upcoming.get(id) else entries.size) == next_urgent(entries, id, at)
-    }
-
-    invariant every done in at..entries.size {
-      carriers[done] == next_urgent(entries, entries[done].origin, done)
-    }
-
-    if entry.is_urgent() { upcoming[entry.origin] = at }
-    if upcoming.get(entry.origin) is some(position) { carriers[at] = position }
-  }
-
-  carriers
-}
-
-// An urgent entry ranks by how many letters it takes along, and then by its position. Those that it
-// takes along share its rank, and the rest come last.
-fn ranks_of(entries: [Entry]) -> List<Rank> {
-  claim result.size == entries.size
-  claim every at, rank in result { rank == rank_at(entries, at) }
-
-  carriers = carriers_of(entries)
-  var letters = List.filled(entries.size + 1, 0)
-  for at, entry in entries {
-    invariant every carrier, count in letters { count == letters_taken(entries, carrier, at).size }
-
-    if entry.content is :evidence(_) { letters[carriers[at]] += 1 }
-  }
-
-  letters[entries.size] = entries.size
-  carriers.map(carrier => (letters[carrier], carrier))
-}
-
-// An entry can't go before its office's earlier ones, so its turn comes with the worst of their
-// ranks and its own.
-fn turns_of(entries: [Entry]) -> List<Rank> {
-  claim result.size == entries.size
-  claim every at, turn in result { turn == turn_at(entries, at) }
-
-  var turns = ranks_of(entries), worst = Map<OfficeId, Rank>()
-  for at, entry in entries {
-    invariant every id: OfficeId { (worst.get(id) else (0, 0)) == worst_rank(entries, id, at) }
-    invariant every other, turn in turns {
-      turn == if other < at { turn_at(entries, other) } else { rank_at(entries, other) }
-    }
-
-    if worst.get(entry.origin) is some(earlier) and earlier > turns[at] { turns[at] = earlier }
-    worst[entry.origin] = turns[at]
-  }
-
-  turns
-}
-
-// Moves the urgent entries to the front. None may pass its own office's earlier entries, so each
-// takes those along, just ahead of it. The next to go is always the one with the fewest letters
-// left to take, and of those the earliest.
-pub fn urgent_first(take entries: List<Entry>) -> List<Entry> {
-  proved require entries.all_distinct(entry => entry)
-  claim is_urgent_first(old entries, result)
-
-  if not entries.any(entry => entry.is_urgent()) { return entries }
-  turns = turns_of(entries)
-  var positions = List.filled_by(entries.size, at => at)
-  positions.sort_by(at => turns[at])
-  positions.map(at => entries[at])
 }

@@ -1,5 +1,10 @@
 // The order in which entries wait for a place, counted afresh after each one. Only claims use this.
-// urgency.stet has the code.
+// urgency.stet has the code, and the two share these words:
+// - A *letter* is a piece of ordinary evidence, and so never a notice.
+// - An entry's *carrier* is the urgent entry that takes it to the front. That's the first waiting
+//   one of its office and color, from the entry itself on.
+// - An entry's *rank* is how many letters its carrier has to carry, and then the carrier's
+//   position, which breaks ties. An entry with no carrier ranks last.
 import ./color { Color, progress }
 import ./entry { Entry, precedes }
 import ./history { History }
@@ -8,8 +13,8 @@ import ./office_id { OfficeId }
 import ./proofs/sequence
 import ./urgency { Rank }
 
-// An urgent entry that's waiting hurries itself, and its office's earlier entries of its color.
-pub spec fn hurries(
+// An urgent entry that's waiting can carry itself, and its office's earlier entries of its color.
+pub spec fn can_carry(
   colors: Map<Entry, Color>,
   order: [Entry],
   urgent: Entry,
@@ -23,27 +28,27 @@ pub spec fn hurries(
     and not sequence.is_heard_first(colors, urgent, entry)
 }
 
-// How soon the office heard of the first entry that hurries this one. It's last if none does.
-pub spec fn priority(colors: Map<Entry, Color>, order: [Entry], entry: Entry) -> Int {
+// The position of the entry's carrier in the order that the office heard of them, or else the end.
+pub spec fn carrier_of(colors: Map<Entry, Color>, order: [Entry], entry: Entry) -> Int {
   opaque
 
   claim 0 <= result <= colors.size
-  claim if result < colors.size { hurries(colors, order, colors.keys()[result], entry) }
+  claim if result < colors.size { can_carry(colors, order, colors.keys()[result], entry) }
   claim every urgent: Entry {
-    if hurries(colors, order, urgent, entry) {
+    if can_carry(colors, order, urgent, entry) {
       colors.position(urgent) is some(at) and result <= at
     }
   }
 
-  colors.keys().find_where(urgent => hurries(colors, order, urgent, entry)) else colors.size
+  colors.keys().find_where(urgent => can_carry(colors, order, urgent, entry)) else colors.size
 }
 
-// `letter` is ordinary evidence that `urgent` has to take along.
-pub spec fn holds_up(
+// The letter is still waiting ahead of the urgent entry, in its office and color.
+pub spec fn carries_letter(
   colors: Map<Entry, Color>,
   order: [Entry],
-  letter: Entry,
   urgent: Entry,
+  letter: Entry,
 ) -> Bool {
   letter.content is :evidence(_)
     and not order.has(letter)
@@ -52,23 +57,22 @@ pub spec fn holds_up(
     and sequence.is_heard_first(colors, letter, urgent)
 }
 
-pub spec fn letters_ahead(colors: Map<Entry, Color>, order: [Entry], urgent: Entry) -> [Entry] {
+// The letters that have to go with the urgent entry, if it goes next.
+pub spec fn letters_of(colors: Map<Entry, Color>, order: [Entry], urgent: Entry) -> [Entry] {
   opaque
 
   claim result.size <= colors.size and result.all_distinct(letter => letter)
   claim every letter: Entry {
-    result.has(letter) == (colors.has(letter) and holds_up(colors, order, letter, urgent))
+    result.has(letter) == (colors.has(letter) and carries_letter(colors, order, urgent, letter))
   }
 
-  colors.keys().filter(letter => holds_up(colors, order, letter, urgent))
+  colors.keys().filter(letter => carries_letter(colors, order, urgent, letter))
 }
 
-// How many letters are still ahead of the first entry that hurries this one, and then how soon the
-// office heard of that. It's last if none does.
 pub spec fn rank_of(colors: Map<Entry, Color>, order: [Entry], entry: Entry) -> Rank {
-  at = priority(colors, order, entry)
-  if at == colors.size { return (at, at) }
-  (letters_ahead(colors, order, colors.keys()[at]).size, at)
+  carrier = carrier_of(colors, order, entry)
+  if carrier == colors.size { return (carrier, carrier) }
+  (letters_of(colors, order, colors.keys()[carrier]).size, carrier)
 }
 
 // Entries wait for the next place by color, then by rank, and then in the order that the office
@@ -104,12 +108,12 @@ pub spec fn is_next(
   }
 }
 
-// The entry is urgent, and none of its own office's ordinary evidence is ahead of it.
+// The entry is urgent, and has no letters to carry.
 pub spec fn has_clear_way(history: History, urgent: Entry) -> Bool {
   urgent.content is :urgent(_)
     and history.colors.has(urgent)
     and every letter, _ in history.colors {
-      not holds_up(history.colors, history.order, letter, urgent)
+      not carries_letter(history.colors, history.order, urgent, letter)
     }
 }
 

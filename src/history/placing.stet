@@ -24,7 +24,7 @@ fn History.queue(self, color: Color) -> List<Entry> {
   heard = @unplaced(color)
   spec unsorted = heard
   sorted = urgent_first(heard)
-  proof hurrying.sorts_in_turn(self, color, unsorted, sorted)
+  proof carrying.sorts_in_turn(self, color, unsorted, sorted)
   sorted
 }
 
@@ -37,7 +37,7 @@ pub fn History.waiting(self) -> List<Entry> {
 
   yellow = @queue(:yellow)
   red = @queue(:red)
-  proof hurrying.colors_take_turns(self, yellow, red)
+  proof carrying.colors_take_turns(self, yellow, red)
   yellow + red
 }
 
@@ -83,7 +83,7 @@ fn History.place_until_change(edit self, members: Set<OfficeId>) -> Bool {
 
     if not @may_place(entry, members) { continue }
     spec before = self
-    proof hurrying.keeps_its_turn(old self, waiting, at, @order)
+    proof carrying.keeps_its_turn(old self, waiting, at, @order)
     prove is_next(@colors, members, @roll.founder_count, @order, entry)
     is_change = @append(entry)
     if is_change { return true }

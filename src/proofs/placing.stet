@@ -9,7 +9,7 @@ import ../roll { Notice, is_majority, is_majority_from, is_open, open_offices }
 import ../waiting {
   has_clear_way, is_more_urgent, is_next, puts_letters_behind, puts_urgent_first, waits_ahead,
 }
-import ./hurrying
+import ./carrying
 import ./sequence
 
 pub proof fn one_more_place(order: [Entry], entry: Entry) {
@@ -207,7 +207,7 @@ pub proof fn urgent_goes_first(before: History, after: History, members: Set<Off
         waits_ahead(before.colors, after.order[..at], urgent, other)
       }
     } by {
-      hurrying.urgent_waits_ahead(before, after.order[..at], urgent, other)
+      carrying.urgent_waits_ahead(before, after.order[..at], urgent, other)
     }
 
     goes_in_turn(before, after, members, urgent, other)
@@ -233,7 +233,7 @@ pub proof fn letters_go_behind(before: History, after: History, members: Set<Off
         waits_ahead(before.colors, after.order[..at], urgent, letter)
       }
     } by {
-      hurrying.passes_letter(before, after.order[..at], urgent, letter)
+      carrying.passes_letter(before, after.order[..at], urgent, letter)
     }
 
     goes_in_turn(before, after, members, urgent, letter)
@@ -266,7 +266,7 @@ pub proof fn keeps_the_rules(before: History, after: History, members: Set<Offic
           waits_ahead(before.colors, after.order[..at], first, second)
         }
       } by {
-        hurrying.keeps_own_order(before.colors, after.order[..at])
+        carrying.keeps_own_order(before.colors, after.order[..at])
       }
 
       goes_in_turn(before, after, members, first, second)

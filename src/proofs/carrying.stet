@@ -2,8 +2,8 @@
 import ../color { Color }
 import ../entry { Entry }
 import ../history { History }
-import ../urgency { goes_ahead, is_urgent_first, letters_taken, next_urgent, rank_at, turn_at }
-import ../waiting { has_clear_way, is_more_urgent, letters_ahead, priority, rank_of, waits_ahead }
+import ../urgency { carrier_at, goes_ahead, is_urgent_first, letters_at, rank_at, turn_at }
+import ../waiting { carrier_of, has_clear_way, is_more_urgent, letters_of, rank_of, waits_ahead }
 import ./sequence { is_heard_first }
 
 // These are just the entries of one color that have no place.
@@ -46,19 +46,19 @@ proof fn later_ranks_behind(
   require is_heard_first(colors, first, second)
   claim rank_of(colors, order, first) <= rank_of(colors, order, second)
 
-  spec ours = priority(colors, order, first)
-  spec theirs = priority(colors, order, second)
+  spec ours = carrier_of(colors, order, first)
+  spec theirs = carrier_of(colors, order, second)
   prove ours <= theirs
   if theirs < colors.size {
     pigeonhole(
-      letters_ahead(colors, order, colors.keys()[ours]),
+      letters_of(colors, order, colors.keys()[ours]),
       letter => letter,
-      letters_ahead(colors, order, colors.keys()[theirs]),
+      letters_of(colors, order, colors.keys()[theirs]),
     )
   }
 }
 
-// Whatever hurries an entry also hurries its office's earlier ones.
+// Whatever can carry an entry can also carry its office's earlier ones.
 pub proof fn keeps_own_order(colors: Map<Entry, Color>, order: [Entry]) {
   claim every first: Entry {
     every second: Entry {
@@ -95,7 +95,8 @@ spec fn has_reached(
     and every at, entry in heard { longer.has(entry) == goes_ahead(heard, at, next) }
 }
 
-proof fn priority_is_next_urgent(
+// The rule and the sort give an entry that's still waiting the same carrier.
+proof fn carriers_agree(
   history: History,
   color: Color,
   heard: [Entry],
@@ -106,8 +107,8 @@ proof fn priority_is_next_urgent(
   require has_reached(history, color, heard, longer, next)
   require 0 <= at < heard.size, not goes_ahead(heard, at, next)
 
-  spec carrier = next_urgent(heard, heard[at].origin, at)
-  spec found = priority(history.colors, longer, heard[at])
+  spec carrier = carrier_at(heard, heard[at].origin, at)
+  spec found = carrier_of(history.colors, longer, heard[at])
   claim if carrier < heard.size {
     history.colors.position(heard[carrier]) is some(position) and position == found
   } else {
@@ -128,23 +129,23 @@ proof fn has_no_more_letters(
 ) {
   require has_reached(history, color, heard, longer, next)
 
-  spec carrier = next_urgent(heard, heard[next].origin, next)
+  spec carrier = carrier_at(heard, heard[next].origin, next)
 
   require carrier < heard.size
 
-  spec left = letters_ahead(history.colors, longer, heard[carrier])
-  spec taken = letters_taken(heard, carrier, heard.size)
-  claim left.size <= taken.size
+  spec left = letters_of(history.colors, longer, heard[carrier])
+  spec carried = letters_at(heard, carrier, heard.size)
+  claim left.size <= carried.size
 
   prove every at, letter in heard {
-    if left.has(letter) { taken.has(letter) }
+    if left.has(letter) { carried.has(letter) }
   } by {
     if at < next { turns_rise(heard, at, next) }
     prove next <= at < carrier
-    prove next_urgent(heard, letter.origin, at) == carrier
+    prove carrier_at(heard, letter.origin, at) == carrier
   }
 
-  pigeonhole(left, letter => letter, taken)
+  pigeonhole(left, letter => letter, carried)
 }
 
 // An entry whose turn is still to come is behind all the letters of the rank that gave it that
@@ -162,22 +163,22 @@ proof fn has_letters_left(
   require 0 <= worst <= carrier < heard.size, heard[carrier].is_urgent()
   require heard[worst].origin == heard[carrier].origin, turn_at(heard, next) < rank_at(heard, worst)
 
-  spec left = letters_ahead(history.colors, longer, heard[carrier])
+  spec left = letters_of(history.colors, longer, heard[carrier])
   claim rank_at(heard, worst) <= (left.size, carrier)
 
-  spec earlier = next_urgent(heard, heard[worst].origin, worst)
-  spec taken = letters_taken(heard, earlier, heard.size)
+  spec earlier = carrier_at(heard, heard[worst].origin, worst)
+  spec carried = letters_at(heard, earlier, heard.size)
   prove earlier <= carrier
   prove every at, letter in heard {
-    if taken.has(letter) { left.has(letter) }
+    if carried.has(letter) { left.has(letter) }
   } by {
-    prove next_urgent(heard, letter.origin, at) == earlier and letter.content is :evidence(_)
+    prove carrier_at(heard, letter.origin, at) == earlier and letter.content is :evidence(_)
     prove rank_at(heard, at) == rank_at(heard, worst)
     prove not goes_ahead(heard, at, next)
     prove at < carrier and letter.origin == heard[carrier].origin
   }
 
-  pigeonhole(taken, letter => letter, left)
+  pigeonhole(carried, letter => letter, left)
 }
 
 // The turns were worked out at the start, but counting afresh picks the same entry.
@@ -193,10 +194,10 @@ proof fn goes_next(
   require 0 <= other < heard.size, not goes_ahead(heard, other, next)
   claim not waits_ahead(history.colors, longer, heard[other], heard[next])
 
-  priority_is_next_urgent(history, color, heard, longer, next, next)
-  priority_is_next_urgent(history, color, heard, longer, next, other)
-  spec ours = next_urgent(heard, heard[next].origin, next)
-  spec theirs = next_urgent(heard, heard[other].origin, other)
+  carriers_agree(history, color, heard, longer, next, next)
+  carriers_agree(history, color, heard, longer, next, other)
+  spec ours = carrier_at(heard, heard[next].origin, next)
+  spec theirs = carrier_at(heard, heard[other].origin, other)
   if heard[other].origin == heard[next].origin {
     if next < other {
       later_ranks_behind(history.colors, longer, heard[next], heard[other])
@@ -206,8 +207,8 @@ proof fn goes_next(
     spec worst = worst_position(heard, other)
     has_no_more_letters(history, color, heard, longer, next)
     has_letters_left(history, color, heard, longer, next, worst, theirs)
-    spec our_letters = letters_ahead(history.colors, longer, heard[ours]).size
-    spec their_letters = letters_ahead(history.colors, longer, heard[theirs]).size
+    spec our_letters = letters_of(history.colors, longer, heard[ours]).size
+    spec their_letters = letters_of(history.colors, longer, heard[theirs]).size
     prove (our_letters, ours) < (their_letters, theirs)
     prove if ours < theirs { is_heard_first(history.colors, heard[ours], heard[theirs]) }
   }
@@ -276,11 +277,11 @@ proof fn ranks_the_same(colors: Map<Entry, Color>, a: [Entry], b: [Entry], entry
 
   claim rank_of(colors, a, entry) == rank_of(colors, b, entry)
 
-  spec at = priority(colors, a, entry)
+  spec at = carrier_of(colors, a, entry)
   if at < colors.size {
     spec urgent = colors.keys()[at]
-    pigeonhole(letters_ahead(colors, a, urgent), letter => letter, letters_ahead(colors, b, urgent))
-    pigeonhole(letters_ahead(colors, b, urgent), letter => letter, letters_ahead(colors, a, urgent))
+    pigeonhole(letters_of(colors, a, urgent), letter => letter, letters_of(colors, b, urgent))
+    pigeonhole(letters_of(colors, b, urgent), letter => letter, letters_of(colors, a, urgent))
   }
 }
 
@@ -355,7 +356,7 @@ proof fn clear_way_ranks_first(history: History, longer: [Entry], urgent: Entry)
   spec colors = history.colors
   claim colors.position(urgent) is some(at) and rank_of(colors, longer, urgent) == (0, at)
 
-  pigeonhole(letters_ahead(colors, longer, urgent), letter => letter, [])
+  pigeonhole(letters_of(colors, longer, urgent), letter => letter, [])
 }
 
 pub proof fn urgent_waits_ahead(history: History, longer: [Entry], urgent: Entry, other: Entry) {
@@ -366,7 +367,7 @@ pub proof fn urgent_waits_ahead(history: History, longer: [Entry], urgent: Entry
   if has_clear_way(history, urgent) { clear_way_ranks_first(history, longer, urgent) }
 }
 
-// A letter counts against whichever urgent entry takes it along, so its rank is never as good.
+// A letter counts against its own carrier, so its rank is never as good.
 pub proof fn passes_letter(history: History, longer: [Entry], urgent: Entry, letter: Entry) {
   require has_clear_way(history, urgent), history.order.is_prefix_of(longer), not longer.has(urgent)
   require letter.content is :evidence(_), not longer.has(letter)
