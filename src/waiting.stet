@@ -117,22 +117,37 @@ pub spec fn has_clear_way(history: History, urgent: Entry) -> Bool {
     }
 }
 
-// `other` has no place and no later color. No urgent entry could take it along, which might be
-// `other` itself, unless `urgent` has a clear way and was heard of sooner.
+pub spec fn has_no_carrier(history: History, entry: Entry) -> Bool {
+  every urgent: Entry { not can_carry(history.colors, history.order, urgent, entry) }
+}
+
+// No rank has fewer letters than this urgent entry's, and it was heard of before any entry that
+// could carry `other`.
+pub spec fn wins_any_tie(history: History, urgent: Entry, other: Entry) -> Bool {
+  has_clear_way(history, urgent) and every rival: Entry {
+    if can_carry(history.colors, history.order, rival, other) {
+      sequence.is_heard_first(history.colors, urgent, rival)
+    }
+  }
+}
+
+// `other` is another office's entry, with no place and no later color. However the letters are
+// counted, it ranks behind the urgent entry.
 pub spec fn is_more_urgent(history: History, urgent: Entry, other: Entry) -> Bool {
   urgent.content is :urgent(_)
     and history.colors.has(urgent)
     and not history.order.has(other)
     and other.origin != urgent.origin
     and progress(history.colors.get(other)) <= progress(history.colors.get(urgent))
-    and every rival: Entry {
-      if rival.content is :urgent(_)
-          and rival.origin == other.origin
-          and not history.order.has(rival) {
-        (has_clear_way(history, urgent) and sequence.is_heard_first(history.colors, urgent, rival))
-          or sequence.is_heard_first(history.colors, rival, other)
-      }
-    }
+    and (has_no_carrier(history, other) or wins_any_tie(history, urgent, other))
+}
+
+// The urgent entry has a clear way, and the letter is waiting in the same color.
+pub spec fn passes_letter(history: History, urgent: Entry, letter: Entry) -> Bool {
+  has_clear_way(history, urgent)
+    and letter.content is :evidence(_)
+    and not history.order.has(letter)
+    and history.colors.get(letter) == history.colors.get(urgent)
 }
 
 // **Urgency.** An urgent entry isn't left behind other offices' less urgent ones.
@@ -145,18 +160,13 @@ pub spec fn puts_urgent_first(history: History, order: [Entry]) -> Bool {
   }
 }
 
-// **No waiting behind letters.** Such an entry goes ahead of all the ordinary evidence that's
-// waiting in its color, whatever else is urgent.
+// **No waiting behind letters.** An urgent entry with a clear way goes ahead of all the ordinary
+// evidence that's waiting in its color, whatever else is urgent.
 pub spec fn puts_letters_behind(history: History, order: [Entry]) -> Bool {
   opaque
   every urgent: Entry {
     every letter: Entry {
-      if has_clear_way(history, urgent)
-          and letter.content is :evidence(_)
-          and not history.order.has(letter)
-          and history.colors.get(letter) == history.colors.get(urgent) {
-        precedes(order, urgent, letter)
-      }
+      if passes_letter(history, urgent, letter) { precedes(order, urgent, letter) }
     }
   }
 }

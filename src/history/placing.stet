@@ -166,7 +166,6 @@ pub fn History.begin_era(edit self, era: Size, members: Set<OfficeId>) {
   @place_waiting(members)
   proof placing.keeps_the_rules(old self, self, members)
   proof placing.urgent_goes_first(old self, self, members)
-  proof placing.letters_go_behind(old self, self, members)
   @era = era
 }
 

@@ -3,7 +3,9 @@ import ../color { Color }
 import ../entry { Entry }
 import ../history { History }
 import ../urgency { carrier_at, goes_ahead, is_urgent_first, letters_at, rank_at, turn_at }
-import ../waiting { carrier_of, has_clear_way, is_more_urgent, letters_of, rank_of, waits_ahead }
+import ../waiting {
+  carrier_of, has_clear_way, is_more_urgent, letters_of, passes_letter, rank_of, waits_ahead,
+}
 import ./sequence { is_heard_first }
 
 // These are just the entries of one color that have no place.
@@ -359,24 +361,11 @@ proof fn clear_way_ranks_first(history: History, longer: [Entry], urgent: Entry)
   pigeonhole(letters_of(colors, longer, urgent), letter => letter, [])
 }
 
+// A letter counts against its own carrier, so its rank is never as good as a clear way's.
 pub proof fn urgent_waits_ahead(history: History, longer: [Entry], urgent: Entry, other: Entry) {
-  require is_more_urgent(history, urgent, other)
-  require history.order.is_prefix_of(longer), not longer.has(urgent)
+  require is_more_urgent(history, urgent, other) or passes_letter(history, urgent, other)
+  require history.order.is_prefix_of(longer), not longer.has(urgent), not longer.has(other)
   claim waits_ahead(history.colors, longer, urgent, other)
 
   if has_clear_way(history, urgent) { clear_way_ranks_first(history, longer, urgent) }
-}
-
-// A letter counts against its own carrier, so its rank is never as good.
-pub proof fn passes_letter(history: History, longer: [Entry], urgent: Entry, letter: Entry) {
-  require has_clear_way(history, urgent), history.order.is_prefix_of(longer), not longer.has(urgent)
-  require letter.content is :evidence(_), not longer.has(letter)
-
-  spec colors = history.colors
-
-  require colors.get(letter) == colors.get(urgent)
-
-  claim waits_ahead(colors, longer, urgent, letter)
-
-  clear_way_ranks_first(history, longer, urgent)
 }

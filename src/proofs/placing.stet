@@ -7,7 +7,7 @@ import ../majority { has_majority, keeps_majority, may_follow, notices_in }
 import ../office_id { OfficeId }
 import ../roll { Notice, is_majority, is_majority_from, is_open, open_offices }
 import ../waiting {
-  has_clear_way, is_more_urgent, is_next, puts_letters_behind, puts_urgent_first, waits_ahead,
+  is_more_urgent, is_next, passes_letter, puts_letters_behind, puts_urgent_first, waits_ahead,
 }
 import ./carrying
 import ./sequence
@@ -195,15 +195,17 @@ proof fn goes_in_turn(
 
 pub proof fn urgent_goes_first(before: History, after: History, members: Set<OfficeId>) {
   require after.has_added_places(before), after.places_in_turn(members, before.order.size)
-  claim puts_urgent_first(before, after.order)
+  claim puts_urgent_first(before, after.order) and puts_letters_behind(before, after.order)
 
   prove every urgent: Entry {
     every other: Entry {
-      if is_more_urgent(before, urgent, other) { precedes(after.order, urgent, other) }
+      if is_more_urgent(before, urgent, other) or passes_letter(before, urgent, other) {
+        precedes(after.order, urgent, other)
+      }
     }
   } by {
     prove every at in before.order.size..after.order.size {
-      if not after.order[..at].has(urgent) {
+      if after.order[at] == other and not after.order[..at].has(urgent) {
         waits_ahead(before.colors, after.order[..at], urgent, other)
       }
     } by {
@@ -211,32 +213,6 @@ pub proof fn urgent_goes_first(before: History, after: History, members: Set<Off
     }
 
     goes_in_turn(before, after, members, urgent, other)
-  }
-}
-
-pub proof fn letters_go_behind(before: History, after: History, members: Set<OfficeId>) {
-  require after.has_added_places(before), after.places_in_turn(members, before.order.size)
-  claim puts_letters_behind(before, after.order)
-
-  prove every urgent: Entry {
-    every letter: Entry {
-      if has_clear_way(before, urgent)
-          and letter.content is :evidence(_)
-          and not before.order.has(letter)
-          and before.colors.get(letter) == before.colors.get(urgent) {
-        precedes(after.order, urgent, letter)
-      }
-    }
-  } by {
-    prove every at in before.order.size..after.order.size {
-      if after.order[at] == letter and not after.order[..at].has(urgent) {
-        waits_ahead(before.colors, after.order[..at], urgent, letter)
-      }
-    } by {
-      carrying.passes_letter(before, after.order[..at], urgent, letter)
-    }
-
-    goes_in_turn(before, after, members, urgent, letter)
   }
 }
 
