@@ -47,8 +47,8 @@ pub type Cluster {
       and every id, was in old @offices { @offices[id].history.keeps(was.history) }
   }
 
-  // **Minorities.** Only a majority orders entries, and any other office gains only exhibits that
-  // some office already had.
+  // **Minorities.** Only a majority orders entries, and any other office gains only green entries
+  // that some office already had.
   claim only_majorities_order(@offices)
   claim every method { only_majorities_assign(old @offices, @offices) }
 

@@ -50,7 +50,7 @@ pub fn paint_green(
 
   claim stays_exact(old changes, old colors, changes, colors)
   claim adds_no_yellow(old changes, changes)
-  claim sequence.hears_exhibits(old colors, colors, green)
+  claim sequence.hears_green(old colors, colors, green)
   claim is_numbered(colors, green) and exhibit_count == exhibits_in(green)
   claim every at in start..green.size { colors.get(green[at]) is some(:green(_)) }
   claim every entry: Entry {
@@ -61,7 +61,7 @@ pub fn paint_green(
   for at in start..green.size {
     invariant stays_exact(old changes, old colors, changes, colors)
     invariant adds_no_yellow(old changes, changes)
-    invariant sequence.hears_exhibits(old colors, colors, green)
+    invariant sequence.hears_green(old colors, colors, green)
     invariant is_numbered(colors, green[..at]) and exhibit_count == exhibits_in(green[..at])
     invariant every done in start..at { colors.get(green[done]) is some(:green(_)) }
     invariant every entry: Entry {

@@ -1,12 +1,12 @@
 import ./roll { Notice }
 
-fn entry(title: Str) -> Entry { Entry { origin: 0, serial: 1, content: :evidence(title) } }
+fn entry(title: Str) -> Entry { Entry { origin: 0, serial: 1, content: :ordinary(title) } }
 
 fn notice(content: Notice) -> Entry { Entry { origin: 0, serial: 1, content: :notice(content) } }
 
 fn title_of(named: Entry) -> Text {
   match named.content {
-    :evidence(title) | :urgent(title) => title
+    :ordinary(title) | :urgent(title) => title
     :notice(content) => "{content}"
   }
 }

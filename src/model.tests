@@ -47,7 +47,7 @@ fn next_to_go(heard: [Entry]) -> List<Entry> {
   batches.filter(batch => letters_in(batch) == fewest)[0]
 }
 
-fn letters_in(entries: [Entry]) -> Int { entries.count(entry => entry.content is :evidence(_)) }
+fn letters_in(entries: [Entry]) -> Int { entries.count(entry => entry.content is :ordinary(_)) }
 
 pub fn by_urgency(heard: [Entry]) -> List<Entry> {
   var order = List<Entry>()
@@ -75,6 +75,6 @@ pub fn any_content(
   } else if rng.chance(urgent_chance) {
     :urgent("evidence {rng.below(3)}")
   } else {
-    :evidence("evidence {rng.below(3)}")
+    :ordinary("evidence {rng.below(3)}")
   }
 }

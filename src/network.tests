@@ -23,7 +23,7 @@ test "splits and joins change only the groups that they name" {
 
 test "a split or a join that changes nothing interrupts nothing" {
   var network = Network(2), events = List<Event>()
-  network.register(0, :evidence("map"), edit events)
+  network.register(0, :ordinary("map"), edit events)
   network.join([0, 1], edit events)
   network.split([1, 0, 1], edit events)
   expect network.colors() == [[:red], []]
@@ -33,7 +33,7 @@ test "a split or a join elsewhere doesn't interrupt a majority" {
   var network = Network(5), events = List<Event>()
   network.split([3, 4], edit events)
   network.settle(edit events)
-  network.register(0, :evidence("map"), edit events)
+  network.register(0, :ordinary("map"), edit events)
   network.split([4], edit events)
   network.join([3, 4], edit events)
   expect network.colors() == [[:red], [], [], [], []]
@@ -41,7 +41,7 @@ test "a split or a join elsewhere doesn't interrupt a majority" {
 
 test "a message takes a step, even to an office that's named twice" {
   var network = Network(2), events = List<Event>()
-  network.register(0, :evidence("map"), edit events)
+  network.register(0, :ordinary("map"), edit events)
   network.step([1, 0, 0], edit events)
   expect network.colors() == [[:red], [:red]]
   network.step([0, 1], edit events)
@@ -50,7 +50,7 @@ test "a message takes a step, even to an office that's named twice" {
 
 test "a message on a link that's cut is lost" {
   var network = Network(3), events = List<Event>()
-  network.register(0, :evidence("map"), edit events)
+  network.register(0, :ordinary("map"), edit events)
   network.split([0], edit events)
   expect network.links.mail.count(2) == 0
   network.settle(edit events)
@@ -204,7 +204,7 @@ test "a group that settles agrees on every color, and a majority numbers all tha
       0..=4 => {
         content = any_content(edit rng, before.size, notice_chance, urgent_chance)
         network.register(ids[0], content, edit events)
-        if content is :evidence(_) | :urgent(_) { registered += 1 }
+        if content is :ordinary(_) | :urgent(_) { registered += 1 }
       }
       5 | 6 => network.split(ids, edit events)
       7 => network.join(ids, edit events)
@@ -245,7 +245,7 @@ fn news_in_run(seed: u32, has_urgent: Bool) -> List<List<(OfficeId, OfficeId, In
     ids = rng.sample(network.everyone(), 1 + rng.below(5))
     match rng.below(10) {
       0 if has_urgent => network.register(ids[0], :urgent("map"), edit events)
-      0..=3 => network.register(ids[0], :evidence("map"), edit events)
+      0..=3 => network.register(ids[0], :ordinary("map"), edit events)
       4 => network.split(ids, edit events)
       5 => network.join(ids, edit events)
       else => network.step(ids, edit events)

@@ -5,7 +5,7 @@ fn office(id: OfficeId) -> Office { Office(id, Group(0, [0, 1, 2]), 3) }
 
 fn Office.registers(edit self, title: Str) -> List<Message> {
   var out = Output {}
-  @register(:evidence(title), edit out)
+  @register(:ordinary(title), edit out)
   out.messages
 }
 

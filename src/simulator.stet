@@ -46,7 +46,7 @@ pub fn Simulator.run(edit self, words: [Text]) -> List<Text> {
 // What the command has this office register.
 spec fn registered(command: Command, id: OfficeId, office_count: Size) -> [Content] {
   match command {
-    :register(at, title) if at == id => [:evidence(title)]
+    :register(at, title) if at == id => [:ordinary(title)]
     :urgent(at, title) if at == id => [:urgent(title)]
     :open(_, at) if at == id => [:notice(:open(office_count))]
     :close(closing, at) if at == id => [:notice(:close(closing))]
@@ -81,7 +81,7 @@ fn Simulator.carry_out(edit self, command: Command) -> List<Event> {
 
   var events = List<Event>()
   match command {
-    :register(id, title) => @network.register(id, :evidence(title), edit events)
+    :register(id, title) => @network.register(id, :ordinary(title), edit events)
     :urgent(id, title) => @network.register(id, :urgent(title), edit events)
     :open(name, at) => {
       @roster.add(name)
@@ -110,9 +110,9 @@ fn Simulator.describe_entry(self, entry: Entry, color: Color) -> Text {
   mark = if entry.is_urgent() { "urgent " } else { "" }
   label = "{mark}{@roster.name(entry.origin)}/{entry.serial}"
   match entry.content {
-    :evidence(title) | :urgent(title) if color is :green(some(number)) =>
+    :ordinary(title) | :urgent(title) if color is :green(some(number)) =>
       "exhibit {number}: {label} {title}"
-    :evidence(title) | :urgent(title) => "{label} {title}"
+    :ordinary(title) | :urgent(title) => "{label} {title}"
     :notice(:open(id)) => "notice {label}: open {@roster.name(id)}"
     :notice(:close(id)) => "notice {label}: close {@roster.name(id)}"
   }

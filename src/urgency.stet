@@ -60,7 +60,7 @@ fn ranks_of(entries: [Entry]) -> List<Rank> {
   for at, entry in entries {
     invariant every carrier, count in letters { count == letters_at(entries, carrier, at).size }
 
-    if entry.content is :evidence(_) { letters[carriers[at]] += 1 }
+    if entry.content is :ordinary(_) { letters[carriers[at]] += 1 }
   }
 
   // The last count is of the letters that have no carrier, and may be small. Those entries have to
@@ -137,7 +137,7 @@ pub spec fn letters_at(entries: [Entry], carrier: Int, end: Int) -> [Entry] {
 pub spec fn carries_letter_at(entries: [Entry], carrier: Int, at: Int) -> Bool {
   require 0 <= at < entries.size
 
-  entries[at].content is :evidence(_) and carrier_at(entries, entries[at].origin, at) == carrier
+  entries[at].content is :ordinary(_) and carrier_at(entries, entries[at].origin, at) == carrier
 }
 
 pub spec fn rank_at(entries: [Entry], at: Int) -> Rank {

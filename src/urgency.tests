@@ -11,12 +11,12 @@ fn reordered(letters: Str) -> Text {
     entries.push(Entry {
       origin: office,
       serial,
-      content: if letter == office { :evidence(title) } else { :urgent(title) },
+      content: if letter == office { :ordinary(title) } else { :urgent(title) },
     })
   }
 
   urgent_first(entries)
-    .filter_map(entry => if entry.content is :evidence(title) | :urgent(title) {
+    .filter_map(entry => if entry.content is :ordinary(title) | :urgent(title) {
       copy title
     } else {
       none
@@ -62,7 +62,7 @@ test "an urgent entry with no letter of its own ahead passes every letter" (
   entries = entries_of(drawn)
   sorted = urgent_first(entries)
   for at, urgent in sorted {
-    letters = sorted[..at].filter(entry => entry.content is :evidence(_))
+    letters = sorted[..at].filter(entry => entry.content is :ordinary(_))
     if urgent.content is :urgent(_) and not letters.is_empty() {
       expect letters.any(letter => letter.origin == urgent.origin and letter.serial < urgent.serial)
     }

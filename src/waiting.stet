@@ -50,7 +50,7 @@ pub spec fn carries_letter(
   urgent: Entry,
   letter: Entry,
 ) -> Bool {
-  letter.content is :evidence(_)
+  letter.content is :ordinary(_)
     and not order.has(letter)
     and letter.origin == urgent.origin
     and colors.get(letter) == colors.get(urgent)
@@ -145,7 +145,7 @@ pub spec fn is_more_urgent(history: History, urgent: Entry, other: Entry) -> Boo
 // The urgent entry has a clear way, and the letter is waiting in the same color.
 pub spec fn passes_letter(history: History, urgent: Entry, letter: Entry) -> Bool {
   has_clear_way(history, urgent)
-    and letter.content is :evidence(_)
+    and letter.content is :ordinary(_)
     and not history.order.has(letter)
     and history.colors.get(letter) == history.colors.get(urgent)
 }

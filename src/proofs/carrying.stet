@@ -174,7 +174,7 @@ proof fn has_letters_left(
   prove every at, letter in heard {
     if carried.has(letter) { left.has(letter) }
   } by {
-    prove carrier_at(heard, letter.origin, at) == earlier and letter.content is :evidence(_)
+    prove carrier_at(heard, letter.origin, at) == earlier and letter.content is :ordinary(_)
     prove rank_at(heard, at) == rank_at(heard, worst)
     prove not goes_ahead(heard, at, next)
     prove at < carrier and letter.origin == heard[carrier].origin

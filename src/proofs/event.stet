@@ -87,7 +87,7 @@ pub proof fn Event.starts_soundly(self) {
   }
 
   claim if @begins_era() {
-    not @past.is_majority(@after.group.number) and start.era < @after.group.number
+    not @past.has_begun_ordering(@after.group.number) and start.era < @after.group.number
   }
 }
 
@@ -203,7 +203,7 @@ pub proof fn ordering_is_majority(world: World, office: Office) {
 }
 
 proof fn Event.keeps_basis_sound(self, number: Size) {
-  require @is_lawful(), @past.is_majority(number)
+  require @is_lawful(), @past.has_begun_ordering(number)
   claim @now().is_sound_basis(number)
 
   @starts_soundly()
@@ -235,7 +235,7 @@ proof fn Event.keeps_bases_sound(self) {
   claim @now().has_sound_bases()
 
   prove every number: Size { @now().is_sound_basis(number) } by {
-    if @past.is_majority(number) {
+    if @past.has_begun_ordering(number) {
       @keeps_basis_sound(number)
     } else if @begins_era() {
       @begins_soundly()
@@ -256,14 +256,16 @@ proof fn Event.keeps_tally_true(self) {
 proof fn held_by_all_is_final(world: World, office: Office, count: Size) {
   spec number = office.group.number
 
-  require world.has_sound_holdings(), world.is_majority(number), count <= office.history.order.size
+  require world.has_sound_holdings(),
+    world.has_begun_ordering(number),
+    count <= office.history.order.size
   require office.history.order.is_prefix_of(world.proposal(number))
   require every member in world.groups[number].members { count <= world.held(number, member).size }
 
   claim world.is_final_by(office.history.order[..count], number)
 }
 
-proof fn Event.keeps_exhibits_final(self) {
+proof fn Event.keeps_green_final(self) {
   require @is_lawful()
   claim @now().is_final_by(@after.history.green(), @after.history.era)
 
@@ -293,7 +295,7 @@ proof fn Event.keeps_its_office_sound(self) {
 
   @starts_soundly()
   @keeps_order_sound()
-  @keeps_exhibits_final()
+  @keeps_green_final()
   @learns_soundly()
   @moves_forward()
   spec number = @after.group.number

@@ -9,20 +9,20 @@ import ../office_id { OfficeId }
 pub spec type Fact =
   | entry(Entry)           // There's such an entry.
   | yellow(Entry)          // It's at least yellow.
-  | exhibits(Int)          // There are at least this many exhibits.
+  | green_places(Int)      // At least this many places are green, counting notices.
   | places(Int)            // The group is ordering, and has proposed at least this many places.
   | reported(OfficeId)     // This member has reported to the group.
   | stored(OfficeId, Int)  // This member has stored at least this many of the group's places.
 
 // These facts outlast the group that they were learned in.
-pub spec fn is_lasting(fact: Fact) -> Bool { fact is :entry(_) | :yellow(_) | :exhibits(_) }
+pub spec fn is_lasting(fact: Fact) -> Bool { fact is :entry(_) | :yellow(_) | :green_places(_) }
 
 pub spec fn knows(office: Office, fact: Fact) -> Bool {
   history = office.history
   match fact {
     :entry(entry) => history.colors.has(entry)
     :yellow(entry) => progress(history.colors.get(entry)) >= progress(:yellow)
-    :exhibits(count) => count <= history.green_count
+    :green_places(count) => count <= history.green_count
     :places(count) => office.is_ordering() and count <= history.order.size
     :reported(member) => not office.awaited.has(member)
     :stored(member, count) => count <= office.stored_by(member)
@@ -33,9 +33,9 @@ pub spec fn tells(message: Message, fact: Fact) -> Bool {
   match (fact, message.body) {
     (:entry(entry), body) => body.color_of(entry) is not none
     (:yellow(entry), body) => body.color_of(entry) == :yellow
-    (:exhibits(count), :request(:report(history)) | :bulletin(:merged(history))) =>
+    (:green_places(count), :request(:report(history)) | :bulletin(:merged(history))) =>
       count <= history.green_count
-    (:exhibits(count), :bulletin(:finalize(final))) => count <= final
+    (:green_places(count), :bulletin(:finalize(final))) => count <= final
     (:places(count), :bulletin(:merged(history))) =>
       history.era == message.group and count <= history.order.size
     (:places(count), :bulletin(:place(position, _))) => count <= position + 1
@@ -50,7 +50,7 @@ pub spec fn tells(message: Message, fact: Fact) -> Bool {
 // every report.
 pub spec fn owes(office: Office, fact: Fact) -> Bool {
   (not office.is_leader() or office.awaited.is_empty()) and match fact {
-    :entry(_) | :exhibits(_) => knows(office, fact)
+    :entry(_) | :green_places(_) => knows(office, fact)
     :yellow(entry) => office.history.colors.get(entry) == :yellow
     :places(_) => office.is_leader() and knows(office, fact)
     :reported(member) => not office.is_leader() and member == office.id

@@ -43,15 +43,9 @@ pub spec fn has_only_grown(past: World, now: World) -> Bool {
     }
 }
 
-pub proof fn finality_lasts(
-  past: World,
-  now: World,
-  exhibits: [Entry],
-  era: Size,
-  later_era: Size,
-) {
-  require leads_to(past, now), past.is_final_by(exhibits, era), era <= later_era
-  claim now.is_final_by(exhibits, later_era)
+pub proof fn finality_lasts(past: World, now: World, green: [Entry], era: Size, later_era: Size) {
+  require leads_to(past, now), past.is_final_by(green, era), era <= later_era
+  claim now.is_final_by(green, later_era)
 }
 
 pub proof fn order_stays_sound(
@@ -87,7 +81,7 @@ pub proof fn cover_lasts(
 
 // A majority's basis stays sound as long as its leader proposes only what it may.
 pub proof fn basis_stays_sound(past: World, now: World, number: Size) {
-  require leads_to(past, now), past.is_majority(number), past.is_sound_basis(number)
+  require leads_to(past, now), past.has_begun_ordering(number), past.is_sound_basis(number)
   require keeps_majority(
     past.groups[number].members,
     past.founder_count,

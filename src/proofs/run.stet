@@ -97,7 +97,7 @@ pub proof fn gains_office(past: World, sent: [Message], office: Office) {
 
   claim is_sound_run(now, sent) and all_agree(now.offices)
 
-  prove past.is_sound_basis(0) and not past.is_majority(past.groups.size)
+  prove past.is_sound_basis(0) and not past.has_begun_ordering(past.groups.size)
   prove now.is_final_in([], 0)
   prove office.history.green() == []
   prove now.is_sound_office(office)
@@ -121,7 +121,7 @@ proof fn lasts_while_idle(past: World, now: World, sent: [Message]) {
 
   prove every number: Size { now.is_sound_basis(number) } by {
     prove past.is_sound_basis(number)
-    if past.is_majority(number) { lasting.basis_stays_sound(past, now, number) }
+    if past.has_begun_ordering(number) { lasting.basis_stays_sound(past, now, number) }
   }
 
   prove now.has_sound_holdings()
@@ -149,7 +149,7 @@ proof fn soundness_gives_agreement(world: World) {
   }
 }
 
-// A minority's exhibits are its own from before, or those of the office that it heard from.
+// A minority's green entries are its own from before, or those of the office that it heard from.
 proof fn minority_only_learns(event: Event) {
   spec now = event.now()
 
@@ -163,7 +163,7 @@ proof fn minority_only_learns(event: Event) {
       // It has gained none.
       prove green.is_prefix_of(event.before.history.green())
     } else if event.heard is some(message) {
-      // A minority's only other source is a history, whose sender had all of its exhibits.
+      // A minority's only other source is a history, whose sender had all of its green entries.
       prove green.is_prefix_of(event.past.offices[message.from].history.green())
     }
   }

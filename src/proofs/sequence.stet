@@ -26,15 +26,15 @@ pub spec fn hears_last(before: Map<Entry, Color>, after: Map<Entry, Color>, entr
   }
 }
 
-// The exhibits that are new have been heard of in their order.
-pub spec fn hears_exhibits(
+// The green entries that are new have been heard of in their order.
+pub spec fn hears_green(
   before: Map<Entry, Color>,
   after: Map<Entry, Color>,
-  exhibits: [Entry],
+  green: [Entry],
 ) -> Bool {
   every first: Entry {
     every second: Entry {
-      if is_heard_first(before, first, second) and precedes(exhibits, first, second) {
+      if is_heard_first(before, first, second) and precedes(green, first, second) {
         is_heard_first(after, first, second)
       }
     }

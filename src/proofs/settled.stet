@@ -92,7 +92,7 @@ proof fn has_paid_colors(sender: Office, reader: Office) {
     knows(reader, :entry(entry)) and (color != :yellow or knows(reader, :yellow(entry)))
   }
 
-  prove owes(sender, :exhibits(sender.history.green_count))
+  prove owes(sender, :green_places(sender.history.green_count))
 }
 
 proof fn follows_its_leader(links: Links, id: OfficeId) {

@@ -193,7 +193,7 @@ pub spec fn has_confirmed(office: Office, count: Int) -> Bool {
   }
 }
 
-// A new exhibit is either confirmed or learned.
+// A new green entry is either confirmed or learned.
 pub spec fn is_green_step(before: Office, heard: Message?, after: Office) -> Bool {
   count = after.history.green_count
   count == before.history.green_count

@@ -155,7 +155,7 @@ pub proof fn majorities_meet(world: World, count: Size, a: Set<OfficeId>, b: Set
 
 // Once a group has begun to order entries, its leader has the latest order.
 pub proof fn ordering_group_is_majority(world: World, group: Group) {
-  require world.is_sound(), is_intact(world.offices, group), world.is_majority(group.number)
+  require world.is_sound(), is_intact(world.offices, group), world.has_begun_ordering(group.number)
   claim world.offices[group.leader].is_ordering() and is_majority(world.offices, group.members)
 
   spec leader = world.offices[group.leader]
@@ -177,7 +177,7 @@ spec fn only_follows(world: World, office: Office) -> Bool {
   opaque
   history = office.history
   office.is_leader()
-    or world.is_majority(office.group.number)
+    or world.has_begun_ordering(office.group.number)
     or (world.arrivals.get((office.group.number, office.id)) is some(brought)
       and world.offices.get(office.group.leader) is some(leader)
       and not (history.is_ahead_of(brought) and history.is_ahead_of(leader.history))
@@ -222,10 +222,10 @@ pub proof fn leader_decides(world: World, sent: [Message], group: Group) {
   require leader.awaited.is_empty()
 
   claim is_majority(world.offices, group.members) == leader.history.gives_majority(group.members)
-  claim leader.is_ordering() == world.is_majority(group.number)
+  claim leader.is_ordering() == world.has_begun_ordering(group.number)
 
   prove world.is_sound_office(leader)
-  if world.is_majority(group.number) {
+  if world.has_begun_ordering(group.number) {
     ordering_group_is_majority(world, group)
     ordering_is_majority(world, leader)
   } else {
@@ -281,7 +281,7 @@ proof fn exchange_adds_nothing(event: Event, sent: [Message], group: Group) {
   spec now = event.now()
 
   require event.is_lawful(), event.was_sent_in(sent), precedence.holds(past, sent)
-  require now.is_sound(), lasting.leads_to(past, now), not now.is_majority(group.number)
+  require now.is_sound(), lasting.leads_to(past, now), not now.has_begun_ordering(group.number)
   require is_intact(past.offices, group), is_intact(now.offices, group)
 
   claim is_majority(now.offices, group.members) == is_majority(past.offices, group.members)
@@ -318,11 +318,11 @@ pub proof fn event_keeps_verdicts(event: Event, sent: [Message]) {
       is_majority(now.offices, group.members) == is_majority(past.offices, group.members)
     }
   } by {
-    if not now.is_majority(group.number) {
+    if not now.has_begun_ordering(group.number) {
       exchange_adds_nothing(event, sent, group)
     } else {
       ordering_group_is_majority(now, group)
-      if not past.is_majority(group.number) { era_begins_in_majority(event, sent, group) }
+      if not past.has_begun_ordering(group.number) { era_begins_in_majority(event, sent, group) }
     }
   }
 }

@@ -70,28 +70,28 @@ pub spec fn World.has_reached(self, id: OfficeId, number: Int) -> Bool {
   id < @offices.size and @offices[id].group.number >= number
 }
 
-// The group has begun to order entries.
-pub spec fn World.is_majority(self, number: Size) -> Bool {
+// Only a majority ever does, but one may still be exchanging histories.
+pub spec fn World.has_begun_ordering(self, number: Size) -> Bool {
   number < @groups.size and @bases.has(number)
 }
 
 // Every member of this majority has held these places.
-pub spec fn World.is_final_in(self, exhibits: [Entry], number: Size) -> Bool {
+pub spec fn World.is_final_in(self, green: [Entry], number: Size) -> Bool {
   opaque
-  @is_majority(number)
-    and every member in @groups[number].members { exhibits.is_prefix_of(@held(number, member)) }
+  @has_begun_ordering(number)
+    and every member in @groups[number].members { green.is_prefix_of(@held(number, member)) }
 }
 
 // A majority proposed this order, and it has all that the majority began from.
 pub spec fn World.is_sound_order(self, order: [Entry], era: Size) -> Bool {
-  @is_majority(era)
+  @has_begun_ordering(era)
     and @bases[era].latest.order.is_prefix_of(order)
     and order.is_prefix_of(@proposal(era))
 }
 
-pub spec fn World.is_final_by(self, exhibits: [Entry], era: Size) -> Bool {
+pub spec fn World.is_final_by(self, green: [Entry], era: Size) -> Bool {
   opaque
-  any number in 0..=era { @is_final_in(exhibits, number) }
+  any number in 0..=era { @is_final_in(green, number) }
 }
 
 pub spec fn World.is_sound_history(self, history: History) -> Bool {
@@ -146,7 +146,7 @@ pub spec fn World.is_sound_basis(self, number: Size) -> Bool {
 
 pub spec fn World.has_sound_bases(self) -> Bool {
   opaque
-  @is_majority(0) and every number: Size { @is_sound_basis(number) }
+  @has_begun_ordering(0) and every number: Size { @is_sound_basis(number) }
 }
 
 // What an office holds in its present group.
@@ -190,7 +190,7 @@ pub spec fn World.is_sound_message(self, message: Message) -> Bool {
       and history.era <= number
       and (history.era == number or history.is_interrupted())
     :bulletin(:place(position, entry)) => @proposal(number).get(position) == entry
-    :bulletin(:finalize(count)) => @is_majority(number)
+    :bulletin(:finalize(count)) => @has_begun_ordering(number)
       and every member in @groups[number].members { count <= @held(number, member).size }
     :request(:submit(_)) | :bulletin(:share(_)) => true
   }

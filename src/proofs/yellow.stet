@@ -12,7 +12,7 @@ import ./world { World }
 pub spec fn was_interrupted(world: World, entry: Entry) -> Bool {
   opaque
   any group in world.groups {
-    world.is_majority(group.number) and any member in group.members {
+    world.has_begun_ordering(group.number) and any member in group.members {
       world.has_reached(member, group.number + 1) and world.held(group.number, member).has(entry)
     }
   }
