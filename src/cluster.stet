@@ -9,12 +9,12 @@ import ./office { Message, Office, Output }
 import ./office_id { OfficeId }
 import ./proofs/agreement
 import ./proofs/changes { is_exact }
-import ./proofs/event { Event }
 import ./proofs/facts { does_its_part }
 import ./proofs/placing
 import ./proofs/run { is_sound_run }
 import ./proofs/sequence { keeps_in_order }
 import ./proofs/settling { is_below, rank }
+import ./proofs/transition { Transition }
 import ./proofs/verdict
 import ./proofs/world { Arrivals, Bases, Basis, Holdings, World }
 import ./proofs/yellow
@@ -374,11 +374,11 @@ pub fn Cluster.notify(edit self, id: OfficeId, number: Size) -> Output {
   spec past = @world()
   var out = Output {}
   @offices[id].join(@groups[number], edit out)
-  spec event = Event.at(past, none, @offices[id], out.messages)
-  proof run.continues(event, @sent)
-  @holdings = proof_only(event.now().holdings)
-  @bases = proof_only(event.now().bases)
-  @arrivals = proof_only(event.now().arrivals)
+  spec transition = Transition.at(past, none, @offices[id], out.messages)
+  proof run.continues(transition, @sent)
+  @holdings = proof_only(transition.now().holdings)
+  @bases = proof_only(transition.now().bases)
+  @arrivals = proof_only(transition.now().arrivals)
   @sent = proof_only(@sent + out.messages)
   out
 }
@@ -392,10 +392,10 @@ pub fn Cluster.register(edit self, id: OfficeId, content: Content) -> Output {
   spec past = @world()
   var out = Output {}
   @offices[id].register(content, edit out)
-  spec event = Event.at(past, none, @offices[id], out.messages)
-  proof run.continues(event, @sent)
-  @holdings = proof_only(event.now().holdings)
-  @bases = proof_only(event.now().bases)
+  spec transition = Transition.at(past, none, @offices[id], out.messages)
+  proof run.continues(transition, @sent)
+  @holdings = proof_only(transition.now().holdings)
+  @bases = proof_only(transition.now().bases)
   @sent = proof_only(@sent + out.messages)
   out
 }
@@ -412,10 +412,10 @@ pub fn Cluster.deliver(edit self, id: OfficeId, message: Message) -> Output {
   proof agreement.messages_are_trustworthy(past, @offices[id], message)
   var out = Output {}
   @offices[id].receive(message, edit out)
-  spec event = Event.at(past, message, @offices[id], out.messages)
-  proof run.continues(event, @sent)
-  @holdings = proof_only(event.now().holdings)
-  @bases = proof_only(event.now().bases)
+  spec transition = Transition.at(past, message, @offices[id], out.messages)
+  proof run.continues(transition, @sent)
+  @holdings = proof_only(transition.now().holdings)
+  @bases = proof_only(transition.now().bases)
   @sent = proof_only(@sent + out.messages)
   out
 }

@@ -46,7 +46,7 @@ pub spec fn Body.color_of(self, entry: Entry) -> Color? {
   }
 }
 
-// What an office did in answer to one event.
+// What an office did in one call of `register`, `join` or `receive`.
 pub data Output { messages: List<Message> = [], changes: List<Change> = [] }
 
 spec fn Output.is_empty(self) -> Bool { @messages.is_empty() and @changes.is_empty() }

@@ -4,7 +4,7 @@ import ../cluster { all_are_registered }
 import ../color { progress }
 import ../entry { Entry }
 import ../office { Message, Office }
-import ./event { Event }
+import ./transition { Transition }
 
 // The sender still has every entry that the message mentions, in that color or a later one.
 pub spec fn is_backed(offices: [Office], message: Message) -> Bool {
@@ -20,21 +20,21 @@ pub spec fn holds(offices: [Office], sent: [Message]) -> Bool {
   all_are_registered(offices) and every message in sent { is_backed(offices, message) }
 }
 
-pub proof fn lasts(event: Event, sent: [Message]) {
-  require event.is_lawful(), event.was_sent_in(sent), holds(event.past.offices, sent)
-  claim holds(event.now().offices, sent + event.sent)
+pub proof fn lasts(transition: Transition, sent: [Message]) {
+  require transition.is_lawful(), transition.was_sent_in(sent), holds(transition.past.offices, sent)
+  claim holds(transition.now().offices, sent + transition.sent)
 
-  spec now = event.now().offices
+  spec now = transition.now().offices
   prove every message in sent { is_backed(now, message) }
-  prove every message in event.sent { is_backed(now, message) }
-  if event.heard is some(message) { prove is_backed(event.past.offices, message) }
+  prove every message in transition.sent { is_backed(now, message) }
+  if transition.heard is some(message) { prove is_backed(transition.past.offices, message) }
   prove every entry: Entry {
-    if entry.origin < now.size and event.past.offices[entry.origin].has_registered(entry) {
+    if entry.origin < now.size and transition.past.offices[entry.origin].has_registered(entry) {
       now[entry.origin].has_registered(entry)
     }
   }
 
-  prove every entry, _ in event.after.history.colors {
+  prove every entry, _ in transition.after.history.colors {
     entry.origin < now.size and now[entry.origin].has_registered(entry)
   }
 

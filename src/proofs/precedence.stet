@@ -3,10 +3,10 @@
 import ../cluster { numbers_yellow_first }
 import ../entry { Entry, precedes }
 import ../office { Message, Office }
-import ./event { Event }
 import ./lasting
 import ./numbering
 import ./step { was_past_red }
+import ./transition { Transition }
 import ./world { World }
 
 // Nobody has yet to join the group, so what its members brought to it is settled.
@@ -124,18 +124,21 @@ proof fn idle_leader_has_gathered(past: World, now: World, leader: Office) {
   }
 }
 
-proof fn acting_leader_has_gathered(event: Event, sent: [Message]) {
-  require event.is_lawful(), event.was_sent_in(sent), holds(event.past, sent)
-  require only_adds_arrivals(event.past, event.now()), event.after.is_leader()
-  claim has_gathered(event.now(), event.after)
+proof fn acting_leader_has_gathered(transition: Transition, sent: [Message]) {
+  require transition.is_lawful(), transition.was_sent_in(sent), holds(transition.past, sent)
+  require only_adds_arrivals(transition.past, transition.now()), transition.after.is_leader()
+  claim has_gathered(transition.now(), transition.after)
 
-  spec now = event.now()
-  spec after = event.after
+  spec now = transition.now()
+  spec after = transition.after
   spec number = after.group.number
-  prove event.past.is_sound_office(event.before)
-  if number == event.before.group.number { prove has_gathered(event.past, event.before) }
-  if event.heard is some(message) { prove is_true_report(event.past, message) }
-  past_red_lasts(event.past, now, number)
+  prove transition.past.is_sound_office(transition.before)
+  if number == transition.before.group.number {
+    prove has_gathered(transition.past, transition.before)
+  }
+
+  if transition.heard is some(message) { prove is_true_report(transition.past, message) }
+  past_red_lasts(transition.past, now, number)
   prove every member in after.group.members {
     after.awaited.has(member)
       or (now.has_reached(member, number)
@@ -146,18 +149,22 @@ proof fn acting_leader_has_gathered(event: Event, sent: [Message]) {
         })
   }
 
-  if number == event.before.group.number and event.before.is_ordering() {
-    fairness_lasts(event.past, now, number, event.before.history.order, after.history.order)
+  if number == transition.before.group.number and transition.before.is_ordering() {
+    fairness_lasts(
+      transition.past, now, number, transition.before.history.order, after.history.order,
+    )
   } else {
     prove every entry: Entry {
-      if was_past_red(event.before, event.heard, after, entry) {
+      if was_past_red(transition.before, transition.heard, after, entry) {
         not now.was_only_red(number, entry)
       }
     }
 
     if after.is_ordering() {
       prove every entry: Entry {
-        if now.was_yellow(number, entry) { was_past_red(event.before, event.heard, after, entry) }
+        if now.was_yellow(number, entry) {
+          was_past_red(transition.before, transition.heard, after, entry)
+        }
       }
 
       prove is_fair(now, number, after.history.order)
@@ -182,17 +189,17 @@ proof fn idle_parts_last(past: World, now: World, sent: [Message]) {
   claim every message in sent { is_true_report(now, message) }
 }
 
-pub proof fn lasts(event: Event, sent: [Message]) {
-  require event.is_lawful(), event.was_sent_in(sent), holds(event.past, sent)
-  require lasting.leads_to(event.past, event.now())
-  claim holds(event.now(), sent + event.sent)
+pub proof fn lasts(transition: Transition, sent: [Message]) {
+  require transition.is_lawful(), transition.was_sent_in(sent), holds(transition.past, sent)
+  require lasting.leads_to(transition.past, transition.now())
+  claim holds(transition.now(), sent + transition.sent)
 
-  spec now = event.now()
-  idle_parts_last(event.past, now, sent)
-  if event.after.is_leader() { acting_leader_has_gathered(event, sent) }
+  spec now = transition.now()
+  idle_parts_last(transition.past, now, sent)
+  if transition.after.is_leader() { acting_leader_has_gathered(transition, sent) }
   prove has_no_early_arrival(now)
   prove has_fair_proposals(now)
-  prove every message in event.sent { is_true_report(now, message) }
+  prove every message in transition.sent { is_true_report(now, message) }
 }
 
 pub proof fn lasts_while_idle(past: World, now: World, sent: [Message]) {

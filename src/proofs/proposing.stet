@@ -72,7 +72,7 @@ pub spec fn is_submission(message: Message, leader: Office, entry: Entry) -> Boo
   message.group == leader.group.number and message.body == :request(:submit(entry))
 }
 
-// The event is the entry's submission, or else its registration with the leader itself.
+// The leader has heard the entry's submission, or else registered it itself.
 spec fn brings(before: Office, heard: Message?, entry: Entry, after: Office) -> Bool {
   if heard is some(message) {
     is_submission(message, before, entry) and after.contents == before.contents

@@ -6,10 +6,10 @@ import ../cluster {
 import ../group { Group }
 import ../office { Message, Office }
 import ./agreement
-import ./event { Event, ordering_is_majority }
 import ./lasting
 import ./origin
 import ./precedence
+import ./transition { Transition, ordering_is_majority }
 import ./verdict
 import ./world { Basis, World }
 import ./yellow
@@ -150,44 +150,44 @@ proof fn soundness_gives_agreement(world: World) {
 }
 
 // A minority's green entries are its own from before, or those of the office that it heard from.
-proof fn minority_only_learns(event: Event) {
-  spec now = event.now()
+proof fn minority_only_learns(transition: Transition) {
+  spec now = transition.now()
 
-  require event.is_lawful(), now.is_sound(), all_agree(now.offices)
+  require transition.is_lawful(), now.is_sound(), all_agree(now.offices)
 
-  claim only_majorities_assign(event.past.offices, now.offices)
+  claim only_majorities_assign(transition.past.offices, now.offices)
 
-  spec green = event.after.history.green()
-  if not event.after.is_ordering() {
-    if green.size == event.before.history.green_count {
+  spec green = transition.after.history.green()
+  if not transition.after.is_ordering() {
+    if green.size == transition.before.history.green_count {
       // It has gained none.
-      prove green.is_prefix_of(event.before.history.green())
-    } else if event.heard is some(message) {
+      prove green.is_prefix_of(transition.before.history.green())
+    } else if transition.heard is some(message) {
       // A minority's only other source is a history, whose sender had all of its green entries.
-      prove green.is_prefix_of(event.past.offices[message.from].history.green())
+      prove green.is_prefix_of(transition.past.offices[message.from].history.green())
     }
   }
 }
 
-pub proof fn continues(event: Event, sent: [Message]) {
-  require is_sound_run(event.past, sent), event.is_lawful(), event.was_sent_in(sent)
+pub proof fn continues(transition: Transition, sent: [Message]) {
+  require is_sound_run(transition.past, sent), transition.is_lawful(), transition.was_sent_in(sent)
 
-  spec now = event.now()
-  claim is_sound_run(now, sent + event.sent)
-  claim all_agree(now.offices) and only_majorities_assign(event.past.offices, now.offices)
-  claim minorities_keep_red(event.past.offices, now.offices)
-  claim keeps_verdicts(event.past.offices, now.offices)
+  spec now = transition.now()
+  claim is_sound_run(now, sent + transition.sent)
+  claim all_agree(now.offices) and only_majorities_assign(transition.past.offices, now.offices)
+  claim minorities_keep_red(transition.past.offices, now.offices)
+  claim keeps_verdicts(transition.past.offices, now.offices)
 
-  event.keeps_world_sound()
-  messages_stay_sound(event.past, now, sent)
+  transition.keeps_world_sound()
+  messages_stay_sound(transition.past, now, sent)
   soundness_gives_agreement(now)
   soundness_gives_majorities(now)
-  minority_only_learns(event)
-  origin.lasts(event, sent)
-  precedence.lasts(event, sent)
-  precedence.gives_numbers(now, sent + event.sent)
-  verdict.lasts(event)
-  verdict.event_keeps_verdicts(event, sent)
-  yellow.lasts(event, sent)
-  yellow.minority_keeps_red(event, sent)
+  minority_only_learns(transition)
+  origin.lasts(transition, sent)
+  precedence.lasts(transition, sent)
+  precedence.gives_numbers(now, sent + transition.sent)
+  verdict.lasts(transition)
+  verdict.transition_keeps_verdicts(transition, sent)
+  yellow.lasts(transition, sent)
+  yellow.minority_keeps_red(transition, sent)
 }

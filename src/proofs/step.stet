@@ -1,12 +1,12 @@
-// What one event may do to an office, in as much detail as the rules need. Each of an office's
-// three handlers claims `is_step`, and the proof of agreement works from that.
+// What one call of a handler may do to an office, in as much detail as the rules need. The proof of
+// agreement works from `is_step`.
 import ../color { Change, Color, progress }
 import ../entry { Entry, precedes }
 import ../history { History }
 import ../majority { keeps_majority }
 import ../office { Body, Message, Office }
 
-// `heard` is the message that was delivered, if that was the event.
+// `heard` is the message that was delivered, if any.
 pub spec fn is_step(before: Office, heard: Message?, after: Office, sent: [Message]) -> Bool {
   after.id == before.id
     and after.history.keeps(before.history)

@@ -6,10 +6,10 @@ import ../group { Group }
 import ../office { Message, Office }
 import ../office_id { OfficeId }
 import ./agreement
-import ./event { Event, ordering_is_majority }
 import ./lasting
 import ./precedence
 import ./step { offered }
+import ./transition { Transition, ordering_is_majority }
 import ./world { Basis, World }
 
 // The basis is just what these offices know between them.
@@ -189,19 +189,21 @@ pub spec fn holds(world: World) -> Bool {
   every office in world.offices { only_follows(world, office) }
 }
 
-pub proof fn lasts(event: Event) {
-  require event.is_lawful(), holds(event.past), lasting.leads_to(event.past, event.now())
-  claim holds(event.now())
+pub proof fn lasts(transition: Transition) {
+  require transition.is_lawful(),
+    holds(transition.past),
+    lasting.leads_to(transition.past, transition.now())
+  claim holds(transition.now())
 
-  spec now = event.now()
-  event.starts_soundly()
-  prove only_follows(event.past, event.before)
-  if event.heard is some(message) { prove event.past.is_sound_message(message) }
-  prove only_follows(now, event.after)
-  prove every id, office in event.past.offices {
-    if id != event.after.id { only_follows(now, office) }
+  spec now = transition.now()
+  transition.starts_soundly()
+  prove only_follows(transition.past, transition.before)
+  if transition.heard is some(message) { prove transition.past.is_sound_message(message) }
+  prove only_follows(now, transition.after)
+  prove every id, office in transition.past.offices {
+    if id != transition.after.id { only_follows(now, office) }
   } by {
-    prove only_follows(event.past, office)
+    prove only_follows(transition.past, office)
   }
 }
 
@@ -236,36 +238,44 @@ pub proof fn leader_decides(world: World, sent: [Message], group: Group) {
 }
 
 // What the office is offered, a member of its group knows.
-proof fn offer_is_known(event: Event, sent: [Message], group: Group) {
-  require event.is_lawful(), event.was_sent_in(sent), precedence.holds(event.past, sent)
-  require identical(event.before.group, group)
-  claim if offered(event.before, event.heard) is some(theirs) and event.heard is some(message) {
+proof fn offer_is_known(transition: Transition, sent: [Message], group: Group) {
+  require transition.is_lawful(),
+    transition.was_sent_in(sent),
+    precedence.holds(transition.past, sent)
+  require identical(transition.before.group, group)
+  claim if offered(transition.before, transition.heard) is some(theirs)
+      and transition.heard is some(message) {
     group.members.has(message.from)
-      and message.from < event.past.offices.size
-      and not theirs.is_ahead_of(event.past.offices[message.from].history)
-      and theirs.green_count <= event.past.offices[message.from].history.green_count
+      and message.from < transition.past.offices.size
+      and not theirs.is_ahead_of(transition.past.offices[message.from].history)
+      and theirs.green_count <= transition.past.offices[message.from].history.green_count
   }
 
-  if event.heard is some(message) {
-    prove event.past.is_sound_message(message) and precedence.is_true_report(event.past, message)
+  if transition.heard is some(message) {
+    prove transition.past.is_sound_message(message)
+      and precedence.is_true_report(transition.past, message)
   }
 }
 
-proof fn era_begins_in_majority(event: Event, sent: [Message], group: Group) {
-  spec past = event.past
+proof fn era_begins_in_majority(transition: Transition, sent: [Message], group: Group) {
+  spec past = transition.past
 
-  require event.is_lawful(), event.was_sent_in(sent), precedence.holds(past, sent), holds(past)
-  require event.now().is_sound(), event.begins_era(), is_intact(past.offices, group)
-  require identical(event.after.group, group)
+  require transition.is_lawful(),
+    transition.was_sent_in(sent),
+    precedence.holds(past, sent),
+    holds(past)
+  require transition.now().is_sound(), transition.begins_era(), is_intact(past.offices, group)
+  require identical(transition.after.group, group)
 
   claim is_majority(past.offices, group.members)
 
-  event.starts_soundly()
-  prove identical(event.before.group, group)
-  offer_is_known(event, sent, group)
-  prove precedence.has_gathered(past, event.before) and event.now().is_sound_basis(group.number)
-  if event.heard is some(message) { prove precedence.is_true_report(past, message) }
-  spec basis = event.basis()
+  transition.starts_soundly()
+  prove identical(transition.before.group, group)
+  offer_is_known(transition, sent, group)
+  prove precedence.has_gathered(past, transition.before)
+    and transition.now().is_sound_basis(group.number)
+  if transition.heard is some(message) { prove precedence.is_true_report(past, message) }
+  spec basis = transition.basis()
   prove every member in group.members {
     not past.offices[member].history.is_ahead_of(basis.latest)
       and past.offices[member].history.green_count <= basis.green_count
@@ -276,11 +286,11 @@ proof fn era_begins_in_majority(event: Event, sent: [Message], group: Group) {
   basis_decides(past, group.members, basis)
 }
 
-proof fn exchange_adds_nothing(event: Event, sent: [Message], group: Group) {
-  spec past = event.past
-  spec now = event.now()
+proof fn exchange_adds_nothing(transition: Transition, sent: [Message], group: Group) {
+  spec past = transition.past
+  spec now = transition.now()
 
-  require event.is_lawful(), event.was_sent_in(sent), precedence.holds(past, sent)
+  require transition.is_lawful(), transition.was_sent_in(sent), precedence.holds(past, sent)
   require now.is_sound(), lasting.leads_to(past, now), not now.has_begun_ordering(group.number)
   require is_intact(past.offices, group), is_intact(now.offices, group)
 
@@ -289,13 +299,13 @@ proof fn exchange_adds_nothing(event: Event, sent: [Message], group: Group) {
   (latest, greenest) = most_known(past.offices, group.members.keys())
   spec basis = basis_of(past.offices, latest, greenest)
   prove past.is_sound_office(past.offices[latest])
-  if group.members.has(event.after.id) {
-    offer_is_known(event, sent, group)
-    prove now.is_sound_office(event.after)
-    prove not event.after.is_ordering()
-    if event.heard is some(message) { prove past.is_sound_message(message) }
-    prove not event.after.history.is_ahead_of(basis.latest)
-      and event.after.history.green_count <= basis.green_count
+  if group.members.has(transition.after.id) {
+    offer_is_known(transition, sent, group)
+    prove now.is_sound_office(transition.after)
+    prove not transition.after.is_ordering()
+    if transition.heard is some(message) { prove past.is_sound_message(message) }
+    prove not transition.after.history.is_ahead_of(basis.latest)
+      and transition.after.history.green_count <= basis.green_count
   }
 
   prove sums_up(basis, now.offices, group.members)
@@ -304,11 +314,14 @@ proof fn exchange_adds_nothing(event: Event, sent: [Message], group: Group) {
   basis_decides(now, group.members, basis)
 }
 
-pub proof fn event_keeps_verdicts(event: Event, sent: [Message]) {
-  spec past = event.past
-  spec now = event.now()
+pub proof fn transition_keeps_verdicts(transition: Transition, sent: [Message]) {
+  spec past = transition.past
+  spec now = transition.now()
 
-  require event.is_lawful(), event.was_sent_in(sent), precedence.holds(past, sent), holds(past)
+  require transition.is_lawful(),
+    transition.was_sent_in(sent),
+    precedence.holds(past, sent),
+    holds(past)
   require now.is_sound(), lasting.leads_to(past, now)
 
   claim keeps_verdicts(past.offices, now.offices)
@@ -319,10 +332,12 @@ pub proof fn event_keeps_verdicts(event: Event, sent: [Message]) {
     }
   } by {
     if not now.has_begun_ordering(group.number) {
-      exchange_adds_nothing(event, sent, group)
+      exchange_adds_nothing(transition, sent, group)
     } else {
       ordering_group_is_majority(now, group)
-      if not past.has_begun_ordering(group.number) { era_begins_in_majority(event, sent, group) }
+      if not past.has_begun_ordering(group.number) {
+        era_begins_in_majority(transition, sent, group)
+      }
     }
   }
 }

@@ -2,10 +2,10 @@
 import ../cluster { minorities_keep_red, only_majorities_assign }
 import ../entry { Entry }
 import ../office { Message }
-import ./event { Event }
 import ./lasting
 import ./origin
 import ./step { is_cut_short, may_be_yellow }
+import ./transition { Transition }
 import ./world { World }
 
 // A member of some majority had the entry in that majority's order, and has left it.
@@ -42,39 +42,41 @@ pub proof fn interruptions_last(past: World, now: World) {
   }
 }
 
-proof fn cut_short_is_interrupted(event: Event, entry: Entry) {
-  require event.is_lawful(), is_cut_short(event.before, event.after, entry)
-  claim was_interrupted(event.now(), entry)
+proof fn cut_short_is_interrupted(transition: Transition, entry: Entry) {
+  require transition.is_lawful(), is_cut_short(transition.before, transition.after, entry)
+  claim was_interrupted(transition.now(), entry)
 
-  prove event.past.is_sound_office(event.before)
+  prove transition.past.is_sound_office(transition.before)
 }
 
-pub proof fn lasts(event: Event, sent: [Message]) {
-  require event.is_lawful(), event.was_sent_in(sent), holds(event.past, sent)
-  require lasting.leads_to(event.past, event.now())
-  claim holds(event.now(), sent + event.sent)
+pub proof fn lasts(transition: Transition, sent: [Message]) {
+  require transition.is_lawful(), transition.was_sent_in(sent), holds(transition.past, sent)
+  require lasting.leads_to(transition.past, transition.now())
+  claim holds(transition.now(), sent + transition.sent)
 
-  interruptions_last(event.past, event.now())
+  interruptions_last(transition.past, transition.now())
   prove every entry: Entry {
-    if may_be_yellow(event.before, event.heard, event.after, entry) {
-      was_interrupted(event.now(), entry)
+    if may_be_yellow(transition.before, transition.heard, transition.after, entry) {
+      was_interrupted(transition.now(), entry)
     }
   } by {
-    if is_cut_short(event.before, event.after, entry) { cut_short_is_interrupted(event, entry) }
+    if is_cut_short(transition.before, transition.after, entry) {
+      cut_short_is_interrupted(transition, entry)
+    }
   }
 
-  prove all_were_interrupted(event.now())
+  prove all_were_interrupted(transition.now())
 }
 
-pub proof fn minority_keeps_red(event: Event, sent: [Message]) {
-  spec past = event.past.offices
-  spec now = event.now().offices
+pub proof fn minority_keeps_red(transition: Transition, sent: [Message]) {
+  spec past = transition.past.offices
+  spec now = transition.now().offices
 
-  require event.is_lawful(), event.was_sent_in(sent), origin.holds(past, sent)
+  require transition.is_lawful(), transition.was_sent_in(sent), origin.holds(past, sent)
   require only_majorities_assign(past, now)
 
   claim minorities_keep_red(past, now)
 
-  prove event.past.is_sound_office(event.before)
-  if event.heard is some(message) { prove origin.is_backed(past, message) }
+  prove transition.past.is_sound_office(transition.before)
+  if transition.heard is some(message) { prove origin.is_backed(past, message) }
 }

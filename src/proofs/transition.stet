@@ -1,4 +1,5 @@
-// An event at one office keeps the invariant in world.stet.
+// A transition is one call of an office's handlers, on any network. It keeps the invariant in
+// world.stet.
 import ../office { Message, Office }
 import ./agreement
 import ./lasting
@@ -6,7 +7,7 @@ import ./placing
 import ./step { base, is_step, learned, offered, stands_behind }
 import ./world { Basis, World, holding }
 
-pub spec data Event {
+pub spec data Transition {
   past: World,
   before: Office,
   heard: Message?,
@@ -14,24 +15,29 @@ pub spec data Event {
   sent: List<Message>,
 }
 
-pub spec fn Event.at(past: World, heard: Message?, after: Office, sent: List<Message>) -> Event {
+pub spec fn Transition.at(
+  past: World,
+  heard: Message?,
+  after: Office,
+  sent: List<Message>,
+) -> Transition {
   require after.id < past.offices.size
 
-  Event { past, before: past.offices[after.id], heard, after, sent }
+  Transition { past, before: past.offices[after.id], heard, after, sent }
 }
 
 // The office has begun to lead a majority.
-pub spec fn Event.begins_era(self) -> Bool {
+pub spec fn Transition.begins_era(self) -> Bool {
   @after.is_leader() and @after.is_ordering() and @before.history.era != @after.group.number
 }
 
 // What the office knew once it had merged the history that it was offered, if any.
-pub spec fn Event.basis(self) -> Basis {
+pub spec fn Transition.basis(self) -> Basis {
   Basis { latest: base(@before, @heard), green_count: learned(@before, @heard) }
 }
 
-// The world after the event.
-pub spec fn Event.now(self) -> World {
+// The world after the transition.
+pub spec fn Transition.now(self) -> World {
   offices = @past.offices
   World {
     founder_count: @past.founder_count,
@@ -56,7 +62,7 @@ pub spec fn Event.now(self) -> World {
 }
 
 // An office of a sound world followed the rules, on a sound message or on word of a real group.
-pub spec fn Event.is_lawful(self) -> Bool {
+pub spec fn Transition.is_lawful(self) -> Bool {
   @past.is_sound()
     and @before.id < @past.offices.size
     and identical(@past.offices[@before.id], @before)
@@ -67,7 +73,7 @@ pub spec fn Event.is_lawful(self) -> Bool {
 }
 
 // The message that it heard, if any, is one of these.
-pub spec fn Event.was_sent_in(self, sent: [Message]) -> Bool {
+pub spec fn Transition.was_sent_in(self, sent: [Message]) -> Bool {
   if @heard is some(message) {
     any earlier in sent { identical(earlier, message) }
   } else {
@@ -75,7 +81,7 @@ pub spec fn Event.was_sent_in(self, sent: [Message]) -> Bool {
   }
 }
 
-pub proof fn Event.starts_soundly(self) {
+pub proof fn Transition.starts_soundly(self) {
   require @is_lawful()
 
   spec start = base(@before, @heard)
@@ -92,7 +98,7 @@ pub proof fn Event.starts_soundly(self) {
 }
 
 // The green entries that the office has learned are final, and its order begins with them.
-pub proof fn Event.learns_soundly(self) {
+pub proof fn Transition.learns_soundly(self) {
   require @is_lawful()
 
   spec basis = @basis()
@@ -106,7 +112,7 @@ pub proof fn Event.learns_soundly(self) {
   }
 }
 
-proof fn Event.only_adds_to_its_holding(self) {
+proof fn Transition.only_adds_to_its_holding(self) {
   require @is_lawful()
   claim @past.held(@after.group.number, @after.id).is_prefix_of(holding(@after))
   claim @after.is_leader() or holding(@after).is_prefix_of(@past.proposal(@after.group.number))
@@ -114,7 +120,7 @@ proof fn Event.only_adds_to_its_holding(self) {
   @starts_soundly()
 }
 
-proof fn Event.moves_forward(self) {
+proof fn Transition.moves_forward(self) {
   require @is_lawful()
   claim lasting.leads_to(@past, @now())
 
@@ -122,7 +128,7 @@ proof fn Event.moves_forward(self) {
   @only_adds_to_its_holding()
 }
 
-proof fn Event.keeps_holdings_sound(self) {
+proof fn Transition.keeps_holdings_sound(self) {
   require @is_lawful()
   claim @now().has_sound_holdings()
 
@@ -130,7 +136,7 @@ proof fn Event.keeps_holdings_sound(self) {
 }
 
 // A leader's history covers each member whose report it has merged, and any office's covers itself.
-proof fn Event.covers(self, member: Size) {
+proof fn Transition.covers(self, member: Size) {
   require @is_lawful(), @after.group.members.has(member)
   require member == @after.id or (@after.is_leader() and not @after.awaited.has(member))
   claim @now().covers(base(@before, @heard), member, @after.group.number)
@@ -148,7 +154,7 @@ proof fn Event.covers(self, member: Size) {
   }
 }
 
-proof fn Event.keeps_order_sound(self) {
+proof fn Transition.keeps_order_sound(self) {
   require @is_lawful()
   claim @now().is_sound_order(@after.history.order, @after.history.era)
 
@@ -157,7 +163,7 @@ proof fn Event.keeps_order_sound(self) {
 }
 
 // A new majority's basis has every member's report.
-proof fn Event.begins_soundly(self) {
+proof fn Transition.begins_soundly(self) {
   require @is_lawful(), @begins_era()
   claim @now().is_sound_basis(@after.group.number)
 
@@ -202,7 +208,7 @@ pub proof fn ordering_is_majority(world: World, office: Office) {
   )
 }
 
-proof fn Event.keeps_basis_sound(self, number: Size) {
+proof fn Transition.keeps_basis_sound(self, number: Size) {
   require @is_lawful(), @past.has_begun_ordering(number)
   claim @now().is_sound_basis(number)
 
@@ -230,7 +236,7 @@ proof fn Event.keeps_basis_sound(self, number: Size) {
   lasting.basis_stays_sound(@past, @now(), number)
 }
 
-proof fn Event.keeps_bases_sound(self) {
+proof fn Transition.keeps_bases_sound(self) {
   require @is_lawful()
   claim @now().has_sound_bases()
 
@@ -243,7 +249,7 @@ proof fn Event.keeps_bases_sound(self) {
   }
 }
 
-proof fn Event.keeps_tally_true(self) {
+proof fn Transition.keeps_tally_true(self) {
   require @is_lawful()
   claim every member in @after.group.members {
     @after.stored_by(member) <= @now().held(@after.group.number, member).size
@@ -265,7 +271,7 @@ proof fn held_by_all_is_final(world: World, office: Office, count: Size) {
   claim world.is_final_by(office.history.order[..count], number)
 }
 
-proof fn Event.keeps_green_final(self) {
+proof fn Transition.keeps_green_final(self) {
   require @is_lawful()
   claim @now().is_final_by(@after.history.green(), @after.history.era)
 
@@ -289,7 +295,7 @@ proof fn Event.keeps_green_final(self) {
   }
 }
 
-proof fn Event.keeps_its_office_sound(self) {
+proof fn Transition.keeps_its_office_sound(self) {
   require @is_lawful()
   claim @now().is_sound_office(@after)
 
@@ -325,7 +331,7 @@ proof fn truthful_message_is_sound(
   }
 }
 
-pub proof fn Event.keeps_world_sound(self) {
+pub proof fn Transition.keeps_world_sound(self) {
   require @is_lawful()
   claim @now().is_sound() and lasting.leads_to(@past, @now())
   claim every message in @sent { @now().is_sound_message(message) }
