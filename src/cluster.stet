@@ -13,7 +13,7 @@ import ./proofs/facts { does_its_part }
 import ./proofs/placing
 import ./proofs/run { is_sound_run }
 import ./proofs/sequence { keeps_in_order }
-import ./proofs/settling { is_below, rank }
+import ./proofs/settling { is_below, chain_length }
 import ./proofs/transition { Transition }
 import ./proofs/verdict
 import ./proofs/world { Arrivals, Bases, Basis, Holdings, World }
@@ -405,7 +405,7 @@ pub fn Cluster.deliver(edit self, id: OfficeId, message: Message) -> Output {
   proved require @has_sent(message)
   claim @has_acted(old self, id, message, result.messages)
   claim identical(@offices[id].group, (old @offices)[id].group)
-  claim is_below(result.messages, rank(message))
+  claim is_below(result.messages, chain_length(message))
   claim reports_exactly(old @offices, @offices, id, result.changes)
 
   spec past = @world()

@@ -9,7 +9,7 @@ import ./office_id { OfficeId }
 import ./proofs/delivery
 import ./proofs/dividing { has_connected }
 import ./proofs/seniority { is_senior }
-import ./proofs/settling { has_read, highest_rank, rank }
+import ./proofs/settling { has_read, longest_chain, chain_length }
 import ./proofs/traffic
 
 pub type Links { pub readonly cluster: Cluster, pub readonly mail: Mail }
@@ -137,12 +137,12 @@ pub fn Links.deliver(edit self, id: OfficeId, count: Size, edit events: List<Eve
   proved require @is_divided() and count <= @mail.waiting(id).size
   claim @carries_on(old self, old events, events)
   claim @has_groups_of(old self)
-  claim has_read(old @mail, @mail, id, count, highest_rank(old @mail))
+  claim has_read(old @mail, @mail, id, count, longest_chain(old @mail))
 
   for done in 0..count {
     invariant @carries_on(old self, old events, events)
     invariant @has_groups_of(old self)
-    invariant has_read(old @mail, @mail, id, done, highest_rank(old @mail))
+    invariant has_read(old @mail, @mail, id, done, longest_chain(old @mail))
 
     @deliver_next(id, edit events)
   }
@@ -151,7 +151,7 @@ pub fn Links.deliver(edit self, id: OfficeId, count: Size, edit events: List<Eve
 fn Links.deliver_next(edit self, id: OfficeId, edit events: List<Event>) {
   proved require @is_divided() and not @mail.waiting(id).is_empty()
   claim @has_groups_of(old self)
-  claim has_read(old @mail, @mail, id, 1, rank((old @mail).waiting(id)[0]))
+  claim has_read(old @mail, @mail, id, 1, chain_length((old @mail).waiting(id)[0]))
   claim @carries_on(old self, old events, events)
 
   spec past = self

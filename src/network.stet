@@ -6,9 +6,9 @@ import ./links { Links }
 import ./majority { may_follow }
 import ./office { Office }
 import ./office_id { OfficeId }
-import ./proofs/dividing { has_closed_ranks, has_split }
+import ./proofs/dividing { has_regrouped, has_split }
 import ./proofs/settled
-import ./proofs/settling { highest_rank, is_all_below, is_below, is_below_after }
+import ./proofs/settling { longest_chain, is_all_below, is_below, is_below_after }
 import ./proofs/verdict
 
 pub type Network { pub readonly links: Links }
@@ -87,13 +87,13 @@ pub fn Network.split(edit self, ids: [OfficeId], edit events: List<Event>) {
   numbers = Set.of(ids.map(id => @offices()[id].group.number)).keys()
   for at, number in numbers {
     invariant @links.carries_on(old @links, old events, events)
-    invariant has_closed_ranks(start, @links, leaving, numbers[..at])
+    invariant has_regrouped(start, @links, leaving, numbers[..at])
 
     spec before = @links
     staying = @links.cluster.groups[number].members.difference(leaving)
     prove any id in ids { start.number_of(id) == number }
     if not staying.is_empty() { @links.connect(staying, edit events) }
-    proof dividing.one_more_closes(start, before, @links, leaving, numbers[..at], number, staying)
+    proof dividing.one_more_regroups(start, before, @links, leaving, numbers[..at], number, staying)
   }
 
   spec before = @links
@@ -182,19 +182,19 @@ pub fn Network.open(edit self, host: OfficeId, edit events: List<Event>) {
 pub fn Network.step(edit self, ids: [OfficeId], edit events: List<Event>) {
   claim @links.carries_on(old @links, old events, events)
 
-  spec highest = highest_rank(old @links.mail)
+  spec longest = longest_chain(old @links.mail)
   claim @links.has_groups_of(old @links)
-  claim every id in ids { is_below(@links.mail.waiting(id), highest) }
+  claim every id in ids { is_below(@links.mail.waiting(id), longest) }
 
   waiting = Map.of(ids, id => (id, @links.mail.count(id)))
   for id, count in waiting {
     invariant @links.carries_on(old @links, old events, events)
     invariant @links.has_groups_of(old @links)
-    invariant is_all_below(@links.mail, highest + 1)
+    invariant is_all_below(@links.mail, longest + 1)
     invariant every other, unread in waiting {
       inbox = @links.mail.waiting(other)
       left = if _rest.has(other) { unread } else { 0 }
-      left <= inbox.size and is_below_after(inbox, left, highest)
+      left <= inbox.size and is_below_after(inbox, left, longest)
     }
 
     @links.deliver(id, count, edit events)
@@ -212,14 +212,14 @@ pub fn Network.settle(edit self, edit events: List<Event>) {
 
   while not @links.mail.is_empty() {
     invariant @links.carries_on(old @links, old events, events)
-    decreases highest_rank(@links.mail)
+    decreases longest_chain(@links.mail)
 
-    spec highest = highest_rank(@links.mail)
-    prove highest >= 1
+    spec longest = longest_chain(@links.mail)
+    prove longest >= 1
     ids = @everyone()
     @step(ids, edit events)
     prove every id in 0..@offices().size {
-      ids[id] == id and is_below(@links.mail.waiting(id), highest)
+      ids[id] == id and is_below(@links.mail.waiting(id), longest)
     }
   }
 

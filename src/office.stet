@@ -13,7 +13,7 @@ import ./proofs/changes { is_exact }
 import ./proofs/facts { does_its_part }
 import ./proofs/proposing
 import ./proofs/sequence { keeps_in_order }
-import ./proofs/settling { is_below, rank }
+import ./proofs/settling { is_below, chain_length }
 import ./proofs/step { is_step, reports_true_yellow }
 
 // What a member tells its leader.
@@ -199,7 +199,7 @@ pub fn Office.receive(edit self, message: Message, edit out: Output) {
   claim is_step(old self, message, self, out.messages) and @contents == old @contents
   claim does_its_part(old self, message, self, out.messages)
   claim keeps_in_order(old self, message, self, out.messages)
-  claim is_below(out.messages, rank(message))
+  claim is_below(out.messages, chain_length(message))
 
   if message.group != @group.number { return }
   match message.body {
@@ -217,7 +217,7 @@ fn Office.lead(edit self, from: OfficeId, request: Request, edit out: Output) {
   claim is_step(old self, message, self, out.messages)
   claim does_its_part(old self, message, self, out.messages)
   claim keeps_in_order(old self, message, self, out.messages)
-  claim is_below(out.messages, rank(message))
+  claim is_below(out.messages, chain_length(message))
 
   match request {
     :report(history) => @gather(from, history, edit out)
@@ -244,7 +244,7 @@ fn Office.gather(edit self, from: OfficeId, history: History, edit out: Output) 
   claim is_step(old self, message, self, out.messages)
   claim does_its_part(old self, message, self, out.messages)
   claim keeps_in_order(old self, message, self, out.messages)
-  claim is_below(out.messages, rank(message))
+  claim is_below(out.messages, chain_length(message))
 
   if not @awaited.swap_remove(from) { return }
   @history.merge(history, edit out.changes)
@@ -254,7 +254,7 @@ fn Office.gather(edit self, from: OfficeId, history: History, edit out: Output) 
   prove facts.remembers(old self, self)
   prove facts.takes_in(message, self)
   prove facts.passes_on(old self, message, self, out.messages)
-  prove every sent in out.messages { facts.is_in_turn(old self, self, sent) }
+  prove every sent in out.messages { facts.fits_its_role(old self, self, sent) }
   prove not facts.is_caught_up(old self) or facts.is_caught_up(self)
 }
 

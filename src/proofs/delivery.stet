@@ -4,8 +4,8 @@
 import ../mail { Mail, writes_to }
 import ../office { Message, Office }
 import ../office_id { OfficeId }
-import ./facts { Fact, is_caught_up, is_in_turn, is_lasting, knows, owes, tells }
-import ./turn { Turn, will_know, will_know_first }
+import ./action { Action, will_know, will_know_first }
+import ./facts { Fact, fits_its_role, is_caught_up, is_lasting, knows, owes, tells }
 
 // No message is from a group that its reader has yet to join. One from its own group is of the kind
 // that it acts on, and a bulletin has no news for the leader.
@@ -97,101 +97,114 @@ pub proof fn next_is_in_time(offices: [Office], mail: Mail, id: OfficeId) {
   }
 }
 
-proof fn stays_addressed(turn: Turn, id: OfficeId) {
-  require turn.is_lawful(), holds(turn.past, turn.past_mail), id < turn.past.size
-  claim every message in turn.mail.waiting(id) { is_addressed(turn.now, turn.now[id], message) }
-
-  prove every message in turn.past_mail.waiting(id) {
-    if id != turn.id or not turn.has_moved() { is_addressed(turn.now, turn.now[id], message) }
-  } by {
-    prove is_addressed(turn.past, turn.past[id], message)
+proof fn stays_addressed(action: Action, id: OfficeId) {
+  require action.is_lawful(), holds(action.past, action.past_mail), id < action.past.size
+  claim every message in action.mail.waiting(id) {
+    is_addressed(action.now, action.now[id], message)
   }
 
-  if id != turn.id and writes_to(turn.after(), id) {
-    prove every message in turn.sent { is_addressed(turn.now, turn.now[id], message) } by {
-      prove is_in_turn(turn.before(), turn.after(), message)
-      prove turn.now[id].group.number >= turn.after().group.number
+  prove every message in action.past_mail.waiting(id) {
+    if id != action.id or not action.has_moved() {
+      is_addressed(action.now, action.now[id], message)
+    }
+  } by {
+    prove is_addressed(action.past, action.past[id], message)
+  }
+
+  if id != action.id and writes_to(action.after(), id) {
+    prove every message in action.sent { is_addressed(action.now, action.now[id], message) } by {
+      prove fits_its_role(action.before(), action.after(), message)
+      prove action.now[id].group.number >= action.after().group.number
     }
   }
 }
 
-proof fn leaves_no_gap(turn: Turn, id: OfficeId) {
-  require turn.is_lawful(), holds(turn.past, turn.past_mail), id < turn.past.size
-  claim has_no_gap(turn.now[id], turn.mail.waiting(id))
+proof fn leaves_no_gap(action: Action, id: OfficeId) {
+  require action.is_lawful(), holds(action.past, action.past_mail), id < action.past.size
+  claim has_no_gap(action.now[id], action.mail.waiting(id))
 
-  prove if is_linked(turn.before(), turn.past[id]) {
-    is_paying(turn.before(), turn.past[id], turn.past_mail.waiting(id))
+  prove if is_linked(action.before(), action.past[id]) {
+    is_paying(action.before(), action.past[id], action.past_mail.waiting(id))
   }
 
   prove every position: Size {
-    will_know_first(turn.now[id], turn.mail.waiting(id), :places(position), :places(position + 1))
+    will_know_first(
+      action.now[id],
+      action.mail.waiting(id),
+      :places(position),
+      :places(position + 1),
+    )
   } by {
-    turn.keeps_order(id, :places(position), :places(position + 1))
+    action.keeps_order(id, :places(position), :places(position + 1))
   }
 }
 
-// The office whose turn it was has sent word of all that it newly owes.
-proof fn actor_pays(turn: Turn, id: OfficeId, fact: Fact) {
-  require turn.is_lawful(), holds(turn.past, turn.past_mail), id < turn.past.size
-  require is_linked(turn.after(), turn.now[id]), owes(turn.after(), fact)
-  claim will_know(turn.now[id], turn.mail.waiting(id), fact)
+// The office that acted has sent word of all that it newly owes.
+proof fn actor_pays(action: Action, id: OfficeId, fact: Fact) {
+  require action.is_lawful(), holds(action.past, action.past_mail), id < action.past.size
+  require is_linked(action.after(), action.now[id]), owes(action.after(), fact)
+  claim will_know(action.now[id], action.mail.waiting(id), fact)
 
-  prove id != turn.id
+  prove id != action.id
 
-  if not turn.has_moved() and owes(turn.before(), fact) {
-    prove is_paying(turn.before(), turn.past[id], turn.past_mail.waiting(id))
-    turn.loses_nothing(id, fact)
-  } else if turn.sent.first_where(message => tells(message, fact)) is some(message) {
+  if not action.has_moved() and owes(action.before(), fact) {
+    prove is_paying(action.before(), action.past[id], action.past_mail.waiting(id))
+    action.loses_nothing(id, fact)
+  } else if action.sent.first_where(message => tells(message, fact)) is some(message) {
     // It has just sent word.
-    prove is_in_turn(turn.before(), turn.after(), message)
-  } else if turn.heard is some(message) {
+    prove fits_its_role(action.before(), action.after(), message)
+  } else if action.heard is some(message) {
     // It has just heard this from the leader, which knew it.
-    prove is_addressed(turn.past, turn.before(), message)
+    prove is_addressed(action.past, action.before(), message)
   }
 }
 
 // An office that has just joined is owed nothing, since the leader is first to join and awaits it.
-proof fn other_pays(turn: Turn, sender: OfficeId, id: OfficeId, fact: Fact) {
-  require turn.is_lawful(), holds(turn.past, turn.past_mail), id < turn.past.size
-  require sender < turn.past.size, sender != turn.id
-  require is_linked(turn.now[sender], turn.now[id]), owes(turn.now[sender], fact)
-  claim will_know(turn.now[id], turn.mail.waiting(id), fact)
+proof fn other_pays(action: Action, sender: OfficeId, id: OfficeId, fact: Fact) {
+  require action.is_lawful(), holds(action.past, action.past_mail), id < action.past.size
+  require sender < action.past.size, sender != action.id
+  require is_linked(action.now[sender], action.now[id]), owes(action.now[sender], fact)
+  claim will_know(action.now[id], action.mail.waiting(id), fact)
 
-  prove id != turn.id or not turn.has_moved()
-  prove is_paying(turn.past[sender], turn.past[id], turn.past_mail.waiting(id))
+  prove id != action.id or not action.has_moved()
+  prove is_paying(action.past[sender], action.past[id], action.past_mail.waiting(id))
 
-  turn.loses_nothing(id, fact)
+  action.loses_nothing(id, fact)
 }
 
-proof fn keeps_paying(turn: Turn, sender: OfficeId, id: OfficeId) {
-  require turn.is_lawful(), holds(turn.past, turn.past_mail), id < turn.past.size
-  require sender < turn.past.size, is_linked(turn.now[sender], turn.now[id])
-  claim is_paying(turn.now[sender], turn.now[id], turn.mail.waiting(id))
+proof fn keeps_paying(action: Action, sender: OfficeId, id: OfficeId) {
+  require action.is_lawful(), holds(action.past, action.past_mail), id < action.past.size
+  require sender < action.past.size, is_linked(action.now[sender], action.now[id])
+  claim is_paying(action.now[sender], action.now[id], action.mail.waiting(id))
 
   prove every fact: Fact {
-    if owes(turn.now[sender], fact) { will_know(turn.now[id], turn.mail.waiting(id), fact) }
+    if owes(action.now[sender], fact) { will_know(action.now[id], action.mail.waiting(id), fact) }
   } by {
-    if sender == turn.id { actor_pays(turn, id, fact) } else { other_pays(turn, sender, id, fact) }
+    if sender == action.id {
+      actor_pays(action, id, fact)
+    } else {
+      other_pays(action, sender, id, fact)
+    }
   }
 }
 
-pub proof fn lasts(turn: Turn) {
-  require turn.is_lawful(), holds(turn.past, turn.past_mail)
-  claim holds(turn.now, turn.mail)
+pub proof fn lasts(action: Action) {
+  require action.is_lawful(), holds(action.past, action.past_mail)
+  claim holds(action.now, action.mail)
 
-  prove every id, office in turn.now {
-    has_no_gap(office, turn.mail.waiting(id))
-      and every message in turn.mail.waiting(id) { is_addressed(turn.now, office, message) }
+  prove every id, office in action.now {
+    has_no_gap(office, action.mail.waiting(id))
+      and every message in action.mail.waiting(id) { is_addressed(action.now, office, message) }
   } by {
-    stays_addressed(turn, id)
-    leaves_no_gap(turn, id)
+    stays_addressed(action, id)
+    leaves_no_gap(action, id)
   }
 
-  prove every id, office in turn.now {
-    every from, sender in turn.now {
-      if is_linked(sender, office) { is_paying(sender, office, turn.mail.waiting(id)) }
+  prove every id, office in action.now {
+    every from, sender in action.now {
+      if is_linked(sender, office) { is_paying(sender, office, action.mail.waiting(id)) }
     }
   } by {
-    keeps_paying(turn, from, id)
+    keeps_paying(action, from, id)
   }
 }

@@ -24,7 +24,7 @@ pub spec fn stays_in(start: Links, leaving: Set<OfficeId>, id: OfficeId, number:
 }
 
 // What's left of each of these groups has become a group, and the others are as they were.
-pub spec fn has_closed_ranks(
+pub spec fn has_regrouped(
   start: Links,
   now: Links,
   leaving: Set<OfficeId>,
@@ -47,7 +47,7 @@ pub spec fn has_closed_ranks(
     }
 }
 
-pub proof fn one_more_closes(
+pub proof fn one_more_regroups(
   start: Links,
   before: Links,
   now: Links,
@@ -56,7 +56,7 @@ pub proof fn one_more_closes(
   number: Size,
   staying: Set<OfficeId>,
 ) {
-  require has_closed_ranks(start, before, leaving, done)
+  require has_regrouped(start, before, leaving, done)
   require every id: OfficeId { staying.has(id) == stays_in(start, leaving, id, number) }
   require if staying.is_empty() {
     identical(now, before)
@@ -64,7 +64,7 @@ pub proof fn one_more_closes(
     has_connected(before, now, staying)
   }
 
-  claim has_closed_ranks(start, now, leaving, done + [number])
+  claim has_regrouped(start, now, leaving, done + [number])
 }
 
 // The offices that leave are one group, and each of the others has just lost them.
@@ -91,7 +91,7 @@ pub proof fn split_ends(
   numbers: [Size],
 ) {
   require start.is_divided(),
-    has_closed_ranks(start, before, leaving, numbers),
+    has_regrouped(start, before, leaving, numbers),
     has_connected(before, now, leaving)
   require every id: OfficeId { leaving.has(id) == ids.has(id) }
   require every id in ids { start.number_of(id) is some(number) and numbers.has(number) }

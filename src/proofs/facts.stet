@@ -127,7 +127,7 @@ pub spec fn passes_on(before: Office, heard: Message?, after: Office, sent: [Mes
 
 // Requests come from the other members. Bulletins come from a leader that has every report, and a
 // place that it proposes is the next one.
-pub spec fn is_in_turn(before: Office, after: Office, message: Message) -> Bool {
+pub spec fn fits_its_role(before: Office, after: Office, message: Message) -> Bool {
   opaque
   message.group == after.group.number
     and if after.is_leader() {
@@ -155,6 +155,6 @@ pub spec fn does_its_part(before: Office, heard: Message?, after: Office, sent: 
       true
     })
     and passes_on(before, heard, after, sent)
-    and (every message in sent { is_in_turn(before, after, message) })
+    and (every message in sent { fits_its_role(before, after, message) })
     and (not is_caught_up(before) or is_caught_up(after))
 }

@@ -4,7 +4,7 @@ import ../entry { Entry }
 import ../history { History }
 import ../office { Message, Office }
 import ../office_id { OfficeId }
-import ./facts { does_its_part, is_caught_up, is_in_turn, passes_on, remembers, takes_in }
+import ./facts { does_its_part, is_caught_up, fits_its_role, passes_on, remembers, takes_in }
 import ./sequence { adds_behind, keeps_in_order, stays_ahead }
 import ./step { has_confirmed, is_step }
 
@@ -117,7 +117,7 @@ proof fn follows_the_rules_as(
     prove remembers(before, after)
     if heard is some(message) { prove takes_in(message, after) }
     prove passes_on(before, heard, after, sent)
-    prove every message in sent { is_in_turn(before, after, message) }
+    prove every message in sent { fits_its_role(before, after, message) }
     prove not is_caught_up(before) or is_caught_up(after)
   }
 

@@ -5,12 +5,12 @@ import ../links { Links, numbers_in_order }
 import ../mail { Mail }
 import ../office { Message, Office }
 import ../office_id { OfficeId }
+import ./action { Action, will_know_first }
 import ./delivery { is_linked, is_paying }
-import ./facts { is_caught_up, is_in_turn }
+import ./facts { fits_its_role, is_caught_up }
 import ./numbering
 import ./origin
-import ./sequence { carries_ahead, comes_in_order, is_ahead, keeps_in_order }
-import ./turn { Turn, will_know_first }
+import ./sequence { comes_in_order, is_ahead, keeps_in_order, shows_ahead }
 
 // `first` is evidence that has been registered, and `second` has a later serial from the same
 // office.
@@ -26,7 +26,7 @@ spec fn is_ahead_at(office: Office, inbox: [Message], first: Entry, second: Entr
   opaque
   is_ahead(office.history, first, second)
     and will_know_first(office, inbox, :entry(first), :entry(second))
-    and every message in inbox { carries_ahead(message, first, second) }
+    and every message in inbox { shows_ahead(message, first, second) }
 }
 
 spec fn is_ahead_everywhere(offices: [Office], mail: Mail, first: Entry, second: Entry) -> Bool {
@@ -133,74 +133,74 @@ proof fn next_comes_in_order(links: Links, id: OfficeId, first: Entry, second: E
   }
 }
 
-// The turn is one that the links could have given, and the office kept its entries in order.
-pub spec fn is_orderly(past: Links, turn: Turn) -> Bool {
-  turn.is_lawful()
-    and identical(turn.past, past.cluster.offices)
-    and identical(turn.past_mail, past.mail)
-    and (turn.heard is none or past.is_divided())
-    and (every message in turn.mail.waiting(turn.id) {
-      any had in past.mail.waiting(turn.id) { identical(had, message) }
+// The action is one that the links could have given, and the office kept its entries in order.
+pub spec fn is_orderly(past: Links, action: Action) -> Bool {
+  action.is_lawful()
+    and identical(action.past, past.cluster.offices)
+    and identical(action.past_mail, past.mail)
+    and (action.heard is none or past.is_divided())
+    and (every message in action.mail.waiting(action.id) {
+      any had in past.mail.waiting(action.id) { identical(had, message) }
     })
-    and turn.before().contents.is_prefix_of(turn.after().contents)
-    and turn.after().contents.size <= turn.before().contents.size + 1
-    and keeps_in_order(turn.before(), turn.heard, turn.after(), turn.sent)
+    and action.before().contents.is_prefix_of(action.after().contents)
+    and action.after().contents.size <= action.before().contents.size + 1
+    and keeps_in_order(action.before(), action.heard, action.after(), action.sent)
 }
 
-proof fn was_ahead(past: Links, turn: Turn, first: Entry, second: Entry) {
-  require is_orderly(past, turn), is_senior(turn.now, first, second)
-  claim is_ahead_everywhere(turn.past, turn.past_mail, first, second)
+proof fn was_ahead(past: Links, action: Action, first: Entry, second: Entry) {
+  require is_orderly(past, action), is_senior(action.now, first, second)
+  claim is_ahead_everywhere(action.past, action.past_mail, first, second)
 
-  if not is_senior(turn.past, first, second) {
-    prove every id, office in turn.past {
-      is_ahead_at(office, turn.past_mail.waiting(id), first, second)
+  if not is_senior(action.past, first, second) {
+    prove every id, office in action.past {
+      is_ahead_at(office, action.past_mail.waiting(id), first, second)
     } by {
       unregistered_is_behind(past, id, first, second)
     }
   }
 }
 
-proof fn stays_ahead_at(past: Links, turn: Turn, id: OfficeId, first: Entry, second: Entry) {
-  require is_orderly(past, turn), is_senior(turn.now, first, second), id < turn.now.size
-  claim is_ahead_at(turn.now[id], turn.mail.waiting(id), first, second)
+proof fn stays_ahead_at(past: Links, action: Action, id: OfficeId, first: Entry, second: Entry) {
+  require is_orderly(past, action), is_senior(action.now, first, second), id < action.now.size
+  claim is_ahead_at(action.now[id], action.mail.waiting(id), first, second)
 
-  spec before = turn.before()
-  was_ahead(past, turn, first, second)
-  prove is_ahead_at(before, past.mail.waiting(turn.id), first, second) and is_caught_up(before)
-  if turn.heard is some(message) {
-    prove identical(past.mail.waiting(turn.id)[0], message)
-    next_comes_in_order(past, turn.id, first, second)
+  spec before = action.before()
+  was_ahead(past, action, first, second)
+  prove is_ahead_at(before, past.mail.waiting(action.id), first, second) and is_caught_up(before)
+  if action.heard is some(message) {
+    prove identical(past.mail.waiting(action.id)[0], message)
+    next_comes_in_order(past, action.id, first, second)
   }
 
   prove before.has_registered(second)
-    or not turn.after().has_registered(second)
+    or not action.after().has_registered(second)
     or before.has_registered(first)
-  prove every message in turn.sent {
-    is_in_turn(before, turn.after(), message) and carries_ahead(message, first, second)
+  prove every message in action.sent {
+    fits_its_role(before, action.after(), message) and shows_ahead(message, first, second)
   }
 
-  prove if is_linked(before, turn.past[id]) {
-    is_paying(before, turn.past[id], past.mail.waiting(id))
+  prove if is_linked(before, action.past[id]) {
+    is_paying(before, action.past[id], past.mail.waiting(id))
   }
 
-  turn.keeps_order(id, :entry(first), :entry(second))
+  action.keeps_order(id, :entry(first), :entry(second))
 }
 
-pub proof fn lasts(past: Links, turn: Turn) {
-  require is_orderly(past, turn)
-  claim holds(turn.now, turn.mail) and numbers_in_order(turn.now)
+pub proof fn lasts(past: Links, action: Action) {
+  require is_orderly(past, action)
+  claim holds(action.now, action.mail) and numbers_in_order(action.now)
 
-  prove every id, office in turn.now {
+  prove every id, office in action.now {
     every first: Entry {
       every second: Entry {
-        if is_senior(turn.now, first, second) {
-          is_ahead_at(office, turn.mail.waiting(id), first, second)
+        if is_senior(action.now, first, second) {
+          is_ahead_at(office, action.mail.waiting(id), first, second)
         }
       }
     }
   } by {
-    stays_ahead_at(past, turn, id, first, second)
+    stays_ahead_at(past, action, id, first, second)
   }
 
-  gives_numbers(turn.now, turn.mail)
+  gives_numbers(action.now, action.mail)
 }

@@ -3,8 +3,8 @@ import ../color { Color, progress }
 import ../entry { Entry, precedes }
 import ../history { History }
 import ../office { Message, Office }
+import ./action { is_about }
 import ./facts { is_caught_up, owes }
-import ./turn { is_about }
 
 // If `second` is known, then `first` was heard of before it.
 pub spec fn is_heard_first(colors: Map<Entry, Color>, first: Entry, second: Entry) -> Bool {
@@ -99,7 +99,7 @@ pub spec fn merges_in_order(before: History, after: History, other: History) -> 
 }
 
 // It's so of the history that the message carries, if any.
-pub spec fn carries_ahead(message: Message, first: Entry, second: Entry) -> Bool {
+pub spec fn shows_ahead(message: Message, first: Entry, second: Entry) -> Bool {
   if message.body is :request(:report(history)) | :bulletin(:merged(history)) {
     is_ahead(history, first, second)
   } else {
@@ -111,7 +111,7 @@ pub spec fn carries_ahead(message: Message, first: Entry, second: Entry) -> Bool
 pub spec fn comes_in_order(office: Office, message: Message, first: Entry, second: Entry) -> Bool {
   history = office.history
   message.group != office.group.number
-    or (carries_ahead(message, first, second)
+    or (shows_ahead(message, first, second)
       and (not is_about(message, :entry(second)) or history.colors.has(first))
       and (message.body != :bulletin(:place(history.order.size, second))
         or not office.is_ordering()
@@ -140,7 +140,7 @@ pub spec fn keeps_in_order(
             or not after.has_registered(second)
             or before.history.colors.has(first)) {
         is_ahead(after.history, first, second) and every message in sent {
-          carries_ahead(message, first, second)
+          shows_ahead(message, first, second)
             and (not is_about(message, :entry(second))
               or (after.group.number == before.group.number and owes(before, :entry(first))))
         }

@@ -7,10 +7,10 @@ import ../majority { may_follow }
 import ../network { is_settled }
 import ../office { Office }
 import ../office_id { OfficeId }
+import ./action
 import ./delivery { is_linked, is_paying }
 import ./facts { Fact, is_caught_up, knows, owes }
 import ./numbering
-import ./turn
 import ./verdict
 
 spec fn has_paid(sender: Office, reader: Office) -> Bool {
@@ -40,7 +40,7 @@ proof fn no_mail_is_quiet(links: Links, id: OfficeId) {
 
   claim is_quiet(offices, offices[offices[id].group.leader])
 
-  turn.cluster_is_well_placed(links.cluster)
+  action.cluster_is_well_placed(links.cluster)
   prove every sender in offices {
     every at, reader in offices {
       if is_linked(sender, reader) { has_paid(sender, reader) }
@@ -105,7 +105,7 @@ proof fn follows_its_leader(links: Links, id: OfficeId) {
   claim every entry: Entry { ours.colors.get(entry) == leader.history.colors.get(entry) }
   claim if is_majority(offices, leader.group.members) { is_done(ours, leader.group.members) }
 
-  turn.cluster_is_well_placed(links.cluster)
+  action.cluster_is_well_placed(links.cluster)
   no_mail_is_quiet(links, id)
   prove identical(offices[id].group, leader.group)
   exchange_is_over(offices, leader)

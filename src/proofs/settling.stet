@@ -1,11 +1,11 @@
-// Why the messages run out. Each is answered only by messages of a lower rank, so a step by all the
-// offices lowers the highest rank that's in the mail.
+// Why the messages run out. Each can begin a chain of answers, and any answer begins a shorter one.
+// So a step by all the offices shortens the longest chain that the mail can begin.
 import ../mail { Mail }
 import ../office { Message }
 import ../office_id { OfficeId }
 
-// The longest chain of messages that this one can begin.
-pub spec fn rank(message: Message) -> Int {
+// How long a chain of messages this one can begin, counting itself.
+pub spec fn chain_length(message: Message) -> Int {
   match message.body {
     :request(:report(_) | :submit(_)) => 4
     :bulletin(:merged(_) | :place(_, _)) => 3
@@ -15,11 +15,11 @@ pub spec fn rank(message: Message) -> Int {
 }
 
 pub spec fn is_below(messages: [Message], limit: Int) -> Bool {
-  every message in messages { rank(message) < limit }
+  every message in messages { chain_length(message) < limit }
 }
 
 pub spec fn is_below_after(messages: [Message], skipped: Int, limit: Int) -> Bool {
-  every at, message in messages { at < skipped or rank(message) < limit }
+  every at, message in messages { at < skipped or chain_length(message) < limit }
 }
 
 pub spec fn is_all_below(mail: Mail, limit: Int) -> Bool {
@@ -27,7 +27,7 @@ pub spec fn is_all_below(mail: Mail, limit: Int) -> Bool {
 }
 
 // This is 0 if there's no mail.
-pub spec fn highest_rank(mail: Mail) -> Int {
+pub spec fn longest_chain(mail: Mail) -> Int {
   opaque
 
   claim 0 <= result <= 4 and is_all_below(mail, result + 1)
@@ -42,7 +42,8 @@ pub spec fn highest_rank(mail: Mail) -> Int {
   4
 }
 
-// The office has read its first `count` messages, and all that's been added is below this rank.
+// The office has read its first `count` messages, and any that were added begin chains below the
+// limit.
 pub spec fn has_read(earlier: Mail, mail: Mail, reader: OfficeId, count: Int, limit: Int) -> Bool {
   every id: OfficeId {
     gone = if id == reader { count } else { 0 }

@@ -1,14 +1,14 @@
-// Each of the three things that the links have an office do is a lawful turn, and keeps their
+// Each of the three things that the links have an office do is a lawful action, and keeps their
 // claims. So does adding an office.
 import ../cluster { Cluster }
 import ../links { Links, is_current, is_genuine, numbers_in_order }
 import ../mail { Mail, writes_to }
 import ../office { Message }
 import ../office_id { OfficeId }
+import ./action { Action }
 import ./delivery
-import ./facts { is_in_turn }
+import ./facts { fits_its_role }
 import ./seniority
-import ./turn { Turn }
 
 // These are the claims on Links.
 spec fn is_sound(cluster: Cluster, mail: Mail) -> Bool {
@@ -36,17 +36,17 @@ proof fn stays_genuine(
 }
 
 // What's sent goes to offices in the sender's group.
-proof fn stays_current(turn: Turn) {
-  require turn.is_lawful(), is_current(turn.past, turn.past_mail)
-  require every id, office in turn.now {
-    turn.sent.is_empty()
-      or not writes_to(turn.after(), id)
-      or office.group.number == turn.after().group.number
+proof fn stays_current(action: Action) {
+  require action.is_lawful(), is_current(action.past, action.past_mail)
+  require every id, office in action.now {
+    action.sent.is_empty()
+      or not writes_to(action.after(), id)
+      or office.group.number == action.after().group.number
   }
 
-  claim is_current(turn.now, turn.mail)
+  claim is_current(action.now, action.mail)
 
-  prove every message in turn.sent { message.group == turn.after().group.number }
+  prove every message in action.sent { message.group == action.after().group.number }
 }
 
 pub proof fn registers(
@@ -62,9 +62,9 @@ pub proof fn registers(
   claim is_sound(cluster, mail)
 
   stays_genuine(past, id, none, past.mail, sent, cluster, mail)
-  turn.cluster_is_well_placed(past.cluster)
-  turn.cluster_is_well_placed(cluster)
-  spec taken = Turn.of(past, id, none, sent, cluster, mail)
+  action.cluster_is_well_placed(past.cluster)
+  action.cluster_is_well_placed(cluster)
+  spec taken = Action.of(past, id, none, sent, cluster, mail)
   stays_current(taken)
   delivery.lasts(taken)
   seniority.lasts(past, taken)
@@ -86,14 +86,14 @@ pub proof fn reads(
   claim is_sound(cluster, mail)
 
   stays_genuine(past, id, message, unread, sent, cluster, mail)
-  turn.cluster_is_well_placed(past.cluster)
-  turn.cluster_is_well_placed(cluster)
+  action.cluster_is_well_placed(past.cluster)
+  action.cluster_is_well_placed(cluster)
   if message.group == past.cluster.offices[id].group.number {
     delivery.next_is_in_time(past.cluster.offices, past.mail, id)
-    turn.is_ready_if_in_time(past.cluster, id, message)
+    action.is_ready_if_in_time(past.cluster, id, message)
   }
 
-  spec taken = Turn.of(past, id, message, sent, cluster, mail)
+  spec taken = Action.of(past, id, message, sent, cluster, mail)
   stays_current(taken)
   delivery.lasts(taken)
   seniority.lasts(past, taken)
@@ -120,15 +120,15 @@ pub proof fn moves(
   claim is_sound(cluster, mail)
 
   stays_genuine(past, id, none, unread, sent, cluster, mail)
-  turn.cluster_is_well_placed(past.cluster)
-  turn.cluster_is_well_placed(cluster)
+  action.cluster_is_well_placed(past.cluster)
+  action.cluster_is_well_placed(cluster)
   prove not writes_to(cluster.offices[id], id)
   prove every office in cluster.offices { office.group.number <= group.number }
   if not sent.is_empty() {
-    prove is_in_turn(past.cluster.offices[id], cluster.offices[id], sent[0])
+    prove fits_its_role(past.cluster.offices[id], cluster.offices[id], sent[0])
   }
 
-  spec taken = Turn.of(past, id, none, sent, cluster, mail)
+  spec taken = Action.of(past, id, none, sent, cluster, mail)
   stays_current(taken)
   delivery.lasts(taken)
   seniority.lasts(past, taken)

@@ -1,5 +1,5 @@
-// One office's turn on the simulated links, where a group's messages arrive in order and aren't
-// lost.
+// An action is one call of an office's handlers on the simulated links, where a group's messages
+// arrive in order and aren't lost.
 import ../cluster { Cluster }
 import ../links { Links }
 import ../mail { Mail, writes_to }
@@ -76,7 +76,7 @@ pub proof fn is_ready_if_in_time(cluster: Cluster, id: OfficeId, message: Messag
   if office.is_leader() { prove precedence.has_gathered(world, office) }
 }
 
-pub spec data Turn {
+pub spec data Action {
   past: List<Office>,
   past_mail: Mail,
   id: OfficeId,
@@ -86,15 +86,15 @@ pub spec data Turn {
   mail: Mail,
 }
 
-pub spec fn Turn.of(
+pub spec fn Action.of(
   past: Links,
   id: OfficeId,
   heard: Message?,
   sent: List<Message>,
   cluster: Cluster,
   mail: Mail,
-) -> Turn {
-  Turn {
+) -> Action {
+  Action {
     past: past.cluster.offices,
     past_mail: past.mail,
     id,
@@ -105,25 +105,25 @@ pub spec fn Turn.of(
   }
 }
 
-pub spec fn Turn.before(self) -> Office {
+pub spec fn Action.before(self) -> Office {
   require @id < @past.size
 
   @past[@id]
 }
 
-pub spec fn Turn.after(self) -> Office {
+pub spec fn Action.after(self) -> Office {
   require @id < @now.size
 
   @now[@id]
 }
 
-pub spec fn Turn.has_moved(self) -> Bool {
+pub spec fn Action.has_moved(self) -> Bool {
   @id < @past.size and @id < @now.size and @after().group.number > @before().group.number
 }
 
 // The office has read its next message, or registered an entry, or joined a group that its leader
 // has reached. Only then does it lose any messages. What it sent is behind all that was waiting.
-pub spec fn Turn.is_lawful(self) -> Bool {
+pub spec fn Action.is_lawful(self) -> Bool {
   @id < @past.size
     and @now.size == @past.size
     and is_well_placed(@past)
@@ -153,7 +153,7 @@ pub spec fn Turn.is_lawful(self) -> Bool {
 }
 
 // What an office was going to know, it still will, unless it has left the group.
-pub proof fn Turn.loses_nothing(self, id: OfficeId, fact: Fact) {
+pub proof fn Action.loses_nothing(self, id: OfficeId, fact: Fact) {
   require @is_lawful(), id < @past.size, id != @id or not @has_moved()
   require will_know(@past[id], @past_mail.waiting(id), fact)
   claim will_know(@now[id], @mail.waiting(id), fact)
@@ -174,7 +174,7 @@ proof fn reading_keeps_order(
 }
 
 // A message arrives after word of all that its sender already owed.
-pub proof fn Turn.keeps_order(self, id: OfficeId, fact: Fact, subject: Fact) {
+pub proof fn Action.keeps_order(self, id: OfficeId, fact: Fact, subject: Fact) {
   require @is_lawful(), id < @past.size
   require will_know_first(@past[id], @past_mail.waiting(id), fact, subject)
   require every message in @sent {
