@@ -11,9 +11,10 @@ import ./history { History }
 import ./office_id { OfficeId }
 import ./proofs/changes { is_exact }
 import ./proofs/facts { does_its_part }
+import ./proofs/handling
 import ./proofs/proposing
 import ./proofs/sequence { keeps_in_order }
-import ./proofs/settling { is_below, chain_length }
+import ./proofs/settling { chain_length, is_below }
 import ./proofs/step { is_step, reports_true_yellow }
 
 // What a member tells its leader.
@@ -94,6 +95,16 @@ pub spec fn Office.can_trust(self, body: Body) -> Bool {
   }
 }
 
+// What every handler claims. `heard` is the message that it was given, if any. The longer handlers
+// are too much for the prover in one piece, so they prove this by `handling.in_parts`.
+pub spec fn Office.has_handled(self, before: Office, heard: Message?, out: Output) -> Bool {
+  is_exact(out.changes, before.history.colors, @history.colors)
+    and reports_true_yellow(before, heard, self, out.changes)
+    and is_step(before, heard, self, out.messages)
+    and does_its_part(before, heard, self, out.messages)
+    and keeps_in_order(before, heard, self, out.messages)
+}
+
 pub spec fn Office.is_new(self) -> Bool {
   @contents.is_empty()
     and @history.colors.is_empty()
@@ -126,11 +137,7 @@ pub fn Office.is_ordering(self) -> Bool { @history.era == @group.number }
 // Accepts a new entry, whoever is in reach.
 pub fn Office.register(edit self, content: Content, edit out: Output) {
   proved require out.is_empty()
-  claim is_exact(out.changes, old @history.colors, @history.colors)
-  claim reports_true_yellow(old self, none, self, out.changes)
-  claim is_step(old self, none, self, out.messages)
-  claim does_its_part(old self, none, self, out.messages)
-  claim keeps_in_order(old self, none, self, out.messages)
+  claim @has_handled(old self, none, out)
   claim @group.number == (old self).group.number
 
   // The entry is accepted.
@@ -152,17 +159,15 @@ pub fn Office.register(edit self, content: Content, edit out: Output) {
   proof if (old self).will_propose(made) {
     proposing.follows_the_rules(old self, none, made, decided, self, out.messages)
   }
+
+  proof handling.in_parts(old self, none, self, out)
 }
 
 // The office's connections have changed. Word of an earlier change than the last is ignored.
 pub fn Office.join(edit self, group: Group, edit out: Output) {
   proved require group.members.has(@id)
   proved require out.is_empty()
-  claim is_exact(out.changes, old @history.colors, @history.colors)
-  claim reports_true_yellow(old self, none, self, out.changes)
-  claim is_step(old self, none, self, out.messages)
-  claim does_its_part(old self, none, self, out.messages)
-  claim keeps_in_order(old self, none, self, out.messages)
+  claim @has_handled(old self, none, out)
   claim identical(@group, if group.number > (old self).group.number { group } else { old @group })
   claim @contents == old @contents
 
@@ -173,17 +178,8 @@ pub fn Office.join(edit self, group: Group, edit out: Output) {
   @awaited = group.members
   @awaited.swap_remove(@id)
   if @is_leader() {
-    spec joined = self
     @end_exchange_if_ready(edit out)
-    prove @history.keeps(joined.history)
-    prove step.is_yellow_step(old self, none, self, out.messages)
-    prove step.is_order_step(old self, none, self)
-    prove step.is_majority_step(old self, none, self)
-    prove step.is_exchange_step(old self, none, self)
-    prove step.is_green_step(old self, none, self)
-    prove every sent in out.messages {
-      step.stands_behind(self, sent, step.learned(old self, none))
-    }
+    proof handling.in_parts(old self, none, self, out)
   } else {
     @send(:request(:report(@history)), edit out)
   }
@@ -194,11 +190,7 @@ pub fn Office.join(edit self, group: Group, edit out: Output) {
 pub fn Office.receive(edit self, message: Message, edit out: Output) {
   proved require if message.group == @group.number { @can_trust(message.body) }
   proved require out.is_empty()
-  claim is_exact(out.changes, old @history.colors, @history.colors)
-  claim reports_true_yellow(old self, message, self, out.changes)
-  claim is_step(old self, message, self, out.messages) and @contents == old @contents
-  claim does_its_part(old self, message, self, out.messages)
-  claim keeps_in_order(old self, message, self, out.messages)
+  claim @has_handled(old self, message, out) and @contents == old @contents
   claim is_below(out.messages, chain_length(message))
 
   if message.group != @group.number { return }
@@ -208,15 +200,12 @@ pub fn Office.receive(edit self, message: Message, edit out: Output) {
   }
 }
 
+// This and `gather` repeat `receive`'s claims, so that each has a smaller proof of its own.
 fn Office.lead(edit self, from: OfficeId, request: Request, edit out: Output) {
   proved require @is_leader() and @can_trust(:request(request)) and out.is_empty()
 
   spec message = Message { from, group: (old self).group.number, body: :request(request) }
-  claim is_exact(out.changes, old @history.colors, @history.colors)
-  claim reports_true_yellow(old self, message, self, out.changes)
-  claim is_step(old self, message, self, out.messages)
-  claim does_its_part(old self, message, self, out.messages)
-  claim keeps_in_order(old self, message, self, out.messages)
+  claim @has_handled(old self, message, out)
   claim is_below(out.messages, chain_length(message))
 
   match request {
@@ -239,23 +228,13 @@ fn Office.gather(edit self, from: OfficeId, history: History, edit out: Output) 
   proved require @is_leader() and @can_trust(:request(:report(history))) and out.is_empty()
 
   spec message = Message { from, group: (old self).group.number, body: :request(:report(history)) }
-  claim is_exact(out.changes, old @history.colors, @history.colors)
-  claim reports_true_yellow(old self, message, self, out.changes)
-  claim is_step(old self, message, self, out.messages)
-  claim does_its_part(old self, message, self, out.messages)
-  claim keeps_in_order(old self, message, self, out.messages)
+  claim @has_handled(old self, message, out)
   claim is_below(out.messages, chain_length(message))
 
   if not @awaited.swap_remove(from) { return }
   @history.merge(history, edit out.changes)
-  spec merged = self
   @end_exchange_if_ready(edit out)
-  prove @history.keeps(merged.history) and sequence.stays_ahead(merged.history, @history)
-  prove facts.remembers(old self, self)
-  prove facts.takes_in(message, self)
-  prove facts.passes_on(old self, message, self, out.messages)
-  prove every sent in out.messages { facts.fits_its_role(old self, self, sent) }
-  prove not facts.is_caught_up(old self) or facts.is_caught_up(self)
+  proof handling.in_parts(old self, message, self, out)
 }
 
 fn Office.follow(edit self, bulletin: Bulletin, edit out: Output) {

@@ -146,7 +146,7 @@ pub spec fn fits_its_role(before: Office, after: Office, message: Message) -> Bo
     }
 }
 
-// Each of an office's three handlers claims this.
+// Each of an office's handlers claims this, as part of `has_handled`.
 pub spec fn does_its_part(before: Office, heard: Message?, after: Office, sent: [Message]) -> Bool {
   remembers(before, after)
     and (if heard is some(message) and is_ready_for(before, message) {

@@ -119,7 +119,7 @@ pub spec fn comes_in_order(office: Office, message: Message, first: Entry, secon
 }
 
 // An office keeps entries in the order that they reach it, and passes them on in that order. Each
-// of its three handlers claims this.
+// of its handlers claims this, as part of `has_handled`.
 pub spec fn keeps_in_order(
   before: Office,
   heard: Message?,
