@@ -10,13 +10,14 @@ import ./office_id { OfficeId }
 import ./proofs/agreement
 import ./proofs/changes { is_exact }
 import ./proofs/facts { does_its_part }
+import ./proofs/ledger { Ledger }
 import ./proofs/placing
 import ./proofs/run { is_sound_run }
 import ./proofs/sequence { keeps_in_order }
-import ./proofs/settling { is_below, chain_length }
+import ./proofs/settling { chain_length, is_below }
 import ./proofs/transition { Transition }
 import ./proofs/verdict
-import ./proofs/world { Arrivals, Bases, Basis, Holdings, World }
+import ./proofs/world { Basis, World }
 import ./proofs/yellow
 
 pub type Cluster {
@@ -27,15 +28,11 @@ pub type Cluster {
   // Every group there has been, by number.
   pub readonly groups: List<Group>,
 
-  // Only the proof keeps every message, what each office brought to each group and held in it,
-  // and what each majority began from.
-  pub readonly sent: ProofOnly<List<Message>>,
-  holdings: ProofOnly<Holdings>,
-  arrivals: ProofOnly<Arrivals>,
-  bases: ProofOnly<Bases>,
+  // Only the proof keeps this.
+  pub readonly ledger: ProofOnly<Ledger>,
 }
   claim 0 < @founder_count <= @offices.size
-  claim is_sound_run(@world(), @sent)
+  claim is_sound_run(@world(), @ledger.sent)
   claim every office in @offices { identical(@groups.get(office.group.number), office.group) }
 
   // **Agreement.** Every green list is a prefix of the longest.
@@ -153,7 +150,7 @@ pub spec fn reports_exactly(
 }
 
 pub spec fn Cluster.has_sent(self, message: Message) -> Bool {
-  any earlier in @sent { identical(earlier, message) }
+  any earlier in @ledger.sent { identical(earlier, message) }
 }
 
 // One office has followed the rules, and sent these messages.
@@ -168,7 +165,7 @@ pub spec fn Cluster.has_acted(
   id < @offices.size
     and @offices.size == earlier.offices.size
     and identical(@groups, earlier.groups)
-    and identical(@sent, earlier.sent + sent)
+    and identical(@ledger.sent, earlier.ledger.sent + sent)
     and (every other, office in @offices {
       other == id or identical(office, earlier.offices[other])
     })
@@ -183,9 +180,9 @@ pub spec fn Cluster.world(self) -> World {
     founder_count: @founder_count,
     offices: @offices,
     groups: @groups,
-    holdings: @holdings,
-    arrivals: @arrivals,
-    bases: @bases,
+    holdings: @ledger.holdings,
+    arrivals: @ledger.arrivals,
+    bases: @ledger.bases,
   }
 }
 
@@ -212,10 +209,7 @@ pub fn Cluster.new(office_count: Size) -> Cluster {
     offices,
     founder_count: office_count,
     groups: [everyone],
-    sent: proof_only([]),
-    holdings: proof_only(SpecMap()),
-    arrivals: proof_only(SpecMap()),
-    bases: proof_only(bases),
+    ledger: proof_only(Ledger { sent: [], holdings: SpecMap(), arrivals: SpecMap(), bases }),
   }
 }
 
@@ -333,7 +327,7 @@ pub fn Cluster.announce(edit self, members: [OfficeId]) -> Size {
 
   number = @groups.size
   group = Group(number, members)
-  proof run.gains_group(@world(), @sent, group)
+  proof run.gains_group(@world(), @ledger.sent, group)
   @groups.push(group)
   number
 }
@@ -344,7 +338,7 @@ pub spec fn Cluster.has_added_office(self, earlier: Cluster) -> Bool {
   @offices.size == id + 1
     and identical(@offices[..id], earlier.offices)
     and identical(@groups, earlier.groups + [@offices[id].group])
-    and identical(@sent, earlier.sent)
+    and identical(@ledger.sent, earlier.ledger.sent)
     and @offices[id].is_new()
     and not @offices[id].history.gives_majority(@offices[id].group.members)
     and every other: OfficeId { @offices[id].group.members.has(other) == (other == id) }
@@ -357,7 +351,7 @@ pub fn Cluster.add_office(edit self) {
   id = @offices.size
   alone = Group(@groups.size, [id])
   office = Office(id, alone, @founder_count)
-  proof run.gains_office(@world(), @sent, office)
+  proof run.gains_office(@world(), @ledger.sent, office)
   proof verdict.newcomer_keeps_verdicts(@offices, office)
   proof placing.newcomer_is_minority(alone.members, office.history)
   @offices.push(office)
@@ -365,6 +359,10 @@ pub fn Cluster.add_office(edit self) {
 }
 
 // Tells an office that it's in a group.
+//
+// This, `register` and `deliver` each have one office act, and then take the same three lines to
+// enter that in the ledger. They can't share a method for it, since Cluster's claims have to hold
+// at every call, and don't until the ledger has caught up.
 pub fn Cluster.notify(edit self, id: OfficeId, number: Size) -> Output {
   require id < @offices.size, number < @groups.size, @groups[number].members.has(id)
   claim @offices[id].group.number == max(number, (old @offices)[id].group.number)
@@ -375,11 +373,8 @@ pub fn Cluster.notify(edit self, id: OfficeId, number: Size) -> Output {
   var out = Output {}
   @offices[id].join(@groups[number], edit out)
   spec transition = Transition.at(past, none, @offices[id], out.messages)
-  proof run.continues(transition, @sent)
-  @holdings = proof_only(transition.now().holdings)
-  @bases = proof_only(transition.now().bases)
-  @arrivals = proof_only(transition.now().arrivals)
-  @sent = proof_only(@sent + out.messages)
+  proof run.continues(transition, @ledger.sent)
+  @ledger = proof_only(@ledger.after(transition))
   out
 }
 
@@ -393,10 +388,8 @@ pub fn Cluster.register(edit self, id: OfficeId, content: Content) -> Output {
   var out = Output {}
   @offices[id].register(content, edit out)
   spec transition = Transition.at(past, none, @offices[id], out.messages)
-  proof run.continues(transition, @sent)
-  @holdings = proof_only(transition.now().holdings)
-  @bases = proof_only(transition.now().bases)
-  @sent = proof_only(@sent + out.messages)
+  proof run.continues(transition, @ledger.sent)
+  @ledger = proof_only(@ledger.after(transition))
   out
 }
 
@@ -413,9 +406,7 @@ pub fn Cluster.deliver(edit self, id: OfficeId, message: Message) -> Output {
   var out = Output {}
   @offices[id].receive(message, edit out)
   spec transition = Transition.at(past, message, @offices[id], out.messages)
-  proof run.continues(transition, @sent)
-  @holdings = proof_only(transition.now().holdings)
-  @bases = proof_only(transition.now().bases)
-  @sent = proof_only(@sent + out.messages)
+  proof run.continues(transition, @ledger.sent)
+  @ledger = proof_only(@ledger.after(transition))
   out
 }

@@ -110,7 +110,7 @@ proof fn follows_its_leader(links: Links, id: OfficeId) {
   prove identical(offices[id].group, leader.group)
   exchange_is_over(offices, leader)
   prove is_intact(offices, leader.group)
-  verdict.leader_decides(links.cluster.world(), links.cluster.sent, leader.group)
+  verdict.leader_decides(links.cluster.world(), links.cluster.ledger.sent, leader.group)
   if leader.is_ordering() { majority_is_green(offices, leader) }
   if id != leader.id {
     has_paid_colors(offices[id], leader)
