@@ -4,12 +4,12 @@ import ./cluster { Cluster, keeps_verdicts }
 import ./entry { Content, Entry }
 import ./events { Event, record, stays_on_record }
 import ./mail { Mail }
-import ./office { Office }
+import ./office { Office, Output }
 import ./office_id { OfficeId }
 import ./proofs/delivery
 import ./proofs/dividing { has_connected }
 import ./proofs/seniority { is_senior }
-import ./proofs/settling { has_read, longest_chain, chain_length }
+import ./proofs/settling { chain_length, has_read, longest_chain }
 import ./proofs/traffic
 
 pub type Links { pub readonly cluster: Cluster, pub readonly mail: Mail }
@@ -114,6 +114,14 @@ pub fn Links.add_office(edit self) {
   proof traffic.gains_office(past, @cluster, @mail)
 }
 
+// Records the office's changes of color, and mails its messages. This isn't a method, since the
+// claims on Links don't hold from the time that an office acts until its messages are in the mail.
+// For the same reason, each caller ends with its own lemma in proofs/traffic.stet.
+fn dispatch(office: Office, take out: Output, edit mail: Mail, edit events: List<Event>) {
+  record(office.id, take out.changes, edit events)
+  mail.send(office, take out.messages)
+}
+
 pub fn Links.register(edit self, id: OfficeId, content: Content, edit events: List<Event>) {
   proved require @is_divided()
   claim stays_on_record(old events, old @cluster.offices, events, @cluster.offices)
@@ -127,8 +135,7 @@ pub fn Links.register(edit self, id: OfficeId, content: Content, edit events: Li
   spec past = self
   out = @cluster.register(id, content)
   spec sent = out.messages
-  record(id, take out.changes, edit events)
-  @mail.send(@cluster.offices[id], take out.messages)
+  dispatch(@cluster.offices[id], out, edit @mail, edit events)
   proof traffic.registers(past, id, sent, @cluster, @mail)
 }
 
@@ -159,8 +166,7 @@ fn Links.deliver_next(edit self, id: OfficeId, edit events: List<Event>) {
   spec unread = @mail
   out = @cluster.deliver(id, message.value)
   spec sent = out.messages
-  record(id, take out.changes, edit events)
-  @mail.send(@cluster.offices[id], take out.messages)
+  dispatch(@cluster.offices[id], out, edit @mail, edit events)
   proof traffic.reads(past, id, message.value, unread, sent, @cluster, @mail)
 }
 
@@ -208,7 +214,6 @@ fn Links.move(edit self, id: OfficeId, number: Size, edit events: List<Event>) {
   spec unread = @mail
   out = @cluster.notify(id, number)
   spec sent = out.messages
-  record(id, take out.changes, edit events)
-  @mail.send(@cluster.offices[id], take out.messages)
+  dispatch(@cluster.offices[id], out, edit @mail, edit events)
   proof traffic.moves(past, id, unread, sent, @cluster, @mail)
 }

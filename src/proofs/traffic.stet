@@ -19,7 +19,28 @@ spec fn is_sound(cluster: Cluster, mail: Mail) -> Bool {
     and numbers_in_order(cluster.offices)
 }
 
-proof fn stays_genuine(
+// What's sent goes to offices in the sender's group.
+spec fn sends_within_group(action: Action) -> Bool {
+  require action.id < action.now.size
+
+  every id, office in action.now {
+    action.sent.is_empty()
+      or not writes_to(action.after(), id)
+      or office.group.number == action.after().group.number
+  }
+}
+
+proof fn stays_current(action: Action) {
+  require action.is_lawful(), is_current(action.past, action.past_mail), sends_within_group(action)
+  claim is_current(action.now, action.mail)
+
+  prove every message in action.sent { message.group == action.after().group.number }
+}
+
+// What `registers`, `reads` and `moves` share. Each of those only has to show that its action is an
+// orderly one, and so begins by saying that both clusters are well placed. `unread` is the mail
+// after the office has read or lost any, and before it has sent its own.
+proof fn stays_sound(
   past: Links,
   id: OfficeId,
   heard: Message?,
@@ -30,23 +51,18 @@ proof fn stays_genuine(
 ) {
   require cluster.has_acted(past.cluster, id, heard, sent), unread.has_only_lost(past.mail, id)
   require mail.has_sent(unread, cluster.offices[id], sent)
-  claim is_genuine(cluster, mail)
+
+  spec taken = Action.of(past, id, heard, sent, cluster, mail)
+
+  require seniority.is_orderly(past, taken), sends_within_group(taken)
+
+  claim is_sound(cluster, mail)
 
   prove is_genuine(cluster, unread)
-}
-
-// What's sent goes to offices in the sender's group.
-proof fn stays_current(action: Action) {
-  require action.is_lawful(), is_current(action.past, action.past_mail)
-  require every id, office in action.now {
-    action.sent.is_empty()
-      or not writes_to(action.after(), id)
-      or office.group.number == action.after().group.number
-  }
-
-  claim is_current(action.now, action.mail)
-
-  prove every message in action.sent { message.group == action.after().group.number }
+  prove is_genuine(cluster, mail)
+  stays_current(taken)
+  delivery.lasts(taken)
+  seniority.lasts(past, taken)
 }
 
 pub proof fn registers(
@@ -61,13 +77,9 @@ pub proof fn registers(
   require mail.has_sent(past.mail, cluster.offices[id], sent), past.is_divided()
   claim is_sound(cluster, mail)
 
-  stays_genuine(past, id, none, past.mail, sent, cluster, mail)
   action.cluster_is_well_placed(past.cluster)
   action.cluster_is_well_placed(cluster)
-  spec taken = Action.of(past, id, none, sent, cluster, mail)
-  stays_current(taken)
-  delivery.lasts(taken)
-  seniority.lasts(past, taken)
+  stays_sound(past, id, none, past.mail, sent, cluster, mail)
 }
 
 pub proof fn reads(
@@ -85,7 +97,6 @@ pub proof fn reads(
   require mail.has_sent(unread, cluster.offices[id], sent), past.is_divided()
   claim is_sound(cluster, mail)
 
-  stays_genuine(past, id, message, unread, sent, cluster, mail)
   action.cluster_is_well_placed(past.cluster)
   action.cluster_is_well_placed(cluster)
   if message.group == past.cluster.offices[id].group.number {
@@ -93,10 +104,7 @@ pub proof fn reads(
     action.is_ready_if_in_time(past.cluster, id, message)
   }
 
-  spec taken = Action.of(past, id, message, sent, cluster, mail)
-  stays_current(taken)
-  delivery.lasts(taken)
-  seniority.lasts(past, taken)
+  stays_sound(past, id, message, unread, sent, cluster, mail)
 }
 
 pub proof fn moves(
@@ -119,7 +127,6 @@ pub proof fn moves(
 
   claim is_sound(cluster, mail)
 
-  stays_genuine(past, id, none, unread, sent, cluster, mail)
   action.cluster_is_well_placed(past.cluster)
   action.cluster_is_well_placed(cluster)
   prove not writes_to(cluster.offices[id], id)
@@ -128,10 +135,7 @@ pub proof fn moves(
     prove fits_its_role(past.cluster.offices[id], cluster.offices[id], sent[0])
   }
 
-  spec taken = Action.of(past, id, none, sent, cluster, mail)
-  stays_current(taken)
-  delivery.lasts(taken)
-  seniority.lasts(past, taken)
+  stays_sound(past, id, none, unread, sent, cluster, mail)
 }
 
 pub proof fn gains_office(past: Links, cluster: Cluster, mail: Mail) {
