@@ -2,35 +2,36 @@
 import ./cluster { is_majority, keeps_verdicts }
 import ./entry { Content, Entry }
 import ./events { Event, are_exact }
+import ./history { History }
 import ./links { Links }
 import ./majority { may_follow }
 import ./office { Office }
 import ./office_id { OfficeId }
 import ./proofs/dividing { has_regrouped, has_split }
 import ./proofs/settled
-import ./proofs/settling { longest_chain, is_all_below, is_below, is_below_after }
+import ./proofs/settling { is_all_below, is_below, is_below_after, longest_chain }
 import ./proofs/verdict
 
 pub type Network { pub readonly links: Links }
   claim @links.is_divided()
 
+// Every entry is green, except a notice that this majority may not place.
+pub spec fn is_all_green(history: History, members: Set<OfficeId>) -> Bool {
+  every entry, color in history.colors {
+    color is :green(_)
+      or not may_follow(members, history.roll.founder_count, history.green(), entry)
+  }
+}
+
 // The members of each group agree on every color and number, and a majority's entries are all
 // green, except a notice that has to wait.
 pub spec fn is_settled(offices: [Office]) -> Bool {
   every office in offices {
-    colors = office.history.colors
-    (not is_majority(offices, office.group.members) or every entry, color in colors {
-      color is :green(_)
-        or not may_follow(
-          office.group.members,
-          office.history.roll.founder_count,
-          office.history.green(),
-          entry,
-        )
-    })
-      and every member in office.group.members {
+    members = office.group.members
+    (not is_majority(offices, members) or is_all_green(office.history, members))
+      and every member in members {
         member < offices.size and every entry: Entry {
-          colors.get(entry) == offices[member].history.colors.get(entry)
+          office.history.colors.get(entry) == offices[member].history.colors.get(entry)
         }
       }
   }

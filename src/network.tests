@@ -1,6 +1,5 @@
 import random
 import ./color { Color }
-import ./history { History }
 import ./model { any_content, by_urgency, has_most, must_wait }
 
 fn Network.groups(self) -> List<List<OfficeId>> {

@@ -1,5 +1,5 @@
-// How a majority's leader gives places to the entries that are waiting. The terms that only its
-// claims use come last.
+// How a majority's leader gives places to the entries that are waiting. The terms for its claims
+// come last.
 part of history
 
 // The entries of one color that have no place, in the order that this office heard of them.
@@ -102,21 +102,10 @@ pub fn History.propose(
   edit changes: List<Change>,
 ) {
   proved require not @colors.has(entry)
-  claim @keeps(old self) and @colors.has(entry) and (old @order).is_prefix_of(@order)
+  claim @has_taken_in(old self, entry, members)
   claim stays_exact(old changes, old @colors, changes, @colors)
   claim adds_no_yellow(old changes, changes)
-  claim every other: Entry {
-    @colors.get(other) == if other == entry { :red } else { (old @colors).get(other) }
-  }
-
-  claim @era == old @era and @green_count == old @green_count
-  claim @order == old @order or @order.get((old @order).size) == entry
-  claim if (old self).gives_majority(members) { @gives_majority(members) }
-  claim if (old self).has_placed_all(members) {
-    @places_in_turn(members, (old @order).size)
-      and @has_placed_all(members)
-      and sequence.adds_behind(old self, self, entry, (old @colors).keys())
-  }
+  claim if (old self).has_placed_all(members) { @places_in_turn(members, (old @order).size) }
 
   @learn(entry, edit changes)
   spec start = self
@@ -167,6 +156,28 @@ pub fn History.begin_era(edit self, era: Size, members: Set<OfficeId>) {
   proof placing.keeps_the_rules(old self, self, members)
   proof placing.urgent_goes_first(old self, self, members)
   @era = era
+}
+
+// The new entry is red, and nothing else has changed color. Any places that were added begin with
+// its own, and a majority that had placed all that it could still is one, and still has.
+pub spec fn History.has_taken_in(
+  self,
+  before: History,
+  entry: Entry,
+  members: Set<OfficeId>,
+) -> Bool {
+  @keeps(before)
+    and before.order.is_prefix_of(@order)
+    and (every other: Entry {
+      @colors.get(other) == if other == entry { :red } else { before.colors.get(other) }
+    })
+    and @era == before.era
+    and @green_count == before.green_count
+    and (@order == before.order or @order.get(before.order.size) == entry)
+    and (not before.gives_majority(members) or @gives_majority(members))
+    and (not before.has_placed_all(members)
+      or (@has_placed_all(members)
+        and sequence.adds_behind(before, self, entry, before.colors.keys())))
 }
 
 // Every known entry has a place, except a notice that has to wait.

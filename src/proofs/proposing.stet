@@ -3,31 +3,9 @@
 import ../entry { Entry }
 import ../history { History }
 import ../office { Message, Office }
-import ../office_id { OfficeId }
-import ./facts { does_its_part, is_caught_up, fits_its_role, passes_on, remembers, takes_in }
-import ./sequence { adds_behind, keeps_in_order, stays_ahead }
+import ./facts { does_its_part, fits_its_role, is_caught_up, passes_on, remembers, takes_in }
+import ./sequence { keeps_in_order, stays_ahead }
 import ./step { has_confirmed, is_step }
-
-// What `History.propose` claims.
-pub spec fn has_taken_in(
-  before: History,
-  entry: Entry,
-  members: Set<OfficeId>,
-  after: History,
-) -> Bool {
-  after.keeps(before)
-    and before.order.is_prefix_of(after.order)
-    and (every other: Entry {
-      after.colors.get(other) == if other == entry { :red } else { before.colors.get(other) }
-    })
-    and after.era == before.era
-    and after.green_count == before.green_count
-    and (after.order == before.order or after.order.get(before.order.size) == entry)
-    and (not before.gives_majority(members) or after.gives_majority(members))
-    and (not before.has_placed_all(members)
-      or (after.has_placed_all(members)
-        and adds_behind(before, after, entry, before.colors.keys())))
-}
 
 // The leader has made final each place of `proposed` that all the others have stored.
 pub spec fn has_finalized(proposed: History, after: Office) -> Bool {
@@ -98,7 +76,7 @@ pub spec fn has_proposed_as(
     and identical(after.group, before.group)
     and identical(after.awaited, before.awaited)
     and identical(after.stored, before.stored)
-    and has_taken_in(before.history, entry, before.group.members, proposed)
+    and proposed.has_taken_in(before.history, entry, before.group.members)
     and has_finalized(proposed, after)
     and has_told(before, entry, proposed, after, sent)
 }

@@ -1,10 +1,8 @@
 // What the invariant in delivery.stet comes to once no message is left.
 import ../cluster { is_intact, is_majority }
 import ../entry { Entry }
-import ../history { History }
 import ../links { Links }
-import ../majority { may_follow }
-import ../network { is_settled }
+import ../network { is_all_green, is_settled }
 import ../office { Office }
 import ../office_id { OfficeId }
 import ./action
@@ -61,16 +59,9 @@ proof fn exchange_is_over(offices: [Office], leader: Office) {
   }
 }
 
-spec fn is_done(history: History, members: Set<OfficeId>) -> Bool {
-  every entry, color in history.colors {
-    color is :green(_)
-      or not may_follow(members, history.roll.founder_count, history.green(), entry)
-  }
-}
-
 proof fn majority_is_green(offices: [Office], leader: Office) {
   require is_quiet(offices, leader), leader.is_ordering()
-  claim is_done(leader.history, leader.group.members)
+  claim is_all_green(leader.history, leader.group.members)
 
   exchange_is_over(offices, leader)
   spec count = leader.history.order.size
@@ -103,7 +94,7 @@ proof fn follows_its_leader(links: Links, id: OfficeId) {
   spec ours = offices[id].history
   spec leader = offices[offices[id].group.leader]
   claim every entry: Entry { ours.colors.get(entry) == leader.history.colors.get(entry) }
-  claim if is_majority(offices, leader.group.members) { is_done(ours, leader.group.members) }
+  claim if is_majority(offices, leader.group.members) { is_all_green(ours, leader.group.members) }
 
   action.cluster_is_well_placed(links.cluster)
   no_mail_is_quiet(links, id)
@@ -132,7 +123,7 @@ pub proof fn no_mail_is_settled(links: Links) {
 
   prove every id, office in offices {
     (not is_majority(offices, office.group.members)
-        or is_done(office.history, office.group.members))
+        or is_all_green(office.history, office.group.members))
       and every entry: Entry {
         office.history.colors.get(entry) == offices[office.group.leader].history.colors.get(entry)
       }
