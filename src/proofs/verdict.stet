@@ -74,21 +74,25 @@ pub proof fn basis_decides(world: World, members: Set<OfficeId>, basis: Basis) {
 }
 
 // The longest green list is the start of the latest order.
+//
+// This and the next two lemmas treat the offices as if they were the next group, whose number would
+// be `world.groups.size`. A group's number is a Size, and a World's lists have no limit, so that
+// isn't known to fit one. A Cluster's list does, so its size is passed in as `group_count`.
 pub proof fn basis_is_true(
   world: World,
-  count: Size,
+  group_count: Size,
   members: Set<OfficeId>,
   latest: OfficeId,
   greenest: OfficeId,
 ) {
-  require count == world.groups.size,
+  require group_count == world.groups.size,
     world.is_sound(),
     know_most(world.offices, members, latest, greenest)
 
   spec basis = basis_of(world.offices, latest, greenest)
   claim world.is_sound_history(basis.latest) and sums_up(basis, world.offices, members)
   claim basis.green() == world.offices[greenest].history.green()
-  claim world.is_informed(basis, members, count)
+  claim world.is_informed(basis, members, group_count)
 
   spec green = world.offices[greenest].history
   prove world.is_sound_office(world.offices[latest])
@@ -96,35 +100,37 @@ pub proof fn basis_is_true(
   agreement.histories_agree(world, basis.latest, green)
   prove basis.green() == green.green()
   lasting.finality_lasts(world, world, green.green(), green.era, basis.latest.era)
-  prove every member in members { world.outdoes(basis.latest, member, count) } by {
+  prove every member in members { world.outdoes(basis.latest, member, group_count) } by {
     prove world.is_sound_office(world.offices[member])
   }
 }
 
 proof fn bases_meet(
   world: World,
-  count: Size,
+  group_count: Size,
   a: Set<OfficeId>,
   ours: Basis,
   b: Set<OfficeId>,
   theirs: Basis,
 ) {
-  require count == world.groups.size
-  require world.is_sound(), world.is_informed(ours, a, count), world.is_informed(theirs, b, count)
+  require group_count == world.groups.size
+  require world.is_sound(),
+    world.is_informed(ours, a, group_count),
+    world.is_informed(theirs, b, group_count)
   require ours.gives_majority(a), theirs.gives_majority(b)
 
   claim any member in a { b.has(member) }
 
-  prove every era in 0..count {
+  prove every era in 0..group_count {
     if world.is_final_in(ours.green(), era) { ours.green().is_prefix_of(theirs.latest.order) }
   } by {
-    agreement.basis_has_final(world, theirs, b, count, ours.green(), era)
+    agreement.basis_has_final(world, theirs, b, group_count, ours.green(), era)
   }
 
-  prove every era in 0..count {
+  prove every era in 0..group_count {
     if world.is_final_in(theirs.green(), era) { theirs.green().is_prefix_of(ours.latest.order) }
   } by {
-    agreement.basis_has_final(world, ours, a, count, theirs.green(), era)
+    agreement.basis_has_final(world, ours, a, group_count, theirs.green(), era)
   }
 
   agreement.orders_meet(
@@ -133,8 +139,8 @@ proof fn bases_meet(
   )
 }
 
-pub proof fn majorities_meet(world: World, count: Size, a: Set<OfficeId>, b: Set<OfficeId>) {
-  require count == world.groups.size,
+pub proof fn majorities_meet(world: World, group_count: Size, a: Set<OfficeId>, b: Set<OfficeId>) {
+  require group_count == world.groups.size,
     world.is_sound(),
     is_majority(world.offices, a),
     is_majority(world.offices, b)
@@ -146,11 +152,11 @@ pub proof fn majorities_meet(world: World, count: Size, a: Set<OfficeId>, b: Set
   theirs = most_known(world.offices, b.keys())
   spec our_basis = basis_of(world.offices, ours.0, ours.1)
   spec their_basis = basis_of(world.offices, theirs.0, theirs.1)
-  basis_is_true(world, count, a, ours.0, ours.1)
-  basis_is_true(world, count, b, theirs.0, theirs.1)
+  basis_is_true(world, group_count, a, ours.0, ours.1)
+  basis_is_true(world, group_count, b, theirs.0, theirs.1)
   basis_decides(world, a, our_basis)
   basis_decides(world, b, their_basis)
-  bases_meet(world, count, a, our_basis, b, their_basis)
+  bases_meet(world, group_count, a, our_basis, b, their_basis)
 }
 
 // Once a group has begun to order entries, its leader has the latest order.
