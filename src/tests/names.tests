@@ -32,28 +32,52 @@ test "two names that would print alike are refused" with scenarios {
   expect_mistake(input, 1, "an office's name can't have a control character")
 }
 
-test "a name is refused just if it would be printed as something else, or as a blank" (drawn: Char)
-    with scenarios {
-  c = each(drawn, '\u{b}', '\u{7f}', '\u{85}', '\u{a0}', '\u{200b}', '\u{202e}', '\u{fffd}')
+// Whether a title with this text is printed as it is.
+fn is_kept_in_title(text: Str) -> Bool {
+  run_command("", input: "offices hq\nregister hq {text}").stdout.contains(text)
+}
+
+fn run_with_name(name: Str) -> CommandResult { run_command("", input: "offices {name}\nshow") }
+
+fn refusal(message: Str) -> CommandResult {
+  CommandResult { exit_code: 1, stderr: "exhibits: line 1: {message}\n" }
+}
+
+const separators = ['\u{85}', '\u{2028}', '\u{2029}']
+
+test "a line separator is refused in a name and in a title" with scenarios {
+  name = "a{each(separators)}z"
+  with_tool(() => {
+    expect not is_kept_in_title(name)
+    expect run_with_name(name) == refusal("a line must end with LF or CRLF")
+  })
+}
+
+test "a blank character is refused in a name, and kept in a title" with scenarios {
+  blank = Char.of(u32(each(model.blank_codes()))) else panic("each code is a character's")
+  name = "a{blank}z"
+  with_tool(() => {
+    expect is_kept_in_title(name)
+    expect run_with_name(name) == refusal("an office's name can't have a blank character")
+  })
+}
+
+test "any other character is refused in a name just if it would be printed as something else" (
+  drawn: Char,
+) with scenarios {
+  c = each(drawn, '\u{b}', '\u{7f}', '\u{202e}', '\u{fffd}')
   name = "a{c}z"
+  if separators.has(c) or model.blank_codes().has(Int(c)) { return }  // The tests above try these.
   if name.words().count() > 1 { return }  // White space makes two names.
 
   with_tool(() => {
-    is_kept = run_command("", input: "offices hq\nregister hq {name}").stdout.contains(name)
-    result = run_command("", input: "offices {name}\nshow")
-    if c is '\u{85}' | '\u{2028}' | '\u{2029}' {
-      stderr = "exhibits: line 1: a line must end with LF or CRLF\n"
-      expect not is_kept and result == CommandResult { exit_code: 1, stderr }
-    } else if model.blank_codes().has(Int(c)) {
-      stderr = "exhibits: line 1: an office's name can't have a blank character\n"
-      expect is_kept and result == CommandResult { exit_code: 1, stderr }
-    } else if is_kept {
-      stdout = "> offices {name}\n> show\n  majority: {name}\n  {name}: no entries\n"
-      expect result == CommandResult { stdout }
-    } else {
-      stderr = "exhibits: line 1: an office's name can't have a control character\n"
-      expect result == CommandResult { exit_code: 1, stderr }
-    }
+    stdout = "> offices {name}\n> show\n  majority: {name}\n  {name}: no entries\n"
+    expect run_with_name(name)
+      == if is_kept_in_title(name) {
+        CommandResult { stdout }
+      } else {
+        refusal("an office's name can't have a control character")
+      }
   })
 }
 

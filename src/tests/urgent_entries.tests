@@ -94,7 +94,7 @@ test "an urgent entry goes ahead of the ordinary ones that were waiting" with sc
     """)
 }
 
-test "urgent entries go in the order that the leader heard of them" with scenarios {
+test "urgent entries that tie go in the order that the leader heard of them" with scenarios {
   expect_transcript("""
     > offices hq north south
     > split north
