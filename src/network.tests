@@ -185,6 +185,43 @@ fn expect_waiting_order(history: History) {
   expect history.waiting() == by_urgency(yellow) + by_urgency(red)
 }
 
+type Command =
+  | register(OfficeId, Content)
+  | open(OfficeId)
+  | split(List<OfficeId>)
+  | join(List<OfficeId>)
+  | step(List<OfficeId>)
+  | settle
+
+fn Network.any_command(
+  self,
+  edit rng: random.Rng,
+  notice_chance: F64,
+  urgent_chance: F64,
+) -> Command {
+  count = @offices().size
+  ids = rng.sample(@everyone(), 1 + rng.below(count))
+  match rng.below(16) {
+    0 if count < 8 and rng.chance(2.0 * notice_chance) => :open(ids[0])
+    0..=4 => :register(ids[0], any_content(edit rng, count, notice_chance, urgent_chance))
+    5 | 6 => :split(ids)
+    7 => :join(ids)
+    8 => :settle
+    else => :step(ids)
+  }
+}
+
+fn Network.carry_out(edit self, command: Command, edit events: List<Event>) {
+  match command {
+    :register(id, content) => @register(id, content, edit events)
+    :open(host) => @open(host, edit events)
+    :split(ids) => @split(ids, edit events)
+    :join(ids) => @join(ids, edit events)
+    :step(ids) => @step(ids, edit events)
+    :settle => @settle(edit events)
+  }
+}
+
 type OfficeCount = Int where 1 <= it <= 6
 
 test "a group that settles agrees on every color, and a majority numbers all that it knows" (
@@ -197,23 +234,10 @@ test "a group that settles agrees on every color, and a majority numbers all tha
   urgent_chance = each(0.0, 0.3)
   for _ in 0..120 {
     before = copy network.offices()
-    ids = rng.sample(network.everyone(), 1 + rng.below(before.size))
-    match rng.below(16) {
-      0 if before.size < 8 and rng.chance(2.0 * notice_chance) => network.open(ids[0], edit events)
-      0..=4 => {
-        content = any_content(edit rng, before.size, notice_chance, urgent_chance)
-        network.register(ids[0], content, edit events)
-        if content is :ordinary(_) | :urgent(_) { registered += 1 }
-      }
-      5 | 6 => network.split(ids, edit events)
-      7 => network.join(ids, edit events)
-      8 => {
-        network.settle(edit events)
-        network.expect_settled(count)
-      }
-      else => network.step(ids, edit events)
-    }
-
+    command = network.any_command(edit rng, notice_chance, urgent_chance)
+    network.carry_out(command, edit events)
+    if command is :register(_, :ordinary(_) | :urgent(_)) { registered += 1 }
+    if command is :settle { network.expect_settled(count) }
     network.expect_majorities(count, edit verdicts)
     for office in network.offices() { expect_waiting_order(office.history) }
     network.expect_new_places_in_order(before, count, edit overtakings)
@@ -235,24 +259,13 @@ test "a group that settles agrees on every color, and a majority numbers all tha
   expect numbers == List.filled_by(registered, at => at + 1)
 }
 
-// Who heard of which entry during each command of a random run. Exhibits are learned in the order
+// Carries out the command, and returns who heard of which entry. Exhibits are learned in the order
 // of their numbers, which urgency does change, so here they're sorted.
-fn news_in_run(seed: u32, has_urgent: Bool) -> List<List<(OfficeId, OfficeId, Int)>> {
-  var network = Network(5), rng = random.new(seed)
-  List.filled_by(120, _ => {
-    var events = List<Event>()
-    ids = rng.sample(network.everyone(), 1 + rng.below(5))
-    match rng.below(10) {
-      0 if has_urgent => network.register(ids[0], :urgent("map"), edit events)
-      0..=3 => network.register(ids[0], :ordinary("map"), edit events)
-      4 => network.split(ids, edit events)
-      5 => network.join(ids, edit events)
-      else => network.step(ids, edit events)
-    }
-
-    news(events.filter(event => event.change.to is :green(_))).sorted()
-      + news(events.filter(event => event.change.to is not :green(_)))
-  })
+fn Network.news_from(edit self, command: Command) -> List<(OfficeId, OfficeId, Int)> {
+  var events = List<Event>()
+  @carry_out(command, edit events)
+  news(events.filter(event => event.change.to is :green(_))).sorted()
+    + news(events.filter(event => event.change.to is not :green(_)))
 }
 
 fn news(events: [Event]) -> List<(OfficeId, OfficeId, Int)> {
@@ -262,5 +275,15 @@ fn news(events: [Event]) -> List<(OfficeId, OfficeId, Int)> {
 }
 
 test "an urgent entry travels no faster" (seed: u32) {
-  expect news_in_run(seed, true) == news_in_run(seed, false)
+  var with_urgent = Network(5), without = Network(5), rng = random.new(seed)
+  for _ in 0..120 {
+    command = with_urgent.any_command(edit rng, 0.0, 0.25)
+    plain: Command = if command is :register(id, :urgent(title)) {
+      :register(id, :ordinary(title))
+    } else {
+      command
+    }
+
+    expect with_urgent.news_from(command) == without.news_from(plain)
+  }
 }
