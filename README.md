@@ -1,15 +1,82 @@
 # exhibits
 
-Simulates offices that give permanent exhibit numbers to an inquiry's evidence, while their
-connections come and go. Any office accepts an entry at any time. The entry is **red** until its
-place is final, **yellow** if a majority was interrupted while ordering it, and **green** once it
-has its number. The program prints every change of color at every office.
+An inquiry's staff register evidence at headquarters and at traveling hearings, and each piece needs
+an exhibit number that never changes. The offices can't always reach each other, but they must never
+give out the same number twice. This program has the rules that each office follows, and a simulated
+network to try them on. You give it a script that registers evidence and cuts or restores
+connections, and it prints what happens to each entry at each office.
 
-    stet build                          # writes tmp/main
-    tmp/main examples/hearing.txt       # runs a script, or standard input if none is named
-    tmp/main --random 7 --entries 20    # makes up a script for five offices, and runs it
+## A first run
+This script is examples/first.txt:
+
+    # North is cut off, and its letter has to wait until it's back.
+    offices hq north south
+    split north
+    register north Letter
+    register hq Map
+    settle
+    join
+    settle
+
+Build the program, and run the script:
+
+    stet build
+    tmp/main examples/first.txt
+
+The program repeats each command after `>`. Below it, each line gives an office, a change of color
+and an entry. An entry is named by the office that registered it and a count, as in `north/1`. A
+command that changes connections first prints a line of groups, which says who can reach whom.
+
+    > offices hq north south
+    > split north
+      majority: hq south | minority: north
+    > register north Letter
+      north     new -> red     north/1 Letter
+    > register hq Map
+      hq        new -> red     hq/1 Map
+    > settle
+      south     new -> red     hq/1 Map
+      hq        red -> green   exhibit 1: hq/1 Map
+      south     red -> green   exhibit 1: hq/1 Map
+    > join
+      majority: hq north south
+    > settle
+      hq        new -> red     north/1 Letter
+      north     new -> green   exhibit 1: hq/1 Map
+      south     new -> red     north/1 Letter
+      hq        red -> green   exhibit 2: north/1 Letter
+      north     red -> green   exhibit 2: north/1 Letter
+      south     red -> green   exhibit 2: north/1 Letter
+
+The letter was registered first, but north was alone, so it stayed red. The other two offices were a
+majority, and made the map exhibit 1. Once north was back, it learned that number, and its letter
+became exhibit 2.
+
+If you name no script, the program reads standard input. `tmp/main --random 7 --entries 20` makes up
+a script for five offices from the seed 7, and runs it. The program exits with 1 at a mistake in the
+script, and with 2 for a wrong option or an unreadable file. If it can't write its output, it exits
+with 101, or with 141 for a closed pipe.
+
+## The words used here
+- An **entry** is a piece of evidence or a notice. Any office accepts an entry at any time.
+- A **notice** is an entry that says that an office opens or closes. The **open** offices are those
+  that the script began with or that a notice has opened, less those that a notice has closed.
+- A **group** is some offices that can reach each other. It's a **majority** if it has more than
+  half of the open offices, and otherwise a **minority**. So an even split numbers nothing.
+- A group's **leader** is its member that comes first in the list of offices. An office that's
+  opened later goes at the end of that list.
+- A **place** is an entry's position in the one order that all the offices come to share. A
+  majority's leader proposes each place, which is final once every member has stored it. An entry
+  with no place is **waiting**.
+- An entry is **red** at first, **yellow** if a majority was interrupted while ordering it, and
+  **green** once its place is final. A color is one office's view, so an entry can be green at one
+  office and yellow at another.
+- An **exhibit** is green evidence. The exhibits are numbered in the order of their places. A notice
+  gets a place but no number.
 
 ## Scripts
+A script has one command on each line. Blank lines and lines that begin with `#` are skipped.
+
 | Line | What it does |
 |-|-|
 | `offices NAME...` | Names the offices, which start connected. This comes first. |
@@ -23,24 +90,9 @@ has its number. The program prints every change of color at every office.
 | `settle` | Steps until no message is left. |
 | `show` | Prints each office's entries, and the open offices if it has a green notice. |
 
-Blank lines and lines that begin with `#` are skipped. A comment needs a line of its own, so an
-office's name can't begin with `#`. `room#4` is a good name, and a `#` in a title is part of it.
-Lines end with LF or CRLF. It's a mistake for anything but white space to follow a carriage return
-within a line, even in a comment. So is U+0085, U+2028 or U+2029 anywhere, since an editor may show
-those as line ends.
-
-Other control characters, which here include direction marks, are printed as U+FFFD. A title may
-have them, but an office's name can't. Nor can a name have a blank character: U+00A0, U+1680, U+2000
-to U+200B, U+202F, U+205F, U+2060, U+3000 or U+FEFF. Titles and comments may have those, and a
-script may begin with a byte order mark.
-
-The checks on names go no further. Other look-alikes are good names, such as a Latin `a` and a
-Cyrillic `а`, or a name with an invisible character that isn't in that list. So is `c#`, which means
-that `offices a b c# three offices` makes five offices.
-
-Messages move only on `step` and `settle`, so a `split` that comes sooner interrupts them. The
-output repeats each command after `>`. Here, a's yellow entry is numbered ahead of c's red one,
-which was registered first:
+Messages move only on `step` and `settle`, so a `split` that comes sooner interrupts them. A new
+majority places yellow entries before red ones. Here, a's yellow map is numbered ahead of c's red
+letter, which was registered first:
 
     > offices a b c
     > split c
@@ -61,8 +113,10 @@ which was registered first:
       c  yellow -> green   exhibit 1: a/1 Map
       c     red -> green   exhibit 2: c/1 Letter
 
-It exits with 1 at a mistake in the script, and with 2 for a wrong option or an unreadable file. If
-it can't write its output, it exits with 101, or with 141 for a closed pipe.
+A place isn't final until it's green. If a majority is interrupted and the next one doesn't hear of
+a place, that place is **overruled**. The entry waits again, by the color that it has by then. So an
+urgent entry can pass one that used to have a place, and a red entry can turn yellow and pass one
+that was yellow before it.
 
 ## Urgent entries
 When a majority gives places to the entries that are waiting, urgent ones go ahead of ordinary
@@ -75,6 +129,7 @@ entries and notices. An urgent entry travels no faster, and it never passes:
 Of the urgent entries that are waiting in one color, the next to go is the one with the fewest
 ordinary entries of its own office and color still waiting ahead of it. Notices don't count. A tie
 goes to the one that the leader heard of first, and once it has gone, the rest are counted afresh.
+The entries that nothing urgent takes along come last, in the order that the leader heard of them.
 `show` lists an office's waiting entries in the same way, by when that office heard of them.
 
 Like any other entry, an urgent one does pass a notice that has to wait (see below). This is
@@ -103,10 +158,10 @@ examples/urgent.txt:
       north     red -> green   exhibit 3: hq/1 Receipt
 
 ## Opening and closing hearings
-A majority is more than half of the *open* offices: those on the `offices` line or opened by a
-notice, less those closed by one. A notice is an entry that gets a place but no exhibit number.
-Closing is for good. An office that isn't open still registers entries, and works like any other
-member of its group. This is examples/visit.txt:
+`open` and `close` each register a notice, which has no effect until it has a place. Closing is for
+good. An office that isn't open doesn't count toward a majority, but it still registers entries, and
+works like any other member of its group. It can lead the group, or hold it up. This is
+examples/visit.txt:
 
     > offices hq
     > open east at hq
@@ -146,9 +201,10 @@ member of its group. This is examples/visit.txt:
         green   notice east/2: close east
         open: hq
 
-Let a hearing's opening turn green before it leaves, and its closing too. Otherwise all numbering
-can stop until it's back. A group goes by its members' green notices, and has to stay a majority
-after each further notice in the latest order that any of them holds.
+**Let a hearing's opening turn green before it leaves, and its closing too.** Otherwise all
+numbering can stop until it's back. A group goes by its members' green notices, and by the longest
+copy that any of them holds of the latest majority's order. It has to have more than half of the
+open offices after those green notices, and after each further notice in that order.
 
 A majority doesn't place a notice after which it would have half of the open offices or fewer, so
 the last open office can't close. That notice keeps its color and waits while later entries go
@@ -156,32 +212,46 @@ ahead, until another notice or a new group allows it. **A closing that's waiting
 and may take effect much later.** After `offices hq` and `close hq at hq`, hq goes on numbering, but
 closes for good as soon as another office opens.
 
-## How it works
-When connections change, each member of a new group sends its history to the group's leader, which
-sends back the merged one. A majority then proposes an order, and a place is final once every member
-has stored it. Each majority has more than half of the open offices at every place from its green
-entries to the end of its order. So it shares an office with the one before it, and hears of that
-place.
+## Names, comments and line ends
+A comment needs a line of its own, so an office's name can't begin with `#`. `room#4` is a good
+name, and a `#` in a title is part of it.
 
-src/office.stet has the rules that an office follows, src/history.stet has its lists,
-src/urgency.stet moves urgent entries to the front, and src/roll.stet counts the open offices.
-src/cluster.stet states what holds of all the offices together, on any network. src/links.stet and
-src/network.stet are the simulated network, and state what it adds. src/proofs/ says why it all
-holds: start at run.stet for the cluster, at agreement.stet for why majorities overlap, and at
-traffic.stet for the links.
+Lines end with LF or CRLF. It's a mistake for anything but white space to follow a carriage return
+within a line, even in a comment. So is U+0085, U+2028 or U+2029 anywhere, since an editor may show
+those as line ends.
 
-Offices exchange whole histories, so a change of connections takes longer as the inquiry grows:
-about 20 ms at 100,000 entries and five offices. `--random` changes them after every entry or two,
-so its time grows with the square of `--entries`: about 5 s for 12,000. Each office keeps a list of
-its group's members, so memory grows with the square of the offices: about 1 GB for 4,000. An
-`open` costs what a `join` does. 2,000 hearings that come and go take about 3 s and 2 GB, whether or
-not their closings are green when they leave. Offices don't crash, and nothing is saved.
+Other control characters, which here include direction marks, are printed as U+FFFD. A title may
+have them, but an office's name can't. Nor can a name have a blank character: U+00A0, U+1680, U+2000
+to U+200B, U+202F, U+205F, U+2060, U+3000 or U+FEFF. Titles and comments may have those, and a
+script may begin with a byte order mark.
+
+The checks on names go no further. Other look-alikes are good names, such as a Latin `a` and a
+Cyrillic `а`, or a name with an invisible character that isn't in that list. So is `c#`, which means
+that `offices a b c# three offices` makes five offices.
+
+## Limits
+- Offices don't crash, and nothing is saved.
+- Offices exchange whole histories, so a change of connections takes longer as the inquiry grows. It
+  takes about 20 ms at 100,000 entries and five offices. An `open` costs what a `join` does.
+- `--random` changes the connections after every entry or two, so its time grows with the square of
+  `--entries`. It takes about 5 s for 12,000.
+- Each office keeps a list of its group's members, so memory grows with the square of the offices.
+  It's about 1 GB for 4,000.
+- One `settle` holds all its changes in memory. That's 500 MB for a backlog of 20,000 entries at 43
+  offices.
+- **Closed hearings that stay connected slow every `open`.** 365 hearings of 100 entries take about
+  85 s and 5 GB, or 4 s and 2 GB if each is split off.
+- 2,000 hearings of one entry that come and go take about 3 s and 2 GB, whether or not their
+  closings are green when they leave.
 
 ## What's proved
-**On any network.** These hold for any number of offices, even if messages are lost, repeated or
-reordered, and even if offices hear of a change of connections late or never. The network has to
-give each new group a higher number and make up no messages, and the simulated one is proved to do
-both.
+`stet prove` checks each rule in this section for every input. No proof says anything of a run that
+panics or runs out of memory.
+
+### On any network
+These rules hold for any number of offices, even if messages are lost, repeated or reordered, and
+even if offices hear of a change of connections late or never. The network has to give each new
+group a higher number and make up no messages, and the simulated one is proved to do both.
 - Every office's green list, of exhibits and notices, is a prefix of the longest one. Its exhibits
   run 1, 2, 3 in that order, with no gap, and its notices have no number.
 - An office accepts every entry that's registered with it, whether or not it's open. It never
@@ -208,12 +278,9 @@ both.
   order that the leader heard of them. This is proved of that one step, and only tested of a whole
   run.
 
-A place isn't final until it's green. If a majority is interrupted and the next one doesn't hear of
-a place, that entry waits again, by the color that it has by then. So an urgent entry can pass one
-that used to have a place, and a red entry can turn yellow and pass one that was yellow before it.
-
-**On the simulated network,** where a group's messages arrive in order and only a change of
-connections loses any. These hold for any number of offices and any commands.
+### On the simulated network
+Here a group's messages arrive in order, and only a change of connections loses any. These rules
+hold for any number of offices and any commands.
 - Two separated groups are never both majorities, and no command changes whether a group is one
   without making it a new group. An office orders entries only in a group that's a majority. That
   the line of groups prints this answer is only tested.
@@ -228,13 +295,14 @@ connections loses any. These hold for any number of offices and any commands.
   repeated or undone. Each change becomes one line, whose wording is only tested.
 - `open` and `close` register just their notice, at the office after `at`. `urgent` registers just
   one urgent entry, and no other command makes one.
-- `split`, `join` and `open` put the offices that they name in the groups that the table above says.
-  Groups that have none of those offices keep their members, and no other command changes a group.
+- `split`, `join` and `open` put the offices that they name in the groups that the table of commands
+  says. Groups that have none of those offices keep their members, and no other command changes a
+  group.
 - No message is kept for a group that its reader has left.
 
 Those proofs begin at a parsed command, and end at the changes that are handed over to be worded.
 
-**Of the text that's read and printed.**
+### In the text that's read and printed
 - No line of a transcript has a control character, whatever the script holds.
 - No two offices' names are the same text once control characters are replaced for printing. That a
   line shows the right office's name is only tested.
@@ -248,26 +316,47 @@ Those proofs begin at a parsed command, and end at the changes that are handed o
   if it has a line separator. Any other line gets as far as being cut into words. That the
   separators are U+0085, U+2028 and U+2029 is only tested.
 
-No proof says anything of a run that panics or runs out of memory.
-
 ## What's only tested
-- Wording the changes, with the `urgent` mark, printing the lines, and what `show` prints. A test
-  reads random transcripts back, and checks that the printed changes add up to `show`'s lists after
-  each command, and that its `open:` lines follow from the green notices.
-- That a notice comes before its office's later entries, and a yellow notice before red entries,
-  unless it has had to wait. What's proved is the step that a leader takes: each place goes to the
-  first of its waiting entries that may have it.
-- That an urgent entry travels no faster, and that a script without one prints what it used to.
-- That the lines show just the colors that an entry passed through within one command, as when a
-  `settle` takes it from new through yellow to green.
-- The rest of reading scripts and options: cutting the input into lines and words, which command,
-  offices and title a line names, which mistake is reported, and that the script stops there.
-- Which messages a `step` delivers, that a group's first member leads, and that a `split` or a
-  `join` doesn't interrupt a group whose members it leaves alone.
-- The script that `--random` makes up.
-- That hearings that leave early don't slow an inquiry down. The compiler checks only that judging
+`stet test --scripts` tries these on examples and on random inputs, but nothing proves them.
+- The changes are worded rightly, with the `urgent` mark, and are printed, and `show` prints the
+  right lists. A test reads random transcripts back, and checks that the printed changes add up to
+  `show`'s lists after each command, and that its `open:` lines follow from the green notices.
+- A notice comes before its office's later entries, and a yellow notice before red entries, unless
+  it has had to wait. What's proved is the step that a leader takes: each place goes to the first of
+  its waiting entries that may have it.
+- An urgent entry travels no faster than an ordinary one.
+- The lines show just the colors that an entry passed through within one command, as when a `settle`
+  takes it from new through yellow to green.
+- Scripts and options are read rightly. That covers cutting the input into lines and words, which
+  command, offices and title a line names, which mistake is reported, and stopping there.
+- A `step` delivers just the messages that were waiting, and a group's first member leads.
+- A `split` or a `join` doesn't interrupt a group whose members it leaves alone.
+- `--random` makes up a good script, and the same one for the same seed.
+- Hearings that leave early don't slow an inquiry down. The compiler checks only that judging
   whether a group is a majority allocates nothing.
 
-## What's checked at run time
-That a group has members, and that an office that's named exists. The parser is tested to refuse a
-script with either mistake first.
+Two things are checked as the program runs: that a group has members, and that an office that's
+named exists. The parser is tested to refuse a script with either mistake first.
+
+## How it works
+When connections change, each member of a new group sends its history to the group's leader, which
+sends back the merged one. A majority then proposes an order, and a place is final once every member
+has stored it. Each majority has more than half of the open offices at every place from its green
+entries to the end of its order. So it shares an office with the one before it, and hears of that
+place.
+
+| To find | Look in |
+|-|-|
+| the rules that an office follows | src/office.stet |
+| an office's lists, and how they're merged and placed | src/history.stet and src/history/ |
+| entries, colors and exhibit numbers | src/entry.stet, src/color.stet and src/exhibits.stet |
+| the majority rule, and the code that counts open offices | src/majority.stet and src/roll.stet |
+| the order of urgency, and the code that sorts by it | src/waiting.stet and src/urgency.stet |
+| what holds of all the offices together, on any network | src/cluster.stet |
+| the simulated network, and what it adds | src/links.stet and src/network.stet |
+| reading scripts, and wording what happens | src/script.stet and src/simulator.stet |
+| tests of the whole program | src/tests/ by subject, and test/ for the built program |
+
+src/proofs/ says why it all holds. Start at run.stet for the cluster, at agreement.stet for why
+majorities overlap, at traffic.stet for the links, and at carrying.stet for urgency. NOTES.md has
+the rules that must always hold, and the finer ones that this page leaves out.

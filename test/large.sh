@@ -20,40 +20,32 @@ expect_exhibits() {
   ' "$1"
 }
 
-# Every office works alone on a backlog, and then they all meet.
-awk 'BEGIN {
-  print "offices o0 o1 o2 o3 o4"
-  for (i = 0; i < 5; i++) print "split o" i
-  for (i = 0; i < 100000; i++) print "register o" (i % 5) " Document " i
-  print "join"
-  print "settle"
-}' | "$PROGRAM" > backlog
-expect_exhibits backlog 100000
+# Five offices each register $2 entries alone, and then they all meet. Entry number `n` at office
+# number `office` is urgent if the awk condition $3 holds. Checks the transcript, saved in $1.
+run_backlog() {
+  awk -v each="$2" 'BEGIN {
+    print "offices o0 o1 o2 o3 o4"
+    for (office = 0; office < 5; office++) print "split o" office
+    for (n = 1; n <= each; n++) for (office = 0; office < 5; office++) {
+      print (('"$3"') ? "urgent" : "register") " o" office " Document " count++
+    }
+    print "join"
+    print "settle"
+  }' | "$PROGRAM" > "$1"
+  expect_exhibits "$1" $((5 * $2))
+}
 
-# The same, but every other entry of o4's is urgent. They take its other entries to the front.
-awk 'BEGIN {
-  print "offices o0 o1 o2 o3 o4"
-  for (i = 0; i < 5; i++) print "split o" i
-  for (i = 0; i < 100000; i++) print (i % 10 == 9 ? "urgent" : "register") " o" (i % 5) " Document " i
-  print "join"
-  print "settle"
-}' | "$PROGRAM" > hurried
-expect_exhibits hurried 100000
-grep -qF 'exhibit 1: o4/1 ' hurried
-grep -qF 'exhibit 20000: urgent o4/20000 ' hurried
-grep -qF 'exhibit 20001: o0/1 ' hurried
+# Nothing is urgent.
+run_backlog plain 20000 0
+
+# Every other entry of o4's is urgent. They carry its other entries to the front.
+run_backlog carried 20000 'office == 4 && n % 2 == 0'
+grep -qF 'exhibit 1: o4/1 ' carried
+grep -qF 'exhibit 20000: urgent o4/20000 ' carried
+grep -qF 'exhibit 20001: o0/1 ' carried
 
 # Every office has urgent entries. o0's each follow four letters, o1's three, and so on.
-awk 'BEGIN {
-  print "offices o0 o1 o2 o3 o4"
-  for (i = 0; i < 5; i++) print "split o" i
-  for (i = 0; i < 5; i++) for (n = 1; n <= 18000; n++) {
-    print (n % (5 - i) == 0 ? "urgent" : "register") " o" i " Document " n
-  }
-  print "join"
-  print "settle"
-}' | "$PROGRAM" > rivals
-expect_exhibits rivals 90000
+run_backlog rivals 18000 'n % (5 - office) == 0'
 grep -qF 'exhibit 1: urgent o4/1 ' rivals
 grep -qF 'exhibit 18001: o3/1 ' rivals
 grep -qF 'exhibit 72001: o0/1 ' rivals

@@ -20,6 +20,10 @@ seconds_with() {
 
 patient=$(seconds_with settle)
 early=$(seconds_with step)
+
+# Each is the CRC and the size in bytes of a whole transcript, which is too large to keep. They were
+# taken from the slow program, before leaving early was made fast, so they show that the faster code
+# prints the same. If a change is meant to alter the transcripts, take them again with cksum.
 [ "$(cat settle.sum)" = "3908174305 94238353" ]
 [ "$(cat step.sum)" = "3552173464 94393037" ]
 
