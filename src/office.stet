@@ -300,7 +300,6 @@ fn Office.propose(edit self, entry: Entry, edit out: Output) {
   spec proposed = @history
   @send(:bulletin(bulletin), edit out)
   @finalize_stored(edit out)
-  prove proposing.has_finalized(proposed, self)
   prove proposing.has_proposed_as(old self, entry, proposed, self, out.messages)
 }
 

@@ -46,6 +46,7 @@ pub proof fn numbers_follow_places(history: History, first: Entry, second: Entry
       }
     }
   } by {
+    // The later count takes in the earlier exhibit itself.
     later_number_is_higher(green, earlier, later)
   }
 }

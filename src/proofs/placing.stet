@@ -31,15 +31,11 @@ pub proof fn notices_decide(
   claim keeps_majority(members, founder_count, order, start)
     == is_majority_from(members, founder_count, notices_in(order), notices_in(order[..start]).size)
 
-  spec notices = notices_in(order)
   spec skipped = notices_in(order[..start]).size
-  prove order[..order.size] == order and notices[..notices.size] == notices
   if start < order.size {
     spec earlier = order[..order.size - 1]
     notices_decide(members, founder_count, earlier, start)
-    prove earlier[..start] == order[..start]
     one_more_place(earlier, order[order.size - 1])
-    prove order == earlier + [order[order.size - 1]]
     majority_goes_on(members, founder_count, earlier, order[order.size - 1], start)
     if order[order.size - 1].notice() is some(notice) {
       majority_goes_on_after(members, founder_count, notices_in(earlier), notice, skipped)
@@ -212,6 +208,7 @@ pub proof fn urgent_goes_first(before: History, after: History, members: Set<Off
       carrying.urgent_waits_ahead(before, after.order[..at], urgent, other)
     }
 
+    // It waits ahead whenever `other` could be placed, so it's placed first.
     goes_in_turn(before, after, members, urgent, other)
   }
 }

@@ -63,6 +63,7 @@ proof fn majority_is_green(offices: [Office], leader: Office) {
   require is_quiet(offices, leader), leader.is_ordering()
   claim is_all_green(leader.history, leader.group.members)
 
+  // A leader owes nothing until it has every report.
   exchange_is_over(offices, leader)
   spec count = leader.history.order.size
   prove every member in leader.group.members {
@@ -73,7 +74,6 @@ proof fn majority_is_green(offices: [Office], leader: Office) {
 
   // Every member has stored the whole order, and the leader has acted on that.
   prove leader.history.green_count == count
-  prove leader.history.green() == leader.history.order
 }
 
 proof fn has_paid_colors(sender: Office, reader: Office) {

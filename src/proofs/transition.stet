@@ -198,6 +198,8 @@ pub proof fn ordering_is_majority(world: World, office: Office) {
 
   spec number = office.group.number
   prove world.is_sound_basis(number)
+
+  // The office's order is the start of its leader's, all of which keeps the majority.
   placing.majority_narrows(
     office.group.members,
     world.founder_count,
