@@ -117,7 +117,7 @@ pub fn Links.add_office(edit self) {
 // Records the office's changes of color, and mails its messages. This isn't a method, since the
 // claims on Links don't hold from the time that an office acts until its messages are in the mail.
 // For the same reason, each caller ends with its own lemma in proofs/traffic.stet.
-fn dispatch(office: Office, take out: Output, edit mail: Mail, edit events: List<Event>) {
+inline fn dispatch(office: Office, take out: Output, edit mail: Mail, edit events: List<Event>) {
   record(office.id, take out.changes, edit events)
   mail.send(office, take out.messages)
 }
